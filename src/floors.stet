@@ -1,0 +1,40 @@
+// Floors, directions and the trips that residents make.
+
+// A basement's number may be 0 or negative. 32 bits keep sums of distances from overflowing.
+pub type Floor = Int where -2_147_483_648 <= it <= 2_147_483_647
+
+pub type Direction = up | down
+
+pub fn Direction.opposite(self) -> Direction {
+  match self {
+    :up => :down
+    :down => :up
+  }
+}
+
+// Returns how many floors `to` lies ahead of `from` in this direction. It's negative if it's
+// behind.
+pub fn Direction.distance(self, from: Floor, to: Floor) -> Int {
+  claim (result > 0) == if self is :up { to > from } else { to < from }
+  claim result.abs() == (to - from).abs()
+
+  match self {
+    :up => to - from
+    :down => from - to
+  }
+}
+
+// Returns which way a car that had this heading is going after it has moved between two floors.
+pub fn Direction.after_move(self, from: Floor, to: Floor) -> Direction {
+  if @distance(from, to) < 0 { @opposite() } else { self }
+}
+
+pub data Trip { from: Floor, to: Floor } where from != to
+
+pub fn Trip.direction(self) -> Direction {
+  if @to > @from { :up } else { :down }
+}
+
+pub fn Trip.starts(self, floor: Floor, direction: Direction) -> Bool {
+  @from == floor and @direction() == direction
+}
