@@ -1,0 +1,163 @@
+// What the dispatcher knows of one car, and what it tells that car to do.
+import ./estimate { Plan }
+import ./floors { Direction, Floor, Trip }
+import ./route { Position }
+
+pub const person_kg = 75  // This is the standard passenger by which elevators are rated.
+
+pub type Kilograms = Int where 0 <= it <= 2_147_483_647
+pub type Capacity = Int where person_kg <= it <= 2_147_483_647
+
+// A car that isn't moving is described by its doors. Blocked doors are open, and can't close.
+pub type Activity = moving(Direction) | closed | open | blocked
+
+pub data Report { floor: Floor, load: Kilograms, activity: Activity }
+
+pub fn Report.has_open_doors(self) -> Bool { @activity is :open | :blocked }
+
+// Returns whether a car that has gone on to report `next` has moved against this heading.
+fn Report.turns(self, next: Report, heading: Direction) -> Bool {
+  if next.activity is :moving(way) {
+    way != heading
+  } else {
+    heading.distance(@floor, next.floor) < 0
+  }
+}
+
+// Each command replaces the one before it.
+pub type Command =
+  | stop(Floor, boarding: Direction?)  // Go there and open the doors.
+  | idle                               // Come to rest, with the doors closed.
+
+pub type Condition = in_service | full | blocked | offline
+
+pub type Car {
+  capacity: Capacity,
+  is_online: Bool = false,
+  pub readonly report: Report = Report { floor: 0, load: 0, activity: :closed },
+  pub readonly heading: Direction = :up,
+  pub readonly drop_offs: List<Floor> = [],  // the floor of each person who may be aboard
+  has_opened_here: Bool = false,
+  last_command: Command? = none,
+}
+  // Only the car's own reports can take a rider off it, or turn it away from one's floor.
+  claim every method except [observe] {
+    @report == old @report and every floor in old @drop_offs {
+      @drop_offs.has(floor) and if (old self).is_ahead(floor) { @heading == old @heading }
+    }
+  }
+
+spec fn Car.is_ahead(self, floor: Floor) -> Bool {
+  if @heading is :up { floor > @report.floor } else { floor < @report.floor }
+}
+
+// A new car is offline until its first report.
+pub fn Car.new(capacity: Capacity) -> Car { Car { capacity } }
+
+pub fn Car.condition(self) -> Condition {
+  if not @is_online { return :offline }
+  if @report.activity is :blocked { return :blocked }
+  if @room_by_load() <= 0 { :full } else { :in_service }
+}
+
+pub fn Car.takes_passengers(self) -> Bool {
+  claim result
+    == (@is_online and @report.activity is not :blocked and @report.load + 75 <= @capacity)
+
+  @condition() is :in_service
+}
+
+fn Car.room_by_load(self) -> Int { (@capacity - @report.load) / person_kg }
+
+fn Car.position(self) -> Position {
+  at_rest = Position { floor: @report.floor, heading: @heading }
+
+  // Doors don't reopen for latecomers, or a steady trickle of calls would hold up those aboard.
+  is_leaving =
+    @report.activity is :closed and @has_opened_here and at_rest.has_any_ahead(@drop_offs)
+  Position { ..at_rest, is_underway: is_leaving or @report.activity is :moving(_) }
+}
+
+pub fn Car.plan(self, take pickups: List<Trip>) -> Plan {
+  require @takes_passengers()
+
+  // The load leaves out people who are about to step in, and the count leaves out their luggage.
+  room_by_count = max(@capacity / person_kg - @drop_offs.size, 0)
+  room = min(room_by_count, @room_by_load())
+  Plan { position: @position(), drop_offs: @drop_offs, pickups, room }
+}
+
+pub fn Car.observe(edit self, report: Report) {
+  claim @report == report
+
+  // A rider is only taken to have arrived when the doors are open at their floor.
+  claim every floor in old @drop_offs {
+    @drop_offs.has(floor) != (floor == report.floor and report.activity is :open | :blocked)
+  }
+
+  claim if @heading != old @heading {
+    report.activity == :moving(@heading)
+      or (old @heading).distance(old @report.floor, report.floor) < 0
+  }
+
+  if @report.turns(report, @heading) { @heading = @heading.opposite() }
+  if report.floor != @report.floor { @has_opened_here = false }
+  @report = report
+  @is_online = true
+
+  if report.has_open_doors() {
+    @has_opened_here = true
+    @drop_offs.retain(floor => floor != report.floor)
+
+    // That stop has been made, so another one here has to be sent again.
+    if @last_command is some(:stop(floor, _)) and floor == report.floor { @last_command = none }
+  }
+}
+
+// Its riders' floors are kept for when it's back.
+pub fn Car.go_offline(edit self) {
+  @is_online = false
+  @last_command = none
+}
+
+// Takes on the callers who can board here, and returns which way they're going.
+pub fn Car.board(edit self, pickups: [Trip]) -> Direction? {
+  claim if result is some(way) {
+    every trip in pickups {
+      if trip.starts(@report.floor, way) { @drop_offs.has(trip.to) }
+    }
+  }
+
+  claim if not (old self).takes_passengers() { result is none and @drop_offs == old @drop_offs }
+
+  if not @takes_passengers() or @report.activity is not :open { return none }
+  way = try route.boarding_direction(@position(), @drop_offs, pickups)
+  @heading = way
+  @drop_offs += pickups.filter(trip => trip.starts(@report.floor, way)).map(trip => trip.to)
+  way
+}
+
+// Returns the command to send to the car, or none if it already has the right one.
+pub fn Car.steer(edit self, pickups: [Trip]) -> Command? {
+  // While a rider's floor is ahead, the car is never sent back, nor beyond that floor.
+  claim every floor in @drop_offs {
+    if @is_online and @is_ahead(floor) {
+      @last_command is some(:stop(stop, _))
+        and (@report.floor <= stop <= floor or floor <= stop <= @report.floor)
+    }
+  }
+
+  claim @last_command == if result is none { old @last_command } else { result }
+
+  if not @is_online { return none }
+  command = @next_command(pickups)
+  if @last_command == command { return none }
+  @last_command = command
+  command
+}
+
+fn Car.next_command(self, pickups: [Trip]) -> Command {
+  position = @position()
+  stop = route.next_stop(position, @drop_offs, pickups) else return :idle
+  :stop(stop, route.boarding_direction(position.stopped_at(stop), @drop_offs, pickups))
+}
