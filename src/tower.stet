@@ -1,0 +1,102 @@
+// The dispatcher's decisions. It takes events and the time, and leaves notices to be sent.
+import ./car { Capacity, Car, Command, Report }
+import ./floors { Trip }
+import ./waiting { Call, CarId, KeypadId, Waiting }
+
+// These quotas are far beyond a real crowd. They keep a stuck key from using up memory, and from
+// making estimates so slow that cars miss their stops.
+const max_waiting = 2000
+const max_people_per_plan = 100
+
+pub type Notice = take_car(Call, CarId) | wait(Call) | command(CarId, Command)
+
+pub type Refusal = too_many_calls
+
+pub type Tower { cars: List<Car>, waiting: Waiting, notices: List<Notice> = [] }
+
+pub fn Tower.new(car_count: Size, capacity: Capacity) -> Tower {
+  Tower { cars: List.filled(car_count, Car(capacity)), waiting: Waiting() }
+}
+
+// Returns what has to be sent, in order, because of the events since the last call.
+pub fn Tower.take_notices(edit self) -> List<Notice> { replace(edit @notices, []) }
+
+pub fn Tower.call(edit self, keypad: KeypadId, trip: Trip, now: Duration) {
+  if @waiting.requests.size >= max_waiting { fail Refusal.too_many_calls }
+  @waiting.add(keypad, trip, now)
+  @dispatch()
+}
+
+pub fn Tower.observe(edit self, id: CarId, report: Report, now: Duration) {
+  @cars[id].observe(report)
+  if not report.has_open_doors() {
+    @waiting.finish_boarding(id)
+  } else if @cars[id].board(@waiting.pickups(id)) is some(way) {
+    @waiting.start_boarding(id, report.floor, way, now)
+  }
+
+  @dispatch()
+}
+
+// Every event ends here.
+fn Tower.dispatch(edit self) {
+  @assign_calls()
+  for id in 0..@cars.size { @steer(id) }
+}
+
+fn Tower.steer(edit self, id: CarId) {
+  if @cars[id].steer(@waiting.pickups(id)) is some(command) { @notices.push(:command(id, command)) }
+}
+
+fn Tower.assign_calls(edit self) {
+  var is_anyone_queued = false
+  for at in 0..@waiting.requests.size {
+    request = @waiting.requests[at]
+    if request.car() is not none { continue }
+
+    // If no car can take an older call, none can take this one.
+    choice = if is_anyone_queued { none } else { @best_car(request.call) }
+    @waiting.assign(at, choice)
+    if choice is some(id) {
+      @notices.push(:take_car(request.call, id))
+    } else {
+      is_anyone_queued = true
+      if request.stage is :unanswered { @notices.push(:wait(request.call)) }
+    }
+  }
+}
+
+fn Tower.best_car(self, call: Call) -> CarId? {
+  claim if result is some(best) { best < @cars.size and @can_take(best) }
+  claim if result is none {
+    every id in 0..@cars.size { not @can_take(id) }
+  }
+
+  cheapest(List.filled_by(@cars.size, id => @added_wait(id, call)))
+}
+
+// Returns the position of the smallest estimate.
+fn cheapest(estimates: [Int?]) -> CarId? {
+  claim if result is some(best) { best < estimates.size and estimates[best] is not none }
+  claim every estimate in estimates {
+    if estimate is some(seconds) {
+      result is some(best) and estimates[best] is some(least) and least <= seconds
+    }
+  }
+
+  least = try estimates.filter_map(estimate => estimate).min()
+  estimates.find(least)
+}
+
+// Returns none if this car can't take the call.
+fn Tower.added_wait(self, id: CarId, call: Call) -> Int? {
+  claim (result is not none) == @can_take(id)
+
+  if not @can_take(id) { return none }
+  @cars[id].plan(@waiting.pickups(id)).added_wait(call.trip)
+}
+
+fn Tower.can_take(self, id: CarId) -> Bool {
+  @cars[id].takes_passengers()
+    and @cars[id].drop_offs.size + @waiting.pickups(id).size < max_people_per_plan
+}

@@ -1,0 +1,98 @@
+import ./car { Activity, Kilograms }
+import ./floors { Floor }
+
+const a = 0
+const b = 1
+
+// Returns a tower that has a car for four people resting at each of these floors.
+fn tower_with(floors: [Floor]) -> Tower {
+  var tower = Tower(floors.size, 300)
+  for id, floor in floors { tower.at(id, floor, :closed) }
+  _ = tower.take_notices()
+  tower
+}
+
+fn Tower.at(
+  edit self,
+  id: CarId,
+  floor: Floor,
+  activity: Activity,
+  load: Kilograms = 0,
+  now: Duration = 0s,
+) {
+  @observe(id, Report { floor, load, activity }, now)
+}
+
+fn Tower.key_in(edit self, from: Floor, to: Floor, now: Duration = 0s) {
+  @call(0, Trip { from, to }, now)
+}
+
+// Returns the new notices in short, such as "1: A" if ticket 1 is to take the first car.
+fn Tower.said(edit self) -> Text {
+  names = ["A", "B"]
+  @take_notices()
+    .map(notice => match notice {
+      :take_car(call, id) => "{call.ticket}: {names[id]}"
+      :wait(call) => "{call.ticket}: wait"
+      :command(id, :stop(floor, some(way))) => "{names[id]} to {floor} {way.name}"
+      :command(id, :stop(floor, none)) => "{names[id]} to {floor}"
+      :command(id, :idle) => "{names[id]} idle"
+    })
+    .join(", ")
+}
+
+test "the nearer idle car picks a caller up and delivers them" {
+  var tower = tower_with([1, 10])
+  tower.key_in(8, 2)
+  expect tower.said() == "1: B, B to 8 down"
+  tower.at(b, 8, :open)
+  expect tower.said() == "B to 2"
+  tower.at(b, 8, :closed, 70)
+  expect tower.waiting.requests.is_empty()
+  tower.at(b, 2, :open)
+  expect tower.said() == "B idle"
+}
+
+test "a tie goes to the first car" {
+  var tower = tower_with([1, 5])
+  tower.key_in(3, 2)
+  expect tower.said() == "1: A, A to 3 down"
+}
+
+test "a farther car is sent if the nearer one would delay its riders" {
+  var tower = tower_with([1, 20])
+  for _ in 0..3 { tower.key_in(1, 12) }
+  tower.at(a, 1, :open, 210)
+  tower.at(a, 2, :moving(:up), 210)
+  expect tower.said() == "1: A, A to 1 up, 2: A, 3: A, A to 12"
+  tower.key_in(4, 6)
+  expect tower.said() == "4: B, B to 4 up"
+}
+
+test "a crowd that won't fit in one car is spread over two" {
+  var tower = tower_with([1, 1])
+  for _ in 0..5 { tower.key_in(1, 9) }
+  expect tower.said() == "1: A, A to 1 up, 2: A, 3: A, 4: A, 5: B, B to 1 up"
+}
+
+test "another car's open doors don't pick a caller up" {
+  var tower = tower_with([1, 9])
+  tower.key_in(2, 5)
+  tower.at(b, 2, :open)
+  tower.at(b, 2, :closed)
+  expect tower.said() == "1: A, A to 2 up"
+}
+
+test "calls wait until a car comes online, up to the quota" {
+  var tower = Tower(1, 300)
+  tower.key_in(3, 1)
+  tower.key_in(3, 1)
+  expect tower.said() == "1: wait, 2: wait"
+  for _ in 2..2000 { tower.key_in(3, 1) }
+  expect tower.key_in(3, 1) fails :too_many_calls
+
+  _ = tower.said()
+  tower.at(a, 1, :closed)
+  said = tower.said()
+  expect said.starts_with("1: A, 2: A, ") and said.ends_with("100: A, A to 3 down")
+}

@@ -1,0 +1,75 @@
+// The requests of people who aren't aboard yet, oldest first, and the car that each belongs to.
+import ./floors { Direction, Floor, Trip }
+
+pub type CarId = Size  // a position in the tower's list of cars
+pub type KeypadId = Int
+
+// Times are measured from when the dispatcher started.
+pub data Call { ticket: Int, keypad: KeypadId, trip: Trip, made_at: Duration }
+
+pub type Stage =
+  | unanswered  // It needs a car, and its keypad hasn't been told.
+  | queued      // It needs a car, and its keypad has been told to wait.
+  | assigned(CarId)
+  | boarding(CarId, waited: Duration)
+
+// A request names its car, and no car lists its requests, so two cars can't share one.
+pub data Request { call: Call, stage: Stage }
+
+pub fn Request.car(self) -> CarId? {
+  match @stage {
+    :assigned(car) | :boarding(car, _) => car
+    :unanswered | :queued => none
+  }
+}
+
+pub type Waiting { pub readonly requests: List<Request> = [], last_ticket: Int = 0 }
+  // No call is listed twice.
+  claim every later in 0..@requests.size {
+    every earlier in 0..later {
+      @requests[earlier].call.ticket < @requests[later].call.ticket
+    }
+  }
+  claim every request in @requests { request.call.ticket <= @last_ticket }
+  // No call is forgotten.
+  claim every method except [finish_boarding] {
+    @requests.size >= old @requests.size
+      and every at, request in old @requests { @requests[at].call == request.call }
+  }
+
+pub fn Waiting.new() -> Waiting { Waiting {} }
+
+// Returns the trips that this car still has to pick up.
+pub fn Waiting.pickups(self, car: CarId) -> List<Trip> {
+  @requests.filter(request => request.stage == :assigned(car)).map(request => request.call.trip)
+}
+
+pub fn Waiting.add(edit self, keypad: KeypadId, trip: Trip, now: Duration) {
+  @last_ticket += 1
+  call = Call { ticket: @last_ticket, keypad, trip, made_at: now }
+  @requests.push(Request { call, stage: :unanswered })
+}
+
+// Gives the request at this position to a car, or queues it if there's none.
+pub fn Waiting.assign(edit self, at: Size, car: CarId?) {
+  require at < @requests.size
+
+  @requests[at].stage = if car is some(id) { :assigned(id) } else { :queued }
+}
+
+// The car has opened its doors to its callers at this floor who are going this way.
+pub fn Waiting.start_boarding(edit self, car: CarId, floor: Floor, way: Direction, now: Duration) {
+  claim @requests.size == old @requests.size
+  claim every at, request in @requests { request.car() == (old @requests)[at].car() }
+
+  for edit request in @requests {
+    if request.stage == :assigned(car) and request.call.trip.starts(floor, way) {
+      request.stage = :boarding(car, now - request.call.made_at)
+    }
+  }
+}
+
+// Removes those who were boarding this car, since they're now aboard.
+pub fn Waiting.finish_boarding(edit self, car: CarId) {
+  @requests.retain(request => not (request.stage is :boarding(id, _) and id == car))
+}
