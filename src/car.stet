@@ -38,6 +38,7 @@ pub type Car {
   pub readonly heading: Direction = :up,
   pub readonly drop_offs: List<Floor> = [],  // the floor of each person who may be aboard
   has_opened_here: Bool = false,
+  load_before_boarding: Kilograms = 0,
   last_command: Command? = none,
 }
   // Only the car's own reports can take a rider off it, or turn it away from one's floor.
@@ -67,7 +68,13 @@ pub fn Car.takes_passengers(self) -> Bool {
   @condition() is :in_service
 }
 
+pub fn Car.is_open_for_boarding(self) -> Bool { @takes_passengers() and @report.activity is :open }
+
 fn Car.room_by_load(self) -> Int { (@capacity - @report.load) / person_kg }
+
+// Returns how many people the load shows to have got on. It rounds down, since sending another car
+// for nobody is better than leaving someone behind.
+pub fn Car.boarded_by_load(self) -> Int { (@report.load - @load_before_boarding) / person_kg }
 
 fn Car.position(self) -> Position {
   at_rest = Position { floor: @report.floor, heading: @heading }
@@ -102,6 +109,11 @@ pub fn Car.observe(edit self, report: Report) {
 
   if @report.turns(report, @heading) { @heading = @heading.opposite() }
   if report.floor != @report.floor { @has_opened_here = false }
+
+  // People get off before others get on, so boarding starts from the lowest load.
+  if not @is_open_for_boarding() { @load_before_boarding = @report.load }
+  @load_before_boarding = min(@load_before_boarding, report.load)
+
   @report = report
   @is_online = true
 
@@ -130,7 +142,7 @@ pub fn Car.board(edit self, pickups: [Trip]) -> Direction? {
 
   claim if not (old self).takes_passengers() { result is none and @drop_offs == old @drop_offs }
 
-  if not @takes_passengers() or @report.activity is not :open { return none }
+  if not @is_open_for_boarding() { return none }
   way = try route.boarding_direction(@position(), @drop_offs, pickups)
   @heading = way
   @drop_offs += pickups.filter(trip => trip.starts(@report.floor, way)).map(trip => trip.to)

@@ -13,6 +13,10 @@ pub type Notice = take_car(Call, CarId) | wait(Call) | command(CarId, Command)
 pub type Refusal = too_many_calls
 
 pub type Tower { cars: List<Car>, waiting: Waiting, notices: List<Notice> = [] }
+  // Nobody waits for a car that can't take them.
+  claim every request in @waiting.requests {
+    if request.car() is some(id) { id < @cars.size and @cars[id].takes_passengers() }
+  }
 
 pub fn Tower.new(car_count: Size, capacity: Capacity) -> Tower {
   Tower { cars: List.filled(car_count, Car(capacity)), waiting: Waiting() }
@@ -28,14 +32,25 @@ pub fn Tower.call(edit self, keypad: KeypadId, trip: Trip, now: Duration) {
 }
 
 pub fn Tower.observe(edit self, id: CarId, report: Report, now: Duration) {
-  @cars[id].observe(report)
-  if not report.has_open_doors() {
-    @waiting.finish_boarding(id)
-  } else if @cars[id].board(@waiting.pickups(id)) is some(way) {
+  @change_car(id, (edit car) => car.observe(report))
+  if @cars[id].board(@waiting.pickups(id)) is some(way) {
     @waiting.start_boarding(id, report.floor, way, now)
   }
 
   @dispatch()
+}
+
+pub fn Tower.lose_contact(edit self, id: CarId) {
+  @change_car(id, (edit car) => car.go_offline())
+  @dispatch()
+}
+
+// Anything that may change a car's condition goes through here, so that its callers are settled.
+fn Tower.change_car(edit self, id: CarId, change: fn(edit Car)) {
+  change(edit @cars[id])
+  car = @cars[id]
+  if not car.takes_passengers() { @waiting.unassign(id, car.boarded_by_load()) }
+  if not car.is_open_for_boarding() { @waiting.finish_boarding(id) }
 }
 
 // Every event ends here.

@@ -96,3 +96,67 @@ test "calls wait until a car comes online, up to the quota" {
   said = tower.said()
   expect said.starts_with("1: A, 2: A, ") and said.ends_with("100: A, A to 3 down")
 }
+
+test "a blocked door sends those who are waiting to another car" {
+  var tower = tower_with([1, 20])
+  tower.key_in(3, 8)
+  tower.key_in(3, 8)
+  expect tower.said() == "1: A, A to 3 up, 2: A"
+  tower.at(a, 1, :blocked)
+  expect tower.said() == "1: B, 2: B, A idle, B to 3 up"
+
+  // They aren't sent back and forth when it clears.
+  tower.at(a, 1, :closed)
+  expect tower.said() == ""
+}
+
+test "a full car passes its callers by, and takes them again once it has room" {
+  var tower = tower_with([1])
+  tower.key_in(1, 9)
+  tower.key_in(4, 6)
+  tower.at(a, 1, :open)
+  expect tower.said() == "1: A, A to 1 up, 2: A, A to 4 up"
+  tower.at(a, 1, :open, 280)
+  expect tower.said() == "2: wait, A to 9"
+  tower.at(a, 9, :open, 0)
+  expect tower.said() == "2: A, A to 4 up"
+}
+
+test "those who didn't fit are reassigned, and the car still stops at their floors" {
+  var tower = tower_with([1, 30])
+  for to in [9, 9, 5] { tower.key_in(1, to) }
+  tower.at(a, 1, :closed, 200)  // It arrives with a load, some of which gets off.
+  tower.at(a, 1, :open, 90)
+  _ = tower.said()
+  tower.at(a, 1, :open, 250)
+  expect tower.said() == "3: B, B to 1 up"
+  expect tower.cars[a].drop_offs == [9, 9, 5]
+}
+
+test "a person who boarded before the door was blocked isn't counted twice" {
+  var tower = tower_with([1])
+  for _ in 0..2 { tower.key_in(1, 9) }
+  tower.at(a, 1, :open)
+  _ = tower.said()
+  for _ in 0..2 {
+    tower.at(a, 1, :blocked, 80)
+    expect tower.said() == "2: wait"
+    tower.at(a, 1, :open, 80)
+    expect tower.said() == "2: A, A to 1 up"
+    tower.at(a, 1, :open, 80)
+    expect tower.said() == "A to 9"
+  }
+}
+
+test "a car that goes offline loses its callers and keeps its riders" {
+  var tower = tower_with([1, 30])
+  tower.key_in(1, 9)
+  tower.key_in(4, 9)
+  tower.at(a, 1, :open)
+  tower.at(a, 1, :closed, 70)
+  _ = tower.said()
+  tower.lose_contact(a)
+  expect tower.said() == "2: B, B to 4 up"
+  tower.at(a, 2, :closed, 70)
+  expect tower.said() == "A to 9"
+}

@@ -23,6 +23,8 @@ pub fn Request.car(self) -> CarId? {
   }
 }
 
+fn Request.is_boarding(self, car: CarId) -> Bool { @stage is :boarding(id, _) and id == car }
+
 pub type Waiting { pub readonly requests: List<Request> = [], last_ticket: Int = 0 }
   // No call is listed twice.
   claim every later in 0..@requests.size {
@@ -71,5 +73,25 @@ pub fn Waiting.start_boarding(edit self, car: CarId, floor: Floor, way: Directio
 
 // Removes those who were boarding this car, since they're now aboard.
 pub fn Waiting.finish_boarding(edit self, car: CarId) {
-  @requests.retain(request => not (request.stage is :boarding(id, _) and id == car))
+  claim @requests == (old @requests).filter(request => not request.is_boarding(car))
+
+  @requests.retain(request => not request.is_boarding(car))
+}
+
+// Takes this car's requests away from it, apart from the first `aboard` of those who are boarding.
+pub fn Waiting.unassign(edit self, car: CarId, aboard: Int) {
+  claim @requests.size == old @requests.size
+  claim every at, request in @requests {
+    request.car() is none
+      or (request == (old @requests)[at] and (request.car() != car or request.is_boarding(car)))
+  }
+
+  var kept = 0
+  for edit request in @requests {
+    if request.is_boarding(car) and kept < aboard {
+      kept += 1
+    } else if request.car() == car {
+      request.stage = :unanswered
+    }
+  }
 }
