@@ -1,0 +1,77 @@
+// The lines that the dispatcher reads and writes. README.md describes them.
+import ./building { Building }
+import ./car { Activity, Command, Kilograms, Report }
+import ./floors { Floor, Trip }
+import ./tower { Notice }
+import ./waiting { Call, CarId }
+
+pub table BadLine | message: Str {
+  not_a_call      | "expected: call FROM TO"
+  not_a_report    | "expected: CAR at FLOOR load KG up|down|closed|open|blocked"
+  no_such_floor   | "no such floor"
+  no_such_car     | "no such car"
+  same_floor      | "you are already on that floor"
+  bad_load        | "the load has to be a whole number of kilograms"
+}
+
+pub fn parse_call(building: Building, line: Str) -> Trip {
+  ["call", first, second] = line.words().list() else fail BadLine.not_a_call
+  from = parse_floor(building, first)
+  to = parse_floor(building, second)
+  if from == to { fail BadLine.same_floor }
+  Trip { from, to }
+}
+
+pub fn parse_report(building: Building, line: Str) -> (CarId, Report) {
+  [name, "at", floor, "load", load, activity] = line.words().list() else fail BadLine.not_a_report
+  report = Report {
+    floor: parse_floor(building, floor),
+    load: parse_load(load) else fail BadLine.bad_load,
+    activity: parse_activity(activity) else fail BadLine.not_a_report,
+  }
+
+  (parse_car(building, name), report)
+}
+
+fn parse_floor(building: Building, word: Str) -> Floor {
+  claim if succeeds { building.lowest_floor <= result <= building.top_floor }
+
+  floor = word.to_int() else fail BadLine.no_such_floor
+  if floor < building.lowest_floor or floor > building.top_floor { fail BadLine.no_such_floor }
+  floor
+}
+
+fn parse_car(building: Building, word: Str) -> CarId {
+  building.car_names.find_where(name => name == word) else fail BadLine.no_such_car
+}
+
+fn parse_load(word: Str) -> Kilograms? { Kilograms.of(try word.to_int()) }
+
+table parse_activity(word: Str) -> Activity? {
+  "up"      => :moving(:up)
+  "down"    => :moving(:down)
+  "closed"  => :closed
+  "open"    => :open
+  "blocked" => :blocked
+  else      => none
+}
+
+pub fn notice_line(building: Building, notice: Notice) -> Text {
+  match notice {
+    :take_car(call, id) => "{call_text(call)} take {building.car_names[id]}"
+    :wait(call) => "{call_text(call)} wait"
+    :command(id, command) => "{building.car_names[id]} {command_text(command)}"
+  }
+}
+
+fn call_text(call: Call) -> Text {
+  "ticket {call.ticket} from {call.trip.from} to {call.trip.to}"
+}
+
+fn command_text(command: Command) -> Text {
+  match command {
+    :stop(floor, some(way)) => "stop {floor} {way.name}"
+    :stop(floor, none) => "stop {floor}"
+    :idle => "idle"
+  }
+}

@@ -1,0 +1,30 @@
+const tall = Building { lowest_floor: -2, top_floor: 20, car_names: ["A", "B"] }
+
+test "a call names two different floors of the building" {
+  expect parse_call(tall, "call 3 20") == Trip { from: 3, to: 20 }
+  expect parse_call(tall, " call  0\t-2 ") == Trip { from: 0, to: -2 }
+  expect parse_call(tall, "call 3 3") fails :same_floor
+  expect parse_call(tall, each("", "call 3", "call 3 4 5", "go 3 4")) fails :not_a_call
+  floor = each("21", "-3", "x", "99999999999999999999")
+  expect parse_call(tall, "call 3 {floor}") fails :no_such_floor
+}
+
+test "a report has a car, its floor, its load and what it's doing" {
+  expect parse_report(tall, "B at 7 load 150 down")
+    == (1, Report { floor: 7, load: 150, activity: :moving(:down) })
+  expect parse_report(tall, "A at -1 load 0 blocked")
+    == (0, Report { floor: -1, load: 0, activity: :blocked })
+  expect parse_report(tall, "C at 7 load 0 open") fails :no_such_car
+  expect parse_report(tall, "A at 21 load 0 open") fails :no_such_floor
+  expect parse_report(tall, "A at 7 load 0 ajar") fails :not_a_report
+  expect parse_report(tall, "A at 7 load {each("-1", "1.5", "2147483648")} open") fails :bad_load
+}
+
+test "each notice is one line" {
+  call = Call { ticket: 4, keypad: 0, trip: Trip { from: 3, to: -1 }, made_at: 0s }
+  expect notice_line(tall, :take_car(call, 1)) == "ticket 4 from 3 to -1 take B"
+  expect notice_line(tall, :wait(call)) == "ticket 4 from 3 to -1 wait"
+  expect notice_line(tall, :command(0, :stop(3, :down))) == "A stop 3 down"
+  expect notice_line(tall, :command(0, :stop(3, none))) == "A stop 3"
+  expect notice_line(tall, :command(1, :idle)) == "B idle"
+}
