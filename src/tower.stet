@@ -10,7 +10,9 @@ const max_people_per_plan = 100
 
 pub type Notice = take_car(Call, CarId) | wait(Call) | command(CarId, Command)
 
-pub type Refusal = too_many_calls
+pub table Refusal | message: Str {
+  too_many_calls  | "too many calls are waiting"
+}
 
 pub type Tower { cars: List<Car>, waiting: Waiting, notices: List<Notice> = [] }
   // Nobody waits for a car that can't take them.

@@ -1,0 +1,90 @@
+// The event loop. It owns the tower, and handles one event at a time from all of the connections.
+import tasks
+import ./building { Building }
+import ./links { Event, LinkId, Links, Role }
+import ./protocol { BadLine }
+import ./tower { Notice, Refusal, Tower }
+import ./waiting { CarId }
+
+type Superseded {}
+
+pub type Worker {
+  building: Building,
+  tower: Tower,
+  links: Links,
+  started: MonotonicTime,
+  car_links: Map<CarId, LinkId> = Map(),
+}
+
+pub fn Worker.new(take building: Building, take tower: Tower, take links: Links) -> Worker {
+  Worker { building, tower, links, started: Clock.monotonic() }
+}
+
+pub fn Worker.run(edit self) {
+  while not tasks.is_canceled() {
+    @links.wait()
+    while @links.next() is some(event) {
+      @handle(event)
+      @send_notices()
+    }
+  }
+}
+
+fn Worker.now(self) -> Duration { Clock.monotonic() - @started }
+
+fn Worker.handle(edit self, event: Event) {
+  match event {
+    :line(link, role, line) => @handle_line(link, role, line) catch e {
+      @refuse(link, match e {
+        BadLine(problem) => problem.message
+        Refusal(refusal) => refusal.message
+        Superseded(_) => "that car has a newer connection"
+      })
+    }
+    :line_too_long(link) => @refuse(link, "the line is too long")
+    :closed(link) => {
+      for id, car_link in @car_links {
+        if car_link == link { @tower.lose_contact(id) }
+      }
+
+      @car_links.retain((_, car_link) => car_link != link)
+    }
+  }
+}
+
+fn Worker.handle_line(edit self, link: LinkId, role: Role, line: Str) {
+  match role {
+    :keypad => @tower.call(link, protocol.parse_call(@building, line), @now())
+    :car => {
+      (id, report) = protocol.parse_report(@building, line)
+      @attach_car(id, link)
+      @tower.observe(id, report, @now())
+    }
+  }
+}
+
+// A car that restarts may reconnect before its old connection is known to be dead.
+fn Worker.attach_car(edit self, id: CarId, link: LinkId) {
+  if @car_links.get(id) is some(current) and current != link {
+    if link < current { fail Superseded {} }
+    @tower.lose_contact(id)
+  }
+
+  @car_links[id] = link
+}
+
+fn Worker.refuse(edit self, link: LinkId, reason: Str) { @links.send(link, "refused: {reason}") }
+
+fn Worker.send_notices(edit self) {
+  for notice in @tower.take_notices() {
+    line = protocol.notice_line(@building, notice)
+    for link in @recipients(notice) { @links.send(link, line) }
+  }
+}
+
+fn Worker.recipients(self, notice: Notice) -> List<LinkId> {
+  match notice {
+    :take_car(call, _) | :wait(call) => [call.keypad]
+    :command(id, _) => if @car_links.get(id) is some(link) { [link] } else { [] }
+  }
+}
