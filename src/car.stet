@@ -4,6 +4,7 @@ import ./floors { Direction, Floor, Trip }
 import ./route { Position }
 
 pub const person_kg = 75  // This is the standard passenger by which elevators are rated.
+const patience = 30s      // how long a car with something to do may stay at one floor
 
 pub type Kilograms = Int where 0 <= it <= 2_147_483_647
 pub type Capacity = Int where person_kg <= it <= 2_147_483_647
@@ -24,12 +25,18 @@ fn Report.turns(self, next: Report, heading: Direction) -> Bool {
   }
 }
 
+// Returns whether the car has started or stopped, or its doors have opened or closed.
+fn Report.stirs(self, next: Report) -> Bool {
+  @activity != next.activity and not (@has_open_doors() and next.has_open_doors())
+}
+
 // Each command replaces the one before it.
 pub type Command =
   | stop(Floor, boarding: Direction?)  // Go there and open the doors.
   | idle                               // Come to rest, with the doors closed.
 
-pub type Condition = in_service | full | blocked | offline
+// A stalled car has spent too long at one floor: its doors are held, it's stuck, or it's silent.
+pub type Condition = in_service | full | blocked | stalled | offline
 
 pub type Car {
   capacity: Capacity,
@@ -40,6 +47,8 @@ pub type Car {
   has_opened_here: Bool = false,
   load_before_boarding: Kilograms = 0,
   last_command: Command? = none,
+  pub readonly deadline: Duration? = none,  // when it will count as stalled
+  is_stalled: Bool = false,
 }
   // Only the car's own reports can take a rider off it, or turn it away from one's floor.
   claim every method except [observe] {
@@ -58,12 +67,16 @@ pub fn Car.new(capacity: Capacity) -> Car { Car { capacity } }
 pub fn Car.condition(self) -> Condition {
   if not @is_online { return :offline }
   if @report.activity is :blocked { return :blocked }
+  if @is_stalled { return :stalled }
   if @room_by_load() <= 0 { :full } else { :in_service }
 }
 
 pub fn Car.takes_passengers(self) -> Bool {
   claim result
-    == (@is_online and @report.activity is not :blocked and @report.load + 75 <= @capacity)
+    == (@is_online
+      and not @is_stalled
+      and @report.activity is not :blocked
+      and @report.load + 75 <= @capacity)
 
   @condition() is :in_service
 }
@@ -109,6 +122,7 @@ pub fn Car.observe(edit self, report: Report) {
 
   if @report.turns(report, @heading) { @heading = @heading.opposite() }
   if report.floor != @report.floor { @has_opened_here = false }
+  if report.floor != @report.floor or (@is_stalled and @report.stirs(report)) { @reset_deadline() }
 
   // People get off before others get on, so boarding starts from the lowest load.
   if not @is_open_for_boarding() { @load_before_boarding = @report.load }
@@ -130,6 +144,19 @@ pub fn Car.observe(edit self, report: Report) {
 pub fn Car.go_offline(edit self) {
   @is_online = false
   @last_command = none
+  @reset_deadline()
+}
+
+pub fn Car.check_deadline(edit self, now: Duration) {
+  if @deadline is some(due) and now >= due {
+    @is_stalled = true
+    @deadline = none
+  }
+}
+
+fn Car.reset_deadline(edit self) {
+  @is_stalled = false
+  @deadline = none
 }
 
 // Takes on the callers who can board here, and returns which way they're going.
@@ -150,7 +177,7 @@ pub fn Car.board(edit self, pickups: [Trip]) -> Direction? {
 }
 
 // Returns the command to send to the car, or none if it already has the right one.
-pub fn Car.steer(edit self, pickups: [Trip]) -> Command? {
+pub fn Car.steer(edit self, pickups: [Trip], now: Duration) -> Command? {
   // While a rider's floor is ahead, the car is never sent back, nor beyond that floor.
   claim every floor in @drop_offs {
     if @is_online and @is_ahead(floor) {
@@ -163,6 +190,12 @@ pub fn Car.steer(edit self, pickups: [Trip]) -> Command? {
 
   if not @is_online { return none }
   command = @next_command(pickups)
+  if command is :idle and @report.activity is :closed {
+    @reset_deadline()
+  } else if @deadline is none and not @is_stalled {
+    @deadline = now + patience
+  }
+
   if @last_command == command { return none }
   @last_command = command
   command
@@ -170,6 +203,15 @@ pub fn Car.steer(edit self, pickups: [Trip]) -> Command? {
 
 fn Car.next_command(self, pickups: [Trip]) -> Command {
   position = @position()
-  stop = route.next_stop(position, @drop_offs, pickups) else return :idle
+  stop = route.next_stop(position, @drop_offs, pickups) else return @command_without_work()
   :stop(stop, route.boarding_direction(position.stopped_at(stop), @drop_offs, pickups))
+}
+
+fn Car.command_without_work(self) -> Command {
+  // A car that has ignored a stop keeps it, so that it can show when it's working again.
+  if @is_stalled and @report.activity is :closed and @last_command is some(:stop(floor, _)) {
+    return :stop(floor, none)
+  }
+
+  :idle
 }

@@ -26,37 +26,37 @@ test "a car takes passengers while it has room for one and its doors are free" {
 
 test "a car delivers its rider before it turns for a caller" {
   var car = loaded_car()
-  expect car.steer([trip(4, 1)]) == :stop(9, none)
+  expect car.steer([trip(4, 1)], 0s) == :stop(9, none)
   car.at(6, :moving(:up))
-  expect car.steer([trip(4, 1)]) is none
+  expect car.steer([trip(4, 1)], 0s) is none
   car.at(9, :closed)
-  expect car.steer([trip(4, 1)]) is none
+  expect car.steer([trip(4, 1)], 0s) is none
   car.at(9, :open)
-  expect car.steer([trip(4, 1)]) == :stop(4, :down)
+  expect car.steer([trip(4, 1)], 0s) == :stop(4, :down)
 }
 
 test "a latecomer boards until the doors have closed on someone" {
   var car = loaded_car()
-  expect car.steer([trip(5, 8)]) == :stop(5, :up)
+  expect car.steer([trip(5, 8)], 0s) == :stop(5, :up)
   car.at(5, :closed)
-  expect car.steer([trip(5, 8)]) == :stop(9, none)
+  expect car.steer([trip(5, 8)], 0s) == :stop(9, none)
 }
 
 test "a car that misses a stop comes to rest, and then goes back" {
   var car = loaded_car()
   car.at(9, :moving(:up))
-  expect car.steer([]) == :idle
+  expect car.steer([], 0s) == :idle
   car.at(10, :closed)
-  expect car.steer([]) == :stop(9, none)
+  expect car.steer([], 0s) == :stop(9, none)
 }
 
 test "a car that comes back online is given its stop again" {
   var car = loaded_car()
-  expect car.steer([]) == :stop(9, none)
+  expect car.steer([], 0s) == :stop(9, none)
   car.go_offline()
-  expect car.steer([]) is none
+  expect car.steer([], 0s) is none
   car.at(7, :closed)
-  expect car.steer([]) == :stop(9, none)
+  expect car.steer([], 0s) == :stop(9, none)
 }
 
 test "room is limited by both the load and the count of riders" {

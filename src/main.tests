@@ -59,6 +59,16 @@ test "a resident is told which car to take, and again when its door is blocked" 
   })
 }
 
+test "a car that falls silent loses its callers" with scenarios {
+  with_dispatcher(_ => {
+    var a = resting_car("A", 1), b = resting_car("B", 20), keypad = Device(keypad_port)
+    expect keypad.ask("call 3 12") == "ticket 1 from 3 to 12 take A"
+    expect keypad.hear(within: 29s) is none
+    expect keypad.hear(within: 2s) == "ticket 1 from 3 to 12 take B"
+    expect a.hear() == "A stop 3 up" and b.hear() == "B stop 3 up"
+  })
+}
+
 test "a call waits while its only car is disconnected" with scenarios {
   with_dispatcher(_ => {
     var a = resting_car("A", 1), keypad = Device(keypad_port)

@@ -30,7 +30,7 @@ pub fn Tower.take_notices(edit self) -> List<Notice> { replace(edit @notices, []
 pub fn Tower.call(edit self, keypad: KeypadId, trip: Trip, now: Duration) {
   if @waiting.requests.size >= max_waiting { fail Refusal.too_many_calls }
   @waiting.add(keypad, trip, now)
-  @dispatch()
+  @dispatch(now)
 }
 
 pub fn Tower.observe(edit self, id: CarId, report: Report, now: Duration) {
@@ -39,12 +39,20 @@ pub fn Tower.observe(edit self, id: CarId, report: Report, now: Duration) {
     @waiting.start_boarding(id, report.floor, way, now)
   }
 
-  @dispatch()
+  @dispatch(now)
 }
 
-pub fn Tower.lose_contact(edit self, id: CarId) {
+pub fn Tower.lose_contact(edit self, id: CarId, now: Duration) {
   @change_car(id, (edit car) => car.go_offline())
-  @dispatch()
+  @dispatch(now)
+}
+
+// Returns when `check_deadlines` next has to be called.
+pub fn Tower.next_deadline(self) -> Duration? { @cars.filter_map(car => car.deadline).min() }
+
+pub fn Tower.check_deadlines(edit self, now: Duration) {
+  for id in 0..@cars.size { @change_car(id, (edit car) => car.check_deadline(now)) }
+  @dispatch(now)
 }
 
 // Anything that may change a car's condition goes through here, so that its callers are settled.
@@ -56,13 +64,15 @@ fn Tower.change_car(edit self, id: CarId, change: fn(edit Car)) {
 }
 
 // Every event ends here.
-fn Tower.dispatch(edit self) {
+fn Tower.dispatch(edit self, now: Duration) {
   @assign_calls()
-  for id in 0..@cars.size { @steer(id) }
+  for id in 0..@cars.size { @steer(id, now) }
 }
 
-fn Tower.steer(edit self, id: CarId) {
-  if @cars[id].steer(@waiting.pickups(id)) is some(command) { @notices.push(:command(id, command)) }
+fn Tower.steer(edit self, id: CarId, now: Duration) {
+  if @cars[id].steer(@waiting.pickups(id), now) is some(command) {
+    @notices.push(:command(id, command))
+  }
 }
 
 fn Tower.assign_calls(edit self) {

@@ -22,11 +22,15 @@ pub fn Worker.new(take building: Building, take tower: Tower, take links: Links)
 
 pub fn Worker.run(edit self) {
   while not tasks.is_canceled() {
-    @links.wait()
+    time_left = if @tower.next_deadline() is some(due) { due - @now() } else { forever }
+    tasks.limit_waits(time_left, () => @links.wait())
     while @links.next() is some(event) {
       @handle(event)
       @send_notices()
     }
+
+    @tower.check_deadlines(@now())
+    @send_notices()
   }
 }
 
@@ -44,7 +48,7 @@ fn Worker.handle(edit self, event: Event) {
     :line_too_long(link) => @refuse(link, "the line is too long")
     :closed(link) => {
       for id, car_link in @car_links {
-        if car_link == link { @tower.lose_contact(id) }
+        if car_link == link { @tower.lose_contact(id, @now()) }
       }
 
       @car_links.retain((_, car_link) => car_link != link)
@@ -67,7 +71,7 @@ fn Worker.handle_line(edit self, link: LinkId, role: Role, line: Str) {
 fn Worker.attach_car(edit self, id: CarId, link: LinkId) {
   if @car_links.get(id) is some(current) and current != link {
     if link < current { fail Superseded {} }
-    @tower.lose_contact(id)
+    @tower.lose_contact(id, @now())
   }
 
   @car_links[id] = link
