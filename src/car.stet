@@ -34,9 +34,12 @@ fn Report.stirs(self, next: Report) -> Bool {
 pub type Command =
   | stop(Floor, boarding: Direction?)  // Go there and open the doors.
   | idle                               // Come to rest, with the doors closed.
+  | hold                               // Stay here, with the doors open.
 
 // A stalled car has spent too long at one floor: its doors are held, it's stuck, or it's silent.
-pub type Condition = in_service | full | blocked | stalled | offline
+// A reserved car becomes ready once it's standing open at the movers' floor, with nobody to
+// deliver.
+pub type Condition = in_service | full | reserved | ready | blocked | stalled | offline
 
 pub type Car {
   capacity: Capacity,
@@ -49,6 +52,7 @@ pub type Car {
   last_command: Command? = none,
   pub readonly deadline: Duration? = none,  // when it will count as stalled
   is_stalled: Bool = false,
+  pub readonly movers_floor: Floor? = none,  // where the movers want it, if it's reserved
 }
   // Only the car's own reports can take a rider off it, or turn it away from one's floor.
   claim every method except [observe] {
@@ -56,6 +60,15 @@ pub type Car {
       @drop_offs.has(floor) and if (old self).is_ahead(floor) { @heading == old @heading }
     }
   }
+  // A reserved car takes on nobody but the movers, and them only after its last rider is off.
+  claim every method {
+    if old @movers_floor is some(wanted) {
+      @drop_offs.size <= old @drop_offs.size
+          and every floor in @drop_offs { (old @drop_offs).has(floor) }
+        or ((old @drop_offs).is_empty() and @drop_offs == [wanted])
+    }
+  }
+  claim every method except [reserve, release] { @movers_floor == old @movers_floor }
 
 spec fn Car.is_ahead(self, floor: Floor) -> Bool {
   if @heading is :up { floor > @report.floor } else { floor < @report.floor }
@@ -68,6 +81,8 @@ pub fn Car.condition(self) -> Condition {
   if not @is_online { return :offline }
   if @report.activity is :blocked { return :blocked }
   if @is_stalled { return :stalled }
+  if @is_ready_for_movers() { return :ready }
+  if @movers_floor is not none { return :reserved }
   if @room_by_load() <= 0 { :full } else { :in_service }
 }
 
@@ -75,6 +90,7 @@ pub fn Car.takes_passengers(self) -> Bool {
   claim result
     == (@is_online
       and not @is_stalled
+      and @movers_floor is none
       and @report.activity is not :blocked
       and @report.load + 75 <= @capacity)
 
@@ -82,6 +98,10 @@ pub fn Car.takes_passengers(self) -> Bool {
 }
 
 pub fn Car.is_open_for_boarding(self) -> Bool { @takes_passengers() and @report.activity is :open }
+
+fn Car.is_ready_for_movers(self) -> Bool {
+  @movers_floor == @report.floor and @report.has_open_doors() and @drop_offs.is_empty()
+}
 
 fn Car.room_by_load(self) -> Int { (@capacity - @report.load) / person_kg }
 
@@ -159,6 +179,16 @@ fn Car.reset_deadline(edit self) {
   @deadline = none
 }
 
+pub fn Car.reserve(edit self, floor: Floor) { @movers_floor = floor }
+pub fn Car.release(edit self) { @movers_floor = none }
+
+// The movers may be riding in it, so their floor is served as any rider's is.
+pub fn Car.start_movers_trip(edit self) {
+  if @movers_floor is some(floor) and @condition() is :reserved and @drop_offs.is_empty() {
+    @drop_offs.push(floor)
+  }
+}
+
 // Takes on the callers who can board here, and returns which way they're going.
 pub fn Car.board(edit self, pickups: [Trip]) -> Direction? {
   claim if result is some(way) {
@@ -190,7 +220,7 @@ pub fn Car.steer(edit self, pickups: [Trip], now: Duration) -> Command? {
 
   if not @is_online { return none }
   command = @next_command(pickups)
-  if command is :idle and @report.activity is :closed {
+  if command is :hold or (command is :idle and @report.activity is :closed) {
     @reset_deadline()
   } else if @deadline is none and not @is_stalled {
     @deadline = now + patience
@@ -208,6 +238,8 @@ fn Car.next_command(self, pickups: [Trip]) -> Command {
 }
 
 fn Car.command_without_work(self) -> Command {
+  if @is_ready_for_movers() { return :hold }
+
   // A car that has ignored a stop keeps it, so that it can show when it's working again.
   if @is_stalled and @report.activity is :closed and @last_command is some(:stop(floor, _)) {
     return :stop(floor, none)

@@ -73,5 +73,6 @@ fn command_text(command: Command) -> Text {
     :stop(floor, some(way)) => "stop {floor} {way.name}"
     :stop(floor, none) => "stop {floor}"
     :idle => "idle"
+    :hold => "hold"
   }
 }

@@ -27,4 +27,5 @@ test "each notice is one line" {
   expect notice_line(tall, :command(0, :stop(3, :down))) == "A stop 3 down"
   expect notice_line(tall, :command(0, :stop(3, none))) == "A stop 3"
   expect notice_line(tall, :command(1, :idle)) == "B idle"
+  expect notice_line(tall, :command(1, :hold)) == "B hold"
 }

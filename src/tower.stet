@@ -1,6 +1,6 @@
 // The dispatcher's decisions. It takes events and the time, and leaves notices to be sent.
-import ./car { Capacity, Car, Command, Report }
-import ./floors { Trip }
+import ./car { Capacity, Car, Command, Condition, Report }
+import ./floors { Floor, Trip }
 import ./waiting { Call, CarId, KeypadId, Waiting }
 
 // These quotas are far beyond a real crowd. They keep a stuck key from using up memory, and from
@@ -27,6 +27,8 @@ pub fn Tower.new(car_count: Size, capacity: Capacity) -> Tower {
 // Returns what has to be sent, in order, because of the events since the last call.
 pub fn Tower.take_notices(edit self) -> List<Notice> { replace(edit @notices, []) }
 
+pub fn Tower.conditions(self) -> List<Condition> { @cars.map(car => car.condition()) }
+
 pub fn Tower.call(edit self, keypad: KeypadId, trip: Trip, now: Duration) {
   if @waiting.requests.size >= max_waiting { fail Refusal.too_many_calls }
   @waiting.add(keypad, trip, now)
@@ -44,6 +46,17 @@ pub fn Tower.observe(edit self, id: CarId, report: Report, now: Duration) {
 
 pub fn Tower.lose_contact(edit self, id: CarId, now: Duration) {
   @change_car(id, (edit car) => car.go_offline())
+  @dispatch(now)
+}
+
+// Reserving a car again sends it on to another floor.
+pub fn Tower.reserve(edit self, id: CarId, floor: Floor, now: Duration) {
+  @change_car(id, (edit car) => car.reserve(floor))
+  @dispatch(now)
+}
+
+pub fn Tower.release(edit self, id: CarId, now: Duration) {
+  @change_car(id, (edit car) => car.release())
   @dispatch(now)
 }
 
@@ -70,6 +83,7 @@ fn Tower.dispatch(edit self, now: Duration) {
 }
 
 fn Tower.steer(edit self, id: CarId, now: Duration) {
+  @cars[id].start_movers_trip()
   if @cars[id].steer(@waiting.pickups(id), now) is some(command) {
     @notices.push(:command(id, command))
   }

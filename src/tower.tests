@@ -37,6 +37,7 @@ fn Tower.said(edit self) -> Text {
       :command(id, :stop(floor, some(way))) => "{names[id]} to {floor} {way.name}"
       :command(id, :stop(floor, none)) => "{names[id]} to {floor}"
       :command(id, :idle) => "{names[id]} idle"
+      :command(id, :hold) => "{names[id]} hold"
     })
     .join(", ")
 }
@@ -209,4 +210,45 @@ test "a car doesn't stall while it's idle, or on a long run" {
   }
 
   expect tower.said() == "1: A, A to 90 down"
+}
+
+test "a reserved car delivers its riders, takes nobody else, and then waits for the movers" {
+  var tower = tower_with([1])
+  tower.key_in(1, 9)
+  tower.key_in(9, 12)
+  tower.at(a, 1, :open)
+  tower.at(a, 1, :moving(:up), 70)
+  _ = tower.said()
+
+  tower.reserve(a, 4, 0s)
+  tower.key_in(5, 9)
+  expect tower.said() == "2: wait, A to 9, 3: wait"  // The stop at 9 is no longer for boarding.
+  tower.at(a, 9, :open)
+  expect tower.said() == "A to 4" and tower.conditions() == [:reserved]
+  tower.at(a, 4, :open)
+  tower.check_deadlines(3h)
+  expect tower.said() == "A hold" and tower.conditions() == [:ready]
+
+  tower.release(a, 3h)
+  expect tower.said() == "2: A, 3: A, A to 5 up"
+}
+
+test "someone who is stepping in as the car is reserved is served, whether or not they got in" {
+  var tower = tower_with([1, 20])
+  tower.key_in(1, 9)
+  tower.at(a, 1, :open)
+  _ = tower.said()
+  tower.reserve(a, 1, 0s)
+  expect tower.said() == "1: B, B to 1 up"
+  expect tower.cars[a].drop_offs == [9] and tower.conditions()[a] == :reserved
+}
+
+test "the movers aren't turned around either" {
+  var tower = tower_with([4])
+  tower.reserve(a, 9, 0s)
+  tower.at(a, 5, :moving(:up), 290)
+  tower.reserve(a, 1, 0s)
+  expect tower.said() == "A to 9"
+  tower.at(a, 9, :open)
+  expect tower.said() == "A to 1"
 }
