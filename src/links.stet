@@ -15,8 +15,8 @@ const link_limits = conns.Limits {
 // Ids aren't reused, and a later connection has a greater one.
 pub type LinkId = Int
 
-// Each role has its own address, so that a keypad can't speak for a car.
-pub type Role = keypad | car
+// Each role has its own address, so that a keypad can't speak for a car or reserve one.
+pub type Role = keypad | car | office
 
 pub type Event = line(LinkId, Role, Text) | line_too_long(LinkId) | closed(LinkId)
 
@@ -60,6 +60,10 @@ pub fn Links.next(edit self) -> Event? {
   @events.pop_front()
 }
 
+pub fn Links.with_role(self, role: Role) -> List<LinkId> {
+  @open.filter_map((id, link) => if link.role == role { id } else { none })
+}
+
 // A peer that has stopped reading is disconnected, so that it can't carry on with a line missing.
 pub fn Links.send(edit self, id: LinkId, line: Str) {
   if @sockets.send(id, "{line}\n") is :full { @sockets.abort(id) }
@@ -83,6 +87,9 @@ fn Links.split_lines(edit self, id: LinkId, take bytes: List<u8>) {
     }
 
     if not has_line { return }
+
+    // Any web page can make a browser post lines of its choosing here, after an HTTP header.
+    if link.reader.line().lower_ascii().starts_with("host:") { return @sockets.abort(id) }
     @events.push_back(:line(id, link.role, link.reader.line().utf8_lossy()))
   }
 }

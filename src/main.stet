@@ -1,4 +1,4 @@
-// dispatcher --top-floor N --keypads ADDRESS --cars ADDRESS CAR...
+// dispatcher --top-floor N --keypads ADDRESS --cars ADDRESS --office ADDRESS CAR...
 import cli
 import io
 import net
@@ -17,6 +17,7 @@ data Options {
   capacity: Capacity = 630,  // the rated load of each car
   keypads: net.Address,      // where keypads connect
   cars: net.Address,         // where cars connect
+  office: net.Address,       // where the office connects, to reserve cars
 }
   where lowest_floor < top_floor, "--top-floor has to be above --lowest-floor",
     not car_names.is_empty(), "name at least one car",
@@ -28,6 +29,7 @@ fn listen(options: Options) -> Links {
   var links = Links()
   links.listen(:keypad, options.keypads)
   links.listen(:car, options.cars)
+  links.listen(:office, options.office)
   links
 }
 

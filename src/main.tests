@@ -6,7 +6,8 @@ import server/scenarios { HostProcess, run_command, start_command, wait }
 
 const keypad_port = 7001
 const car_port = 7002
-const addresses = "--keypads 127.0.0.1:7001 --cars 127.0.0.1:7002"
+const office_port = 7003
+const addresses = "--keypads 127.0.0.1:7001 --cars 127.0.0.1:7002 --office 127.0.0.1:7003"
 
 fn with_dispatcher(scene: fn(HostProcess)) {
   scenarios.run(main, autostart: false, () => {
@@ -89,6 +90,31 @@ test "a car's new connection replaces one that is still open" with scenarios {
     expect stale.ask("A at 9 load 0 closed") == "refused: that car has a newer connection"
     Net.close(stale.socket)
     expect fresh.ask("A at 3 load 0 open") == "A stop 12"
+  })
+}
+
+test "the office reserves a car, hears when it's ready, and releases it" with scenarios {
+  with_dispatcher(_ => {
+    var a = resting_car("A", 1), keypad = Device(keypad_port), office = Device(office_port)
+    expect office.ask("status") == "A is in service"
+    expect office.hear() == "B is offline" and office.hear() == "ok"
+
+    expect office.ask("reserve A 7") == "ok" and office.hear() == "A is reserved"
+    expect a.hear() == "A stop 7"
+    expect keypad.ask("call 3 12") == "ticket 1 from 3 to 12 wait"
+    expect a.ask("A at 7 load 0 open") == "A hold" and office.hear() == "A is ready"
+
+    expect office.ask("release A") == "ok" and office.hear() == "A is in service"
+    expect keypad.hear() == "ticket 1 from 3 to 12 take A" and a.hear() == "A stop 3 up"
+  })
+}
+
+test "a web page can't reserve a car" with scenarios {
+  with_dispatcher(_ => {
+    var a = resting_car("A", 1)
+    browser = Device(office_port)
+    browser.write("POST / HTTP/1.1\r\nHost: localhost\r\n\r\nreserve A 7\n")
+    expect a.hear() is none
   })
 }
 

@@ -1,6 +1,6 @@
 // The lines that the dispatcher reads and writes. README.md describes them.
 import ./building { Building }
-import ./car { Activity, Command, Kilograms, Report }
+import ./car { Activity, Command, Condition, Kilograms, Report }
 import ./floors { Floor, Trip }
 import ./tower { Notice }
 import ./waiting { Call, CarId }
@@ -8,11 +8,15 @@ import ./waiting { Call, CarId }
 pub table BadLine | message: Str {
   not_a_call      | "expected: call FROM TO"
   not_a_report    | "expected: CAR at FLOOR load KG up|down|closed|open|blocked"
+  not_an_order    | "expected: reserve CAR FLOOR, release CAR or status"
   no_such_floor   | "no such floor"
   no_such_car     | "no such car"
   same_floor      | "you are already on that floor"
   bad_load        | "the load has to be a whole number of kilograms"
 }
+
+// What the building's office can ask for.
+pub type Order = reserve(CarId, Floor) | release(CarId) | status
 
 pub fn parse_call(building: Building, line: Str) -> Trip {
   ["call", first, second] = line.words().list() else fail BadLine.not_a_call
@@ -31,6 +35,15 @@ pub fn parse_report(building: Building, line: Str) -> (CarId, Report) {
   }
 
   (parse_car(building, name), report)
+}
+
+pub fn parse_order(building: Building, line: Str) -> Order {
+  match line.words().list() {
+    ["reserve", name, floor] => :reserve(parse_car(building, name), parse_floor(building, floor))
+    ["release", name] => :release(parse_car(building, name))
+    ["status"] => :status
+    else => fail BadLine.not_an_order
+  }
 }
 
 fn parse_floor(building: Building, word: Str) -> Floor {
@@ -62,6 +75,10 @@ pub fn notice_line(building: Building, notice: Notice) -> Text {
     :wait(call) => "{call_text(call)} wait"
     :command(id, command) => "{building.car_names[id]} {command_text(command)}"
   }
+}
+
+pub fn condition_line(building: Building, id: CarId, condition: Condition) -> Text {
+  "{building.car_names[id]} is {condition.name.replace("_", " ")}"
 }
 
 fn call_text(call: Call) -> Text {

@@ -20,6 +20,15 @@ test "a report has a car, its floor, its load and what it's doing" {
   expect parse_report(tall, "A at 7 load {each("-1", "1.5", "2147483648")} open") fails :bad_load
 }
 
+test "the office can reserve a car, release it, and ask about them all" {
+  expect parse_order(tall, "reserve B 7") == :reserve(1, 7)
+  expect parse_order(tall, "release A") == :release(0)
+  expect parse_order(tall, "status") == :status
+  expect parse_order(tall, "reserve B") fails :not_an_order
+  expect parse_order(tall, "reserve B 21") fails :no_such_floor
+  expect parse_order(tall, "release C") fails :no_such_car
+}
+
 test "each notice is one line" {
   call = Call { ticket: 4, keypad: 0, trip: Trip { from: 3, to: -1 }, made_at: 0s }
   expect notice_line(tall, :take_car(call, 1)) == "ticket 4 from 3 to -1 take B"

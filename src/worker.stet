@@ -1,8 +1,9 @@
 // The event loop. It owns the tower, and handles one event at a time from all of the connections.
 import tasks
 import ./building { Building }
+import ./car { Condition }
 import ./links { Event, LinkId, Links, Role }
-import ./protocol { BadLine }
+import ./protocol { BadLine, Order }
 import ./tower { Notice, Refusal, Tower }
 import ./waiting { CarId }
 
@@ -14,10 +15,12 @@ pub type Worker {
   links: Links,
   started: MonotonicTime,
   car_links: Map<CarId, LinkId> = Map(),
+  announced: List<Condition>,  // what the office was last told of each car
 }
 
 pub fn Worker.new(take building: Building, take tower: Tower, take links: Links) -> Worker {
-  Worker { building, tower, links, started: Clock.monotonic() }
+  announced = tower.conditions()
+  Worker { building, tower, links, announced, started: Clock.monotonic() }
 }
 
 pub fn Worker.run(edit self) {
@@ -59,12 +62,25 @@ fn Worker.handle(edit self, event: Event) {
 fn Worker.handle_line(edit self, link: LinkId, role: Role, line: Str) {
   match role {
     :keypad => @tower.call(link, protocol.parse_call(@building, line), @now())
+    :office => @handle_order(link, protocol.parse_order(@building, line))
     :car => {
       (id, report) = protocol.parse_report(@building, line)
       @attach_car(id, link)
       @tower.observe(id, report, @now())
     }
   }
+}
+
+fn Worker.handle_order(edit self, link: LinkId, order: Order) {
+  match order {
+    :reserve(id, floor) => @tower.reserve(id, floor, @now())
+    :release(id) => @tower.release(id, @now())
+    :status => for id, condition in @tower.conditions() {
+      @links.send(link, protocol.condition_line(@building, id, condition))
+    }
+  }
+
+  @links.send(link, "ok")
 }
 
 // A car that restarts may reconnect before its old connection is known to be dead.
@@ -83,6 +99,12 @@ fn Worker.send_notices(edit self) {
   for notice in @tower.take_notices() {
     line = protocol.notice_line(@building, notice)
     for link in @recipients(notice) { @links.send(link, line) }
+  }
+
+  for id, condition in @tower.conditions() {
+    if replace(edit @announced[id], condition) == condition { continue }
+    line = protocol.condition_line(@building, id, condition)
+    for link in @links.with_role(:office) { @links.send(link, line) }
   }
 }
 
