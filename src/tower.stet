@@ -29,6 +29,8 @@ pub fn Tower.take_notices(edit self) -> List<Notice> { replace(edit @notices, []
 
 pub fn Tower.conditions(self) -> List<Condition> { @cars.map(car => car.condition()) }
 
+pub fn Tower.wait_report(self) -> Text { @waiting.times.report() }
+
 pub fn Tower.call(edit self, keypad: KeypadId, trip: Trip, now: Duration) {
   if @waiting.requests.size >= max_waiting { fail Refusal.too_many_calls }
   @waiting.add(keypad, trip, now)
@@ -36,7 +38,9 @@ pub fn Tower.call(edit self, keypad: KeypadId, trip: Trip, now: Duration) {
 }
 
 pub fn Tower.observe(edit self, id: CarId, report: Report, now: Duration) {
+  has_moved = report.floor != @cars[id].report.floor
   @change_car(id, (edit car) => car.observe(report))
+  if has_moved { @waiting.finish_boarding(id) }  // It may not have said that its doors closed.
   if @cars[id].board(@waiting.pickups(id)) is some(way) {
     @waiting.start_boarding(id, report.floor, way, now)
   }

@@ -252,3 +252,20 @@ test "the movers aren't turned around either" {
   tower.at(a, 9, :open)
   expect tower.said() == "A to 1"
 }
+
+fn Tower.totals(self) -> Text {
+  report = @wait_report()
+  (report.lines().last() else panic("it ends with its totals")).words().list().join(" ")
+}
+
+test "a wait runs from the call until the doors open on the car that is finally taken" {
+  var tower = tower_with([1, 20])
+  tower.key_in(3, 9, now: 10s)
+  tower.at(a, 3, :open, now: 14s)
+  tower.at(a, 3, :blocked, now: 15s)
+  tower.at(b, 3, :open, now: 50s)
+  tower.at(b, 3, :open, 70, now: 52s)
+  if each(true, false) { tower.at(b, 3, :closed, 70, now: 55s) }
+  tower.at(b, 9, :open, now: 70s)
+  expect tower.totals() == "all 1 40.0s 40.0s 0"
+}

@@ -1,5 +1,6 @@
 // The requests of people who aren't aboard yet, oldest first, and the car that each belongs to.
 import ./floors { Direction, Floor, Trip }
+import ./wait_times { WaitTimes }
 
 pub type CarId = Size  // a position in the tower's list of cars
 pub type KeypadId = Int
@@ -25,7 +26,11 @@ pub fn Request.car(self) -> CarId? {
 
 fn Request.is_boarding(self, car: CarId) -> Bool { @stage is :boarding(id, _) and id == car }
 
-pub type Waiting { pub readonly requests: List<Request> = [], last_ticket: Int = 0 }
+pub type Waiting {
+  pub readonly requests: List<Request> = [],
+  last_ticket: Int = 0,
+  pub readonly times: WaitTimes,
+}
   // No call is listed twice.
   claim every later in 0..@requests.size {
     every earlier in 0..later {
@@ -39,7 +44,7 @@ pub type Waiting { pub readonly requests: List<Request> = [], last_ticket: Int =
       and every at, request in old @requests { @requests[at].call == request.call }
   }
 
-pub fn Waiting.new() -> Waiting { Waiting {} }
+pub fn Waiting.new() -> Waiting { Waiting { times: WaitTimes() } }
 
 // Returns the trips that this car still has to pick up.
 pub fn Waiting.pickups(self, car: CarId) -> List<Trip> {
@@ -74,6 +79,12 @@ pub fn Waiting.start_boarding(edit self, car: CarId, floor: Floor, way: Directio
 // Removes those who were boarding this car, since they're now aboard.
 pub fn Waiting.finish_boarding(edit self, car: CarId) {
   claim @requests == (old @requests).filter(request => not request.is_boarding(car))
+
+  for request in @requests {
+    if request.stage is :boarding(id, waited) and id == car {
+      @times.count_pickup(request.call.trip.from, waited)
+    }
+  }
 
   @requests.retain(request => not request.is_boarding(car))
 }
