@@ -2,6 +2,7 @@
 import conns { Conns }
 import net
 import streams
+import tasks
 
 const max_line_bytes = 1024
 
@@ -67,6 +68,19 @@ pub fn Links.with_role(self, role: Role) -> List<LinkId> {
 // A peer that has stopped reading is disconnected, so that it can't carry on with a line missing.
 pub fn Links.send(edit self, id: LinkId, line: Str) {
   if @sockets.send(id, "{line}\n") is :full { @sockets.abort(id) }
+}
+
+// Closes every connection, after a short wait for what hasn't been sent yet.
+pub fn Links.close(edit self) {
+  @listeners.clear()
+  for id, _ in @open { @sockets.close(id) }
+  tasks.limit_waits(
+    2s,
+    () => while not @sockets.is_empty() and not tasks.is_canceled() {
+      @sockets.wait()
+      while @sockets.next() is not none {}
+    },
+  )
 }
 
 fn Links.accept(edit self, take socket: net.Conn, through: net.ConnId) {

@@ -2,6 +2,7 @@
 import cli
 import io
 import net
+import sockets
 import ./building { Building, CarName }
 import ./car { Capacity }
 import ./floors { Floor }
@@ -33,13 +34,26 @@ fn listen(options: Options) -> Links {
   links
 }
 
+fn serve(edit worker: Worker, signals: sockets.SignalQueue) -> u8 {
+  Log.line("taking calls")
+  ending = worker.run(signals)
+  worker.log_undelivered()
+  worker.disconnect()
+  io.write_stdout(worker.tower.wait_report()) catch e {
+    return io.report(3, "dispatcher: the report was lost: {e}")
+  }
+
+  match ending {
+    :delivered => 0
+    :abandoned => io.report(1, "dispatcher: people may still be aboard")
+  }
+}
+
 fn main() -> u8 {
   options = cli.read<Options>("dispatcher") catch e { return cli.report(e) }
   links = listen(options) catch e { return io.report(2, "dispatcher: {e}") }
   Options { car_names, lowest_floor, top_floor, capacity, .. } = options
   building = Building { lowest_floor, top_floor, car_names }
   var worker = Worker(building, Tower(car_names.size, capacity), links)
-  Log.line("taking calls")
-  worker.run()
-  0
+  sockets.receive_signals([:term, :int, :hup], signals => serve(edit worker, signals))
 }

@@ -2,6 +2,7 @@
 import net
 import streams
 import tasks
+import unix
 import server/scenarios { HostProcess, run_command, start_command, wait }
 
 const keypad_port = 7001
@@ -155,5 +156,61 @@ test "it doesn't start with wrong options, or on an address that is taken" with 
       result = run_command("{arguments} {addresses}")
       expect result.exit_code == 2 and result.stderr.contains(message)
     }
+  })
+}
+
+// Returns car A, on its way to floor 12 with someone who waited for 4 seconds at floor 3.
+fn car_with_rider() -> Device {
+  var a = resting_car("A", 1), keypad = Device(keypad_port)
+  expect keypad.ask("call 3 12") == "ticket 1 from 3 to 12 take A" and a.hear() == "A stop 3 up"
+  wait(4s)
+  expect a.ask("A at 3 load 0 open") == "A stop 12"
+  a.write("A at 3 load 70 up\n")
+  a
+}
+
+test "at a signal it refuses calls, delivers its riders and reports the waits" with scenarios {
+  signal: unix.SignalKind = each(:term, :int, :hup)
+  with_dispatcher(process => {
+    var a = car_with_rider(), keypad = Device(keypad_port)
+    expect keypad.ask("call 15 1") == "ticket 2 from 15 to 1 take A"
+    process.signal(signal)
+    expect keypad.hear() == "ticket 2 from 15 to 1 canceled"
+    expect keypad.ask("call 15 1") == "refused: shutting down"
+
+    // It outlasts another signal, and a car that is away for a long time.
+    process.signal(:term)
+    a = Device(car_port)
+    expect process.wait_for_exit(5m) is none
+    expect a.ask("A at 8 load 70 closed") == "A stop 12"
+    expect a.ask("A at 12 load 70 open") == "A idle"
+    expect process.wait_for_exit(5s) == 0
+    expect process.stdout() == """
+      floor  picked up  mean wait  longest wait  canceled
+          3          1       4.0s          4.0s         0
+         15          0          -             -         1
+        all          1       4.0s          4.0s         1
+
+      """
+  })
+}
+
+test "Ctrl-C gives up on a shutdown, and says who may be aboard" with scenarios {
+  with_dispatcher(process => {
+    _a = car_with_rider()
+    process.signal(:term)
+    expect process.wait_for_exit(5s) is none
+    process.signal(:int)
+    expect process.wait_for_exit(5s) == 1
+    expect process.stderr().contains("car A has yet to stop at [12]")
+    expect process.stdout().contains("4.0s")
+  })
+}
+
+test "a report that can't be written is a failure" with scenarios {
+  with_dispatcher(process => {
+    process.close_output()
+    process.signal(:term)
+    expect process.wait_for_exit(5s) == 3
   })
 }

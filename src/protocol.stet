@@ -73,6 +73,7 @@ pub fn notice_line(building: Building, notice: Notice) -> Text {
   match notice {
     :take_car(call, id) => "{call_text(call)} take {building.car_names[id]}"
     :wait(call) => "{call_text(call)} wait"
+    :canceled(call) => "{call_text(call)} canceled"
     :command(id, command) => "{building.car_names[id]} {command_text(command)}"
   }
 }

@@ -33,6 +33,7 @@ test "each notice is one line" {
   call = Call { ticket: 4, keypad: 0, trip: Trip { from: 3, to: -1 }, made_at: 0s }
   expect notice_line(tall, :take_car(call, 1)) == "ticket 4 from 3 to -1 take B"
   expect notice_line(tall, :wait(call)) == "ticket 4 from 3 to -1 wait"
+  expect notice_line(tall, :canceled(call)) == "ticket 4 from 3 to -1 canceled"
   expect notice_line(tall, :command(0, :stop(3, :down))) == "A stop 3 down"
   expect notice_line(tall, :command(0, :stop(3, none))) == "A stop 3"
   expect notice_line(tall, :command(1, :idle)) == "B idle"

@@ -8,16 +8,28 @@ import ./waiting { Call, CarId, KeypadId, Waiting }
 const max_waiting = 2000
 const max_people_per_plan = 100
 
-pub type Notice = take_car(Call, CarId) | wait(Call) | command(CarId, Command)
+pub type Notice = take_car(Call, CarId) | wait(Call) | canceled(Call) | command(CarId, Command)
 
 pub table Refusal | message: Str {
   too_many_calls  | "too many calls are waiting"
+  shutting_down   | "shutting down"
 }
 
-pub type Tower { cars: List<Car>, waiting: Waiting, notices: List<Notice> = [] }
+pub type Tower {
+  pub readonly cars: List<Car>,
+  waiting: Waiting,
+  notices: List<Notice> = [],
+  pub readonly is_shutting_down: Bool = false,
+}
   // Nobody waits for a car that can't take them.
   claim every request in @waiting.requests {
     if request.car() is some(id) { id < @cars.size and @cars[id].takes_passengers() }
+  }
+  // Once shutdown has begun, no ticket is issued.
+  claim every method {
+    if old @is_shutting_down {
+      @is_shutting_down and @waiting.last_ticket == old @waiting.last_ticket
+    }
   }
 
 pub fn Tower.new(car_count: Size, capacity: Capacity) -> Tower {
@@ -32,6 +44,9 @@ pub fn Tower.conditions(self) -> List<Condition> { @cars.map(car => car.conditio
 pub fn Tower.wait_report(self) -> Text { @waiting.times.report() }
 
 pub fn Tower.call(edit self, keypad: KeypadId, trip: Trip, now: Duration) {
+  claim fails == (old @is_shutting_down or old @waiting.requests.size >= 2000)
+
+  if @is_shutting_down { fail Refusal.shutting_down }
   if @waiting.requests.size >= max_waiting { fail Refusal.too_many_calls }
   @waiting.add(keypad, trip, now)
   @dispatch(now)
@@ -55,6 +70,7 @@ pub fn Tower.lose_contact(edit self, id: CarId, now: Duration) {
 
 // Reserving a car again sends it on to another floor.
 pub fn Tower.reserve(edit self, id: CarId, floor: Floor, now: Duration) {
+  if @is_shutting_down { fail Refusal.shutting_down }
   @change_car(id, (edit car) => car.reserve(floor))
   @dispatch(now)
 }
@@ -62,6 +78,17 @@ pub fn Tower.reserve(edit self, id: CarId, floor: Floor, now: Duration) {
 pub fn Tower.release(edit self, id: CarId, now: Duration) {
   @change_car(id, (edit car) => car.release())
   @dispatch(now)
+}
+
+pub fn Tower.shut_down(edit self, now: Duration) {
+  claim @is_shutting_down
+
+  @is_shutting_down = true
+  @dispatch(now)
+}
+
+pub fn Tower.has_finished(self) -> Bool {
+  @is_shutting_down and @waiting.requests.is_empty() and @cars.all(car => car.drop_offs.is_empty())
 }
 
 // Returns when `check_deadlines` next has to be called.
@@ -82,12 +109,17 @@ fn Tower.change_car(edit self, id: CarId, change: fn(edit Car)) {
 
 // Every event ends here.
 fn Tower.dispatch(edit self, now: Duration) {
-  @assign_calls()
+  if @is_shutting_down {
+    for call in @waiting.cancel_unless_boarding() { @notices.push(:canceled(call)) }
+  } else {
+    @assign_calls()
+  }
+
   for id in 0..@cars.size { @steer(id, now) }
 }
 
 fn Tower.steer(edit self, id: CarId, now: Duration) {
-  @cars[id].start_movers_trip()
+  if not @is_shutting_down { @cars[id].start_movers_trip() }
   if @cars[id].steer(@waiting.pickups(id), now) is some(command) {
     @notices.push(:command(id, command))
   }

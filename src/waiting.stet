@@ -28,7 +28,7 @@ fn Request.is_boarding(self, car: CarId) -> Bool { @stage is :boarding(id, _) an
 
 pub type Waiting {
   pub readonly requests: List<Request> = [],
-  last_ticket: Int = 0,
+  pub readonly last_ticket: Int = 0,
   pub readonly times: WaitTimes,
 }
   // No call is listed twice.
@@ -39,7 +39,7 @@ pub type Waiting {
   }
   claim every request in @requests { request.call.ticket <= @last_ticket }
   // No call is forgotten.
-  claim every method except [finish_boarding] {
+  claim every method except [finish_boarding, cancel_unless_boarding] {
     @requests.size >= old @requests.size
       and every at, request in old @requests { @requests[at].call == request.call }
   }
@@ -105,4 +105,16 @@ pub fn Waiting.unassign(edit self, car: CarId, aboard: Int) {
       request.stage = :unanswered
     }
   }
+}
+
+// Returns the calls that it has canceled.
+pub fn Waiting.cancel_unless_boarding(edit self) -> List<Call> {
+  claim @requests == (old @requests).filter(request => request.stage is :boarding(_, _))
+  claim every request in old @requests { @requests.has(request) or result.has(request.call) }
+
+  canceled =
+    @requests.filter(request => request.stage is not :boarding(_, _)).map(request => request.call)
+  for call in canceled { @times.count_canceled(call.trip.from) }
+  @requests.retain(request => request.stage is :boarding(_, _))
+  canceled
 }

@@ -1,4 +1,5 @@
 // The event loop. It owns the tower, and handles one event at a time from all of the connections.
+import sockets
 import tasks
 import ./building { Building }
 import ./car { Condition }
@@ -7,11 +8,13 @@ import ./protocol { BadLine, Order }
 import ./tower { Notice, Refusal, Tower }
 import ./waiting { CarId }
 
+pub type Ending = delivered | abandoned
+
 type Superseded {}
 
 pub type Worker {
   building: Building,
-  tower: Tower,
+  pub readonly tower: Tower,
   links: Links,
   started: MonotonicTime,
   car_links: Map<CarId, LinkId> = Map(),
@@ -23,10 +26,20 @@ pub fn Worker.new(take building: Building, take tower: Tower, take links: Links)
   Worker { building, tower, links, announced, started: Clock.monotonic() }
 }
 
-pub fn Worker.run(edit self) {
-  while not tasks.is_canceled() {
+// Runs until a signal has come and everyone aboard is delivered, or the operator gives up on that.
+pub fn Worker.run(edit self, signals: sockets.SignalQueue) -> Ending {
+  claim if result is :delivered {
+    every car in @tower.cars { car.drop_offs.is_empty() }
+  }
+
+  while not @tower.has_finished() {
     time_left = if @tower.next_deadline() is some(due) { due - @now() } else { forever }
-    tasks.limit_waits(time_left, () => @links.wait())
+    (_, signal) = tasks.race(() => @links.wait(), () => signals.next(wait: time_left))
+
+    // Only Ctrl-C abandons the riders, since a service manager may send several signals.
+    if signal is some(:int) and @tower.is_shutting_down { return :abandoned }
+    if signal is not none { @begin_shutdown() }
+
     while @links.next() is some(event) {
       @handle(event)
       @send_notices()
@@ -35,6 +48,26 @@ pub fn Worker.run(edit self) {
     @tower.check_deadlines(@now())
     @send_notices()
   }
+
+  :delivered
+}
+
+pub fn Worker.log_undelivered(self) {
+  for id, car in @tower.cars {
+    if car.drop_offs.is_empty() { continue }
+    Log.line(
+      "car {@building.car_names[id]} has yet to stop at {Set.of(car.drop_offs).keys().sorted()}"
+    )
+  }
+}
+
+pub fn Worker.disconnect(edit self) { @links.close() }
+
+fn Worker.begin_shutdown(edit self) {
+  @tower.shut_down(@now())
+  @send_notices()
+  Log.line("shutting down once everyone aboard is delivered (Ctrl-C gives up)")
+  @log_undelivered()
 }
 
 fn Worker.now(self) -> Duration { Clock.monotonic() - @started }
@@ -110,7 +143,7 @@ fn Worker.send_notices(edit self) {
 
 fn Worker.recipients(self, notice: Notice) -> List<LinkId> {
   match notice {
-    :take_car(call, _) | :wait(call) => [call.keypad]
+    :take_car(call, _) | :wait(call) | :canceled(call) => [call.keypad]
     :command(id, _) => if @car_links.get(id) is some(link) { [link] } else { [] }
   }
 }
