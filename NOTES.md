@@ -4,8 +4,10 @@
 - **At shutdown, what happens to people who have been given a car but aren't aboard?** The spec
   only promises to deliver those aboard. Their calls are canceled, and their keypads are told.
 - **Who got on, when a car fills or its door is blocked partway through boarding?** A car reports
-  only its load. Each whole 75 kg that it gained counts as one caller, earliest first, and the rest
-  are reassigned. The car still stops at all of their floors, in case that guess is wrong.
+  only its load. Each whole 100 kg that it gained counts as one caller, in the order that the doors
+  were opened to them, and the rest are reassigned. The car still stops at all of their floors. So
+  a wrong guess usually just wastes a trip and lengthens a reported wait, but someone who loses
+  their place to luggage or to a person pushing in has to call again. Can the cars say who boarded?
 - **May the last car in service be reserved for movers?** It may. Calls then wait for a car.
 
 ## Rules that must always hold

@@ -4,7 +4,8 @@ import ./floors { Direction, Floor, Trip }
 import ./route { Position }
 
 pub const person_kg = 75  // This is the standard passenger by which elevators are rated.
-const patience = 30s      // how long a car with something to do may stay at one floor
+const heavy_person_kg = 100
+const patience = 30s  // how long a car with something to do may stay at one floor
 
 pub type Kilograms = Int where 0 <= it <= 2_147_483_647
 pub type Capacity = Int where person_kg <= it <= 2_147_483_647
@@ -105,9 +106,11 @@ fn Car.is_ready_for_movers(self) -> Bool {
 
 fn Car.room_by_load(self) -> Int { (@capacity - @report.load) / person_kg }
 
-// Returns how many people the load shows to have got on. It rounds down, since sending another car
+// Returns how many people the load shows to have got on. It errs low, since sending another car
 // for nobody is better than leaving someone behind.
-pub fn Car.boarded_by_load(self) -> Int { (@report.load - @load_before_boarding) / person_kg }
+pub fn Car.boarded_by_load(self) -> Size {
+  (@report.load - @load_before_boarding) / heavy_person_kg
+}
 
 fn Car.position(self) -> Position {
   at_rest = Position { floor: @report.floor, heading: @heading }
@@ -225,6 +228,9 @@ pub fn Car.steer(edit self, pickups: [Trip], now: Duration) -> Command? {
   } else if @deadline is none and not @is_stalled {
     @deadline = now + patience
   }
+
+  // People here may already be acting on this invitation, so a later call mustn't withdraw it.
+  if command is :stop(floor, some(way)) and floor == @report.floor { @heading = way }
 
   if @last_command == command { return none }
   @last_command = command

@@ -53,14 +53,20 @@ pub fn Tower.call(edit self, keypad: KeypadId, trip: Trip, now: Duration) {
 }
 
 pub fn Tower.observe(edit self, id: CarId, report: Report, now: Duration) {
-  has_moved = report.floor != @cars[id].report.floor
+  // By the time a car says that it's open, its callers may have stepped in and filled it.
+  if report.has_open_doors() and @cars[id].takes_passengers() { @open_doors(id, report.floor, now) }
   @change_car(id, (edit car) => car.observe(report))
-  if has_moved { @waiting.finish_boarding(id) }  // It may not have said that its doors closed.
-  if @cars[id].board(@waiting.pickups(id)) is some(way) {
-    @waiting.start_boarding(id, report.floor, way, now)
-  }
-
   @dispatch(now)
+}
+
+fn Tower.open_doors(edit self, id: CarId, floor: Floor, now: Duration) {
+  // It may not have said that it left its last stop.
+  if floor != @cars[id].report.floor { @waiting.finish_boarding(id) }
+
+  @change_car(id, (edit car) => car.observe(Report { ..car.report, floor, activity: :open }))
+  if @cars[id].board(@waiting.pickups(id)) is some(way) {
+    @waiting.start_boarding(id, floor, way, now)
+  }
 }
 
 pub fn Tower.lose_contact(edit self, id: CarId, now: Duration) {

@@ -128,11 +128,47 @@ test "those who didn't fit are reassigned, and the car still stops at their floo
   var tower = tower_with([1, 30])
   for to in [9, 9, 5] { tower.key_in(1, to) }
   tower.at(a, 1, :closed, 200)  // It arrives with a load, some of which gets off.
-  tower.at(a, 1, :open, 90)
+  tower.at(a, 1, :open, 40)
   _ = tower.said()
   tower.at(a, 1, :open, 250)
   expect tower.said() == "3: B, B to 1 up"
   expect tower.cars[a].drop_offs == [9, 9, 5]
+}
+
+test "three heavy people aren't taken for four" {
+  var tower = tower_with([1])
+  for _ in 0..4 { tower.key_in(1, 9) }
+  tower.at(a, 1, :open)
+  _ = tower.said()
+  tower.at(a, 1, :open, 300)
+  expect tower.said() == "4: wait"
+}
+
+test "an older call that is moved to an open car boards after those who were there" {
+  var tower = tower_with([1, 1])
+  for _ in 0..5 { tower.key_in(1, 9) }
+  tower.at(b, 1, :open, 100, now: 1s)
+  tower.lose_contact(a, 2s)
+  tower.at(b, 1, :open, 100, now: 3s)
+  _ = tower.said()
+  tower.at(b, 1, :open, 300, now: 4s)
+  expect tower.said() == "3: wait, 4: wait"
+}
+
+test "people who fill a car before it has said that it's open are still delivered" {
+  var tower = tower_with([1])
+  tower.key_in(3, 9)
+  _ = tower.said()
+  tower.at(a, 3, each(:open, :blocked), 250)
+  expect tower.said() == "A to 9"
+}
+
+test "a car that is opening for a caller isn't sent off to a farther one" {
+  var tower = tower_with([2])
+  tower.key_in(2, 1)
+  tower.key_in(3, 1)
+  tower.at(a, 2, :open)
+  expect tower.said() == "1: A, A to 2 down, 2: A, A to 1"
 }
 
 test "a person who boarded before the door was blocked isn't counted twice" {
@@ -141,11 +177,11 @@ test "a person who boarded before the door was blocked isn't counted twice" {
   tower.at(a, 1, :open)
   _ = tower.said()
   for _ in 0..2 {
-    tower.at(a, 1, :blocked, 80)
+    tower.at(a, 1, :blocked, 100)
     expect tower.said() == "2: wait"
-    tower.at(a, 1, :open, 80)
+    tower.at(a, 1, :open, 100)
     expect tower.said() == "2: A, A to 1 up"
-    tower.at(a, 1, :open, 80)
+    tower.at(a, 1, :open, 100)
     expect tower.said() == "A to 9"
   }
 }

@@ -12,7 +12,7 @@ pub type Stage =
   | unanswered  // It needs a car, and its keypad hasn't been told.
   | queued      // It needs a car, and its keypad has been told to wait.
   | assigned(CarId)
-  | boarding(CarId, waited: Duration)
+  | boarding(CarId, since: Duration)
 
 // A request names its car, and no car lists its requests, so two cars can't share one.
 pub data Request { call: Call, stage: Stage }
@@ -71,7 +71,7 @@ pub fn Waiting.start_boarding(edit self, car: CarId, floor: Floor, way: Directio
 
   for edit request in @requests {
     if request.stage == :assigned(car) and request.call.trip.starts(floor, way) {
-      request.stage = :boarding(car, now - request.call.made_at)
+      request.stage = :boarding(car, now)
     }
   }
 }
@@ -81,8 +81,8 @@ pub fn Waiting.finish_boarding(edit self, car: CarId) {
   claim @requests == (old @requests).filter(request => not request.is_boarding(car))
 
   for request in @requests {
-    if request.stage is :boarding(id, waited) and id == car {
-      @times.count_pickup(request.call.trip.from, waited)
+    if request.stage is :boarding(id, since) and id == car {
+      @times.count_pickup(request.call.trip.from, since - request.call.made_at)
     }
   }
 
@@ -90,21 +90,28 @@ pub fn Waiting.finish_boarding(edit self, car: CarId) {
 }
 
 // Takes this car's requests away from it, apart from the first `aboard` of those who are boarding.
-pub fn Waiting.unassign(edit self, car: CarId, aboard: Int) {
+pub fn Waiting.unassign(edit self, car: CarId, aboard: Size) {
   claim @requests.size == old @requests.size
   claim every at, request in @requests {
     request.car() is none
       or (request == (old @requests)[at] and (request.car() != car or request.is_boarding(car)))
   }
 
-  var kept = 0
+  kept = @first_boarders(car, aboard)
   for edit request in @requests {
-    if request.is_boarding(car) and kept < aboard {
-      kept += 1
-    } else if request.car() == car {
-      request.stage = :unanswered
-    }
+    is_kept = request.is_boarding(car) and kept.has(request.call.ticket)
+    if request.car() == car and not is_kept { request.stage = :unanswered }
   }
+}
+
+// Returns the tickets of those to whom this car's doors were opened first.
+fn Waiting.first_boarders(self, car: CarId, count: Size) -> List<Int> {
+  boarders = @requests.filter_map(request => match request.stage {
+    :boarding(id, since) if id == car => (since, request.call.ticket)
+    else => none
+  })
+
+  boarders.sorted().first_items(count).map(((_, ticket)) => ticket)
 }
 
 // Returns the calls that it has canceled.

@@ -1,0 +1,149 @@
+// A model of a building's cars and residents, written from README.md. It shares no code with the
+// dispatcher and hears only its lines, but it knows who is really aboard, so it can check the
+// rules.
+
+pub const top_floor = 8
+pub const capacity_kg = 300
+pub const car_names: List<Text> = ["A", "B"]
+pub const tick_length = 2s
+
+pub data Person { ticket: Int, from: Int, to: Int, car: Text? = none }
+
+fn Person.kg(self) -> Int { [100, 100, 100, 45, 70, 85, 60][@ticket % 7] }
+
+fn Person.way(self) -> Str {
+  if @to > @from { "up" } else { "down" }
+}
+
+pub data Cab {
+  name: Text,
+  floor: Int = 1,
+  motion: Int = 0,  // floors per tick
+  last_motion: Int = 0,
+  open_ticks: Int = 0,  // how much longer its doors stay open
+  is_blocked: Bool = false,
+  stuck_ticks: Int = 0,
+  is_reserved: Bool = false,
+  is_held: Bool = false,
+  stop: Int? = none,
+  next_lantern: Text = "",
+  lantern: Text = "",
+  riders: List<Person> = [],
+  line: List<Int> = [],      // the tickets of those who are at its open doors
+  is_jostled: Bool = false,  // whether the last of them push in first
+}
+
+fn Cab.load(self) -> Int { @riders.sum(rider => rider.kg()) }
+pub fn Cab.is_full(self) -> Bool { @load() + 75 > capacity_kg }
+
+pub fn Cab.report(self) -> Text {
+  doors = if @is_blocked { "blocked" } else if @open_ticks > 0 { "open" } else { "closed" }
+  "{@name} at {@floor} load {@load()} {["down", doors, "up"][@motion + 1]}"
+}
+
+fn Cab.obey(edit self, command: [Str]) {
+  stop = command.get(1).map(word => number(word))
+  if stop is some(floor) and @motion != 0 and (floor - @floor) * @motion <= 0 { return }
+  @stop = stop
+  @next_lantern = command.get(2) else ""
+  @is_held = command[0] == "hold"
+  if @stop == @floor and @open_ticks > 0 { @open() }
+}
+
+fn Cab.tick(edit self, edit waiting: List<Person>) {
+  if @stuck_ticks > 0 {
+    @stuck_ticks -= 1
+  } else if @motion != 0 {
+    @move()
+  } else if @stop == @floor {
+    @open()
+  } else if @open_ticks > 0 {
+    if not @is_blocked { @let_in(edit waiting) }
+    if @open_ticks > 1 or not @is_held { @open_ticks -= 1 }
+    if @open_ticks <= 1 { @is_blocked = false }
+  } else if @stop is some(floor) {
+    @motion = (floor - @floor).sign()
+  }
+}
+
+fn Cab.move(edit self) {
+  for rider in @riders {
+    expect rider.to != @floor
+    if (rider.to - @floor) * @last_motion > 0 { expect @motion == @last_motion }
+  }
+
+  @floor += @motion
+  @last_motion = @motion
+  expect 1 <= @floor <= top_floor
+  if @stop is none or @stop == @floor { @motion = 0 }
+}
+
+fn Cab.open(edit self) {
+  @stop = none
+  if not @next_lantern.is_empty() or @open_ticks == 0 { @lantern = @next_lantern }
+  @open_ticks = max(@open_ticks, 2)
+  @riders.retain(rider => rider.to != @floor)
+}
+
+fn Cab.line_up(edit self, waiting: [Person]) {
+  invited = waiting.filter(person => @invites(person)).map(person => person.ticket)
+  @line.retain(ticket => invited.has(ticket))
+  for ticket in invited { _ = @line.push_unique(ticket) }
+}
+
+fn Cab.let_in(edit self, edit waiting: List<Person>) {
+  @line_up(waiting)
+  for ticket in if @is_jostled { @line.reversed() } else { @line } {
+    if @is_full() { return }
+    expect not @is_reserved
+    @riders += waiting.filter(person => person.ticket == ticket)
+    waiting.retain(person => person.ticket != ticket)
+  }
+}
+
+fn Cab.invites(self, person: Person) -> Bool {
+  @open_ticks > 0 and person.car == @name and person.from == @floor and person.way() == @lantern
+}
+
+pub data World { cabs: List<Cab>, waiting: List<Person> = [], tickets: Int = 0 }
+
+pub fn World.new() -> World { World { cabs: car_names.map(name => Cab { name }) } }
+
+// Lets one car and the people at its doors act, and returns the car's report.
+pub fn World.tick(edit self, car: Size) -> Text {
+  @cabs[car].tick(edit @waiting)
+  @cabs[car].line_up(@waiting)
+  @cabs[car].report()
+}
+
+pub fn World.hear(edit self, line: Str) {
+  words = line.words().list()
+  if words is ["ticket", ticket, "from", from, "to", to, ..] {
+    @answer(Person { ticket: number(ticket), from: number(from), to: number(to) }, words[6..])
+  } else {
+    edit cab = @cabs.first_where(each => each.name == words[0]) else panic("unexpected: {line}")
+    cab.obey(words[1..])
+  }
+}
+
+fn World.answer(edit self, caller: Person, answer: [Str]) {
+  if caller.ticket > @tickets {
+    @tickets = caller.ticket
+    @waiting.push(caller)
+  }
+
+  // Someone who is already aboard doesn't see the keypad.
+  at = @waiting.find_where(person => person.ticket == caller.ticket) else return
+  match answer {
+    ["take", car] => @waiting[at].car = car
+    ["wait"] => @waiting[at].car = none
+    ["canceled"] => _ = @waiting.remove(at)
+    else => panic("unexpected: {answer}")
+  }
+}
+
+pub fn World.is_empty(self) -> Bool {
+  @waiting.is_empty() and @cabs.all(cab => cab.riders.is_empty())
+}
+
+fn number(word: Str) -> Int { word.to_int() else panic("not a number: {word}") }
