@@ -8,6 +8,11 @@ import ./waiting { Call, CarId, KeypadId, Waiting }
 const max_waiting = 2000
 const max_people_per_plan = 100
 
+// A car takes no call that is this much newer than one it still has to pick up. Otherwise a rush
+// above someone's floor could fill every car before it reached them, for as long as the rush
+// lasted.
+const max_overtaking = 3m
+
 pub type Notice = take_car(Call, CarId) | wait(Call) | canceled(Call) | command(CarId, Command)
 
 pub table Refusal | message: Str {
@@ -150,9 +155,9 @@ fn Tower.assign_calls(edit self) {
 }
 
 fn Tower.best_car(self, call: Call) -> CarId? {
-  claim if result is some(best) { best < @cars.size and @can_take(best) }
+  claim if result is some(best) { best < @cars.size and @can_take(best, call) }
   claim if result is none {
-    every id in 0..@cars.size { not @can_take(id) }
+    every id in 0..@cars.size { not @can_take(id, call) }
   }
 
   cheapest(List.filled_by(@cars.size, id => @added_wait(id, call)))
@@ -173,13 +178,14 @@ fn cheapest(estimates: [Int?]) -> CarId? {
 
 // Returns none if this car can't take the call.
 fn Tower.added_wait(self, id: CarId, call: Call) -> Int? {
-  claim (result is not none) == @can_take(id)
+  claim (result is not none) == @can_take(id, call)
 
-  if not @can_take(id) { return none }
+  if not @can_take(id, call) { return none }
   @cars[id].plan(@waiting.pickups(id)).added_wait(call.trip)
 }
 
-fn Tower.can_take(self, id: CarId) -> Bool {
+fn Tower.can_take(self, id: CarId, call: Call) -> Bool {
   @cars[id].takes_passengers()
     and @cars[id].drop_offs.size + @waiting.pickups(id).size < max_people_per_plan
+    and not (@waiting.oldest_call(id) is some(made_at) and call.made_at - made_at > max_overtaking)
 }

@@ -127,3 +127,14 @@ test "a reserved car reaches the movers empty" (steps: Steps, shaft: Shaft, floo
   cab = run.model.cabs[shaft]
   expect cab.riders.is_empty() and cab.floor == floor and cab.is_held
 }
+
+test "a caller on a low floor isn't passed by for as long as a rush above lasts" {
+  var run = Run(is_jostled: false)
+  run.play(:call(8, 1, 6))
+  run.play(:call(2, 1, 1))
+  while run.model.waiting.any(person => person.from == 2) {
+    expect run.now < 10m
+    run.play(:call(8, 1, 3))
+    run.play(:pass(6))
+  }
+}

@@ -51,6 +51,11 @@ pub fn Waiting.pickups(self, car: CarId) -> List<Trip> {
   @requests.filter(request => request.stage == :assigned(car)).map(request => request.call.trip)
 }
 
+// Returns when the oldest of those trips was asked for.
+pub fn Waiting.oldest_call(self, car: CarId) -> Duration? {
+  @requests.first_where(request => request.stage == :assigned(car))?.call.made_at
+}
+
 pub fn Waiting.add(edit self, keypad: KeypadId, trip: Trip, now: Duration) {
   @last_ticket += 1
   call = Call { ticket: @last_ticket, keypad, trip, made_at: now }
