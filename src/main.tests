@@ -4,6 +4,7 @@ import streams
 import tasks
 import unix
 import server/scenarios { HostProcess, run_command, start_command, wait }
+import ./world { World }
 
 const keypad_port = 7001
 const car_port = 7002
@@ -12,7 +13,7 @@ const addresses = "--keypads 127.0.0.1:7001 --cars 127.0.0.1:7002 --office 127.0
 
 fn with_dispatcher(scene: fn(HostProcess)) {
   scenarios.run(main, autostart: false, () => {
-    process = start_command("--top-floor 20 {addresses} A B")
+    process = start_command("--top-floor 20 --capacity {world.capacity_kg} {addresses} A B")
     wait(1s)
     scene(process)
     process.signal(:kill)
@@ -212,5 +213,50 @@ test "a report that can't be written is a failure" with scenarios {
     process.close_output()
     process.signal(:term)
     expect process.wait_for_exit(5s) == 3
+  })
+}
+
+shared port Model = World { tick, hear, is_empty }
+
+// Passes what this device hears to the model building, for this long.
+fn Device.relay(edit self, time: Duration) {
+  end = Clock.monotonic() + time
+  while @hear(within: end - Clock.monotonic()) is some(line) { Model.hear(line) }
+}
+
+fn drive_car(shaft: Size, ticks: Int) {
+  var device = Device(car_port)
+  for _ in 0..ticks {
+    device.write("{Model.tick(shaft)}\n")
+    device.relay(world.tick_length)
+  }
+}
+
+fn use_keypad(floor: Int, ticks: Int) {
+  var device = Device(keypad_port)
+  for to in [1, 1, 8] {
+    device.write("call {floor} {to}\n")
+    device.relay(world.tick_length)
+  }
+
+  device.relay(world.tick_length * (ticks - 3))
+}
+
+test "everyone is delivered when keypads and cars all talk at once"
+    with scenarios, Model = World() {
+  set_time_limit(120s)
+  with_dispatcher(process => {
+    simulate(only: [], () => {
+      _ = tasks.all(
+        () => tasks.map_index(2, shaft => drive_car(shaft, ticks: 80)),
+        () => tasks.map([2, 5, 7], floor => use_keypad(floor, ticks: 80)),
+      )
+    })
+
+    expect Model.is_empty()
+    process.signal(:term)
+    expect process.wait_for_exit(5s) == 0
+    report = process.stdout()
+    expect report.words().list().last_items(5) is ["all", "9", _, _, "0"]
   })
 }
