@@ -1,0 +1,95 @@
+#!/usr/bin/env python3
+"""Runs the built program, $PROGRAM, at its quota of waiting calls, and shuts it down mid-rush."""
+import asyncio
+import os
+import random
+import signal
+
+FLOORS, CARS, KEYPADS, CALLS_EACH = 100, "ABCDEFGH", 50, 100
+KEYPAD_PORT, CAR_PORT, OFFICE_PORT = (int(os.environ["PORT"]) + n for n in range(3))
+rng = random.Random(1)
+tickets = set()
+refusals = set()
+
+
+async def car(name):
+    """Comes online once the quota is reached, and arrives at each stop at once."""
+    while not refusals:
+        await asyncio.sleep(0.05)
+    reader, writer = await asyncio.open_connection("127.0.0.1", CAR_PORT)
+    writer.write(f"{name} at 1 load 0 closed\n".encode())
+    async for line in reader:
+        _, command, *rest = line.decode().split()
+        if command == "stop":
+            for doors in ("open", "closed"):
+                writer.write(f"{name} at {rest[0]} load 0 {doors}\n".encode())
+    writer.close()
+
+
+async def keypad(done):
+    """Sends all of its calls at once, and repeats each one that is over the quota."""
+    reader, writer = await asyncio.open_connection("127.0.0.1", KEYPAD_PORT)
+
+    def call():
+        writer.write(b"call %d %d\n" % tuple(rng.sample(range(1, FLOORS + 1), 2)))
+
+    for _ in range(CALLS_EACH):
+        call()
+    mine = set()
+    async for line in reader:
+        if line.startswith(b"refused"):
+            refusals.add(line)
+            asyncio.get_running_loop().call_later(0.2, call)
+        else:
+            mine.add(int(line.split()[1]))
+        if len(mine) == CALLS_EACH:
+            done.set()
+    assert not mine & tickets, "two keypads were told of one ticket"
+    tickets.update(mine)
+    writer.close()
+
+
+async def deaf_keypad():
+    """Never reads its replies, and returns once it has been disconnected for that."""
+    _, writer = await asyncio.open_connection("127.0.0.1", KEYPAD_PORT)
+    try:
+        while True:
+            writer.write(b"?\n" * 4096)
+            await writer.drain()
+    except ConnectionError:
+        pass
+
+
+async def rush(process):
+    assert b"taking calls" in await process.stderr.readline()
+    done = [asyncio.Event() for _ in range(KEYPADS)]
+    devices = asyncio.gather(*map(car, CARS), *map(keypad, done))
+    await deaf_keypad()
+    for event in done:
+        await event.wait()
+
+    process.send_signal(signal.SIGTERM)
+    report, log = await process.communicate()
+    await devices
+    assert process.returncode == 0, log
+    assert refusals == {b"refused: too many calls are waiting\n"}, refusals
+    label, picked_up, _, _, canceled = report.split()[-5:]
+    assert label == b"all" and int(picked_up) >= KEYPADS * CALLS_EACH - 2000, report
+    assert int(picked_up) + int(canceled) == len(tickets) == KEYPADS * CALLS_EACH, report
+
+
+async def main():
+    process = await asyncio.create_subprocess_exec(
+        os.environ["PROGRAM"], "--top-floor", str(FLOORS), *CARS,
+        "--keypads", f"127.0.0.1:{KEYPAD_PORT}",
+        "--cars", f"127.0.0.1:{CAR_PORT}",
+        "--office", f"127.0.0.1:{OFFICE_PORT}",
+        stdout=asyncio.subprocess.PIPE, stderr=asyncio.subprocess.PIPE)
+    try:
+        await asyncio.wait_for(rush(process), 120)
+    finally:
+        if process.returncode is None:
+            process.kill()
+
+
+asyncio.run(main())
