@@ -83,6 +83,17 @@ test "a call waits while its only car is disconnected" with scenarios {
   })
 }
 
+test "cars can share a connection, and go offline together" with scenarios {
+  with_dispatcher(_ => {
+    var gateway = resting_car("A", 1), keypad = Device(keypad_port)
+    expect gateway.ask("B at 20 load 0 closed") == "B idle"
+    expect keypad.ask("call 3 12") == "ticket 1 from 3 to 12 take A"
+    Net.close(gateway.socket)
+    expect keypad.hear() == "ticket 1 from 3 to 12 take B"
+    expect keypad.hear() == "ticket 1 from 3 to 12 wait"
+  })
+}
+
 test "a car's new connection replaces one that is still open" with scenarios {
   with_dispatcher(_ => {
     var stale = resting_car("A", 1), fresh = Device(car_port), keypad = Device(keypad_port)

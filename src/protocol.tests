@@ -16,7 +16,7 @@ test "a report has a car, its floor, its load and what it's doing" {
     == (0, Report { floor: -1, load: 0, activity: :blocked })
   expect parse_report(tall, "C at 7 load 0 open") fails :no_such_car
   expect parse_report(tall, "A at 21 load 0 open") fails :no_such_floor
-  expect parse_report(tall, "A at 7 load 0 ajar") fails :not_a_report
+  expect parse_report(tall, each("A at 7", "A at 7 load 0 ajar")) fails :not_a_report
   expect parse_report(tall, "A at 7 load {each("-1", "1.5", "2147483648")} open") fails :bad_load
 }
 

@@ -144,6 +144,7 @@ fn Worker.send_notices(edit self) {
 fn Worker.recipients(self, notice: Notice) -> List<LinkId> {
   match notice {
     :take_car(call, _) | :wait(call) | :canceled(call) => [call.keypad]
+    // Cars that shared a lost connection go offline in turn, so one may have a command left over.
     :command(id, _) => if @car_links.get(id) is some(link) { [link] } else { [] }
   }
 }
