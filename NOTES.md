@@ -17,3 +17,23 @@
 4. A car that's reserved for movers takes nobody new, and delivers those aboard first.
 5. I'm given the car with which my call adds least to everyone's wait.
 6. Once shutdown begins no call is accepted, and everyone aboard is still delivered.
+
+## Other rules
+- In an estimate, a person's wait lasts until they reach their floor, so delays to riders count. It
+  allows 2 s a floor and 10 s a stop. A tie goes to the car that was named first.
+- In the report, a wait lasts from the call until the doors open on the car that's taken. A caller
+  who never shows up counts as picked up.
+- A car is full when it has less than 75 kg to spare.
+- A car is stalled when it spends 30 s at one floor with its doors open or with somewhere to go. It's
+  back in service once it starts or stops, or its doors open or close.
+- A call changes cars only when its car stops taking passengers, never for a better estimate.
+- Doors that have closed on riders don't reopen for a latecomer.
+- If a car misses a rider's floor, it goes back there at the end of its sweep.
+- Calls are given cars oldest first. A call waits while every car in service has 100 people to serve,
+  or has yet to pick up a call that is over 3 minutes older.
+- At most 2,000 calls may be waiting, and 4,096 connections open. A line has at most 1,024 bytes.
+- A connection is dropped if it leaves 1 MB unread, accepts nothing for 30 s, or sends an HTTP Host
+  header. A keypad's calls are still served after it disconnects.
+- Shutdown has no time limit, and a car may reconnect during it. It finishes a movers' trip that has
+  begun, but starts no other, and refuses reservations.
+- Nothing is saved. After a crash, calls, riders' floors and reservations are forgotten.
