@@ -99,6 +99,50 @@ test "calls wait until a car comes online, up to the quota" {
   expect said.starts_with("1: A, 2: A, ") and said.ends_with("100: A, A to 3 down")
 }
 
+test "a car takes a call that is 3 minutes newer than its oldest, and none that is newer still" {
+  var tower = tower_with([1])
+  start = each(0s, 24h * 3650)
+  tower.key_in(3, 9, now: start)
+  tower.key_in(4, 9, now: start + 3m)
+  tower.key_in(5, 9, now: start + 3m + 1us)
+  tower.key_in(6, 9, now: start + 6m + 1us)
+  expect tower.said() == "1: A, A to 3 up, 2: A, 3: wait, 4: wait"
+
+  // Each pickup lets in only the calls that are within 3 minutes of the next oldest.
+  tower.at(a, 3, :open, now: start + 7m)
+  expect tower.said() == "3: A, A to 4 up"
+  tower.at(a, 4, :open, now: start + 7m + 10s)
+  expect tower.said() == "4: A, A to 5 up"
+}
+
+test "an old call keeps newer ones off its own car, and no other" {
+  var tower = tower_with([1, 60])
+  tower.key_in(3, 9)
+  tower.key_in(3, 9, now: 3m)
+  tower.key_in(3, 9, now: 3m + 1us)
+  expect tower.said() == "1: A, A to 3 up, 2: A, 3: B, B to 3 up"
+}
+
+test "a call that changes cars keeps its age, and may join much newer ones" {
+  var tower = tower_with([1, 60])
+  tower.key_in(3, 9)
+  tower.key_in(59, 9, now: 10m)
+  _ = tower.said()
+  tower.lose_contact(a, 10m)
+  tower.key_in(59, 9, now: 10m)
+  expect tower.said() == "1: B, 3: wait"
+}
+
+test "riders count toward the 100 people that a car may have to serve" {
+  var tower = tower_with([1])
+  for _ in 0..2 { tower.key_in(1, 2) }
+  tower.at(a, 1, :open)
+  for _ in 0..99 { tower.key_in(5, 9) }
+  expect tower.said().ends_with("100: A, 101: wait")
+  tower.at(a, 2, :open)
+  expect tower.said() == "101: A, A to 5 up"
+}
+
 test "a blocked door sends those who are waiting to another car" {
   var tower = tower_with([1, 20])
   tower.key_in(3, 8)

@@ -133,7 +133,7 @@ test "a caller on a low floor isn't passed by for as long as a rush above lasts"
   run.play(:call(8, 1, 6))
   run.play(:call(2, 1, 1))
   while run.model.waiting.any(person => person.from == 2) {
-    expect run.now < 10m
+    expect run.now < 3m + 140s  // The calls of the first 3 minutes still have to be served.
     run.play(:call(8, 1, 3))
     run.play(:pass(6))
   }
