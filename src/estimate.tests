@@ -40,3 +40,83 @@ test "nobody is left out of the total" (work: Plan) {
   )
   expect work.total_wait() >= floors * 2
 }
+
+// A plain model, which moves a car one floor at a time. It shares no code with route.stet.
+data PlainCar { floor: Int, way: Int, riders: List<Int>, callers: List<Trip>, room: Int }
+
+fn PlainCar.has_work_ahead(self) -> Bool {
+  @riders.any(to => (to - @floor) * @way > 0)
+    or (@room > 0 and @callers.any(trip => (trip.from - @floor) * @way > 0))
+}
+
+fn PlainCar.next_boarder(self) -> Int? {
+  if @room == 0 { return none }
+  @callers.find_where(trip => trip.from == @floor and (trip.to - @floor) * @way > 0)
+}
+
+fn plain_total(work: Plan, callers: [Trip]) -> Int {
+  var clock = 0, total = 0
+  var car = PlainCar {
+    floor: work.position.floor,
+    way: if work.position.heading is :up { 1 } else { -1 },
+    riders: work.drop_offs.map(floor => Int(floor)),
+    callers,
+    room: work.room,
+  }
+
+  if work.position.is_underway {
+    must_turn = not car.has_work_ahead()
+    car.floor += car.way
+    clock += 2
+    if must_turn { car.way = -car.way }
+  }
+
+  while not car.riders.is_empty() or not car.callers.is_empty() {
+    var has_stopped = false
+    while car.riders.find(car.floor) is some(at) {
+      _ = car.riders.remove(at)
+      car.room += 1
+      total += clock
+      has_stopped = true
+    }
+
+    if car.next_boarder() is none and not car.has_work_ahead() { car.way = -car.way }
+    while car.next_boarder() is some(at) {
+      car.riders.push(car.callers.remove(at).to)
+      car.room -= 1
+      has_stopped = true
+    }
+
+    car.floor += car.way
+    clock += if has_stopped { 12 } else { 2 }
+  }
+
+  total
+}
+
+// With so few floors, people often share one.
+type Level = Int where -1 <= it <= 4
+type Places = Int where 0 <= it <= 3
+
+test "an estimate is what a car that moves floor by floor would add" (
+  floor: Level,
+  heading: floors.Direction,
+  riders: List<Level>,
+  calls: List<(Level, Level)>,
+  places: Places,
+) {
+  var work = Plan {
+    position: Position { floor, heading, is_underway: each(false, true) },
+    drop_offs: riders.map(to => Floor(to)),
+    pickups: [],
+    room: if riders.is_empty() { places + 1 } else { places },
+  }
+
+  for (from, to) in calls {
+    if from == to { continue }
+    trip = Trip { from, to }
+    expect work.added_wait(trip)
+      == plain_total(work, work.pickups + [trip]) - plain_total(work, work.pickups)
+    work.pickups.push(trip)
+  }
+}
