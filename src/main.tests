@@ -4,8 +4,9 @@ import streams
 import tasks
 import unix
 import server/scenarios { HostProcess, run_command, start_command, wait }
-import ./world { World }
+import ./world { Cab, World }
 
+const capacity_kg = 300
 const keypad_port = 7001
 const car_port = 7002
 const office_port = 7003
@@ -13,7 +14,7 @@ const addresses = "--keypads 127.0.0.1:7001 --cars 127.0.0.1:7002 --office 127.0
 
 fn with_dispatcher(scene: fn(HostProcess)) {
   scenarios.run(main, autostart: false, () => {
-    process = start_command("--top-floor 20 --capacity {world.capacity_kg} {addresses} A B")
+    process = start_command("--top-floor 20 --capacity {capacity_kg} {addresses} A B")
     wait(1s)
     scene(process)
     process.signal(:kill)
@@ -229,6 +230,11 @@ test "a report that can't be written is a failure" with scenarios {
 
 shared port Model = World { tick, hear, is_empty }
 
+fn model_building() -> World {
+  cabs = ["A", "B"].map(name => Cab { name, capacity_kg, floor: 1 })
+  World { lowest_floor: 1, top_floor: 8, cabs }
+}
+
 // Passes what this device hears to the model building, for this long.
 fn Device.relay(edit self, time: Duration) {
   end = Clock.monotonic() + time
@@ -254,7 +260,7 @@ fn use_keypad(floor: Int, ticks: Int) {
 }
 
 test "everyone is delivered when keypads and cars all talk at once"
-    with scenarios, Model = World() {
+    with scenarios, Model = model_building() {
   set_time_limit(120s)
   with_dispatcher(process => {
     simulate(only: [], () => {

@@ -2,12 +2,9 @@
 // dispatcher and hears only its lines, but it knows who is really aboard, so it can check the
 // rules.
 
-pub const top_floor = 8
-pub const capacity_kg = 300
-pub const car_names: List<Text> = ["A", "B"]
 pub const tick_length = 2s
 
-pub data Person { ticket: Int, from: Int, to: Int, car: Text? = none }
+pub data Person { ticket: Int, from: Int, to: Int, called_at: Duration, car: Text? = none }
 
 fn Person.kg(self) -> Int { [100, 100, 100, 45, 70, 85, 60][@ticket % 7] }
 
@@ -17,7 +14,8 @@ fn Person.way(self) -> Str {
 
 pub data Cab {
   name: Text,
-  floor: Int = 1,
+  capacity_kg: Int,
+  floor: Int,
   motion: Int = 0,  // floors per tick
   last_motion: Int = 0,
   open_ticks: Int = 0,  // how much longer its doors stay open
@@ -34,7 +32,7 @@ pub data Cab {
 }
 
 fn Cab.load(self) -> Int { @riders.sum(rider => rider.kg()) }
-pub fn Cab.is_full(self) -> Bool { @load() + 75 > capacity_kg }
+pub fn Cab.is_full(self) -> Bool { @load() + 75 > @capacity_kg }
 
 pub fn Cab.report(self) -> Text {
   doors = if @is_blocked { "blocked" } else if @open_ticks > 0 { "open" } else { "closed" }
@@ -74,7 +72,6 @@ fn Cab.move(edit self) {
 
   @floor += @motion
   @last_motion = @motion
-  expect 1 <= @floor <= top_floor
   if @stop is none or @stop == @floor { @motion = 0 }
 }
 
@@ -105,21 +102,28 @@ fn Cab.invites(self, person: Person) -> Bool {
   @open_ticks > 0 and person.car == @name and person.from == @floor and person.way() == @lantern
 }
 
-pub data World { cabs: List<Cab>, waiting: List<Person> = [], tickets: Int = 0 }
-
-pub fn World.new() -> World { World { cabs: car_names.map(name => Cab { name }) } }
+pub data World {
+  lowest_floor: Int,
+  top_floor: Int,
+  cabs: List<Cab>,
+  waiting: List<Person> = [],
+  tickets: Int = 0,
+  now: Duration = 0s,
+}
 
 // Lets one car and the people at its doors act, and returns the car's report.
 pub fn World.tick(edit self, car: Size) -> Text {
   @cabs[car].tick(edit @waiting)
   @cabs[car].line_up(@waiting)
+  expect @lowest_floor <= @cabs[car].floor <= @top_floor
   @cabs[car].report()
 }
 
 pub fn World.hear(edit self, line: Str) {
   words = line.words().list()
   if words is ["ticket", ticket, "from", from, "to", to, ..] {
-    @answer(Person { ticket: number(ticket), from: number(from), to: number(to) }, words[6..])
+    caller = Person { ticket: number(ticket), from: number(from), to: number(to), called_at: @now }
+    @answer(caller, words[6..])
   } else {
     edit cab = @cabs.first_where(each => each.name == words[0]) else panic("unexpected: {line}")
     cab.obey(words[1..])
@@ -135,11 +139,24 @@ fn World.answer(edit self, caller: Person, answer: [Str]) {
   // Someone who is already aboard doesn't see the keypad.
   at = @waiting.find_where(person => person.ticket == caller.ticket) else return
   match answer {
-    ["take", car] => @waiting[at].car = car
+    ["take", car] => {
+      expect not @is_overtaking(@waiting[at], car)
+      @waiting[at].car = car
+    }
     ["wait"] => @waiting[at].car = none
     ["canceled"] => _ = @waiting.remove(at)
     else => panic("unexpected: {answer}")
   }
+}
+
+// Returns whether this car has yet to reach someone who called over 3 minutes earlier.
+fn World.is_overtaking(self, caller: Person, car: Str) -> Bool {
+  cab = @cabs.first_where(each => each.name == car) else panic("no such car: {car}")
+  @waiting.any(
+    other => other.car == car
+      and other.from != cab.floor
+      and caller.called_at - other.called_at > 3m
+  )
 }
 
 pub fn World.is_empty(self) -> Bool {
