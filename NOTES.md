@@ -28,6 +28,8 @@
   back in service once it starts or stops, or its doors open or close.
 - A call changes cars only when its car stops taking passengers, never for a better estimate.
 - Doors that have closed on riders don't reopen for a latecomer.
+- Someone who is sent to a car that already stands open has their floor served in any case. If it
+  reports closed doors within 3 s, it may not have heard of them, so they keep their call too.
 - If a car misses a rider's floor, it goes back there at the end of its sweep.
 - Calls are given cars oldest first. A call waits while every car in service has 100 people to serve,
   or has yet to pick up a call that is over 3 minutes older.

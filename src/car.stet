@@ -7,6 +7,9 @@ pub const person_kg = 75  // This is the standard passenger by which elevators a
 const heavy_person_kg = 100
 const patience = 30s  // how long a car with something to do may stay at one floor
 
+// For this long after a command is sent, reports may still come from before the car heard it.
+pub const max_round_trip = 3s
+
 pub type Kilograms = Int where 0 <= it <= 2_147_483_647
 pub type Capacity = Int where person_kg <= it <= 2_147_483_647
 
@@ -238,6 +241,13 @@ pub fn Car.steer(edit self, pickups: [Trip], now: Duration) -> Command? {
 }
 
 fn Car.next_command(self, pickups: [Trip]) -> Command {
+  // An open car keeps an invitation until its next report, so that it has time to act on it.
+  if @is_open_for_boarding()
+      and @last_command is some(:stop(floor, some(way)))
+      and floor == @report.floor {
+    return :stop(floor, way)
+  }
+
   position = @position()
   stop = route.next_stop(position, @drop_offs, pickups) else return @command_without_work()
   :stop(stop, route.boarding_direction(position.stopped_at(stop), @drop_offs, pickups))

@@ -1,5 +1,5 @@
 // The dispatcher's decisions. It takes events and the time, and leaves notices to be sent.
-import ./car { Capacity, Car, Command, Condition, Report }
+import ./car { Capacity, Car, Command, Condition, Report, max_round_trip }
 import ./floors { Floor, Trip }
 import ./waiting { Call, CarId, KeypadId, Waiting }
 
@@ -58,6 +58,11 @@ pub fn Tower.call(edit self, keypad: KeypadId, trip: Trip, now: Duration) {
 }
 
 pub fn Tower.observe(edit self, id: CarId, report: Report, now: Duration) {
+  // It may have closed its doors before it heard that it should wait.
+  if not report.has_open_doors() or report.floor != @cars[id].report.floor {
+    @waiting.recall_latecomers(id, now - max_round_trip)
+  }
+
   // By the time a car says that it's open, its callers may have stepped in and filled it.
   if report.has_open_doors() and @cars[id].takes_passengers() { @open_doors(id, report.floor, now) }
   @change_car(id, (edit car) => car.observe(report))
@@ -69,8 +74,12 @@ fn Tower.open_doors(edit self, id: CarId, floor: Floor, now: Duration) {
   if floor != @cars[id].report.floor { @waiting.finish_boarding(id) }
 
   @change_car(id, (edit car) => car.observe(Report { ..car.report, floor, activity: :open }))
+  @board(id, now, is_late: false)
+}
+
+fn Tower.board(edit self, id: CarId, now: Duration, is_late: Bool) {
   if @cars[id].board(@waiting.pickups(id)) is some(way) {
-    @waiting.start_boarding(id, floor, way, now)
+    @waiting.start_boarding(id, @cars[id].report.floor, way, now, is_late)
   }
 }
 
@@ -134,6 +143,9 @@ fn Tower.steer(edit self, id: CarId, now: Duration) {
   if @cars[id].steer(@waiting.pickups(id), now) is some(command) {
     @notices.push(:command(id, command))
   }
+
+  // Someone who is sent to an open car may step in before it reports again.
+  if @cars[id].is_open_for_boarding() { @board(id, now, is_late: true) }
 }
 
 fn Tower.assign_calls(edit self) {

@@ -230,6 +230,47 @@ test "a person who boarded before the door was blocked isn't counted twice" {
   }
 }
 
+// Returns a tower whose car stands open at floor 3 with a rider for 9, and has just been asked to
+// wait for a latecomer who is going to 6.
+fn tower_with_latecomer() -> Tower {
+  var tower = tower_with([3])
+  tower.key_in(3, 9)
+  tower.at(a, 3, :open, 70)
+  tower.key_in(3, 6, now: 4s)
+  tower.check_deadlines(4s)
+  expect tower.said() == "1: A, A to 3 up, A to 9, 2: A, A to 3 up"
+  tower
+}
+
+test "a latecomer keeps their call if the car may have closed before it heard of them" {
+  var tower = tower_with_latecomer()
+  tower.at(a, 3, :open, 75, now: 5s)
+  tower.at(a, 3, :closed, 75, now: 7s)
+  tower.at(a, 6, :open, 75, now: 20s)
+  tower.at(a, 9, :open, now: 40s)
+  expect tower.said() == "A to 6, A to 9, A to 3 up"
+}
+
+test "a latecomer is aboard if the doors stayed open for over 3 seconds" {
+  var tower = tower_with_latecomer()
+  tower.at(a, 3, :open, 140, now: 5s)
+  tower.at(a, 3, :closed, 140, now: 7s + 1us)
+  expect tower.waiting.requests.is_empty()
+}
+
+test "a latecomer who steps in before the car has answered is delivered" {
+  var tower = tower_with_latecomer()
+  match each(0..4) {
+    0 => tower.lose_contact(a, 5s)
+    1 => tower.reserve(a, 1, 5s)
+    2 => tower.shut_down(5s)
+    else => {}
+  }
+
+  tower.at(a, 3, :closed, 140, now: 6s)
+  expect tower.said().ends_with("A to 6")
+}
+
 test "a car that goes offline loses its callers and keeps its riders" {
   var tower = tower_with([1, 30])
   tower.key_in(1, 9)

@@ -12,19 +12,19 @@ pub type Stage =
   | unanswered  // It needs a car, and its keypad hasn't been told.
   | queued      // It needs a car, and its keypad has been told to wait.
   | assigned(CarId)
-  | boarding(CarId, since: Duration)
+  | boarding(CarId, since: Duration, is_late: Bool)  // If late, it was invited to an open car.
 
 // A request names its car, and no car lists its requests, so two cars can't share one.
 pub data Request { call: Call, stage: Stage }
 
 pub fn Request.car(self) -> CarId? {
   match @stage {
-    :assigned(car) | :boarding(car, _) => car
+    :assigned(car) | :boarding(car, _, _) => car
     :unanswered | :queued => none
   }
 }
 
-fn Request.is_boarding(self, car: CarId) -> Bool { @stage is :boarding(id, _) and id == car }
+fn Request.is_boarding(self, car: CarId) -> Bool { @stage is :boarding(id, _, _) and id == car }
 
 pub type Waiting {
   pub readonly requests: List<Request> = [],
@@ -70,13 +70,32 @@ pub fn Waiting.assign(edit self, at: Size, car: CarId?) {
 }
 
 // The car has opened its doors to its callers at this floor who are going this way.
-pub fn Waiting.start_boarding(edit self, car: CarId, floor: Floor, way: Direction, now: Duration) {
+pub fn Waiting.start_boarding(
+  edit self,
+  car: CarId,
+  floor: Floor,
+  way: Direction,
+  now: Duration,
+  is_late: Bool,
+) {
   claim @requests.size == old @requests.size
   claim every at, request in @requests { request.car() == (old @requests)[at].car() }
 
   for edit request in @requests {
     if request.stage == :assigned(car) and request.call.trip.starts(floor, way) {
-      request.stage = :boarding(car, now)
+      request.stage = :boarding(car, now, is_late)
+    }
+  }
+}
+
+// This car's latecomers go back to waiting for it, if they were invited at this time or later.
+pub fn Waiting.recall_latecomers(edit self, car: CarId, earliest: Duration) {
+  claim @requests.size == old @requests.size
+  claim every at, request in @requests { request.car() == (old @requests)[at].car() }
+
+  for edit request in @requests {
+    if request.stage is :boarding(id, since, true) and id == car and since >= earliest {
+      request.stage = :assigned(car)
     }
   }
 }
@@ -86,7 +105,7 @@ pub fn Waiting.finish_boarding(edit self, car: CarId) {
   claim @requests == (old @requests).filter(request => not request.is_boarding(car))
 
   for request in @requests {
-    if request.stage is :boarding(id, since) and id == car {
+    if request.stage is :boarding(id, since, _) and id == car {
       @times.count_pickup(request.call.trip.from, since - request.call.made_at)
     }
   }
@@ -112,7 +131,7 @@ pub fn Waiting.unassign(edit self, car: CarId, aboard: Size) {
 // Returns the tickets of those to whom this car's doors were opened first.
 fn Waiting.first_boarders(self, car: CarId, count: Size) -> List<Int> {
   boarders = @requests.filter_map(request => match request.stage {
-    :boarding(id, since) if id == car => (since, request.call.ticket)
+    :boarding(id, since, _) if id == car => (since, request.call.ticket)
     else => none
   })
 
@@ -121,12 +140,13 @@ fn Waiting.first_boarders(self, car: CarId, count: Size) -> List<Int> {
 
 // Returns the calls that it has canceled.
 pub fn Waiting.cancel_unless_boarding(edit self) -> List<Call> {
-  claim @requests == (old @requests).filter(request => request.stage is :boarding(_, _))
+  claim @requests == (old @requests).filter(request => request.stage is :boarding(_, _, _))
   claim every request in old @requests { @requests.has(request) or result.has(request.call) }
 
-  canceled =
-    @requests.filter(request => request.stage is not :boarding(_, _)).map(request => request.call)
+  canceled = @requests
+    .filter(request => request.stage is not :boarding(_, _, _))
+    .map(request => request.call)
   for call in canceled { @times.count_canceled(call.trip.from) }
-  @requests.retain(request => request.stage is :boarding(_, _))
+  @requests.retain(request => request.stage is :boarding(_, _, _))
   canceled
 }
