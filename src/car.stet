@@ -1,14 +1,12 @@
 // What the dispatcher knows of one car, and what it tells that car to do.
 import ./estimate { Plan }
 import ./floors { Direction, Floor, Trip }
+import ./invitations { Invitations }
 import ./route { Position }
 
 pub const person_kg = 75  // This is the standard passenger by which elevators are rated.
 const heavy_person_kg = 100
 const patience = 30s  // how long a car with something to do may stay at one floor
-
-// For this long after a command is sent, reports may still come from before the car heard it.
-pub const max_round_trip = 3s
 
 pub type Kilograms = Int where 0 <= it <= 2_147_483_647
 pub type Capacity = Int where person_kg <= it <= 2_147_483_647
@@ -54,6 +52,7 @@ pub type Car {
   has_opened_here: Bool = false,
   load_before_boarding: Kilograms = 0,
   last_command: Command? = none,
+  invitations: Invitations,
   pub readonly deadline: Duration? = none,  // when it will count as stalled
   is_stalled: Bool = false,
   pub readonly movers_floor: Floor? = none,  // where the movers want it, if it's reserved
@@ -79,7 +78,7 @@ spec fn Car.is_ahead(self, floor: Floor) -> Bool {
 }
 
 // A new car is offline until its first report.
-pub fn Car.new(capacity: Capacity) -> Car { Car { capacity } }
+pub fn Car.new(capacity: Capacity) -> Car { Car { capacity, invitations: Invitations() } }
 
 pub fn Car.condition(self) -> Condition {
   if not @is_online { return :offline }
@@ -206,11 +205,24 @@ pub fn Car.board(edit self, pickups: [Trip]) -> Direction? {
   claim if not (old self).takes_passengers() { result is none and @drop_offs == old @drop_offs }
 
   if not @is_open_for_boarding() { return none }
-  way = try route.boarding_direction(@position(), @drop_offs, pickups)
-  @heading = way
-  @drop_offs += pickups.filter(trip => trip.starts(@report.floor, way)).map(trip => trip.to)
-  way
+  here = pickups.filter(trip => trip.from == @report.floor)
+  planned = route.boarding_direction(@position(), @drop_offs, pickups)
+  boarding = if planned is some(way) and @may_show(way) { planned } else { none }
+  if boarding is some(way) {
+    @heading = way
+    @drop_offs += here.filter(trip => trip.direction() == way).map(trip => trip.to)
+  }
+
+  // Those who only may get in keep their calls, but their floors are served too.
+  @drop_offs += here
+    .filter(trip => trip.direction() == planned or @may_show(trip.direction()))
+    .map(trip => trip.to)
+    .filter(floor => not @drop_offs.has(floor))
+  boarding
 }
+
+// Returns whether it may be showing this direction, at the floor where it is.
+pub fn Car.may_show(self, way: Direction) -> Bool { @invitations.has(@report.floor, way) }
 
 // Returns the command to send to the car, or none if it already has the right one.
 pub fn Car.steer(edit self, pickups: [Trip], now: Duration) -> Command? {
@@ -225,6 +237,7 @@ pub fn Car.steer(edit self, pickups: [Trip], now: Duration) -> Command? {
   claim @last_command == if result is none { old @last_command } else { result }
 
   if not @is_online { return none }
+  @invitations.expire(now, open_at: if @report.has_open_doors() { @report.floor } else { none })
   command = @next_command(pickups)
   if command is :hold or (command is :idle and @report.activity is :closed) {
     @reset_deadline()
@@ -237,6 +250,8 @@ pub fn Car.steer(edit self, pickups: [Trip], now: Duration) -> Command? {
 
   if @last_command == command { return none }
   @last_command = command
+  @invitations.mark_replaced(now)
+  if command is :stop(floor, some(way)) { @invitations.add(floor, way) }
   command
 }
 

@@ -8,6 +8,8 @@ fn Car.at(edit self, floor: Floor, activity: Activity, load: Kilograms = 0) {
 fn loaded_car() -> Car {
   var car = Car(300)
   car.at(5, :open)
+  expect car.steer([trip(5, 9)], 0s) == :stop(5, :up)
+  car.at(5, :open)
   expect car.board([trip(5, 9), trip(5, 1), trip(6, 7)]) == :up
   expect car.drop_offs == [9]
   car

@@ -1,6 +1,7 @@
 // The dispatcher's decisions. It takes events and the time, and leaves notices to be sent.
-import ./car { Capacity, Car, Command, Condition, Report, max_round_trip }
+import ./car { Capacity, Car, Command, Condition, Report }
 import ./floors { Floor, Trip }
+import ./invitations { max_round_trip }
 import ./waiting { Call, CarId, KeypadId, Waiting }
 
 // These quotas are far beyond a real crowd. They keep a stuck key from using up memory, and from

@@ -271,6 +271,39 @@ test "a latecomer who steps in before the car has answered is delivered" {
   expect tower.said().ends_with("A to 6")
 }
 
+test "someone who boards on an invitation that was replaced too late is delivered" {
+  var tower = tower_with([1])
+  tower.key_in(5, 2)
+  tower.at(a, 4, :moving(:up), now: 8s)
+  tower.key_in(7, 1, now: 9s)
+  expect tower.said() == "1: A, A to 5 down, 2: A, A to 7 down"
+  if each(false, true) { tower.lose_contact(a, 9s) }
+  tower.check_deadlines(12s)
+  tower.at(a, 5, :open, 70, now: 12s)
+  tower.shut_down(13s)
+  expect tower.said().ends_with("A to 2") and not tower.has_finished()
+}
+
+test "an invitation that was replaced in good time adds no stop" {
+  var tower = tower_with([1])
+  tower.key_in(5, 2)
+  tower.key_in(5, 7)
+  tower.at(a, 2, :moving(:up), now: 3s + 1us)
+  tower.at(a, 5, :open, now: 10s)
+  expect tower.cars[a].drop_offs == [7]
+}
+
+test "doors that reopen by themselves pick nobody up until they show a direction" {
+  var tower = tower_with([3])
+  tower.key_in(3, 9)
+  tower.at(a, 3, :open)
+  tower.at(a, 3, :closed, 70, now: 5s)
+  tower.key_in(3, 6, now: 5s)
+  expect tower.said() == "1: A, A to 3 up, A to 9, 2: A"
+  tower.at(a, 3, :open, 70, now: 6s)
+  expect tower.said() == "A to 3 up"
+}
+
 test "a car that goes offline loses its callers and keeps its riders" {
   var tower = tower_with([1, 30])
   tower.key_in(1, 9)
