@@ -32,6 +32,8 @@
   reports closed doors within 3 s, it may not have heard of them, so they keep their call too.
 - If a car opens for a pickup that was withdrawn in the last 3 s, those who are still to take that car
   keep their calls, and their floors are served in case they got in.
+- If a car falls silent on its way to a pickup, and then comes back with another load or is reserved,
+  it stops at those callers' floors in case they got in.
 - If a car misses a rider's floor, it goes back there at the end of its sweep.
 - Calls are given cars oldest first. A call waits while every car in service has 100 people to serve,
   or has yet to pick up a call that is over 3 minutes older.

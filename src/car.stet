@@ -53,6 +53,7 @@ pub type Car {
   load_before_boarding: Kilograms = 0,
   last_command: Command? = none,
   invitations: Invitations,
+  unconfirmed: List<Trip> = [],             // those whom it had invited when it fell silent
   pub readonly deadline: Duration? = none,  // when it will count as stalled
   is_stalled: Bool = false,
   pub readonly movers_floor: Floor? = none,  // where the movers want it, if it's reserved
@@ -145,6 +146,14 @@ pub fn Car.observe(edit self, report: Report) {
       or (old @heading).distance(old @report.floor, report.floor) < 0
   }
 
+  // While it was silent, it may have opened for its callers and taken them on.
+  unconfirmed = replace(edit @unconfirmed, [])
+  if report.load != @report.load {
+    @presume_aboard(
+      unconfirmed.filter(trip => trip.from == report.floor or report.floor != @report.floor)
+    )
+  }
+
   if @report.turns(report, @heading) { @heading = @heading.opposite() }
   if report.floor != @report.floor { @has_opened_here = false }
   if report.floor != @report.floor or (@is_stalled and @report.stirs(report)) { @reset_deadline() }
@@ -172,6 +181,17 @@ pub fn Car.go_offline(edit self) {
   @reset_deadline()
 }
 
+// Remembers who may get in while the car isn't heard from. Its next report settles that.
+pub fn Car.note_unconfirmed(edit self, pickups: [Trip]) {
+  @unconfirmed += pickups.filter(trip => @invitations.has(trip.from, trip.direction()))
+}
+
+// Sees that the car stops at these people's floors, though they may not have got in.
+fn Car.presume_aboard(edit self, trips: [Trip]) {
+  if @movers_floor is not none { return }
+  @drop_offs += trips.map(trip => trip.to).filter(floor => not @drop_offs.has(floor))
+}
+
 pub fn Car.check_deadline(edit self, now: Duration) {
   if @deadline is some(due) and now >= due {
     @is_stalled = true
@@ -184,7 +204,11 @@ fn Car.reset_deadline(edit self) {
   @deadline = none
 }
 
-pub fn Car.reserve(edit self, floor: Floor) { @movers_floor = floor }
+pub fn Car.reserve(edit self, floor: Floor) {
+  @presume_aboard(replace(edit @unconfirmed, []))  // Once it's reserved, it gains no riders.
+  @movers_floor = floor
+}
+
 pub fn Car.release(edit self) { @movers_floor = none }
 
 // The movers may be riding in it, so their floor is served as any rider's is.
@@ -214,10 +238,7 @@ pub fn Car.board(edit self, pickups: [Trip]) -> Direction? {
   }
 
   // Those who only may get in keep their calls, but their floors are served too.
-  @drop_offs += here
-    .filter(trip => trip.direction() == planned or @may_show(trip.direction()))
-    .map(trip => trip.to)
-    .filter(floor => not @drop_offs.has(floor))
+  @presume_aboard(here.filter(trip => trip.direction() == planned or @may_show(trip.direction())))
   boarding
 }
 

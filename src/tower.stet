@@ -123,6 +123,10 @@ pub fn Tower.check_deadlines(edit self, now: Duration) {
 // Anything that may change a car's condition goes through here, so that its callers are settled.
 fn Tower.change_car(edit self, id: CarId, change: fn(edit Car)) {
   change(edit @cars[id])
+  if @cars[id].condition() is :offline | :stalled {
+    @cars[id].note_unconfirmed(@waiting.pickups(id))
+  }
+
   car = @cars[id]
   if not car.takes_passengers() { @waiting.unassign(id, car.boarded_by_load()) }
   if not car.is_open_for_boarding() { @waiting.finish_boarding(id) }

@@ -317,6 +317,28 @@ test "a car that goes offline loses its callers and keeps its riders" {
   expect tower.said() == "A to 9"
 }
 
+test "someone who boards while their car is out of touch is delivered once it's back" {
+  var tower = tower_with([1, 30])
+  tower.key_in(3, 9)
+  tower.key_in(5, 7)
+  if each(false, true) { tower.check_deadlines(30s) }
+  tower.lose_contact(a, 31s)
+  if each(false, true) { tower.reserve(a, 1, 32s) }
+  _ = tower.said()
+  tower.at(a, each(3, 4), :closed, 70, now: 33s)
+  expect tower.said() == "A to 9"
+}
+
+test "a car that comes back with the same load has picked nobody up" {
+  var tower = tower_with([1, 30])
+  tower.key_in(3, 9)
+  tower.lose_contact(a, 1s)
+  _ = tower.said()
+  tower.at(a, 3, :closed, now: 20s)
+  tower.at(a, 3, :open, 70, now: 25s)
+  expect tower.said() == "A idle"
+}
+
 test "doors that are held for 30 seconds count as blocked until they close" {
   var tower = tower_with([1])
   tower.at(a, 1, :open)
