@@ -231,7 +231,7 @@ pub fn Car.board(edit self, pickups: [Trip]) -> Direction? {
   if not @is_open_for_boarding() { return none }
   here = pickups.filter(trip => trip.from == @report.floor)
   planned = route.boarding_direction(@position(), @drop_offs, pickups)
-  boarding = if planned is some(way) and @may_show(way) { planned } else { none }
+  boarding = if planned is some(way) and @is_told_to_show(way) { planned } else { none }
   if boarding is some(way) {
     @heading = way
     @drop_offs += here.filter(trip => trip.direction() == way).map(trip => trip.to)
@@ -242,8 +242,13 @@ pub fn Car.board(edit self, pickups: [Trip]) -> Direction? {
   boarding
 }
 
+// Returns whether its latest command is to show this direction, at the floor where it is.
+pub fn Car.is_told_to_show(self, way: Direction) -> Bool {
+  @invitations.is_current(@report.floor, way)
+}
+
 // Returns whether it may be showing this direction, at the floor where it is.
-pub fn Car.may_show(self, way: Direction) -> Bool { @invitations.has(@report.floor, way) }
+fn Car.may_show(self, way: Direction) -> Bool { @invitations.has(@report.floor, way) }
 
 // Returns the command to send to the car, or none if it already has the right one.
 pub fn Car.steer(edit self, pickups: [Trip], now: Duration) -> Command? {
@@ -259,6 +264,7 @@ pub fn Car.steer(edit self, pickups: [Trip], now: Duration) -> Command? {
 
   if not @is_online { return none }
   @invitations.expire(now, open_at: if @report.has_open_doors() { @report.floor } else { none })
+  if @has_closed_too_soon(pickups) { @has_opened_here = false }
   command = @next_command(pickups)
   if command is :hold or (command is :idle and @report.activity is :closed) {
     @reset_deadline()
@@ -274,6 +280,16 @@ pub fn Car.steer(edit self, pickups: [Trip], now: Duration) -> Command? {
   @invitations.mark_replaced(now)
   if command is :stop(floor, some(way)) { @invitations.add(floor, way) }
   command
+}
+
+// An empty car that closed before it heard of a latecomer holds nobody up by opening again.
+fn Car.has_closed_too_soon(self, pickups: [Trip]) -> Bool {
+  @report.activity is :closed
+    and @report.load == 0
+    and @is_told_to_show(@heading)
+    and @drop_offs.all(
+      floor => pickups.any(trip => trip.from == @report.floor and trip.to == floor)
+    )
 }
 
 fn Car.next_command(self, pickups: [Trip]) -> Command {

@@ -15,8 +15,12 @@ pub fn Invitations.has(self, floor: Floor, way: Direction) -> Bool {
   @sent.any(each => each.floor == floor and each.way == way)
 }
 
+pub fn Invitations.is_current(self, floor: Floor, way: Direction) -> Bool {
+  @sent.has(Invitation { floor, way })
+}
+
 pub fn Invitations.add(edit self, floor: Floor, way: Direction) {
-  claim @has(floor, way)
+  claim @is_current(floor, way)
 
   @sent.retain(each => each.floor != floor or each.way != way)
   @sent.push(Invitation { floor, way })

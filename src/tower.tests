@@ -304,6 +304,21 @@ test "doors that reopen by themselves pick nobody up until they show a direction
   expect tower.said() == "A to 3 up"
 }
 
+test "a withdrawn invitation is sent again if the doors open after all" {
+  var tower = tower_with_latecomer()
+  tower.at(a, 3, :closed, 70, now: 5s)
+  tower.at(a, 3, :open, 70, now: 6s)
+  expect tower.said() == "A to 6, A to 3 up"
+}
+
+test "an empty car that closed too soon opens again for its caller" {
+  var tower = tower_with([3])
+  tower.at(a, 3, :open)
+  tower.key_in(3, 6, now: 4s)
+  tower.at(a, 3, :closed, now: 5s)
+  expect tower.said() == "1: A, A to 3 up"
+}
+
 test "a car that goes offline loses its callers and keeps its riders" {
   var tower = tower_with([1, 30])
   tower.key_in(1, 9)
