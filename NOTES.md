@@ -30,8 +30,8 @@
 - Doors that have closed on riders don't reopen for a latecomer.
 - Someone who is sent to a car that already stands open has their floor served in any case. If it
   reports closed doors within 3 s, it may not have heard of them, so they keep their call too.
-- If a car opens for a pickup that was withdrawn in the last 3 s, those who are still to take that car
-  keep their calls, and their floors are served in case they got in.
+- If a car opens for a pickup that was withdrawn, before any later command has stood for 3 s, those
+  who are still to take that car keep their calls, and their floors are served in case they got in.
 - If a car falls silent on its way to a pickup, and then comes back with another load or is reserved,
   it stops at those callers' floors in case they got in.
 - If a car misses a rider's floor, it goes back there at the end of its sweep.

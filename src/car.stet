@@ -1,7 +1,7 @@
 // What the dispatcher knows of one car, and what it tells that car to do.
 import ./estimate { Plan }
 import ./floors { Direction, Floor, Trip }
-import ./invitations { Invitations }
+import ./invitations { Invitation, Invitations }
 import ./route { Position }
 
 pub const person_kg = 75  // This is the standard passenger by which elevators are rated.
@@ -37,6 +37,10 @@ pub type Command =
   | stop(Floor, boarding: Direction?)  // Go there and open the doors.
   | idle                               // Come to rest, with the doors closed.
   | hold                               // Stay here, with the doors open.
+
+fn Command.invitation(self) -> Invitation? {
+  if self is :stop(floor, some(way)) { Invitation { floor, way } } else { none }
+}
 
 // A stalled car has spent too long at one floor: its doors are held, it's stuck, or it's silent.
 // A reserved car becomes ready once it's standing open at the movers' floor, with nobody to
@@ -177,6 +181,7 @@ pub fn Car.observe(edit self, report: Report) {
 // Its riders' floors are kept for when it's back.
 pub fn Car.go_offline(edit self) {
   @is_online = false
+  @invitations.note_lost_connection()
   @last_command = none
   @reset_deadline()
 }
@@ -244,7 +249,7 @@ pub fn Car.board(edit self, pickups: [Trip]) -> Direction? {
 
 // Returns whether its latest command is to show this direction, at the floor where it is.
 pub fn Car.is_told_to_show(self, way: Direction) -> Bool {
-  @invitations.is_current(@report.floor, way)
+  @invitations.current == Invitation { floor: @report.floor, way }
 }
 
 // Returns whether it may be showing this direction, at the floor where it is.
@@ -277,8 +282,7 @@ pub fn Car.steer(edit self, pickups: [Trip], now: Duration) -> Command? {
 
   if @last_command == command { return none }
   @last_command = command
-  @invitations.mark_replaced(now)
-  if command is :stop(floor, some(way)) { @invitations.add(floor, way) }
+  @invitations.note_command(command.invitation(), now)
   command
 }
 

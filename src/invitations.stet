@@ -5,32 +5,32 @@ import ./floors { Direction, Floor }
 // For this long after a command is sent, reports may still come from before the car heard it.
 pub const max_round_trip = 3s
 
-data Invitation { floor: Floor, way: Direction, replaced_at: Duration? = none }
+pub data Invitation { floor: Floor, way: Direction }
 
-pub type Invitations { sent: List<Invitation> = [] }
+pub type Invitations {
+  pub readonly current: Invitation? = none,  // the one in the latest command
+  recent: List<Invitation> = [],
+  commanded_at: Duration? = none,  // when the latest command was sent, unless it may be lost
+}
 
 pub fn Invitations.new() -> Invitations { Invitations {} }
 
 pub fn Invitations.has(self, floor: Floor, way: Direction) -> Bool {
-  @sent.any(each => each.floor == floor and each.way == way)
+  @recent.has(Invitation { floor, way })
 }
 
-pub fn Invitations.is_current(self, floor: Floor, way: Direction) -> Bool {
-  @sent.has(Invitation { floor, way })
+pub fn Invitations.note_command(edit self, invitation: Invitation?, now: Duration) {
+  @current = invitation
+  @commanded_at = now
+  if invitation is some(sent) { _ = @recent.push_unique(sent) }
 }
 
-pub fn Invitations.add(edit self, floor: Floor, way: Direction) {
-  claim @is_current(floor, way)
+pub fn Invitations.note_lost_connection(edit self) { @commanded_at = none }
 
-  @sent.retain(each => each.floor != floor or each.way != way)
-  @sent.push(Invitation { floor, way })
-}
-
-pub fn Invitations.mark_replaced(edit self, now: Duration) {
-  for edit each in @sent { each.replaced_at = each.replaced_at else now }
-}
-
-// A car that is open at a floor goes on showing its direction there until it closes.
+// A moving car ignores a stop that it has passed, so only a command that has stood for a whole
+// round trip is known to have replaced the others. An open car shows its direction until it closes.
 pub fn Invitations.expire(edit self, now: Duration, open_at: Floor?) {
-  @sent.retain(each => each.floor == open_at or now - (each.replaced_at else now) <= max_round_trip)
+  if @commanded_at is some(sent_at) and now - sent_at > max_round_trip {
+    @recent.retain(each => each == @current or each.floor == open_at)
+  }
 }

@@ -284,6 +284,24 @@ test "someone who boards on an invitation that was replaced too late is delivere
   expect tower.said().ends_with("A to 2") and not tower.has_finished()
 }
 
+test "an invitation outlasts a replacement that is lost, or that comes too late to be obeyed" {
+  var tower = tower_with([1])
+  tower.key_in(5, 2)
+  tower.at(a, 3, :moving(:up), now: 6s)
+  if each(false, true) {
+    tower.key_in(7, 1, now: 7s)
+    tower.lose_contact(a, 8s)
+  } else {
+    tower.key_in(4, 8, now: 7s)
+    tower.key_in(7, 1, now: 7s)
+    tower.at(a, 4, :moving(:up), now: 10s)
+  }
+
+  tower.at(a, 5, :closed, now: 11s)
+  tower.at(a, 5, :open, 70, now: 12s)
+  expect tower.cars[a].drop_offs == [2]
+}
+
 test "an invitation that was replaced in good time adds no stop" {
   var tower = tower_with([1])
   tower.key_in(5, 2)
