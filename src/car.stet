@@ -298,11 +298,8 @@ fn Car.has_closed_too_soon(self, pickups: [Trip]) -> Bool {
 
 fn Car.next_command(self, pickups: [Trip]) -> Command {
   // An open car keeps an invitation until its next report, so that it has time to act on it.
-  if @is_open_for_boarding()
-      and @last_command is some(:stop(floor, some(way)))
-      and floor == @report.floor {
-    return :stop(floor, way)
-  }
+  invitation = Command.stop(@report.floor, @heading)
+  if @is_open_for_boarding() and @last_command == invitation { return invitation }
 
   position = @position()
   stop = route.next_stop(position, @drop_offs, pickups) else return @command_without_work()

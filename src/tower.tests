@@ -199,6 +199,16 @@ test "an older call that is moved to an open car boards after those who were the
   expect tower.said() == "3: wait, 4: wait"
 }
 
+test "a latecomer boards last even if they're invited in the instant that the doors open" {
+  var tower = tower_with([1, 1])
+  for _ in 0..5 { tower.key_in(1, 9) }
+  tower.at(b, 1, :open)
+  tower.lose_contact(a, 0s)
+  _ = tower.said()
+  tower.at(b, 1, :open, 300)
+  expect tower.said() == "3: wait, 4: wait, B to 9"
+}
+
 test "people who fill a car before it has said that it's open are still delivered" {
   var tower = tower_with([1])
   tower.key_in(3, 9)

@@ -131,11 +131,11 @@ pub fn Waiting.unassign(edit self, car: CarId, aboard: Size) {
 // Returns the tickets of those to whom this car's doors were opened first.
 fn Waiting.first_boarders(self, car: CarId, count: Size) -> List<Int> {
   boarders = @requests.filter_map(request => match request.stage {
-    :boarding(id, since, _) if id == car => (since, request.call.ticket)
+    :boarding(id, since, is_late) if id == car => (since, is_late, request.call.ticket)
     else => none
   })
 
-  boarders.sorted().first_items(count).map(((_, ticket)) => ticket)
+  boarders.sorted().first_items(count).map(((_, _, ticket)) => ticket)
 }
 
 // Returns the calls that it has canceled.
