@@ -4,6 +4,7 @@ import ./building { Building }
 import ./floors { Floor, Trip }
 import ./protocol
 import ./tower { Tower }
+import ./wire { Beats, Wire }
 import ./world { Cab, World }
 
 // These count from a building's first floor and first car, and wrap around in a smaller one.
@@ -17,10 +18,12 @@ type Step =
   | call(from: Level, to: Level, people: Few)
   | pass(Few)
   | hold_doors(Shaft, Ticks, is_blocked: Bool)
+  | reopen(Shaft)
   | get_stuck(Shaft, Ticks)
   | reconnect(Shaft)
   | reserve(Shaft, Level)
   | release(Shaft)
+  | lag(Shaft, commands: Beats, reports: Beats)
 
 type Steps = List<Step> where it.size <= 40
 
@@ -37,7 +40,22 @@ const small_block = Shape { basements: 0, height: 8, capacity_kg: 300, starts: [
 fn Shape.floor(self, level: Level) -> Floor { 1 - @basements + level % @height }
 fn Shape.car(self, shaft: Shaft) -> Size { shaft % @starts.size }
 
-type Run { shape: Shape, layout: Building, tower: Tower, model: World }
+data Connection {
+  commands: Wire = Wire {},
+  reports: Wire = Wire {},
+  lead: Beats = 0,         // how long before the end of each tick its car acts
+  is_terse: Bool = false,  // whether its car reports only when it has to
+  last_report: Text = "",
+}
+
+type Run {
+  shape: Shape,
+  layout: Building,
+  tower: Tower,
+  model: World,
+  connections: List<Connection>,
+  has_lag: Bool = false,
+}
 
 fn Run.new(shape: Shape, is_jostled: Bool) -> Run {
   lowest_floor = shape.floor(0)
@@ -54,6 +72,7 @@ fn Run.new(shape: Shape, is_jostled: Bool) -> Run {
     layout: Building { lowest_floor, top_floor, car_names: cabs.map(cab => cab.name) },
     tower: Tower(cabs.size, shape.capacity_kg),
     model: World { lowest_floor, top_floor, cabs },
+    connections: List.filled(shape.starts.size, Connection {}),
   }
 
   run.tick()
@@ -71,34 +90,85 @@ fn busy_steps(seed: u32) -> List<Step> {
     13 => :reconnect(rng.below(5))
     14 if rng.chance(0.5) => :reserve(rng.below(5), rng.below(levels))
     15 => :release(rng.below(5))
+    16 => :lag(rng.below(5), rng.below(4), rng.below(4))
+    17 => :reopen(rng.below(5))
     else => :pass(rng.between(1, 6))
   })
 }
 
 data Day { shape: Shape, steps: Steps, seed: u32 }
 
-// Plays both kinds of steps, in the day's building and the small block, with and without pushing.
+// Plays both kinds of steps, in the day's building and the small block, with and without pushing
+// and lag.
 fn Run.after(day: Day) -> Run {
   var run = Run(each(small_block, day.shape), is_jostled: each(false, true))
+  if each(false, true) { run.vary_connections(day.seed) }
   steps: List<Step> = if each(false, true) { busy_steps(day.seed) } else { day.steps }
   for step in steps { run.play(step) }
   run
 }
 
+fn Run.vary_connections(edit self, seed: u32) {
+  @has_lag = true
+  var rng = random.new(seed)
+  for edit connection in @connections {
+    connection.commands.lag = rng.below(4)
+    connection.reports.lag = rng.below(4)
+    connection.lead = rng.below(4)
+    connection.is_terse = rng.chance(0.5)
+  }
+}
+
+// Passes on what the tower has said, and the commands that have reached their cars by now.
 fn Run.deliver(edit self) {
-  for notice in @tower.take_notices() { @model.hear(protocol.notice_line(@layout, notice)) }
+  for notice in @tower.take_notices() {
+    line = protocol.notice_line(@layout, notice)
+    if notice is :command(id, _) {
+      @connections[id].commands.send(line, @model.now)
+    } else {
+      @model.hear(line)
+    }
+  }
+
+  for edit connection in @connections {
+    while connection.commands.receive(@model.now) is some(line) { @model.hear(line) }
+  }
 }
 
 fn Run.tick(edit self) {
-  @model.now += world.tick_length
-  for shaft in 0..@model.cabs.size {
-    line = @model.tick(shaft)
+  for beats_left in reverse 0..4 {
+    for edit cab in @model.cabs { cab.line_up(@model.waiting) }
+    @model.now += wire.beat
+    for shaft in 0..@model.cabs.size {
+      if @connections[shaft].lead == beats_left { @move_car(shaft) }
+      @receive_reports(shaft)
+    }
+  }
+}
+
+fn Run.move_car(edit self, shaft: Shaft) {
+  line = @model.tick(shaft)
+  owes_answer = replace(edit @model.cabs[shaft].owes_answer, false)
+  edit connection = @connections[shaft]
+  if connection.is_terse and line == connection.last_report and not owes_answer { return }
+  connection.reports.send(line, @model.now)
+  connection.last_report = line
+}
+
+fn Run.receive_reports(edit self, shaft: Shaft) {
+  while @connections[shaft].reports.receive(@model.now) is some(line) {
     (id, report) = protocol.parse_report(@layout, line) catch _ { panic("refused: {line}") }
     @tower.observe(id, report, @model.now)
-    @tower.check_deadlines(@model.now)
-    @deliver()
-    @check_left_behind(shaft)
   }
+
+  @tower.check_deadlines(@model.now)
+  @deliver()
+
+  // The tower can't act on a full or blocked car until it has heard.
+  connection = @connections[shaft]
+  is_known = connection.reports.in_flight.is_empty()
+    and connection.last_report == @model.cabs[shaft].report()
+  if is_known { @check_left_behind(shaft) }
 }
 
 fn Run.check_left_behind(edit self, shaft: Shaft) {
@@ -106,8 +176,11 @@ fn Run.check_left_behind(edit self, shaft: Shaft) {
   if not (cab.is_blocked or cab.is_reserved or cab.is_full()) { return }
   left_behind = @model.waiting.filter(person => person.car == cab.name)
 
-  // A load can't show who pushed in, so whoever lost their place that way has to call again.
-  expect cab.is_jostled or left_behind.is_empty()
+  // A load can't show who pushed in, and a late report can't show who reached the doors first. So
+  // someone may have to call again, but only if another person has taken their place.
+  expect left_behind.size
+    <= cab.riders.count(rider => rider.is_unnoticed and rider.from == cab.floor)
+  expect cab.is_jostled or @has_lag or left_behind.is_empty()
   @model.waiting.retain(person => person.car != cab.name)
   if @tower.is_shutting_down { return }
   for person in left_behind {
@@ -133,8 +206,20 @@ fn Run.play(edit self, step: Step) {
         cab.is_blocked = is_blocked
       }
     }
+    :reopen(shaft) => @model.cabs[@shape.car(shaft)].is_reopened = true
     :get_stuck(shaft, ticks) => @model.cabs[@shape.car(shaft)].stuck_ticks = ticks
-    :reconnect(shaft) => @tower.lose_contact(@shape.car(shaft), @model.now)
+    :reconnect(shaft) => {
+      edit connection = @connections[@shape.car(shaft)]
+      connection.commands.in_flight.clear()
+      connection.reports.in_flight.clear()
+      connection.last_report = ""
+      @tower.lose_contact(@shape.car(shaft), @model.now)
+    }
+    :lag(shaft, commands, reports) => if @has_lag {
+      edit connection = @connections[@shape.car(shaft)]
+      connection.commands.lag = commands
+      connection.reports.lag = reports
+    }
     :reserve(shaft, level) => {
       @model.cabs[@shape.car(shaft)].is_reserved = true
       @tower.reserve(@shape.car(shaft), @shape.floor(level), @model.now)
@@ -185,7 +270,11 @@ test "a reserved car reaches the movers empty" (day: Day, shaft: Shaft, level: L
   id = run.shape.car(shaft)
   run.tick_until(now => now.tower.conditions()[id] is :ready)
   cab = run.model.cabs[id]
-  expect cab.riders.is_empty() and cab.floor == run.shape.floor(level) and cab.is_held
+  expect cab.riders.is_empty() and cab.floor == run.shape.floor(level)
+
+  // If it closes before it hears that it should hold, it has to open again.
+  if run.has_lag { run.play(:pass(6)) }
+  expect run.model.cabs[id].is_held and run.model.cabs[id].open_ticks > 0
 }
 
 test "a caller on a low floor isn't passed by for as long as a rush above lasts" {

@@ -4,7 +4,14 @@
 
 pub const tick_length = 2s
 
-pub data Person { ticket: Int, from: Int, to: Int, called_at: Duration, car: Text? = none }
+pub data Person {
+  ticket: Int,
+  from: Int,
+  to: Int,
+  called_at: Duration,
+  car: Text? = none,
+  is_unnoticed: Bool = false,  // whether the dispatcher has treated them as waiting while aboard
+}
 
 fn Person.kg(self) -> Int { [100, 100, 100, 45, 70, 85, 60][@ticket % 7] }
 
@@ -20,6 +27,7 @@ pub data Cab {
   last_motion: Int = 0,
   open_ticks: Int = 0,  // how much longer its doors stay open
   is_blocked: Bool = false,
+  is_reopened: Bool = false,  // whether someone has just pressed its door button
   stuck_ticks: Int = 0,
   is_reserved: Bool = false,
   is_held: Bool = false,
@@ -27,8 +35,9 @@ pub data Cab {
   next_lantern: Text = "",
   lantern: Text = "",
   riders: List<Person> = [],
-  line: List<Int> = [],      // the tickets of those who are at its open doors
-  is_jostled: Bool = false,  // whether the last of them push in first
+  line: List<Int> = [],       // the tickets of those who are at its open doors
+  owes_answer: Bool = false,  // whether it has to say again that it's open
+  is_jostled: Bool = false,   // whether the last of them push in first
 }
 
 fn Cab.load(self) -> Int { @riders.sum(rider => rider.kg()) }
@@ -45,10 +54,14 @@ fn Cab.obey(edit self, command: [Str]) {
   @stop = stop
   @next_lantern = command.get(2) else ""
   @is_held = command[0] == "hold"
-  if @stop == @floor and @open_ticks > 0 { @open() }
+  if @stop == @floor and @open_ticks > 0 {
+    @open()
+    @owes_answer = true
+  }
 }
 
 fn Cab.tick(edit self, edit waiting: List<Person>) {
+  is_reopened = replace(edit @is_reopened, false)
   if @stuck_ticks > 0 {
     @stuck_ticks -= 1
   } else if @motion != 0 {
@@ -59,6 +72,8 @@ fn Cab.tick(edit self, edit waiting: List<Person>) {
     if not @is_blocked { @let_in(edit waiting) }
     if @open_ticks > 1 or not @is_held { @open_ticks -= 1 }
     if @open_ticks <= 1 { @is_blocked = false }
+  } else if is_reopened {
+    @reopen()
   } else if @stop is some(floor) {
     @motion = (floor - @floor).sign()
   }
@@ -82,7 +97,14 @@ fn Cab.open(edit self) {
   @riders.retain(rider => rider.to != @floor)
 }
 
-fn Cab.line_up(edit self, waiting: [Person]) {
+// Someone opens the doors by hand, so it shows no direction.
+fn Cab.reopen(edit self) {
+  @lantern = ""
+  @open_ticks = 3
+  @riders.retain(rider => rider.to != @floor)
+}
+
+pub fn Cab.line_up(edit self, waiting: [Person]) {
   invited = waiting.filter(person => @invites(person)).map(person => person.ticket)
   @line.retain(ticket => invited.has(ticket))
   for ticket in invited { _ = @line.push_unique(ticket) }
@@ -137,6 +159,12 @@ fn World.answer(edit self, caller: Person, answer: [Str]) {
   }
 
   // Someone who is already aboard doesn't see the keypad.
+  for edit cab in @cabs {
+    for edit rider in cab.riders {
+      if rider.ticket == caller.ticket { rider.is_unnoticed = true }
+    }
+  }
+
   at = @waiting.find_where(person => person.ticket == caller.ticket) else return
   match answer {
     ["take", car] => {
