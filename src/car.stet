@@ -82,6 +82,11 @@ spec fn Car.is_ahead(self, floor: Floor) -> Bool {
   if @heading is :up { floor > @report.floor } else { floor < @report.floor }
 }
 
+// This floor is on its list, or it has just opened there.
+pub spec fn Car.serves(self, floor: Floor) -> Bool {
+  @drop_offs.has(floor) or (@report.floor == floor and @report.activity is :open | :blocked)
+}
+
 // A new car is offline until its first report.
 pub fn Car.new(capacity: Capacity) -> Car { Car { capacity, invitations: Invitations() } }
 
@@ -229,6 +234,11 @@ pub fn Car.board(edit self, pickups: [Trip]) -> Direction? {
     every trip in pickups {
       if trip.starts(@report.floor, way) { @drop_offs.has(trip.to) }
     }
+  }
+
+  // Nobody boards unless the doors are open and the car has been told to show their direction.
+  claim if result is some(way) {
+    @report.activity is :open and @is_told_to_show(way) and @heading == way
   }
 
   claim if not (old self).takes_passengers() { result is none and @drop_offs == old @drop_offs }

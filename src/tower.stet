@@ -2,7 +2,7 @@
 import ./car { Capacity, Car, Command, Condition, Report }
 import ./floors { Floor, Trip }
 import ./invitations { max_round_trip }
-import ./waiting { Call, CarId, KeypadId, Waiting }
+import ./waiting { Call, CarId, KeypadId, Request, Waiting }
 
 // These quotas are far beyond a real crowd. They keep a stuck key from using up memory, and from
 // making estimates so slow that cars miss their stops.
@@ -31,12 +31,31 @@ pub type Tower {
   claim every request in @waiting.requests {
     if request.car() is some(id) { id < @cars.size and @cars[id].takes_passengers() }
   }
+  // Whoever is boarding has their car open in front of them, and their floor on its list.
+  claim every request in @waiting.requests {
+    if request.stage is :boarding(id, _, _) {
+      id < @cars.size
+        and @cars[id].report.activity is :open
+        and @cars[id].report.floor == request.call.trip.from
+        and @cars[id].drop_offs.has(request.call.trip.to)
+    }
+  }
+  // Until shutdown, a call leaves the list only if its own car is to stop at the caller's floor.
+  claim every method {
+    @is_shutting_down
+      or every was in old @waiting.requests { @waiting.lists(was.call) or @carries(was) }
+  }
+  claim every method { @cars.size == old @cars.size }
   // Once shutdown has begun, no ticket is issued.
   claim every method {
     if old @is_shutting_down {
       @is_shutting_down and @waiting.last_ticket == old @waiting.last_ticket
     }
   }
+
+spec fn Tower.carries(self, request: Request) -> Bool {
+  request.car() is some(id) and id < @cars.size and @cars[id].serves(request.call.trip.to)
+}
 
 pub fn Tower.new(car_count: Size, capacity: Capacity) -> Tower {
   Tower { cars: List.filled(car_count, Car(capacity)), waiting: Waiting() }
@@ -66,13 +85,37 @@ pub fn Tower.observe(edit self, id: CarId, report: Report, now: Duration) {
 
   // By the time a car says that it's open, its callers may have stepped in and filled it.
   if report.has_open_doors() and @cars[id].takes_passengers() { @open_doors(id, report.floor, now) }
+  spec opened = self
+  prove @is_shutting_down or every was in old @waiting.requests {
+    @waiting.lists(was.call)
+      or (report.has_open_doors() and @cars[id].report.floor == report.floor and @carries(was))
+  }
+
+  prove every was in old @waiting.requests {
+    every request in @waiting.requests {
+      if request.call == was.call { request.car() is none or request.car() == was.car() }
+    }
+  }
+
   @change_car(id, (edit car) => car.observe(report))
+  prove if report.has_open_doors() and opened.cars[id].report.floor == report.floor {
+    every request: Request {
+      if opened.carries(request) { @carries(request) }
+    }
+  }
+
+  prove @is_shutting_down
+    or every was in old @waiting.requests { @waiting.lists(was.call) or @carries(was) }
   @dispatch(now)
 }
 
 fn Tower.open_doors(edit self, id: CarId, floor: Floor, now: Duration) {
-  // It may not have said that it left its last stop.
-  if floor != @cars[id].report.floor { @waiting.finish_boarding(id) }
+  claim @cars[id].report.floor == floor
+  claim every request in @waiting.requests {
+    request.car() is none or any was in old @waiting.requests {
+      was.call == request.call and was.car() == request.car()
+    }
+  }
 
   @change_car(id, (edit car) => car.observe(Report { ..car.report, floor, activity: :open }))
   @board(id, now, is_late: false)
@@ -116,12 +159,45 @@ pub fn Tower.has_finished(self) -> Bool {
 pub fn Tower.next_deadline(self) -> Duration? { @cars.filter_map(car => car.deadline).min() }
 
 pub fn Tower.check_deadlines(edit self, now: Duration) {
-  for id in 0..@cars.size { @change_car(id, (edit car) => car.check_deadline(now)) }
+  for id in 0..@cars.size {
+    invariant @is_shutting_down or every was in old @waiting.requests {
+      if was.car() is some(car) and car < id {
+        @waiting.lists(was.call) or @carries(was)
+      } else {
+        @waiting.requests.has(was)
+      }
+    }
+
+    invariant every request in @waiting.requests {
+      request.car() is none or (old @waiting.requests).has(request)
+    }
+
+    prove every was in old @waiting.requests {
+      every request in @waiting.requests {
+        if request.call == was.call { request.car() is none or request == was }
+      }
+    }
+
+    spec before = self
+    @change_car(id, (edit car) => car.check_deadline(now))
+    prove every request: Request {
+      if request.car() != id and before.carries(request) { @carries(request) }
+    }
+  }
+
   @dispatch(now)
 }
 
 // Anything that may change a car's condition goes through here, so that its callers are settled.
 fn Tower.change_car(edit self, id: CarId, change: fn(edit Car)) {
+  claim every was in old @waiting.requests { was.is_boarding(id) or @waiting.lists(was.call) }
+  claim every was in old @waiting.requests { was.car() == id or @waiting.requests.has(was) }
+  claim every other in 0..@cars.size { other == id or @cars[other] == (old @cars)[other] }
+  claim every request in @waiting.requests {
+    request.car() is none or (old @waiting.requests).has(request)
+  }
+
+  last_floor = @cars[id].report.floor
   change(edit @cars[id])
   if @cars[id].condition() is :offline | :stalled {
     @cars[id].note_unconfirmed(@waiting.pickups(id))
@@ -129,11 +205,20 @@ fn Tower.change_car(edit self, id: CarId, change: fn(edit Car)) {
 
   car = @cars[id]
   if not car.takes_passengers() { @waiting.unassign(id, car.boarded_by_load()) }
-  if not car.is_open_for_boarding() { @waiting.finish_boarding(id) }
+
+  // It may not have said that it left its last stop.
+  if not car.is_open_for_boarding() or car.report.floor != last_floor {
+    @waiting.finish_boarding(id)
+  }
 }
 
 // Every event ends here.
 fn Tower.dispatch(edit self, now: Duration) {
+  claim @is_shutting_down or every was in old @waiting.requests { @waiting.lists(was.call) }
+  claim every request: Request {
+    if (old self).carries(request) { @carries(request) }
+  }
+
   if @is_shutting_down {
     for call in @waiting.cancel_unless_boarding() { @notices.push(:canceled(call)) }
   } else {

@@ -24,7 +24,7 @@ pub fn Request.car(self) -> CarId? {
   }
 }
 
-fn Request.is_boarding(self, car: CarId) -> Bool { @stage is :boarding(id, _, _) and id == car }
+pub fn Request.is_boarding(self, car: CarId) -> Bool { @stage is :boarding(id, _, _) and id == car }
 
 pub type Waiting {
   pub readonly requests: List<Request> = [],
@@ -44,10 +44,20 @@ pub type Waiting {
       and every at, request in old @requests { @requests[at].call == request.call }
   }
 
+pub spec fn Waiting.lists(self, call: Call) -> Bool {
+  any request in @requests { request.call == call }
+}
+
 pub fn Waiting.new() -> Waiting { Waiting { times: WaitTimes() } }
 
 // Returns the trips that this car still has to pick up.
 pub fn Waiting.pickups(self, car: CarId) -> List<Trip> {
+  claim every request in @requests {
+    if request.stage == :assigned(car) { result.has(request.call.trip) }
+  }
+
+  claim result.size == @requests.count(request => request.stage == :assigned(car))
+
   @requests.filter(request => request.stage == :assigned(car)).map(request => request.call.trip)
 }
 
@@ -57,6 +67,9 @@ pub fn Waiting.oldest_call(self, car: CarId) -> Duration? {
 }
 
 pub fn Waiting.add(edit self, keypad: KeypadId, trip: Trip, now: Duration) {
+  claim @requests.size == old @requests.size + 1
+  claim @requests.last()?.call == Call { ticket: @last_ticket, keypad, trip, made_at: now }
+
   @last_ticket += 1
   call = Call { ticket: @last_ticket, keypad, trip, made_at: now }
   @requests.push(Request { call, stage: :unanswered })
@@ -81,6 +94,17 @@ pub fn Waiting.start_boarding(
   claim @requests.size == old @requests.size
   claim every at, request in @requests { request.car() == (old @requests)[at].car() }
 
+  // It marks all of them, and nobody else.
+  claim every at, was in old @requests {
+    if was.stage == :assigned(car)
+        and was.call.trip.from == floor
+        and (was.call.trip.to > floor) == (way is :up) {
+      @requests[at].stage == :boarding(car, now, is_late)
+    } else {
+      @requests[at] == was
+    }
+  }
+
   for edit request in @requests {
     if request.stage == :assigned(car) and request.call.trip.starts(floor, way) {
       request.stage = :boarding(car, now, is_late)
@@ -92,6 +116,13 @@ pub fn Waiting.start_boarding(
 pub fn Waiting.recall_latecomers(edit self, car: CarId, earliest: Duration) {
   claim @requests.size == old @requests.size
   claim every at, request in @requests { request.car() == (old @requests)[at].car() }
+  claim every at, was in old @requests {
+    if was.stage is :boarding(id, since, true) and id == car and since >= earliest {
+      @requests[at].stage == :assigned(car)
+    } else {
+      @requests[at] == was
+    }
+  }
 
   for edit request in @requests {
     if request.stage is :boarding(id, since, true) and id == car and since >= earliest {
@@ -119,6 +150,11 @@ pub fn Waiting.unassign(edit self, car: CarId, aboard: Size) {
   claim every at, request in @requests {
     request.car() is none
       or (request == (old @requests)[at] and (request.car() != car or request.is_boarding(car)))
+  }
+
+  // Other cars keep their calls, and a call that loses its car is owed a new answer.
+  claim every at, was in old @requests {
+    @requests[at] == was or (was.car() == car and @requests[at].stage is :unanswered)
   }
 
   kept = @first_boarders(car, aboard)
