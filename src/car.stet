@@ -135,6 +135,8 @@ fn Car.position(self) -> Position {
 
 pub fn Car.plan(self, take pickups: List<Trip>) -> Plan {
   require @takes_passengers()
+  claim result.position.floor == @report.floor and result.position.heading == @heading
+  claim result.drop_offs == @drop_offs and result.pickups == pickups
 
   // The load leaves out people who are about to step in, and the count leaves out their luggage.
   room_by_count = max(@capacity / person_kg - @drop_offs.size, 0)

@@ -239,14 +239,54 @@ fn Tower.steer(edit self, id: CarId, now: Duration) {
 }
 
 fn Tower.assign_calls(edit self) {
+  // A call that has a car keeps it.
+  claim @waiting.requests.size == old @waiting.requests.size
+  claim every at, was in old @waiting.requests {
+    @waiting.requests[at].call == was.call and (was.car() is none or @waiting.requests[at] == was)
+  }
+
+  // Any other gets the best car, given all that has been assigned before it.
+  claim before Waiting.assign(list, at, choice) {
+    choice is none
+      or (last Tower.best_car(tower, call) returned best
+        and best == choice
+        and tower.waiting.requests == list.requests
+        and list.requests.get(at)?.call == call)
+  }
+
+  // It's left without one only if no car can take it.
+  claim every request in @waiting.requests {
+    request.car() is not none or @has_no_car_for(request.call)
+  }
+
   var is_anyone_queued = false
   for at in 0..@waiting.requests.size {
+    invariant every earlier in 0..at {
+      @waiting.requests[earlier].car() is not none
+        or (is_anyone_queued and @has_no_car_for(@waiting.requests[earlier].call))
+    }
+
+    invariant if is_anyone_queued {
+      every later in at..@waiting.requests.size { @has_no_car_for(@waiting.requests[later].call) }
+    }
+
     request = @waiting.requests[at]
     if request.car() is not none { continue }
 
     // If no car can take an older call, none can take this one.
     choice = if is_anyone_queued { none } else { @best_car(request.call) }
+    spec before = self
+    prove if choice is none {
+      every later in at..@waiting.requests.size { @has_no_car_for(@waiting.requests[later].call) }
+    }
+
     @waiting.assign(at, choice)
+    prove if choice is none {
+      every call: Call {
+        if before.has_no_car_for(call) { @has_no_car_for(call) }
+      }
+    }
+
     if choice is some(id) {
       @notices.push(:take_car(request.call, id))
     } else {
@@ -262,15 +302,26 @@ fn Tower.best_car(self, call: Call) -> CarId? {
     every id in 0..@cars.size { not @can_take(id, call) }
   }
 
+  // No car would add less to everyone's wait, and a tie goes to the first.
+  claim every id in 0..@cars.size {
+    if @added_wait(id, call) is some(seconds) {
+      result is some(best)
+        and @added_wait(best, call) is some(least)
+        and (least < seconds or (least == seconds and best <= id))
+    }
+  }
+
   cheapest(List.filled_by(@cars.size, id => @added_wait(id, call)))
 }
 
 // Returns the position of the smallest estimate.
 fn cheapest(estimates: [Int?]) -> CarId? {
   claim if result is some(best) { best < estimates.size and estimates[best] is not none }
-  claim every estimate in estimates {
+  claim every id, estimate in estimates {
     if estimate is some(seconds) {
-      result is some(best) and estimates[best] is some(least) and least <= seconds
+      result is some(best)
+        and estimates[best] is some(least)
+        and (least < seconds or (least == seconds and best <= id))
     }
   }
 
@@ -281,12 +332,33 @@ fn cheapest(estimates: [Int?]) -> CarId? {
 // Returns none if this car can't take the call.
 fn Tower.added_wait(self, id: CarId, call: Call) -> Int? {
   claim (result is not none) == @can_take(id, call)
+  claim if result is some(seconds) {
+    seconds == @cars[id].plan(@waiting.pickups(id)).added_wait(call.trip)
+  }
 
   if not @can_take(id, call) { return none }
   @cars[id].plan(@waiting.pickups(id)).added_wait(call.trip)
 }
 
+// The car is in service, has under 100 people to serve, and no pickup that's over 3 minutes older.
+spec fn Tower.is_free_for(self, id: CarId, call: Call) -> Bool {
+  id < @cars.size
+    and @cars[id].takes_passengers()
+    and @cars[id].drop_offs.size
+        + @waiting.requests.count(request => request.stage == :assigned(id))
+      < 100
+    and every request in @waiting.requests {
+      if request.stage == :assigned(id) { call.made_at - request.call.made_at <= 3m }
+    }
+}
+
+spec fn Tower.has_no_car_for(self, call: Call) -> Bool {
+  every id in 0..@cars.size { not @is_free_for(id, call) }
+}
+
 fn Tower.can_take(self, id: CarId, call: Call) -> Bool {
+  claim result == @is_free_for(id, call)
+
   @cars[id].takes_passengers()
     and @cars[id].drop_offs.size + @waiting.pickups(id).size < max_people_per_plan
     and not (@waiting.oldest_call(id) is some(made_at) and call.made_at - made_at > max_overtaking)

@@ -37,6 +37,12 @@ pub type Waiting {
       @requests[earlier].call.ticket < @requests[later].call.ticket
     }
   }
+  // The oldest come first.
+  claim every later in 0..@requests.size {
+    every earlier in 0..later {
+      @requests[earlier].call.made_at <= @requests[later].call.made_at
+    }
+  }
   claim every request in @requests { request.call.ticket <= @last_ticket }
   // No call is forgotten.
   claim every method except [finish_boarding, cancel_unless_boarding] {
@@ -63,10 +69,15 @@ pub fn Waiting.pickups(self, car: CarId) -> List<Trip> {
 
 // Returns when the oldest of those trips was asked for.
 pub fn Waiting.oldest_call(self, car: CarId) -> Duration? {
+  claim every request in @requests {
+    if request.stage == :assigned(car) { result is some(oldest) and oldest <= request.call.made_at }
+  }
+
   @requests.first_where(request => request.stage == :assigned(car))?.call.made_at
 }
 
 pub fn Waiting.add(edit self, keypad: KeypadId, trip: Trip, now: Duration) {
+  require (@requests.last()?.call.made_at else now) <= now
   claim @requests.size == old @requests.size + 1
   claim @requests.last()?.call == Call { ticket: @last_ticket, keypad, trip, made_at: now }
 
