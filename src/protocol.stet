@@ -2,7 +2,7 @@
 import ./building { Building }
 import ./car { Activity, Command, Condition, Kilograms, Report }
 import ./floors { Floor, Trip }
-import ./tower { Notice }
+import ./outbox { Notice }
 import ./waiting { Call, CarId }
 
 pub table BadLine | message: Str {

@@ -2,6 +2,7 @@
 import ./car { Capacity, Car, Command, Condition, Report }
 import ./floors { Floor, Trip }
 import ./invitations { max_round_trip }
+import ./outbox { Notice, Outbox, last_answer }
 import ./waiting { Call, CarId, KeypadId, Request, Waiting }
 
 // These quotas are far beyond a real crowd. They keep a stuck key from using up memory, and from
@@ -14,8 +15,6 @@ const max_people_per_plan = 100
 // lasted.
 const max_overtaking = 3m
 
-pub type Notice = take_car(Call, CarId) | wait(Call) | canceled(Call) | command(CarId, Command)
-
 pub table Refusal | message: Str {
   too_many_calls  | "too many calls are waiting"
   shutting_down   | "shutting down"
@@ -24,7 +23,7 @@ pub table Refusal | message: Str {
 pub type Tower {
   pub readonly cars: List<Car>,
   waiting: Waiting,
-  notices: List<Notice> = [],
+  pub readonly notices: Outbox,
   pub readonly is_shutting_down: Bool = false,
 }
   // Nobody waits for a car that can't take them.
@@ -40,10 +39,26 @@ pub type Tower {
         and @cars[id].drop_offs.has(request.call.trip.to)
     }
   }
-  // Until shutdown, a call leaves the list only if its own car is to stop at the caller's floor.
+  // The last answer to a call names the car that it belongs to, or says to wait if it's queued.
+  claim every request in @waiting.requests {
+    if request.car() is some(id) {
+      last_answer(@notices.history, request.call.ticket) == :take_car(request.call, id)
+    } else if request.stage is :queued {
+      last_answer(@notices.history, request.call.ticket) == :wait(request.call)
+    }
+  }
+  // Calls are canceled only at shutdown.
+  claim @is_shutting_down or every notice in @notices.history { notice is not :canceled(_) }
+  // Every event leaves the tower settled.
+  claim every pub method {
+    if (old self).is_settled() { @is_settled() }
+  }
+  // A call leaves the list only if its own car is to stop at the caller's floor, or its keypad is
+  // told that it's canceled.
   claim every method {
-    @is_shutting_down
-      or every was in old @waiting.requests { @waiting.lists(was.call) or @carries(was) }
+    every was in old @waiting.requests {
+      @waiting.lists(was.call) or @carries(was) or @has_canceled(was.call)
+    }
   }
   claim every method { @cars.size == old @cars.size }
   // Once shutdown has begun, no ticket is issued.
@@ -53,16 +68,24 @@ pub type Tower {
     }
   }
 
+spec fn Tower.is_settled(self) -> Bool {
+  every request in @waiting.requests { request.stage is not :unanswered }
+}
+
+spec fn Tower.has_canceled(self, call: Call) -> Bool { @notices.history.has(:canceled(call)) }
+
 spec fn Tower.carries(self, request: Request) -> Bool {
   request.car() is some(id) and id < @cars.size and @cars[id].serves(request.call.trip.to)
 }
 
 pub fn Tower.new(car_count: Size, capacity: Capacity) -> Tower {
-  Tower { cars: List.filled(car_count, Car(capacity)), waiting: Waiting() }
+  claim result.is_settled()
+
+  Tower { cars: List.filled(car_count, Car(capacity)), waiting: Waiting(), notices: Outbox() }
 }
 
 // Returns what has to be sent, in order, because of the events since the last call.
-pub fn Tower.take_notices(edit self) -> List<Notice> { replace(edit @notices, []) }
+pub fn Tower.take_notices(edit self) -> List<Notice> { @notices.take_all() }
 
 pub fn Tower.conditions(self) -> List<Condition> { @cars.map(car => car.condition()) }
 
@@ -70,6 +93,9 @@ pub fn Tower.wait_report(self) -> Text { @waiting.times.report() }
 
 pub fn Tower.call(edit self, keypad: KeypadId, trip: Trip, now: Duration) {
   claim fails == (old @is_shutting_down or old @waiting.requests.size >= 2000)
+  claim if succeeds {
+    @waiting.lists(Call { ticket: @waiting.last_ticket, keypad, trip, made_at: now })
+  }
 
   if @is_shutting_down { fail Refusal.shutting_down }
   if @waiting.requests.size >= max_waiting { fail Refusal.too_many_calls }
@@ -86,7 +112,7 @@ pub fn Tower.observe(edit self, id: CarId, report: Report, now: Duration) {
   // By the time a car says that it's open, its callers may have stepped in and filled it.
   if report.has_open_doors() and @cars[id].takes_passengers() { @open_doors(id, report.floor, now) }
   spec opened = self
-  prove @is_shutting_down or every was in old @waiting.requests {
+  prove every was in old @waiting.requests {
     @waiting.lists(was.call)
       or (report.has_open_doors() and @cars[id].report.floor == report.floor and @carries(was))
   }
@@ -104,13 +130,13 @@ pub fn Tower.observe(edit self, id: CarId, report: Report, now: Duration) {
     }
   }
 
-  prove @is_shutting_down
-    or every was in old @waiting.requests { @waiting.lists(was.call) or @carries(was) }
+  prove every was in old @waiting.requests { @waiting.lists(was.call) or @carries(was) }
   @dispatch(now)
 }
 
 fn Tower.open_doors(edit self, id: CarId, floor: Floor, now: Duration) {
   claim @cars[id].report.floor == floor
+  claim every was in old @waiting.requests { @waiting.lists(was.call) or @carries(was) }
   claim every request in @waiting.requests {
     request.car() is none or any was in old @waiting.requests {
       was.call == request.call and was.car() == request.car()
@@ -160,7 +186,7 @@ pub fn Tower.next_deadline(self) -> Duration? { @cars.filter_map(car => car.dead
 
 pub fn Tower.check_deadlines(edit self, now: Duration) {
   for id in 0..@cars.size {
-    invariant @is_shutting_down or every was in old @waiting.requests {
+    invariant every was in old @waiting.requests {
       if was.car() is some(car) and car < id {
         @waiting.lists(was.call) or @carries(was)
       } else {
@@ -190,6 +216,7 @@ pub fn Tower.check_deadlines(edit self, now: Duration) {
 
 // Anything that may change a car's condition goes through here, so that its callers are settled.
 fn Tower.change_car(edit self, id: CarId, change: fn(edit Car)) {
+  claim every was in old @waiting.requests { @waiting.lists(was.call) or @carries(was) }
   claim every was in old @waiting.requests { was.is_boarding(id) or @waiting.lists(was.call) }
   claim every was in old @waiting.requests { was.car() == id or @waiting.requests.has(was) }
   claim every other in 0..@cars.size { other == id or @cars[other] == (old @cars)[other] }
@@ -214,21 +241,38 @@ fn Tower.change_car(edit self, id: CarId, change: fn(edit Car)) {
 
 // Every event ends here.
 fn Tower.dispatch(edit self, now: Duration) {
-  claim @is_shutting_down or every was in old @waiting.requests { @waiting.lists(was.call) }
+  claim @is_settled()
+  claim @is_shutting_down == old @is_shutting_down
+    and @waiting.last_ticket == old @waiting.last_ticket
+  claim every was in old @waiting.requests { @waiting.lists(was.call) or @has_canceled(was.call) }
   claim every request: Request {
     if (old self).carries(request) { @carries(request) }
   }
 
-  if @is_shutting_down {
-    for call in @waiting.cancel_unless_boarding() { @notices.push(:canceled(call)) }
-  } else {
-    @assign_calls()
-  }
+  if @is_shutting_down { @cancel_calls() } else { @assign_calls() }
+  for id in 0..@cars.size {
+    invariant every request in @waiting.requests { request.stage is not :unanswered }
+    invariant every was in old @waiting.requests {
+      @waiting.lists(was.call) or @has_canceled(was.call)
+    }
 
-  for id in 0..@cars.size { @steer(id, now) }
+    @steer(id, now)
+  }
 }
 
 fn Tower.steer(edit self, id: CarId, now: Duration) {
+  claim @waiting.requests.size == old @waiting.requests.size
+  claim every at, was in old @waiting.requests {
+    @waiting.requests[at] == was
+      or (was.car() == id
+        and @waiting.requests[at].call == was.call
+        and @waiting.requests[at].stage == :boarding(id, now, true))
+  }
+
+  claim every call: Call {
+    if (old self).has_canceled(call) { @has_canceled(call) }
+  }
+
   if not @is_shutting_down { @cars[id].start_movers_trip() }
   if @cars[id].steer(@waiting.pickups(id), now) is some(command) {
     @notices.push(:command(id, command))
@@ -236,6 +280,24 @@ fn Tower.steer(edit self, id: CarId, now: Duration) {
 
   // Someone who is sent to an open car may step in before it reports again.
   if @cars[id].is_open_for_boarding() { @board(id, now, is_late: true) }
+}
+
+fn Tower.cancel_calls(edit self) {
+  proved require @is_shutting_down
+  claim @waiting.requests
+    == (old @waiting.requests).filter(request => request.stage is :boarding(_, _, _))
+  claim every was in old @waiting.requests { @waiting.lists(was.call) or @has_canceled(was.call) }
+
+  canceled = @waiting.cancel_unless_boarding()
+  for at, call in canceled {
+    invariant every earlier in canceled[..at] { @notices.history.has(:canceled(earlier)) }
+    invariant every request in @waiting.requests {
+      last_answer(@notices.history, request.call.ticket)
+        == last_answer(old @notices.history, request.call.ticket)
+    }
+
+    @notices.push(:canceled(call))
+  }
 }
 
 fn Tower.assign_calls(edit self) {
@@ -256,14 +318,16 @@ fn Tower.assign_calls(edit self) {
 
   // It's left without one only if no car can take it.
   claim every request in @waiting.requests {
-    request.car() is not none or @has_no_car_for(request.call)
+    request.car() is not none or (request.stage is :queued and @has_no_car_for(request.call))
   }
 
   var is_anyone_queued = false
   for at in 0..@waiting.requests.size {
     invariant every earlier in 0..at {
       @waiting.requests[earlier].car() is not none
-        or (is_anyone_queued and @has_no_car_for(@waiting.requests[earlier].call))
+        or (is_anyone_queued
+          and @waiting.requests[earlier].stage is :queued
+          and @has_no_car_for(@waiting.requests[earlier].call))
     }
 
     invariant if is_anyone_queued {

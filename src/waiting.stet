@@ -189,6 +189,9 @@ fn Waiting.first_boarders(self, car: CarId, count: Size) -> List<Int> {
 pub fn Waiting.cancel_unless_boarding(edit self) -> List<Call> {
   claim @requests == (old @requests).filter(request => request.stage is :boarding(_, _, _))
   claim every request in old @requests { @requests.has(request) or result.has(request.call) }
+  claim every call in result {
+    every request in @requests { request.call.ticket != call.ticket }
+  }
 
   canceled = @requests
     .filter(request => request.stage is not :boarding(_, _, _))

@@ -4,8 +4,9 @@ import tasks
 import ./building { Building }
 import ./car { Condition }
 import ./links { Event, LinkId, Links, Role }
+import ./outbox { Notice }
 import ./protocol { BadLine, Order }
-import ./tower { Notice, Refusal, Tower }
+import ./tower { Refusal, Tower }
 import ./waiting { CarId }
 
 pub type Ending = delivered | abandoned
