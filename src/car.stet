@@ -55,7 +55,7 @@ pub type Car {
   pub readonly drop_offs: List<Floor> = [],  // the floor of each person who may be aboard
   has_opened_here: Bool = false,
   load_before_boarding: Kilograms = 0,
-  last_command: Command? = none,
+  pub readonly last_command: Command? = none,
   invitations: Invitations,
   unconfirmed: List<Trip> = [],             // those whom it had invited when it fell silent
   pub readonly deadline: Duration? = none,  // when it will count as stalled
@@ -76,6 +76,7 @@ pub type Car {
         or ((old @drop_offs).is_empty() and @drop_offs == [wanted])
     }
   }
+  claim every method except [steer] { @last_command is none or @last_command == old @last_command }
   claim every method except [reserve, release] { @movers_floor == old @movers_floor }
 
 spec fn Car.is_ahead(self, floor: Floor) -> Bool {
@@ -85,6 +86,34 @@ spec fn Car.is_ahead(self, floor: Floor) -> Bool {
 // This floor is on its list, or it has just opened there.
 pub spec fn Car.serves(self, floor: Floor) -> Bool {
   @drop_offs.has(floor) or (@report.floor == floor and @report.activity is :open | :blocked)
+}
+
+// If it's online it has a command, which is a stop if it's at rest with riders. That stop is
+// neither behind it nor beyond a rider's floor, while that floor is ahead.
+pub spec fn Car.is_steered(self) -> Bool {
+  if not @is_online { return true }
+  match @last_command {
+    none => false
+    some(:stop(stop, _)) => every floor in @drop_offs {
+      if @is_ahead(floor) {
+        @report.floor <= stop <= floor or floor <= stop <= @report.floor
+      }
+    }
+    some(:idle) | some(:hold) => every floor in @drop_offs {
+      @report.activity is :moving(_) and not @is_ahead(floor)
+    }
+  }
+}
+
+// It's told to stop where it is, if it stands open and any of these callers could board.
+pub spec fn Car.waits_for(self, pickups: [Trip]) -> Bool {
+  if not @is_open_for_boarding() or pickups.is_empty() { return true }
+  some(:stop(stop, _)) = @last_command else return false
+  goes_on = (any floor in @drop_offs { @is_ahead(floor) })
+    or any trip in pickups { @is_ahead(trip.from) }
+  stop == @report.floor or every trip in pickups {
+    trip.from != @report.floor or (trip.direction() != @heading and goes_on)
+  }
 }
 
 // A new car is offline until its first report.
@@ -200,6 +229,14 @@ pub fn Car.note_unconfirmed(edit self, pickups: [Trip]) {
 
 // Sees that the car stops at these people's floors, though they may not have got in.
 fn Car.presume_aboard(edit self, trips: [Trip]) {
+  claim every floor in @drop_offs {
+    (old @drop_offs).has(floor) or any trip in trips { trip.to == floor }
+  }
+
+  claim if @movers_floor is none {
+    every trip in trips { @drop_offs.has(trip.to) }
+  }
+
   if @movers_floor is not none { return }
   @drop_offs += trips.map(trip => trip.to).filter(floor => not @drop_offs.has(floor))
 }
@@ -243,11 +280,20 @@ pub fn Car.board(edit self, pickups: [Trip]) -> Direction? {
     @report.activity is :open and @is_told_to_show(way) and @heading == way
   }
 
+  claim if (old self).is_steered() and (old self).waits_for(pickups) { @is_steered() }
   claim if not (old self).takes_passengers() { result is none and @drop_offs == old @drop_offs }
 
   if not @is_open_for_boarding() { return none }
   here = pickups.filter(trip => trip.from == @report.floor)
   planned = route.boarding_direction(@position(), @drop_offs, pickups)
+  prove if @waits_for(pickups) and planned is not none {
+    @last_command is some(:stop(stop, _)) and stop == @report.floor
+  }
+
+  prove if planned is none {
+    every trip in here { not @is_ahead(trip.to) }
+  }
+
   boarding = if planned is some(way) and @is_told_to_show(way) { planned } else { none }
   if boarding is some(way) {
     @heading = way
@@ -275,6 +321,13 @@ pub fn Car.steer(edit self, pickups: [Trip], now: Duration) -> Command? {
       @last_command is some(:stop(stop, _))
         and (@report.floor <= stop <= floor or floor <= stop <= @report.floor)
     }
+  }
+
+  claim @is_steered() and @waits_for(pickups)
+
+  // A car that is at rest isn't left idle while it has callers.
+  claim if @is_online and @report.activity is not :moving(_) and not pickups.is_empty() {
+    @last_command is some(:stop(_, _))
   }
 
   claim @last_command == if result is none { old @last_command } else { result }

@@ -2,7 +2,7 @@
 import ./car { Capacity, Car, Command, Condition, Report }
 import ./floors { Floor, Trip }
 import ./invitations { max_round_trip }
-import ./outbox { Notice, Outbox, last_answer }
+import ./outbox { Notice, Outbox, last_answer, last_command }
 import ./waiting { Call, CarId, KeypadId, Request, Waiting }
 
 // These quotas are far beyond a real crowd. They keep a stuck key from using up memory, and from
@@ -47,11 +47,19 @@ pub type Tower {
       last_answer(@notices.history, request.call.ticket) == :wait(request.call)
     }
   }
+  // The command that a car is taken to have is the last that was put out for it.
+  claim every id, car in @cars {
+    car.last_command is none or last_command(@notices.history, id) == car.last_command
+  }
   // Calls are canceled only at shutdown.
   claim @is_shutting_down or every notice in @notices.history { notice is not :canceled(_) }
   // Every event leaves the tower settled.
   claim every pub method {
     if (old self).is_settled() { @is_settled() }
+  }
+  // Until shutdown, every event also offers each call that has no car to all of the cars.
+  claim every pub method except [take_notices] {
+    if succeeds and not @is_shutting_down { Tower.assign_calls called }
   }
   // A call leaves the list only if its own car is to stop at the caller's floor, or its keypad is
   // told that it's canceled.
@@ -68,8 +76,15 @@ pub type Tower {
     }
   }
 
-spec fn Tower.is_settled(self) -> Bool {
-  every request in @waiting.requests { request.stage is not :unanswered }
+// Every car has a safe command, and every call has an answer. In a shutdown only boarders are left.
+pub spec fn Tower.is_settled(self) -> Bool {
+  (every car in @cars { car.is_steered() }) and every request in @waiting.requests {
+    if @is_shutting_down {
+      request.stage is :boarding(_, _, _)
+    } else {
+      request.stage is not :unanswered
+    }
+  }
 }
 
 spec fn Tower.has_canceled(self, call: Call) -> Bool { @notices.history.has(:canceled(call)) }
@@ -85,7 +100,11 @@ pub fn Tower.new(car_count: Size, capacity: Capacity) -> Tower {
 }
 
 // Returns what has to be sent, in order, because of the events since the last call.
-pub fn Tower.take_notices(edit self) -> List<Notice> { @notices.take_all() }
+pub fn Tower.take_notices(edit self) -> List<Notice> {
+  claim result == old @notices.pending and @notices.pending.is_empty()
+
+  @notices.take_all()
+}
 
 pub fn Tower.conditions(self) -> List<Condition> { @cars.map(car => car.condition()) }
 
@@ -251,7 +270,15 @@ fn Tower.dispatch(edit self, now: Duration) {
 
   if @is_shutting_down { @cancel_calls() } else { @assign_calls() }
   for id in 0..@cars.size {
-    invariant every request in @waiting.requests { request.stage is not :unanswered }
+    invariant every request in @waiting.requests {
+      if @is_shutting_down {
+        request.stage is :boarding(_, _, _)
+      } else {
+        request.stage is not :unanswered
+      }
+    }
+
+    invariant every earlier in 0..id { @cars[earlier].is_steered() }
     invariant every was in old @waiting.requests {
       @waiting.lists(was.call) or @has_canceled(was.call)
     }
@@ -261,6 +288,8 @@ fn Tower.dispatch(edit self, now: Duration) {
 }
 
 fn Tower.steer(edit self, id: CarId, now: Duration) {
+  claim @cars[id].is_steered()
+  claim every other in 0..@cars.size { other == id or @cars[other] == (old @cars)[other] }
   claim @waiting.requests.size == old @waiting.requests.size
   claim every at, was in old @waiting.requests {
     @waiting.requests[at] == was
