@@ -12,9 +12,11 @@ const car_port = 7002
 const office_port = 7003
 const addresses = "--keypads 127.0.0.1:7001 --cars 127.0.0.1:7002 --office 127.0.0.1:7003"
 
-fn with_dispatcher(scene: fn(HostProcess)) {
+fn with_dispatcher(scene: fn(HostProcess)) { with_cars("A B", scene) }
+
+fn with_cars(names: Str, scene: fn(HostProcess)) {
   scenarios.run(main, autostart: false, () => {
-    process = start_command("--top-floor 20 --capacity {capacity_kg} {addresses} A B")
+    process = start_command("--top-floor 20 --capacity {capacity_kg} {addresses} {names}")
     wait(1s)
     scene(process)
     process.signal(:kill)
@@ -60,6 +62,28 @@ test "a resident is told which car to take, and again when its door is blocked" 
     expect b.ask("B at 3 load 0 open") == "B stop 12"
     expect b.ask("B at 12 load 70 open") == "B idle"
     expect bystander.hear() is none
+  })
+}
+
+test "each of five cars and keypads hears its own lines, and no others" with scenarios {
+  names = ["A", "B", "C", "D", "E"]
+  with_cars(names.join(" "), _ => {
+    var cars = List<Device>(), keypads = List<Device>()
+    for id, name in names {
+      cars.push(resting_car(name, 4 * id + 1))
+      keypads.push(Device(keypad_port))
+    }
+
+    for id, name in names {
+      from = 4 * id + 2
+      expect keypads[id].ask("call {from} {from + 1}")
+        == "ticket {id + 1} from {from} to {from + 1} take {name}"
+      expect cars[id].hear() == "{name} stop {from} up"
+    }
+
+    for id in 0..names.size {
+      expect cars[id].hear() is none and keypads[id].hear() is none
+    }
   })
 }
 

@@ -33,7 +33,13 @@ pub fn Worker.run(edit self, signals: sockets.SignalQueue) -> Ending {
     every car in @tower.cars { car.drop_offs.is_empty() }
   }
 
+  // It neither waits nor ends with a notice unsent.
+  claim if (old @tower.notices.pending).is_empty() { @tower.notices.pending.is_empty() }
+
   while not @tower.has_finished() {
+    // This is the part of that claim about waiting.
+    invariant if (old @tower.notices.pending).is_empty() { @tower.notices.pending.is_empty() }
+
     time_left = if @tower.next_deadline() is some(due) { due - @now() } else { forever }
     (_, signal) = tasks.race(() => @links.wait(), () => signals.next(wait: time_left))
 
@@ -130,15 +136,38 @@ fn Worker.attach_car(edit self, id: CarId, link: LinkId) {
 fn Worker.refuse(edit self, link: LinkId, reason: Str) { @links.send(link, "refused: {reason}") }
 
 fn Worker.send_notices(edit self) {
-  for notice in @tower.take_notices() {
-    line = protocol.notice_line(@building, notice)
-    for link in @recipients(notice) { @links.send(link, line) }
+  // Each is sent once, and in order.
+  claim @tower.notices.pending.is_empty()
+  claim Worker.send_notice.calls.size == old @tower.notices.pending.size
+  claim before Worker.send_notice(_, notice) {
+    (old @tower.notices.pending).get(Worker.send_notice.calls.size) == notice
   }
+
+  for notice in @tower.take_notices() { @send_notice(notice) }
 
   for id, condition in @tower.conditions() {
     if replace(edit @announced[id], condition) == condition { continue }
     line = protocol.condition_line(@building, id, condition)
     for link in @links.with_role(:office) { @links.send(link, line) }
+  }
+}
+
+fn Worker.send_notice(edit self, notice: Notice) {
+  // Its line goes to the caller's keypad, or to the car if that's connected, and to nobody else.
+  spec recipient = (old self).addressee(notice)
+  claim Links.send.calls.size == if recipient is none { 0 } else { 1 }
+  claim before Links.send(_, link, line) {
+    link == recipient and line == protocol.notice_line(old @building, notice)
+  }
+
+  line = protocol.notice_line(@building, notice)
+  for link in @recipients(notice) { @links.send(link, line) }
+}
+
+spec fn Worker.addressee(self, notice: Notice) -> LinkId? {
+  match notice {
+    :take_car(call, _) | :wait(call) | :canceled(call) => call.keypad
+    :command(id, _) => @car_links.get(id)
   }
 }
 
