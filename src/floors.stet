@@ -36,5 +36,7 @@ pub fn Trip.direction(self) -> Direction {
 }
 
 pub fn Trip.starts(self, floor: Floor, direction: Direction) -> Bool {
+  claim result == (@from == floor and direction.distance(@from, @to) > 0)
+
   @from == floor and @direction() == direction
 }

@@ -78,13 +78,21 @@ pub type Tower {
 
 // Every car has a safe command, and every call has an answer. In a shutdown only boarders are left.
 pub spec fn Tower.is_settled(self) -> Bool {
-  (every car in @cars { car.is_steered() }) and every request in @waiting.requests {
-    if @is_shutting_down {
-      request.stage is :boarding(_, _, _)
-    } else {
-      request.stage is not :unanswered
+  (every id, car in @cars { car.is_steered() and not @idles_with_callers(id) })
+    and every request in @waiting.requests {
+      if @is_shutting_down {
+        request.stage is :boarding(_, _, _)
+      } else {
+        request.stage is not :unanswered
+      }
     }
-  }
+}
+
+spec fn Tower.idles_with_callers(self, id: CarId) -> Bool {
+  @cars.get(id) is some(car)
+    and car.report.activity is not :moving(_)
+    and car.last_command is not some(:stop(_, _))
+    and any request in @waiting.requests { request.stage == :assigned(id) }
 }
 
 spec fn Tower.has_canceled(self, call: Call) -> Bool { @notices.history.has(:canceled(call)) }
@@ -278,7 +286,10 @@ fn Tower.dispatch(edit self, now: Duration) {
       }
     }
 
-    invariant every earlier in 0..id { @cars[earlier].is_steered() }
+    invariant every earlier in 0..id {
+      @cars[earlier].is_steered() and not @idles_with_callers(earlier)
+    }
+
     invariant every was in old @waiting.requests {
       @waiting.lists(was.call) or @has_canceled(was.call)
     }
@@ -288,7 +299,7 @@ fn Tower.dispatch(edit self, now: Duration) {
 }
 
 fn Tower.steer(edit self, id: CarId, now: Duration) {
-  claim @cars[id].is_steered()
+  claim @cars[id].is_steered() and not @idles_with_callers(id)
   claim every other in 0..@cars.size { other == id or @cars[other] == (old @cars)[other] }
   claim @waiting.requests.size == old @waiting.requests.size
   claim every at, was in old @waiting.requests {

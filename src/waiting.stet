@@ -18,6 +18,10 @@ pub type Stage =
 pub data Request { call: Call, stage: Stage }
 
 pub fn Request.car(self) -> CarId? {
+  claim every id: CarId {
+    (result == id) == (@stage == :assigned(id) or (@stage is :boarding(car, _, _) and car == id))
+  }
+
   match @stage {
     :assigned(car) | :boarding(car, _, _) => car
     :unanswered | :queued => none

@@ -33,6 +33,8 @@ pub fn Worker.run(edit self, signals: sockets.SignalQueue) -> Ending {
     every car in @tower.cars { car.drop_offs.is_empty() }
   }
 
+  claim @tower.is_shutting_down
+
   // It neither waits nor ends with a notice unsent.
   claim if (old @tower.notices.pending).is_empty() { @tower.notices.pending.is_empty() }
 
