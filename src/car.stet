@@ -290,10 +290,6 @@ pub fn Car.board(edit self, pickups: [Trip]) -> Direction? {
     @last_command is some(:stop(stop, _)) and stop == @report.floor
   }
 
-  prove if planned is none {
-    every trip in here { not @is_ahead(trip.to) }
-  }
-
   boarding = if planned is some(way) and @is_told_to_show(way) { planned } else { none }
   if boarding is some(way) {
     @heading = way

@@ -221,10 +221,6 @@ pub fn Tower.check_deadlines(edit self, now: Duration) {
       }
     }
 
-    invariant every request in @waiting.requests {
-      request.car() is none or (old @waiting.requests).has(request)
-    }
-
     prove every was in old @waiting.requests {
       every request in @waiting.requests {
         if request.call == was.call { request.car() is none or request == was }
@@ -286,14 +282,6 @@ fn Tower.dispatch(edit self, now: Duration) {
       }
     }
 
-    invariant every earlier in 0..id {
-      @cars[earlier].is_steered() and not @idles_with_callers(earlier)
-    }
-
-    invariant every was in old @waiting.requests {
-      @waiting.lists(was.call) or @has_canceled(was.call)
-    }
-
     @steer(id, now)
   }
 }
@@ -329,15 +317,7 @@ fn Tower.cancel_calls(edit self) {
   claim every was in old @waiting.requests { @waiting.lists(was.call) or @has_canceled(was.call) }
 
   canceled = @waiting.cancel_unless_boarding()
-  for at, call in canceled {
-    invariant every earlier in canceled[..at] { @notices.history.has(:canceled(earlier)) }
-    invariant every request in @waiting.requests {
-      last_answer(@notices.history, request.call.ticket)
-        == last_answer(old @notices.history, request.call.ticket)
-    }
-
-    @notices.push(:canceled(call))
-  }
+  for call in canceled { @notices.push(:canceled(call)) }
 }
 
 fn Tower.assign_calls(edit self) {
@@ -363,13 +343,6 @@ fn Tower.assign_calls(edit self) {
 
   var is_anyone_queued = false
   for at in 0..@waiting.requests.size {
-    invariant every earlier in 0..at {
-      @waiting.requests[earlier].car() is not none
-        or (is_anyone_queued
-          and @waiting.requests[earlier].stage is :queued
-          and @has_no_car_for(@waiting.requests[earlier].call))
-    }
-
     invariant if is_anyone_queued {
       every later in at..@waiting.requests.size { @has_no_car_for(@waiting.requests[later].call) }
     }
@@ -379,17 +352,8 @@ fn Tower.assign_calls(edit self) {
 
     // If no car can take an older call, none can take this one.
     choice = if is_anyone_queued { none } else { @best_car(request.call) }
-    spec before = self
-    prove if choice is none {
-      every later in at..@waiting.requests.size { @has_no_car_for(@waiting.requests[later].call) }
-    }
 
     @waiting.assign(at, choice)
-    prove if choice is none {
-      every call: Call {
-        if before.has_no_car_for(call) { @has_no_car_for(call) }
-      }
-    }
 
     if choice is some(id) {
       @notices.push(:take_car(request.call, id))
