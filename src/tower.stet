@@ -248,8 +248,9 @@ fn Tower.change_car(edit self, id: CarId, change: fn(edit Car)) {
   }
 
   last_floor = @cars[id].report.floor
+  was_in_service = @cars[id].takes_passengers()
   change(edit @cars[id])
-  if @cars[id].condition() is :offline | :stalled {
+  if was_in_service and @cars[id].condition() is :offline | :stalled {
     @cars[id].note_unconfirmed(@waiting.pickups(id))
   }
 
@@ -302,12 +303,14 @@ fn Tower.steer(edit self, id: CarId, now: Duration) {
   }
 
   if not @is_shutting_down { @cars[id].start_movers_trip() }
-  if @cars[id].steer(@waiting.pickups(id), now) is some(command) {
-    @notices.push(:command(id, command))
-  }
+  pickups = @waiting.pickups(id)
+  if @cars[id].steer(pickups, now) is some(command) { @notices.push(:command(id, command)) }
 
   // Someone who is sent to an open car may step in before it reports again.
-  if @cars[id].is_open_for_boarding() { @board(id, now, is_late: true) }
+  car = @cars[id]
+  has_caller_here =
+    car.is_open_for_boarding() and pickups.any(trip => trip.from == car.report.floor)
+  if has_caller_here { @board(id, now, is_late: true) }
 }
 
 fn Tower.cancel_calls(edit self) {
