@@ -8,6 +8,10 @@
   were opened to them, and the rest are reassigned. The car still stops at all of their floors. So
   a wrong guess usually just wastes a trip and lengthens a reported wait, but someone who loses
   their place to luggage or to a person pushing in has to call again. Can the cars say who boarded?
+- **How late can a car's lines be?** Cars don't acknowledge commands, so 1.5 s each way is assumed.
+  Beyond that, a car may act on an old command and turn around, or take on someone whose floor is
+  never served. Nor does shutdown wait for a car that fell silent on its way to a pickup, though
+  someone may have got in. Can a car's report say which command it last heard?
 - **May the last car in service be reserved for movers?** It may. Calls then wait for a car.
 
 ## Rules that must always hold
@@ -32,8 +36,8 @@
   reports closed doors within 3 s, it may not have heard of them, so they keep their call too.
 - If a car opens for a pickup that was withdrawn, before any later command has stood for 3 s, those
   who are still to take that car keep their calls, and their floors are served in case they got in.
-- If a car falls silent on its way to a pickup, and then comes back with another load or is reserved,
-  it stops at those callers' floors in case they got in.
+- If a car falls silent on its way to a pickup, and then comes back with another load or is
+  reserved, it stops at those callers' floors in case they got in.
 - If a car misses a rider's floor, it goes back there at the end of its sweep.
 - Calls are given cars oldest first. A call waits while every car in service has 100 people to serve,
   or has yet to pick up a call that is over 3 minutes older.
