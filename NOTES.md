@@ -10,8 +10,9 @@
   their place to luggage or to a person pushing in has to call again. Can the cars say who boarded?
 - **How late can a car's lines be?** Cars don't acknowledge commands, so 1.5 s each way is assumed.
   Beyond that, a car may act on an old command and turn around, or take on someone whose floor is
-  never served. Nor does shutdown wait for a car that fell silent on its way to a pickup, though
-  someone may have got in. Can a car's report say which command it last heard?
+  never served. It can also turn around if it loses its connection just as it's sent to a floor that
+  it has passed. And shutdown doesn't wait for a car that fell silent on its way to a pickup, though
+  someone may have got in. Can a car say which command it last heard, or refuse a stale one?
 - **May the last car in service be reserved for movers?** It may. Calls then wait for a car.
 
 ## Rules that must always hold
@@ -34,7 +35,7 @@
 - Doors that have closed on riders don't reopen for a latecomer.
 - Someone who is sent to a car that already stands open has their floor served in any case. If it
   reports closed doors within 3 s, it may not have heard of them, so they keep their call too.
-- If a car opens for a pickup that was withdrawn, before any later command has stood for 3 s, those
+- If a car stops for a pickup that was withdrawn, before any later command has stood for 3 s, those
   who are still to take that car keep their calls, and their floors are served in case they got in.
 - If a car falls silent on its way to a pickup, and then comes back with another load or is
   reserved, it stops at those callers' floors in case they got in.

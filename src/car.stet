@@ -329,7 +329,8 @@ pub fn Car.steer(edit self, pickups: [Trip], now: Duration) -> Command? {
   claim @last_command == if result is none { old @last_command } else { result }
 
   if not @is_online { return none }
-  @invitations.expire(now, open_at: if @report.has_open_doors() { @report.floor } else { none })
+  resting_at = if @report.activity is :moving(_) { none } else { @report.floor }
+  @invitations.expire(now, resting_at)
   if @has_closed_too_soon(pickups) { @has_opened_here = false }
   command = @next_command(pickups)
   if command is :hold or (command is :idle and @report.activity is :closed) {

@@ -28,9 +28,10 @@ pub fn Invitations.note_command(edit self, invitation: Invitation?, now: Duratio
 pub fn Invitations.note_lost_connection(edit self) { @commanded_at = none }
 
 // A moving car ignores a stop that it has passed, so only a command that has stood for a whole
-// round trip is known to have replaced the others. An open car shows its direction until it closes.
-pub fn Invitations.expire(edit self, now: Duration, open_at: Floor?) {
+// round trip is known to have replaced the others. A car that has come to rest finishes that stop
+// whatever it hears, and shows its direction until it closes.
+pub fn Invitations.expire(edit self, now: Duration, resting_at: Floor?) {
   if @commanded_at is some(sent_at) and now - sent_at > max_round_trip {
-    @recent.retain(each => each == @current or each.floor == open_at)
+    @recent.retain(each => each == @current or each.floor == resting_at)
   }
 }

@@ -312,6 +312,16 @@ test "an invitation outlasts a replacement that is lost, or that comes too late 
   expect tower.cars[a].drop_offs == [2]
 }
 
+test "a car that has come to rest may open for a withdrawn invitation much later" {
+  var tower = tower_with([1])
+  tower.key_in(5, 2)
+  tower.at(a, 5, :closed, now: 8s)
+  tower.key_in(7, 1, now: 9s)
+  tower.check_deadlines(20s)
+  tower.at(a, 5, :open, 70, now: 20s)
+  expect tower.cars[a].drop_offs == [2]
+}
+
 test "an invitation that was replaced in good time adds no stop" {
   var tower = tower_with([1])
   tower.key_in(5, 2)
@@ -370,6 +380,19 @@ test "someone who boards while their car is out of touch is delivered once it's 
   _ = tower.said()
   tower.at(a, each(3, 4), :closed, 70, now: 33s)
   expect tower.said() == "A to 9"
+}
+
+test "a car that was sent to a floor that it had passed is put right as soon as it's back" {
+  var tower = tower_with([8])
+  tower.key_in(8, 1)
+  tower.at(a, 8, :open, 70)
+  tower.at(a, 7, :moving(:down), 70)
+  tower.key_in(6, 3)
+  tower.at(a, 6, :moving(:down), 70)
+  expect tower.said().ends_with("A to 6 down, A to 1")
+  tower.lose_contact(a, 1s)
+  tower.at(a, 5, :closed, 70, now: 3s)
+  expect tower.said() == "2: wait, 2: A, A to 1"
 }
 
 test "a car that comes back with the same load has picked nobody up" {

@@ -110,6 +110,7 @@ fn Run.after(day: Day) -> Run {
 
 fn Run.vary_connections(edit self, seed: u32) {
   @has_lag = true
+  for edit cab in @model.cabs { cab.finishes_stops = true }
   var rng = random.new(seed)
   for edit connection in @connections {
     connection.commands.lag = rng.below(4)

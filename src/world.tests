@@ -32,6 +32,8 @@ pub data Cab {
   is_reserved: Bool = false,
   is_held: Bool = false,
   stop: Int? = none,
+  finishes_stops: Bool = false,  // whether it opens on arrival even if it gets a new command first
+  owed_lantern: Text? = none,    // what it will show at that stop
   next_lantern: Text = "",
   lantern: Text = "",
   riders: List<Person> = [],
@@ -51,6 +53,8 @@ pub fn Cab.report(self) -> Text {
 fn Cab.obey(edit self, command: [Str]) {
   stop = command.get(1).map(word => number(word))
   if stop is some(floor) and @motion != 0 and (floor - @floor) * @motion <= 0 { return }
+  if @finishes_stops and @stop == @floor and @motion == 0 { @owed_lantern = @next_lantern }
+  if stop == @floor { @owed_lantern = none }
   @stop = stop
   @next_lantern = command.get(2) else ""
   @is_held = command[0] == "hold"
@@ -72,8 +76,10 @@ fn Cab.tick(edit self, edit waiting: List<Person>) {
     if not @is_blocked { @let_in(edit waiting) }
     if @open_ticks > 1 or not @is_held { @open_ticks -= 1 }
     if @open_ticks <= 1 { @is_blocked = false }
+  } else if @owed_lantern.take() is some(lantern) {
+    @open_before_leaving(lantern, ticks: 2)
   } else if is_reopened {
-    @reopen()
+    @open_before_leaving("", ticks: 3)
   } else if @stop is some(floor) {
     @motion = (floor - @floor).sign()
   }
@@ -97,10 +103,9 @@ fn Cab.open(edit self) {
   @riders.retain(rider => rider.to != @floor)
 }
 
-// Someone opens the doors by hand, so it shows no direction.
-fn Cab.reopen(edit self) {
-  @lantern = ""
-  @open_ticks = 3
+fn Cab.open_before_leaving(edit self, lantern: Str, ticks: Int) {
+  @lantern = lantern
+  @open_ticks = ticks
   @riders.retain(rider => rider.to != @floor)
 }
 
