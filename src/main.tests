@@ -232,6 +232,20 @@ test "at a signal it refuses calls, delivers its riders and reports the waits" w
   })
 }
 
+test "someone who got in just before the signal is delivered" with scenarios {
+  with_dispatcher(process => {
+    var a = resting_car("A", 3), keypad = Device(keypad_port)
+    expect keypad.ask("call 3 12") == "ticket 1 from 3 to 12 take A" and a.hear() == "A stop 3 up"
+    process.signal(:term)
+    expect a.hear() == "A idle"
+    wait(1s)
+    expect a.ask("A at 3 load 70 open") == "A stop 12"
+    expect process.wait_for_exit(20s) is none
+    expect a.ask("A at 12 load 70 open") == "A idle"
+    expect process.wait_for_exit(5s) == 0
+  })
+}
+
 test "Ctrl-C gives up on a shutdown, and says who may be aboard" with scenarios {
   with_dispatcher(process => {
     _a = car_with_rider()

@@ -486,6 +486,17 @@ test "someone who is stepping in as the car is reserved is served, whether or no
   expect tower.cars[a].drop_offs == [9] and tower.conditions()[a] == :reserved
 }
 
+test "someone who got in just before the car was reserved is delivered before the movers' trip" {
+  var tower = tower_with([3, 20])
+  tower.key_in(3, 9)
+  tower.reserve(a, 5, 1s)
+  tower.at(a, 3, :open, 70, now: 2s)
+  expect tower.said().ends_with("A to 9")
+  tower.check_deadlines(10s)
+  tower.at(a, 9, :open, now: 20s)
+  expect tower.said() == "A to 5"
+}
+
 test "the movers aren't turned around either" {
   var tower = tower_with([4])
   tower.reserve(a, 9, 0s)
