@@ -246,6 +246,27 @@ test "someone who got in just before the signal is delivered" with scenarios {
   })
 }
 
+test "a shutdown waits 30 seconds for a car that dropped out before a pickup" with scenarios {
+  is_back = each(true, false)
+  with_dispatcher(process => {
+    var a = resting_car("A", 1), keypad = Device(keypad_port)
+    expect keypad.ask("call 3 12") == "ticket 1 from 3 to 12 take A" and a.hear() == "A stop 3 up"
+    a = Device(car_port)
+    wait(5s)
+    process.signal(:term)
+    expect process.wait_for_exit(29s) is none
+    if is_back {
+      expect a.ask("A at 3 load 70 closed") == "A stop 12"
+      expect process.wait_for_exit(20s) is none
+      expect a.ask("A at 12 load 70 open") == "A idle"
+      expect process.wait_for_exit(5s) == 0
+    } else {
+      expect process.wait_for_exit(5s) == 1
+      expect process.stderr().contains("car A may have picked someone up at [3]")
+    }
+  })
+}
+
 test "Ctrl-C gives up on a shutdown, and says who may be aboard" with scenarios {
   with_dispatcher(process => {
     _a = car_with_rider()

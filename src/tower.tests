@@ -382,6 +382,28 @@ test "someone who boards while their car is out of touch is delivered once it's 
   expect tower.said() == "A to 9"
 }
 
+test "someone who boards while their car's reports are held up is delivered once they arrive" {
+  var tower = tower_with([1, 30])
+  tower.key_in(3, 9)
+  tower.check_deadlines(30s)
+  tower.at(a, 2, :moving(:up), now: 40s)
+  tower.at(a, 3, :open, 70, now: 40s)
+  expect tower.said().ends_with("A to 9")
+}
+
+test "someone who takes an equal weight's place while the car is out of touch is delivered" {
+  var tower = tower_with([1, 90])
+  tower.key_in(1, 3)
+  tower.key_in(3, 9)
+  tower.at(a, 1, :open, 70)
+  tower.at(a, 2, :moving(:up), 70, now: 6s)
+  tower.lose_contact(a, 7s)
+  tower.at(a, 3, :closed, 70, now: 20s)
+  tower.check_deadlines(24s)
+  tower.at(a, 3, :open, 70, now: 24s)
+  expect tower.said().ends_with("A to 3, A to 9")
+}
+
 test "a car that was sent to a floor that it had passed is put right as soon as it's back" {
   var tower = tower_with([8])
   tower.key_in(8, 1)
