@@ -5,7 +5,7 @@ import ./floors { Floor, Trip }
 import ./protocol
 import ./tower { Tower }
 import ./wire { Beats, Wire }
-import ./world { Cab, World }
+import ./world { Cab, Person, World }
 
 // These count from a building's first floor and first car, and wrap around in a smaller one.
 type Level = Int where 0 <= it < 24
@@ -48,12 +48,24 @@ data Connection {
   last_report: Text = "",
 }
 
+fn Connection.lose_lines(edit self) {
+  @commands.in_flight.clear()
+  @reports.in_flight.clear()
+  @last_report = ""
+}
+
+fn Connection.hold_up(edit self, is_held_up: Bool) {
+  @commands.is_held_up = is_held_up
+  @reports.is_held_up = is_held_up
+}
+
 type Run {
   shape: Shape,
   layout: Building,
   tower: Tower,
   model: World,
   connections: List<Connection>,
+  keypads: Wire = Wire {},  // what the residents have yet to hear
   has_lag: Bool = false,
 }
 
@@ -118,19 +130,23 @@ fn Run.vary_connections(edit self, seed: u32) {
     connection.lead = rng.below(4)
     connection.is_terse = rng.chance(0.5)
   }
+
+  @keypads.lag = rng.below(4)
+  for edit cab in @model.cabs { cab.is_brisk = rng.chance(0.5) }
 }
 
-// Passes on what the tower has said, and the commands that have reached their cars by now.
+// Passes on what the tower has said, and the lines that have arrived by now.
 fn Run.deliver(edit self) {
   for notice in @tower.take_notices() {
     line = protocol.notice_line(@layout, notice)
     if notice is :command(id, _) {
       @connections[id].commands.send(line, @model.now)
     } else {
-      @model.hear(line)
+      @keypads.send(line, @model.now)
     }
   }
 
+  while @keypads.receive(@model.now) is some(line) { @model.hear(line) }
   for edit connection in @connections {
     while connection.commands.receive(@model.now) is some(line) { @model.hear(line) }
   }
@@ -172,17 +188,23 @@ fn Run.receive_reports(edit self, shaft: Shaft) {
   if is_known { @check_left_behind(shaft) }
 }
 
+fn Run.has_news_for(self, person: Person) -> Bool {
+  @keypads.in_flight.any(((_, line)) => line.starts_with("ticket {person.ticket} "))
+}
+
 fn Run.check_left_behind(edit self, shaft: Shaft) {
   cab = @model.cabs[shaft]
-  if not (cab.is_blocked or cab.is_reserved or cab.is_full()) { return }
-  left_behind = @model.waiting.filter(person => person.car == cab.name)
+  if not (cab.is_blocked or cab.reserved_at is not none or cab.is_full()) { return }
+  left_behind =
+    @model.waiting.filter(person => person.car == cab.name and not @has_news_for(person))
 
   // A load can't show who pushed in, and a late report can't show who reached the doors first. So
   // someone may have to call again, but only if another person has taken their place.
-  expect left_behind.size
-    <= cab.riders.count(rider => rider.is_unnoticed and rider.from == cab.floor)
+  expect left_behind.size <= cab.riders.count(
+    rider => (rider.is_unnoticed or @has_news_for(rider)) and rider.from == cab.floor
+  )
   expect cab.is_jostled or @has_lag or left_behind.is_empty()
-  @model.waiting.retain(person => person.car != cab.name)
+  @model.waiting.retain(person => not left_behind.has(person))
   if @tower.is_shutting_down { return }
   for person in left_behind {
     @tower.call(0, Trip { from: person.from, to: person.to }, @model.now)
@@ -210,10 +232,7 @@ fn Run.play(edit self, step: Step) {
     :reopen(shaft) => @model.cabs[@shape.car(shaft)].is_reopened = true
     :get_stuck(shaft, ticks) => @model.cabs[@shape.car(shaft)].stuck_ticks = ticks
     :reconnect(shaft) => {
-      edit connection = @connections[@shape.car(shaft)]
-      connection.commands.in_flight.clear()
-      connection.reports.in_flight.clear()
-      connection.last_report = ""
+      @connections[@shape.car(shaft)].lose_lines()
       @tower.lose_contact(@shape.car(shaft), @model.now)
     }
     :lag(shaft, commands, reports) => if @has_lag {
@@ -222,11 +241,12 @@ fn Run.play(edit self, step: Step) {
       connection.reports.lag = reports
     }
     :reserve(shaft, level) => {
-      @model.cabs[@shape.car(shaft)].is_reserved = true
+      edit cab = @model.cabs[@shape.car(shaft)]
+      cab.reserved_at = cab.reserved_at else (@model.now + wire.beat * @keypads.lag)
       @tower.reserve(@shape.car(shaft), @shape.floor(level), @model.now)
     }
     :release(shaft) => {
-      @model.cabs[@shape.car(shaft)].is_reserved = false
+      @model.cabs[@shape.car(shaft)].reserved_at = none
       @tower.release(@shape.car(shaft), @model.now)
     }
   }
@@ -256,6 +276,8 @@ test "whenever it shuts down, nobody is left aboard and each call is counted onc
   run.tower.shut_down(run.model.now)
   run.deliver()
   run.tick_until(now => now.tower.has_finished())
+  expect run.model.cabs.all(cab => cab.riders.is_empty())
+  run.tick_until(now => now.keypads.in_flight.is_empty())
   expect run.model.is_empty()
 
   report = run.tower.wait_report()
@@ -276,6 +298,37 @@ test "a reserved car reaches the movers empty" (day: Day, shaft: Shaft, level: L
   // If it closes before it hears that it should hold, it has to open again.
   if run.has_lag { run.play(:pass(6)) }
   expect run.model.cabs[id].is_held and run.model.cabs[id].open_ticks > 0
+}
+
+test "whoever gets into a silent car is delivered once it's heard from again" (
+  levels: [Few; 3],
+  before_silence: Ticks,
+  seed: u32,
+) {
+  set_time_limit(120s)
+  var run = Run(Shape { ..small_block, height: 24, starts: [0, 23] }, is_jostled: false)
+  run.vary_connections(seed)
+
+  // The second caller gets in where the first gets out.
+  run.play(:call(levels[0], levels[1], 1))
+  run.play(:call(levels[1], levels[2], 1))
+  for _ in 1..before_silence { run.tick() }
+
+  // Either its connection is lost, or its lines pile up for so long that it counts as stalled.
+  is_lost = each(false, true)
+  run.connections[0].hold_up(true)
+  if is_lost { run.play(:reconnect(0)) }
+  for _ in 0..16 { run.tick() }
+  match each(0..3) {
+    0 => run.play(:reserve(0, 0))
+    1 => run.tower.shut_down(run.model.now)
+    else => {}
+  }
+
+  if is_lost { run.connections[0].lose_lines() }
+  run.connections[0].hold_up(false)
+  run.tick_until(now => now.model.is_empty() or now.tower.has_finished())
+  expect run.model.cabs.all(cab => cab.riders.is_empty())
 }
 
 test "a caller on a low floor isn't passed by for as long as a rush above lasts" {

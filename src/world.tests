@@ -29,7 +29,7 @@ pub data Cab {
   is_blocked: Bool = false,
   is_reopened: Bool = false,  // whether someone has just pressed its door button
   stuck_ticks: Int = 0,
-  is_reserved: Bool = false,
+  reserved_at: Duration? = none,  // when its callers hear that it's reserved
   is_held: Bool = false,
   stop: Int? = none,
   finishes_stops: Bool = false,  // whether it opens on arrival even if it gets a new command first
@@ -40,6 +40,7 @@ pub data Cab {
   line: List<Int> = [],       // the tickets of those who are at its open doors
   owes_answer: Bool = false,  // whether it has to say again that it's open
   is_jostled: Bool = false,   // whether the last of them push in first
+  is_brisk: Bool = false,     // whether they step in as soon as the doors open
 }
 
 fn Cab.load(self) -> Int { @riders.sum(rider => rider.kg()) }
@@ -72,6 +73,7 @@ fn Cab.tick(edit self, edit waiting: List<Person>) {
     @move()
   } else if @stop == @floor {
     @open()
+    if @is_brisk and not @is_blocked { @let_in(edit waiting) }
   } else if @open_ticks > 0 {
     if not @is_blocked { @let_in(edit waiting) }
     if @open_ticks > 1 or not @is_held { @open_ticks -= 1 }
@@ -119,7 +121,6 @@ fn Cab.let_in(edit self, edit waiting: List<Person>) {
   @line_up(waiting)
   for ticket in if @is_jostled { @line.reversed() } else { @line } {
     if @is_full() { return }
-    expect not @is_reserved
     @riders += waiting.filter(person => person.ticket == ticket)
     waiting.retain(person => person.ticket != ticket)
   }
@@ -140,7 +141,9 @@ pub data World {
 
 // Lets one car and the people at its doors act, and returns the car's report.
 pub fn World.tick(edit self, car: Size) -> Text {
+  callers = @waiting.size
   @cabs[car].tick(edit @waiting)
+  if @cabs[car].reserved_at is some(time) and @now > time { expect @waiting.size == callers }
   @cabs[car].line_up(@waiting)
   expect @lowest_floor <= @cabs[car].floor <= @top_floor
   @cabs[car].report()
