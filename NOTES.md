@@ -11,8 +11,9 @@
 - **How late can a car's lines be?** Cars don't acknowledge commands, so 1.5 s each way is assumed.
   Beyond that, a car may act on an old command and turn around, or take on someone whose floor is
   never served. It can also turn around if it loses its connection just as it's sent to a floor that
-  it has passed. And shutdown doesn't wait for a car that fell silent on its way to a pickup, though
-  someone may have got in. Can a car say which command it last heard, or refuse a stale one?
+  it has passed. Can a car say which command it last heard, or refuse a stale one?
+- **How long should a shutdown wait for a silent car?** If it has riders, there's no limit. If it was
+  only on its way to a pickup, the wait ends 30 s into the shutdown, and the exit code is then 1.
 - **May the last car in service be reserved for movers?** It may. Calls then wait for a car.
 
 ## Rules that must always hold
@@ -37,14 +38,17 @@
   reports closed doors within 3 s, it may not have heard of them, so they keep their call too.
 - If a car stops for a pickup that was withdrawn, before any later command has stood for 3 s, those
   who are still to take that car keep their calls, and their floors are served in case they got in.
-- If a car falls silent on its way to a pickup, and then comes back with another load or is
-  reserved, it stops at those callers' floors in case they got in.
+- If a car loses the callers that it was sent for, and reports open doors at their floor within 3 s,
+  it stops at their floors in case they got in. For a moving or silent car, the 3 s run from its next
+  report. A movers' trip waits for that, and so does a shutdown.
+- It also stops there if it comes back from a silence with another load, or if it was to let someone
+  out at that pickup.
 - If a car misses a rider's floor, it goes back there at the end of its sweep.
 - Calls are given cars oldest first. A call waits while every car in service has 100 people to serve,
   or has yet to pick up a call that is over 3 minutes older.
 - At most 2,000 calls may be waiting, and 4,096 connections open. A line has at most 1,024 bytes.
 - A connection is dropped if it leaves 1 MB unread, accepts nothing for 30 s, or sends an HTTP Host
   header. A keypad's calls are still served after it disconnects.
-- Shutdown has no time limit, and a car may reconnect during it. It finishes a movers' trip that has
+- A car may reconnect during a shutdown. A shutdown finishes a movers' trip that has
   begun, but starts no other, and refuses reservations.
 - Nothing is saved. After a crash, calls, riders' floors and reservations are forgotten.

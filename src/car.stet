@@ -1,7 +1,7 @@
 // What the dispatcher knows of one car, and what it tells that car to do.
 import ./estimate { Plan }
 import ./floors { Direction, Floor, Trip }
-import ./invitations { Invitation, Invitations }
+import ./invitations { Invitation, Invitations, max_round_trip }
 import ./route { Position }
 
 pub const person_kg = 75  // This is the standard passenger by which elevators are rated.
@@ -57,8 +57,9 @@ pub type Car {
   load_before_boarding: Kilograms = 0,
   pub readonly last_command: Command? = none,
   invitations: Invitations,
-  unconfirmed: List<Trip> = [],             // those whom it had invited when it fell silent
-  pub readonly deadline: Duration? = none,  // when it will count as stalled
+  pub readonly unconfirmed: List<Trip> = [],  // withdrawn pickups that it may have made anyway
+  confirmed_by: Duration? = none,  // when its reports will have settled those, once that's known
+  deadline: Duration? = none,  // when it will count as stalled
   is_stalled: Bool = false,
   pub readonly movers_floor: Floor? = none,  // where the movers want it, if it's reserved
 }
@@ -68,13 +69,17 @@ pub type Car {
       @drop_offs.has(floor) and if (old self).is_ahead(floor) { @heading == old @heading }
     }
   }
-  // A reserved car takes on nobody but the movers, and them only after its last rider is off.
+  // A reserved car serves only those who may be aboard already, and then the movers.
   claim every method {
     if old @movers_floor is some(wanted) {
-      @drop_offs.size <= old @drop_offs.size
-          and every floor in @drop_offs { (old @drop_offs).has(floor) }
-        or ((old @drop_offs).is_empty() and @drop_offs == [wanted])
+      (every floor in @drop_offs {
+        (old @drop_offs).has(floor) or any trip in old @unconfirmed { trip.to == floor }
+      }) or ((old self).is_empty() and @drop_offs == [wanted])
     }
+  }
+  // Only time or a report can settle whether someone got in.
+  claim every method except [observe, check_deadlines] {
+    every trip in old @unconfirmed { @unconfirmed.has(trip) }
   }
   claim every method except [steer] { @last_command is none or @last_command == old @last_command }
   claim every method except [reserve, release] { @movers_floor == old @movers_floor }
@@ -141,6 +146,10 @@ pub fn Car.takes_passengers(self) -> Bool {
 
 pub fn Car.is_open_for_boarding(self) -> Bool { @takes_passengers() and @report.activity is :open }
 
+pub fn Car.is_empty(self) -> Bool { @drop_offs.is_empty() and @unconfirmed.is_empty() }
+
+fn Car.is_silent(self) -> Bool { not @is_online or @is_stalled }
+
 fn Car.is_ready_for_movers(self) -> Bool {
   @movers_floor == @report.floor and @report.has_open_doors() and @drop_offs.is_empty()
 }
@@ -173,7 +182,7 @@ pub fn Car.plan(self, take pickups: List<Trip>) -> Plan {
   Plan { position: @position(), drop_offs: @drop_offs, pickups, room }
 }
 
-pub fn Car.observe(edit self, report: Report) {
+pub fn Car.observe(edit self, report: Report, now: Duration) {
   claim @report == report
 
   // A rider is only taken to have arrived when the doors are open at their floor.
@@ -186,13 +195,16 @@ pub fn Car.observe(edit self, report: Report) {
       or (old @heading).distance(old @report.floor, report.floor) < 0
   }
 
-  // While it was silent, it may have opened for its callers and taken them on.
-  unconfirmed = replace(edit @unconfirmed, [])
-  if report.load != @report.load {
-    @presume_aboard(
-      unconfirmed.filter(trip => trip.from == report.floor or report.floor != @report.floor)
-    )
+  // Whoever may have got in stays in doubt, or else has their floor served.
+  claim every trip in old @unconfirmed {
+    @serves(trip.to)
+      or (@unconfirmed.has(trip) and not (report.floor == trip.from and report.has_open_doors()))
   }
+
+  picked_up = @unconfirmed.filter(trip => @may_have_picked_up(trip.from, report))
+  @presume_aboard(picked_up)
+  @unconfirmed.retain(trip => not picked_up.has(trip))
+  if @confirmed_by is none and not @unconfirmed.is_empty() { @confirmed_by = now + max_round_trip }
 
   if @report.turns(report, @heading) { @heading = @heading.opposite() }
   if report.floor != @report.floor { @has_opened_here = false }
@@ -214,37 +226,63 @@ pub fn Car.observe(edit self, report: Report) {
   }
 }
 
+// Returns whether someone may have got in at this floor, if the car's next report is this one.
+fn Car.may_have_picked_up(self, floor: Floor, next: Report) -> Bool {
+  if next.floor == floor and next.has_open_doors() { return true }
+
+  // While it was silent, it may have made the whole stop. A rider who got out there can hide a
+  // gain.
+  @is_silent()
+    and (next.load != @report.load or @drop_offs.has(floor))
+    and (next.floor == floor or next.floor != @report.floor)
+}
+
 // Its riders' floors are kept for when it's back.
 pub fn Car.go_offline(edit self) {
   @is_online = false
   @invitations.note_lost_connection()
   @last_command = none
+  @confirmed_by = none
   @reset_deadline()
 }
 
-// Remembers who may get in while the car isn't heard from. Its next report settles that.
-pub fn Car.note_unconfirmed(edit self, pickups: [Trip]) {
-  @unconfirmed += pickups.filter(trip => @invitations.has(trip.from, trip.direction()))
+// These callers are about to be told not to take it. Those whom it has invited may get in before
+// they hear that, and its report of that takes as long again.
+pub fn Car.withdraw(edit self, pickups: [Trip], now: Duration) {
+  invited = pickups.filter(trip => @invitations.has(trip.from, trip.direction()))
+  if invited.is_empty() { return }
+  @unconfirmed += invited.filter(trip => not @unconfirmed.has(trip))
+
+  // If it owes a report, the time runs from that, in case its connection is dead.
+  owes_report = @is_silent() or @report.activity is :moving(_)
+  @confirmed_by = if owes_report { none } else { now + max_round_trip }
 }
 
 // Sees that the car stops at these people's floors, though they may not have got in.
 fn Car.presume_aboard(edit self, trips: [Trip]) {
+  proved require @movers_floor is none or every trip in trips { @unconfirmed.has(trip) }
   claim every floor in @drop_offs {
     (old @drop_offs).has(floor) or any trip in trips { trip.to == floor }
   }
 
-  claim if @movers_floor is none {
-    every trip in trips { @drop_offs.has(trip.to) }
-  }
+  claim every trip in trips { @drop_offs.has(trip.to) }
 
-  if @movers_floor is not none { return }
   @drop_offs += trips.map(trip => trip.to).filter(floor => not @drop_offs.has(floor))
 }
 
-pub fn Car.check_deadline(edit self, now: Duration) {
+// Returns the times at which `check_deadlines` has to be called.
+pub fn Car.deadlines(self) -> List<Duration> { [@deadline, @confirmed_by].filter_map(due => due) }
+
+pub fn Car.check_deadlines(edit self, now: Duration) {
+  if @confirmed_by is some(due) and now >= due {
+    @unconfirmed.clear()
+    @confirmed_by = none
+  }
+
   if @deadline is some(due) and now >= due {
     @is_stalled = true
     @deadline = none
+    @confirmed_by = none
   }
 }
 
@@ -253,16 +291,12 @@ fn Car.reset_deadline(edit self) {
   @deadline = none
 }
 
-pub fn Car.reserve(edit self, floor: Floor) {
-  @presume_aboard(replace(edit @unconfirmed, []))  // Once it's reserved, it gains no riders.
-  @movers_floor = floor
-}
-
+pub fn Car.reserve(edit self, floor: Floor) { @movers_floor = floor }
 pub fn Car.release(edit self) { @movers_floor = none }
 
 // The movers may be riding in it, so their floor is served as any rider's is.
 pub fn Car.start_movers_trip(edit self) {
-  if @movers_floor is some(floor) and @condition() is :reserved and @drop_offs.is_empty() {
+  if @movers_floor is some(floor) and @condition() is :reserved and @is_empty() {
     @drop_offs.push(floor)
   }
 }

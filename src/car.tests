@@ -1,7 +1,7 @@
 fn trip(from: Floor, to: Floor) -> Trip { Trip { from, to } }
 
 fn Car.at(edit self, floor: Floor, activity: Activity, load: Kilograms = 0) {
-  @observe(Report { floor, load, activity })
+  @observe(Report { floor, load, activity }, 0s)
 }
 
 // Returns a car for four, with its doors open at floor 5 and one person aboard for floor 9.

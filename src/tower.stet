@@ -15,6 +15,9 @@ const max_people_per_plan = 100
 // lasted.
 const max_overtaking = 3m
 
+// How long a shutdown waits to hear whether anyone got into a silent car, which may be dead.
+const max_shutdown_doubt = 30s
+
 pub table Refusal | message: Str {
   too_many_calls  | "too many calls are waiting"
   shutting_down   | "shutting down"
@@ -25,6 +28,7 @@ pub type Tower {
   waiting: Waiting,
   pub readonly notices: Outbox,
   pub readonly is_shutting_down: Bool = false,
+  doubts_until: Duration? = none,  // Until then, a shutdown waits for unconfirmed pickups too.
 }
   // Nobody waits for a car that can't take them.
   claim every request in @waiting.requests {
@@ -150,7 +154,7 @@ pub fn Tower.observe(edit self, id: CarId, report: Report, now: Duration) {
     }
   }
 
-  @change_car(id, (edit car) => car.observe(report))
+  @change_car(id, now, (edit car) => car.observe(report, now))
   prove if report.has_open_doors() and opened.cars[id].report.floor == report.floor {
     every request: Request {
       if opened.carries(request) { @carries(request) }
@@ -170,7 +174,11 @@ fn Tower.open_doors(edit self, id: CarId, floor: Floor, now: Duration) {
     }
   }
 
-  @change_car(id, (edit car) => car.observe(Report { ..car.report, floor, activity: :open }))
+  @change_car(
+    id,
+    now,
+    (edit car) => car.observe(Report { ..car.report, floor, activity: :open }, now),
+  )
   @board(id, now, is_late: false)
 }
 
@@ -181,37 +189,46 @@ fn Tower.board(edit self, id: CarId, now: Duration, is_late: Bool) {
 }
 
 pub fn Tower.lose_contact(edit self, id: CarId, now: Duration) {
-  @change_car(id, (edit car) => car.go_offline())
+  @change_car(id, now, (edit car) => car.go_offline())
   @dispatch(now)
 }
 
 // Reserving a car again sends it on to another floor.
 pub fn Tower.reserve(edit self, id: CarId, floor: Floor, now: Duration) {
   if @is_shutting_down { fail Refusal.shutting_down }
-  @change_car(id, (edit car) => car.reserve(floor))
+  @change_car(id, now, (edit car) => car.reserve(floor))
   @dispatch(now)
 }
 
 pub fn Tower.release(edit self, id: CarId, now: Duration) {
-  @change_car(id, (edit car) => car.release())
+  @change_car(id, now, (edit car) => car.release())
   @dispatch(now)
 }
 
 pub fn Tower.shut_down(edit self, now: Duration) {
   claim @is_shutting_down
 
+  if not @is_shutting_down { @doubts_until = now + max_shutdown_doubt }
   @is_shutting_down = true
+  for id in 0..@cars.size { @cars[id].withdraw(@waiting.pickups(id), now) }
   @dispatch(now)
 }
 
 pub fn Tower.has_finished(self) -> Bool {
-  @is_shutting_down and @waiting.requests.is_empty() and @cars.all(car => car.drop_offs.is_empty())
+  @is_shutting_down
+    and @waiting.requests.is_empty()
+    and @cars.all(car => car.drop_offs.is_empty() and (car.is_empty() or @doubts_until is none))
 }
 
 // Returns when `check_deadlines` next has to be called.
-pub fn Tower.next_deadline(self) -> Duration? { @cars.filter_map(car => car.deadline).min() }
+pub fn Tower.next_deadline(self) -> Duration? {
+  var deadlines = @cars.flat_map(car => car.deadlines())
+  if @doubts_until is some(due) { deadlines.push(due) }
+  deadlines.min()
+}
 
 pub fn Tower.check_deadlines(edit self, now: Duration) {
+  if @doubts_until is some(due) and now >= due { @doubts_until = none }
   for id in 0..@cars.size {
     invariant every was in old @waiting.requests {
       if was.car() is some(car) and car < id {
@@ -228,7 +245,7 @@ pub fn Tower.check_deadlines(edit self, now: Duration) {
     }
 
     spec before = self
-    @change_car(id, (edit car) => car.check_deadline(now))
+    @change_car(id, now, (edit car) => car.check_deadlines(now))
     prove every request: Request {
       if request.car() != id and before.carries(request) { @carries(request) }
     }
@@ -238,7 +255,7 @@ pub fn Tower.check_deadlines(edit self, now: Duration) {
 }
 
 // Anything that may change a car's condition goes through here, so that its callers are settled.
-fn Tower.change_car(edit self, id: CarId, change: fn(edit Car)) {
+fn Tower.change_car(edit self, id: CarId, now: Duration, change: fn(edit Car)) {
   claim every was in old @waiting.requests { @waiting.lists(was.call) or @carries(was) }
   claim every was in old @waiting.requests { was.is_boarding(id) or @waiting.lists(was.call) }
   claim every was in old @waiting.requests { was.car() == id or @waiting.requests.has(was) }
@@ -248,11 +265,8 @@ fn Tower.change_car(edit self, id: CarId, change: fn(edit Car)) {
   }
 
   last_floor = @cars[id].report.floor
-  was_in_service = @cars[id].takes_passengers()
   change(edit @cars[id])
-  if was_in_service and @cars[id].condition() is :offline | :stalled {
-    @cars[id].note_unconfirmed(@waiting.pickups(id))
-  }
+  if not @cars[id].takes_passengers() { @cars[id].withdraw(@waiting.pickups(id), now) }
 
   car = @cars[id]
   if not car.takes_passengers() { @waiting.unassign(id, car.boarded_by_load()) }

@@ -423,6 +423,7 @@ test "a car that comes back with the same load has picked nobody up" {
   tower.lose_contact(a, 1s)
   _ = tower.said()
   tower.at(a, 3, :closed, now: 20s)
+  tower.check_deadlines(23s)
   tower.at(a, 3, :open, 70, now: 25s)
   expect tower.said() == "A idle"
 }
@@ -439,6 +440,7 @@ test "doors that are held for 30 seconds count as blocked until they close" {
 
   tower.at(a, 1, :blocked, now: 40s)
   tower.at(a, 1, :open, now: 41s)
+  tower.check_deadlines(43s)
   expect tower.said() == "" and tower.next_deadline() is none
   tower.at(a, 1, :closed, now: 50s)
   expect tower.said() == "1: A, A to 3 up" and tower.next_deadline() == 80s
@@ -488,9 +490,11 @@ test "a reserved car delivers its riders, takes nobody else, and then waits for 
   tower.reserve(a, 4, 0s)
   tower.key_in(5, 9)
   expect tower.said() == "2: wait, A to 9, 3: wait"  // The stop at 9 is no longer for boarding.
-  tower.at(a, 9, :open)
+  tower.at(a, 2, :moving(:up), 70, now: 2s)
+  tower.check_deadlines(5s)
+  tower.at(a, 9, :open, now: 16s)
   expect tower.said() == "A to 4" and tower.conditions() == [:reserved]
-  tower.at(a, 4, :open)
+  tower.at(a, 4, :open, now: 30s)
   tower.check_deadlines(3h)
   expect tower.said() == "A hold" and tower.conditions() == [:ready]
 
@@ -558,6 +562,7 @@ test "shutdown refuses new calls, cancels waiting ones, and delivers those who a
   expect tower.key_in(1, 9) fails :shutting_down
   expect tower.reserve(a, 4, 3s) fails :shutting_down
   expect tower.said() == "2: canceled, A to 9"
+  tower.check_deadlines(6s)
   tower.at(a, 9, :closed, 70, now: 20s)
   expect not tower.has_finished()
   tower.at(a, 9, :open, 70, now: 21s)

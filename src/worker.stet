@@ -27,10 +27,10 @@ pub fn Worker.new(take building: Building, take tower: Tower, take links: Links)
   Worker { building, tower, links, announced, started: Clock.monotonic() }
 }
 
-// Runs until a signal has come and everyone aboard is delivered, or the operator gives up on that.
+// Runs until a signal has come and everyone aboard is delivered, or that has been given up on.
 pub fn Worker.run(edit self, signals: sockets.SignalQueue) -> Ending {
   claim if result is :delivered {
-    every car in @tower.cars { car.drop_offs.is_empty() }
+    every car in @tower.cars { car.drop_offs.is_empty() and car.unconfirmed.is_empty() }
   }
 
   claim @tower.is_shutting_down
@@ -58,15 +58,18 @@ pub fn Worker.run(edit self, signals: sockets.SignalQueue) -> Ending {
     @send_notices()
   }
 
-  :delivered
+  if @tower.cars.all(car => car.is_empty()) { :delivered } else { :abandoned }
 }
 
 pub fn Worker.log_undelivered(self) {
   for id, car in @tower.cars {
-    if car.drop_offs.is_empty() { continue }
-    Log.line(
-      "car {@building.car_names[id]} has yet to stop at {Set.of(car.drop_offs).keys().sorted()}"
-    )
+    name = @building.car_names[id]
+    stops = Set.of(car.drop_offs).keys().sorted()
+    if not stops.is_empty() { Log.line("car {name} has yet to stop at {stops}") }
+    pickups = Set.of(car.unconfirmed.map(trip => trip.from)).keys().sorted()
+    if not pickups.is_empty() {
+      Log.line("car {name} may have picked someone up at {pickups}")
+    }
   }
 }
 
