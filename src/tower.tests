@@ -179,6 +179,18 @@ test "those who didn't fit are reassigned, and the car still stops at their floo
   expect tower.cars[a].drop_offs == [9, 9, 5]
 }
 
+test "a crowd isn't taken to have fit into a car that leaves with a little room" {
+  var tower = tower_with([1])
+  for _ in 0..5 { tower.key_in(1, 9) }
+  tower.at(a, 1, :open)
+  _ = tower.said()
+  (load, answers) = each((210, "3: A, 4: A, 5: A"), (190, "3: A, 4: A, 5: A"), (140, "4: A, 5: A"))
+  tower.at(a, 1, :closed, load, now: 8s)
+  expect tower.said() == answers
+  tower.at(a, 9, :open, now: 30s)
+  expect tower.said() == "A to 1 up"
+}
+
 test "three heavy people aren't taken for four" {
   var tower = tower_with([1])
   for _ in 0..4 { tower.key_in(1, 9) }
