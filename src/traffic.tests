@@ -270,6 +270,15 @@ test "whatever happens, everyone gets to their floor" (day: Day, released: Shaft
   run.tick_until(now => now.model.is_empty())
 }
 
+test "everyone gets to their floor even if they won't overload a car" (shape: Shape, seed: u32) {
+  set_time_limit(120s)
+  var run = Run(each(small_block, shape), is_jostled: false)
+  for edit cab in run.model.cabs { cab.is_cautious = true }
+  for step in busy_steps(seed) { run.play(step) }
+  run.play(:release(0))
+  run.tick_until(now => now.model.is_empty())
+}
+
 test "whenever it shuts down, nobody is left aboard and each call is counted once" (day: Day) {
   set_time_limit(120s)
   var run = Run.after(day)

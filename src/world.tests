@@ -41,6 +41,7 @@ pub data Cab {
   owes_answer: Bool = false,  // whether it has to say again that it's open
   is_jostled: Bool = false,   // whether the last of them push in first
   is_brisk: Bool = false,     // whether they step in as soon as the doors open
+  is_cautious: Bool = false,  // whether they stop at someone who would overload it
 }
 
 fn Cab.load(self) -> Int { @riders.sum(rider => rider.kg()) }
@@ -121,7 +122,9 @@ fn Cab.let_in(edit self, edit waiting: List<Person>) {
   @line_up(waiting)
   for ticket in if @is_jostled { @line.reversed() } else { @line } {
     if @is_full() { return }
-    @riders += waiting.filter(person => person.ticket == ticket)
+    next = waiting.first_where(person => person.ticket == ticket) else panic("they're in line")
+    if @is_cautious and not @riders.is_empty() and @load() + next.kg() > @capacity_kg { return }
+    @riders.push(next)
     waiting.retain(person => person.ticket != ticket)
   }
 }
