@@ -156,10 +156,15 @@ fn Car.is_ready_for_movers(self) -> Bool {
 
 fn Car.room_by_load(self) -> Int { (@capacity - @report.load) / person_kg }
 
-// Returns how many people the load shows to have got on. It errs low, since sending another car
-// for nobody is better than leaving someone behind.
-pub fn Car.boarded_by_load(self) -> Size {
-  (@report.load - @load_before_boarding) / heavy_person_kg
+// Once boarding is over, returns how many callers got in or could have, or none if they all could.
+// It errs low, since sending another car for nobody is better than leaving someone behind.
+pub fn Car.places_offered(self) -> Size? {
+  taken = (@report.load - @load_before_boarding) / heavy_person_kg
+  if not @takes_passengers() { return taken }
+  if @report.load == 0 { return none }  // Nobody came, as after a stuck key.
+
+  is_crowded = @report.load + heavy_person_kg > @capacity
+  if is_crowded { taken } else { taken + @room_by_load() }
 }
 
 fn Car.position(self) -> Position {

@@ -266,15 +266,17 @@ fn Tower.change_car(edit self, id: CarId, now: Duration, change: fn(edit Car)) {
 
   last_floor = @cars[id].report.floor
   change(edit @cars[id])
-  if not @cars[id].takes_passengers() { @cars[id].withdraw(@waiting.pickups(id), now) }
-
-  car = @cars[id]
-  if not car.takes_passengers() { @waiting.unassign(id, car.boarded_by_load()) }
 
   // It may not have said that it left its last stop.
-  if not car.is_open_for_boarding() or car.report.floor != last_floor {
-    @waiting.finish_boarding(id)
+  if @cars[id].is_open_for_boarding() and @cars[id].report.floor == last_floor { return }
+
+  if not @cars[id].takes_passengers() {
+    @cars[id].withdraw(@waiting.pickups(id), now)
+    @waiting.unassign(id)
   }
+
+  if @cars[id].places_offered() is some(places) { @waiting.turn_away(id, places) }
+  @waiting.finish_boarding(id)
 }
 
 // Every event ends here.

@@ -64,8 +64,8 @@ test "a tie goes to the first car" {
 test "a farther car is sent if the nearer one would delay its riders" {
   var tower = tower_with([1, 20])
   for _ in 0..3 { tower.key_in(1, 12) }
-  tower.at(a, 1, :open, 210)
-  tower.at(a, 2, :moving(:up), 210)
+  tower.at(a, 1, :open, 200)
+  tower.at(a, 2, :moving(:up), 200)
   expect tower.said() == "1: A, A to 1 up, 2: A, 3: A, A to 12"
   tower.key_in(4, 6)
   expect tower.said() == "4: B, B to 4 up"
@@ -189,6 +189,14 @@ test "a crowd isn't taken to have fit into a car that leaves with a little room"
   expect tower.said() == answers
   tower.at(a, 9, :open, now: 30s)
   expect tower.said() == "A to 1 up"
+}
+
+test "a car that leaves empty doesn't come back for a stuck key's calls" {
+  var tower = tower_with([1])
+  for _ in 0..100 { tower.key_in(1, 9) }
+  tower.at(a, 1, :open)
+  tower.at(a, 1, :closed, now: 8s)
+  expect tower.waiting.requests.is_empty()
 }
 
 test "three heavy people aren't taken for four" {

@@ -159,8 +159,8 @@ pub fn Waiting.finish_boarding(edit self, car: CarId) {
   @requests.retain(request => not request.is_boarding(car))
 }
 
-// Takes this car's requests away from it, apart from the first `aboard` of those who are boarding.
-pub fn Waiting.unassign(edit self, car: CarId, aboard: Size) {
+// Takes this car's requests away from it, apart from those who are boarding.
+pub fn Waiting.unassign(edit self, car: CarId) {
   claim @requests.size == old @requests.size
   claim every at, request in @requests {
     request.car() is none
@@ -172,10 +172,23 @@ pub fn Waiting.unassign(edit self, car: CarId, aboard: Size) {
     @requests[at] == was or (was.car() == car and @requests[at].stage is :unanswered)
   }
 
-  kept = @first_boarders(car, aboard)
   for edit request in @requests {
-    is_kept = request.is_boarding(car) and kept.has(request.call.ticket)
-    if request.car() == car and not is_kept { request.stage = :unanswered }
+    if request.stage == :assigned(car) { request.stage = :unanswered }
+  }
+}
+
+// All but the first `places` of those who are boarding this car need a car again.
+pub fn Waiting.turn_away(edit self, car: CarId, places: Size) {
+  claim @requests.size == old @requests.size
+  claim every at, was in old @requests {
+    @requests[at] == was or (was.is_boarding(car) and @requests[at].stage is :unanswered)
+  }
+
+  kept = @first_boarders(car, places)
+  for edit request in @requests {
+    if request.is_boarding(car) and not kept.has(request.call.ticket) {
+      request.stage = :unanswered
+    }
   }
 }
 
