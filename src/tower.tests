@@ -281,6 +281,16 @@ test "a latecomer keeps their call if the car may have closed before it heard of
   expect tower.said() == "A to 6, A to 9, A to 3 up"
 }
 
+test "a latecomer isn't taken to be aboard because of an earlier rider's luggage" {
+  var tower = tower_with([1])
+  tower.key_in(1, 9)
+  tower.at(a, 1, :open, 210)
+  tower.key_in(1, 5, now: 5s)
+  _ = tower.said()
+  tower.at(a, 1, :blocked, 210, now: 6s)
+  expect tower.said() == "2: wait, A to 5"
+}
+
 test "a latecomer is aboard if the doors stayed open for over 3 seconds" {
   var tower = tower_with_latecomer()
   tower.at(a, 3, :open, 140, now: 5s)
