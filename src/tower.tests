@@ -291,6 +291,41 @@ test "a latecomer isn't taken to be aboard because of an earlier rider's luggage
   expect tower.said() == "2: wait, A to 5"
 }
 
+type Load = Int where 0 <= it <= 555  // It leaves a car of 630 kg in service.
+type DoorEvent = call | load(Load)
+type DoorEvents = List<DoorEvent> where it.size < 100
+
+test "a car that drops out keeps no more callers than got in since they called" (
+  events: DoorEvents,
+) {
+  var tower = Tower(1, 630), load: Load = 0
+  var lowest_loads = List<Int>()  // since each call
+  tower.at(a, 1, :open)
+  for event in events {
+    match event {
+      :call => {
+        tower.key_in(1, 9)
+        lowest_loads.push(load)
+      }
+      :load(kg) => {
+        load = kg
+        tower.at(a, 1, :open, load)
+        for edit lowest in lowest_loads { lowest = min(lowest, load) }
+      }
+    }
+  }
+
+  match each(0..4) {
+    0 => tower.at(a, 1, :blocked, load)
+    1 => tower.lose_contact(a, 0s)
+    2 => tower.reserve(a, 1, 0s)
+    else => tower.check_deadlines(30s)
+  }
+
+  kept = lowest_loads.size - tower.waiting.requests.size
+  for at in 0..kept { expect (kept - at) * 100 <= load - lowest_loads[at] }
+}
+
 test "a latecomer is aboard if the doors stayed open for over 3 seconds" {
   var tower = tower_with_latecomer()
   tower.at(a, 3, :open, 140, now: 5s)
