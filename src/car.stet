@@ -340,6 +340,13 @@ pub fn Car.board(edit self, pickups: [Trip]) -> Direction? {
   boarding
 }
 
+// More callers are being invited. What came aboard before that can only be these earlier ones.
+pub fn Car.attribute_load(edit self, callers: Size) {
+  if callers <= (@report.load - @load_before_boarding) / heavy_person_kg {
+    @load_before_boarding = @report.load - callers * heavy_person_kg
+  }
+}
+
 // Returns whether its latest command is to show this direction, at the floor where it is.
 pub fn Car.is_told_to_show(self, way: Direction) -> Bool {
   @invitations.current == Invitation { floor: @report.floor, way }

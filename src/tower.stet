@@ -184,6 +184,7 @@ fn Tower.open_doors(edit self, id: CarId, floor: Floor, now: Duration) {
 
 fn Tower.board(edit self, id: CarId, now: Duration, is_late: Bool) {
   if @cars[id].board(@waiting.pickups(id)) is some(way) {
+    @cars[id].attribute_load(@waiting.requests.count(request => request.is_boarding(id)))
     @waiting.start_boarding(id, @cars[id].report.floor, way, now, is_late)
   }
 }
