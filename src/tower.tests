@@ -260,6 +260,16 @@ test "a person who boarded before the door was blocked isn't counted twice" {
   }
 }
 
+test "a door that is blocked again and again doesn't fill its car with people who aren't there" {
+  var tower = tower_with([1])
+  for _ in 0..20 { tower.key_in(1, 9) }
+  for _ in 0..6 {
+    tower.at(a, 1, :blocked)
+    tower.at(a, 1, :open)
+    expect tower.said().ends_with("20: A, A to 1 up")
+  }
+}
+
 // Returns a tower whose car stands open at floor 3 with a rider for 9, and has just been asked to
 // wait for a latecomer who is going to 6.
 fn tower_with_latecomer() -> Tower {
