@@ -336,6 +336,24 @@ test "a car that drops out keeps no more callers than got in since they called" 
   for at in 0..kept { expect (kept - at) * 100 <= load - lowest_loads[at] }
 }
 
+type LobbyEvent = call | report(Activity, Kilograms)
+type LobbyEvents = List<LobbyEvent> where it.size <= 2000
+
+test "a car counts its riders once, and keeps at most one spare stop for a floor" (
+  events: LobbyEvents,
+) {
+  var tower = tower_with([1])
+  for event in events {
+    match event {
+      :call => tower.key_in(1, 9)
+      :report(activity, load) => tower.at(a, 1, activity, load)
+    }
+
+    outside = tower.waiting.requests.count(request => not request.is_boarding(a))
+    expect tower.cars[a].drop_offs.size <= tower.waiting.last_ticket - outside + 1
+  }
+}
+
 test "a latecomer is aboard if the doors stayed open for over 3 seconds" {
   var tower = tower_with_latecomer()
   tower.at(a, 3, :open, 140, now: 5s)
