@@ -272,7 +272,18 @@ fn Car.presume_aboard(edit self, trips: [Trip]) {
 
   claim every trip in trips { @drop_offs.has(trip.to) }
 
-  @drop_offs += trips.map(trip => trip.to).filter(floor => not @drop_offs.has(floor))
+  for trip in trips { _ = @drop_offs.push_unique(trip.to) }
+}
+
+// These people aren't aboard after all. Each floor keeps an entry, in case that's wrong.
+pub fn Car.uncount(edit self, trips: [Trip]) {
+  claim every floor: Floor { @drop_offs.has(floor) == (old @drop_offs).has(floor) }
+
+  for trip in trips {
+    if @drop_offs.find(trip.to) is some(first) and @drop_offs[first + 1..].has(trip.to) {
+      _ = @drop_offs.remove(first)
+    }
+  }
 }
 
 // Returns the times at which `check_deadlines` has to be called.

@@ -137,7 +137,7 @@ pub fn Tower.call(edit self, keypad: KeypadId, trip: Trip, now: Duration) {
 pub fn Tower.observe(edit self, id: CarId, report: Report, now: Duration) {
   // It may have closed its doors before it heard that it should wait.
   if not report.has_open_doors() or report.floor != @cars[id].report.floor {
-    @waiting.recall_latecomers(id, now - max_round_trip)
+    @cars[id].uncount(@waiting.recall_latecomers(id, now - max_round_trip))
   }
 
   // By the time a car says that it's open, its callers may have stepped in and filled it.
@@ -276,7 +276,10 @@ fn Tower.change_car(edit self, id: CarId, now: Duration, change: fn(edit Car)) {
     @waiting.unassign(id)
   }
 
-  if @cars[id].places_offered() is some(places) { @waiting.turn_away(id, places) }
+  if @cars[id].places_offered() is some(places) {
+    @cars[id].uncount(@waiting.turn_away(id, places))
+  }
+
   @waiting.finish_boarding(id)
 }
 

@@ -128,7 +128,8 @@ pub fn Waiting.start_boarding(
 }
 
 // This car's latecomers go back to waiting for it, if they were invited at this time or later.
-pub fn Waiting.recall_latecomers(edit self, car: CarId, earliest: Duration) {
+// Returns their trips.
+pub fn Waiting.recall_latecomers(edit self, car: CarId, earliest: Duration) -> List<Trip> {
   claim @requests.size == old @requests.size
   claim every at, request in @requests { request.car() == (old @requests)[at].car() }
   claim every at, was in old @requests {
@@ -139,11 +140,15 @@ pub fn Waiting.recall_latecomers(edit self, car: CarId, earliest: Duration) {
     }
   }
 
+  var trips = List<Trip>()
   for edit request in @requests {
     if request.stage is :boarding(id, since, true) and id == car and since >= earliest {
       request.stage = :assigned(car)
+      trips.push(request.call.trip)
     }
   }
+
+  trips
 }
 
 // Removes those who were boarding this car, since they're now aboard.
@@ -178,18 +183,23 @@ pub fn Waiting.unassign(edit self, car: CarId) {
 }
 
 // All but the first `places` of those who are boarding this car need a car again.
-pub fn Waiting.turn_away(edit self, car: CarId, places: Size) {
+// Returns their trips.
+pub fn Waiting.turn_away(edit self, car: CarId, places: Size) -> List<Trip> {
   claim @requests.size == old @requests.size
   claim every at, was in old @requests {
     @requests[at] == was or (was.is_boarding(car) and @requests[at].stage is :unanswered)
   }
 
   kept = @first_boarders(car, places)
+  var trips = List<Trip>()
   for edit request in @requests {
     if request.is_boarding(car) and not kept.has(request.call.ticket) {
       request.stage = :unanswered
+      trips.push(request.call.trip)
     }
   }
+
+  trips
 }
 
 // Returns the tickets of those to whom this car's doors were opened first.
