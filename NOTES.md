@@ -50,7 +50,9 @@
 - If a car misses a rider's floor, it goes back there at the end of its sweep.
 - Calls are given cars oldest first. A call waits while every car in service has 100 people to serve,
   or has yet to pick up a call that is over 3 minutes older.
-- At most 2,000 calls may be waiting, and 4,096 connections open. A line has at most 1,024 bytes.
+- At most 2,000 calls may be waiting. A line has at most 1,024 bytes.
+- Each address takes 4,096 connections, and closes any more at once. The system has to allow enough
+  open files for all three, or a flood at one address can still keep devices from the others.
 - A connection is dropped if it leaves 1 MB unread, accepts nothing for 30 s, or sends an HTTP Host
   header. A keypad's calls are still served after it disconnects.
 - A car may reconnect during a shutdown. A shutdown finishes a movers' trip that has

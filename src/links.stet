@@ -6,9 +6,12 @@ import tasks
 
 const max_line_bytes = 1024
 
+// Each role has its own quota, so that a faulty keypad can't keep a car from reconnecting.
+const max_links_per_role = 4096
+
 const link_limits = conns.Limits {
   max_unsent_bytes: 1 << 20,
-  max_connections: 4096,
+  max_connections: max_links_per_role * Role.all.size,
   idle_timeout: forever,  // A keypad may have nothing to say all night.
   write_timeout: 30s,
 }
@@ -86,6 +89,7 @@ pub fn Links.close(edit self) {
 fn Links.accept(edit self, take socket: net.Conn, through: net.ConnId) {
   role = @listeners.first_where(listener => listener.socket.id() == through)?.role
     else panic("connections only come from these listeners")
+  if @with_role(role).size >= max_links_per_role { return }
   @last_id += 1
   if @sockets.add(@last_id, socket) {
     @open[@last_id] = Link { role, reader: streams.LineReader.new(max_line_bytes) }
