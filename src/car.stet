@@ -94,14 +94,18 @@ pub spec fn Car.serves(self, floor: Floor) -> Bool {
 }
 
 // If it's online it has a command, which is a stop if it's at rest with riders. That stop is
-// neither behind it nor beyond a rider's floor, while that floor is ahead.
+// neither behind it nor beyond a rider's floor, while that floor is ahead. It isn't one that a
+// moving car would ignore, and a car that has come to rest at a rider's floor is to open there.
 pub spec fn Car.is_steered(self) -> Bool {
   if not @is_online { return true }
   match @last_command {
     none => false
     some(:stop(stop, _)) => every floor in @drop_offs {
       if @is_ahead(floor) {
-        @report.floor <= stop <= floor or floor <= stop <= @report.floor
+        (@report.floor <= stop <= floor or floor <= stop <= @report.floor)
+          and (stop != @report.floor or @report.activity is not :moving(_))
+      } else if floor == @report.floor and @report.activity is :closed and not @has_opened_here {
+        stop == floor
       }
     }
     some(:idle) | some(:hold) => every floor in @drop_offs {
@@ -254,6 +258,10 @@ pub fn Car.go_offline(edit self) {
 // These callers are about to be told not to take it. Those whom it has invited may get in before
 // they hear that, and its report of that takes as long again.
 pub fn Car.withdraw(edit self, pickups: [Trip], now: Duration) {
+  claim every trip in pickups {
+    if @invitations.has(trip.from, trip.direction()) { @unconfirmed.has(trip) }
+  }
+
   invited = pickups.filter(trip => @invitations.has(trip.from, trip.direction()))
   if invited.is_empty() { return }
   @unconfirmed += invited.filter(trip => not @unconfirmed.has(trip))

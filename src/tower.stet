@@ -73,6 +73,15 @@ pub type Tower {
     }
   }
   claim every method { @cars.size == old @cars.size }
+  // Only a car's report takes a rider off it, and `observe` says when.
+  claim every pub method except [observe] {
+    every id, was in old @cars { @keeps_riders(id, was) }
+  }
+  // Only the office changes a reservation, and only a signal begins a shutdown.
+  claim every pub method except [reserve, release] {
+    every id, was in old @cars { @cars.get(id)?.movers_floor == was.movers_floor }
+  }
+  claim every pub method except [shut_down] { @is_shutting_down == old @is_shutting_down }
   // Once shutdown has begun, no ticket is issued.
   claim every method {
     if old @is_shutting_down {
@@ -97,6 +106,10 @@ spec fn Tower.idles_with_callers(self, id: CarId) -> Bool {
     and car.report.activity is not :moving(_)
     and car.last_command is not some(:stop(_, _))
     and any request in @waiting.requests { request.stage == :assigned(id) }
+}
+
+spec fn Tower.keeps_riders(self, id: CarId, was: Car) -> Bool {
+  id < @cars.size and every floor in was.drop_offs { @cars[id].drop_offs.has(floor) }
 }
 
 spec fn Tower.has_canceled(self, call: Call) -> Bool { @notices.history.has(:canceled(call)) }
@@ -135,6 +148,10 @@ pub fn Tower.call(edit self, keypad: KeypadId, trip: Trip, now: Duration) {
 }
 
 pub fn Tower.observe(edit self, id: CarId, report: Report, now: Duration) {
+  claim @cars[id].report == report
+  claim every floor in (old @cars)[id].drop_offs { @cars[id].serves(floor) }
+  claim every other, was in old @cars { other == id or @keeps_riders(other, was) }
+
   // It may have closed its doors before it heard that it should wait.
   if not report.has_open_doors() or report.floor != @cars[id].report.floor {
     @cars[id].uncount(@waiting.recall_latecomers(id, now - max_round_trip))
@@ -167,6 +184,7 @@ pub fn Tower.observe(edit self, id: CarId, report: Report, now: Duration) {
 
 fn Tower.open_doors(edit self, id: CarId, floor: Floor, now: Duration) {
   claim @cars[id].report.floor == floor
+  claim every rider in (old @cars)[id].drop_offs { @cars[id].serves(rider) }
   claim every was in old @waiting.requests { @waiting.lists(was.call) or @carries(was) }
   claim every request in @waiting.requests {
     request.car() is none or any was in old @waiting.requests {
@@ -190,12 +208,17 @@ fn Tower.board(edit self, id: CarId, now: Duration, is_late: Bool) {
 }
 
 pub fn Tower.lose_contact(edit self, id: CarId, now: Duration) {
+  claim not @cars[id].takes_passengers()
+
   @change_car(id, now, (edit car) => car.go_offline())
   @dispatch(now)
 }
 
 // Reserving a car again sends it on to another floor.
 pub fn Tower.reserve(edit self, id: CarId, floor: Floor, now: Duration) {
+  claim fails == old @is_shutting_down
+  claim if succeeds { @cars[id].movers_floor == floor }
+
   if @is_shutting_down { fail Refusal.shutting_down }
   @change_car(id, now, (edit car) => car.reserve(floor))
   @dispatch(now)
@@ -216,6 +239,10 @@ pub fn Tower.shut_down(edit self, now: Duration) {
 }
 
 pub fn Tower.has_finished(self) -> Bool {
+  claim if result {
+    every car in @cars { car.drop_offs.is_empty() }
+  }
+
   @is_shutting_down
     and @waiting.requests.is_empty()
     and @cars.all(car => car.drop_offs.is_empty() and (car.is_empty() or @doubts_until is none))
@@ -231,6 +258,7 @@ pub fn Tower.next_deadline(self) -> Duration? {
 pub fn Tower.check_deadlines(edit self, now: Duration) {
   if @doubts_until is some(due) and now >= due { @doubts_until = none }
   for id in 0..@cars.size {
+    invariant every other, was in old @cars { @keeps_riders(other, was) }
     invariant every was in old @waiting.requests {
       if was.car() is some(car) and car < id {
         @waiting.lists(was.call) or @carries(was)
@@ -286,6 +314,7 @@ fn Tower.change_car(edit self, id: CarId, now: Duration, change: fn(edit Car)) {
 // Every event ends here.
 fn Tower.dispatch(edit self, now: Duration) {
   claim @is_settled()
+  claim every id, was in old @cars { @keeps_riders(id, was) }
   claim @is_shutting_down == old @is_shutting_down
     and @waiting.last_ticket == old @waiting.last_ticket
   claim every was in old @waiting.requests { @waiting.lists(was.call) or @has_canceled(was.call) }
@@ -309,6 +338,7 @@ fn Tower.dispatch(edit self, now: Duration) {
 
 fn Tower.steer(edit self, id: CarId, now: Duration) {
   claim @cars[id].is_steered() and not @idles_with_callers(id)
+  claim @keeps_riders(id, (old @cars)[id])
   claim every other in 0..@cars.size { other == id or @cars[other] == (old @cars)[other] }
   claim @waiting.requests.size == old @waiting.requests.size
   claim every at, was in old @waiting.requests {
