@@ -11,9 +11,14 @@
 - **How late can a car's lines be?** Cars don't acknowledge commands, so 1.5 s each way is assumed.
   Beyond that, a car may act on an old command and turn around, or take on someone whose floor is
   never served. It can also turn around if it loses its connection just as it's sent to a floor that
-  it has passed. Can a car say which command it last heard, or refuse a stale one?
+  it has passed. The dispatcher adds to the delay when it's busy: 2,000 calls at once for 20 cars
+  take it about 2 s. Can a car say which command it last heard, or refuse a stale one?
 - **How long should a shutdown wait for a silent car?** If it has riders, there's no limit. If it was
   only on its way to a pickup, the wait ends 30 s into the shutdown, and the exit code is then 1.
+- **May one keypad use up the whole quota of calls?** It may, since a connection can serve a whole
+  lobby. So a stuck key can get everyone else's calls refused. The alternative is a quota for each.
+- **Can an empty car's scale read below zero?** Such a report is refused whole, so that car would drop
+  out of service. The alternative is to read it as 0 kg.
 - **May the last car in service be reserved for movers?** It may. Calls then wait for a car.
 
 ## Rules that must always hold
