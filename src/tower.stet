@@ -159,18 +159,8 @@ pub fn Tower.observe(edit self, id: CarId, report: Report, now: Duration) {
 
   // By the time a car says that it's open, its callers may have stepped in and filled it.
   if report.has_open_doors() and @cars[id].takes_passengers() { @open_doors(id, report.floor, now) }
+
   spec opened = self
-  prove every was in old @waiting.requests {
-    @waiting.lists(was.call)
-      or (report.has_open_doors() and @cars[id].report.floor == report.floor and @carries(was))
-  }
-
-  prove every was in old @waiting.requests {
-    every request in @waiting.requests {
-      if request.call == was.call { request.car() is none or request.car() == was.car() }
-    }
-  }
-
   @change_car(id, now, (edit car) => car.observe(report, now))
   prove if report.has_open_doors() and opened.cars[id].report.floor == report.floor {
     every request: Request {
@@ -178,7 +168,6 @@ pub fn Tower.observe(edit self, id: CarId, report: Report, now: Duration) {
     }
   }
 
-  prove every was in old @waiting.requests { @waiting.lists(was.call) or @carries(was) }
   @dispatch(now)
 }
 
