@@ -38,7 +38,7 @@
 - When a car that isn't full closes, it has picked up at most one caller for each whole 100 kg that it
   gained, plus one for each 75 kg to spare if it has 100 kg or more. The rest are given a car again.
   If it closes empty, none of them showed up.
-- Weight that came aboard before someone was sent to a car never counts as theirs.
+- Weight that a car reported before someone was sent to it never counts as theirs.
 - A car is stalled when it spends 30 s at one floor with its doors open or with somewhere to go. It's
   back in service once it starts or stops, or its doors open or close.
 - A call changes cars only when its car stops taking passengers, never for a better estimate.
