@@ -147,6 +147,17 @@ test "the office reserves a car, hears when it's ready, and releases it" with sc
   })
 }
 
+test "a car whose scale reads below zero stays in service" with scenarios {
+  with_cars("A", _ => {
+    var a = Device(car_port), keypad = Device(keypad_port), office = Device(office_port)
+    expect office.ask("status") == "A is offline" and office.hear() == "ok"
+    expect a.ask("A at 9 load -3 closed") == "A idle" and office.hear() == "A is in service"
+    expect keypad.ask("call 4 1") == "ticket 1 from 4 to 1 take A" and a.hear() == "A stop 4 down"
+    expect a.ask("A at 9 load -3 down") is none
+    expect a.ask("A at 4 load -3 open") == "A stop 1"
+  })
+}
+
 test "a web page can't reserve a car" with scenarios {
   with_dispatcher(_ => {
     var a = resting_car("A", 1)
