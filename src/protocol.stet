@@ -58,7 +58,16 @@ fn parse_car(building: Building, word: Str) -> CarId {
   building.car_names.find_where(name => name == word) else fail BadLine.no_such_car
 }
 
-fn parse_load(word: Str) -> Kilograms? { Kilograms.of(try word.to_int()) }
+fn parse_load(word: Str) -> Kilograms? {
+  // Every reading within the limit is accepted, and one below zero is an empty car's.
+  claim match word.to_int() {
+    some(kg) if 0 <= kg <= 2_147_483_647 => result == kg
+    some(kg) if -2_147_483_647 <= kg < 0 => result == 0
+    else => result is none
+  }
+
+  Kilograms.of(try word.to_int())
+}
 
 table parse_activity(word: Str) -> Activity? {
   "up"      => :moving(:up)
