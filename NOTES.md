@@ -17,8 +17,6 @@
   only on its way to a pickup, the wait ends 30 s into the shutdown, and the exit code is then 1.
 - **May one keypad use up the whole quota of calls?** It may, since a connection can serve a whole
   lobby. So a stuck key can get everyone else's calls refused. The alternative is a quota for each.
-- **Can an empty car's scale read below zero?** Such a report is refused whole, so that car would drop
-  out of service. The alternative is to read it as 0 kg.
 - **May the last car in service be reserved for movers?** It may. Calls then wait for a car.
 
 ## Rules that must always hold

@@ -5,6 +5,8 @@ import ./floors { Floor, Trip }
 import ./outbox { Notice }
 import ./waiting { Call, CarId }
 
+const min_load = -2_147_483_647  // An empty car's scale may drift below zero.
+
 pub table BadLine | message: Str {
   not_a_call      | "expected: call FROM TO"
   not_a_report    | "expected: CAR at FLOOR load KG up|down|closed|open|blocked"
@@ -59,14 +61,15 @@ fn parse_car(building: Building, word: Str) -> CarId {
 }
 
 fn parse_load(word: Str) -> Kilograms? {
-  // Every reading within the limit is accepted, and one below zero is an empty car's.
+  // Every reading within the limit is accepted, and one below zero counts as 0 kg.
   claim match word.to_int() {
     some(kg) if 0 <= kg <= 2_147_483_647 => result == kg
     some(kg) if -2_147_483_647 <= kg < 0 => result == 0
     else => result is none
   }
 
-  Kilograms.of(try word.to_int())
+  kg = try word.to_int()
+  if min_load <= kg < 0 { 0 } else { Kilograms.of(kg) }
 }
 
 table parse_activity(word: Str) -> Activity? {

@@ -17,7 +17,13 @@ test "a report has a car, its floor, its load and what it's doing" {
   expect parse_report(tall, "C at 7 load 0 open") fails :no_such_car
   expect parse_report(tall, "A at 21 load 0 open") fails :no_such_floor
   expect parse_report(tall, each("A at 7", "A at 7 load 0 ajar")) fails :not_a_report
-  expect parse_report(tall, "A at 7 load {each("-1", "1.5", "2147483648")} open") fails :bad_load
+  load = each("-2147483648", "1.5", "2147483648")
+  expect parse_report(tall, "A at 7 load {load} open") fails :bad_load
+}
+
+test "a load below zero counts as 0 kg" {
+  expect parse_report(tall, "A at 7 load {each("-1", "-2147483647")} open")
+    == (0, Report { floor: 7, load: 0, activity: :open })
 }
 
 test "the office can reserve a car, release it, and ask about them all" {
