@@ -158,6 +158,22 @@ test "a car whose scale reads below zero stays in service" with scenarios {
   })
 }
 
+test "a stuck key is refused after 100 calls, and other keypads aren't" with scenarios {
+  with_cars("A", _ => {
+    var stuck = Device(keypad_port), other = Device(keypad_port), a = Device(car_port)
+    for ticket in 1..=100 {
+      expect stuck.ask("call 3 9") == "ticket {ticket} from 3 to 9 wait"
+    }
+
+    expect stuck.ask("call 3 9") == "refused: too many calls are waiting at this keypad"
+    expect other.ask("call 5 1") == "ticket 101 from 5 to 1 wait"
+
+    a.write("A at 3 load 0 closed\nA at 3 load 0 open\nA at 3 load 0 closed\n")
+    for ticket in 1..=100 { expect stuck.hear() == "ticket {ticket} from 3 to 9 take A" }
+    expect stuck.ask("call 3 9") == "ticket 102 from 3 to 9 take A"
+  })
+}
+
 test "a web page can't reserve a car" with scenarios {
   with_dispatcher(_ => {
     var a = resting_car("A", 1)
