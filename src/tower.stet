@@ -141,6 +141,13 @@ pub fn Tower.call(edit self, keypad: KeypadId, trip: Trip, now: Duration) {
     @waiting.lists(Call { ticket: @waiting.last_ticket, keypad, trip, made_at: now })
   }
 
+  // However often one key is pressed, that alone gets no other keypad's call refused.
+  claim every stuck: KeypadId {
+    if stuck != keypad and old @waiting.requests.all(request => request.call.keypad == stuck) {
+      fails == old @is_shutting_down
+    }
+  }
+
   if @is_shutting_down { fail Refusal.shutting_down }
   if @waiting.requests.size >= max_waiting { fail Refusal.too_many_calls }
   @waiting.add(keypad, trip, now)

@@ -48,6 +48,8 @@ pub type Waiting {
     }
   }
   claim every request in @requests { request.call.ticket <= @last_ticket }
+  // No keypad has more than its share.
+  claim every keypad: KeypadId { @count_from(keypad) <= 100 }
   // No call is forgotten.
   claim every method except [finish_boarding, cancel_unless_boarding] {
     @requests.size >= old @requests.size
@@ -59,6 +61,11 @@ pub spec fn Waiting.lists(self, call: Call) -> Bool {
 }
 
 pub fn Waiting.new() -> Waiting { Waiting { times: WaitTimes() } }
+
+// Returns how many of the calls came from this keypad.
+pub fn Waiting.count_from(self, keypad: KeypadId) -> Size {
+  @requests.count(request => request.call.keypad == keypad)
+}
 
 // Returns the trips that this car still has to pick up.
 pub fn Waiting.pickups(self, car: CarId) -> List<Trip> {
@@ -82,6 +89,7 @@ pub fn Waiting.oldest_call(self, car: CarId) -> Duration? {
 
 pub fn Waiting.add(edit self, keypad: KeypadId, trip: Trip, now: Duration) {
   require (@requests.last()?.call.made_at else now) <= now
+  proved require @count_from(keypad) < 100
   claim @requests.size == old @requests.size + 1
   claim @requests.last()?.call == Call { ticket: @last_ticket, keypad, trip, made_at: now }
 
