@@ -15,8 +15,6 @@
   take it about 2 s. Can a car say which command it last heard, or refuse a stale one?
 - **How long should a shutdown wait for a silent car?** If it has riders, there's no limit. If it was
   only on its way to a pickup, the wait ends 30 s into the shutdown, and the exit code is then 1.
-- **May one keypad use up the whole quota of calls?** It may, since a connection can serve a whole
-  lobby. So a stuck key can get everyone else's calls refused. The alternative is a quota for each.
 - **May the last car in service be reserved for movers?** It may. Calls then wait for a car.
 
 ## Rules that must always hold
@@ -26,6 +24,7 @@
 4. A car that's reserved for movers takes nobody new, and delivers those aboard first.
 5. I'm given the car with which my call adds least to everyone's wait.
 6. Once shutdown begins no call is accepted, and everyone aboard is still delivered.
+7. A stuck key alone never gets another keypad's call refused.
 
 ## Other rules
 - In an estimate, a person's wait lasts until they reach their floor, so delays to riders count. It
@@ -53,7 +52,9 @@
 - If a car misses a rider's floor, it goes back there at the end of its sweep.
 - Calls are given cars oldest first. A call waits while every car in service has 100 people to serve,
   or has yet to pick up a call that is over 3 minutes older.
-- At most 2,000 calls may be waiting. A line has at most 1,024 bytes.
+- A call counts toward both quotas until its caller has been picked up. A shutdown, and then the
+  building's quota, are given as the reason before a keypad's own. A refusal uses no ticket number.
+- A line has at most 1,024 bytes.
 - Each address takes 4,096 connections, and closes any more at once. The system has to allow enough
   open files for all three, or a flood at one address can still keep devices from the others.
 - A connection is dropped if it leaves 1 MB unread, accepts nothing for 30 s, or sends an HTTP Host

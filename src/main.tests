@@ -166,11 +166,23 @@ test "a stuck key is refused after 100 calls, and other keypads aren't" with sce
     }
 
     expect stuck.ask("call 3 9") == "refused: too many calls are waiting at this keypad"
+    expect stuck.ask("call 3 3") == "refused: you are already on that floor"
     expect other.ask("call 5 1") == "ticket 101 from 5 to 1 wait"
 
     a.write("A at 3 load 0 closed\nA at 3 load 0 open\nA at 3 load 0 closed\n")
     for ticket in 1..=100 { expect stuck.hear() == "ticket {ticket} from 3 to 9 take A" }
-    expect stuck.ask("call 3 9") == "ticket 102 from 3 to 9 take A"
+
+    // It's accepted, though the car has 100 people to serve until it reaches floor 9.
+    expect stuck.ask("call 3 9") == "ticket 102 from 3 to 9 wait"
+  })
+}
+
+test "a keypad that reconnects starts from no calls" with scenarios {
+  with_dispatcher(_ => {
+    var keypad = Device(keypad_port)
+    for _ in 0..100 { _ = keypad.ask("call 3 9") }
+    keypad = Device(keypad_port)
+    expect keypad.ask("call 3 9") == "ticket 101 from 3 to 9 wait"
   })
 }
 

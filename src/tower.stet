@@ -5,9 +5,10 @@ import ./invitations { max_round_trip }
 import ./outbox { Notice, Outbox, last_answer, last_command }
 import ./waiting { Call, CarId, KeypadId, Request, Waiting }
 
-// These quotas are far beyond a real crowd. They keep a stuck key from using up memory, and from
-// making estimates so slow that cars miss their stops.
+// These quotas are far beyond a real crowd. They keep a stuck key from using up memory, from
+// locking out other keypads, and from making estimates so slow that cars miss their stops.
 const max_waiting = 2000
+const max_waiting_per_keypad = 100
 const max_people_per_plan = 100
 
 // A car takes no call that is this much newer than one it still has to pick up. Otherwise a rush
@@ -18,9 +19,10 @@ const max_overtaking = 3m
 // How long a shutdown waits to hear whether anyone got into a silent car, which may be dead.
 const max_shutdown_doubt = 30s
 
-pub table Refusal | message: Str {
-  too_many_calls  | "too many calls are waiting"
-  shutting_down   | "shutting down"
+pub table Refusal    | message: Str {
+  too_many_calls     | "too many calls are waiting"
+  too_many_at_keypad | "too many calls are waiting at this keypad"
+  shutting_down      | "shutting down"
 }
 
 pub type Tower {
@@ -136,7 +138,17 @@ pub fn Tower.conditions(self) -> List<Condition> { @cars.map(car => car.conditio
 pub fn Tower.wait_report(self) -> Text { @waiting.times.report() }
 
 pub fn Tower.call(edit self, keypad: KeypadId, trip: Trip, now: Duration) {
-  claim fails == (old @is_shutting_down or old @waiting.requests.size >= 2000)
+  claim if old @is_shutting_down {
+    fails Refusal.shutting_down
+  } else if old @waiting.requests.size >= 2000 {
+    fails Refusal.too_many_calls
+  } else if old @waiting.requests.count(request => request.call.keypad == keypad) >= 100 {
+    fails Refusal.too_many_at_keypad
+  } else {
+    succeeds
+  }
+
+  claim if fails { @waiting.last_ticket == old @waiting.last_ticket }
   claim if succeeds {
     @waiting.lists(Call { ticket: @waiting.last_ticket, keypad, trip, made_at: now })
   }
@@ -150,6 +162,7 @@ pub fn Tower.call(edit self, keypad: KeypadId, trip: Trip, now: Duration) {
 
   if @is_shutting_down { fail Refusal.shutting_down }
   if @waiting.requests.size >= max_waiting { fail Refusal.too_many_calls }
+  if @waiting.count_from(keypad) >= max_waiting_per_keypad { fail Refusal.too_many_at_keypad }
   @waiting.add(keypad, trip, now)
   @dispatch(now)
 }

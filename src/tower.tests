@@ -23,8 +23,9 @@ fn Tower.at(
   @observe(id, Report { floor, load, activity }, now)
 }
 
+// Each call comes from a keypad of its own.
 fn Tower.key_in(edit self, from: Floor, to: Floor, now: Duration = 0s) {
-  @call(0, Trip { from, to }, now)
+  @call(@waiting.last_ticket, Trip { from, to }, now)
 }
 
 // Returns the new notices in short, such as "1: A" if ticket 1 is to take the first car.
@@ -97,6 +98,34 @@ test "calls wait until a car comes online, up to the quota" {
   tower.at(a, 1, :closed)
   said = tower.said()
   expect said.starts_with("1: A, 2: A, ") and said.ends_with("100: A, A to 3 down")
+}
+
+const stuck_keypad = -1
+
+fn Tower.press_stuck_key(edit self) { @call(stuck_keypad, Trip { from: 3, to: 9 }, 0s) }
+
+test "a keypad's calls count against it until they're picked up, with or without a car" {
+  var tower = Tower(1, 300)
+  for _ in 0..100 { tower.press_stuck_key() }
+  for activity in [Activity.blocked, :closed, :open] {
+    tower.at(a, 3, activity)
+    expect tower.press_stuck_key() fails :too_many_at_keypad
+  }
+
+  // Three of them get in.
+  tower.at(a, 3, :closed, 300)
+  for _ in 0..3 { tower.press_stuck_key() }
+  expect tower.press_stuck_key() fails :too_many_at_keypad
+  expect tower.waiting.last_ticket == 103
+}
+
+test "the building's refusals come before a keypad's" {
+  var tower = Tower(1, 300)
+  for _ in 0..100 { tower.press_stuck_key() }
+  for _ in 100..2000 { tower.key_in(3, 1) }
+  expect tower.press_stuck_key() fails :too_many_calls
+  tower.shut_down(0s)
+  expect tower.press_stuck_key() fails :shutting_down
 }
 
 test "a car takes a call that is 3 minutes newer than its oldest, and none that is newer still" {

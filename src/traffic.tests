@@ -66,6 +66,7 @@ type Run {
   model: World,
   connections: List<Connection>,
   keypads: Wire = Wire {},  // what the residents have yet to hear
+  last_keypad: Int = 0,     // Each call comes from a keypad of its own, so that none is refused.
   has_lag: Bool = false,
 }
 
@@ -206,16 +207,16 @@ fn Run.check_left_behind(edit self, shaft: Shaft) {
   expect cab.is_jostled or @has_lag or left_behind.is_empty()
   @model.waiting.retain(person => not left_behind.has(person))
   if @tower.is_shutting_down { return }
-  for person in left_behind {
-    @tower.call(0, Trip { from: person.from, to: person.to }, @model.now)
-  }
-
+  for person in left_behind { @call(person.from, person.to, people: 1) }
   @deliver()
 }
 
 fn Run.call(edit self, from: Floor, to: Floor, people: Int) {
   if from == to { return }
-  for _ in 0..people { @tower.call(0, Trip { from, to }, @model.now) }
+  for _ in 0..people {
+    @last_keypad += 1
+    @tower.call(@last_keypad, Trip { from, to }, @model.now)
+  }
 }
 
 fn Run.play(edit self, step: Step) {
