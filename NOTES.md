@@ -1,21 +1,11 @@
 # Notes
 
 ## Open questions
-- **At shutdown, what happens to people who have been given a car but aren't aboard?** The spec
-  only promises to deliver those aboard. Their calls are canceled, and their keypads are told.
-- **Who got on, when a car fills or its door is blocked partway through boarding?** A car reports
-  only its load. Each whole 100 kg that it gained counts as one caller, in the order that the doors
-  were opened to them, and the rest are reassigned. The car still stops at all of their floors. So
-  a wrong guess usually just wastes a trip and lengthens a reported wait, but someone who loses
-  their place to luggage or to a person pushing in has to call again. Can the cars say who boarded?
 - **How late can a car's lines be?** Cars don't acknowledge commands, so 1.5 s each way is assumed.
   Beyond that, a car may act on an old command and turn around, or take on someone whose floor is
   never served. It can also turn around if it loses its connection just as it's sent to a floor that
   it has passed. The dispatcher adds to the delay when it's busy: 2,000 calls at once for 20 cars
   take it about 2 s. Can a car say which command it last heard, or refuse a stale one?
-- **How long should a shutdown wait for a silent car?** If it has riders, there's no limit. If it was
-  only on its way to a pickup, the wait ends 30 s into the shutdown, and the exit code is then 1.
-- **May the last car in service be reserved for movers?** It may. Calls then wait for a car.
 
 ## Rules that must always hold
 1. My elevator never turns around, or skips my floor, while my floor is still ahead.
@@ -32,6 +22,9 @@
 - In the report, a wait lasts from the call until the doors open on the car that's taken. A caller
   who never shows up counts as picked up.
 - A car is full when it has less than 75 kg to spare.
+- Cars can't say who boarded. When one fills or its door is blocked partway through boarding, each
+  whole 100 kg that it gained counts as one caller, in the order that the doors were opened to them,
+  and the rest are reassigned. The car still stops at all of their floors.
 - When a car that isn't full closes, it has picked up at most one caller for each whole 100 kg that it
   gained, plus one for each 75 kg to spare if it has 100 kg or more. The rest are given a car again.
   If it closes empty, none of them showed up.
@@ -59,6 +52,10 @@
   open files for all three, or a flood at one address can still keep devices from the others.
 - A connection is dropped if it leaves 1 MB unread, accepts nothing for 30 s, or sends an HTTP Host
   header. A keypad's calls are still served after it disconnects.
+- The last car in service may be reserved for movers. Calls then wait for a car.
+- A shutdown cancels the calls of those who aren't aboard, even if they have been given a car.
+- A shutdown waits without limit for a silent car that has riders. If it was only on its way to a
+  pickup, the wait ends 30 s into the shutdown, and the exit code is then 1.
 - A car may reconnect during a shutdown. A shutdown finishes a movers' trip that has
   begun, but starts no other, and refuses reservations.
 - Nothing is saved. After a crash, calls, riders' floors and reservations are forgotten.
