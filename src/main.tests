@@ -147,6 +147,53 @@ test "the office reserves a car, hears when it's ready, and releases it" with sc
   })
 }
 
+test "a stop that a car has passed bears its old mark, and can't turn it around" with scenarios {
+  with_cars("A", _ => {
+    var a = Device(car_port), keypad = Device(keypad_port)
+    expect a.ask("A at 1 load 0 closed mark 0") == "A idle"
+    keypad.write("call 1 12\n")
+    expect a.hear() == "A stop 1 up mark 0"
+    expect a.ask("A at 1 load 0 open mark 1") == "A stop 12 mark 1"
+    expect a.ask("A at 1 load 70 up mark 1") is none
+    keypad.write("call 6 9\n")
+    expect a.hear() == "A stop 6 up mark 1"
+    expect a.ask("A at 4 load 70 up mark 1") is none
+    keypad.write("call 5 8\n")
+    expect a.hear() == "A stop 5 up mark 1"
+
+    // It hears that at rest at 6, where its mark is 2.
+    a = Device(car_port)
+    wait(10s)
+    expect a.ask("A at 6 load 70 closed mark 2") == "A stop 6 up mark 2"
+  })
+}
+
+test "a stop is sent again when the mark changes" with scenarios {
+  with_cars("A", _ => {
+    var a = Device(car_port), keypad = Device(keypad_port)
+    expect a.ask("A at 1 load 0 closed mark 7") == "A idle"
+    keypad.write("call 5 9\n")
+    expect a.hear() == "A stop 5 up mark 7"
+    expect a.ask("A at 1 load 0 open mark 8") == "A stop 5 up mark 8"
+    expect a.ask("A at 1 load 0 closed mark 8") is none
+  })
+}
+
+test "a bad mark is refused, and a car that gives none is sent none" with scenarios {
+  with_cars("A", _ => {
+    var a = Device(car_port), keypad = Device(keypad_port), office = Device(office_port)
+    for mark in ["x", "-1"] {
+      expect a.ask("A at 1 load 0 closed mark {mark}")
+        == "refused: the mark has to be a whole number"
+    }
+
+    expect office.ask("status") == "A is offline"
+    expect a.ask("A at 1 load 0 closed") == "A idle"
+    keypad.write("call 5 9\n")
+    expect a.hear() == "A stop 5 up"
+  })
+}
+
 test "a car whose scale reads below zero stays in service" with scenarios {
   with_cars("A", _ => {
     var a = Device(car_port), keypad = Device(keypad_port), office = Device(office_port)
