@@ -40,12 +40,19 @@ const small_block = Shape { basements: 0, height: 8, capacity_kg: 300, starts: [
 fn Shape.floor(self, level: Level) -> Floor { 1 - @basements + level % @height }
 fn Shape.car(self, shaft: Shaft) -> Size { shaft % @starts.size }
 
+data Outage { start: Duration, end: Duration }
+
 data Connection {
   commands: Wire = Wire {},
   reports: Wire = Wire {},
   lead: Beats = 0,         // how long before the end of each tick its car acts
   is_terse: Bool = false,  // whether its car reports only when it has to
   last_report: Text = "",
+  outage: Outage? = none,
+}
+
+fn Connection.is_down(self, now: Duration) -> Bool {
+  @outage is some(outage) and now >= outage.start
 }
 
 fn Connection.lose_lines(edit self) {
@@ -136,6 +143,13 @@ fn Run.vary_connections(edit self, seed: u32) {
   for edit cab in @model.cabs { cab.is_brisk = rng.chance(0.5) }
 }
 
+// The cars start to give marks, on connections that vary, and the tower has time to hear that.
+fn Run.give_marks(edit self, seed: u32) {
+  for edit cab in @model.cabs { cab.mark = 0 }
+  @vary_connections(seed)
+  @play(:pass(2))
+}
+
 // Passes on what the tower has said, and the lines that have arrived by now.
 fn Run.deliver(edit self) {
   for notice in @tower.take_notices() {
@@ -149,6 +163,7 @@ fn Run.deliver(edit self) {
 
   while @keypads.receive(@model.now) is some(line) { @model.hear(line) }
   for edit connection in @connections {
+    if connection.is_down(@model.now) { connection.lose_lines() }
     while connection.commands.receive(@model.now) is some(line) { @model.hear(line) }
   }
 }
@@ -159,9 +174,28 @@ fn Run.tick(edit self) {
     @model.now += wire.beat
     for shaft in 0..@model.cabs.size {
       if @connections[shaft].lead == beats_left { @move_car(shaft) }
+      @play_outage(shaft)
       @receive_reports(shaft)
     }
   }
+}
+
+// The car is to lose its connection after this many beats, unless it's already due to.
+fn Run.cut_off(edit self, shaft: Shaft, beats: Few, ticks: Ticks) {
+  edit connection = @connections[@shape.car(shaft)]
+  start = @model.now + wire.beat * beats
+  end = start + world.tick_length * ticks
+  if connection.outage is none { connection.outage = Outage { start, end } }
+}
+
+fn Run.play_outage(edit self, shaft: Shaft) {
+  edit connection = @connections[shaft]
+  outage = connection.outage else return
+  if not connection.is_down(@model.now) { return }
+  connection.lose_lines()
+  @model.cabs[shaft].was_cut_off = true
+  if @model.now == outage.start { @tower.lose_contact(shaft, @model.now) }
+  if @model.now == outage.end { connection.outage = none }
 }
 
 fn Run.move_car(edit self, shaft: Shaft) {
@@ -186,7 +220,13 @@ fn Run.receive_reports(edit self, shaft: Shaft) {
   connection = @connections[shaft]
   is_known = connection.reports.in_flight.is_empty()
     and connection.last_report == @model.cabs[shaft].report()
-  if is_known { @check_left_behind(shaft) }
+  if not is_known { return }
+  @check_left_behind(shaft)
+
+  // No car is left standing for want of a stop with its latest mark.
+  if @connections[shaft].commands.in_flight.is_empty() {
+    expect not @model.cabs[shaft].has_stale_stop()
+  }
 }
 
 fn Run.has_news_for(self, person: Person) -> Bool {
@@ -339,6 +379,42 @@ test "whoever gets into a silent car is delivered once it's heard from again" (
   run.connections[0].hold_up(false)
   run.tick_until(now => now.model.is_empty() or now.tower.has_finished())
   expect run.model.cabs.all(cab => cab.riders.is_empty())
+}
+
+// Stops go stale when a moving car is called to a floor that it's just passing.
+test "a car that gives marks never turns around for a stale stop" (seed: u32) {
+  var run =
+    Run(Shape { ..small_block, height: 24, capacity_kg: 700, starts: [0] }, is_jostled: false)
+  var rng = random.new(seed)
+  run.give_marks(seed)
+  run.play(:lag(0, rng.between(2, 3), rng.between(2, 3)))
+  for _ in 0..60 {
+    cab = run.model.cabs[0]
+    level = (cab.floor - 1 + cab.motion * rng.below(4)).floor_mod(24)
+    run.play(
+      if rng.chance(0.4) {
+        :call(level, if cab.motion < 0 { 0 } else { 23 }, 1)
+      } else {
+        :pass(1)
+      }
+    )
+  }
+}
+
+test "cars that give marks deliver everyone, whenever they're cut off" (shape: Shape, seed: u32) {
+  set_time_limit(120s)
+  var run = Run(each(small_block, shape), is_jostled: false), rng = random.new(seed ^ 1)
+  run.give_marks(seed)
+  for step in busy_steps(seed) {
+    if rng.chance(0.3) {
+      run.cut_off(rng.below(5), rng.between(1, 6), rng.between(1, rng.between(1, 25)))
+    }
+
+    run.play(step)
+  }
+
+  run.play(:release(0))
+  run.tick_until(now => now.model.is_empty())
 }
 
 test "a caller on a low floor isn't passed by for as long as a rush above lasts" {

@@ -31,7 +31,10 @@ pub data Cab {
   stuck_ticks: Int = 0,
   reserved_at: Duration? = none,  // when its callers hear that it's reserved
   is_held: Bool = false,
+  mark: Int? = none,  // if it gives marks
   stop: Int? = none,
+  stop_mark: Int? = none,
+  was_cut_off: Bool = false,     // whether it has been out of touch since its mark last changed
   finishes_stops: Bool = false,  // whether it opens on arrival even if it gets a new command first
   owed_lantern: Text? = none,    // what it will show at that stop
   next_lantern: Text = "",
@@ -49,15 +52,30 @@ pub fn Cab.is_full(self) -> Bool { @load() + 75 > @capacity_kg }
 
 pub fn Cab.report(self) -> Text {
   doors = if @is_blocked { "blocked" } else if @open_ticks > 0 { "open" } else { "closed" }
-  "{@name} at {@floor} load {@load()} {["down", doors, "up"][@motion + 1]}"
+  line = "{@name} at {@floor} load {@load()} {["down", doors, "up"][@motion + 1]}"
+  if @mark is some(mark) { "{line} mark {mark}" } else { line }
 }
 
-fn Cab.obey(edit self, command: [Str]) {
+// Its marks aren't in order, since only a change means anything.
+fn Cab.change_mark(edit self) {
+  if @mark is some(mark) { @mark = (mark + 1_000_000_007) % (1 << 31) }
+  @was_cut_off = false
+}
+
+pub fn Cab.has_stale_stop(self) -> Bool {
+  @motion == 0 and @stop is some(floor) and floor != @floor and @stop_mark != @mark
+}
+
+fn Cab.obey(edit self, words: [Str]) {
+  mark = if words.last_items(2) is ["mark", word] { number(word) } else { none }
+  command = if mark is none { words } else { words[..words.size - 2] }
+  expect (mark is not none) == (@mark is not none and command[0] == "stop")
   stop = command.get(1).map(word => number(word))
   if stop is some(floor) and @motion != 0 and (floor - @floor) * @motion <= 0 { return }
   if @finishes_stops and @stop == @floor and @motion == 0 { @owed_lantern = @next_lantern }
   if stop == @floor { @owed_lantern = none }
   @stop = stop
+  @stop_mark = mark
   @next_lantern = command.get(2) else ""
   @is_held = command[0] == "hold"
   if @stop == @floor and @open_ticks > 0 {
@@ -83,31 +101,44 @@ fn Cab.tick(edit self, edit waiting: List<Person>) {
     @open_before_leaving(lantern, ticks: 2)
   } else if is_reopened {
     @open_before_leaving("", ticks: 3)
-  } else if @stop is some(floor) {
+  } else if @stop is some(floor) and not @has_stale_stop() {
     @motion = (floor - @floor).sign()
+  }
+}
+
+// Checks what it would do if it never heard another command.
+fn Cab.try_alone(self) {
+  var alone = Cab { ..self, was_cut_off: true }, nobody = List<Person>()
+  while alone.motion != 0 or (alone.stop is not none and not alone.has_stale_stop()) {
+    alone.tick(edit nobody)
   }
 }
 
 fn Cab.move(edit self) {
   for rider in @riders {
-    expect rider.to != @floor
+    expect rider.to != @floor or @was_cut_off  // A latecomer's stop may never have reached it.
     if (rider.to - @floor) * @last_motion > 0 { expect @motion == @last_motion }
   }
 
   @floor += @motion
   @last_motion = @motion
-  if @stop is none or @stop == @floor { @motion = 0 }
+  if @stop is none or @stop == @floor {
+    @motion = 0
+    @change_mark()
+  }
 }
 
 fn Cab.open(edit self) {
   @stop = none
   if not @next_lantern.is_empty() or @open_ticks == 0 { @lantern = @next_lantern }
+  if @open_ticks == 0 { @change_mark() }
   @open_ticks = max(@open_ticks, 2)
   @riders.retain(rider => rider.to != @floor)
 }
 
 fn Cab.open_before_leaving(edit self, lantern: Str, ticks: Int) {
   @lantern = lantern
+  @change_mark()
   @open_ticks = ticks
   @riders.retain(rider => rider.to != @floor)
 }
@@ -160,6 +191,7 @@ pub fn World.hear(edit self, line: Str) {
   } else {
     edit cab = @cabs.first_where(each => each.name == words[0]) else panic("unexpected: {line}")
     cab.obey(words[1..])
+    if cab.mark is not none { cab.try_alone() }
   }
 }
 
