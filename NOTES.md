@@ -1,11 +1,7 @@
 # Notes
 
 ## Open questions
-- **How late can a car's lines be?** Cars don't acknowledge commands, so 1.5 s each way is assumed.
-  Beyond that, a car may act on an old command and turn around, or take on someone whose floor is
-  never served. It can also turn around if it loses its connection just as it's sent to a floor that
-  it has passed. The dispatcher adds to the delay when it's busy: 2,000 calls at once for 20 cars
-  take it about 2 s. Can a car say which command it last heard, or refuse a stale one?
+None.
 
 ## Rules that must always hold
 1. My elevator never turns around, or skips my floor, while my floor is still ahead.
@@ -15,6 +11,9 @@
 5. I'm given the car with which my call adds least to everyone's wait.
 6. Once shutdown begins no call is accepted, and everyone aboard is still delivered.
 7. A stuck key alone never gets another keypad's call refused.
+8. A car that gives marks never turns around while my floor is ahead, whenever it loses its connection
+   and for however long.
+9. A car that gives marks is never left standing for want of a stop with its latest mark.
 
 ## Other rules
 - In an estimate, a person's wait lasts until they reach their floor, so delays to riders count. It
@@ -30,7 +29,7 @@
   If it closes empty, none of them showed up.
 - Weight that a car reported before someone was sent to it never counts as theirs.
 - A car is stalled when it spends 30 s at one floor with its doors open or with somewhere to go. It's
-  back in service once it starts or stops, or its doors open or close.
+  back in service once it starts or stops, or its doors open or close. A new mark buys it no time.
 - A call changes cars only when its car stops taking passengers, never for a better estimate.
 - Doors that have closed on riders don't reopen for a latecomer.
 - Someone who is sent to a car that already stands open has their floor served in any case. If it

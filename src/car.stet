@@ -11,10 +11,14 @@ const patience = 30s  // how long a car with something to do may stay at one flo
 pub type Kilograms = Int where 0 <= it <= 2_147_483_647
 pub type Capacity = Int where person_kg <= it <= 2_147_483_647
 
+// A car that gives marks changes its mark whenever it comes to rest or its doors open. At rest, it
+// sets off only for a stop that bears its current one.
+pub type Mark = Int where 0 <= it <= 2_147_483_647
+
 // A car that isn't moving is described by its doors. Blocked doors are open, and can't close.
 pub type Activity = moving(Direction) | closed | open | blocked
 
-pub data Report { floor: Floor, load: Kilograms, activity: Activity }
+pub data Report { floor: Floor, load: Kilograms, activity: Activity, mark: Mark? = none }
 
 pub fn Report.has_open_doors(self) -> Bool { @activity is :open | :blocked }
 
@@ -34,12 +38,12 @@ fn Report.stirs(self, next: Report) -> Bool {
 
 // Each command replaces the one before it.
 pub type Command =
-  | stop(Floor, boarding: Direction?)  // Go there and open the doors.
-  | idle                               // Come to rest, with the doors closed.
-  | hold                               // Stay here, with the doors open.
+  | stop(Floor, boarding: Direction?, mark: Mark?)  // Go there and open the doors.
+  | idle                                            // Come to rest, with the doors closed.
+  | hold                                            // Stay here, with the doors open.
 
 fn Command.invitation(self) -> Invitation? {
-  if self is :stop(floor, some(way)) { Invitation { floor, way } } else { none }
+  if self is :stop(floor, some(way), _) { Invitation { floor, way } } else { none }
 }
 
 // A stalled car has spent too long at one floor: its doors are held, it's stuck, or it's silent.
@@ -96,11 +100,13 @@ pub spec fn Car.serves(self, floor: Floor) -> Bool {
 // If it's online it has a command, which is a stop if it's at rest with riders. That stop is
 // neither behind it nor beyond a rider's floor, while that floor is ahead. It isn't one that a
 // moving car would ignore, and a car that has come to rest at a rider's floor is to open there.
+// A stop bears the mark of the latest report, or none if that had none.
 pub spec fn Car.is_steered(self) -> Bool {
   if not @is_online { return true }
+  if @last_command is some(:stop(_, _, mark)) and mark != @report.mark { return false }
   match @last_command {
     none => false
-    some(:stop(stop, _)) => every floor in @drop_offs {
+    some(:stop(stop, _, _)) => every floor in @drop_offs {
       if @is_ahead(floor) {
         (@report.floor <= stop <= floor or floor <= stop <= @report.floor)
           and (stop != @report.floor or @report.activity is not :moving(_))
@@ -117,7 +123,7 @@ pub spec fn Car.is_steered(self) -> Bool {
 // It's told to stop where it is, if it stands open and any of these callers could board.
 pub spec fn Car.waits_for(self, pickups: [Trip]) -> Bool {
   if not @is_open_for_boarding() or pickups.is_empty() { return true }
-  some(:stop(stop, _)) = @last_command else return false
+  some(:stop(stop, _, _)) = @last_command else return false
   goes_on = (any floor in @drop_offs { @is_ahead(floor) })
     or any trip in pickups { @is_ahead(trip.from) }
   stop == @report.floor or every trip in pickups {
@@ -204,6 +210,9 @@ pub fn Car.observe(edit self, report: Report, now: Duration) {
       or (old @heading).distance(old @report.floor, report.floor) < 0
   }
 
+  // Until it has stalled, only reaching another floor buys it more time.
+  claim if report.floor == old @report.floor and not old @is_stalled { @deadline == old @deadline }
+
   // Whoever may have got in stays in doubt, or else has their floor served.
   claim every trip in old @unconfirmed {
     @serves(trip.to)
@@ -231,7 +240,7 @@ pub fn Car.observe(edit self, report: Report, now: Duration) {
     @drop_offs.retain(floor => floor != report.floor)
 
     // That stop has been made, so another one here has to be sent again.
-    if @last_command is some(:stop(floor, _)) and floor == report.floor { @last_command = none }
+    if @last_command is some(:stop(floor, _, _)) and floor == report.floor { @last_command = none }
   }
 }
 
@@ -345,7 +354,7 @@ pub fn Car.board(edit self, pickups: [Trip]) -> Direction? {
   here = pickups.filter(trip => trip.from == @report.floor)
   planned = route.boarding_direction(@position(), @drop_offs, pickups)
   prove if @waits_for(pickups) and planned is not none {
-    @last_command is some(:stop(stop, _)) and stop == @report.floor
+    @last_command is some(:stop(stop, _, _)) and stop == @report.floor
   }
 
   boarding = if planned is some(way) and @is_told_to_show(way) { planned } else { none }
@@ -379,7 +388,7 @@ pub fn Car.steer(edit self, pickups: [Trip], now: Duration) -> Command? {
   // While a rider's floor is ahead, the car is never sent back, nor beyond that floor.
   claim every floor in @drop_offs {
     if @is_online and @is_ahead(floor) {
-      @last_command is some(:stop(stop, _))
+      @last_command is some(:stop(stop, _, _))
         and (@report.floor <= stop <= floor or floor <= stop <= @report.floor)
     }
   }
@@ -388,10 +397,15 @@ pub fn Car.steer(edit self, pickups: [Trip], now: Duration) -> Command? {
 
   // A car that is at rest isn't left idle while it has callers.
   claim if @is_online and @report.activity is not :moving(_) and not pickups.is_empty() {
-    @last_command is some(:stop(_, _))
+    @last_command is some(:stop(_, _, _))
   }
 
   claim @last_command == if result is none { old @last_command } else { result }
+
+  // No stop, whether it's new or sent again, buys more time before it counts as stalled.
+  claim if result is some(:stop(_, _, _)) {
+    @is_stalled == old @is_stalled and (old @deadline is none or @deadline == old @deadline)
+  }
 
   if not @is_online { return none }
   resting_at = if @report.activity is :moving(_) { none } else { @report.floor }
@@ -405,11 +419,14 @@ pub fn Car.steer(edit self, pickups: [Trip], now: Duration) -> Command? {
   }
 
   // People here may already be acting on this invitation, so a later call mustn't withdraw it.
-  if command is :stop(floor, some(way)) and floor == @report.floor { @heading = way }
+  if command is :stop(floor, some(way), _) and floor == @report.floor { @heading = way }
 
   if @last_command == command { return none }
+
+  // A stop that only gets a new mark has stood since it was first sent.
+  is_repeat = @last_command is some(:stop(floor, way, _)) and command == @stop_at(floor, way)
+  if not is_repeat { @invitations.note_command(command.invitation(), now) }
   @last_command = command
-  @invitations.note_command(command.invitation(), now)
   command
 }
 
@@ -425,20 +442,24 @@ fn Car.has_closed_too_soon(self, pickups: [Trip]) -> Bool {
 
 fn Car.next_command(self, pickups: [Trip]) -> Command {
   // An open car keeps an invitation until its next report, so that it has time to act on it.
-  invitation = Command.stop(@report.floor, @heading)
+  invitation = @stop_at(@report.floor, @heading)
   if @is_open_for_boarding() and @last_command == invitation { return invitation }
 
   position = @position()
   stop = route.next_stop(position, @drop_offs, pickups) else return @command_without_work()
-  :stop(stop, route.boarding_direction(position.stopped_at(stop), @drop_offs, pickups))
+  @stop_at(stop, route.boarding_direction(position.stopped_at(stop), @drop_offs, pickups))
+}
+
+fn Car.stop_at(self, floor: Floor, boarding: Direction?) -> Command {
+  :stop(floor, boarding, @report.mark)
 }
 
 fn Car.command_without_work(self) -> Command {
   if @is_ready_for_movers() { return :hold }
 
   // A car that has ignored a stop keeps it, so that it can show when it's working again.
-  if @is_stalled and @report.activity is :closed and @last_command is some(:stop(floor, _)) {
-    return :stop(floor, none)
+  if @is_stalled and @report.activity is :closed and @last_command is some(:stop(floor, _, _)) {
+    return @stop_at(floor, none)
   }
 
   :idle

@@ -1,6 +1,6 @@
 // The lines that the dispatcher reads and writes. README.md describes them.
 import ./building { Building }
-import ./car { Activity, Command, Condition, Kilograms, Report }
+import ./car { Activity, Command, Condition, Kilograms, Mark, Report }
 import ./floors { Floor, Trip }
 import ./outbox { Notice }
 import ./waiting { Call, CarId }
@@ -15,6 +15,7 @@ pub table BadLine | message: Str {
   no_such_car     | "no such car"
   same_floor      | "you are already on that floor"
   bad_load        | "the load has to be a whole number of kilograms"
+  bad_mark        | "the mark has to be a whole number"
 }
 
 // What the building's office can ask for.
@@ -29,11 +30,19 @@ pub fn parse_call(building: Building, line: Str) -> Trip {
 }
 
 pub fn parse_report(building: Building, line: Str) -> (CarId, Report) {
-  [name, "at", floor, "load", load, activity] = line.words().list() else fail BadLine.not_a_report
+  words = line.words().list()
+  [name, "at", floor, "load", load, activity, ..] = words else fail BadLine.not_a_report
+  mark = match words[6..] {
+    [] => none
+    ["mark", word] => parse_mark(word)
+    else => fail BadLine.not_a_report
+  }
+
   report = Report {
     floor: parse_floor(building, floor),
     load: parse_load(load) else fail BadLine.bad_load,
     activity: parse_activity(activity) else fail BadLine.not_a_report,
+    mark,
   }
 
   (parse_car(building, name), report)
@@ -72,6 +81,11 @@ fn parse_load(word: Str) -> Kilograms? {
   if min_load <= kg < 0 { 0 } else { Kilograms.of(kg) }
 }
 
+fn parse_mark(word: Str) -> Mark {
+  number = word.to_int() else fail BadLine.bad_mark
+  Mark.of(number) else fail BadLine.bad_mark
+}
+
 table parse_activity(word: Str) -> Activity? {
   "up"      => :moving(:up)
   "down"    => :moving(:down)
@@ -100,8 +114,12 @@ fn call_text(call: Call) -> Text {
 
 fn command_text(command: Command) -> Text {
   match command {
-    :stop(floor, some(way)) => "stop {floor} {way.name}"
-    :stop(floor, none) => "stop {floor}"
+    :stop(floor, boarding, mark) => {
+      var text = "stop {floor}"
+      if boarding is some(way) { text.add(" {way.name}") }
+      if mark is some(number) { text.add(" mark {number}") }
+      text
+    }
     :idle => "idle"
     :hold => "hold"
   }

@@ -26,6 +26,16 @@ test "a load below zero counts as 0 kg" {
     == (0, Report { floor: 7, load: 0, activity: :open })
 }
 
+test "a report may end in a mark" {
+  mark: Mark = each(0, 7, 2_147_483_647)
+  expect parse_report(tall, "A at 7 load 0 up mark {mark}")
+    == (0, Report { floor: 7, load: 0, activity: :moving(:up), mark })
+  number = each("x", "-1", "1.5", "2147483648", "99999999999999999999")
+  expect parse_report(tall, "A at 7 load 0 up mark {number}") fails :bad_mark
+  ending = each("mark", "1", "tag 1", "mark 1 2")
+  expect parse_report(tall, "A at 7 load 0 up {ending}") fails :not_a_report
+}
+
 test "the office can reserve a car, release it, and ask about them all" {
   expect parse_order(tall, "reserve B 7") == :reserve(1, 7)
   expect parse_order(tall, "release A") == :release(0)
@@ -40,8 +50,10 @@ test "each notice is one line" {
   expect notice_line(tall, :take_car(call, 1)) == "ticket 4 from 3 to -1 take B"
   expect notice_line(tall, :wait(call)) == "ticket 4 from 3 to -1 wait"
   expect notice_line(tall, :canceled(call)) == "ticket 4 from 3 to -1 canceled"
-  expect notice_line(tall, :command(0, :stop(3, :down))) == "A stop 3 down"
-  expect notice_line(tall, :command(0, :stop(3, none))) == "A stop 3"
+  expect notice_line(tall, :command(0, :stop(3, :down, none))) == "A stop 3 down"
+  expect notice_line(tall, :command(0, :stop(3, none, none))) == "A stop 3"
+  expect notice_line(tall, :command(0, :stop(3, :up, 1))) == "A stop 3 up mark 1"
+  expect notice_line(tall, :command(0, :stop(3, none, 0))) == "A stop 3 mark 0"
   expect notice_line(tall, :command(1, :idle)) == "B idle"
   expect notice_line(tall, :command(1, :hold)) == "B hold"
 }

@@ -106,7 +106,7 @@ pub spec fn Tower.is_settled(self) -> Bool {
 spec fn Tower.idles_with_callers(self, id: CarId) -> Bool {
   @cars.get(id) is some(car)
     and car.report.activity is not :moving(_)
-    and car.last_command is not some(:stop(_, _))
+    and car.last_command is not some(:stop(_, _, _))
     and any request in @waiting.requests { request.stage == :assigned(id) }
 }
 

@@ -1,4 +1,4 @@
-import ./car { Activity, Kilograms }
+import ./car { Activity, Kilograms, Mark }
 import ./floors { Floor }
 
 const a = 0
@@ -19,8 +19,9 @@ fn Tower.at(
   activity: Activity,
   load: Kilograms = 0,
   now: Duration = 0s,
+  mark: Mark? = none,
 ) {
-  @observe(id, Report { floor, load, activity }, now)
+  @observe(id, Report { floor, load, activity, mark }, now)
 }
 
 // Each call comes from a keypad of its own.
@@ -36,12 +37,16 @@ fn Tower.said(edit self) -> Text {
       :take_car(call, id) => "{call.ticket}: {names[id]}"
       :wait(call) => "{call.ticket}: wait"
       :canceled(call) => "{call.ticket}: canceled"
-      :command(id, :stop(floor, some(way))) => "{names[id]} to {floor} {way.name}"
-      :command(id, :stop(floor, none)) => "{names[id]} to {floor}"
+      :command(id, :stop(floor, some(way), mark)) => "{names[id]} to {floor} {way.name}{tag(mark)}"
+      :command(id, :stop(floor, none, mark)) => "{names[id]} to {floor}{tag(mark)}"
       :command(id, :idle) => "{names[id]} idle"
       :command(id, :hold) => "{names[id]} hold"
     })
     .join(", ")
+}
+
+fn tag(mark: Mark?) -> Text {
+  if mark is some(number) { " #{number}" } else { "" }
 }
 
 test "the nearer idle car picks a caller up and delivers them" {
@@ -587,6 +592,43 @@ test "a car that ignores a stop gets no calls until it moves" {
   tower.at(a, 1, :moving(:up), now: 32s)
   tower.key_in(2, 4, now: 32s)
   expect tower.said() == "A idle, 3: A, A to 2 up"
+}
+
+test "any change of mark has a stop sent again, but not idle or hold" {
+  var tower = tower_with([1])
+  tower.at(a, 1, :closed, mark: 5)
+  tower.key_in(3, 8)
+  tower.at(a, 1, :closed, mark: 0)
+  tower.at(a, 1, :closed)
+  tower.at(a, 1, :closed, mark: 0)
+  expect tower.said() == "1: A, A to 3 up #5, A to 3 up #0, A to 3 up, A to 3 up #0"
+
+  tower = tower_with([1])
+  tower.reserve(a, 1, 0s)
+  tower.at(a, 1, :open, mark: 1)
+  tower.at(a, 1, :open, mark: 2)
+  expect tower.said() == "A to 1, A hold"
+}
+
+test "a new mark buys no more time, and a stalled car's stop gets one too" {
+  var tower = tower_with([1])
+  tower.key_in(3, 8)
+  tower.at(a, 1, :open, now: 10s, mark: 1)
+  tower.at(a, 1, :closed, now: 20s, mark: 2)
+  tower.check_deadlines(30s)
+  expect tower.said() == "1: A, A to 3 up, A to 3 up #1, A to 3 up #2, 1: wait, A to 3 #2"
+  tower.at(a, 1, :closed, now: 31s, mark: 3)
+  expect tower.said() == "A to 3 #3" and tower.conditions() == [:stalled]
+}
+
+test "a stop that is sent again has stood since it was first sent" {
+  var tower = tower_with([1])
+  tower.key_in(5, 2)
+  tower.key_in(5, 7)
+  tower.at(a, 1, :open, now: 2s, mark: 1)
+  tower.at(a, 4, :moving(:up), now: 4s, mark: 1)
+  tower.at(a, 5, :open, now: 10s, mark: 2)
+  expect tower.cars[a].drop_offs == [7]
 }
 
 test "a car doesn't stall while it's idle, or on a long run" {
