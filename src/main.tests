@@ -168,6 +168,23 @@ test "a stop that a car has passed bears its old mark, and can't turn it around"
   })
 }
 
+test "a car whose connection died unnoticed doesn't turn around with a caller" with scenarios {
+  silence = each(10s, 1h)
+  with_cars("A", _ => {
+    var dead = Device(car_port), keypad = Device(keypad_port), office = Device(office_port)
+    expect dead.ask("A at 2 load 0 closed mark 0") == "A idle"
+    keypad.write("call 3 9\n")
+    expect dead.hear() == "A stop 3 up mark 0"
+
+    // It hears nothing more, and makes that pickup.
+    office.write("reserve A 1\n")
+    wait(silence)
+    var a = Device(car_port)
+    expect a.ask("A at 3 load 70 closed mark 2") == "A stop 9 mark 2"
+    Net.close(dead.socket)
+  })
+}
+
 test "a stop is sent again when the mark changes" with scenarios {
   with_cars("A", _ => {
     var a = Device(car_port), keypad = Device(keypad_port)

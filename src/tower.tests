@@ -631,6 +631,17 @@ test "a stop that is sent again has stood since it was first sent" {
   expect tower.cars[a].drop_offs == [7]
 }
 
+test "a car with marks keeps an invitation whose replacement it may never have heard" {
+  var tower = tower_with([1])
+  tower.key_in(5, 7)
+  tower.at(a, 2, :moving(:up), now: 4s, mark: 0)
+  tower.key_in(4, 6, now: 4s)
+  tower.check_deadlines(10s)
+  tower.lose_contact(a, 20s)
+  tower.at(a, 5, :closed, 70, now: 20s, mark: 2)
+  expect tower.cars[a].drop_offs.has(7)
+}
+
 test "a car doesn't stall while it's idle, or on a long run" {
   var tower = tower_with([1])
   tower.check_deadlines(24h)
