@@ -40,7 +40,8 @@ const small_block = Shape { basements: 0, height: 8, capacity_kg: 300, starts: [
 fn Shape.floor(self, level: Level) -> Floor { 1 - @basements + level % @height }
 fn Shape.car(self, shaft: Shaft) -> Size { shaft % @starts.size }
 
-data Outage { start: Duration, end: Duration }
+// The tower learns of it at the start, or else only when the car reconnects.
+data Outage { start: Duration, end: Duration, is_noticed: Bool }
 
 data Connection {
   commands: Wire = Wire {},
@@ -181,11 +182,11 @@ fn Run.tick(edit self) {
 }
 
 // The car is to lose its connection after this many beats, unless it's already due to.
-fn Run.cut_off(edit self, shaft: Shaft, beats: Few, ticks: Ticks) {
+fn Run.cut_off(edit self, shaft: Shaft, beats: Few, ticks: Ticks, is_noticed: Bool) {
   edit connection = @connections[@shape.car(shaft)]
   start = @model.now + wire.beat * beats
   end = start + world.tick_length * ticks
-  if connection.outage is none { connection.outage = Outage { start, end } }
+  if connection.outage is none { connection.outage = Outage { start, end, is_noticed } }
 }
 
 fn Run.play_outage(edit self, shaft: Shaft) {
@@ -194,7 +195,8 @@ fn Run.play_outage(edit self, shaft: Shaft) {
   if not connection.is_down(@model.now) { return }
   connection.lose_lines()
   @model.cabs[shaft].was_cut_off = true
-  if @model.now == outage.start { @tower.lose_contact(shaft, @model.now) }
+  noticed_at = if outage.is_noticed { outage.start } else { outage.end }
+  if @model.now == noticed_at { @tower.lose_contact(shaft, @model.now) }
   if @model.now == outage.end { connection.outage = none }
 }
 
@@ -407,7 +409,8 @@ test "cars that give marks deliver everyone, whenever they're cut off" (shape: S
   run.give_marks(seed)
   for step in busy_steps(seed) {
     if rng.chance(0.3) {
-      run.cut_off(rng.below(5), rng.between(1, 6), rng.between(1, rng.between(1, 25)))
+      ticks = rng.between(1, rng.between(1, 25))
+      run.cut_off(rng.below(5), rng.between(1, 6), ticks, is_noticed: rng.chance(0.5))
     }
 
     run.play(step)
