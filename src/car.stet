@@ -63,6 +63,9 @@ pub type Car {
   invitations: Invitations,
   pub readonly unconfirmed: List<Trip> = [],  // withdrawn pickups that it may have made anyway
   confirmed_by: Duration? = none,  // when its reports will have settled those, once that's known
+  // If it gives marks, those whose time has run out stay here while it may yet open for them. They
+  // hold nothing up.
+  lapsed: List<Trip> = [],
   deadline: Duration? = none,  // when it will count as stalled
   is_stalled: Bool = false,
   pub readonly movers_floor: Floor? = none,  // where the movers want it, if it's reserved
@@ -77,13 +80,13 @@ pub type Car {
   claim every method {
     if old @movers_floor is some(wanted) {
       (every floor in @drop_offs {
-        (old @drop_offs).has(floor) or any trip in old @unconfirmed { trip.to == floor }
+        (old @drop_offs).has(floor) or any trip in (old self).doubts() { trip.to == floor }
       }) or ((old self).is_empty() and @drop_offs == [wanted])
     }
   }
   // Only time or a report can settle whether someone got in.
   claim every method except [observe, check_deadlines] {
-    every trip in old @unconfirmed { @unconfirmed.has(trip) }
+    @lapsed == old @lapsed and every trip in old @unconfirmed { @unconfirmed.has(trip) }
   }
   claim every method except [steer] { @last_command is none or @last_command == old @last_command }
   claim every method except [reserve, release] { @movers_floor == old @movers_floor }
@@ -158,6 +161,8 @@ pub fn Car.is_open_for_boarding(self) -> Bool { @takes_passengers() and @report.
 
 pub fn Car.is_empty(self) -> Bool { @drop_offs.is_empty() and @unconfirmed.is_empty() }
 
+fn Car.doubts(self) -> List<Trip> { @unconfirmed + @lapsed }
+
 fn Car.is_silent(self) -> Bool { not @is_online or @is_stalled }
 
 fn Car.is_ready_for_movers(self) -> Bool {
@@ -219,7 +224,7 @@ pub fn Car.observe(edit self, report: Report, now: Duration) {
       or (@unconfirmed.has(trip) and not (report.floor == trip.from and report.has_open_doors()))
   }
 
-  picked_up = @unconfirmed.filter(trip => @may_have_picked_up(trip.from, report))
+  picked_up = @doubts().filter(trip => @may_have_picked_up(trip.from, report))
   @presume_aboard(picked_up)
   @unconfirmed.retain(trip => not picked_up.has(trip))
   if @confirmed_by is none and not @unconfirmed.is_empty() { @confirmed_by = now + max_round_trip }
@@ -234,6 +239,8 @@ pub fn Car.observe(edit self, report: Report, now: Duration) {
 
   @report = report
   @is_online = true
+  if report.mark is not none { @expire_invitations(now) }
+  @lapsed = @lapsed.filter(trip => @has_invited(trip) and not picked_up.has(trip))
 
   if report.has_open_doors() {
     @has_opened_here = true
@@ -255,6 +262,15 @@ fn Car.may_have_picked_up(self, floor: Floor, next: Report) -> Bool {
     and (next.floor == floor or next.floor != @report.floor)
 }
 
+fn Car.has_invited(self, trip: Trip) -> Bool { @invitations.has(trip.from, trip.direction()) }
+
+// A dead connection may go unnoticed, so for a car that gives marks, only a report shows that it
+// has heard its latest command. For any other, time is enough.
+fn Car.expire_invitations(edit self, now: Duration) {
+  resting_at = if @report.activity is :moving(_) { none } else { @report.floor }
+  @invitations.expire(now, resting_at)
+}
+
 // Its riders' floors are kept for when it's back.
 pub fn Car.go_offline(edit self) {
   @is_online = false
@@ -271,7 +287,7 @@ pub fn Car.withdraw(edit self, pickups: [Trip], now: Duration) {
     if @invitations.has(trip.from, trip.direction()) { @unconfirmed.has(trip) }
   }
 
-  invited = pickups.filter(trip => @invitations.has(trip.from, trip.direction()))
+  invited = pickups.filter(trip => @has_invited(trip))
   if invited.is_empty() { return }
   @unconfirmed += invited.filter(trip => not @unconfirmed.has(trip))
 
@@ -282,7 +298,7 @@ pub fn Car.withdraw(edit self, pickups: [Trip], now: Duration) {
 
 // Sees that the car stops at these people's floors, though they may not have got in.
 fn Car.presume_aboard(edit self, trips: [Trip]) {
-  proved require @movers_floor is none or every trip in trips { @unconfirmed.has(trip) }
+  proved require @movers_floor is none or every trip in trips { @doubts().has(trip) }
   claim every floor in @drop_offs {
     (old @drop_offs).has(floor) or any trip in trips { trip.to == floor }
   }
@@ -308,6 +324,10 @@ pub fn Car.deadlines(self) -> List<Duration> { [@deadline, @confirmed_by].filter
 
 pub fn Car.check_deadlines(edit self, now: Duration) {
   if @confirmed_by is some(due) and now >= due {
+    if @report.mark is not none {
+      @lapsed += @unconfirmed.filter(trip => not @lapsed.has(trip))
+    }
+
     @unconfirmed.clear()
     @confirmed_by = none
   }
@@ -408,8 +428,7 @@ pub fn Car.steer(edit self, pickups: [Trip], now: Duration) -> Command? {
   }
 
   if not @is_online { return none }
-  resting_at = if @report.activity is :moving(_) { none } else { @report.floor }
-  @invitations.expire(now, resting_at)
+  if @report.mark is none { @expire_invitations(now) }
   if @has_closed_too_soon(pickups) { @has_opened_here = false }
   command = @next_command(pickups)
   if command is :hold or (command is :idle and @report.activity is :closed) {

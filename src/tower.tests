@@ -642,6 +642,32 @@ test "a car with marks keeps an invitation whose replacement it may never have h
   expect tower.cars[a].drop_offs.has(7)
 }
 
+test "a car with marks that opens for a withdrawn pickup isn't sent the other way" {
+  var tower = tower_with([1, 7])
+  tower.at(b, 7, :blocked)
+  tower.key_in(6, 9)
+  tower.at(b, 7, :closed)
+  tower.at(a, 5, :moving(:up), mark: 0)
+  tower.lose_contact(a, 0s)
+  tower.at(a, 6, :closed, now: 1s, mark: 1)
+  tower.check_deadlines(4s)
+
+  // It shows up, so whoever is sent to it next may step in before it hears another command.
+  tower.at(a, 6, :open, now: 5s, mark: 2)
+  expect tower.said().ends_with("A to 9 #2")
+}
+
+test "a car with marks is out of doubt once a report shows that it has heard a later command" {
+  var tower = tower_with([1])
+  tower.key_in(8, 9)
+  tower.at(a, 1, :closed, mark: 0)
+  tower.reserve(a, 8, 0s)
+  tower.check_deadlines(3s)
+  tower.at(a, 1, :moving(:up), now: 7s, mark: 0)
+  tower.at(a, 8, :open, now: 22s, mark: 2)
+  expect tower.said().ends_with("A to 8 #0, A hold")
+}
+
 test "a car doesn't stall while it's idle, or on a long run" {
   var tower = tower_with([1])
   tower.check_deadlines(24h)
