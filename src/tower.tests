@@ -657,6 +657,20 @@ test "a car with marks that opens for a withdrawn pickup isn't sent the other wa
   expect tower.said().ends_with("A to 9 #2")
 }
 
+test "a car with marks keeps its way when it may have taken on callers for either" {
+  var tower = tower_with([4, 7])
+  tower.key_in(5, 9)
+  tower.at(a, 5, :closed, now: 4s, mark: 1)
+
+  // It opens showing up, and hears none of this.
+  tower.reserve(a, 1, 5s)
+  tower.release(a, 6s)
+  tower.key_in(5, 1, now: 8s)
+  tower.lose_contact(a, 20s)
+  tower.at(a, 5, :closed, 70, now: 20s, mark: 2)
+  expect tower.said().ends_with("A to 9 #2")
+}
+
 test "a car with marks is out of doubt once a report shows that it has heard a later command" {
   var tower = tower_with([1])
   tower.key_in(8, 9)
