@@ -420,6 +420,23 @@ test "cars that give marks deliver everyone, whenever they're cut off" (shape: S
   run.tick_until(now => now.model.is_empty())
 }
 
+// On a busy day a car is seldom free to turn. Here there are few callers, and they keep losing it.
+test "a car with marks keeps its way while the office toys with it" (seed: u32) {
+  var run = Run(Shape { ..small_block, height: 3, starts: [0, 2] }, is_jostled: false)
+  var rng = random.new(seed ^ 1)
+  run.give_marks(seed)
+  for _ in 0..20 {
+    run.play(:call(1, 2 * rng.below(2), 1))
+    run.play(:pass(rng.between(1, 3)))
+    shaft: Shaft = rng.below(2)
+    run.cut_off(shaft, rng.between(1, 6), rng.between(1, 10), is_noticed: rng.chance(0.2))
+    run.play(:reserve(shaft, rng.below(3)))
+    run.play(:release(shaft))
+    run.play(:call(1, 2 * rng.below(2), 1))
+    run.tick_until(now => now.model.is_empty())
+  }
+}
+
 test "a caller on a low floor isn't passed by for as long as a rush above lasts" {
   var run = Run(small_block, is_jostled: false)
   run.play(:call(7, 0, 6))
