@@ -43,7 +43,8 @@ None.
   out at that pickup.
 - A car that gives marks is only taken to have heard a command once it reports over 3 s later, since
   a dead connection may go unnoticed. Until then, or while it rests at a withdrawn pickup, those
-  callers' floors are served in the same way. Nothing waits any longer for that.
+  callers' floors are served in the same way. Nothing waits any longer for that. If it may have taken
+  on callers for both directions, it goes on the way that it came.
 - If a car misses a rider's floor, it goes back there at the end of its sweep.
 - Calls are given cars oldest first. A call waits while every car in service has 100 people to serve,
   or has yet to pick up a call that is over 3 minutes older.

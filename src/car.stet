@@ -56,6 +56,8 @@ pub type Car {
   is_online: Bool = false,
   pub readonly report: Report = Report { floor: 0, load: 0, activity: :closed },
   pub readonly heading: Direction = :up,
+  // Its heading may turn sooner, when it's told to show the other way.
+  last_motion: Direction = :up,
   pub readonly drop_offs: List<Floor> = [],  // the floor of each person who may be aboard
   has_opened_here: Bool = false,
   load_before_boarding: Kilograms = 0,
@@ -230,6 +232,7 @@ pub fn Car.observe(edit self, report: Report, now: Duration) {
   if @confirmed_by is none and not @unconfirmed.is_empty() { @confirmed_by = now + max_round_trip }
 
   if @report.turns(report, @heading) { @heading = @heading.opposite() }
+  if @report.turns(report, @last_motion) { @last_motion = @last_motion.opposite() }
   if report.floor != @report.floor { @has_opened_here = false }
   if report.floor != @report.floor or (@is_stalled and @report.stirs(report)) { @reset_deadline() }
 
@@ -438,7 +441,11 @@ pub fn Car.steer(edit self, pickups: [Trip], now: Duration) -> Command? {
   }
 
   // People here may already be acting on this invitation, so a later call mustn't withdraw it.
-  if command is :stop(floor, some(way), _) and floor == @report.floor { @heading = way }
+  if command is :stop(floor, some(way), _)
+      and floor == @report.floor
+      and not @may_be_bound(way.opposite()) {
+    @heading = way
+  }
 
   if @last_command == command { return none }
 
@@ -447,6 +454,14 @@ pub fn Car.steer(edit self, pickups: [Trip], now: Duration) -> Command? {
   if not is_repeat { @invitations.note_command(command.invitation(), now) }
   @last_command = command
   command
+}
+
+// Returns whether a car with marks came here going this way, and may have taken on someone who is
+// going further. It mustn't be turned by a command that it may never hear.
+fn Car.may_be_bound(self, way: Direction) -> Bool {
+  @report.mark is not none
+    and @last_motion == way
+    and @doubts().any(trip => trip.starts(@report.floor, way))
 }
 
 // An empty car that closed before it heard of a latecomer holds nobody up by opening again.
