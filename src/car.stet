@@ -90,6 +90,11 @@ pub type Car {
   claim every method except [observe, check_deadlines] {
     @lapsed == old @lapsed and every trip in old @unconfirmed { @unconfirmed.has(trip) }
   }
+  // That time never runs while it's offline, and only a report or a withdrawal starts it.
+  claim @is_online or @confirmed_by is none
+  claim every method except [observe, withdraw] {
+    @confirmed_by is none or @confirmed_by == old @confirmed_by
+  }
   claim every method except [steer] { @last_command is none or @last_command == old @last_command }
   claim every method except [reserve, release] { @movers_floor == old @movers_floor }
 
@@ -226,10 +231,25 @@ pub fn Car.observe(edit self, report: Report, now: Duration) {
       or (@unconfirmed.has(trip) and not (report.floor == trip.from and report.has_open_doors()))
   }
 
+  // A silent car may have made a whole stop, unless it stayed at another floor, or its load is the
+  // same and nobody was to get out there.
+  claim every trip in (old self).doubts() {
+    (old @is_online and not old @is_stalled)
+      or (report.floor == old @report.floor and report.floor != trip.from)
+      or (report.load == old @report.load and not (old @drop_offs).has(trip.from))
+      or @serves(trip.to)
+  }
+
+  // A caller whose time has run out is still served if it opens for them.
+  claim every trip in old @lapsed {
+    if report.floor == trip.from and report.activity is :open | :blocked { @serves(trip.to) }
+  }
+
+  claim @confirmed_by == old @confirmed_by or @confirmed_by == now + 3s
+
   picked_up = @doubts().filter(trip => @may_have_picked_up(trip.from, report))
   @presume_aboard(picked_up)
   @unconfirmed.retain(trip => not picked_up.has(trip))
-  if @confirmed_by is none and not @unconfirmed.is_empty() { @confirmed_by = now + max_round_trip }
 
   if @report.turns(report, @heading) { @heading = @heading.opposite() }
   if @report.turns(report, @last_motion) { @last_motion = @last_motion.opposite() }
@@ -242,6 +262,7 @@ pub fn Car.observe(edit self, report: Report, now: Duration) {
 
   @report = report
   @is_online = true
+  if @confirmed_by is none and not @unconfirmed.is_empty() { @confirmed_by = now + max_round_trip }
   if report.mark is not none { @expire_invitations(now) }
   @lapsed = @lapsed.filter(trip => @has_invited(trip) and not picked_up.has(trip))
 
@@ -290,6 +311,17 @@ pub fn Car.withdraw(edit self, pickups: [Trip], now: Duration) {
     if @invitations.has(trip.from, trip.direction()) { @unconfirmed.has(trip) }
   }
 
+  // They stay in doubt for 3 s, which don't begin while a report is overdue or on its way.
+  claim if pickups.any(trip => @invitations.has(trip.from, trip.direction())) {
+    if @is_online and not @is_stalled and @report.activity is :closed | :open | :blocked {
+      @confirmed_by == now + 3s
+    } else {
+      @confirmed_by is none
+    }
+  } else {
+    @confirmed_by == old @confirmed_by
+  }
+
   invited = pickups.filter(trip => @has_invited(trip))
   if invited.is_empty() { return }
   @unconfirmed += invited.filter(trip => not @unconfirmed.has(trip))
@@ -326,6 +358,15 @@ pub fn Car.uncount(edit self, trips: [Trip]) {
 pub fn Car.deadlines(self) -> List<Duration> { [@deadline, @confirmed_by].filter_map(due => due) }
 
 pub fn Car.check_deadlines(edit self, now: Duration) {
+  // No doubt runs out early, or once the car has stalled and is yet to report.
+  claim @unconfirmed == old @unconfirmed or (old @confirmed_by is some(due) and due <= now)
+  claim if @is_stalled and not old @is_stalled { @confirmed_by is none }
+
+  // A car that gives marks keeps even those that have.
+  claim if @report.mark is not none {
+    every trip in (old self).doubts() { @doubts().has(trip) }
+  }
+
   if @confirmed_by is some(due) and now >= due {
     if @report.mark is not none {
       @lapsed += @unconfirmed.filter(trip => not @lapsed.has(trip))

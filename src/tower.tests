@@ -518,6 +518,43 @@ test "someone who boards while their car's reports are held up is delivered once
   expect tower.said().ends_with("A to 9")
 }
 
+test "a doubt doesn't run out after its car has lost its connection" {
+  var tower = tower_with([2])
+  tower.key_in(3, 9)
+  tower.reserve(a, 1, 0s)
+  tower.lose_contact(a, 0s)
+  tower.check_deadlines(10s)
+  _ = tower.said()
+  tower.at(a, 3, :closed, 70, now: 10s)
+  expect tower.said() == "A to 9"
+}
+
+test "a doubt doesn't run out while a moving car owes a report" {
+  var tower = tower_with([1])
+  tower.key_in(3, 9)
+  tower.at(a, 2, :moving(:up))
+  tower.reserve(a, 1, 0s)
+  tower.check_deadlines(10s)
+  _ = tower.said()
+  tower.at(a, 3, :open, 70, now: 10s)
+  expect tower.said() == "A to 9"
+}
+
+test "a car that comes back lighter may still have picked someone up" {
+  var tower = tower_with([1])
+  tower.key_in(1, 5)
+  tower.at(a, 1, :open)
+  tower.at(a, 1, :moving(:up), 100)
+  tower.key_in(7, 12)
+  tower.at(a, 5, :open, 100)
+  tower.reserve(a, 1, 0s)
+  tower.lose_contact(a, 0s)
+  tower.check_deadlines(10s)
+  _ = tower.said()
+  tower.at(a, 7, :closed, 60, now: 10s)
+  expect tower.said() == "A to 12"
+}
+
 test "someone who takes an equal weight's place while the car is out of touch is delivered" {
   var tower = tower_with([1, 90])
   tower.key_in(1, 3)
