@@ -86,6 +86,18 @@ pub type Car {
       }) or ((old self).is_empty() and @drop_offs == [wanted])
     }
   }
+  // It gains at most one rider for each caller who stops being in doubt, or else the movers.
+  claim every pub method {
+    if old @movers_floor is some(wanted) {
+      @drop_offs.size - old @drop_offs.size
+          <= (old self).doubts().count(trip => not @doubts().has(trip))
+        or ((old self).is_empty() and @drop_offs == [wanted])
+    }
+  }
+  // Only a withdrawal puts anyone in doubt.
+  claim every method except [withdraw] {
+    every trip in @doubts() { (old self).doubts().has(trip) }
+  }
   // Only time or a report can settle whether someone got in.
   claim every method except [observe, check_deadlines] {
     @lapsed == old @lapsed and every trip in old @unconfirmed { @unconfirmed.has(trip) }
@@ -273,6 +285,9 @@ pub fn Car.observe(edit self, report: Report, now: Duration) {
     // That stop has been made, so another one here has to be sent again.
     if @last_command is some(:stop(floor, _, _)) and floor == report.floor { @last_command = none }
   }
+
+  prove every trip in picked_up { not @doubts().has(trip) }
+  prove picked_up.size <= (old self).doubts().count(trip => not @doubts().has(trip))
 }
 
 // Returns whether someone may have got in at this floor, if the car's next report is this one.
@@ -311,6 +326,11 @@ pub fn Car.withdraw(edit self, pickups: [Trip], now: Duration) {
     if @invitations.has(trip.from, trip.direction()) { @unconfirmed.has(trip) }
   }
 
+  claim every trip in @doubts() {
+    (old self).doubts().has(trip)
+      or (pickups.has(trip) and @invitations.has(trip.from, trip.direction()))
+  }
+
   // They stay in doubt for 3 s, which don't begin while a report is overdue or on its way.
   claim if pickups.any(trip => @invitations.has(trip.from, trip.direction())) {
     if @is_online and not @is_stalled and @report.activity is :closed | :open | :blocked {
@@ -339,6 +359,7 @@ fn Car.presume_aboard(edit self, trips: [Trip]) {
   }
 
   claim every trip in trips { @drop_offs.has(trip.to) }
+  claim @drop_offs.size <= old @drop_offs.size + trips.size
 
   for trip in trips { _ = @drop_offs.push_unique(trip.to) }
 }
