@@ -383,6 +383,37 @@ test "whoever gets into a silent car is delivered once it's heard from again" (
   expect run.model.cabs.all(cab => cab.riders.is_empty())
 }
 
+test "whoever gets in as their pickup is withdrawn is delivered, if the car then falls silent" (
+  levels: [Few; 4],
+  before_silence: Ticks,
+  seed: u32,
+) {
+  set_time_limit(120s)
+  var run = Run(Shape { ..small_block, height: 24, starts: [0, 23] }, is_jostled: false)
+  run.vary_connections(seed)
+
+  // Earlier callers may be aboard, and get out during the silence.
+  for _ in 0..each(0..3) { run.play(:call(levels[0], levels[1], 1)) }
+  run.play(:call(levels[2], levels[3], 1))
+  for _ in 1..before_silence { run.tick() }
+
+  // Its connection is lost, or else its lines pile up. That only shows if it owes a report.
+  is_lost = run.tower.cars[0].report.activity is not :moving(_) or each(false, true)
+  if each(false, true) {
+    run.tower.shut_down(run.model.now)
+  } else {
+    run.tower.reserve(0, 1, run.model.now)
+  }
+
+  run.connections[0].hold_up(true)
+  if is_lost { run.play(:reconnect(0)) }
+  for _ in 0..8 { run.tick() }
+  if is_lost { run.connections[0].lose_lines() }
+  run.connections[0].hold_up(false)
+  run.tick_until(now => now.model.is_empty() or now.tower.has_finished())
+  expect run.model.cabs.all(cab => cab.riders.is_empty())
+}
+
 // Stops go stale when a moving car is called to a floor that it's just passing.
 test "a car that gives marks never turns around for a stale stop" (seed: u32) {
   var run =
