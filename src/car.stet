@@ -107,6 +107,8 @@ pub type Car {
   claim every method except [observe, withdraw] {
     @confirmed_by is none or @confirmed_by == old @confirmed_by
   }
+  // Nor is a command that may have been lost taken to have replaced an invitation.
+  claim @is_online or @invitations.commanded_at is none
   claim every method except [steer] { @last_command is none or @last_command == old @last_command }
   claim every method except [reserve, release] { @movers_floor == old @movers_floor }
 
@@ -243,6 +245,13 @@ pub fn Car.observe(edit self, report: Report, now: Duration) {
       or (@unconfirmed.has(trip) and not (report.floor == trip.from and report.has_open_doors()))
   }
 
+  // So does a caller whose time has run out, for as long as it may open for them.
+  claim every trip in old @lapsed {
+    @serves(trip.to)
+      or (@lapsed.has(trip) == @has_invited(trip)
+        and not (report.floor == trip.from and report.has_open_doors()))
+  }
+
   // A silent car may have made a whole stop, unless it stayed at another floor, or its load is the
   // same and nobody was to get out there.
   claim every trip in (old self).doubts() {
@@ -250,11 +259,6 @@ pub fn Car.observe(edit self, report: Report, now: Duration) {
       or (report.floor == old @report.floor and report.floor != trip.from)
       or (report.load == old @report.load and not (old @drop_offs).has(trip.from))
       or @serves(trip.to)
-  }
-
-  // A caller whose time has run out is still served if it opens for them.
-  claim every trip in old @lapsed {
-    if report.floor == trip.from and report.activity is :open | :blocked { @serves(trip.to) }
   }
 
   claim @confirmed_by == old @confirmed_by or @confirmed_by == now + 3s
@@ -306,6 +310,16 @@ fn Car.has_invited(self, trip: Trip) -> Bool { @invitations.has(trip.from, trip.
 // A dead connection may go unnoticed, so for a car that gives marks, only a report shows that it
 // has heard its latest command. For any other, time is enough.
 fn Car.expire_invitations(edit self, now: Duration) {
+  // One lasts until another command has stood for over 3 s, and while the car is at rest there.
+  claim every trip: Trip {
+    if (old self).has_invited(trip) and not @has_invited(trip) {
+      @invitations.commanded_at is some(sent_at)
+        and now - sent_at > 3s
+        and @invitations.current != Invitation { floor: trip.from, way: trip.direction() }
+        and (@report.floor != trip.from or @report.activity is :moving(_))
+    }
+  }
+
   resting_at = if @report.activity is :moving(_) { none } else { @report.floor }
   @invitations.expire(now, resting_at)
 }

@@ -10,7 +10,8 @@ pub data Invitation { floor: Floor, way: Direction }
 pub type Invitations {
   pub readonly current: Invitation? = none,  // the one in the latest command
   recent: List<Invitation> = [],
-  commanded_at: Duration? = none,  // when the latest command was sent, unless it may be lost
+  // when the latest command was sent, unless it may be lost
+  pub readonly commanded_at: Duration? = none,
 }
 
 pub fn Invitations.new() -> Invitations { Invitations {} }

@@ -439,6 +439,17 @@ test "an invitation outlasts a replacement that is lost, or that comes too late 
   expect tower.cars[a].drop_offs == [2]
 }
 
+test "a replacement that may have been lost doesn't end an invitation, however long ago it was" {
+  var tower = tower_with([1])
+  tower.key_in(5, 2)
+  tower.key_in(7, 1, now: 1s)
+  tower.lose_contact(a, 1s)
+  tower.at(a, 4, :moving(:up), now: 10s)
+  tower.check_deadlines(13s)
+  tower.at(a, 5, :open, 70, now: 13s)
+  expect tower.cars[a].drop_offs == [2]
+}
+
 test "a car that has come to rest may open for a withdrawn invitation much later" {
   var tower = tower_with([1])
   tower.key_in(5, 2)
@@ -516,6 +527,24 @@ test "someone who boards while their car's reports are held up is delivered once
   tower.at(a, 2, :moving(:up), now: 40s)
   tower.at(a, 3, :open, 70, now: 40s)
   expect tower.said().ends_with("A to 9")
+}
+
+test "however a car loses a caller, it serves their floor if it then opens for them" {
+  id = each(a, b)
+  var tower = tower_with(if id == a { [2, 30] } else { [30, 2] })
+  tower.key_in(3, 9)
+  match each(0..6) {
+    0 => tower.at(id, 2, :closed, 300, now: 29s)
+    1 => tower.at(id, 2, :blocked, now: 29s)
+    2 => tower.lose_contact(id, 29s)
+    3 => tower.reserve(id, 1, 29s)
+    4 => tower.shut_down(29s)
+    else => tower.check_deadlines(30s)
+  }
+
+  tower.check_deadlines(31s)
+  tower.at(id, 3, :open, 70, now: 31s)
+  expect tower.cars[id].drop_offs == [9]
 }
 
 test "a doubt doesn't run out after its car has lost its connection" {
