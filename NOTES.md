@@ -1,7 +1,12 @@
 # Notes
 
 ## Open questions
-None.
+- **May a car that's cut off pass a latecomer's floor?** If they step in and the stop for them is lost,
+  it goes on to its earlier stop, and brings them back later. Marks don't prevent that exception to
+  rule 1. The alternative is to hold back a keypad's answer until the car has acknowledged the stop.
+- **Should cars send a heartbeat?** A resting car's connection can die unnoticed just as a pickup is
+  withdrawn. If it gives no marks, whoever got in is then forgotten after 3 s. With or without them, a
+  shutdown may end with that person aboard.
 
 ## Rules that must always hold
 1. My elevator never turns around, or skips my floor, while my floor is still ahead.
