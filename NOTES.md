@@ -1,12 +1,14 @@
 # Notes
 
 ## Open questions
-- **May a car that's cut off pass a latecomer's floor?** If they step in and the stop for them is lost,
-  it goes on to its earlier stop, and brings them back later. Marks don't prevent that exception to
-  rule 1. The alternative is to hold back a keypad's answer until the car has acknowledged the stop.
-- **Should cars send a heartbeat?** A resting car's connection can die unnoticed just as a pickup is
-  withdrawn. If it gives no marks, whoever got in is then forgotten after 3 s. With or without them, a
-  shutdown may end with that person aboard.
+- **How long may calls that aren't in a party's way keep it waiting?** The ticket lets them all have
+  cars, but a stream of them could then break rule 12, by keeping a car's list at 100 or by filling
+  the car before it turns toward the party. So rule 12 wins, in two ways. While a party has no car, a
+  call that's over 3 minutes newer may not take the places that it needs among a car's 100. And until
+  it's picked up, every call that's over 15 minutes newer waits. The 15 minutes are a guess.
+- **Do those who are still boarding add to a car's places?** Their weight may not show yet, so that
+  would give away the same places twice, against rules 10 and 11. For now, while anyone is boarding, a
+  car has no more places than it had without them, at its lowest load.
 
 ## Rules that must always hold
 1. My elevator never turns around, or skips my floor, while my floor is still ahead.
@@ -19,12 +21,17 @@
 8. A car that gives marks never turns around while my floor is ahead, whenever it loses its connection
    and for however long.
 9. A car that gives marks is never left standing for want of a stop with its latest mark.
+10. My party is never split, and never given a car that has no room for all of it.
+11. No later call is given the places that my party needs in its car.
+12. A stream of smaller calls can't keep my party waiting for ever.
 
 ## Other rules
 - In an estimate, a person's wait lasts until they reach their floor, so delays to riders count. It
   allows 2 s a floor and 10 s a stop. A tie goes to the car that was named first.
+- In an estimate, a party boards only when all of it fits, and those behind it may board first. If its
+  car has since become too heavy for it, it boards once everyone else has been delivered.
 - In the report, a wait lasts from the call until the doors open on the car that's taken. A caller
-  who never shows up counts as picked up.
+  who never shows up counts as picked up. A party counts once for each of its places, in the mean too.
 - A car is full when it has less than 75 kg to spare.
 - Cars can't say who boarded. When one fills or its door is blocked partway through boarding, each
   whole 100 kg that it gained counts as one caller, in the order that the doors were opened to them,
@@ -32,6 +39,13 @@
 - When a car that isn't full closes, it has picked up at most one caller for each whole 100 kg that it
   gained, plus one for each 75 kg to spare if it has 100 kg or more. The rest are given a car again.
   If it closes empty, none of them showed up.
+- Those two guesses count a party's places in its turn, whether or not it's taken to have got in.
+- A party has been picked up if the car gained 100 kg, plus 100 kg for each place of the others who were
+  boarding, latecomers included. It also has if the car closes in service with 100 kg to spare for each
+  of its places, or if nobody may be aboard from an earlier stop and the guess covers all of its places.
+  Otherwise it's given a car again, and its floor is still served.
+- A floor that's only served in case someone got in holds none of a car's places. It counts as one
+  person in an estimate and among the car's 100, even for a party.
 - Weight that a car reported before someone was sent to it never counts as theirs.
 - A car is stalled when it spends 30 s at one floor with its doors open or with somewhere to go. It's
   back in service once it starts or stops, or its doors open or close. A new mark buys it no time.
@@ -50,11 +64,16 @@
   a dead connection may go unnoticed. Until then, or while it rests at a withdrawn pickup, those
   callers' floors are served in the same way. Nothing waits any longer for that. If it may have taken
   on callers for both directions, it goes on the way that it came.
-- If a car misses a rider's floor, it goes back there at the end of its sweep.
-- Calls are given cars oldest first. A call waits while every car in service has 100 people to serve,
-  or has yet to pick up a call that is over 3 minutes older.
+- If a car misses a rider's floor, it goes back there at the end of its sweep. One that's cut off may
+  pass a latecomer's floor in that way, even with marks, which is the one exception to rule 1.
+- Cars send no heartbeat. So if a resting car's connection dies unnoticed just as a pickup is withdrawn,
+  and it gives no marks, whoever got in is forgotten after 3 s. With or without marks, a shutdown may
+  end with that person aboard.
+- Calls are given cars oldest first. A call waits while every car in service would have over 100 people
+  to serve with it, or has yet to pick up a call that is over 3 minutes older.
 - A call counts toward both quotas until its caller has been picked up. A shutdown, and then the
   building's quota, are given as the reason before a keypad's own. A refusal uses no ticket number.
+- A party's size is checked before any of those. One of over 100 is always refused by a quota.
 - A line has at most 1,024 bytes.
 - Each address takes 4,096 connections, and closes any more at once. The system has to allow enough
   open files for all three, or a flood at one address can still keep devices from the others.
