@@ -10,7 +10,7 @@ const seconds_per_stop = 10
 pub data Plan { position: Position, drop_offs: List<Floor>, pickups: List<Trip>, room: Size }
   where room > 0 or not drop_offs.is_empty()
 
-// Returns how many seconds this trip would add to everyone's wait, including its own caller's.
+// Returns how many seconds this trip would add to everyone's wait, including its own callers'.
 pub fn Plan.added_wait(self, trip: Trip) -> Int {
   Plan { ..self, pickups: @pickups + [trip] }.total_wait() - @total_wait()
 }
@@ -19,10 +19,10 @@ pub fn Plan.added_wait(self, trip: Trip) -> Int {
 fn Plan.total_wait(self) -> Int {
   var position = @position, drop_offs = copy @drop_offs, pickups = copy @pickups, room: Int = @room
   var clock = 0, total = 0
+  if drop_offs.is_empty() { room = room_when_empty(pickups, room) }
 
   while not drop_offs.is_empty() or not pickups.is_empty() {
-    callers: [Trip] = if room > 0 { pickups } else { [] }  // A car with no room passes them by.
-    stop = route.next_stop(position, drop_offs, callers) else {
+    stop = route.next_stop(position, drop_offs, fitting(pickups, room)) else {
       // All of its work is behind it, so it comes to rest at the next floor and returns.
       clock += 2 * seconds_per_floor
       position = Position { floor: position.floor, heading: position.heading.opposite() }
@@ -36,12 +36,16 @@ fn Plan.total_wait(self) -> Int {
     drop_offs.retain(floor => floor != stop)
     total += arrivals * clock
     room += arrivals
+    if drop_offs.is_empty() { room = room_when_empty(pickups, room) }
 
-    if route.boarding_direction(position, drop_offs, pickups) is some(way) {
+    if route.boarding_direction(position, drop_offs, fitting(pickups, room)) is some(way) {
       position.heading = way
-      while room > 0 and pickups.find_where(trip => trip.starts(stop, way)) is some(at) {
-        drop_offs.push(pickups.remove(at).to)
-        room -= 1
+      while room > 0
+          and pickups.find_where(trip => trip.starts(stop, way) and trip.places <= room)
+            is some(at) {
+        trip = pickups.remove(at)
+        drop_offs.grow_by(trip.places, trip.to)
+        room -= trip.places
       }
     }
 
@@ -49,4 +53,16 @@ fn Plan.total_wait(self) -> Int {
   }
 
   total
+}
+
+// A car passes by those for whom it has no room.
+fn fitting(pickups: [Trip], room: Int) -> List<Trip> { pickups.filter(trip => trip.places <= room) }
+
+// A party keeps a car that has become too heavy for it. That load is taken to be the last to leave.
+fn room_when_empty(pickups: [Trip], room: Int) -> Int {
+  if pickups.first() is some(oldest) and pickups.all(trip => trip.places > room) {
+    oldest.places
+  } else {
+    room
+  }
 }

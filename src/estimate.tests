@@ -34,9 +34,30 @@ test "an empty car that is moving away stops at the next floor and comes back" {
   expect leaving.added_wait(Trip { from: 5, to: 1 }) == 2 + 2 + 10 + 8
 }
 
-test "nobody is left out of the total" (work: Plan) {
+test "a party's wait counts once for each of its places" {
+  party = Trip { from: 2, to: 10, places: 5 }
+  expect plan(1).added_wait(party) == 5 * (2 + 10 + 16)
+  expect plan(1, pickups: [party]).added_wait(Trip { from: 3, to: 10, places: 2 }) == 126
+}
+
+test "a party boards only when all of it fits" {
+  party = Trip { from: 3, to: 7, places: 3 }
+  expect plan(1, drop_offs: [7], room: 3).added_wait(party) == 3 * 22 + 10
+
+  // The car passes it by, lets its rider out, and comes back.
+  expect plan(1, drop_offs: [7], room: 2).added_wait(party) == 3 * (12 + 10 + 8 + 10 + 8)
+}
+
+test "a party whose car has become too heavy for it boards last" {
+  heavy = plan(1, pickups: [Trip { from: 1, to: 2, places: 3 }], room: 2)
+  expect heavy.added_wait(Trip { from: 1, to: 2 }) == 12 + 3 * (12 + 10 + 2)
+}
+
+test "nobody is left out of the total" (drawn: Plan) {
+  var work = copy drawn
+  for edit trip in work.pickups { trip.places = min(trip.places, 100) }  // No car is given more.
   floors = work.drop_offs.sum(floor => (floor - work.position.floor).abs()) + work.pickups.sum(
-    trip => (trip.from - work.position.floor).abs() + (trip.to - trip.from).abs()
+    trip => trip.places * ((trip.from - work.position.floor).abs() + (trip.to - trip.from).abs())
   )
   expect work.total_wait() >= floors * 2
 }
@@ -46,12 +67,20 @@ data PlainCar { floor: Int, way: Int, riders: List<Int>, callers: List<Trip>, ro
 
 fn PlainCar.has_work_ahead(self) -> Bool {
   @riders.any(to => (to - @floor) * @way > 0)
-    or (@room > 0 and @callers.any(trip => (trip.from - @floor) * @way > 0))
+    or @callers.any(trip => trip.places <= @room and (trip.from - @floor) * @way > 0)
 }
 
 fn PlainCar.next_boarder(self) -> Int? {
-  if @room == 0 { return none }
-  @callers.find_where(trip => trip.from == @floor and (trip.to - @floor) * @way > 0)
+  @callers.find_where(
+    trip => trip.places <= @room and trip.from == @floor and (trip.to - @floor) * @way > 0
+  )
+}
+
+// Once it has nobody else to serve, it sheds the load that keeps out its oldest party.
+fn PlainCar.make_room(edit self) {
+  if @riders.is_empty() and not @callers.any(trip => trip.places <= @room) {
+    @room = @callers.first()?.places else @room
+  }
 }
 
 fn plain_total(work: Plan, callers: [Trip]) -> Int {
@@ -64,6 +93,7 @@ fn plain_total(work: Plan, callers: [Trip]) -> Int {
     room: work.room,
   }
 
+  car.make_room()
   if work.position.is_underway {
     must_turn = not car.has_work_ahead()
     car.floor += car.way
@@ -80,10 +110,12 @@ fn plain_total(work: Plan, callers: [Trip]) -> Int {
       has_stopped = true
     }
 
+    car.make_room()
     if car.next_boarder() is none and not car.has_work_ahead() { car.way = -car.way }
     while car.next_boarder() is some(at) {
-      car.riders.push(car.callers.remove(at).to)
-      car.room -= 1
+      trip = car.callers.remove(at)
+      for _ in 0..trip.places { car.riders.push(trip.to) }
+      car.room -= trip.places
       has_stopped = true
     }
 
@@ -96,14 +128,14 @@ fn plain_total(work: Plan, callers: [Trip]) -> Int {
 
 // With so few floors, people often share one.
 type Level = Int where -1 <= it <= 4
-type Places = Int where 0 <= it <= 3
+type Few = Int where 0 <= it <= 3
 
 test "an estimate is what a car that moves floor by floor would add" (
   floor: Level,
   heading: floors.Direction,
   riders: List<Level>,
-  calls: List<(Level, Level)>,
-  places: Places,
+  calls: List<(Level, Level, Few)>,
+  places: Few,
 ) {
   var work = Plan {
     position: Position { floor, heading, is_underway: each(false, true) },
@@ -112,9 +144,10 @@ test "an estimate is what a car that moves floor by floor would add" (
     room: if riders.is_empty() { places + 1 } else { places },
   }
 
-  for (from, to) in calls {
+  has_parties = each(false, true)
+  for (from, to, companions) in calls {
     if from == to { continue }
-    trip = Trip { from, to }
+    trip = Trip { from, to, places: if has_parties { 1 + companions } else { 1 } }
     expect work.added_wait(trip)
       == plain_total(work, work.pickups + [trip]) - plain_total(work, work.pickups)
     work.pickups.push(trip)

@@ -29,7 +29,10 @@ pub fn Direction.after_move(self, from: Floor, to: Floor) -> Direction {
   if @distance(from, to) < 0 { @opposite() } else { self }
 }
 
-pub data Trip { from: Floor, to: Floor } where from != to
+// How many people a call counts as. It's bounded as a capacity is, so that sums don't overflow.
+pub type Places = Int where 1 <= it <= 2_147_483_647
+
+pub data Trip { from: Floor, to: Floor, places: Places = 1 } where from != to
 
 pub fn Trip.direction(self) -> Direction {
   if @to > @from { :up } else { :down }
