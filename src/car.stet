@@ -1,11 +1,11 @@
 // What the dispatcher knows of one car, and what it tells that car to do.
 import ./estimate { Plan }
-import ./floors { Direction, Floor, Trip }
+import ./floors { Direction, Floor, Trip, destinations }
 import ./invitations { Invitation, Invitations, max_round_trip }
 import ./route { Position }
 
 pub const person_kg = 75  // This is the standard passenger by which elevators are rated.
-const heavy_person_kg = 100
+pub const heavy_person_kg = 100
 const patience = 30s  // how long a car with something to do may stay at one floor
 
 pub type Kilograms = Int where 0 <= it <= 2_147_483_647
@@ -382,8 +382,8 @@ fn Car.presume_aboard(edit self, trips: [Trip]) {
 pub fn Car.uncount(edit self, trips: [Trip]) {
   claim every floor: Floor { @drop_offs.has(floor) == (old @drop_offs).has(floor) }
 
-  for trip in trips {
-    if @drop_offs.find(trip.to) is some(first) and @drop_offs[first + 1..].has(trip.to) {
+  for floor in destinations(trips) {
+    if @drop_offs.find(floor) is some(first) and @drop_offs[first + 1..].has(floor) {
       _ = @drop_offs.remove(first)
     }
   }
@@ -459,7 +459,7 @@ pub fn Car.board(edit self, pickups: [Trip]) -> Direction? {
   boarding = if planned is some(way) and @is_told_to_show(way) { planned } else { none }
   if boarding is some(way) {
     @heading = way
-    @drop_offs += here.filter(trip => trip.direction() == way).map(trip => trip.to)
+    @drop_offs += destinations(here.filter(trip => trip.direction() == way))
   }
 
   // Those who only may get in keep their calls, but their floors are served too.
@@ -468,9 +468,9 @@ pub fn Car.board(edit self, pickups: [Trip]) -> Direction? {
 }
 
 // More callers are being invited. What came aboard before that can only be these earlier ones.
-pub fn Car.attribute_load(edit self, callers: Size) {
-  if callers <= (@report.load - @load_before_boarding) / heavy_person_kg {
-    @load_before_boarding = @report.load - callers * heavy_person_kg
+pub fn Car.attribute_load(edit self, people: Size) {
+  if people <= (@report.load - @load_before_boarding) / heavy_person_kg {
+    @load_before_boarding = @report.load - people * heavy_person_kg
   }
 }
 

@@ -34,6 +34,15 @@ pub type Places = Int where 1 <= it <= 2_147_483_647
 
 pub data Trip { from: Floor, to: Floor, places: Places = 1 } where from != to
 
+pub fn Trip.is_party(self) -> Bool { @places > 1 }
+
+pub fn count_places(trips: [Trip]) -> Int { trips.sum(trip => trip.places) }
+
+// Returns the floor of each person who makes these trips.
+pub fn destinations(trips: [Trip]) -> List<Floor> {
+  trips.flat_map(trip => List.filled(trip.places, trip.to))
+}
+
 pub fn Trip.direction(self) -> Direction {
   if @to > @from { :up } else { :down }
 }

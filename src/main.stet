@@ -53,7 +53,7 @@ fn main() -> u8 {
   options = cli.read<Options>("dispatcher") catch e { return cli.report(e) }
   links = listen(options) catch e { return io.report(2, "dispatcher: {e}") }
   Options { car_names, lowest_floor, top_floor, capacity, .. } = options
-  building = Building { lowest_floor, top_floor, car_names }
+  building = Building { lowest_floor, top_floor, car_names, capacity }
   var worker = Worker(building, Tower(car_names.size, capacity), links)
   sockets.receive_signals([:term, :int, :hup], signals => serve(edit worker, signals))
 }

@@ -15,8 +15,13 @@ const addresses = "--keypads 127.0.0.1:7001 --cars 127.0.0.1:7002 --office 127.0
 fn with_dispatcher(scene: fn(HostProcess)) { with_cars("A B", scene) }
 
 fn with_cars(names: Str, scene: fn(HostProcess)) {
+  with_options("--capacity {capacity_kg} {names}", scene)
+}
+
+// Its cars are rated for 630 kg, unless the options say otherwise.
+fn with_options(options: Str, scene: fn(HostProcess)) {
   scenarios.run(main, autostart: false, () => {
-    process = start_command("--top-floor 20 --capacity {capacity_kg} {addresses} {names}")
+    process = start_command("--top-floor 20 {addresses} {options}")
     wait(1s)
     scene(process)
     process.signal(:kill)
@@ -247,6 +252,67 @@ test "a keypad that reconnects starts from no calls" with scenarios {
     for _ in 0..100 { _ = keypad.ask("call 3 9") }
     keypad = Device(keypad_port)
     expect keypad.ask("call 3 9") == "ticket 101 from 3 to 9 wait"
+  })
+}
+
+// Shuts the dispatcher down, and returns the words in the first floor's row of its report.
+fn first_row(process: HostProcess) -> List<Text> {
+  process.signal(:term)
+  expect process.wait_for_exit(5s) == 0
+  report = process.stdout()
+  report.lines()[1].words().map(word => "{word}")
+}
+
+test "a party has one ticket and one car, and the report counts its places" with scenarios {
+  with_options("A B", process => {
+    var a = resting_car("A", 1), keypad = Device(keypad_port)
+    expect keypad.ask("call 3 12 for 4") == "ticket 1 from 3 to 12 for 4 take A"
+    expect a.hear() == "A stop 3 up"
+    expect a.ask("A at 3 load 0 open") == "A stop 12"
+    expect a.ask("A at 3 load 280 closed") is none and keypad.hear() is none
+    expect a.ask("A at 12 load 280 open") == "A idle"
+    expect first_row(process) is ["3", "4", _, _, "0"]
+  })
+}
+
+test "a party's size is limited by the capacity, and one place is a plain call" with scenarios {
+  with_options("A B", _ => {
+    var keypad = Device(keypad_port)
+    for size in ["7", "0", "x"] {
+      expect keypad.ask("call 3 12 for {size}") == "refused: a party can have 1 to 6 places"
+    }
+
+    expect keypad.ask("call 3 3 for 7") == "refused: you are already on that floor"
+    expect keypad.ask("call 3 12 for 1") == "ticket 1 from 3 to 12 wait"
+  })
+}
+
+test "a building with larger cars takes larger parties" with scenarios {
+  with_options("--capacity 1000 A B", _ => {
+    var keypad = Device(keypad_port)
+    expect keypad.ask("call 3 12 for 10") == "ticket 1 from 3 to 12 for 10 wait"
+    expect keypad.ask("call 3 12 for 11") == "refused: a party can have 1 to 10 places"
+  })
+}
+
+test "a keypad's quota counts a party's places, and so does a shutdown" with scenarios {
+  with_options("A B", process => {
+    var keypad = Device(keypad_port)
+    for ticket in 1..=16 {
+      expect keypad.ask("call 3 9 for 6") == "ticket {ticket} from 3 to 9 for 6 wait"
+    }
+
+    refusal = "refused: too many calls are waiting at this keypad"
+    expect keypad.ask("call 3 9 for 6") == refusal
+    expect keypad.ask("call 3 9 for 4") == "ticket 17 from 3 to 9 for 4 wait"
+    expect keypad.ask("call 3 9") == refusal
+
+    expect first_row(process) == ["3", "0", "-", "-", "100"]
+    for ticket in 1..=16 {
+      expect keypad.hear() == "ticket {ticket} from 3 to 9 for 6 canceled"
+    }
+
+    expect keypad.hear() == "ticket 17 from 3 to 9 for 4 canceled"
   })
 }
 

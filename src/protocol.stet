@@ -1,7 +1,7 @@
 // The lines that the dispatcher reads and writes. README.md describes them.
 import ./building { Building }
-import ./car { Activity, Command, Condition, Kilograms, Mark, Report }
-import ./floors { Floor, Trip }
+import ./car { Activity, Command, Condition, Kilograms, Mark, Report, heavy_person_kg }
+import ./floors { Floor, Places, Trip }
 import ./outbox { Notice }
 import ./waiting { Call, CarId }
 
@@ -18,15 +18,24 @@ pub table BadLine | message: Str {
   bad_mark        | "the mark has to be a whole number"
 }
 
+pub data BadPartySize { max_places: Int }
+
 // What the building's office can ask for.
 pub type Order = reserve(CarId, Floor) | release(CarId) | status
 
 pub fn parse_call(building: Building, line: Str) -> Trip {
-  ["call", first, second] = line.words().list() else fail BadLine.not_a_call
+  words = line.words().list()
+  ["call", first, second, ..] = words else fail BadLine.not_a_call
+  size: Str = match words[3..] {
+    [] => "1"
+    ["for", word] => word
+    else => fail BadLine.not_a_call
+  }
+
   from = parse_floor(building, first)
   to = parse_floor(building, second)
   if from == to { fail BadLine.same_floor }
-  Trip { from, to }
+  Trip { from, to, places: parse_places(building, size) }
 }
 
 pub fn parse_report(building: Building, line: Str) -> (CarId, Report) {
@@ -63,6 +72,19 @@ fn parse_floor(building: Building, word: Str) -> Floor {
   floor = word.to_int() else fail BadLine.no_such_floor
   if floor < building.lowest_floor or floor > building.top_floor { fail BadLine.no_such_floor }
   floor
+}
+
+fn parse_places(building: Building, word: Str) -> Places {
+  // One place is always allowed, and otherwise there's one for each whole 100 kg of capacity.
+  claim match word.to_int() {
+    some(n) if n == 1 or 100 <= n * 100 <= building.capacity => succeeds and result == n
+    else => fails
+  }
+
+  max_places = max(building.capacity / heavy_person_kg, 1)
+  places = word.to_int() else fail BadPartySize { max_places }
+  if places < 1 or places > max_places { fail BadPartySize { max_places } }
+  places
 }
 
 fn parse_car(building: Building, word: Str) -> CarId {
@@ -109,7 +131,9 @@ pub fn condition_line(building: Building, id: CarId, condition: Condition) -> Te
 }
 
 fn call_text(call: Call) -> Text {
-  "ticket {call.ticket} from {call.trip.from} to {call.trip.to}"
+  var text = "ticket {call.ticket} from {call.trip.from} to {call.trip.to}"
+  if call.trip.is_party() { text.add(" for {call.trip.places}") }
+  text
 }
 
 fn command_text(command: Command) -> Text {

@@ -1,4 +1,4 @@
-const tall = Building { lowest_floor: -2, top_floor: 20, car_names: ["A", "B"] }
+const tall = Building { lowest_floor: -2, top_floor: 20, car_names: ["A", "B"], capacity: 630 }
 
 test "a call names two different floors of the building" {
   expect parse_call(tall, "call 3 20") == Trip { from: 3, to: 20 }
@@ -7,6 +7,21 @@ test "a call names two different floors of the building" {
   expect parse_call(tall, each("", "call 3", "call 3 4 5", "go 3 4")) fails :not_a_call
   floor = each("21", "-3", "x", "99999999999999999999")
   expect parse_call(tall, "call 3 {floor}") fails :no_such_floor
+}
+
+test "a call may ask for a place for each 100 kg of capacity, and always for one" {
+  (capacity, max_places) = each((75, 1), (199, 1), (200, 2), (630, 6), (1000, 10))
+  building = Building { ..tall, capacity }
+  places = each(1, max_places)
+  expect parse_call(building, "call 3 12 for {places}") == Trip { from: 3, to: 12, places }
+  size = each("{max_places + 1}", "0", "-1", "x", "1.5", "99999999999999999999")
+  expect parse_call(building, "call 3 12 for {size}") fails BadPartySize { max_places }
+}
+
+test "a party's size is checked after the rest of its line" {
+  expect parse_call(tall, "call 3 3 for 7") fails :same_floor
+  expect parse_call(tall, "call 3 21 for x") fails :no_such_floor
+  expect parse_call(tall, "call 3 12 {each("for", "for 7 8", "with 2")}") fails :not_a_call
 }
 
 test "a report has a car, its floor, its load and what it's doing" {

@@ -1,6 +1,6 @@
 // The dispatcher's decisions. It takes events and the time, and leaves notices to be sent.
 import ./car { Capacity, Car, Command, Condition, Report }
-import ./floors { Floor, Trip }
+import ./floors { Floor, Trip, count_places }
 import ./invitations { max_round_trip }
 import ./outbox { Notice, Outbox, last_answer, last_command }
 import ./waiting { Call, CarId, KeypadId, Request, Waiting }
@@ -138,11 +138,17 @@ pub fn Tower.conditions(self) -> List<Condition> { @cars.map(car => car.conditio
 pub fn Tower.wait_report(self) -> Text { @waiting.times.report() }
 
 pub fn Tower.call(edit self, keypad: KeypadId, trip: Trip, now: Duration) {
+  spec own_places = (old @waiting.requests).sum(request => if request.call.keypad == keypad {
+    request.call.trip.places
+  } else {
+    0
+  })
+
   claim if old @is_shutting_down {
     fails Refusal.shutting_down
-  } else if old @waiting.requests.size >= 2000 {
+  } else if old @waiting.requests.sum(request => request.call.trip.places) + trip.places > 2000 {
     fails Refusal.too_many_calls
-  } else if old @waiting.requests.count(request => request.call.keypad == keypad) >= 100 {
+  } else if own_places + trip.places > 100 {
     fails Refusal.too_many_at_keypad
   } else {
     succeeds
@@ -156,13 +162,16 @@ pub fn Tower.call(edit self, keypad: KeypadId, trip: Trip, now: Duration) {
   // However often one key is pressed, that alone gets no other keypad's call refused.
   claim every stuck: KeypadId {
     if stuck != keypad and old @waiting.requests.all(request => request.call.keypad == stuck) {
-      fails == old @is_shutting_down
+      fails == (old @is_shutting_down or trip.places > 100)
     }
   }
 
   if @is_shutting_down { fail Refusal.shutting_down }
-  if @waiting.requests.size >= max_waiting { fail Refusal.too_many_calls }
-  if @waiting.count_from(keypad) >= max_waiting_per_keypad { fail Refusal.too_many_at_keypad }
+  if @waiting.people() + trip.places > max_waiting { fail Refusal.too_many_calls }
+  if @waiting.count_from(keypad) + trip.places > max_waiting_per_keypad {
+    fail Refusal.too_many_at_keypad
+  }
+
   @waiting.add(keypad, trip, now)
   @dispatch(now)
 }
@@ -211,7 +220,7 @@ fn Tower.open_doors(edit self, id: CarId, floor: Floor, now: Duration) {
 
 fn Tower.board(edit self, id: CarId, now: Duration, is_late: Bool) {
   if @cars[id].board(@waiting.pickups(id)) is some(way) {
-    @cars[id].attribute_load(@waiting.requests.count(request => request.is_boarding(id)))
+    @cars[id].attribute_load(@waiting.count_boarding(id))
     @waiting.start_boarding(id, @cars[id].report.floor, way, now, is_late)
   }
 }
@@ -412,7 +421,7 @@ fn Tower.assign_calls(edit self) {
     request = @waiting.requests[at]
     if request.car() is not none { continue }
 
-    // If no car can take an older call, none can take this one.
+    // If no car can take an older call for one, none can take this one.
     choice = if is_anyone_queued { none } else { @best_car(request.call) }
 
     @waiting.assign(at, choice)
@@ -420,7 +429,7 @@ fn Tower.assign_calls(edit self) {
     if choice is some(id) {
       @notices.push(:take_car(request.call, id))
     } else {
-      is_anyone_queued = true
+      if not request.call.trip.is_party() { is_anyone_queued = true }
       if request.stage is :unanswered { @notices.push(:wait(request.call)) }
     }
   }
@@ -470,13 +479,12 @@ fn Tower.added_wait(self, id: CarId, call: Call) -> Int? {
   @cars[id].plan(@waiting.pickups(id)).added_wait(call.trip)
 }
 
-// The car is in service, has under 100 people to serve, and no pickup that's over 3 minutes older.
+// The car is in service, would have at most 100 people to serve, and no pickup that's over 3
+// minutes older.
 spec fn Tower.is_free_for(self, id: CarId, call: Call) -> Bool {
   id < @cars.size
     and @cars[id].takes_passengers()
-    and @cars[id].drop_offs.size
-        + @waiting.requests.count(request => request.stage == :assigned(id))
-      < 100
+    and @cars[id].drop_offs.size + count_places(@waiting.pickups(id)) + call.trip.places <= 100
     and every request in @waiting.requests {
       if request.stage == :assigned(id) { call.made_at - request.call.made_at <= 3m }
     }
@@ -490,6 +498,7 @@ fn Tower.can_take(self, id: CarId, call: Call) -> Bool {
   claim result == @is_free_for(id, call)
 
   @cars[id].takes_passengers()
-    and @cars[id].drop_offs.size + @waiting.pickups(id).size < max_people_per_plan
+    and @cars[id].drop_offs.size + count_places(@waiting.pickups(id)) + call.trip.places
+      <= max_people_per_plan
     and not (@waiting.oldest_call(id) is some(made_at) and call.made_at - made_at > max_overtaking)
 }

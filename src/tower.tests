@@ -1,5 +1,5 @@
 import ./car { Activity, Kilograms, Mark }
-import ./floors { Floor }
+import ./floors { Floor, Places }
 
 const a = 0
 const b = 1
@@ -25,8 +25,8 @@ fn Tower.at(
 }
 
 // Each call comes from a keypad of its own.
-fn Tower.key_in(edit self, from: Floor, to: Floor, now: Duration = 0s) {
-  @call(@waiting.last_ticket, Trip { from, to }, now)
+fn Tower.key_in(edit self, from: Floor, to: Floor, now: Duration = 0s, places: Places = 1) {
+  @call(@waiting.last_ticket, Trip { from, to, places }, now)
 }
 
 // Returns the new notices in short, such as "1: A" if ticket 1 is to take the first car.
@@ -122,6 +122,25 @@ test "a keypad's calls count against it until they're picked up, with or without
   for _ in 0..3 { tower.press_stuck_key() }
   expect tower.press_stuck_key() fails :too_many_at_keypad
   expect tower.waiting.last_ticket == 103
+}
+
+test "a party can't overstep the building's quota" {
+  var tower = Tower(1, 630)
+  for _ in 0..333 { tower.key_in(3, 1, places: 6) }
+  expect tower.key_in(3, 1, places: 3) fails :too_many_calls
+  tower.key_in(3, 1, places: 2)
+  expect tower.key_in(3, 1) fails :too_many_calls
+}
+
+test "a party can't overstep the 100 people that a car may have to serve" {
+  var tower = tower_with([1])
+  tower.key_in(1, 2, places: 3)
+  tower.at(a, 1, :open)
+  tower.key_in(9, 5, places: 2)
+  for _ in 0..93 { tower.key_in(5, 1) }
+  _ = tower.said()
+  for places in [3, 2, 1] { tower.key_in(7, 8, places: places) }
+  expect tower.said() == "96: wait, 97: A, 98: wait"
 }
 
 test "the building's refusals come before a keypad's" {

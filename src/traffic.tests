@@ -90,7 +90,12 @@ fn Run.new(shape: Shape, is_jostled: Bool) -> Run {
 
   var run = Run {
     shape,
-    layout: Building { lowest_floor, top_floor, car_names: cabs.map(cab => cab.name) },
+    layout: Building {
+      lowest_floor,
+      top_floor,
+      car_names: cabs.map(cab => cab.name),
+      capacity: shape.capacity_kg,
+    },
     tower: Tower(cabs.size, shape.capacity_kg),
     model: World { lowest_floor, top_floor, cabs },
     connections: List.filled(shape.starts.size, Connection {}),

@@ -1,6 +1,6 @@
 // How long people waited on each floor. Only totals are kept, so it doesn't grow with the calls.
 import unicode
-import ./floors { Floor }
+import ./floors { Floor, Places }
 
 data Tally { picked_up: Int = 0, canceled: Int = 0, total: Duration = 0s, longest: Duration = 0s }
 
@@ -23,13 +23,13 @@ pub type WaitTimes { by_floor: Map<Floor, Tally> = Map() }
 
 pub fn WaitTimes.new() -> WaitTimes { WaitTimes {} }
 
-pub fn WaitTimes.count_pickup(edit self, floor: Floor, waited: Duration) {
+pub fn WaitTimes.count_pickup(edit self, floor: Floor, waited: Duration, people: Places) {
   @by_floor.get_or_insert(floor, Tally {})
-    .add(Tally { picked_up: 1, total: waited, longest: waited })
+    .add(Tally { picked_up: people, total: waited * people, longest: waited })
 }
 
-pub fn WaitTimes.count_canceled(edit self, floor: Floor) {
-  @by_floor.get_or_insert(floor, Tally {}).add(Tally { canceled: 1 })
+pub fn WaitTimes.count_canceled(edit self, floor: Floor, people: Places) {
+  @by_floor.get_or_insert(floor, Tally {}).add(Tally { canceled: people })
 }
 
 pub fn WaitTimes.report(self) -> Text {

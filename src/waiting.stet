@@ -62,9 +62,15 @@ pub spec fn Waiting.lists(self, call: Call) -> Bool {
 
 pub fn Waiting.new() -> Waiting { Waiting { times: WaitTimes() } }
 
-// Returns how many of the calls came from this keypad.
-pub fn Waiting.count_from(self, keypad: KeypadId) -> Size {
-  @requests.count(request => request.call.keypad == keypad)
+pub fn Waiting.people(self) -> Int { @requests.sum(request => request.call.trip.places) }
+
+// Returns how many of the people called from this keypad.
+pub fn Waiting.count_from(self, keypad: KeypadId) -> Int {
+  @requests.sum(request => if request.call.keypad == keypad { request.call.trip.places } else { 0 })
+}
+
+pub fn Waiting.count_boarding(self, car: CarId) -> Int {
+  @requests.sum(request => if request.is_boarding(car) { request.call.trip.places } else { 0 })
 }
 
 // Returns the trips that this car still has to pick up.
@@ -89,7 +95,7 @@ pub fn Waiting.oldest_call(self, car: CarId) -> Duration? {
 
 pub fn Waiting.add(edit self, keypad: KeypadId, trip: Trip, now: Duration) {
   require (@requests.last()?.call.made_at else now) <= now
-  proved require @count_from(keypad) < 100
+  proved require @count_from(keypad) + trip.places <= 100
   claim @requests.size == old @requests.size + 1
   claim @requests.last()?.call == Call { ticket: @last_ticket, keypad, trip, made_at: now }
 
@@ -165,7 +171,8 @@ pub fn Waiting.finish_boarding(edit self, car: CarId) {
 
   for request in @requests {
     if request.stage is :boarding(id, since, _) and id == car {
-      @times.count_pickup(request.call.trip.from, since - request.call.made_at)
+      trip = request.call.trip
+      @times.count_pickup(trip.from, since - request.call.made_at, trip.places)
     }
   }
 
@@ -231,7 +238,7 @@ pub fn Waiting.cancel_unless_boarding(edit self) -> List<Call> {
   canceled = @requests
     .filter(request => request.stage is not :boarding(_, _, _))
     .map(request => request.call)
-  for call in canceled { @times.count_canceled(call.trip.from) }
+  for call in canceled { @times.count_canceled(call.trip.from, call.trip.places) }
   @requests.retain(request => request.stage is :boarding(_, _, _))
   canceled
 }

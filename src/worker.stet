@@ -5,7 +5,7 @@ import ./building { Building }
 import ./car { Condition }
 import ./links { Event, LinkId, Links, Role }
 import ./outbox { Notice }
-import ./protocol { BadLine, Order }
+import ./protocol { BadLine, BadPartySize, Order }
 import ./tower { Refusal, Tower }
 import ./waiting { CarId }
 
@@ -89,6 +89,7 @@ fn Worker.handle(edit self, event: Event) {
     :line(link, role, line) => @handle_line(link, role, line) catch e {
       @refuse(link, match e {
         BadLine(problem) => problem.message
+        BadPartySize(size) => "a party can have 1 to {size.max_places} places"
         Refusal(refusal) => refusal.message
         Superseded(_) => "that car has a newer connection"
       })
