@@ -1,12 +1,12 @@
 // What the dispatcher knows of one car, and what it tells that car to do.
+import ./boarding { Outcome, heavy_person_kg }
 import ./estimate { Plan }
-import ./floors { Direction, Floor, Trip, destinations }
+import ./floors { Direction, Floor, Trip, count_places, destinations }
 import ./invitations { Invitation, Invitations, max_round_trip }
 import ./route { Position }
 
 pub const person_kg = 75  // This is the standard passenger by which elevators are rated.
-pub const heavy_person_kg = 100
-const patience = 30s  // how long a car with something to do may stay at one floor
+const patience = 30s      // how long a car with something to do may stay at one floor
 
 pub type Kilograms = Int where 0 <= it <= 2_147_483_647
 pub type Capacity = Int where person_kg <= it <= 2_147_483_647
@@ -60,7 +60,9 @@ pub type Car {
   last_motion: Direction = :up,
   pub readonly drop_offs: List<Floor> = [],  // the floor of each person who may be aboard
   has_opened_here: Bool = false,
+  pub readonly has_earlier_riders: Bool = false,  // whether anyone may have stayed in as it opened
   load_before_boarding: Kilograms = 0,
+  places_invited: Int = 0,  // in the boarding that's going on
   pub readonly last_command: Command? = none,
   invitations: Invitations,
   pub readonly unconfirmed: List<Trip> = [],  // withdrawn pickups that it may have made anyway
@@ -192,9 +194,20 @@ fn Car.is_ready_for_movers(self) -> Bool {
 
 fn Car.room_by_load(self) -> Int { (@capacity - @report.load) / person_kg }
 
-// Once boarding is over, returns how many callers got in or could have, or none if they all could.
+// It may have opened at another floor by now, so it has to be told who was in it at the last.
+pub fn Car.end_boarding(edit self, had_earlier_riders: Bool) -> Outcome {
+  Outcome {
+    places_invited: replace(edit @places_invited, 0),
+    places_offered: @places_offered(),
+    gained_kg: @report.load - @load_before_boarding,
+    spare_kg: if @takes_passengers() { @capacity - @report.load } else { none },
+    had_earlier_riders,
+  }
+}
+
+// Once boarding is over, returns how many people got in or could have, or none if they all could.
 // It errs low, since sending another car for nobody is better than leaving someone behind.
-pub fn Car.places_offered(self) -> Size? {
+fn Car.places_offered(self) -> Size? {
   taken = (@report.load - @load_before_boarding) / heavy_person_kg
   if not @takes_passengers() { return taken }
   if @report.load == 0 { return none }  // Nobody came, as after a stuck key.
@@ -264,6 +277,11 @@ pub fn Car.observe(edit self, report: Report, now: Duration) {
   claim @confirmed_by == old @confirmed_by or @confirmed_by == now + 3s
 
   picked_up = @doubts().filter(trip => @may_have_picked_up(trip.from, report))
+  if report.has_open_doors() and (report.floor != @report.floor or not @report.has_open_doors()) {
+    @has_earlier_riders = @drop_offs.any(floor => floor != report.floor)
+      or picked_up.any(trip => trip.from != report.floor)
+  }
+
   @presume_aboard(picked_up)
   @unconfirmed.retain(trip => not picked_up.has(trip))
 
@@ -459,7 +477,10 @@ pub fn Car.board(edit self, pickups: [Trip]) -> Direction? {
   boarding = if planned is some(way) and @is_told_to_show(way) { planned } else { none }
   if boarding is some(way) {
     @heading = way
-    @drop_offs += destinations(here.filter(trip => trip.direction() == way))
+    boarders = here.filter(trip => trip.direction() == way)
+    @drop_offs += destinations(boarders)
+    @attribute_load()
+    @places_invited += count_places(boarders)
   }
 
   // Those who only may get in keep their calls, but their floors are served too.
@@ -467,10 +488,10 @@ pub fn Car.board(edit self, pickups: [Trip]) -> Direction? {
   boarding
 }
 
-// More callers are being invited. What came aboard before that can only be these earlier ones.
-pub fn Car.attribute_load(edit self, people: Size) {
-  if people <= (@report.load - @load_before_boarding) / heavy_person_kg {
-    @load_before_boarding = @report.load - people * heavy_person_kg
+// More callers are being invited. What came aboard before that can only be the earlier ones.
+fn Car.attribute_load(edit self) {
+  if @places_invited <= (@report.load - @load_before_boarding) / heavy_person_kg {
+    @load_before_boarding = @report.load - @places_invited * heavy_person_kg
   }
 }
 

@@ -316,6 +316,20 @@ test "a keypad's quota counts a party's places, and so does a shutdown" with sce
   })
 }
 
+test "a party that didn't get in is given a car again" with scenarios {
+  (load, answer) = each((320, "ticket 2 from 6 to 1 for 4 take B"), (600, "nothing"))
+  with_options("A B", _ => {
+    var a = resting_car("A", 9), keypad = Device(keypad_port)
+    expect keypad.ask("call 9 1 for 4") == "ticket 1 from 9 to 1 for 4 take A"
+    a.write("A at 9 load 0 open\nA at 9 load 320 down\n")
+    wait(1s)
+    expect keypad.ask("call 6 1 for 4") == "ticket 2 from 6 to 1 for 4 take A"
+    _b = resting_car("B", 7)
+    a.write("A at 6 load 320 open\nA at 6 load {load} closed\n")
+    expect (keypad.hear() else "nothing") == answer
+  })
+}
+
 test "a web page can't reserve a car" with scenarios {
   with_dispatcher(_ => {
     var a = resting_car("A", 1)

@@ -1,6 +1,7 @@
 // The lines that the dispatcher reads and writes. README.md describes them.
+import ./boarding { heavy_person_kg }
 import ./building { Building }
-import ./car { Activity, Command, Condition, Kilograms, Mark, Report, heavy_person_kg }
+import ./car { Activity, Command, Condition, Kilograms, Mark, Report }
 import ./floors { Floor, Places, Trip }
 import ./outbox { Notice }
 import ./waiting { Call, CarId }

@@ -220,7 +220,6 @@ fn Tower.open_doors(edit self, id: CarId, floor: Floor, now: Duration) {
 
 fn Tower.board(edit self, id: CarId, now: Duration, is_late: Bool) {
   if @cars[id].board(@waiting.pickups(id)) is some(way) {
-    @cars[id].attribute_load(@waiting.count_boarding(id))
     @waiting.start_boarding(id, @cars[id].report.floor, way, now, is_late)
   }
 }
@@ -312,6 +311,7 @@ fn Tower.change_car(edit self, id: CarId, now: Duration, change: fn(edit Car)) {
   }
 
   last_floor = @cars[id].report.floor
+  had_earlier_riders = @cars[id].has_earlier_riders
   change(edit @cars[id])
 
   // It may not have said that it left its last stop.
@@ -322,10 +322,8 @@ fn Tower.change_car(edit self, id: CarId, now: Duration, change: fn(edit Car)) {
     @waiting.unassign(id)
   }
 
-  if @cars[id].places_offered() is some(places) {
-    @cars[id].uncount(@waiting.turn_away(id, places))
-  }
-
+  outcome = @cars[id].end_boarding(had_earlier_riders)
+  @cars[id].uncount(@waiting.turn_away(id, outcome))
   @waiting.finish_boarding(id)
 }
 

@@ -4,9 +4,9 @@ import ./floors { Floor, Places }
 const a = 0
 const b = 1
 
-// Returns a tower that has a car for four people resting at each of these floors.
-fn tower_with(floors: [Floor]) -> Tower {
-  var tower = Tower(floors.size, 300)
+// Returns a tower that has a car resting at each of these floors. By default, each is for four.
+fn tower_with(floors: [Floor], capacity: Capacity = 300) -> Tower {
+  var tower = Tower(floors.size, capacity)
   for id, floor in floors { tower.at(id, floor, :closed) }
   _ = tower.take_notices()
   tower
@@ -867,4 +867,125 @@ test "shutdown refuses new calls, cancels waiting ones, and delivers those who a
   expect not tower.has_finished()
   tower.at(a, 9, :open, 70, now: 21s)
   expect tower.has_finished() and tower.totals() == "all 1 2.0s 2.0s 1"
+}
+
+// Returns a tower whose car for eight stands open at floor 6, where it has invited calls of these
+// sizes for floor 2. It came with this load, and a rider for floor 1 if it has one.
+fn tower_boarding(sizes: [Places], load: Kilograms, has_rider: Bool) -> Tower {
+  var tower = tower_with([9], 630)
+  tower.key_in(9, if has_rider { 1 } else { 6 })
+  for places in sizes { tower.key_in(6, 2, places: places) }
+  tower.at(a, 9, :open)
+  tower.at(a, 9, :moving(:down), load)
+  tower.at(a, 6, :open, load)
+  expect tower.waiting.requests.count(request => request.is_boarding(a)) == sizes.size
+  _ = tower.said()
+  tower
+}
+
+fn Tower.sizes_left(self) -> List<Places> { @waiting.requests.map(left => left.call.trip.places) }
+
+test "a party is aboard if the car gained 100 kg more than the others can have weighed" {
+  var tower = tower_boarding([2, 3, 1], 100, has_rider: true)
+  match each(0..4) {
+    0 => {
+      tower.at(a, 6, :blocked, 499)
+      expect tower.sizes_left() == [2, 3, 1]
+    }
+    1 => {
+      tower.at(a, 6, :blocked, 500)
+      expect tower.sizes_left() == [2, 1]
+    }
+    2 => {
+      tower.at(a, 6, :open, 600)
+      expect tower.sizes_left() == [1]
+    }
+    else => {
+      tower.at(a, 6, :open, 700)
+      expect tower.sizes_left().is_empty()
+    }
+  }
+}
+
+test "a party is aboard if the car closes in service with 100 kg to spare for each place" {
+  (load, activity, is_aboard) = each(
+    (230, Activity.closed, true),
+    (231, Activity.closed, false),
+    (230, Activity.blocked, false),
+  )
+  var tower = tower_boarding([4], load, has_rider: true)
+  tower.at(a, 6, activity, load)
+  expect tower.sizes_left().is_empty() == is_aboard
+}
+
+test "a party is aboard if the guess covers it, unless the car had a rider from an earlier stop" {
+  has_rider = each(false, true)
+  (load, is_covered) = each((255, true), (256, false))
+  var tower = tower_boarding([1, 4], 200, has_rider)
+  tower.at(a, 6, :closed, load)
+  expect tower.sizes_left().is_empty() == (is_covered and not has_rider)
+}
+
+test "a party's places count in its turn, whether or not it got in" {
+  var tower = tower_boarding([4, 1], 0, has_rider: each(false, true))
+  tower.at(a, 6, :blocked, 199)
+  expect tower.sizes_left() == [4, 1]
+}
+
+test "a party that didn't get in leaves one stop on the car's list, and one that did its places" {
+  var tower = tower_boarding([4], 100, has_rider: true)
+  (load, floors) = each((199, "[1, 2]"), (200, "[1, 2, 2, 2, 2]"))
+  tower.at(a, 6, :blocked, load)
+  expect "{tower.cars[a].drop_offs}" == floors
+}
+
+test "a car that is next heard of at its rider's floor had that rider when the party was boarding" {
+  var tower = tower_boarding([4], 300, has_rider: true)
+  tower.at(a, 2, :open, 300)
+  expect tower.sizes_left() == [4]
+}
+
+test "a party that was turned away isn't its own earlier rider when the doors are free again" {
+  var tower = tower_with([3], 630)
+  tower.key_in(3, 9, places: 6)
+  for activity in [Activity.open, :blocked, :open, :open] { tower.at(a, 3, activity, 40) }
+  tower.at(a, 3, :closed, 40, now: 10s)
+  expect tower.sizes_left().is_empty()
+}
+
+test "a latecomer's weight isn't taken for a party's, even if they keep their call" {
+  var tower = tower_boarding([4], 200, has_rider: true)
+  tower.key_in(6, 3, now: 4s)
+  tower.at(a, 6, :closed, 300, now: 5s)
+  expect tower.sizes_left() == [4, 1]
+}
+
+test "a party that comes late keeps its call and has its floor served, as any latecomer does" {
+  var tower = tower_boarding([1], 0, has_rider: true)
+  tower.key_in(6, 3, now: 4s, places: 4)
+  (closed_at, floors) = each((7s, "[1, 2, 3]"), (7s + 1us, "[1, 2, 3, 3, 3, 3]"))
+  tower.at(a, 6, :closed, 350, now: closed_at)
+  expect "{tower.cars[a].drop_offs}" == floors
+  expect tower.sizes_left().is_empty() == (closed_at > 7s)
+}
+
+test "a party that comes late isn't taken to be aboard because of an earlier party's weight" {
+  var tower = tower_boarding([2], 0, has_rider: true)
+  tower.at(a, 6, :open, 400)
+  tower.key_in(6, 3, now: 4s, places: 2)
+  tower.at(a, 6, :blocked, 400, now: 5s)
+  expect tower.waiting.requests.map(left => left.call.ticket).has(3)
+}
+
+test "however a car loses a party, it serves its floor if it then opens for it" {
+  var tower = tower_with([2], 630)
+  tower.key_in(3, 9, places: 4)
+  match each(0..3) {
+    0 => tower.lose_contact(a, 0s)
+    1 => tower.reserve(a, 1, 0s)
+    else => tower.shut_down(0s)
+  }
+
+  tower.at(a, 3, :blocked, 280, now: 1s)
+  expect tower.cars[a].drop_offs == [9] and not tower.has_finished()
 }

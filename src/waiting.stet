@@ -1,4 +1,5 @@
 // The requests of people who aren't aboard yet, oldest first, and the car that each belongs to.
+import ./boarding { Outcome }
 import ./floors { Direction, Floor, Trip }
 import ./wait_times { WaitTimes }
 
@@ -67,10 +68,6 @@ pub fn Waiting.people(self) -> Int { @requests.sum(request => request.call.trip.
 // Returns how many of the people called from this keypad.
 pub fn Waiting.count_from(self, keypad: KeypadId) -> Int {
   @requests.sum(request => if request.call.keypad == keypad { request.call.trip.places } else { 0 })
-}
-
-pub fn Waiting.count_boarding(self, car: CarId) -> Int {
-  @requests.sum(request => if request.is_boarding(car) { request.call.trip.places } else { 0 })
 }
 
 // Returns the trips that this car still has to pick up.
@@ -197,15 +194,15 @@ pub fn Waiting.unassign(edit self, car: CarId) {
   }
 }
 
-// All but the first `places` of those who are boarding this car need a car again.
+// Those who were boarding this car need a car again, unless they count as picked up.
 // Returns their trips.
-pub fn Waiting.turn_away(edit self, car: CarId, places: Size) -> List<Trip> {
+pub fn Waiting.turn_away(edit self, car: CarId, outcome: Outcome) -> List<Trip> {
   claim @requests.size == old @requests.size
   claim every at, was in old @requests {
     @requests[at] == was or (was.is_boarding(car) and @requests[at].stage is :unanswered)
   }
 
-  kept = @first_boarders(car, places)
+  kept = @picked_up(car, outcome)
   var trips = List<Trip>()
   for edit request in @requests {
     if request.is_boarding(car) and not kept.has(request.call.ticket) {
@@ -217,14 +214,20 @@ pub fn Waiting.turn_away(edit self, car: CarId, places: Size) -> List<Trip> {
   trips
 }
 
-// Returns the tickets of those to whom this car's doors were opened first.
-fn Waiting.first_boarders(self, car: CarId, count: Size) -> List<Int> {
+// Returns their tickets. They take their turns in the order that the doors were opened to them.
+fn Waiting.picked_up(self, car: CarId, outcome: Outcome) -> List<Int> {
   boarders = @requests.filter_map(request => match request.stage {
-    :boarding(id, since, is_late) if id == car => (since, is_late, request.call.ticket)
+    :boarding(id, since, is_late) if id == car => (since, is_late, request.call)
     else => none
   })
 
-  boarders.sorted().first_items(count).map(((_, _, ticket)) => ticket)
+  var tickets = List<Int>(), places_ahead = 0
+  for (_, _, call) in boarders.sorted_by(((since, is_late, _)) => (since, is_late)) {
+    if outcome.has_picked_up(call.trip, places_ahead) { tickets.push(call.ticket) }
+    places_ahead += call.trip.places
+  }
+
+  tickets
 }
 
 // Returns the calls that it has canceled.
