@@ -59,6 +59,8 @@ pub type Car {
   // Its heading may turn sooner, when it's told to show the other way.
   last_motion: Direction = :up,
   pub readonly drop_offs: List<Floor> = [],  // the floor of each person who may be aboard
+  // The same, but without the floors that are only served in case someone got in.
+  pub readonly places_held: List<Floor> = [],
   has_opened_here: Bool = false,
   pub readonly has_earlier_riders: Bool = false,  // whether anyone may have stayed in as it opened
   load_before_boarding: Kilograms = 0,
@@ -194,6 +196,16 @@ fn Car.is_ready_for_movers(self) -> Bool {
 
 fn Car.room_by_load(self) -> Int { (@capacity - @report.load) / person_kg }
 
+// Returns how many places it has in all, counting those that are held.
+pub fn Car.places(self) -> Int {
+  by_load = @places_held.size + @room_by_load()
+
+  // Those who are boarding may not weigh on it yet, so they can't add to what it had without them.
+  before_boarding =
+    @places_held.size - @places_invited + (@capacity - @load_before_boarding) / person_kg
+  min(@capacity / person_kg, min(by_load, before_boarding))
+}
+
 // It may have opened at another floor by now, so it has to be told who was in it at the last.
 pub fn Car.end_boarding(edit self, had_earlier_riders: Bool) -> Outcome {
   Outcome {
@@ -303,6 +315,7 @@ pub fn Car.observe(edit self, report: Report, now: Duration) {
   if report.has_open_doors() {
     @has_opened_here = true
     @drop_offs.retain(floor => floor != report.floor)
+    @places_held.retain(floor => floor != report.floor)
 
     // That stop has been made, so another one here has to be sent again.
     if @last_command is some(:stop(floor, _, _)) and floor == report.floor { @last_command = none }
@@ -401,6 +414,7 @@ pub fn Car.uncount(edit self, trips: [Trip]) {
   claim every floor: Floor { @drop_offs.has(floor) == (old @drop_offs).has(floor) }
 
   for floor in destinations(trips) {
+    if @places_held.find(floor) is some(at) { _ = @places_held.remove(at) }
     if @drop_offs.find(floor) is some(first) and @drop_offs[first + 1..].has(floor) {
       _ = @drop_offs.remove(first)
     }
@@ -479,6 +493,7 @@ pub fn Car.board(edit self, pickups: [Trip]) -> Direction? {
     @heading = way
     boarders = here.filter(trip => trip.direction() == way)
     @drop_offs += destinations(boarders)
+    @places_held += destinations(boarders)
     @attribute_load()
     @places_invited += count_places(boarders)
   }

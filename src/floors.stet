@@ -52,3 +52,8 @@ pub fn Trip.starts(self, floor: Floor, direction: Direction) -> Bool {
 
   @from == floor and @direction() == direction
 }
+
+// Returns whether someone who rides between these floors is in this party's way.
+pub fn Trip.is_hindered_by(self, from: Floor, to: Floor) -> Bool {
+  @direction().distance(from, @from) >= 0 and @direction().distance(@from, to) > 0
+}

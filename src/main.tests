@@ -316,6 +316,51 @@ test "a keypad's quota counts a party's places, and so does a shutdown" with sce
   })
 }
 
+// Makes each call, and checks how its answer ends.
+fn Device.expect_answers(edit self, calls: [(Str, Str)]) {
+  for (call, ending) in calls {
+    expect @ask("call {call}") is some(answer) and answer.ends_with(" {ending}")
+  }
+}
+
+test "a party's car takes no call in its way that would leave it without room" with scenarios {
+  with_options("A B", _ => {
+    _a = resting_car("A", 1)
+    var keypad = Device(keypad_port)
+    keypad.expect_answers([("3 12 for 6", "take A"), ("2 9", "take A"), ("3 4", "take A")])
+    expect keypad.ask("call 1 5") == "ticket 4 from 1 to 5 wait"
+    keypad.expect_answers([("2 3", "take A"), ("4 9", "take A"), ("3 1", "take A")])
+  })
+}
+
+test "a party is given the best of the cars that have room for it" with scenarios {
+  with_options("A B", _ => {
+    _cars = [resting_car("A", 1), resting_car("B", 20)]
+    var keypad = Device(keypad_port)
+    keypad.expect_answers([
+      ("2 10 for 5", "take A"),
+      ("3 10 for 4", "take B"),
+      ("3 10 for 2", "take B"),
+      ("3 10 for 3", "take A"),
+      ("3 10 for 3", "wait"),
+      ("15 1", "take A"),
+    ])
+  })
+}
+
+test "a party waits until those in its way have got out" with scenarios {
+  with_options("A B", _ => {
+    var a = resting_car("A", 1), keypad = Device(keypad_port)
+    keypad.expect_answers([("1 5 for 6", "take A")])
+    expect a.hear() == "A stop 1 up" and a.ask("A at 1 load 0 open") == "A stop 5"
+    expect a.ask("A at 1 load 420 up") is none
+    expect keypad.ask("call 4 9 for 3") == "ticket 2 from 4 to 9 for 3 wait"
+    expect a.ask("A at 5 load 420 open") == "A idle" and keypad.hear() is none
+    expect a.ask("A at 5 load 0 open") == "A stop 4 up"
+    expect keypad.hear() == "ticket 2 from 4 to 9 for 3 take A"
+  })
+}
+
 test "a party that didn't get in is given a car again" with scenarios {
   (load, answer) = each((320, "ticket 2 from 6 to 1 for 4 take B"), (600, "nothing"))
   with_options("A B", _ => {

@@ -4,17 +4,12 @@ import ./floors { Floor, Trip, count_places }
 import ./invitations { max_round_trip }
 import ./outbox { Notice, Outbox, last_answer, last_command }
 import ./waiting { Call, CarId, KeypadId, Request, Waiting }
+import ./workload { Workload }
 
-// These quotas are far beyond a real crowd. They keep a stuck key from using up memory, from
-// locking out other keypads, and from making estimates so slow that cars miss their stops.
+// These quotas are far beyond a real crowd. They keep a stuck key from using up memory, and from
+// locking out other keypads.
 const max_waiting = 2000
 const max_waiting_per_keypad = 100
-const max_people_per_plan = 100
-
-// A car takes no call that is this much newer than one it still has to pick up. Otherwise a rush
-// above someone's floor could fill every car before it reached them, for as long as the rush
-// lasted.
-const max_overtaking = 3m
 
 // How long a shutdown waits to hear whether anyone got into a silent car, which may be dead.
 const max_shutdown_doubt = 30s
@@ -399,7 +394,7 @@ fn Tower.assign_calls(edit self) {
   // Any other gets the best car, given all that has been assigned before it.
   claim before Waiting.assign(list, at, choice) {
     choice is none
-      or (last Tower.best_car(tower, call) returned best
+      or (last Tower.best_car(tower, call, _) returned best
         and best == choice
         and tower.waiting.requests == list.requests
         and list.requests.get(at)?.call == call)
@@ -410,45 +405,42 @@ fn Tower.assign_calls(edit self) {
     request.car() is not none or (request.stage is :queued and @has_no_car_for(request.call))
   }
 
-  var is_anyone_queued = false
+  if @waiting.requests.all(request => request.car() is not none) { return }
+  var workloads = List.filled_by(@cars.size, id => @workload(id))
   for at in 0..@waiting.requests.size {
-    invariant if is_anyone_queued {
-      every later in at..@waiting.requests.size { @has_no_car_for(@waiting.requests[later].call) }
-    }
-
     request = @waiting.requests[at]
     if request.car() is not none { continue }
 
-    // If no car can take an older call for one, none can take this one.
-    choice = if is_anyone_queued { none } else { @best_car(request.call) }
-
+    choice = @best_car(request.call, workloads)
     @waiting.assign(at, choice)
 
     if choice is some(id) {
       @notices.push(:take_car(request.call, id))
-    } else {
-      if not request.call.trip.is_party() { is_anyone_queued = true }
-      if request.stage is :unanswered { @notices.push(:wait(request.call)) }
+      workloads[id] = @workload(id)
+    } else if request.stage is :unanswered {
+      @notices.push(:wait(request.call))
     }
   }
 }
 
-fn Tower.best_car(self, call: Call) -> CarId? {
-  claim if result is some(best) { best < @cars.size and @can_take(best, call) }
+fn Tower.workload(self, id: CarId) -> Workload? { Workload.of(id, @cars[id], @waiting) }
+
+fn Tower.best_car(self, call: Call, workloads: [Workload?]) -> CarId? {
+  claim if result is some(best) { best < @cars.size and @is_free_for(best, call) }
   claim if result is none {
-    every id in 0..@cars.size { not @can_take(id, call) }
+    every id in 0..@cars.size { not @is_free_for(id, call) }
   }
 
   // No car would add less to everyone's wait, and a tie goes to the first.
   claim every id in 0..@cars.size {
-    if @added_wait(id, call) is some(seconds) {
+    if @added_wait(id, call, workloads[id]) is some(seconds) {
       result is some(best)
-        and @added_wait(best, call) is some(least)
+        and @added_wait(best, call, workloads[best]) is some(least)
         and (least < seconds or (least == seconds and best <= id))
     }
   }
 
-  cheapest(List.filled_by(@cars.size, id => @added_wait(id, call)))
+  cheapest(List.filled_by(@cars.size, id => @added_wait(id, call, workloads[id])))
 }
 
 // Returns the position of the smallest estimate.
@@ -467,14 +459,15 @@ fn cheapest(estimates: [Int?]) -> CarId? {
 }
 
 // Returns none if this car can't take the call.
-fn Tower.added_wait(self, id: CarId, call: Call) -> Int? {
-  claim (result is not none) == @can_take(id, call)
+fn Tower.added_wait(self, id: CarId, call: Call, workload: Workload?) -> Int? {
+  claim (result is not none) == @is_free_for(id, call)
   claim if result is some(seconds) {
     seconds == @cars[id].plan(@waiting.pickups(id)).added_wait(call.trip)
   }
 
-  if not @can_take(id, call) { return none }
-  @cars[id].plan(@waiting.pickups(id)).added_wait(call.trip)
+  work = try workload
+  if not work.can_take(call) { return none }
+  @cars[id].plan(work.pickups).added_wait(call.trip)
 }
 
 // The car is in service, would have at most 100 people to serve, and no pickup that's over 3
@@ -490,13 +483,4 @@ spec fn Tower.is_free_for(self, id: CarId, call: Call) -> Bool {
 
 spec fn Tower.has_no_car_for(self, call: Call) -> Bool {
   every id in 0..@cars.size { not @is_free_for(id, call) }
-}
-
-fn Tower.can_take(self, id: CarId, call: Call) -> Bool {
-  claim result == @is_free_for(id, call)
-
-  @cars[id].takes_passengers()
-    and @cars[id].drop_offs.size + count_places(@waiting.pickups(id)) + call.trip.places
-      <= max_people_per_plan
-    and not (@waiting.oldest_call(id) is some(made_at) and call.made_at - made_at > max_overtaking)
 }

@@ -90,6 +90,13 @@ pub fn Waiting.oldest_call(self, car: CarId) -> Duration? {
   @requests.first_where(request => request.stage == :assigned(car))?.call.made_at
 }
 
+// Returns the parties that this car has yet to pick up, including any that are boarding.
+pub fn Waiting.parties(self, car: CarId) -> List<Trip> {
+  @requests
+    .filter(request => request.call.trip.is_party() and request.car() == car)
+    .map(request => request.call.trip)
+}
+
 pub fn Waiting.add(edit self, keypad: KeypadId, trip: Trip, now: Duration) {
   require (@requests.last()?.call.made_at else now) <= now
   proved require @count_from(keypad) + trip.places <= 100
