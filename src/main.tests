@@ -361,6 +361,23 @@ test "a party waits until those in its way have got out" with scenarios {
   })
 }
 
+test "a call in a party's way waits too, if it's over 3 minutes newer" with scenarios {
+  (delay, tickets) = each((181s, "1 4"), (179s, "1 3 4"))
+  with_options("A B", _ => {
+    var keypad = Device(keypad_port), a = Device(car_port), given = List<Text>()
+    keypad.expect_answers([("1 12 for 6", "wait"), ("3 12 for 4", "wait")])
+    wait(delay)
+    keypad.expect_answers([("2 12", "wait"), ("9 2", "wait")])
+    a.write("A at 1 load 0 closed\nA at 1 load 0 open\nA at 1 load 420 closed\n")
+    while keypad.hear() is some(answer) {
+      expect answer.ends_with(" take A")
+      given.push(answer.words().list()[1])
+    }
+
+    expect given.join(" ") == tickets
+  })
+}
+
 test "a party that didn't get in is given a car again" with scenarios {
   (load, answer) = each((320, "ticket 2 from 6 to 1 for 4 take B"), (600, "nothing"))
   with_options("A B", _ => {

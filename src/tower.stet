@@ -467,6 +467,7 @@ fn Tower.added_wait(self, id: CarId, call: Call, workload: Workload?) -> Int? {
 
   work = try workload
   if not work.can_take(call) { return none }
+  if @waiting.requests.any(other => work.holds_back(call, other)) { return none }
   @cars[id].plan(work.pickups).added_wait(call.trip)
 }
 

@@ -1087,3 +1087,47 @@ test "nor is that stop in the party's own way" {
   tower.key_in(7, 1)
   expect tower.said() == "2: wait, 2: A, 3: A, 4: wait"
 }
+
+test "a party without a car holds back the calls in its way that are over 3 minutes newer" {
+  var tower = tower_with([1], 630)
+  start = each(0s, 24h * 3650)
+  tower.key_in(1, 9, now: start, places: 6)
+  tower.at(a, 1, :open, now: start)
+  tower.at(a, 1, :moving(:up), 420, now: start)
+  tower.key_in(5, 9, now: start, places: 3)
+  _ = tower.said()
+  tower.key_in(5, 6, now: start + 3m)
+  for (from, to) in [(5, 6), (2, 6), (2, 5), (6, 9), (6, 2)] {
+    tower.key_in(from, to, now: start + 3m + 1us)
+  }
+
+  expect tower.said() == "3: A, A to 5 up, 4: wait, 5: wait, 6: A, A to 2 up, 7: A, 8: A"
+}
+
+test "the calls that a party holds back may have other cars as soon as it has one" {
+  var tower = Tower(2, 630)
+  tower.key_in(3, 9, places: 6)
+  tower.at(a, 1, :moving(:up), 300)
+  tower.key_in(3, 9, now: 4m)
+  expect tower.said() == "1: wait, A idle, 2: wait"
+  tower.at(b, 1, :closed, now: 4m)
+  expect tower.said() == "1: B, 2: A, A to 3 up, B to 3 up"
+}
+
+test "only a car that stands closed and empty, and is still too small, takes those calls" {
+  var tower = Tower(1, 630)
+  tower.key_in(3, 9, places: 6)
+  tower.key_in(2, 9, now: 4m)
+  tower.key_in(2, 9, now: 4m, places: 2)
+  tower.at(a, 1, :open, 200, now: 4m)
+  tower.at(a, 1, :moving(:up), 200, now: 4m)
+  expect tower.said() == "1: wait, 2: wait, 3: wait, A idle"
+  tower.at(a, 2, :closed, 200, now: 4m)
+  expect tower.said() == "2: A, 3: A, A to 2 up"
+
+  // It takes no more until it has delivered them.
+  tower.at(a, 2, :open, 200, now: 4m)
+  tower.at(a, 2, :closed, 410, now: 4m)
+  tower.key_in(3, 9, now: 4m)
+  expect tower.said() == "A to 9, 4: wait"
+}

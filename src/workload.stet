@@ -1,7 +1,7 @@
 // What one car in service has taken on, and whether it can take another call beside that.
 import ./car { Car }
 import ./floors { Floor, Trip, count_places }
-import ./waiting { Call, CarId, Waiting }
+import ./waiting { Call, CarId, Request, Waiting }
 
 const max_people = 100  // This keeps estimates from becoming so slow that cars miss their stops.
 
@@ -16,6 +16,7 @@ pub data Workload {
   oldest_call: Duration?,
   places: Int,
   floor: Floor,
+  stands_empty: Bool,
   riders: List<Floor>,  // the floor of each place that is held
   pickups: List<Trip>,
   parties: List<Trip>,  // those that it has yet to pick up, even if they're boarding
@@ -30,6 +31,7 @@ pub fn Workload.of(id: CarId, car: Car, waiting: Waiting) -> Workload? {
     oldest_call: waiting.oldest_call(id),
     places: car.places(),
     floor: car.report.floor,
+    stands_empty: car.report.activity is :closed and car.drop_offs.is_empty(),
     riders: car.places_held,
     pickups,
     parties: waiting.parties(id),
@@ -44,6 +46,19 @@ pub fn Workload.can_take(self, call: Call) -> Bool {
   @parties.all(
     party => not party.is_hindered_by(trip.from, trip.to) or @places_left_at(party) >= trip.places
   )
+}
+
+// Returns whether it has to leave this call waiting, so that an older party gets its turn.
+pub fn Workload.holds_back(self, call: Call, other: Request) -> Bool {
+  party = other.call.trip
+  if not party.is_party() { return false }
+
+  // This car can't be of use to that party, however long it waits.
+  if @stands_empty and @places < party.places { return false }
+
+  other.car() is none
+    and call.made_at - other.call.made_at > max_overtaking
+    and party.is_hindered_by(call.trip.from, call.trip.to)
 }
 
 // Returns how many places are free as it leaves this party's floor. If the party is its own, it's
