@@ -76,6 +76,7 @@ type Run {
   keypads: Wire = Wire {},  // what the residents have yet to hear
   last_keypad: Int = 0,     // Each call comes from a keypad of its own, so that none is refused.
   has_lag: Bool = false,
+  has_parties: Bool = false,  // whether people who come together make one call
 }
 
 fn Run.new(shape: Shape, is_jostled: Bool) -> Run {
@@ -124,11 +125,12 @@ fn busy_steps(seed: u32) -> List<Step> {
 
 data Day { shape: Shape, steps: Steps, seed: u32 }
 
-// Plays both kinds of steps, in the day's building and the small block, with and without pushing
-// and lag.
+// Plays both kinds of steps, in the day's building and the small block, with and without pushing,
+// lag and parties.
 fn Run.after(day: Day) -> Run {
   var run = Run(each(small_block, day.shape), is_jostled: each(false, true))
   if each(false, true) { run.vary_connections(day.seed) }
+  run.has_parties = each(false, true)
   steps: List<Step> = if each(false, true) { busy_steps(day.seed) } else { day.steps }
   for step in steps { run.play(step) }
   run
@@ -228,6 +230,7 @@ fn Run.receive_reports(edit self, shaft: Shaft) {
   is_known = connection.reports.in_flight.is_empty()
     and connection.last_report == @model.cabs[shaft].report()
   if not is_known { return }
+  @check_crowded_out(shaft)
   @check_left_behind(shaft)
 
   // No car is left standing for want of a stop with its latest mark.
@@ -240,30 +243,58 @@ fn Run.has_news_for(self, person: Person) -> Bool {
   @keypads.in_flight.any(((_, line)) => line.starts_with("ticket {person.ticket} "))
 }
 
+// A party that found no room is given a car again, except in the cases that README.md gives.
+fn Run.check_crowded_out(edit self, shaft: Shaft) {
+  cab = @model.cabs[shaft]
+  if cab.open_ticks > 0 and cab.takes_passengers() { return }
+  forgotten = @model.waiting.filter(
+    party => party.was_crowded_out and party.car == cab.name and not @has_news_for(party)
+  )
+  for party in forgotten {
+    expect cab.is_jostled or @has_lag or party.kg() > 75 * party.places
+  }
+
+  @call_again(forgotten)
+}
+
 fn Run.check_left_behind(edit self, shaft: Shaft) {
   cab = @model.cabs[shaft]
-  if not (cab.is_blocked or cab.reserved_at is not none or cab.is_full()) { return }
+  if cab.takes_passengers() { return }
   left_behind =
     @model.waiting.filter(person => person.car == cab.name and not @has_news_for(person))
 
   // A load can't show who pushed in, and a late report can't show who reached the doors first. So
   // someone may have to call again, but only if another person has taken their place.
-  expect left_behind.size <= cab.riders.count(
-    rider => (rider.is_unnoticed or @has_news_for(rider)) and rider.from == cab.floor
+  // A party that pushes in may count as picked up, and have its weight taken for theirs too.
+  pushers = cab.riders.filter(
+    rider => (rider.is_unnoticed or @has_news_for(rider) or rider.places > 1)
+      and rider.from == cab.floor
   )
+  expect left_behind.size <= pushers.sum(rider => rider.places)
   expect cab.is_jostled or @has_lag or left_behind.is_empty()
-  @model.waiting.retain(person => not left_behind.has(person))
+  @call_again(left_behind)
+}
+
+fn Run.call_again(edit self, people: [Person]) {
+  @model.waiting.retain(person => not people.has(person))
   if @tower.is_shutting_down { return }
-  for person in left_behind { @call(person.from, person.to, people: 1) }
+  for person in people { @key_in(person.from, person.to, person.places) }
   @deliver()
 }
 
 fn Run.call(edit self, from: Floor, to: Floor, people: Int) {
   if from == to { return }
-  for _ in 0..people {
-    @last_keypad += 1
-    @tower.call(@last_keypad, Trip { from, to }, @model.now)
+  if @has_parties and people > 1 {
+    with_luggage = people + @last_keypad % 4
+    return @key_in(from, to, min(with_luggage, max(@shape.capacity_kg / 100, 1)))
   }
+
+  for _ in 0..people { @key_in(from, to, places: 1) }
+}
+
+fn Run.key_in(edit self, from: Floor, to: Floor, places: Int) {
+  @last_keypad += 1
+  @tower.call(@last_keypad, Trip { from, to, places }, @model.now)
 }
 
 fn Run.play(edit self, step: Step) {
@@ -322,6 +353,7 @@ test "everyone gets to their floor even if they won't overload a car" (shape: Sh
   set_time_limit(120s)
   var run = Run(each(small_block, shape), is_jostled: false)
   for edit cab in run.model.cabs { cab.is_cautious = true }
+  run.has_parties = each(false, true)
   for step in busy_steps(seed) { run.play(step) }
   run.play(:release(0))
   run.tick_until(now => now.model.is_empty())
@@ -340,7 +372,7 @@ test "whenever it shuts down, nobody is left aboard and each call is counted onc
   report = run.tower.wait_report()
   expect report.words().list().last_items(5) is ["all", picked_up, _, _, canceled]
     and picked_up.to_int() is some(served)
-    and canceled.to_int() == run.model.tickets - served
+    and canceled.to_int() == run.model.people - served
 }
 
 test "a reserved car reaches the movers empty" (day: Day, shaft: Shaft, level: Level) {
@@ -443,6 +475,7 @@ test "cars that give marks deliver everyone, whenever they're cut off" (shape: S
   set_time_limit(120s)
   var run = Run(each(small_block, shape), is_jostled: false), rng = random.new(seed ^ 1)
   run.give_marks(seed)
+  run.has_parties = each(false, true)
   for step in busy_steps(seed) {
     if rng.chance(0.3) {
       ticks = rng.between(1, rng.between(1, 25))

@@ -4,16 +4,22 @@
 
 pub const tick_length = 2s
 
+// It may be a party, which moves as one.
 pub data Person {
   ticket: Int,
   from: Int,
   to: Int,
+  places: Int,
   called_at: Duration,
   car: Text? = none,
-  is_unnoticed: Bool = false,  // whether the dispatcher has treated them as waiting while aboard
+  is_unnoticed: Bool = false,     // whether the dispatcher has treated them as waiting while aboard
+  was_crowded_out: Bool = false,  // whether a party has found no room since its last answer
 }
 
-fn Person.kg(self) -> Int { [100, 100, 100, 45, 70, 85, 60][@ticket % 7] }
+pub fn Person.kg(self) -> Int {
+  if @places > 1 { return @places * [75, 100, 60, 75, 20, 85, 70][@ticket % 7] }
+  [100, 100, 100, 45, 70, 85, 60][@ticket % 7]
+}
 
 fn Person.way(self) -> Str {
   if @to > @from { "up" } else { "down" }
@@ -48,7 +54,11 @@ pub data Cab {
 }
 
 fn Cab.load(self) -> Int { @riders.sum(rider => rider.kg()) }
-pub fn Cab.is_full(self) -> Bool { @load() + 75 > @capacity_kg }
+fn Cab.is_full(self) -> Bool { @load() + 75 > @capacity_kg }
+
+pub fn Cab.takes_passengers(self) -> Bool {
+  not @is_blocked and @reserved_at is none and not @is_full()
+}
 
 pub fn Cab.report(self) -> Text {
   doors = if @is_blocked { "blocked" } else if @open_ticks > 0 { "open" } else { "closed" }
@@ -153,7 +163,12 @@ fn Cab.let_in(edit self, edit waiting: List<Person>) {
   @line_up(waiting)
   for ticket in if @is_jostled { @line.reversed() } else { @line } {
     if @is_full() { return }
-    next = waiting.first_where(person => person.ticket == ticket) else panic("they're in line")
+    edit next = waiting.first_where(person => person.ticket == ticket) else panic("they're in line")
+    if next.places > 1 and @load() + next.kg() > @capacity_kg {
+      next.was_crowded_out = true
+      continue
+    }
+
     if @is_cautious and not @riders.is_empty() and @load() + next.kg() > @capacity_kg { return }
     @riders.push(next)
     waiting.retain(person => person.ticket != ticket)
@@ -170,6 +185,7 @@ pub data World {
   cabs: List<Cab>,
   waiting: List<Person> = [],
   tickets: Int = 0,
+  people: Int = 0,
   now: Duration = 0s,
 }
 
@@ -186,8 +202,16 @@ pub fn World.tick(edit self, car: Size) -> Text {
 pub fn World.hear(edit self, line: Str) {
   words = line.words().list()
   if words is ["ticket", ticket, "from", from, "to", to, ..] {
-    caller = Person { ticket: number(ticket), from: number(from), to: number(to), called_at: @now }
-    @answer(caller, words[6..])
+    places = if words[6..] is ["for", size, ..] { number(size) } else { 1 }
+    caller = Person {
+      ticket: number(ticket),
+      from: number(from),
+      to: number(to),
+      places,
+      called_at: @now,
+    }
+
+    @answer(caller, words[if places > 1 { 8 } else { 6 }..])
   } else {
     edit cab = @cabs.first_where(each => each.name == words[0]) else panic("unexpected: {line}")
     cab.obey(words[1..])
@@ -198,6 +222,7 @@ pub fn World.hear(edit self, line: Str) {
 fn World.answer(edit self, caller: Person, answer: [Str]) {
   if caller.ticket > @tickets {
     @tickets = caller.ticket
+    @people += caller.places
     @waiting.push(caller)
   }
 
@@ -209,6 +234,8 @@ fn World.answer(edit self, caller: Person, answer: [Str]) {
   }
 
   at = @waiting.find_where(person => person.ticket == caller.ticket) else return
+  expect @waiting[at].places == caller.places
+  @waiting[at].was_crowded_out = false
   match answer {
     ["take", car] => {
       expect not @is_overtaking(@waiting[at], car)
