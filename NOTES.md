@@ -1,11 +1,13 @@
 # Notes
 
 ## Open questions
-- **How long may calls that aren't in a party's way keep it waiting?** The ticket lets them all have
-  cars, but a stream of them could then break rule 12, by keeping a car's list at 100 or by filling
-  the car before it turns toward the party. So rule 12 wins, in two ways. While a party has no car, a
-  call that's over 3 minutes newer may not take the places that it needs among a car's 100. And until
-  it's picked up, every call that's over 15 minutes newer waits. The 15 minutes are a guess.
+- **How long may newer calls go ahead of a party?** By the ticket alone, a stream of them could break
+  rule 12, so two more kinds of call wait. The 15 minutes are a guess.
+  - A heavy party that didn't fit beside one rider could find another there each time. So while it's
+    boarding a car that came with riders, that car takes no call in its way that's over 3 minutes newer.
+  - Calls that aren't in its way could keep filling a car before it turns toward the party. So until a
+    party is picked up, every call that's over 15 minutes newer waits, with the ticket's exception for a
+    car that's too small.
 - **Do those who are still boarding add to a car's places?** Their weight may not show yet, so that
   would give away the same places twice, against rules 10 and 11. For now, while anyone is boarding, a
   car has no more places than it had without them, at its lowest load.

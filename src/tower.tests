@@ -1131,3 +1131,55 @@ test "only a car that stands closed and empty, and is still too small, takes tho
   tower.key_in(3, 9, now: 4m)
   expect tower.said() == "A to 9, 4: wait"
 }
+
+test "a party that is boarding beside riders keeps much newer calls in its way off its car" {
+  has_rider = each(false, true)
+  var tower = tower_boarding([4], 100, has_rider)
+  tower.key_in(8, 1, now: 3m)
+  tower.key_in(8, 1, now: 3m + 1us)
+  tower.key_in(5, 1, now: 3m + 1us)
+  expect tower.said() == "3: A, 4: {if has_rider { "wait" } else { "A" }}, 5: A, A to 5 down"
+}
+
+test "a car that fills up before each turn doesn't keep a party waiting for ever" {
+  var tower = tower_with([1], 630), here = 1, now = 0s
+  for _ in 0..6 { tower.key_in(1, 2) }
+  tower.at(a, 1, :open)
+  tower.key_in(10, 12, places: 4)
+
+  // It goes to and fro between floors 1 and 2. As it empties, it has room for one before it has for
+  // four, so those who are there are invited first.
+  while tower.waiting.requests.any(request => request.is_boarding(a)) {
+    expect now < 20m
+    tower.at(a, here, :closed, 600, now + 10s)
+    now += 20s
+    here = 3 - here
+    for _ in 0..6 { tower.key_in(here, 3 - here, now) }
+    for load in [600, 500, 500, 0] { tower.at(a, here, :open, load, now) }
+  }
+
+  expect now > 15m and tower.said().ends_with("7: A, A to 10 up")
+}
+
+test "a party holds back every call that is over 15 minutes newer, until it's picked up" {
+  var tower = Tower(2, 630)
+  tower.key_in(3, 9, places: 6)
+  tower.at(a, 20, :moving(:down), 300)
+  _ = tower.said()
+  tower.key_in(12, 1, now: 15m)
+  tower.key_in(12, 1, now: 15m + 1us)
+  expect tower.said() == "2: A, A to 12 down, 3: wait"
+  tower.at(b, 3, :closed, now: 16m)
+  tower.at(b, 3, :open, now: 16m)
+  expect tower.said() == "1: B, B to 3 up, B to 9"
+  tower.at(b, 3, :closed, 420, now: 16m)
+  expect tower.said() == "3: A"
+}
+
+test "a party that no car is large enough for doesn't bring the building to a halt" {
+  var tower = Tower(1, 630)
+  tower.at(a, 1, :closed, 200)
+  tower.key_in(3, 9, places: 6)
+  tower.key_in(12, 1, now: 24h)
+  expect tower.said() == "A idle, 1: wait, 2: A, A to 12 down"
+}

@@ -38,6 +38,11 @@ data Shape { basements: Basements, height: Height, capacity_kg: Rating, starts: 
 const small_block = Shape { basements: 0, height: 8, capacity_kg: 300, starts: [0, 0] }
 
 fn Shape.floor(self, level: Level) -> Floor { 1 - @basements + level % @height }
+
+fn Shape.trip(self, from: Level, to: Level) -> Trip? {
+  if @floor(from) == @floor(to) { none } else { Trip { from: @floor(from), to: @floor(to) } }
+}
+
 fn Shape.car(self, shaft: Shaft) -> Size { shaft % @starts.size }
 
 // The tower learns of it at the start, or else only when the car reconnects.
@@ -515,4 +520,57 @@ test "a caller on a low floor isn't passed by for as long as a rush above lasts"
     run.play(:call(7, 0, 3))
     run.play(:pass(6))
   }
+}
+
+// Repeats these trips whenever under `crowd` people are waiting, and lets a tick pass.
+fn Run.feed(edit self, stream: [Trip], crowd: Int) {
+  while @model.waiting.size < crowd {
+    for trip in stream { @key_in(trip.from, trip.to, places: 1) }
+    @deliver()
+  }
+
+  @tick()
+}
+
+// Calls a party into a stream of other calls, and checks that it has got in within the limit.
+fn outlast_stream(cars: Size, party: Trip, stream: [Trip], crowd: Int, limit: Duration) {
+  shape = Shape { ..small_block, capacity_kg: 630, starts: List.filled(cars, 0) }
+  var run = Run(shape, is_jostled: false)
+  for _ in 0..10 { run.feed(stream, crowd) }
+  run.key_in(party.from, party.to, party.places)
+  run.deliver()
+  deadline = run.model.now + limit
+  while run.model.waiting.any(person => person.places > 1) {
+    expect run.model.now < deadline
+    run.feed(stream, crowd)
+  }
+}
+
+type Stream = List<(Level, Level)> where 1 <= it.size <= 8
+type Crowd = Int where 1 <= it <= 120
+
+test "no stream of smaller calls keeps a party waiting for ever" (
+  from: Level,
+  to: Level,
+  pairs: Stream,
+  crowd: Crowd,
+) {
+  set_time_limit(120s)
+  party = small_block.trip(from, to) else return
+  stream = pairs.filter_map(((first, second)) => small_block.trip(first, second))
+  if stream.is_empty() { return }
+  outlast_stream(each(1, 2), Trip { ..party, places: 6 }, stream, crowd, limit: 30m)
+}
+
+// Someone in its way could be given the car each time that the party is at its doors and won't fit.
+test "a trickle of calls can't keep crowding a heavy party out" {
+  stream =
+    [(1, 2), (4, 2), (1, 2), (1, 2), (3, 1), (1, 2), (1, 2)].map(((from, to)) => Trip { from, to })
+  outlast_stream(1, Trip { from: 2, to: 1, places: 6 }, stream, crowd: 3, limit: 5m)
+}
+
+test "nor can a backlog of calls that are over 3 minutes newer" {
+  stream =
+    [(1, 2), (2, 4), (1, 2), (3, 5), (4, 1), (1, 2), (3, 1)].map(((from, to)) => Trip { from, to })
+  outlast_stream(1, Trip { from: 2, to: 1, places: 6 }, stream, crowd: 52, limit: 15m)
 }

@@ -91,10 +91,10 @@ pub fn Waiting.oldest_call(self, car: CarId) -> Duration? {
 }
 
 // Returns the parties that this car has yet to pick up, including any that are boarding.
-pub fn Waiting.parties(self, car: CarId) -> List<Trip> {
+pub fn Waiting.parties(self, car: CarId) -> List<Call> {
   @requests
     .filter(request => request.call.trip.is_party() and request.car() == car)
-    .map(request => request.call.trip)
+    .map(request => request.call)
 }
 
 pub fn Waiting.add(edit self, keypad: KeypadId, trip: Trip, now: Duration) {

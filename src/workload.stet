@@ -10,6 +10,10 @@ const max_people = 100  // This keeps estimates from becoming so slow that cars 
 // lasted.
 const max_overtaking = 3m
 
+// No car takes a call that is this much newer than a party that is still waiting. A party needs an
+// emptier car than others do, so even calls that aren't in its way could keep costing it its turn.
+const max_overtaking_of_party = 15m
+
 // One event may offer a car 2,000 calls, so this is gathered once for all of them.
 pub data Workload {
   people: Int,  // all whom it has to serve
@@ -17,9 +21,10 @@ pub data Workload {
   places: Int,
   floor: Floor,
   stands_empty: Bool,
+  has_earlier_riders: Bool,
   riders: List<Floor>,  // the floor of each place that is held
   pickups: List<Trip>,
-  parties: List<Trip>,  // those that it has yet to pick up, even if they're boarding
+  parties: List<Call>,  // those that it has yet to pick up, even if they're boarding
 }
 
 // Returns none if the car isn't in service.
@@ -32,6 +37,7 @@ pub fn Workload.of(id: CarId, car: Car, waiting: Waiting) -> Workload? {
     places: car.places(),
     floor: car.report.floor,
     stands_empty: car.report.activity is :closed and car.drop_offs.is_empty(),
+    has_earlier_riders: car.has_earlier_riders,
     riders: car.places_held,
     pickups,
     parties: waiting.parties(id),
@@ -43,9 +49,17 @@ pub fn Workload.can_take(self, call: Call) -> Bool {
   if @people + trip.places > max_people { return false }
   if @oldest_call is some(made_at) and call.made_at - made_at > max_overtaking { return false }
   if trip.is_party() and @places_left_at(trip) < trip.places { return false }
-  @parties.all(
-    party => not party.is_hindered_by(trip.from, trip.to) or @places_left_at(party) >= trip.places
-  )
+  not @parties.any(party => @crowds_out(call, party))
+}
+
+// Returns whether this call could cost one of its own parties its places.
+fn Workload.crowds_out(self, call: Call, party: Call) -> Bool {
+  if not party.trip.is_hindered_by(call.trip.from, call.trip.to) { return false }
+
+  // A party that is boarding beside riders may not fit, and would then find this caller aboard the
+  // next time.
+  @places_left_at(party.trip) < call.trip.places
+    or (@has_earlier_riders and call.made_at - party.made_at > max_overtaking)
 }
 
 // Returns whether it has to leave this call waiting, so that an older party gets its turn.
@@ -56,8 +70,10 @@ pub fn Workload.holds_back(self, call: Call, other: Request) -> Bool {
   // This car can't be of use to that party, however long it waits.
   if @stands_empty and @places < party.places { return false }
 
+  newer_by = call.made_at - other.call.made_at
+  if newer_by > max_overtaking_of_party { return true }
   other.car() is none
-    and call.made_at - other.call.made_at > max_overtaking
+    and newer_by > max_overtaking
     and party.is_hindered_by(call.trip.from, call.trip.to)
 }
 
