@@ -19,10 +19,12 @@ pub fn Plan.added_wait(self, trip: Trip) -> Int {
 fn Plan.total_wait(self) -> Int {
   var position = @position, drop_offs = copy @drop_offs, pickups = copy @pickups, room: Int = @room
   var clock = 0, total = 0
+  largest = pickups.map(trip => trip.places).max() else 0  // With room for that, all of them fit.
   if drop_offs.is_empty() { room = room_when_empty(pickups, room) }
 
   while not drop_offs.is_empty() or not pickups.is_empty() {
-    stop = route.next_stop(position, drop_offs, fitting(pickups, room)) else {
+    callers: [Trip] = if room >= largest { pickups } else { fitting(pickups, room) }
+    stop = route.next_stop(position, drop_offs, callers) else {
       // All of its work is behind it, so it comes to rest at the next floor and returns.
       clock += 2 * seconds_per_floor
       position = Position { floor: position.floor, heading: position.heading.opposite() }
@@ -38,7 +40,8 @@ fn Plan.total_wait(self) -> Int {
     room += arrivals
     if drop_offs.is_empty() { room = room_when_empty(pickups, room) }
 
-    if route.boarding_direction(position, drop_offs, fitting(pickups, room)) is some(way) {
+    boarders: [Trip] = if room >= largest { pickups } else { fitting(pickups, room) }
+    if route.boarding_direction(position, drop_offs, boarders) is some(way) {
       position.heading = way
       while room > 0
           and pickups.find_where(trip => trip.starts(stop, way) and trip.places <= room)

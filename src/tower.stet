@@ -407,18 +407,22 @@ fn Tower.assign_calls(edit self) {
 
   if @waiting.requests.all(request => request.car() is not none) { return }
   var workloads = List.filled_by(@cars.size, id => @workload(id))
+  has_parties = @waiting.requests.any(request => request.call.trip.is_party())
+  var is_closed = false
   for at in 0..@waiting.requests.size {
     request = @waiting.requests[at]
     if request.car() is not none { continue }
 
-    choice = @best_car(request.call, workloads)
+    // Without parties, if no car can take an older call, none can take this one.
+    choice = if is_closed { none } else { @best_car(request.call, workloads) }
     @waiting.assign(at, choice)
 
     if choice is some(id) {
       @notices.push(:take_car(request.call, id))
       workloads[id] = @workload(id)
-    } else if request.stage is :unanswered {
-      @notices.push(:wait(request.call))
+    } else {
+      is_closed = not has_parties
+      if request.stage is :unanswered { @notices.push(:wait(request.call)) }
     }
   }
 }
