@@ -196,8 +196,18 @@ fn Car.is_ready_for_movers(self) -> Bool {
 
 fn Car.room_by_load(self) -> Int { (@capacity - @report.load) / person_kg }
 
+// It has a place for each whole 75 kg of capacity, but no more than its riders' places plus one for
+// each whole 75 kg to spare, now or before those who are boarding were invited.
+pub spec fn Car.place_count(self) -> Int {
+  now = @places_held.size + (@capacity - @report.load) / 75
+  before = @places_held.size - @places_invited + (@capacity - @load_before_boarding) / 75
+  min(@capacity / 75, min(now, before))
+}
+
 // Returns how many places it has in all, counting those that are held.
 pub fn Car.places(self) -> Int {
+  claim result == @place_count()
+
   by_load = @places_held.size + @room_by_load()
 
   // Those who are boarding may not weigh on it yet, so they can't add to what it had without them.

@@ -55,5 +55,7 @@ pub fn Trip.starts(self, floor: Floor, direction: Direction) -> Bool {
 
 // Returns whether someone who rides between these floors is in this party's way.
 pub fn Trip.is_hindered_by(self, from: Floor, to: Floor) -> Bool {
+  claim result == if @to > @from { from <= @from < to } else { to < @from <= from }
+
   @direction().distance(from, @from) >= 0 and @direction().distance(@from, to) > 0
 }

@@ -1,10 +1,11 @@
 // The dispatcher's decisions. It takes events and the time, and leaves notices to be sent.
 import ./car { Capacity, Car, Command, Condition, Report }
-import ./floors { Floor, Trip, count_places }
+import ./floors { Floor, Trip }
 import ./invitations { max_round_trip }
 import ./outbox { Notice, Outbox, last_answer, last_command }
-import ./waiting { Call, CarId, KeypadId, Request, Waiting }
-import ./workload { Workload }
+import ./rules
+import ./waiting { Call, CarId, KeypadId, Request, Waiting, places_from }
+import ./workload { Workload, still_sums_up, sums_up }
 
 // These quotas are far beyond a real crowd. They keep a stuck key from using up memory, and from
 // locking out other keypads.
@@ -133,17 +134,11 @@ pub fn Tower.conditions(self) -> List<Condition> { @cars.map(car => car.conditio
 pub fn Tower.wait_report(self) -> Text { @waiting.times.report() }
 
 pub fn Tower.call(edit self, keypad: KeypadId, trip: Trip, now: Duration) {
-  spec own_places = (old @waiting.requests).sum(request => if request.call.keypad == keypad {
-    request.call.trip.places
-  } else {
-    0
-  })
-
   claim if old @is_shutting_down {
     fails Refusal.shutting_down
   } else if old @waiting.requests.sum(request => request.call.trip.places) + trip.places > 2000 {
     fails Refusal.too_many_calls
-  } else if own_places + trip.places > 100 {
+  } else if places_from(old @waiting.requests, keypad) + trip.places > 100 {
     fails Refusal.too_many_at_keypad
   } else {
     succeeds
@@ -410,12 +405,47 @@ fn Tower.assign_calls(edit self) {
   has_parties = @waiting.requests.any(request => request.call.trip.is_party())
   var is_closed = false
   for at in 0..@waiting.requests.size {
+    invariant @is_summed_up_by(workloads)
+    invariant @waiting.requests.size == old @waiting.requests.size
+    invariant if is_closed { not has_parties }
+    invariant if not has_parties {
+      every each in @waiting.requests { each.call.trip.places == 1 }
+    }
+
+    invariant every earlier in 0..at {
+      each = @waiting.requests[earlier]
+      each.car() is not none or (each.stage is :queued and @has_no_car_for(each.call))
+    }
+
+    invariant if is_closed {
+      every later in at..@waiting.requests.size { @has_no_car_for(@waiting.requests[later].call) }
+    }
+
     request = @waiting.requests[at]
     if request.car() is not none { continue }
 
     // Without parties, if no car can take an older call, none can take this one.
     choice = if is_closed { none } else { @best_car(request.call, workloads) }
+    prove if choice is none and not has_parties {
+      every later in at..@waiting.requests.size { @has_no_car_for(@waiting.requests[later].call) }
+    }
+
+    spec before = self
     @waiting.assign(at, choice)
+    prove rules.is_offer(before.waiting.requests, @waiting.requests, at)
+    prove every id in 0..@cars.size {
+      choice == id or sums_up(workloads[id], @cars[id], id, @waiting.requests)
+    } by {
+      if choice != id {
+        still_sums_up(workloads[id], @cars[id], id, before.waiting.requests, @waiting.requests, at)
+      }
+    }
+
+    prove every call: Call {
+      if call.made_at <= request.call.made_at and before.has_no_car_for(call) {
+        @has_no_car_for(call)
+      }
+    }
 
     if choice is some(id) {
       @notices.push(:take_car(request.call, id))
@@ -430,6 +460,7 @@ fn Tower.assign_calls(edit self) {
 fn Tower.workload(self, id: CarId) -> Workload? { Workload.of(id, @cars[id], @waiting) }
 
 fn Tower.best_car(self, call: Call, workloads: [Workload?]) -> CarId? {
+  proved require @is_summed_up_by(workloads)
   claim if result is some(best) { best < @cars.size and @is_free_for(best, call) }
   claim if result is none {
     every id in 0..@cars.size { not @is_free_for(id, call) }
@@ -464,6 +495,7 @@ fn cheapest(estimates: [Int?]) -> CarId? {
 
 // Returns none if this car can't take the call.
 fn Tower.added_wait(self, id: CarId, call: Call, workload: Workload?) -> Int? {
+  proved require id < @cars.size and sums_up(workload, @cars[id], id, @waiting.requests)
   claim (result is not none) == @is_free_for(id, call)
   claim if result is some(seconds) {
     seconds == @cars[id].plan(@waiting.pickups(id)).added_wait(call.trip)
@@ -475,15 +507,13 @@ fn Tower.added_wait(self, id: CarId, call: Call, workload: Workload?) -> Int? {
   @cars[id].plan(work.pickups).added_wait(call.trip)
 }
 
-// The car is in service, would have at most 100 people to serve, and no pickup that's over 3
-// minutes older.
 spec fn Tower.is_free_for(self, id: CarId, call: Call) -> Bool {
-  id < @cars.size
-    and @cars[id].takes_passengers()
-    and @cars[id].drop_offs.size + count_places(@waiting.pickups(id)) + call.trip.places <= 100
-    and every request in @waiting.requests {
-      if request.stage == :assigned(id) { call.made_at - request.call.made_at <= 3m }
-    }
+  id < @cars.size and rules.may_take(@cars[id], id, @waiting.requests, call)
+}
+
+spec fn Tower.is_summed_up_by(self, workloads: [Workload?]) -> Bool {
+  workloads.size == @cars.size
+    and every id, workload in workloads { sums_up(workload, @cars[id], id, @waiting.requests) }
 }
 
 spec fn Tower.has_no_car_for(self, call: Call) -> Bool {

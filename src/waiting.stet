@@ -50,7 +50,7 @@ pub type Waiting {
   }
   claim every request in @requests { request.call.ticket <= @last_ticket }
   // No keypad has more than its share.
-  claim every keypad: KeypadId { @count_from(keypad) <= 100 }
+  claim every keypad: KeypadId { places_from(@requests, keypad) <= 100 }
   // No call is forgotten.
   claim every method except [finish_boarding, cancel_unless_boarding] {
     @requests.size >= old @requests.size
@@ -61,12 +61,18 @@ pub spec fn Waiting.lists(self, call: Call) -> Bool {
   any request in @requests { request.call == call }
 }
 
+pub spec fn places_from(requests: [Request], keypad: KeypadId) -> Int {
+  requests.sum(request => if request.call.keypad == keypad { request.call.trip.places } else { 0 })
+}
+
 pub fn Waiting.new() -> Waiting { Waiting { times: WaitTimes() } }
 
 pub fn Waiting.people(self) -> Int { @requests.sum(request => request.call.trip.places) }
 
 // Returns how many of the people called from this keypad.
 pub fn Waiting.count_from(self, keypad: KeypadId) -> Int {
+  claim result == places_from(@requests, keypad)
+
   @requests.sum(request => if request.call.keypad == keypad { request.call.trip.places } else { 0 })
 }
 
@@ -99,7 +105,7 @@ pub fn Waiting.parties(self, car: CarId) -> List<Call> {
 
 pub fn Waiting.add(edit self, keypad: KeypadId, trip: Trip, now: Duration) {
   require (@requests.last()?.call.made_at else now) <= now
-  proved require @count_from(keypad) + trip.places <= 100
+  proved require places_from(@requests, keypad) + trip.places <= 100
   claim @requests.size == old @requests.size + 1
   claim @requests.last()?.call == Call { ticket: @last_ticket, keypad, trip, made_at: now }
 

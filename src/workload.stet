@@ -1,6 +1,7 @@
 // What one car in service has taken on, and whether it can take another call beside that.
 import ./car { Car }
 import ./floors { Floor, Trip, count_places }
+import ./rules
 import ./waiting { Call, CarId, Request, Waiting }
 
 const max_people = 100  // This keeps estimates from becoming so slow that cars miss their stops.
@@ -27,8 +28,55 @@ pub data Workload {
   parties: List<Call>,  // those that it has yet to pick up, even if they're boarding
 }
 
+pub spec fn sums_up(workload: Workload?, car: Car, id: CarId, requests: [Request]) -> Bool {
+  opaque
+  work = workload else return not car.takes_passengers()
+  car.takes_passengers()
+    and work.people == car.drop_offs.size + rules.callers_of(id, requests)
+    and work.oldest_call
+      == requests.first_where(request => request.stage == :assigned(id))?.call.made_at
+    and (every request in requests {
+      if request.stage == :assigned(id) {
+        work.oldest_call is some(oldest) and oldest <= request.call.made_at
+      }
+    })
+    and work.places == car.place_count()
+    and work.floor == car.report.floor
+    and work.stands_empty == (car.report.activity is :closed and car.drop_offs.is_empty())
+    and work.has_earlier_riders == car.has_earlier_riders
+    and work.riders == car.places_held
+    and work.pickups == requests
+      .filter(request => request.stage == :assigned(id))
+      .map(request => request.call.trip)
+    and work.parties
+      == requests
+        .filter(request => request.call.trip.is_party() and request.car() == id)
+        .map(request => request.call)
+}
+
+// A call that isn't given to this car leaves its workload as it was.
+pub proof fn still_sums_up(
+  workload: Workload?,
+  car: Car,
+  id: CarId,
+  before: [Request],
+  after: [Request],
+  at: Int,
+) {
+  require rules.is_offer(before, after, at), after[at].car() != id
+  claim if sums_up(workload, car, id, before) { sums_up(workload, car, id, after) }
+
+  prove rules.callers_of(id, before) == rules.callers_of(id, after)
+  prove before.filter(request => request.stage == :assigned(id))
+    == after.filter(request => request.stage == :assigned(id))
+  prove before.filter(request => request.call.trip.is_party() and request.car() == id)
+    == after.filter(request => request.call.trip.is_party() and request.car() == id)
+}
+
 // Returns none if the car isn't in service.
 pub fn Workload.of(id: CarId, car: Car, waiting: Waiting) -> Workload? {
+  claim sums_up(result, car, id, waiting.requests)
+
   if not car.takes_passengers() { return none }
   pickups = waiting.pickups(id)
   Workload {
@@ -45,6 +93,14 @@ pub fn Workload.of(id: CarId, car: Car, waiting: Waiting) -> Workload? {
 }
 
 pub fn Workload.can_take(self, call: Call) -> Bool {
+  claim every car: Car, id: CarId, requests: List<Request> {
+    if sums_up(self, car, id, requests) {
+      result
+        == (rules.has_time_for(car, id, requests, call)
+          and rules.has_room_for(car, id, requests, call))
+    }
+  }
+
   trip = call.trip
   if @people + trip.places > max_people { return false }
   if @oldest_call is some(made_at) and call.made_at - made_at > max_overtaking { return false }
@@ -80,6 +136,10 @@ pub fn Workload.holds_back(self, call: Call, other: Request) -> Bool {
 // Returns how many places are free as it leaves this party's floor. If the party is its own, it's
 // among those who are in the way.
 fn Workload.places_left_at(self, party: Trip) -> Int {
+  claim every car: Car, id: CarId, requests: List<Request> {
+    if sums_up(self, car, id, requests) { result == rules.places_left(car, id, requests, party) }
+  }
+
   @places
     - @riders.count(to => party.is_hindered_by(@floor, to))
     - @pickups.sum(trip => if party.is_hindered_by(trip.from, trip.to) { trip.places } else { 0 })

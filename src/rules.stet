@@ -1,0 +1,124 @@
+// When a car may take a call, in the words of the requirements. Only claims use this.
+import ./car { Car }
+import ./floors { Trip }
+import ./waiting { Call, CarId, Request }
+
+// They go in its direction, and their ride starts at or before its floor and ends beyond it.
+pub spec fn is_in_way(from: Int, to: Int, party: Trip) -> Bool {
+  if party.to > party.from { from <= party.from < to } else { to < party.from <= from }
+}
+
+pub spec fn callers_of(id: CarId, requests: [Request]) -> Int {
+  requests.sum(request => if request.stage == :assigned(id) { request.call.trip.places } else { 0 })
+}
+
+pub spec fn callers_in_way(id: CarId, requests: [Request], party: Trip) -> Int {
+  requests.sum(request => {
+    trip = request.call.trip
+    if request.stage == :assigned(id) and is_in_way(trip.from, trip.to, party) {
+      trip.places
+    } else {
+      0
+    }
+  })
+}
+
+// The car's places, less those of its riders and callers who are in the party's way. Once the party
+// is its own, it's one of those, so it has room for as long as this isn't negative.
+pub spec fn places_left(car: Car, id: CarId, requests: [Request], party: Trip) -> Int {
+  car.place_count()
+    - car.places_held.count(to => is_in_way(car.report.floor, to, party))
+    - callers_in_way(id, requests, party)
+}
+
+// The car is in service, would have at most 100 people to serve, and has no pickup that's over 3
+// minutes older.
+pub spec fn has_time_for(car: Car, id: CarId, requests: [Request], call: Call) -> Bool {
+  car.takes_passengers()
+    and car.drop_offs.size + callers_of(id, requests) + call.trip.places <= 100
+    and every request in requests {
+      if request.stage == :assigned(id) { call.made_at - request.call.made_at <= 3m }
+    }
+}
+
+// It has room for the call if that's a party. Any party of its own whose way the call is in keeps
+// its room, and isn't over 3 minutes older if the car came with riders.
+pub spec fn has_room_for(car: Car, id: CarId, requests: [Request], call: Call) -> Bool {
+  (call.trip.places == 1 or places_left(car, id, requests, call.trip) >= call.trip.places)
+    and every own in requests {
+      if own.call.trip.places > 1
+          and own.car() == id
+          and is_in_way(call.trip.from, call.trip.to, own.call.trip) {
+        places_left(car, id, requests, own.call.trip) >= call.trip.places
+          and not (car.has_earlier_riders and call.made_at - own.call.made_at > 3m)
+      }
+    }
+}
+
+// The call waits for a party that's over 15 minutes older, or over 3 if that has no car and the
+// call is in its way. A car is excused if it stands closed and empty, and is still too small.
+pub spec fn waits_for(car: Car, call: Call, party: Request) -> Bool {
+  trip = party.call.trip
+  newer_by = call.made_at - party.call.made_at
+  trip.places > 1
+    and not (car.report.activity is :closed
+      and car.drop_offs.is_empty()
+      and car.place_count() < trip.places)
+    and (newer_by > 15m
+      or (newer_by > 3m and party.car() is none and is_in_way(call.trip.from, call.trip.to, trip)))
+}
+
+pub spec fn may_take(car: Car, id: CarId, requests: [Request], call: Call) -> Bool {
+  opaque
+  has_time_for(car, id, requests, call)
+    and has_room_for(car, id, requests, call)
+    and every party in requests { not waits_for(car, call, party) }
+}
+
+// The request at this position had no car, and nothing but its stage has changed.
+pub spec fn is_offer(before: [Request], after: [Request], at: Int) -> Bool {
+  opaque
+  0 <= at < before.size
+    and after.size == before.size
+    and after == before.with_item_at(at, after[at])
+    and after[at].call == before[at].call
+    and before[at].car() is none
+}
+
+// An older call that a car couldn't take is no better off once a newer one has been offered.
+pub proof fn frees_nothing(
+  car: Car,
+  id: CarId,
+  before: [Request],
+  after: [Request],
+  at: Int,
+  call: Call,
+) {
+  about may_take(car, id, after, call), is_offer(before, after, at)
+
+  require is_offer(before, after, at), call.made_at <= before[at].call.made_at
+
+  claim if may_take(car, id, after, call) { may_take(car, id, before, call) }
+
+  prove callers_of(id, before) <= callers_of(id, after)
+  prove every party: Trip {
+    callers_in_way(id, before, party) <= callers_in_way(id, after, party)
+  }
+
+  prove every request in before { request == before[at] or after.has(request) }
+  prove if has_time_for(car, id, after, call) { has_time_for(car, id, before, call) }
+  prove if has_room_for(car, id, after, call) { has_room_for(car, id, before, call) }
+}
+
+// Without parties, a car that can't take one call can't take a newer one.
+pub proof fn newer_is_no_better(
+  car: Car,
+  id: CarId,
+  requests: [Request],
+  older: Call,
+  newer: Call,
+) {
+  require older.trip.places == 1, older.made_at <= newer.made_at
+  require every request in requests { request.call.trip.places == 1 }
+  claim if may_take(car, id, requests, newer) { may_take(car, id, requests, older) }
+}
