@@ -13,6 +13,17 @@ pub data Outcome {
 
 // Returns whether this call counts as picked up, if the doors were opened to that many before it.
 pub fn Outcome.has_picked_up(self, trip: Trip, places_ahead: Int) -> Bool {
+  spec is_guessed =
+    @places_offered is none or (@places_offered is some(n) and places_ahead + trip.places <= n)
+  claim result
+    == if trip.places == 1 {
+      is_guessed
+    } else {
+      @gained_kg >= 100 + 100 * (@places_invited - trip.places)
+        or (@spare_kg is some(kg) and kg >= 100 * trip.places)
+        or (is_guessed and not @had_earlier_riders)
+    }
+
   is_covered = not (@places_offered is some(offered) and places_ahead + trip.places > offered)
   if not trip.is_party() { return is_covered }
 

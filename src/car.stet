@@ -82,6 +82,8 @@ pub type Car {
       @drop_offs.has(floor) and if (old self).is_ahead(floor) { @heading == old @heading }
     }
   }
+  // Places are only taken by boarding, and given up by getting out or being turned away.
+  claim every method except [board, observe, uncount] { @places_held == old @places_held }
   // A reserved car serves only those who may be aboard already, and then the movers.
   claim every method {
     if old @movers_floor is some(wanted) {
@@ -218,6 +220,13 @@ pub fn Car.places(self) -> Int {
 
 // It may have opened at another floor by now, so it has to be told who was in it at the last.
 pub fn Car.end_boarding(edit self, had_earlier_riders: Bool) -> Outcome {
+  // Nobody is left standing at a car that has dropped out, unless it gained at least 100 kg.
+  claim every trip: Trip, ahead: Size {
+    if trip.places <= result.places_invited and result.has_picked_up(trip, ahead) {
+      @takes_passengers() or @report.load >= @load_before_boarding + 100
+    }
+  }
+
   Outcome {
     places_invited: replace(edit @places_invited, 0),
     places_offered: @places_offered(),
@@ -265,6 +274,14 @@ pub fn Car.observe(edit self, report: Report, now: Duration) {
   claim every floor in old @drop_offs {
     @drop_offs.has(floor) != (floor == report.floor and report.activity is :open | :blocked)
   }
+
+  // Their places are held until then.
+  claim @places_held
+    == if report.has_open_doors() {
+      (old @places_held).filter(floor => floor != report.floor)
+    } else {
+      old @places_held
+    }
 
   claim if @heading != old @heading {
     report.activity == :moving(@heading)
@@ -482,6 +499,15 @@ pub fn Car.board(edit self, pickups: [Trip]) -> Direction? {
       if trip.starts(@report.floor, way) { @drop_offs.has(trip.to) }
     }
   }
+
+  // Each of them holds all of their places.
+  claim @places_held.size
+    == old @places_held.size
+      + pickups.sum(trip => if result is some(way) and trip.starts(@report.floor, way) {
+        trip.places
+      } else {
+        0
+      })
 
   // Nobody boards unless the doors are open and the car has been told to show their direction.
   claim if result is some(way) {

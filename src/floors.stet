@@ -40,6 +40,8 @@ pub fn count_places(trips: [Trip]) -> Int { trips.sum(trip => trip.places) }
 
 // Returns the floor of each person who makes these trips.
 pub fn destinations(trips: [Trip]) -> List<Floor> {
+  claim result.size == trips.sum(trip => trip.places)
+
   trips.flat_map(trip => List.filled(trip.places, trip.to))
 }
 
