@@ -1,11 +1,14 @@
 #!/usr/bin/env python3
-"""Runs the built program, $PROGRAM, at its quota of waiting calls, and shuts it down mid-rush."""
+"""Runs the built program, $PROGRAM, at its quota of waiting calls, and shuts it down mid-rush.
+
+It does that once with plain calls, and once with parties among them.
+"""
 import asyncio
 import os
 import random
 import signal
 
-FLOORS, CARS, KEYPADS, CALLS_EACH = 100, "ABCDEFGH", 50, 100
+FLOORS, CARS, KEYPADS, PEOPLE_EACH = 100, "ABCDEFGH", 50, 100
 KEYPAD_PORT, CAR_PORT, OFFICE_PORT = (int(os.environ["PORT"]) + n for n in range(3))
 rng = random.Random(1)
 tickets = set()
@@ -26,14 +29,15 @@ async def car(name):
     writer.close()
 
 
-async def keypad(done):
+async def keypad(done, places):
     """Sends all of its calls at once, and repeats each one that is over the quota."""
     reader, writer = await asyncio.open_connection("127.0.0.1", KEYPAD_PORT)
 
     def call():
-        writer.write(b"call %d %d\n" % tuple(rng.sample(range(1, FLOORS + 1), 2)))
+        size = b" for %d" % places if places > 1 else b""
+        writer.write(b"call %d %d%b\n" % (*rng.sample(range(1, FLOORS + 1), 2), size))
 
-    for _ in range(CALLS_EACH):
+    for _ in range(PEOPLE_EACH // places):
         call()
     mine = set()
     async for line in reader:
@@ -42,7 +46,7 @@ async def keypad(done):
             asyncio.get_running_loop().call_later(0.2, call)
         else:
             mine.add(int(line.split()[1]))
-        if len(mine) == CALLS_EACH:
+        if len(mine) == PEOPLE_EACH // places:
             done.set()
     assert not mine & tickets, "two keypads were told of one ticket"
     tickets.update(mine)
@@ -60,10 +64,10 @@ async def deaf_keypad():
         pass
 
 
-async def rush(process):
+async def rush(process, sizes):
     assert b"taking calls" in await process.stderr.readline()
     done = [asyncio.Event() for _ in range(KEYPADS)]
-    devices = asyncio.gather(*map(car, CARS), *map(keypad, done))
+    devices = asyncio.gather(*map(car, CARS), *map(keypad, done, sizes))
     await deaf_keypad()
     for event in done:
         await event.wait()
@@ -74,11 +78,14 @@ async def rush(process):
     assert process.returncode == 0, log
     assert refusals == {b"refused: too many calls are waiting\n"}, refusals
     label, picked_up, _, _, canceled = report.split()[-5:]
-    assert label == b"all" and int(picked_up) >= KEYPADS * CALLS_EACH - 2000, report
-    assert int(picked_up) + int(canceled) == len(tickets) == KEYPADS * CALLS_EACH, report
+    assert label == b"all" and int(picked_up) >= KEYPADS * PEOPLE_EACH - 2000, report
+    assert int(picked_up) + int(canceled) == KEYPADS * PEOPLE_EACH, report
+    assert len(tickets) == sum(PEOPLE_EACH // places for places in sizes)
 
 
-async def main():
+async def main(sizes):
+    tickets.clear()
+    refusals.clear()
     process = await asyncio.create_subprocess_exec(
         os.environ["PROGRAM"], "--top-floor", str(FLOORS), *CARS,
         "--keypads", f"127.0.0.1:{KEYPAD_PORT}",
@@ -86,10 +93,11 @@ async def main():
         "--office", f"127.0.0.1:{OFFICE_PORT}",
         stdout=asyncio.subprocess.PIPE, stderr=asyncio.subprocess.PIPE)
     try:
-        await asyncio.wait_for(rush(process), 120)
+        await asyncio.wait_for(rush(process, sizes), 120)
     finally:
         if process.returncode is None:
             process.kill()
 
 
-asyncio.run(main())
+asyncio.run(main([1] * KEYPADS))
+asyncio.run(main([1, 1, 2, 4, 5] * (KEYPADS // 5)))
