@@ -75,6 +75,20 @@ pub spec fn may_take(car: Car, id: CarId, requests: [Request], call: Call) -> Bo
     and every party in requests { not waits_for(car, call, party) }
 }
 
+// After calls have been given out, each of the car's parties has room. If one was already its own
+// and short of room, nobody has been put in its way.
+pub spec fn leaves_room(car: Car, id: CarId, before: [Request], after: [Request]) -> Bool {
+  opaque
+  after.size == before.size and every at, own in after {
+    party = own.call.trip
+    if party.places > 1 and own.car() == id {
+      places_left(car, id, after, party) >= 0
+        or (before[at] == own
+          and places_left(car, id, after, party) == places_left(car, id, before, party))
+    }
+  }
+}
+
 // The request at this position had no car, and nothing but its stage has changed.
 pub spec fn is_offer(before: [Request], after: [Request], at: Int) -> Bool {
   opaque
@@ -100,25 +114,32 @@ pub proof fn frees_nothing(
 
   claim if may_take(car, id, after, call) { may_take(car, id, before, call) }
 
-  prove callers_of(id, before) <= callers_of(id, after)
-  prove every party: Trip {
-    callers_in_way(id, before, party) <= callers_in_way(id, after, party)
-  }
-
-  prove every request in before { request == before[at] or after.has(request) }
-  prove if has_time_for(car, id, after, call) { has_time_for(car, id, before, call) }
   prove if has_room_for(car, id, after, call) { has_room_for(car, id, before, call) }
 }
 
-// Without parties, a car that can't take one call can't take a newer one.
-pub proof fn newer_is_no_better(
+pub proof fn still_leaves_room(
   car: Car,
   id: CarId,
-  requests: [Request],
-  older: Call,
-  newer: Call,
+  first: [Request],
+  before: [Request],
+  after: [Request],
+  at: Int,
 ) {
-  require older.trip.places == 1, older.made_at <= newer.made_at
-  require every request in requests { request.call.trip.places == 1 }
-  claim if may_take(car, id, requests, newer) { may_take(car, id, requests, older) }
+  require is_offer(before, after, at), leaves_room(car, id, first, before)
+  require after[at].car() != id
+    or (after[at].stage == :assigned(id) and may_take(car, id, before, after[at].call))
+  claim leaves_room(car, id, first, after)
+
+  spec trip = after[at].call.trip
+  prove every party: Trip {
+    callers_in_way(id, after, party)
+      == callers_in_way(id, before, party)
+        + if after[at].car() == id and is_in_way(trip.from, trip.to, party) {
+          trip.places
+        } else {
+          0
+        }
+  }
+
+  prove if after[at].car() == id { has_room_for(car, id, before, after[at].call) }
 }

@@ -402,12 +402,8 @@ fn Tower.assign_calls(edit self) {
 
   // A party is only given a car that has room for all of it, and no call takes the places that a
   // party needs, even if its car is already short of them.
-  claim every at, was in old @waiting.requests {
-    if was.call.trip.places > 1 and @waiting.requests[at].car() is some(id) {
-      @places_left(id, was.call.trip) >= 0
-        or (was.car() == id
-          and @places_left(id, was.call.trip) == (old self).places_left(id, was.call.trip))
-    }
+  claim every id, car in @cars {
+    rules.leaves_room(car, id, old @waiting.requests, @waiting.requests)
   }
 
   if @waiting.requests.all(request => request.car() is not none) { return }
@@ -417,12 +413,8 @@ fn Tower.assign_calls(edit self) {
   for at in 0..@waiting.requests.size {
     invariant @is_summed_up_by(workloads)
     invariant @waiting.requests.size == old @waiting.requests.size
-    invariant every index, was in old @waiting.requests {
-      if was.call.trip.places > 1 and @waiting.requests[index].car() is some(id) {
-        @places_left(id, was.call.trip) >= 0
-          or (was.car() == id
-            and @places_left(id, was.call.trip) == (old self).places_left(id, was.call.trip))
-      }
+    invariant every id, car in @cars {
+      rules.leaves_room(car, id, old @waiting.requests, @waiting.requests)
     }
 
     invariant if is_closed { not has_parties }
@@ -459,21 +451,17 @@ fn Tower.assign_calls(edit self) {
       }
     }
 
-    prove every id in 0..@cars.size {
-      every party: Trip {
-        trip = request.call.trip
-        @places_left(id, party)
-          == before.places_left(id, party)
-            - if choice == id and rules.is_in_way(trip.from, trip.to, party) {
-              trip.places
-            } else {
-              0
-            }
-      }
-    }
-
-    prove if choice is some(id) {
-      rules.has_room_for(@cars[id], id, before.waiting.requests, request.call)
+    prove every id, car in @cars {
+      rules.leaves_room(car, id, old @waiting.requests, @waiting.requests)
+    } by {
+      rules.still_leaves_room(
+        car,
+        id,
+        old @waiting.requests,
+        before.waiting.requests,
+        @waiting.requests,
+        at,
+      )
     }
 
     prove every call: Call {
@@ -544,10 +532,6 @@ fn Tower.added_wait(self, id: CarId, call: Call, workload: Workload?) -> Int? {
 
 spec fn Tower.is_free_for(self, id: CarId, call: Call) -> Bool {
   id < @cars.size and rules.may_take(@cars[id], id, @waiting.requests, call)
-}
-
-spec fn Tower.places_left(self, id: CarId, party: Trip) -> Int {
-  if id < @cars.size { rules.places_left(@cars[id], id, @waiting.requests, party) } else { -1 }
 }
 
 spec fn Tower.is_summed_up_by(self, workloads: [Workload?]) -> Bool {

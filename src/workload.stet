@@ -66,7 +66,6 @@ pub proof fn still_sums_up(
   require rules.is_offer(before, after, at), after[at].car() != id
   claim if sums_up(workload, car, id, before) { sums_up(workload, car, id, after) }
 
-  prove rules.callers_of(id, before) == rules.callers_of(id, after)
   prove before.filter(request => request.stage == :assigned(id))
     == after.filter(request => request.stage == :assigned(id))
   prove before.filter(request => request.call.trip.is_party() and request.car() == id)
