@@ -113,8 +113,6 @@ pub proof fn frees_nothing(
   require is_offer(before, after, at), call.made_at <= before[at].call.made_at
 
   claim if may_take(car, id, after, call) { may_take(car, id, before, call) }
-
-  prove if has_room_for(car, id, after, call) { has_room_for(car, id, before, call) }
 }
 
 pub proof fn still_leaves_room(
@@ -129,17 +127,4 @@ pub proof fn still_leaves_room(
   require after[at].car() != id
     or (after[at].stage == :assigned(id) and may_take(car, id, before, after[at].call))
   claim leaves_room(car, id, first, after)
-
-  spec trip = after[at].call.trip
-  prove every party: Trip {
-    callers_in_way(id, after, party)
-      == callers_in_way(id, before, party)
-        + if after[at].car() == id and is_in_way(trip.from, trip.to, party) {
-          trip.places
-        } else {
-          0
-        }
-  }
-
-  prove if after[at].car() == id { has_room_for(car, id, before, after[at].call) }
 }
