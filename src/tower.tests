@@ -1183,3 +1183,16 @@ test "a party that no car is large enough for doesn't bring the building to a ha
   tower.key_in(12, 1, now: 24h)
   expect tower.said() == "A idle, 1: wait, 2: A, A to 12 down"
 }
+
+test "whoever may have got in during a silence counts as a rider from an earlier stop" {
+  var tower = tower_with([1, 1], 630)
+  tower.at(b, 1, :blocked)
+  tower.key_in(2, 9)
+  tower.lose_contact(a, 0s)
+  tower.at(b, 1, :closed)
+  tower.key_in(5, 12, places: 6)
+  tower.at(b, 1, :blocked)
+  tower.at(a, 5, :open, 70, now: 20s)
+  tower.at(a, 5, :closed, 70, now: 30s)
+  expect tower.sizes_left() == [1, 6]
+}
