@@ -67,7 +67,7 @@
   callers' floors are served in the same way. Nothing waits any longer for that. If it may have taken
   on callers for both directions, it goes on the way that it came.
 - If a car misses a rider's floor, it goes back there at the end of its sweep. One that's cut off may
-  pass a latecomer's floor in that way, even with marks, which is the one exception to rule 1.
+  pass a latecomer's floor in that way, even with marks, which is an exception to rule 1.
 - Cars send no heartbeat. So if a resting car's connection dies unnoticed just as a pickup is withdrawn,
   and it gives no marks, whoever got in is forgotten after 3 s. With or without marks, a shutdown may
   end with that person aboard.
