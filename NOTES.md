@@ -1,16 +1,12 @@
 # Notes
 
 ## Open questions
-- **How long may newer calls go ahead of a party?** By the ticket alone, a stream of them could break
-  rule 12, so two more kinds of call wait. The 15 minutes are a guess.
-  - A heavy party that didn't fit beside one rider could find another there each time. So while it's
-    boarding a car that came with riders, that car takes no call in its way that's over 3 minutes newer.
-  - Calls that aren't in its way could keep filling a car before it turns toward the party. So until a
-    party is picked up, every call that's over 15 minutes newer waits, with the ticket's exception for a
-    car that's too small.
-- **Do those who are still boarding add to a car's places?** Their weight may not show yet, so that
-  would give away the same places twice, against rules 10 and 11. For now, while anyone is boarding, a
-  car has no more places than it had without them, at its lowest load.
+- **Is someone whose car already stands open for them "still waiting" when a floor is locked?** For
+  now they aren't, as in a shutdown, since they may be aboard. If they turn out not to have got in, or
+  are a latecomer who would keep their call, it's canceled then, provided that the floor is still locked.
+- **May a car still open at a locked floor?** By rules 1 and 2 it has to, for anyone who may be aboard.
+  That includes someone who may have got in just as the lock canceled their call, though the ticket
+  says that cars are no longer sent for them. The rules below on withdrawn pickups say when.
 
 ## Rules that must always hold
 1. My elevator never turns around, or skips my floor, while my floor is still ahead.
@@ -26,6 +22,8 @@
 10. My party is never split, and never given a car that has no room for all of it.
 11. No later call is given the places that my party needs in its car.
 12. A stream of smaller calls can't keep my party waiting for ever.
+13. While a floor is locked, no call to or from it is accepted or given a car.
+14. A lock never cancels my call between two other floors.
 
 ## Other rules
 - In an estimate, a person's wait lasts until they reach their floor, so delays to riders count. It
@@ -46,6 +44,7 @@
   boarding, latecomers included. It also has if the car closes in service with 100 kg to spare for each
   of its places, or if nobody may be aboard from an earlier stop and the guess covers all of its places.
   Otherwise it's given a car again, and its floor is still served.
+- While anyone is boarding, a car has no more places than it had without them, at its lowest load.
 - A floor that's only served in case someone got in holds none of a car's places. It counts as one
   person in an estimate and among the car's 100, even for a party.
 - Weight that a car reported before someone was sent to it never counts as theirs.
@@ -73,8 +72,12 @@
   end with that person aboard.
 - Calls are given cars oldest first. A call waits while every car in service would have over 100 people
   to serve with it, or has yet to pick up a call that is over 3 minutes older.
-- A call counts toward both quotas until its caller has been picked up. A shutdown, and then the
-  building's quota, are given as the reason before a keypad's own. A refusal uses no ticket number.
+- While a party is boarding a car that came with riders, that car takes no call in its way that's over
+  3 minutes newer. Until a party is picked up, every call that's over 15 minutes newer waits, except
+  for a car that stands closed and empty and is too small for the party.
+- A call counts toward both quotas until its caller has been picked up or it's canceled. The reasons for
+  a refusal come in this order: a shutdown, a locked floor, the building's quota, and the keypad's own.
+  A refusal uses no ticket number.
 - A party's size is checked before any of those. One of over 100 is always refused by a quota.
 - A line has at most 1,024 bytes.
 - Each address takes 4,096 connections, and closes any more at once. The system has to allow enough
@@ -82,9 +85,12 @@
 - A connection is dropped if it leaves 1 MB unread, accepts nothing for 30 s, or sends an HTTP Host
   header. A keypad's calls are still served after it disconnects.
 - The last car in service may be reserved for movers. Calls then wait for a car.
+- A lock cancels the calls to or from its floor that are still waiting, with or without a car, oldest
+  first. The report counts them on the floor that they called from. Unlocking brings none back.
+- Floors may be locked and unlocked during a shutdown, and a car may be reserved for a locked floor.
 - A shutdown cancels the calls of those who aren't aboard, even if they have been given a car.
 - A shutdown waits without limit for a silent car that has riders. If it was only on its way to a
   pickup, the wait ends 30 s into the shutdown, and the exit code is then 1.
 - A car may reconnect during a shutdown. A shutdown finishes a movers' trip that has
   begun, but starts no other, and refuses reservations.
-- Nothing is saved. After a crash, calls, riders' floors and reservations are forgotten.
+- Nothing is saved. After a crash, calls, riders' floors, reservations and locks are forgotten.
