@@ -18,7 +18,7 @@ data Options {
   capacity: Capacity = 630,  // the rated load of each car
   keypads: net.Address,      // where keypads connect
   cars: net.Address,         // where cars connect
-  office: net.Address,       // where the office connects, to reserve cars
+  office: net.Address,       // where the office connects, to reserve cars and lock floors
 }
   where lowest_floor < top_floor, "--top-floor has to be above --lowest-floor",
     not car_names.is_empty(), "name at least one car",

@@ -392,6 +392,69 @@ test "a party that didn't get in is given a car again" with scenarios {
   })
 }
 
+// Checks that it hears these lines, and no more.
+fn Device.expect_lines(edit self, lines: [Str]) {
+  for line in lines { expect @hear() == line }
+  expect @hear() is none
+}
+
+fn Device.expect_reply(edit self, line: Str, reply: [Str]) {
+  @write("{line}\n")
+  @expect_lines(reply)
+}
+
+fn lock_floor(floor: Int) {
+  var office = Device(office_port)
+  expect office.ask("lock {floor}") == "ok" and office.hear() == "floor {floor} is locked"
+}
+
+test "every office connection hears of each change to a lock, and status lists them"
+    with scenarios {
+  with_options("A B", _ => {
+    var office = Device(office_port), other = Device(office_port), keypad = Device(keypad_port)
+    office.expect_reply("lock 9", ["ok", "floor 9 is locked"])
+    for order in ["lock 9", "unlock 4"] { office.expect_reply(order, ["ok"]) }
+    for order in ["lock 21", "unlock x"] { office.expect_reply(order, ["refused: no such floor"]) }
+    other.expect_lines(["floor 9 is locked"])
+
+    office.expect_reply("lock 7", ["ok", "floor 7 is locked"])
+    office.expect_reply("status", [
+      "A is offline", "B is offline", "floor 7 is locked", "floor 9 is locked", "ok",
+    ])
+    office.expect_reply("unlock 9", ["ok", "floor 9 is unlocked"])
+    office.expect_reply("status", ["A is offline", "B is offline", "floor 7 is locked", "ok"])
+    other.expect_lines(["floor 7 is locked", "floor 9 is unlocked"])
+    keypad.expect_lines([])
+    expect office.ask("paint 7")
+      == "refused: expected: reserve CAR FLOOR, release CAR, lock FLOOR, unlock FLOOR or status"
+  })
+}
+
+test "a call to or from a locked floor is refused, once its line has been checked" with scenarios {
+  with_options("A B", _ => {
+    var keypad = Device(keypad_port)
+    for floor in [7, 9] { lock_floor(floor) }
+    for call in ["7 3", "3 7 for 2", "7 9"] {
+      expect keypad.ask("call {call}") == "refused: floor 7 is locked"
+    }
+
+    expect keypad.ask("call 9 7") == "refused: floor 9 is locked"
+    expect keypad.ask("call 7 7") == "refused: you are already on that floor"
+    expect keypad.ask("call 3 7 for 9") == "refused: a party can have 1 to 6 places"
+    expect keypad.ask("call 3 12") == "ticket 1 from 3 to 12 wait"
+  })
+}
+
+test "a car can be reserved for a locked floor" with scenarios {
+  with_options("A B", _ => {
+    var a = resting_car("A", 1), office = Device(office_port)
+    office.expect_reply("lock 7", ["ok", "floor 7 is locked"])
+    office.expect_reply("reserve A 7", ["ok", "A is reserved"])
+    expect a.hear() == "A stop 7"
+    expect a.ask("A at 7 load 0 open") == "A hold" and office.hear() == "A is ready"
+  })
+}
+
 test "a web page can't reserve a car" with scenarios {
   with_dispatcher(_ => {
     var a = resting_car("A", 1)
@@ -474,6 +537,19 @@ test "at a signal it refuses calls, delivers its riders and reports the waits" w
         all          1       4.0s          4.0s         1
 
       """
+  })
+}
+
+test "floors can be locked during a shutdown, which is still the reason for a refusal"
+    with scenarios {
+  with_dispatcher(process => {
+    var a = car_with_rider(), keypad = Device(keypad_port), office = Device(office_port)
+    process.signal(:term)
+    wait(1s)
+    office.expect_reply("lock 12", ["ok", "floor 12 is locked"])
+    expect keypad.ask("call 12 1") == "refused: shutting down"
+    office.expect_reply("unlock 12", ["ok", "floor 12 is unlocked"])
+    a.expect_lines([])
   })
 }
 

@@ -11,7 +11,7 @@ const min_load = -2_147_483_647  // An empty car's scale may drift below zero.
 pub table BadLine | message: Str {
   not_a_call      | "expected: call FROM TO"
   not_a_report    | "expected: CAR at FLOOR load KG up|down|closed|open|blocked"
-  not_an_order    | "expected: reserve CAR FLOOR, release CAR or status"
+  not_an_order    | "expected: reserve CAR FLOOR, release CAR, lock FLOOR, unlock FLOOR or status"
   no_such_floor   | "no such floor"
   no_such_car     | "no such car"
   same_floor      | "you are already on that floor"
@@ -22,7 +22,7 @@ pub table BadLine | message: Str {
 pub data BadPartySize { max_places: Int }
 
 // What the building's office can ask for.
-pub type Order = reserve(CarId, Floor) | release(CarId) | status
+pub type Order = reserve(CarId, Floor) | release(CarId) | lock(Floor) | unlock(Floor) | status
 
 pub fn parse_call(building: Building, line: Str) -> Trip {
   words = line.words().list()
@@ -62,6 +62,8 @@ pub fn parse_order(building: Building, line: Str) -> Order {
   match line.words().list() {
     ["reserve", name, floor] => :reserve(parse_car(building, name), parse_floor(building, floor))
     ["release", name] => :release(parse_car(building, name))
+    ["lock", floor] => :lock(parse_floor(building, floor))
+    ["unlock", floor] => :unlock(parse_floor(building, floor))
     ["status"] => :status
     else => fail BadLine.not_an_order
   }
@@ -130,6 +132,9 @@ pub fn notice_line(building: Building, notice: Notice) -> Text {
 pub fn condition_line(building: Building, id: CarId, condition: Condition) -> Text {
   "{building.car_names[id]} is {condition.name.replace("_", " ")}"
 }
+
+pub fn locked_line(floor: Floor) -> Text { "floor {floor} is locked" }
+pub fn unlocked_line(floor: Floor) -> Text { "floor {floor} is unlocked" }
 
 fn call_text(call: Call) -> Text {
   var text = "ticket {call.ticket} from {call.trip.from} to {call.trip.to}"

@@ -60,6 +60,14 @@ test "the office can reserve a car, release it, and ask about them all" {
   expect parse_order(tall, "release C") fails :no_such_car
 }
 
+test "the office can lock and unlock any floor of the building" {
+  expect parse_order(tall, "lock -2") == :lock(-2)
+  expect parse_order(tall, "unlock 20") == :unlock(20)
+  verb = each("lock", "unlock")
+  expect parse_order(tall, "{verb} {each("21", "-3", "x")}") fails :no_such_floor
+  expect parse_order(tall, "{verb}{each("", " 7 9")}") fails :not_an_order
+}
+
 test "each notice is one line" {
   call = Call { ticket: 4, keypad: 0, trip: Trip { from: 3, to: -1 }, made_at: 0s }
   expect notice_line(tall, :take_car(call, 1)) == "ticket 4 from 3 to -1 take B"

@@ -21,10 +21,14 @@ pub table Refusal    | message: Str {
   shutting_down      | "shutting down"
 }
 
+// A call is refused with this if it's to or from a floor that is locked.
+pub data LockedFloor { floor: Floor }
+
 pub type Tower {
   pub readonly cars: List<Car>,
   waiting: Waiting,
   pub readonly notices: Outbox,
+  pub readonly locked_floors: Set<Floor> = Set(),
   pub readonly is_shutting_down: Bool = false,
   doubts_until: Duration? = none,  // Until then, a shutdown waits for unconfirmed pickups too.
 }
@@ -75,10 +79,11 @@ pub type Tower {
   claim every pub method except [observe] {
     every id, was in old @cars { @keeps_riders(id, was) }
   }
-  // Only the office changes a reservation, and only a signal begins a shutdown.
+  // Only the office changes a reservation or a lock, and only a signal begins a shutdown.
   claim every pub method except [reserve, release] {
     every id, was in old @cars { @cars.get(id)?.movers_floor == was.movers_floor }
   }
+  claim every pub method except [lock, unlock] { @locked_floors == old @locked_floors }
   claim every pub method except [shut_down] { @is_shutting_down == old @is_shutting_down }
   // Once shutdown has begun, no ticket is issued.
   claim every method {
@@ -110,6 +115,10 @@ spec fn Tower.keeps_riders(self, id: CarId, was: Car) -> Bool {
   id < @cars.size and every floor in was.drop_offs { @cars[id].drop_offs.has(floor) }
 }
 
+spec fn Tower.bars(self, trip: Trip) -> Bool {
+  @locked_floors.has(trip.from) or @locked_floors.has(trip.to)
+}
+
 spec fn Tower.has_canceled(self, call: Call) -> Bool { @notices.history.has(:canceled(call)) }
 
 spec fn Tower.carries(self, request: Request) -> Bool {
@@ -136,6 +145,10 @@ pub fn Tower.wait_report(self) -> Text { @waiting.times.report() }
 pub fn Tower.call(edit self, keypad: KeypadId, trip: Trip, now: Duration) {
   claim if old @is_shutting_down {
     fails Refusal.shutting_down
+  } else if @locked_floors.has(trip.from) {
+    fails LockedFloor { floor: trip.from }
+  } else if @locked_floors.has(trip.to) {
+    fails LockedFloor { floor: trip.to }
   } else if old @waiting.requests.sum(request => request.call.trip.places) + trip.places > 2000 {
     fails Refusal.too_many_calls
   } else if places_from(old @waiting.requests, keypad) + trip.places > 100 {
@@ -152,11 +165,13 @@ pub fn Tower.call(edit self, keypad: KeypadId, trip: Trip, now: Duration) {
   // However often one key is pressed, that alone gets no other keypad's call refused.
   claim every stuck: KeypadId {
     if stuck != keypad and old @waiting.requests.all(request => request.call.keypad == stuck) {
-      fails == (old @is_shutting_down or trip.places > 100)
+      fails == (old @is_shutting_down or @bars(trip) or trip.places > 100)
     }
   }
 
   if @is_shutting_down { fail Refusal.shutting_down }
+  if @locked_floors.has(trip.from) { fail LockedFloor { floor: trip.from } }
+  if @locked_floors.has(trip.to) { fail LockedFloor { floor: trip.to } }
   if @waiting.people() + trip.places > max_waiting { fail Refusal.too_many_calls }
   if @waiting.count_from(keypad) + trip.places > max_waiting_per_keypad {
     fail Refusal.too_many_at_keypad
@@ -234,6 +249,31 @@ pub fn Tower.reserve(edit self, id: CarId, floor: Floor, now: Duration) {
 pub fn Tower.release(edit self, id: CarId, now: Duration) {
   @change_car(id, now, (edit car) => car.release())
   @dispatch(now)
+}
+
+// Returns whether that's a change.
+pub fn Tower.lock(edit self, floor: Floor, now: Duration) -> Bool {
+  claim result == not (old @locked_floors).has(floor)
+  claim every each: Floor {
+    @locked_floors.has(each) == (each == floor or (old @locked_floors).has(each))
+  }
+
+  is_change = not @locked_floors.has(floor)
+  @locked_floors.add(floor)
+  @dispatch(now)
+  is_change
+}
+
+// Returns whether that's a change.
+pub fn Tower.unlock(edit self, floor: Floor, now: Duration) -> Bool {
+  claim result == (old @locked_floors).has(floor)
+  claim every each: Floor {
+    @locked_floors.has(each) == (each != floor and (old @locked_floors).has(each))
+  }
+
+  is_change = @locked_floors.swap_remove(floor)
+  @dispatch(now)
+  is_change
 }
 
 pub fn Tower.shut_down(edit self, now: Duration) {

@@ -1196,3 +1196,11 @@ test "whoever may have got in during a silence counts as a rider from an earlier
   tower.at(a, 5, :closed, 70, now: 30s)
   expect tower.sizes_left() == [1, 6]
 }
+
+test "a locked floor is given as the reason before either quota" {
+  var tower = Tower(1, 300)
+  for _ in 0..100 { tower.press_stuck_key() }
+  for _ in 100..each(100, 2000) { tower.key_in(3, 1) }
+  _ = tower.lock(7, 0s)
+  expect tower.call(stuck_keypad, Trip { from: 3, to: 7 }, 0s) fails LockedFloor { floor: 7 }
+}

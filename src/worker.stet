@@ -6,7 +6,7 @@ import ./car { Condition }
 import ./links { Event, LinkId, Links, Role }
 import ./outbox { Notice }
 import ./protocol { BadLine, BadPartySize, Order }
-import ./tower { Refusal, Tower }
+import ./tower { LockedFloor, Refusal, Tower }
 import ./waiting { CarId }
 
 pub type Ending = delivered | abandoned
@@ -91,6 +91,7 @@ fn Worker.handle(edit self, event: Event) {
         BadLine(problem) => problem.message
         BadPartySize(size) => "a party can have 1 to {size.max_places} places"
         Refusal(refusal) => refusal.message
+        LockedFloor(locked) => protocol.locked_line(locked.floor)
         Superseded(_) => "that car has a newer connection"
       })
     }
@@ -118,15 +119,31 @@ fn Worker.handle_line(edit self, link: LinkId, role: Role, line: Str) {
 }
 
 fn Worker.handle_order(edit self, link: LinkId, order: Order) {
+  var news: Text? = none
   match order {
     :reserve(id, floor) => @tower.reserve(id, floor, @now())
     :release(id) => @tower.release(id, @now())
-    :status => for id, condition in @tower.conditions() {
-      @links.send(link, protocol.condition_line(@building, id, condition))
-    }
+    :lock(floor) => if @tower.lock(floor, @now()) { news = protocol.locked_line(floor) }
+    :unlock(floor) => if @tower.unlock(floor, @now()) { news = protocol.unlocked_line(floor) }
+    :status => @send_status(link)
   }
 
   @links.send(link, "ok")
+  if news is some(line) { @tell_office(line) }
+}
+
+fn Worker.send_status(edit self, link: LinkId) {
+  for id, condition in @tower.conditions() {
+    @links.send(link, protocol.condition_line(@building, id, condition))
+  }
+
+  for floor in @tower.locked_floors.keys().sorted() {
+    @links.send(link, protocol.locked_line(floor))
+  }
+}
+
+fn Worker.tell_office(edit self, line: Str) {
+  for link in @links.with_role(:office) { @links.send(link, line) }
 }
 
 // A car that restarts may reconnect before its old connection is known to be dead.
@@ -153,8 +170,7 @@ fn Worker.send_notices(edit self) {
 
   for id, condition in @tower.conditions() {
     if replace(edit @announced[id], condition) == condition { continue }
-    line = protocol.condition_line(@building, id, condition)
-    for link in @links.with_role(:office) { @links.send(link, line) }
+    @tell_office(protocol.condition_line(@building, id, condition))
   }
 }
 
