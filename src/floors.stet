@@ -55,6 +55,8 @@ pub fn Trip.starts(self, floor: Floor, direction: Direction) -> Bool {
   @from == floor and @direction() == direction
 }
 
+pub fn Trip.touches(self, floors: Set<Floor>) -> Bool { floors.has(@from) or floors.has(@to) }
+
 // Returns whether someone who rides between these floors is in this party's way.
 pub fn Trip.is_hindered_by(self, from: Floor, to: Floor) -> Bool {
   claim result == if @to > @from { from <= @from < to } else { to < @from <= from }

@@ -445,6 +445,64 @@ test "a call to or from a locked floor is refused, once its line has been checke
   })
 }
 
+test "a lock cancels the calls to and from its floor, and their car goes on to the rest"
+    with scenarios {
+  with_options("A B", _ => {
+    var a = resting_car("A", 1), keypad = Device(keypad_port)
+    keypad.expect_answers([("7 12", "take A"), ("9 15", "take A"), ("3 7", "take A")])
+    a.expect_lines(["A stop 7 up", "A stop 3 up"])
+    lock_floor(7)
+    keypad.expect_lines(["ticket 1 from 7 to 12 canceled", "ticket 3 from 3 to 7 canceled"])
+    expect a.hear() == "A stop 9 up"
+    expect a.ask("A at 9 load 0 open") == "A stop 15"
+  })
+}
+
+test "a call without a car may have the room that a lock frees" with scenarios {
+  with_options("A B", _ => {
+    _a = resting_car("A", 1)
+    var keypad = Device(keypad_port)
+    keypad.expect_answers([("3 7 for 6", "take A"), ("3 12 for 4", "wait")])
+    lock_floor(7)
+    keypad.expect_lines([
+      "ticket 1 from 3 to 7 for 6 canceled",
+      "ticket 2 from 3 to 12 for 4 take A",
+    ])
+  })
+}
+
+test "canceled calls leave the quota, stay canceled and are in the report" with scenarios {
+  with_options("A B", process => {
+    var keypad = Device(keypad_port)
+    for _ in 0..100 { keypad.expect_answers([("3 7", "wait")]) }
+    expect keypad.ask("call 3 9") == "refused: too many calls are waiting at this keypad"
+    lock_floor(7)
+    for ticket in 1..=100 {
+      expect keypad.hear() == "ticket {ticket} from 3 to 7 canceled"
+    }
+
+    expect keypad.ask("call 3 9") == "ticket 101 from 3 to 9 wait"
+
+    var office = Device(office_port)
+    expect office.ask("unlock 7") == "ok" and keypad.hear() is none
+    expect keypad.ask("call 3 7") == "ticket 102 from 3 to 7 wait"
+    expect first_row(process) == ["3", "0", "-", "-", "102"]
+  })
+}
+
+test "a moving car passes a floor that has been locked" with scenarios {
+  with_options("A B", _ => {
+    var a = resting_car("A", 1), keypad = Device(keypad_port)
+    keypad.expect_answers([("1 12", "take A")])
+    expect a.hear() == "A stop 1 up" and a.ask("A at 1 load 0 open") == "A stop 12"
+    expect a.ask("A at 1 load 70 up") is none
+    expect keypad.ask("call 7 9") == "ticket 2 from 7 to 9 take A" and a.hear() == "A stop 7 up"
+    expect a.ask("A at 3 load 70 up") is none
+    lock_floor(7)
+    expect keypad.hear() == "ticket 2 from 7 to 9 canceled" and a.hear() == "A stop 12"
+  })
+}
+
 test "a car can be reserved for a locked floor" with scenarios {
   with_options("A B", _ => {
     var a = resting_car("A", 1), office = Device(office_port)

@@ -57,8 +57,9 @@ pub type Tower {
   claim every id, car in @cars {
     car.last_command is none or last_command(@notices.history, id) == car.last_command
   }
-  // Calls are canceled only at shutdown.
-  claim @is_shutting_down or every notice in @notices.history { notice is not :canceled(_) }
+  // A call is canceled only by a shutdown or a lock on one of its own floors. While there's such a
+  // lock, its keypad is never told to take a car.
+  claim every method { @respects_locks_since(old @notices.history.size) }
   // Every event leaves the tower settled.
   claim every pub method {
     if (old self).is_settled() { @is_settled() }
@@ -92,11 +93,12 @@ pub type Tower {
     }
   }
 
-// Every car has a safe command, and every call has an answer. In a shutdown only boarders are left.
+// Every car has a safe command, and every call has an answer. Only boarders are left in a shutdown,
+// or with a floor that is locked.
 pub spec fn Tower.is_settled(self) -> Bool {
   (every id, car in @cars { car.is_steered() and not @idles_with_callers(id) })
     and every request in @waiting.requests {
-      if @is_shutting_down {
+      if @is_shutting_down or @bars(request.call.trip) {
         request.stage is :boarding(_, _, _)
       } else {
         request.stage is not :unanswered
@@ -117,6 +119,16 @@ spec fn Tower.keeps_riders(self, id: CarId, was: Car) -> Bool {
 
 spec fn Tower.bars(self, trip: Trip) -> Bool {
   @locked_floors.has(trip.from) or @locked_floors.has(trip.to)
+}
+
+spec fn Tower.respects_locks_since(self, start: Size) -> Bool {
+  start <= @notices.history.size and every at in start..@notices.history.size {
+    match @notices.history[at] {
+      :take_car(call, _) => not @bars(call.trip)
+      :canceled(call) => @is_shutting_down or @bars(call.trip)
+      :wait(_) | :command(_, _) => true
+    }
+  }
 }
 
 spec fn Tower.has_canceled(self, call: Call) -> Bool { @notices.history.has(:canceled(call)) }
@@ -368,10 +380,16 @@ fn Tower.dispatch(edit self, now: Duration) {
     if (old self).carries(request) { @carries(request) }
   }
 
-  if @is_shutting_down { @cancel_calls() } else { @assign_calls() }
+  if @is_shutting_down {
+    @cancel_calls()
+  } else {
+    @cancel_locked_calls(now)
+    @assign_calls()
+  }
+
   for id in 0..@cars.size {
     invariant every request in @waiting.requests {
-      if @is_shutting_down {
+      if @is_shutting_down or @bars(request.call.trip) {
         request.stage is :boarding(_, _, _)
       } else {
         request.stage is not :unanswered
@@ -415,7 +433,18 @@ fn Tower.cancel_calls(edit self) {
     == (old @waiting.requests).filter(request => request.stage is :boarding(_, _, _))
   claim every was in old @waiting.requests { @waiting.lists(was.call) or @has_canceled(was.call) }
 
-  canceled = @waiting.cancel_unless_boarding()
+  canceled = @waiting.cancel_unless_boarding(_ => true)
+  for call in canceled { @notices.push(:canceled(call)) }
+}
+
+// Any event may need this, since someone who was boarding at the lock may not have got in.
+fn Tower.cancel_locked_calls(edit self, now: Duration) {
+  if @locked_floors.is_empty() { return }
+  for id in 0..@cars.size {
+    @cars[id].withdraw(@waiting.pickups(id).filter(trip => trip.touches(@locked_floors)), now)
+  }
+
+  canceled = @waiting.cancel_unless_boarding(trip => trip.touches(@locked_floors))
   for call in canceled { @notices.push(:canceled(call)) }
 }
 

@@ -1204,3 +1204,76 @@ test "a locked floor is given as the reason before either quota" {
   _ = tower.lock(7, 0s)
   expect tower.call(stuck_keypad, Trip { from: 3, to: 7 }, 0s) fails LockedFloor { floor: 7 }
 }
+
+test "a rider is still taken to a floor that has been locked" {
+  var tower = tower_with([3])
+  tower.key_in(3, 7)
+  tower.at(a, 3, :open)
+  tower.at(a, 4, :moving(:up), 70)
+  _ = tower.lock(7, 0s)
+  expect tower.said() == "1: A, A to 3 up, A to 7"
+}
+
+test "someone who is stepping in as a floor is locked is picked up" {
+  var tower = tower_with([3])
+  tower.key_in(3, 7)
+  tower.at(a, 3, :open)
+  _ = tower.lock(each(3, 7), 1s)
+  tower.at(a, 3, :closed, 70, now: 5s)
+  expect tower.said() == "1: A, A to 3 up, A to 7" and tower.totals() == "all 1 0.0s 0.0s 0"
+}
+
+test "if they don't get in, they're given no other car while that floor is locked" {
+  var tower = tower_with([3, 20])
+  tower.key_in(3, 7)
+  tower.at(a, 3, :open)
+  floor = each(3, 7)
+  _ = tower.lock(floor, 1s)
+  is_unlocked = each(false, true)
+  if is_unlocked { _ = tower.unlock(floor, 1s) }
+  _ = tower.said()
+  match each(0..4) {
+    0 => tower.at(a, 3, :blocked, now: 2s)
+    1 => tower.lose_contact(a, 2s)
+    2 => tower.reserve(a, 1, 2s)
+    else => tower.check_deadlines(30s)
+  }
+
+  expect tower.said() == if is_unlocked { "1: B, B to 3 up" } else { "1: canceled" }
+  expect tower.cars[a].drop_offs == [7]
+}
+
+test "a latecomer for a locked floor doesn't keep their call, but their floor is served" {
+  var tower = tower_with_latecomer()
+  _ = tower.lock(6, 4s)
+  tower.at(a, 3, :closed, 70, now: 5s)
+  tower.at(a, 6, :open, 70, now: 20s)
+  tower.at(a, 9, :open, now: 40s)
+  expect tower.said() == "2: canceled, A to 6, A to 9, A idle"
+}
+
+test "someone who gets in just as a lock cancels their call is delivered" {
+  var tower = tower_with([3])
+  tower.key_in(3, 7)
+  _ = tower.lock(each(3, 7), 1s)
+  expect tower.said() == "1: A, A to 3 up, 1: canceled, A idle"
+  tower.at(a, 3, :open, 70, now: 2s)
+  expect tower.said() == "A to 7"
+}
+
+test "a lock puts no other caller in doubt" {
+  var tower = tower_with([1])
+  for to in [7, 12] { tower.key_in(3, to) }
+  _ = tower.lock(7, 0s)
+  expect tower.cars[a].unconfirmed == [Trip { from: 3, to: 7 }]
+}
+
+test "a party that a lock cancels holds back no more calls, and counts for each place" {
+  var tower = Tower(1, 630)
+  tower.key_in(3, 7, places: 6)
+  tower.at(a, 20, :moving(:down), 300)
+  tower.key_in(12, 1, now: 16m)
+  expect tower.said() == "1: wait, A idle, 2: wait"
+  _ = tower.lock(7, 16m)
+  expect tower.said() == "1: canceled, 2: A, A to 12 down" and tower.totals() == "all 0 - - 6"
+}

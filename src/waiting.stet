@@ -31,6 +31,9 @@ pub fn Request.car(self) -> CarId? {
 
 pub fn Request.is_boarding(self, car: CarId) -> Bool { @stage is :boarding(id, _, _) and id == car }
 
+// Someone who is boarding may be aboard already.
+pub fn Request.is_waiting(self) -> Bool { @stage is not :boarding(_, _, _) }
+
 pub type Waiting {
   pub readonly requests: List<Request> = [],
   pub readonly last_ticket: Int = 0,
@@ -243,18 +246,19 @@ fn Waiting.picked_up(self, car: CarId, outcome: Outcome) -> List<Int> {
   tickets
 }
 
-// Returns the calls that it has canceled.
-pub fn Waiting.cancel_unless_boarding(edit self) -> List<Call> {
-  claim @requests == (old @requests).filter(request => request.stage is :boarding(_, _, _))
+// Cancels the calls for these trips, and returns them, oldest first.
+pub fn Waiting.cancel_unless_boarding(edit self, is_off: fn(Trip) -> Bool) -> List<Call> {
+  claim @requests
+    == (old @requests).filter(request => not request.is_waiting() or not is_off(request.call.trip))
   claim every request in old @requests { @requests.has(request) or result.has(request.call) }
   claim every call in result {
     every request in @requests { request.call.ticket != call.ticket }
   }
 
   canceled = @requests
-    .filter(request => request.stage is not :boarding(_, _, _))
+    .filter(request => request.is_waiting() and is_off(request.call.trip))
     .map(request => request.call)
   for call in canceled { @times.count_canceled(call.trip.from, call.trip.places) }
-  @requests.retain(request => request.stage is :boarding(_, _, _))
+  @requests.retain(request => not request.is_waiting() or not is_off(request.call.trip))
   canceled
 }
