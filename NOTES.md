@@ -7,6 +7,10 @@
 - **May a car still open at a locked floor?** By rules 1 and 2 it has to, for anyone who may be aboard.
   That includes someone who may have got in just as the lock canceled their call, though the ticket
   says that cars are no longer sent for them. The rules below on withdrawn pickups say when.
+- **Is this exception to rule 1 acceptable for a car without marks?** It opens for a pickup that was
+  withdrawn, by a lock or otherwise, and someone there calls for the other direction. If another person
+  calls for the first direction and gets in before the car has heard that, they're taken the wrong way
+  first, and then to their floor. It's among the risks that README.md gives for a stale stop.
 
 ## Rules that must always hold
 1. My elevator never turns around, or skips my floor, while my floor is still ahead.
@@ -65,6 +69,8 @@
   a dead connection may go unnoticed. Until then, or while it rests at a withdrawn pickup, those
   callers' floors are served in the same way. Nothing waits any longer for that. If it may have taken
   on callers for both directions, it goes on the way that it came.
+- A car without marks also keeps the way that it came, if a lock has canceled a caller who may have got
+  in. Someone who gets in there for the other direction then rides along first.
 - If a car misses a rider's floor, it goes back there at the end of its sweep. One that's cut off may
   pass a latecomer's floor in that way, even with marks, which is an exception to rule 1.
 - Cars send no heartbeat. So if a resting car's connection dies unnoticed just as a pickup is withdrawn,

@@ -72,6 +72,8 @@ pub type Car {
   // If it gives marks, those whose time has run out stay here while it may yet open for them. They
   // hold nothing up.
   lapsed: List<Trip> = [],
+  // The doubts that a lock has caused. Unlike the others, they arise while it stays in service.
+  locked_out: List<Trip> = [],
   deadline: Duration? = none,  // when it will count as stalled
   is_stalled: Bool = false,
   pub readonly movers_floor: Floor? = none,  // where the movers want it, if it's reserved
@@ -338,6 +340,7 @@ pub fn Car.observe(edit self, report: Report, now: Duration) {
   if @confirmed_by is none and not @unconfirmed.is_empty() { @confirmed_by = now + max_round_trip }
   if report.mark is not none { @expire_invitations(now) }
   @lapsed = @lapsed.filter(trip => @has_invited(trip) and not picked_up.has(trip))
+  @locked_out = @locked_out.filter(trip => @doubts().has(trip))
 
   if report.has_open_doors() {
     @has_opened_here = true
@@ -393,7 +396,7 @@ pub fn Car.go_offline(edit self) {
 
 // These callers are about to be told not to take it. Those whom it has invited may get in before
 // they hear that, and its report of that takes as long again.
-pub fn Car.withdraw(edit self, pickups: [Trip], now: Duration) {
+pub fn Car.withdraw(edit self, pickups: [Trip], now: Duration, is_for_lock: Bool = false) {
   claim every trip in pickups {
     if @invitations.has(trip.from, trip.direction()) { @unconfirmed.has(trip) }
   }
@@ -417,6 +420,9 @@ pub fn Car.withdraw(edit self, pickups: [Trip], now: Duration) {
   invited = pickups.filter(trip => @has_invited(trip))
   if invited.is_empty() { return }
   @unconfirmed += invited.filter(trip => not @unconfirmed.has(trip))
+  if is_for_lock {
+    @locked_out += invited.filter(trip => not @locked_out.has(trip))
+  }
 
   // If it owes a report, the time runs from that, in case its connection is dead.
   owes_report = @is_silent() or @report.activity is :moving(_)
@@ -604,12 +610,15 @@ pub fn Car.steer(edit self, pickups: [Trip], now: Duration) -> Command? {
   command
 }
 
-// Returns whether a car with marks came here going this way, and may have taken on someone who is
-// going further. It mustn't be turned by a command that it may never hear.
+// Returns whether it came here going this way, and may have taken on someone who is going further.
+// It mustn't be turned by a command that it may never hear, if it gives marks, or by one that
+// follows a lock at once.
 fn Car.may_be_bound(self, way: Direction) -> Bool {
-  @report.mark is not none
-    and @last_motion == way
-    and @doubts().any(trip => trip.starts(@report.floor, way))
+  @last_motion == way
+    and @doubts().any(
+      trip => trip.starts(@report.floor, way)
+        and (@report.mark is not none or @locked_out.has(trip))
+    )
 }
 
 // An empty car that closed before it heard of a latecomer holds nobody up by opening again.

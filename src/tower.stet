@@ -441,7 +441,8 @@ fn Tower.cancel_calls(edit self) {
 fn Tower.cancel_locked_calls(edit self, now: Duration) {
   if @locked_floors.is_empty() { return }
   for id in 0..@cars.size {
-    @cars[id].withdraw(@waiting.pickups(id).filter(trip => trip.touches(@locked_floors)), now)
+    trips = @waiting.pickups(id).filter(trip => trip.touches(@locked_floors))
+    @cars[id].withdraw(trips, now, is_for_lock: true)
   }
 
   canceled = @waiting.cancel_unless_boarding(trip => trip.touches(@locked_floors))

@@ -1261,6 +1261,35 @@ test "someone who gets in just as a lock cancels their call is delivered" {
   expect tower.said() == "A to 7"
 }
 
+test "nor is their car turned around with them, for a caller who is going the other way" {
+  mark: Mark? = each(none, 0)
+  var tower = tower_with([1])
+  for to in [5, 3] { tower.key_in(4, to) }
+  tower.at(a, 4, :closed, now: 11s, mark: mark)
+  _ = tower.said()
+  _ = tower.lock(5, 12s)
+  tower.at(a, 4, :open, 100, now: 13s, mark: mark)
+  expect tower.said() == "1: canceled, A to 4 down{tag(mark)}, A to 5{tag(mark)}"
+  expect tower.cars[a].drop_offs == [5, 3]
+}
+
+test "a car that opens late for a canceled call serves new callers for both directions" {
+  var tower = tower_with([4])
+  tower.key_in(2, 1)
+  tower.at(a, 4, :moving(:down), now: 4s)
+  _ = tower.lock(2, 5s)
+  _ = tower.unlock(2, 5s)
+  tower.at(a, 3, :moving(:down), now: 6s)
+  tower.at(a, 2, :closed, now: 8s)
+  tower.check_deadlines(9s)
+  tower.at(a, 2, :open, now: 10s)
+  expect tower.cars[a].is_empty()
+
+  // It may show down until it hears of the first, so the second may get in too.
+  for to in [5, 1] { tower.key_in(2, to, now: 10s) }
+  expect tower.cars[a].drop_offs == [5, 1]
+}
+
 test "a lock puts no other caller in doubt" {
   var tower = tower_with([1])
   for to in [7, 12] { tower.key_in(3, to) }

@@ -3,7 +3,7 @@ import random
 import ./building { Building }
 import ./floors { Floor, Trip }
 import ./protocol
-import ./tower { Tower }
+import ./tower { LockedFloor, Tower }
 import ./wire { Beats, Wire }
 import ./world { Cab, Person, World }
 
@@ -23,6 +23,8 @@ type Step =
   | reconnect(Shaft)
   | reserve(Shaft, Level)
   | release(Shaft)
+  | lock(Level)
+  | unlock(Level)
   | lag(Shaft, commands: Beats, reports: Beats)
 
 type Steps = List<Step> where it.size <= 40
@@ -82,6 +84,7 @@ type Run {
   last_keypad: Int = 0,     // Each call comes from a keypad of its own, so that none is refused.
   has_lag: Bool = false,
   has_parties: Bool = false,  // whether people who come together make one call
+  locked: Set<Floor> = Set(),
 }
 
 fn Run.new(shape: Shape, is_jostled: Bool) -> Run {
@@ -167,6 +170,8 @@ fn Run.give_marks(edit self, seed: u32) {
 fn Run.deliver(edit self) {
   for notice in @tower.take_notices() {
     line = protocol.notice_line(@layout, notice)
+    if notice is :take_car(call, _) { expect not @is_locked(call.trip) }
+    if notice is :canceled(call) { expect @is_locked(call.trip) or @tower.is_shutting_down }
     if notice is :command(id, _) {
       @connections[id].commands.send(line, @model.now)
     } else {
@@ -180,6 +185,8 @@ fn Run.deliver(edit self) {
     while connection.commands.receive(@model.now) is some(line) { @model.hear(line) }
   }
 }
+
+fn Run.is_locked(self, trip: Trip) -> Bool { @locked.has(trip.from) or @locked.has(trip.to) }
 
 fn Run.tick(edit self) {
   for beats_left in reverse 0..4 {
@@ -252,6 +259,15 @@ fn Run.has_news_for(self, person: Person) -> Bool {
 fn Run.check_crowded_out(edit self, shaft: Shaft) {
   cab = @model.cabs[shaft]
   if cab.open_ticks > 0 and cab.takes_passengers() { return }
+
+  // A latecomer keeps its call without a word, so it just waits for the car to come back.
+  if cab.open_ticks == 0 and not @has_lag {
+    now = @model.now
+    for edit party in @model.waiting {
+      if party.car == cab.name and now - party.answered_at <= 3s { party.was_crowded_out = false }
+    }
+  }
+
   forgotten = @model.waiting.filter(
     party => party.was_crowded_out and party.car == cab.name and not @has_news_for(party)
   )
@@ -299,7 +315,12 @@ fn Run.call(edit self, from: Floor, to: Floor, people: Int) {
 
 fn Run.key_in(edit self, from: Floor, to: Floor, places: Int) {
   @last_keypad += 1
-  @tower.call(@last_keypad, Trip { from, to, places }, @model.now)
+  trip = Trip { from, to, places }
+  if @is_locked(trip) {
+    expect @tower.call(@last_keypad, trip, @model.now) fails LockedFloor { .. }
+  } else {
+    @tower.call(@last_keypad, trip, @model.now)
+  }
 }
 
 fn Run.play(edit self, step: Step) {
@@ -332,6 +353,14 @@ fn Run.play(edit self, step: Step) {
     :release(shaft) => {
       @model.cabs[@shape.car(shaft)].reserved_at = none
       @tower.release(@shape.car(shaft), @model.now)
+    }
+    :lock(level) => {
+      @locked.add(@shape.floor(level))
+      _ = @tower.lock(@shape.floor(level), @model.now)
+    }
+    :unlock(level) => {
+      _ = @locked.swap_remove(@shape.floor(level))
+      _ = @tower.unlock(@shape.floor(level), @model.now)
     }
   }
 
@@ -508,6 +537,57 @@ test "a car with marks keeps its way while the office toys with it" (seed: u32) 
     run.play(:release(shaft))
     run.play(:call(1, 2 * rng.below(2), 1))
     run.tick_until(now => now.model.is_empty())
+  }
+}
+
+test "everyone is delivered or canceled on a busy day when floors keep being locked" (
+  shape: Shape,
+  seed: u32,
+) {
+  set_time_limit(120s)
+  var run = Run(each(small_block, shape), is_jostled: false), rng = random.new(seed ^ 1)
+  match each(0..3) {
+    0 => run.vary_connections(seed)
+    1 => run.give_marks(seed)
+    else => {}
+  }
+
+  run.has_parties = each(false, true)
+  for step in busy_steps(seed) {
+    run.play(step)
+    if step is :call(from, to, _) and rng.chance(0.3) {
+      level = if rng.chance(0.5) { from } else { to }
+      for _ in 0..rng.below(4) { run.tick() }
+      run.play(:lock(level))
+      if rng.chance(0.8) { run.play(:unlock(level)) }
+    }
+  }
+
+  run.play(:release(0))
+  run.tick_until(now => now.model.is_empty())
+}
+
+// A lock can leave a car with callers for the other direction only, just as it opens for the first.
+test "a car keeps its way when a lock takes its callers at the last moment" (seed: u32) {
+  set_time_limit(120s)
+  var run = Run(Shape { ..small_block, height: 5, starts: [0] }, is_jostled: false)
+  var rng = random.new(seed ^ 1)
+  has_marks = each(false, true)
+  if has_marks { run.give_marks(seed) } else { run.vary_connections(seed) }
+  for _ in 0..20 {
+    for _ in 0..rng.between(1, 3) { run.call(rng.between(2, 4), rng.between(1, 5), 1) }
+    run.play(:pass(rng.between(1, 4)))
+    if has_marks and rng.chance(0.5) {
+      run.cut_off(0, rng.between(1, 6), rng.between(1, 10), is_noticed: rng.chance(0.2))
+    }
+
+    level: Level = rng.below(5)
+    run.play(:lock(level))
+    run.play(:unlock(level))
+    run.tick_until(now => now.model.is_empty())
+
+    // Without marks, the next calls could race the stale stop's direction, as NOTES.md explains.
+    if not has_marks { run.tick_until(now => now.model.cabs[0].has_no_stop_left()) }
   }
 }
 

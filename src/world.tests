@@ -12,6 +12,7 @@ pub data Person {
   places: Int,
   called_at: Duration,
   car: Text? = none,
+  answered_at: Duration = 0s,
   is_unnoticed: Bool = false,     // whether the dispatcher has treated them as waiting while aboard
   was_crowded_out: Bool = false,  // whether a party has found no room since its last answer
 }
@@ -74,6 +75,10 @@ fn Cab.change_mark(edit self) {
 
 pub fn Cab.has_stale_stop(self) -> Bool {
   @motion == 0 and @stop is some(floor) and floor != @floor and @stop_mark != @mark
+}
+
+pub fn Cab.has_no_stop_left(self) -> Bool {
+  @motion == 0 and @open_ticks == 0 and @stop is none and @owed_lantern is none
 }
 
 fn Cab.obey(edit self, words: [Str]) {
@@ -236,6 +241,7 @@ fn World.answer(edit self, caller: Person, answer: [Str]) {
   at = @waiting.find_where(person => person.ticket == caller.ticket) else return
   expect @waiting[at].places == caller.places
   @waiting[at].was_crowded_out = false
+  @waiting[at].answered_at = @now
   match answer {
     ["take", car] => {
       expect not @is_overtaking(@waiting[at], car)
