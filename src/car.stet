@@ -299,10 +299,12 @@ pub fn Car.observe(edit self, report: Report, now: Duration) {
       or (@unconfirmed.has(trip) and not (report.floor == trip.from and report.has_open_doors()))
   }
 
-  // So does a caller whose time has run out, for as long as it may open for them.
+  // So does a caller whose time has run out, for as long as it may open for them. After a lock, it
+  // doesn't open for them if it's still on its way there for others.
   claim every trip in old @lapsed {
     @serves(trip.to)
-      or (@lapsed.has(trip) == @has_invited(trip)
+      or (@lapsed.has(trip)
+          == (@has_invited(trip) and not ((old @locked_out).has(trip) and @is_on_its_way_to(trip)))
         and not (report.floor == trip.from and report.has_open_doors()))
   }
 
@@ -339,7 +341,7 @@ pub fn Car.observe(edit self, report: Report, now: Duration) {
   @is_online = true
   if @confirmed_by is none and not @unconfirmed.is_empty() { @confirmed_by = now + max_round_trip }
   if report.mark is not none { @expire_invitations(now) }
-  @lapsed = @lapsed.filter(trip => @has_invited(trip) and not picked_up.has(trip))
+  @lapsed = @lapsed.filter(trip => @may_open_for(trip) and not picked_up.has(trip))
   @locked_out = @locked_out.filter(trip => @doubts().has(trip))
 
   if report.has_open_doors() {
@@ -367,6 +369,17 @@ fn Car.may_have_picked_up(self, floor: Floor, next: Report) -> Bool {
 }
 
 fn Car.has_invited(self, trip: Trip) -> Bool { @invitations.has(trip.from, trip.direction()) }
+
+// A stop that stands for other callers is never replaced, so it can't be what ends a lock's doubt.
+fn Car.may_open_for(self, trip: Trip) -> Bool {
+  @has_invited(trip) and not (@locked_out.has(trip) and @is_on_its_way_to(trip))
+}
+
+// Returns whether its latest command is for this pickup, and it has yet to come to rest there.
+fn Car.is_on_its_way_to(self, trip: Trip) -> Bool {
+  @invitations.current == Invitation { floor: trip.from, way: trip.direction() }
+    and (@report.floor != trip.from or @report.activity is :moving(_))
+}
 
 // A dead connection may go unnoticed, so for a car that gives marks, only a report shows that it
 // has heard its latest command. For any other, time is enough.

@@ -1306,3 +1306,33 @@ test "a party that a lock cancels holds back no more calls, and counts for each 
   _ = tower.lock(7, 16m)
   expect tower.said() == "1: canceled, 2: A, A to 12 down" and tower.totals() == "all 0 - - 6"
 }
+
+test "a car that picks up others there in good time doesn't go to the locked floor" {
+  mark: Mark? = each(none, 0)
+  var tower = tower_with([9])
+  tower.at(a, 9, :closed, mark: mark)
+  for to in [7, 12] { tower.key_in(1, to) }
+  _ = tower.lock(7, 0s)
+  if each(false, true) { _ = tower.unlock(7, 0s) }
+  tower.check_deadlines(3s)
+  tower.at(a, 8, :moving(:down), now: 4s, mark: mark)
+  tower.at(a, 1, :open, now: 20s, mark: mark)
+  expect tower.cars[a].drop_offs == [12]
+}
+
+test "but one with marks does, until a report has shown that it wasn't there yet" {
+  var tower = tower_with([2])
+  tower.at(a, 2, :closed, mark: 0)
+  for to in [7, 12] { tower.key_in(3, to) }
+  _ = tower.lock(7, 0s)
+  tower.check_deadlines(3s)
+  if each(false, true) {
+    tower.lose_contact(a, 20s)
+    tower.at(a, 3, :closed, 70, now: 20s, mark: 2)
+  } else {
+    tower.at(a, 3, :closed, now: 4s, mark: 1)
+    tower.at(a, 3, :open, now: 5s, mark: 2)
+  }
+
+  expect tower.cars[a].drop_offs.has(7)
+}
