@@ -59,7 +59,7 @@ pub type Tower {
   }
   // A call is canceled only by a shutdown or a lock on one of its own floors. While there's such a
   // lock, its keypad is never told to take a car.
-  claim every method { @respects_locks_since(old @notices.history.size) }
+  claim every method { @respects_locks_since(old @notices.history) }
   // Every event leaves the tower settled.
   claim every pub method {
     if (old self).is_settled() { @is_settled() }
@@ -121,13 +121,24 @@ spec fn Tower.bars(self, trip: Trip) -> Bool {
   @locked_floors.has(trip.from) or @locked_floors.has(trip.to)
 }
 
-spec fn Tower.respects_locks_since(self, start: Size) -> Bool {
-  start <= @notices.history.size and every at in start..@notices.history.size {
-    match @notices.history[at] {
-      :take_car(call, _) => not @bars(call.trip)
-      :canceled(call) => @is_shutting_down or @bars(call.trip)
-      :wait(_) | :command(_, _) => true
-    }
+// The notices that came before are still there, and each one since then is allowed.
+spec fn Tower.respects_locks_since(self, before: [Notice]) -> Bool {
+  before.size <= @notices.history.size and every at, notice in @notices.history {
+    if at < before.size { notice == before[at] } else { @allows(notice) }
+  }
+}
+
+spec fn Tower.allows(self, notice: Notice) -> Bool {
+  match notice {
+    :take_car(call, _) => not @bars(call.trip)
+    :canceled(call) => @is_shutting_down or @bars(call.trip)
+    :wait(_) | :command(_, _) => true
+  }
+}
+
+spec fn Tower.keeps(self, was: Request) -> Bool {
+  any request in @waiting.requests {
+    request.call == was.call and (was.car() is none or request.car() == was.car())
   }
 }
 
@@ -270,6 +281,24 @@ pub fn Tower.lock(edit self, floor: Floor, now: Duration) -> Bool {
     @locked_floors.has(each) == (each == floor or (old @locked_floors).has(each))
   }
 
+  // A call between two other floors is never canceled, and keeps its car if it has one.
+  claim every was in old @waiting.requests {
+    if (old self).is_settled() and was.call.trip.from != floor and was.call.trip.to != floor {
+      @keeps(was)
+    }
+  }
+
+  // Any other is told that it's canceled, unless its caller is boarding.
+  claim every was in old @waiting.requests {
+    if was.call.trip.from == floor or was.call.trip.to == floor {
+      if was.stage is :boarding(_, _, _) {
+        @keeps(was)
+      } else {
+        @has_canceled(was.call) and not @waiting.lists(was.call)
+      }
+    }
+  }
+
   is_change = not @locked_floors.has(floor)
   @locked_floors.add(floor)
   @dispatch(now)
@@ -376,6 +405,14 @@ fn Tower.dispatch(edit self, now: Duration) {
   claim @is_shutting_down == old @is_shutting_down
     and @waiting.last_ticket == old @waiting.last_ticket
   claim every was in old @waiting.requests { @waiting.lists(was.call) or @has_canceled(was.call) }
+  claim every was in old @waiting.requests {
+    if was.stage is not :boarding(_, _, _) and (@is_shutting_down or @bars(was.call.trip)) {
+      not @waiting.lists(was.call)
+    } else {
+      @keeps(was)
+    }
+  }
+
   claim every request: Request {
     if (old self).carries(request) { @carries(request) }
   }
@@ -439,6 +476,12 @@ fn Tower.cancel_calls(edit self) {
 
 // Any event may need this, since someone who was boarding at the lock may not have got in.
 fn Tower.cancel_locked_calls(edit self, now: Duration) {
+  claim @waiting.requests == (old @waiting.requests).filter(
+    request => request.stage is :boarding(_, _, _) or not @bars(request.call.trip)
+  )
+  claim every was in old @waiting.requests { @waiting.lists(was.call) or @has_canceled(was.call) }
+  claim every id, was in old @cars { @keeps_riders(id, was) }
+
   if @locked_floors.is_empty() { return }
   for id in 0..@cars.size {
     trips = @waiting.pickups(id).filter(trip => trip.touches(@locked_floors))
@@ -450,6 +493,10 @@ fn Tower.cancel_locked_calls(edit self, now: Duration) {
 }
 
 fn Tower.assign_calls(edit self) {
+  proved require every request in @waiting.requests {
+    request.stage is :boarding(_, _, _) or not @bars(request.call.trip)
+  }
+
   // A call that has a car keeps it.
   claim @waiting.requests.size == old @waiting.requests.size
   claim every at, was in old @waiting.requests {

@@ -251,6 +251,7 @@ pub fn Waiting.cancel_unless_boarding(edit self, is_off: fn(Trip) -> Bool) -> Li
   claim @requests
     == (old @requests).filter(request => not request.is_waiting() or not is_off(request.call.trip))
   claim every request in old @requests { @requests.has(request) or result.has(request.call) }
+  claim every call in result { is_off(call.trip) }
   claim every call in result {
     every request in @requests { request.call.ticket != call.ticket }
   }
