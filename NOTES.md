@@ -91,7 +91,8 @@
 - Each address takes 4,096 connections, and closes any more at once. The system has to allow enough
   open files for all three, or a flood at one address can still keep devices from the others.
 - A connection is dropped if it leaves 1 MB unread, accepts nothing for 30 s, or sends an HTTP Host
-  header. A keypad's calls are still served after it disconnects.
+  header. A keypad's calls are still served after it disconnects. A `status` is over that 1 MB if more
+  than about 45,000 floors are locked.
 - The last car in service may be reserved for movers. Calls then wait for a car.
 - A lock cancels the calls to or from its floor that are still waiting, with or without a car, oldest
   first. The report counts them on the floor that they called from. Unlocking brings none back.
