@@ -69,6 +69,8 @@
   a dead connection may go unnoticed. Until then, or while it rests at a withdrawn pickup, those
   callers' floors are served in the same way. Nothing waits any longer for that. If it may have taken
   on callers for both directions, it goes on the way that it came.
+- If a lock cancels a call while its car is at that pickup or is to stop there next, the caller may take
+  1.5 s to hear. If the car is told to show their direction there by then, they're in doubt too.
 - If a lock cancels a call and its car still has that stop to make for others, the doubt ends once the
   3 s are over and, with marks, the car has then reported that it isn't at rest there.
 - A car without marks also keeps the way that it came, if a lock has canceled a caller who may have got

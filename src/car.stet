@@ -74,6 +74,8 @@ pub type Car {
   lapsed: List<Trip> = [],
   // The doubts that a lock has caused. Unlike the others, they arise while it stays in service.
   locked_out: List<Trip> = [],
+  // Calls that a lock canceled before it had invited them, and by when their callers will know.
+  unaware: List<(Trip, Duration)> = [],
   deadline: Duration? = none,  // when it will count as stalled
   is_stalled: Bool = false,
   pub readonly movers_floor: Floor? = none,  // where the movers want it, if it's reserved
@@ -440,6 +442,21 @@ pub fn Car.withdraw(edit self, pickups: [Trip], now: Duration, is_for_lock: Bool
   // If it owes a report, the time runs from that, in case its connection is dead.
   owes_report = @is_silent() or @report.activity is :moving(_)
   @confirmed_by = if owes_report { none } else { now + max_round_trip }
+}
+
+// A lock has canceled these calls. Until their callers hear that, they may still take an invitation
+// that's meant for others, if the car is at their floor or about to stop there.
+pub fn Car.note_canceled(edit self, pickups: [Trip], now: Duration) {
+  @unaware.retain(((_, heard_by)) => now <= heard_by)
+  for trip in pickups {
+    is_near = @report.floor == trip.from
+      or (@last_command is some(:stop(floor, _, _)) and floor == trip.from)
+    if is_near and not @has_invited(trip) { @unaware.push((trip, now + max_round_trip / 2)) }
+  }
+}
+
+pub fn Car.unaware_callers(self, now: Duration) -> List<Trip> {
+  @unaware.filter_map(((trip, heard_by)) => if now <= heard_by { trip } else { none })
 }
 
 // Sees that the car stops at these people's floors, though they may not have got in.

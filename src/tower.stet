@@ -455,7 +455,13 @@ fn Tower.steer(edit self, id: CarId, now: Duration) {
 
   if not @is_shutting_down { @cars[id].start_movers_trip() }
   pickups = @waiting.pickups(id)
-  if @cars[id].steer(pickups, now) is some(command) { @notices.push(:command(id, command)) }
+  if @cars[id].steer(pickups, now) is some(command) {
+    @notices.push(:command(id, command))
+
+    // It may invite someone who has yet to hear that a lock has canceled their call.
+    unaware = @cars[id].unaware_callers(now)
+    @cars[id].withdraw(unaware, now, is_for_lock: true)
+  }
 
   // Someone who is sent to an open car may step in before it reports again.
   car = @cars[id]
@@ -486,6 +492,7 @@ fn Tower.cancel_locked_calls(edit self, now: Duration) {
   for id in 0..@cars.size {
     trips = @waiting.pickups(id).filter(trip => trip.touches(@locked_floors))
     @cars[id].withdraw(trips, now, is_for_lock: true)
+    @cars[id].note_canceled(trips, now)
   }
 
   canceled = @waiting.cancel_unless_boarding(trip => trip.touches(@locked_floors))

@@ -1336,3 +1336,35 @@ test "but one with marks does, until a report has shown that it wasn't there yet
 
   expect tower.cars[a].drop_offs.has(7)
 }
+
+// Returns a tower whose car has just let someone out at floor 3. It's to go on up for a caller for
+// floor 1, and so hasn't invited another who is waiting here.
+fn tower_passing_caller() -> Tower {
+  var tower = tower_with([2])
+  for (from, to) in [(2, 3), (4, 1), (3, 1)] { tower.key_in(from, to) }
+  tower.at(a, 2, :open)
+  tower.at(a, 3, :open)
+  expect tower.said().ends_with("A to 4 down")
+  tower
+}
+
+test "someone who hasn't heard of their cancellation may take a stop that the lock brings about" {
+  var tower = tower_passing_caller()
+  tower.key_in(3, 2)
+  _ = tower.lock(1, 0s)
+  expect tower.said() == "4: A, 2: canceled, 3: canceled, A to 3 down"
+  tower.at(a, 3, :open, 170, now: 2s)
+  expect tower.cars[a].drop_offs == [2, 1]
+}
+
+test "or one for a new caller, for as long as the keypad's line may take" {
+  (called_at, floors) = each((1500ms, "[2, 1]"), (1500ms + 1us, "[2]"))
+  var tower = tower_passing_caller()
+  _ = tower.lock(1, 0s)
+  tower.at(a, 3, :open, now: 1s)
+  expect tower.cars[a].drop_offs.is_empty()
+  expect tower.cars[a].unconfirmed == [Trip { from: 4, to: 1 }]
+  tower.key_in(3, 2, now: called_at)
+  tower.at(a, 3, :open, 170, now: 3s)
+  expect "{tower.cars[a].drop_offs}" == floors
+}
