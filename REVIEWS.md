@@ -77,3 +77,104 @@ README.md or NOTES.md names each of these. I tried them, and each could hurt som
 - **A keypad that keeps reconnecting locks out the building.** After 20 connections of 100 calls each,
   another keypad's call is refused.
 - With 50,000 floors locked, `status` gets its connection closed. No real tower comes near that.
+
+## 2027-01-09, at d395bbc
+I looked where the review above didn't: long rushes with several cars, cars that share a connection,
+a lock on a stalled car, a reservation that's released, basements, bad options, the limit on open files,
+and dropping 20 cars at once at the quota. I also ran the dispatcher's logic through 20,000 random days
+in a model building of my own, with cars of 100 to 1,600 kg, drifting scales and blocked doors. Nothing
+panicked. In the 12,000 of those days on which people got in by turn, cars had 150 kg or more and no
+scale read over 3 kg light, nobody was forgotten. The wrong-way rides that I read were like bugs 1 and 2,
+or were exceptions that NOTES.md gives.
+
+Each bug and gap below was seen in the built program, with 630 kg. The numbers go on from above.
+
+### Bug 3: with two or more cars, a caller on a low floor is passed by for as long as a rush lasts
+Use cars A and B, and floors 1 to 10. Each car obeys its commands, at about 2 s a floor. "Six calls" is
+`call 10 1` six times.
+
+| Sent | Answer |
+|-|-|
+| `A at 1 load 0 closed`, six calls, `call 2 1`, `B at 1 load 0 closed` | `ticket 7 from 2 to 1 take A` |
+| A goes up. `A at 10 load 0 open`, and six calls | The six are given B |
+| `A at 10 load 600 open`, then `closed` | `ticket 7 from 2 to 1 take B` |
+| A goes down and empties, while B goes up. `B at 10 load 0 open`, and six calls | The six are given A |
+| `B at 10 load 600 open`, then `closed` | **`ticket 7 from 2 to 1 take A`** |
+| Repeat the last four rows, in which each car takes about 22 s to go up or down | |
+
+**Right answer:** a car fetches ticket 7 after a few minutes, ahead of much newer calls. By rule 2 a call
+is never forgotten, and the 3-minute rule is there so that a rush above someone's floor can't fill every
+car before it reaches them. With one car it works: a like rush held that caller up for under 5 minutes.
+
+**What it did:** it told ticket 7 to change cars 36 times in 13 minutes, and never stopped at floor 2.
+An empty car left floor 1 and passed them every 22 s. Meanwhile 216 others were picked up, each within 22 s.
+
+It needs no script. My model building drove the built program in real time, with marks:
+
+| Cars | People | The caller on floor 2 | Everyone else |
+|-|-|-|-|
+| 2 | 100 kg each, about 9 waiting at a time | Still waiting when I stopped, after 30 minutes | 432 picked up, each within 49 s |
+| 3 | 100 kg each, six every 19.4 s | The same | 570 picked up, each within 23 s |
+| 2 | 90 kg each, seven every 25.5 s | Got in after 18 minutes | Each got in within 44 s |
+
+With a simulated clock, the first two were still waiting after 4 hours. That took people of 100 kg. With
+people of 70 or 80 kg, the wait ended, but could be 10 minutes when nobody else's was over 90 s.
+
+### Bug 4: when a shared connection drops, an empty car gains a rider, and a shutdown never ends
+Cars A and B are on one connection, with floors 1 to 20.
+
+| Sent | Answer |
+|-|-|
+| `A at 9 load 0 closed mark 1`, `call 1 5`, `A at 9 load 0 down mark 1` | `take A`, `A stop 1 up mark 1` |
+| `B at 1 load 0 open mark 1` | `B idle` |
+| Close the cars' connection | **`ticket 1 from 1 to 5 take B`**, and then `wait` |
+| SIGTERM | **`car B has yet to stop at [5]`** in the log |
+
+**Right answer:** only `wait`, since B's connection is the one that was just seen to close. B is empty, and
+was never sent a stop. By NOTES.md, the wait for a car that was only on its way to a pickup ends 30 s into
+the shutdown. That's what happens if B has its own connection, and it's closed first.
+
+**What it did:** it was still running after 60 s, and took Ctrl-C to end. Without the shutdown, B is sent
+`B stop 5 mark 1` for nobody when it's back. With four cars at rest, one drop told a keypad `take C`,
+`take D` and `wait` in a burst.
+
+### Bug 5: a stalled car is still sent to a locked floor, for a call that the lock canceled
+Use one car A, and floors 1 to 20.
+
+| Sent | Answer |
+|-|-|
+| `A at 7 load 0 closed mark 1`, `call 7 1` | `take A`, `A stop 7 down mark 1` |
+| Its doors stick for 30 s | `wait`, `A stop 7 mark 1` |
+| `lock 7` | `ticket 1 from 7 to 1 canceled`, and **nothing for A** |
+
+**Right answer:** A is no longer told to open at 7. The ticket says that cars are no longer sent for
+canceled calls. README.md allows a stop at a locked floor only for the movers, or for someone who may be
+aboard and going there. Neither it nor NOTES.md says that a stalled car keeps its stop.
+
+**What it did:** it left `A stop 7` standing, so A opens at the locked floor as soon as it's mended. If A
+stalls at 6 and reports a new mark after the lock, it's sent `A stop 7 mark 2` afresh.
+
+### More on bug 2
+The car needn't rest at the pickup. Send `A at 2 load 0 open mark 1`, `call 3 7`, `lock 7`, and 2 s later
+`A at 2 load 0 closed mark 1`. After 60 s, send `call 3 1` and `A at 2 load 0 up mark 1`, and 4 s later
+`A at 3 load 0 open mark 2`. It's told `A stop 7 mark 2`, though it was never at 3 before.
+
+### More known gaps, for the owner to decide
+README.md or NOTES.md names or implies each of these. I tried them, and each could hurt someone.
+
+- **A restart shuts riders in.** `A at 5 load 140 up` is answered `A idle`, so it rests with its doors
+  closed until someone else calls. The office hears only that it's in service.
+- **A forgotten caller can be shut in too.** Their keypad's last word is `take A`, so they may get in the
+  next time that it shows their direction. Their floor is then passed, and A idles with them inside.
+- **A blocked door can split a party.** After `call 1 12 for 4`, one person of 70 kg gets into A and the
+  door is blocked. The party is told `take B`, and A leaves with that one person.
+- **The first car back gets every waiting call.** Four cars reconnected in one packet. A, at floor 1, got
+  all five calls, while the other three idled at floors that had callers.
+- **A keypad that reconnects never hears of a change of car.** The new car opens, leaves empty, and the
+  caller counts as picked up.
+- **The report overstates waits when cars fill.** Those who got in but weren't counted go on "waiting". In
+  the 90 kg rush above, it gave floor 10 a mean of 107 s and a longest of 243 s. Nobody there waited over 44 s.
+- **A car with 540 kg left in it shuttles for ever** after one `call 1 2` for which nobody shows up.
+- **`release` doesn't call off a movers' trip.** After `reserve A 7`, `release A` and `lock 7`, A hasn't
+  moved. It then takes a resident who is going from 1 to 12, and opens at 7 on the way.
+- **With the usual limit of 1,024 open files,** 1,100 idle keypad connections keep a car from connecting.
