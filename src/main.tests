@@ -513,6 +513,27 @@ test "a car can be reserved for a locked floor" with scenarios {
   })
 }
 
+test "a car that has riders at a restart lets them out where it comes to rest" with scenarios {
+  with_options("A B", _ => {
+    var cars = Device(car_port)
+    cars.expect_reply("A at 5 load 140 up mark 3", ["A idle"])
+    cars.expect_reply("A at 6 load 140 closed mark 4", ["A stop 6 mark 4"])
+    cars.expect_reply("A at 6 load 140 open mark 5", ["A idle"])
+    cars.expect_reply("A at 6 load 140 closed mark 5", [])
+    cars.expect_reply("B at 9 load 19 closed", ["B idle"])
+  })
+}
+
+test "it does so even at a locked floor, and a shutdown doesn't wait for that" with scenarios {
+  with_options("A B", process => {
+    var b = Device(car_port)
+    lock_floor(9)
+    b.expect_reply("B at 9 load 20 closed", ["B stop 9"])
+    process.signal(:term)
+    expect process.wait_for_exit(5s) == 0
+  })
+}
+
 test "a web page can't reserve a car" with scenarios {
   with_dispatcher(_ => {
     var a = resting_car("A", 1)
