@@ -62,6 +62,7 @@ pub type Car {
   // The same, but without the floors that are only served in case someone got in.
   pub readonly places_held: List<Floor> = [],
   has_opened_here: Bool = false,
+  has_ever_opened: Bool = false,                  // since the dispatcher started
   pub readonly has_earlier_riders: Bool = false,  // whether anyone may have stayed in as it opened
   load_before_boarding: Kilograms = 0,
   places_invited: Int = 0,  // in the boarding that's going on
@@ -121,6 +122,7 @@ pub type Car {
   claim @is_online or @invitations.commanded_at is none
   claim every method except [steer] { @last_command is none or @last_command == old @last_command }
   claim every method except [reserve, release] { @movers_floor == old @movers_floor }
+  claim every method except [observe] { @has_ever_opened == old @has_ever_opened }
 
 spec fn Car.is_ahead(self, floor: Floor) -> Bool {
   if @heading is :up { floor > @report.floor } else { floor < @report.floor }
@@ -134,10 +136,15 @@ pub spec fn Car.serves(self, floor: Floor) -> Bool {
 // If it's online it has a command, which is a stop if it's at rest with riders. That stop is
 // neither behind it nor beyond a rider's floor, while that floor is ahead. It isn't one that a
 // moving car would ignore, and a car that has come to rest at a rider's floor is to open there.
-// A stop bears the mark of the latest report, or none if that had none.
+// A stop bears the mark of the latest report, or none if that had none. Nor is it left closed on
+// people who got in before the dispatcher started.
 pub spec fn Car.is_steered(self) -> Bool {
   if not @is_online { return true }
   if @last_command is some(:stop(_, _, mark)) and mark != @report.mark { return false }
+  if @report.activity is :closed and @report.load >= 20 and not @has_ever_opened {
+    if @last_command is not some(:stop(_, _, _)) { return false }
+  }
+
   match @last_command {
     none => false
     some(:stop(stop, _, _)) => every floor in @drop_offs {
@@ -166,7 +173,11 @@ pub spec fn Car.waits_for(self, pickups: [Trip]) -> Bool {
 }
 
 // A new car is offline until its first report.
-pub fn Car.new(capacity: Capacity) -> Car { Car { capacity, invitations: Invitations() } }
+pub fn Car.new(capacity: Capacity) -> Car {
+  claim not result.has_ever_opened
+
+  Car { capacity, invitations: Invitations() }
+}
 
 pub fn Car.condition(self) -> Condition {
   if not @is_online { return :offline }
@@ -273,6 +284,7 @@ pub fn Car.plan(self, take pickups: List<Trip>) -> Plan {
 
 pub fn Car.observe(edit self, report: Report, now: Duration) {
   claim @report == report
+  claim @has_ever_opened == (old @has_ever_opened or report.activity is :open | :blocked)
 
   // A rider is only taken to have arrived when the doors are open at their floor.
   claim every floor in old @drop_offs {
@@ -348,6 +360,7 @@ pub fn Car.observe(edit self, report: Report, now: Duration) {
 
   if report.has_open_doors() {
     @has_opened_here = true
+    @has_ever_opened = true
     @drop_offs.retain(floor => floor != report.floor)
     @places_held.retain(floor => floor != report.floor)
 
