@@ -5,8 +5,9 @@ import ./floors { Direction, Floor, Trip, count_places, destinations }
 import ./invitations { Invitation, Invitations, max_round_trip }
 import ./route { Position }
 
-pub const person_kg = 75  // This is the standard passenger by which elevators are rated.
-const patience = 30s      // how long a car with something to do may stay at one floor
+pub const person_kg = 75   // This is the standard passenger by which elevators are rated.
+const least_rider_kg = 20  // A lighter load is taken for a scale that has drifted.
+const patience = 30s       // how long a car with something to do may stay at one floor
 
 pub type Kilograms = Int where 0 <= it <= 2_147_483_647
 pub type Capacity = Int where person_kg <= it <= 2_147_483_647
@@ -696,5 +697,10 @@ fn Car.command_without_work(self) -> Command {
     return @stop_at(floor, none)
   }
 
-  :idle
+  if @may_hold_strangers() { @stop_at(@report.floor, none) } else { :idle }
+}
+
+// Returns whether it rests closed on people who got in before the dispatcher started.
+fn Car.may_hold_strangers(self) -> Bool {
+  @report.activity is :closed and @report.load >= least_rider_kg and not @has_ever_opened
 }

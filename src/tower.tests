@@ -995,7 +995,7 @@ test "a car has a place for each 75 kg to spare, and for each of its riders" {
   var tower = tower_with([1], 630)
   tower.at(a, 1, :closed, load)
   tower.key_in(3, 9, places: 6)
-  expect tower.said() == answer
+  expect tower.said() == "A to 1, {answer}"
 
   // Its two riders get out before the party's floor.
   tower = tower_with([1], 630)
@@ -1035,7 +1035,7 @@ test "a party keeps its places until it has been picked up" {
   tower.at(a, 1, :closed, 300)
   tower.key_in(3, 9, places: 4)
   tower.key_in(3, 9)
-  expect tower.said() == "1: A, A to 3 up, 2: wait"
+  expect tower.said() == "A to 1, 1: A, A to 3 up, 2: wait"
 
   // Its weight doesn't show at first. It then turns out to be light.
   tower.at(a, 3, :open, 300)
@@ -1181,7 +1181,7 @@ test "a party that no car is large enough for doesn't bring the building to a ha
   tower.at(a, 1, :closed, 200)
   tower.key_in(3, 9, places: 6)
   tower.key_in(12, 1, now: 24h)
-  expect tower.said() == "A idle, 1: wait, 2: A, A to 12 down"
+  expect tower.said() == "A to 1, 1: wait, 2: A, A to 12 down"
 }
 
 test "whoever may have got in during a silence counts as a rider from an earlier stop" {
@@ -1367,4 +1367,16 @@ test "or one for a new caller, for as long as the keypad's line may take" {
   tower.key_in(3, 2, now: called_at)
   tower.at(a, 3, :open, 170, now: 3s)
   expect "{tower.cars[a].drop_offs}" == floors
+}
+
+test "a car that may have riders from before a restart takes calls, and opens if it loses them" {
+  var tower = Tower(1, 630)
+  tower.at(a, 6, :closed, 140)
+  tower.key_in(9, 1)
+  tower.at(a, 7, :moving(:up), 140)
+  _ = tower.lock(9, 0s)
+  tower.at(a, 8, :closed, 140)
+  tower.at(a, 8, each(:open, :blocked), 140)
+  tower.at(a, 8, :closed, 140)
+  expect tower.said() == "A to 6, 1: A, A to 9 down, 1: canceled, A idle, A to 8, A idle"
 }
