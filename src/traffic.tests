@@ -602,6 +602,46 @@ test "a caller on a low floor isn't passed by for as long as a rush above lasts"
   }
 }
 
+// Lets a tick pass. Each time that a car opens where the rush starts, this many more people call.
+fn Run.rush(edit self, trip: Trip, people: Int) {
+  were_open = @model.cabs.map(cab => cab.open_ticks > 0)
+  @tick()
+  for shaft, was_open in were_open {
+    cab = @model.cabs[shaft]
+    if cab.floor == trip.from and cab.open_ticks > 0 and not was_open {
+      @call(trip.from, trip.to, people)
+    }
+  }
+
+  @deliver()
+}
+
+fn Run.is_waiting(self, ticket: Int) -> Bool {
+  @model.waiting.any(person => person.ticket == ticket)
+}
+
+test "nor are they when two cars take turns to fill up above them" {
+  shape = Shape { basements: 0, height: 10, capacity_kg: 630, starts: [0, 0] }
+  var run = Run(shape, is_jostled: false)
+  run.model.kg_each = 100
+  for edit cab in run.model.cabs { cab.is_prompt = true }  // 2 s a floor, and 4 s a stop
+
+  // B joins in once A has all of the first calls.
+  run.tower.lose_contact(1, run.model.now)
+  run.call(10, 1, people: 6)
+  run.call(2, 1, people: 1)
+  run.deliver()
+  expect run.model.waiting[6].car == "A"
+
+  deadline = run.model.now + 6m
+  while run.is_waiting(7) {
+    expect run.model.now < deadline
+    run.rush(Trip { from: 10, to: 1 }, people: 6)
+  }
+
+  run.tick_until(now => now.model.is_empty())
+}
+
 // Repeats these trips whenever under `crowd` people are waiting, and lets a tick pass.
 fn Run.feed(edit self, stream: [Trip], crowd: Int) {
   while @model.waiting.size < crowd {

@@ -11,6 +11,7 @@ pub data Person {
   to: Int,
   places: Int,
   called_at: Duration,
+  kg_each: Int? = none,  // if it doesn't go by their ticket
   car: Text? = none,
   answered_at: Duration = 0s,
   is_unnoticed: Bool = false,     // whether the dispatcher has treated them as waiting while aboard
@@ -18,6 +19,7 @@ pub data Person {
 }
 
 pub fn Person.kg(self) -> Int {
+  if @kg_each is some(kg) { return @places * kg }
   if @places > 1 { return @places * [75, 100, 60, 75, 20, 85, 70][@ticket % 7] }
   [100, 100, 100, 45, 70, 85, 60][@ticket % 7]
 }
@@ -52,6 +54,7 @@ pub data Cab {
   is_jostled: Bool = false,   // whether the last of them push in first
   is_brisk: Bool = false,     // whether they step in as soon as the doors open
   is_cautious: Bool = false,  // whether they stop at someone who would overload it
+  is_prompt: Bool = false,    // whether it opens as it arrives, and they step in as it leaves
 }
 
 fn Cab.load(self) -> Int { @riders.sum(rider => rider.kg()) }
@@ -105,20 +108,26 @@ fn Cab.tick(edit self, edit waiting: List<Person>) {
     @stuck_ticks -= 1
   } else if @motion != 0 {
     @move()
+    if @is_prompt and @stop == @floor { @open() }
   } else if @stop == @floor {
     @open()
     if @is_brisk and not @is_blocked { @let_in(edit waiting) }
   } else if @open_ticks > 0 {
-    if not @is_blocked { @let_in(edit waiting) }
+    if not @is_blocked and (@open_ticks == 1 or not @is_prompt) { @let_in(edit waiting) }
     if @open_ticks > 1 or not @is_held { @open_ticks -= 1 }
     if @open_ticks <= 1 { @is_blocked = false }
+    if @is_prompt and @open_ticks == 0 { @set_off() }
   } else if @owed_lantern.take() is some(lantern) {
     @open_before_leaving(lantern, ticks: 2)
   } else if is_reopened {
     @open_before_leaving("", ticks: 3)
-  } else if @stop is some(floor) and not @has_stale_stop() {
-    @motion = (floor - @floor).sign()
+  } else {
+    @set_off()
   }
+}
+
+fn Cab.set_off(edit self) {
+  if @stop is some(floor) and not @has_stale_stop() { @motion = (floor - @floor).sign() }
 }
 
 // Checks what it would do if it never heard another command.
@@ -189,6 +198,7 @@ pub data World {
   top_floor: Int,
   cabs: List<Cab>,
   waiting: List<Person> = [],
+  kg_each: Int? = none,  // if everyone weighs the same
   tickets: Int = 0,
   people: Int = 0,
   now: Duration = 0s,
@@ -214,6 +224,7 @@ pub fn World.hear(edit self, line: Str) {
       to: number(to),
       places,
       called_at: @now,
+      kg_each: @kg_each,
     }
 
     @answer(caller, words[if places > 1 { 8 } else { 6 }..])
