@@ -642,6 +642,38 @@ test "nor are they when two cars take turns to fill up above them" {
   run.tick_until(now => now.model.is_empty())
 }
 
+// Each car leaves full, or with just too little room for a heavier caller.
+test "no rush keeps a caller on its way waiting for ever, however many cars there are" (seed: u32) {
+  set_time_limit(120s)
+  var rng = random.new(seed)
+  height = rng.between(3, 14)
+  people = rng.between(3, 6)
+  (kg, spare_kg) = each((100, 30), (90, 80), (70, 40))
+  starts: List<Level> = List.filled_by(rng.between(1, 5), _ => rng.below(height))
+  shape = Shape { basements: 0, height, capacity_kg: people * kg + spare_kg, starts }
+  var run = Run(shape, is_jostled: false)
+  is_prompt = rng.chance(0.7)
+  for edit cab in run.model.cabs {
+    cab.is_prompt = is_prompt
+    cab.is_cautious = true
+  }
+
+  crowd = if rng.chance(0.5) { Trip { from: height, to: 1 } } else { Trip { from: 1, to: height } }
+  run.model.kg_each = kg
+  run.call(crowd.from, crowd.to, people)
+  run.call(rng.between(2, height - 1), crowd.to, people: 1)
+  run.deliver()
+  run.model.waiting[people].kg_each = 100
+
+  deadline = run.model.now + 8m
+  while run.is_waiting(people + 1) {
+    expect run.model.now < deadline
+    run.rush(crowd, people)
+  }
+
+  run.tick_until(now => now.model.is_empty())
+}
+
 // Repeats these trips whenever under `crowd` people are waiting, and lets a tick pass.
 fn Run.feed(edit self, stream: [Trip], crowd: Int) {
   while @model.waiting.size < crowd {
