@@ -28,6 +28,7 @@
 12. A stream of smaller calls can't keep my party waiting for ever.
 13. While a floor is locked, no call to or from it is accepted or given a car.
 14. A lock never cancels my call between two other floors.
+15. A stream of newer calls can't keep me waiting for ever, however many cars there are.
 
 ## Other rules
 - In an estimate, a person's wait lasts until they reach their floor, so delays to riders count. It

@@ -6,6 +6,7 @@ pub const heavy_person_kg = 100
 pub data Outcome {
   places_invited: Int,    // of everyone who was boarding, latecomers included
   places_offered: Size?,  // how many of those got in or could have, or none if they all could
+  places_held: Size,      // by those who were boarding, and by earlier riders
   gained_kg: Int,
   spare_kg: Int?,  // if the car closed in service
   had_earlier_riders: Bool,

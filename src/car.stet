@@ -246,6 +246,7 @@ pub fn Car.end_boarding(edit self, had_earlier_riders: Bool) -> Outcome {
   Outcome {
     places_invited: replace(edit @places_invited, 0),
     places_offered: @places_offered(),
+    places_held: @places_held.size,
     gained_kg: @report.load - @load_before_boarding,
     spare_kg: if @takes_passengers() { @capacity - @report.load } else { none },
     had_earlier_riders,

@@ -55,24 +55,26 @@ pub spec fn has_room_for(car: Car, id: CarId, requests: [Request], call: Call) -
     }
 }
 
-// The call waits for a party that's over 15 minutes older, or over 3 if that has no car and the
-// call is in its way. A car is excused if it stands closed and empty, and is still too small.
-pub spec fn waits_for(car: Car, call: Call, party: Request) -> Bool {
-  trip = party.call.trip
-  newer_by = call.made_at - party.call.made_at
-  trip.places > 1
-    and not (car.report.activity is :closed
+// The call waits for any that is over 3 minutes older and has been displaced. It also waits for a
+// party that's over 15 minutes older, or over 3 if that has no car and the call is in its way. A
+// car is excused if it stands closed and empty, and is still too small for the party.
+pub spec fn waits_for(car: Car, call: Call, other: Request) -> Bool {
+  trip = other.call.trip
+  newer_by = call.made_at - other.call.made_at
+  if trip.places == 1 { return newer_by > 3m and other.is_displaced }
+  not (car.report.activity is :closed
       and car.drop_offs.is_empty()
       and car.place_count() < trip.places)
     and (newer_by > 15m
-      or (newer_by > 3m and party.car() is none and is_in_way(call.trip.from, call.trip.to, trip)))
+      or (newer_by > 3m and other.is_displaced)
+      or (newer_by > 3m and other.car() is none and is_in_way(call.trip.from, call.trip.to, trip)))
 }
 
 pub spec fn may_take(car: Car, id: CarId, requests: [Request], call: Call) -> Bool {
   opaque
   has_time_for(car, id, requests, call)
     and has_room_for(car, id, requests, call)
-    and every party in requests { not waits_for(car, call, party) }
+    and every other in requests { not waits_for(car, call, other) }
 }
 
 // After calls have been given out, each of the car's parties has room. If one was already its own
@@ -96,6 +98,7 @@ pub spec fn is_offer(before: [Request], after: [Request], at: Int) -> Bool {
     and after.size == before.size
     and after == before.with_item_at(at, after[at])
     and after[at].call == before[at].call
+    and after[at].is_displaced == before[at].is_displaced
     and before[at].car() is none
 }
 

@@ -186,6 +186,51 @@ test "a call that changes cars keeps its age, and may join much newer ones" {
   expect tower.said() == "1: B, 3: wait"
 }
 
+test "a call that has lost its car keeps much newer ones off every car, until it's picked up" {
+  var tower = tower_with([1, 60])
+  tower.key_in(3, 9, places: each(1, 2))
+  tower.at(a, 1, :blocked)
+  tower.at(a, 1, :closed)
+  expect tower.said() == "1: A, A to 3 up, 1: B, A idle, B to 3 up"
+  tower.key_in(2, 1, now: 3m)
+  tower.key_in(2, 1, now: 3m + 1us)
+  tower.at(b, 3, :open, now: 4m)
+  expect tower.said() == "2: A, A to 2 down, 3: wait, B to 9"
+  tower.at(b, 3, :closed, 100, now: 4m)
+  expect tower.said() == "3: A"
+}
+
+test "a caller who doesn't get in holds others back only if the car had someone else" {
+  has_rider = each(false, true)
+  var tower = tower_boarding([1], 540, has_rider)
+  tower.at(a, 6, :closed, 540)
+  tower.at(a, 2, :open, 540)
+  if has_rider { tower.at(a, 1, :open, 540) }
+  tower.at(a, 6, :open, 540, now: 4m)
+  _ = tower.said()
+  tower.key_in(9, 12, now: 4m)
+  expect tower.said() == if has_rider { "3: wait" } else { "3: A" }
+}
+
+test "callers who never show up for a heavy car don't bring the building to a halt" {
+  var tower = tower_with([1, 60], 630)
+  tower.at(a, 1, :blocked, 540)
+  tower.lose_contact(b, 0s)
+  tower.at(a, 1, :closed, 540)
+  for from in [1, 2] { tower.key_in(from, 3) }
+  tower.at(a, 1, :blocked, 540)
+  tower.at(a, 1, :closed, 540)
+  tower.at(b, 60, :closed)
+  tower.key_in(59, 60, now: 4m)
+  expect tower.said().ends_with("3: wait")
+  for floor in 1..=2 {
+    tower.at(a, floor, :open, 540, now: 4m)
+    tower.at(a, floor, :closed, 540, now: 4m)
+  }
+
+  expect tower.said().contains("3: B")
+}
+
 test "riders count toward the 100 people that a car may have to serve" {
   var tower = tower_with([1])
   for _ in 0..2 { tower.key_in(1, 2) }
@@ -1150,7 +1195,7 @@ test "a car that fills up before each turn doesn't keep a party waiting for ever
   // It goes to and fro between floors 1 and 2. As it empties, it has room for one before it has for
   // four, so those who are there are invited first.
   while tower.waiting.requests.any(request => request.is_boarding(a)) {
-    expect now < 20m
+    expect now < 4m
     tower.at(a, here, :closed, 600, now + 10s)
     now += 20s
     here = 3 - here
@@ -1158,7 +1203,7 @@ test "a car that fills up before each turn doesn't keep a party waiting for ever
     for load in [600, 500, 500, 0] { tower.at(a, here, :open, load, now) }
   }
 
-  expect now > 15m and tower.said().ends_with("7: A, A to 10 up")
+  expect now > 3m and tower.said().ends_with("7: A, A to 10 up")
 }
 
 test "a party holds back every call that is over 15 minutes newer, until it's picked up" {

@@ -1,6 +1,6 @@
 // The requests of people who aren't aboard yet, oldest first, and the car that each belongs to.
 import ./boarding { Outcome }
-import ./floors { Direction, Floor, Trip }
+import ./floors { Direction, Floor, Trip, count_places }
 import ./wait_times { WaitTimes }
 
 pub type CarId = Size  // a position in the tower's list of cars
@@ -16,7 +16,11 @@ pub type Stage =
   | boarding(CarId, since: Duration, is_late: Bool)  // If late, it was invited to an open car.
 
 // A request names its car, and no car lists its requests, so two cars can't share one.
-pub data Request { call: Call, stage: Stage }
+pub data Request {
+  call: Call,
+  stage: Stage,
+  is_displaced: Bool = false,  // whether it has lost a car, perhaps because of other callers
+}
 
 pub fn Request.car(self) -> CarId? {
   claim every id: CarId {
@@ -205,8 +209,15 @@ pub fn Waiting.unassign(edit self, car: CarId) {
     @requests[at] == was or (was.car() == car and @requests[at].stage is :unanswered)
   }
 
+  claim every at, was in old @requests {
+    if was.stage == :assigned(car) { @requests[at].is_displaced }
+  }
+
   for edit request in @requests {
-    if request.stage == :assigned(car) { request.stage = :unanswered }
+    if request.stage == :assigned(car) {
+      request.stage = :unanswered
+      request.is_displaced = true
+    }
   }
 }
 
@@ -219,11 +230,16 @@ pub fn Waiting.turn_away(edit self, car: CarId, outcome: Outcome) -> List<Trip> 
   }
 
   kept = @picked_up(car, outcome)
-  var trips = List<Trip>()
+  trips = @requests
+    .filter(request => request.is_boarding(car) and not kept.has(request.call.ticket))
+    .map(request => request.call.trip)
+
+  // If the car has nobody else, holding others back won't help, and could halt the building.
+  has_others = outcome.places_held > count_places(trips)
   for edit request in @requests {
     if request.is_boarding(car) and not kept.has(request.call.ticket) {
       request.stage = :unanswered
-      trips.push(request.call.trip)
+      request.is_displaced = has_others
     }
   }
 

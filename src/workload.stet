@@ -8,7 +8,7 @@ const max_people = 100  // This keeps estimates from becoming so slow that cars 
 
 // A car takes no call that is this much newer than one it still has to pick up. Otherwise a rush
 // above someone's floor could fill every car before it reached them, for as long as the rush
-// lasted.
+// lasted. Once they have lost a car, any car may be their next, so that holds for all of them.
 const max_overtaking = 3m
 
 // No car takes a call that is this much newer than a party that is still waiting. A party needs an
@@ -117,19 +117,19 @@ fn Workload.crowds_out(self, call: Call, party: Call) -> Bool {
     or (@has_earlier_riders and call.made_at - party.made_at > max_overtaking)
 }
 
-// Returns whether it has to leave this call waiting, so that an older party gets its turn.
+// Returns whether it has to leave this call waiting, so that an older one gets its turn.
 pub fn Workload.holds_back(self, call: Call, other: Request) -> Bool {
+  newer_by = call.made_at - other.call.made_at
+  if newer_by <= max_overtaking { return false }
   party = other.call.trip
-  if not party.is_party() { return false }
+  if not party.is_party() { return other.is_displaced }
 
   // This car can't be of use to that party, however long it waits.
   if @stands_empty and @places < party.places { return false }
 
-  newer_by = call.made_at - other.call.made_at
-  if newer_by > max_overtaking_of_party { return true }
-  other.car() is none
-    and newer_by > max_overtaking
-    and party.is_hindered_by(call.trip.from, call.trip.to)
+  other.is_displaced
+    or newer_by > max_overtaking_of_party
+    or (other.car() is none and party.is_hindered_by(call.trip.from, call.trip.to))
 }
 
 // Returns how many places are free as it leaves this party's floor. If the party is its own, it's
