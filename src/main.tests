@@ -534,6 +534,55 @@ test "it does so even at a locked floor, and a shutdown doesn't wait for that" w
   })
 }
 
+// Sends these lines, and returns the last that it hears within a moment.
+fn Device.last_reply(edit self, lines: [Text]) -> Text? {
+  var last: Text? = none
+  for line in lines { @write("{line}\n") }
+  while @hear(within: 10ms) is some(line) { last = line }
+  last
+}
+
+fn marked(line: Str, mark: Int, has_marks: Bool) -> Text {
+  if has_marks { "{line} mark {mark}" } else { line }
+}
+
+// Returns car A, about to stop at floor 7 for someone who is going down to 1.
+fn car_arriving(edit keypad: Device, has_marks: Bool) -> Device {
+  var a = Device(car_port)
+  expect a.ask(marked("A at 1 load 0 closed", 1, has_marks)) == "A idle"
+  keypad.expect_answers([("7 1", "take A")])
+  expect a.last_reply([1, 6].map(floor => marked("A at {floor} load 0 up", 1, has_marks)))
+    == marked("A stop 7 down", 1, has_marks)
+  a
+}
+
+test "someone who gets in under down is taken down, before a caller above is fetched"
+    with scenarios {
+  has_marks = each(true, false)
+  with_options("A", _ => {
+    var keypad = Device(keypad_port), a = car_arriving(edit keypad, has_marks)
+    keypad.expect_answers([("20 1", "take A")])
+    expect a.last_reply([0, 70].map(load => marked("A at 7 load {load} open", 2, has_marks)))
+      == marked("A stop 1", 2, has_marks)
+    wait(4s)
+    expect a.ask(marked("A at 7 load 70 closed", 2, has_marks)) is none
+    expect a.ask(marked("A at 1 load 0 open", 3, has_marks))
+      == marked("A stop 20 down", 3, has_marks)
+  })
+}
+
+test "so are they if the car is cut off at their stop" with scenarios {
+  with_options("A", _ => {
+    var keypad = Device(keypad_port), a = car_arriving(edit keypad, has_marks: true)
+    a = Device(car_port)
+    expect keypad.hear() == "ticket 1 from 7 to 1 wait"
+    keypad.expect_answers([("20 1", "wait")])
+    wait(6s)
+    expect a.ask("A at 7 load 70 closed mark 3") == "A stop 7 down mark 3"
+    expect a.ask("A at 7 load 70 open mark 4") == "A stop 1 mark 4"
+  })
+}
+
 test "a web page can't reserve a car" with scenarios {
   with_dispatcher(_ => {
     var a = resting_car("A", 1)
