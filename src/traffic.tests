@@ -172,6 +172,10 @@ fn Run.deliver(edit self) {
     line = protocol.notice_line(@layout, notice)
     if notice is :take_car(call, _) { expect not @is_locked(call.trip) }
     if notice is :canceled(call) { expect @is_locked(call.trip) or @tower.is_shutting_down }
+    if notice is :command(id, :stop(floor, some(way), _)) {
+      _ = @model.cabs[id].unshown.push_unique((floor, way.name))
+    }
+
     if notice is :command(id, _) {
       @connections[id].commands.send(line, @model.now)
     } else {
@@ -536,6 +540,23 @@ test "a car with marks keeps its way while the office toys with it" (seed: u32) 
     run.play(:reserve(shaft, rng.below(3)))
     run.play(:release(shaft))
     run.play(:call(1, 2 * rng.below(2), 1))
+    run.tick_until(now => now.model.is_empty())
+  }
+}
+
+// The model checks which way it leaves. A second call often replaces its stop at the last moment.
+test "a car with marks leaves in the direction that it showed" (seed: u32) {
+  var run = Run(Shape { ..small_block, starts: [0] }, is_jostled: false), rng = random.new(seed ^ 1)
+  run.give_marks(seed)
+  run.model.cabs[0].is_watched = true
+  for _ in 0..20 {
+    run.play(:call(rng.below(8), rng.below(8), 1))
+    run.play(:pass(rng.between(1, 6)))
+    if rng.chance(0.5) {
+      run.cut_off(0, rng.between(1, 6), rng.between(1, 10), is_noticed: rng.chance(0.5))
+    }
+
+    run.play(:call(rng.below(8), rng.below(8), 1))
     run.tick_until(now => now.model.is_empty())
   }
 }

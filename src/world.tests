@@ -48,12 +48,16 @@ pub data Cab {
   owed_lantern: Text? = none,    // what it will show at that stop
   next_lantern: Text = "",
   lantern: Text = "",
+  shown_here: Set<Text> = Set(),  // the directions that it has shown since it came to this floor
+  unshown: List<(Int, Text)> = [],  // those that it has been sent for each floor, and not shown
+  came_from: Int? = none,
   riders: List<Person> = [],
   line: List<Int> = [],       // the tickets of those who are at its open doors
   owes_answer: Bool = false,  // whether it has to say again that it's open
   is_jostled: Bool = false,   // whether the last of them push in first
   is_brisk: Bool = false,     // whether they step in as soon as the doors open
   is_cautious: Bool = false,  // whether they stop at someone who would overload it
+  is_watched: Bool = false,  // whether to check which way it leaves
   is_prompt: Bool = false,    // whether it opens as it arrives, and they step in as it leaves
 }
 
@@ -127,7 +131,24 @@ fn Cab.tick(edit self, edit waiting: List<Person>) {
 }
 
 fn Cab.set_off(edit self) {
-  if @stop is some(floor) and not @has_stale_stop() { @motion = (floor - @floor).sign() }
+  floor = @stop else return
+  if @has_stale_stop() { return }
+  @motion = (floor - @floor).sign()
+  if @is_watched and @mark is not none { @check_direction() }
+  @shown_here.clear()
+  @unshown.retain(((at, _)) => at != @came_from)
+  @came_from = @floor
+}
+
+// If it has shown just one direction, it takes those who got in that way. It needn't if it has missed
+// a command to show the other, here or at its last stop, since people may have got in for both.
+fn Cab.check_direction(self) {
+  if @shown_here.size != 1 or @riders.any(rider => rider.from != @floor) { return }
+  for rider in @riders {
+    may_have_both =
+      @unshown.any(((floor, way)) => way != rider.way() and (floor == @floor or floor == @came_from))
+    expect may_have_both or (rider.to - @floor) * @motion > 0
+  }
 }
 
 // Checks what it would do if it never heard another command.
@@ -154,17 +175,23 @@ fn Cab.move(edit self) {
 
 fn Cab.open(edit self) {
   @stop = none
-  if not @next_lantern.is_empty() or @open_ticks == 0 { @lantern = @next_lantern }
+  if not @next_lantern.is_empty() or @open_ticks == 0 { @show(@next_lantern) }
   if @open_ticks == 0 { @change_mark() }
   @open_ticks = max(@open_ticks, 2)
   @riders.retain(rider => rider.to != @floor)
 }
 
 fn Cab.open_before_leaving(edit self, lantern: Str, ticks: Int) {
-  @lantern = lantern
+  @show(lantern)
   @change_mark()
   @open_ticks = ticks
   @riders.retain(rider => rider.to != @floor)
+}
+
+fn Cab.show(edit self, lantern: Str) {
+  @lantern = lantern
+  if not lantern.is_empty() { @shown_here.add(lantern) }
+  @unshown.retain(((floor, way)) => floor != @floor or way != lantern)
 }
 
 pub fn Cab.line_up(edit self, waiting: [Person]) {
