@@ -29,6 +29,7 @@
 13. While a floor is locked, no call to or from it is accepted or given a car.
 14. A lock never cancels my call between two other floors.
 15. A stream of newer calls can't keep me waiting for ever, however many cars there are.
+16. If I'm alone in a car with marks that showed only my direction, it leaves in that direction.
 
 ## Other rules
 - In an estimate, a person's wait lasts until they reach their floor, so delays to riders count. It
@@ -76,6 +77,11 @@
   3 s are over and, with marks, the car has then reported that it isn't at rest there.
 - A car without marks also keeps the way that it came, if a lock has canceled a caller who may have got
   in. Someone who gets in there for the other direction then rides along first.
+- A car that may have shown a direction for a stop that was then replaced goes that way, and shows it
+  again for its callers there. It doesn't if anyone may be aboard for the other direction, even if it
+  never showed that one. That's an exception to rule 16, since cars can't say what they showed.
+- A car with marks that is found at one of its stops after a silence has picked nobody up elsewhere,
+  except where it last stood open.
 - If a car misses a rider's floor, it goes back there at the end of its sweep. One that's cut off may
   pass a latecomer's floor in that way, even with marks, which is an exception to rule 1.
 - Cars send no heartbeat. So if a resting car's connection dies unnoticed just as a pickup is withdrawn,

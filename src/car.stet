@@ -325,11 +325,12 @@ pub fn Car.observe(edit self, report: Report, now: Duration) {
   }
 
   // A silent car may have made a whole stop, unless it stayed at another floor, or its load is the
-  // same and nobody was to get out there.
+  // same and nobody was to get out there, or it gives marks and is found at another of its stops.
   claim every trip in (old self).doubts() {
     (old @is_online and not old @is_stalled)
       or (report.floor == old @report.floor and report.floor != trip.from)
       or (report.load == old @report.load and not (old @drop_offs).has(trip.from))
+      or (report.floor != trip.from and (old self).has_skipped(trip.from, report))
       or @serves(trip.to)
   }
 
@@ -382,7 +383,15 @@ fn Car.may_have_picked_up(self, floor: Floor, next: Report) -> Bool {
   // gain.
   @is_silent()
     and (next.load != @report.load or @drop_offs.has(floor))
-    and (next.floor == floor or next.floor != @report.floor)
+    and (next.floor == floor or (next.floor != @report.floor and not @has_skipped(floor, next)))
+}
+
+// A car with marks can't set off from a stop without a new command. So if it's found at one of its
+// stops after a silence, it has made no other, apart from one that it was finishing.
+fn Car.has_skipped(self, floor: Floor, next: Report) -> Bool {
+  @report.mark is not none
+    and (@drop_offs.has(next.floor) or @doubts().any(trip => trip.from == next.floor))
+    and not (@report.floor == floor and @report.has_open_doors())
 }
 
 fn Car.has_invited(self, trip: Trip) -> Bool { @invitations.has(trip.from, trip.direction()) }
@@ -632,6 +641,7 @@ pub fn Car.steer(edit self, pickups: [Trip], now: Duration) -> Command? {
   if not @is_online { return none }
   if @report.mark is none { @expire_invitations(now) }
   if @has_closed_too_soon(pickups) { @has_opened_here = false }
+  if @has_to_turn(pickups) { @heading = @heading.opposite() }
   command = @next_command(pickups)
   if command is :hold or (command is :idle and @report.activity is :closed) {
     @reset_deadline()
@@ -653,6 +663,25 @@ pub fn Car.steer(edit self, pickups: [Trip], now: Duration) -> Command? {
   if not is_repeat { @invitations.note_command(command.invitation(), now) }
   @last_command = command
   command
+}
+
+// Returns whether all who may have got in here are going against its heading. It may have shown
+// their direction for a stop that was replaced too late.
+fn Car.has_to_turn(self, pickups: [Trip]) -> Bool {
+  back = @heading.opposite()
+  @report.activity is not :moving(_)
+    and @may_show(back)
+    and @may_carry(back, pickups)
+    and not @may_carry(@heading, pickups)
+    and not @may_be_bound(@heading)
+}
+
+// Returns whether someone who is going this way may be aboard, or stepping in.
+fn Car.may_carry(self, way: Direction, pickups: [Trip]) -> Bool {
+  Position { floor: @report.floor, heading: way }.has_any_ahead(@drop_offs)
+    or (@report.has_open_doors()
+      and @may_show(way)
+      and pickups.any(trip => trip.starts(@report.floor, way)))
 }
 
 // Returns whether it came here going this way, and may have taken on someone who is going further.

@@ -482,6 +482,7 @@ test "someone who boards on an invitation that was replaced too late is delivere
   tower.check_deadlines(12s)
   tower.at(a, 5, :open, 70, now: 12s)
   tower.shut_down(13s)
+  tower.at(a, 5, :closed, 70, now: 16s)
   expect tower.said().ends_with("A to 2") and not tower.has_finished()
 }
 
@@ -500,7 +501,8 @@ test "an invitation outlasts a replacement that is lost, or that comes too late 
 
   tower.at(a, 5, :closed, now: 11s)
   tower.at(a, 5, :open, 70, now: 12s)
-  expect tower.cars[a].drop_offs == [2]
+  tower.at(a, 5, :open, 70, now: 13s)
+  expect tower.said().ends_with("A to 5 down, A to 2")
 }
 
 test "a replacement that may have been lost doesn't end an invitation, however long ago it was" {
@@ -511,7 +513,8 @@ test "a replacement that may have been lost doesn't end an invitation, however l
   tower.at(a, 4, :moving(:up), now: 10s)
   tower.check_deadlines(13s)
   tower.at(a, 5, :open, 70, now: 13s)
-  expect tower.cars[a].drop_offs == [2]
+  tower.at(a, 5, :open, 70, now: 14s)
+  expect tower.said().ends_with("A to 5 down, A to 2")
 }
 
 test "a car that has come to rest may open for a withdrawn invitation much later" {
@@ -799,6 +802,26 @@ test "a car with marks keeps its way when it may have taken on callers for eithe
   tower.lose_contact(a, 20s)
   tower.at(a, 5, :closed, 70, now: 20s, mark: 2)
   expect tower.said().ends_with("A to 9 #2")
+}
+
+test "a car with marks that is found at one pickup after an outage hasn't made another" {
+  (mark, floors) = each((some(1), "[1]"), (none, "[1, 15]"))
+  var tower = tower_with([1])
+  tower.key_in(7, 1)
+  tower.at(a, 6, :moving(:up), now: 12s, mark: mark)
+  tower.key_in(10, 15, now: 12s)
+  tower.lose_contact(a, 20s)
+  tower.at(a, 7, :closed, 70, now: 20s, mark: mark.map(number => number + 2))
+  expect "{tower.cars[a].drop_offs}" == floors
+}
+
+test "a car keeps its way if people may have got in for both directions" {
+  var tower = tower_with([1])
+  tower.key_in(7, 1)
+  tower.at(a, 6, :moving(:up), now: 12s)
+  tower.key_in(7, 12, now: 12s)
+  tower.at(a, 7, :open, 70, now: 14s)
+  expect tower.said() == "1: A, A to 7 down, 2: A, A to 7 up, A to 12"
 }
 
 test "a car with marks is out of doubt once a report shows that it has heard a later command" {

@@ -48,7 +48,7 @@ pub data Cab {
   owed_lantern: Text? = none,    // what it will show at that stop
   next_lantern: Text = "",
   lantern: Text = "",
-  shown_here: Set<Text> = Set(),  // the directions that it has shown since it came to this floor
+  shown_here: Set<Text> = Set(),    // the directions that it has shown since it came to this floor
   unshown: List<(Int, Text)> = [],  // those that it has been sent for each floor, and not shown
   came_from: Int? = none,
   riders: List<Person> = [],
@@ -57,7 +57,7 @@ pub data Cab {
   is_jostled: Bool = false,   // whether the last of them push in first
   is_brisk: Bool = false,     // whether they step in as soon as the doors open
   is_cautious: Bool = false,  // whether they stop at someone who would overload it
-  is_watched: Bool = false,  // whether to check which way it leaves
+  is_watched: Bool = false,   // whether to check which way it leaves
   is_prompt: Bool = false,    // whether it opens as it arrives, and they step in as it leaves
 }
 
@@ -140,13 +140,15 @@ fn Cab.set_off(edit self) {
   @came_from = @floor
 }
 
-// If it has shown just one direction, it takes those who got in that way. It needn't if it has missed
-// a command to show the other, here or at its last stop, since people may have got in for both.
+// If it has shown just one direction, it takes those who got in that way. It needn't if it has
+// missed a command to show the other, here or at its last stop, since people may have got in for
+// both.
 fn Cab.check_direction(self) {
   if @shown_here.size != 1 or @riders.any(rider => rider.from != @floor) { return }
   for rider in @riders {
-    may_have_both =
-      @unshown.any(((floor, way)) => way != rider.way() and (floor == @floor or floor == @came_from))
+    may_have_both = @unshown.any(
+      ((floor, way)) => way != rider.way() and (floor == @floor or floor == @came_from)
+    )
     expect may_have_both or (rider.to - @floor) * @motion > 0
   }
 }
