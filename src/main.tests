@@ -583,6 +583,66 @@ test "so are they if the car is cut off at their stop" with scenarios {
   })
 }
 
+// Returns car A, which was about to stop at floor 3 when a lock canceled a call from there to 7.
+fn car_at_lock() -> Device {
+  var a = Device(car_port), keypad = Device(keypad_port)
+  expect a.ask("A at 1 load 0 closed mark 1") == "A idle"
+  keypad.expect_answers([("3 7", "take A")])
+  expect a.last_reply(["A at 1 load 0 up mark 1", "A at 2 load 0 up mark 1"])
+    == "A stop 3 up mark 1"
+  lock_floor(7)
+  expect a.hear() == "A idle"
+  a
+}
+
+test "a car that rests at a canceled pickup doesn't take the next caller to the locked floor"
+    with scenarios {
+  (to, way) = each((1, "down"), (12, "up"))
+  with_options("A", _ => {
+    var a = car_at_lock(), keypad = Device(keypad_port)
+    wait(4s)
+    a.write("A at 3 load 0 closed mark 2\n")
+    wait(60s)
+    keypad.expect_answers([("3 {to}", "take A")])
+    expect a.hear() == "A stop 3 {way} mark 2"
+    expect a.ask("A at 3 load 0 open mark 3") == "A stop {to} mark 3"
+    expect a.ask("A at 3 load 70 closed mark 3") is none
+    expect a.ask("A at {to} load 0 open mark 4") == "A idle"
+  })
+}
+
+test "nor does one that only comes there later" with scenarios {
+  with_options("A", _ => {
+    var a = Device(car_port), keypad = Device(keypad_port)
+    expect a.ask("A at 2 load 0 open mark 1") == "A idle"
+    keypad.expect_answers([("3 7", "take A")])
+    lock_floor(7)
+    wait(2s)
+    a.write("A at 2 load 0 closed mark 1\n")
+    wait(60s)
+    expect keypad.hear() == "ticket 1 from 3 to 7 canceled"
+    keypad.expect_answers([("3 1", "take A")])
+    expect a.last_reply(["A at 2 load 0 up mark 1"]) == "A stop 3 down mark 1"
+    wait(4s)
+    expect a.ask("A at 3 load 0 open mark 2") == "A stop 1 mark 2"
+  })
+}
+
+test "a canceled caller is delivered if their car opens at once, or is cut off" with scenarios {
+  is_cut_off = each(false, true)
+  with_options("A", _ => {
+    var a = car_at_lock()
+    if is_cut_off {
+      a = Device(car_port)
+      wait(60s)
+      expect a.ask("A at 3 load 70 closed mark 3") == "A stop 7 mark 3"
+    } else {
+      wait(1s)
+      expect a.ask("A at 3 load 0 open mark 2") == "A stop 7 mark 2"
+    }
+  })
+}
+
 test "a web page can't reserve a car" with scenarios {
   with_dispatcher(_ => {
     var a = resting_car("A", 1)
