@@ -327,6 +327,11 @@ fn Run.key_in(edit self, from: Floor, to: Floor, places: Int) {
   }
 }
 
+fn Run.lock(edit self, floor: Floor) {
+  @locked.add(floor)
+  _ = @tower.lock(floor, @model.now)
+}
+
 fn Run.play(edit self, step: Step) {
   match step {
     :call(from, to, people) => @call(@shape.floor(from), @shape.floor(to), people)
@@ -358,10 +363,7 @@ fn Run.play(edit self, step: Step) {
       @model.cabs[@shape.car(shaft)].reserved_at = none
       @tower.release(@shape.car(shaft), @model.now)
     }
-    :lock(level) => {
-      @locked.add(@shape.floor(level))
-      _ = @tower.lock(@shape.floor(level), @model.now)
-    }
+    :lock(level) => @lock(@shape.floor(level))
     :unlock(level) => {
       _ = @locked.swap_remove(@shape.floor(level))
       _ = @tower.unlock(@shape.floor(level), @model.now)
@@ -548,7 +550,6 @@ test "a car with marks keeps its way while the office toys with it" (seed: u32) 
 test "a car with marks leaves in the direction that it showed" (seed: u32) {
   var run = Run(Shape { ..small_block, starts: [0] }, is_jostled: false), rng = random.new(seed ^ 1)
   run.give_marks(seed)
-  run.model.cabs[0].is_watched = true
   for _ in 0..20 {
     run.play(:call(rng.below(8), rng.below(8), 1))
     run.play(:pass(rng.between(1, 6)))
@@ -609,6 +610,51 @@ test "a car keeps its way when a lock takes its callers at the last moment" (see
 
     // Without marks, the next calls could race the stale stop's direction, as NOTES.md explains.
     if not has_marks { run.tick_until(now => now.model.cabs[0].has_no_stop_left()) }
+  }
+}
+
+fn Run.is_open_at(self, floor: Floor) -> Bool {
+  @model.cabs.any(cab => cab.floor == floor and cab.open_ticks > 0)
+}
+
+// Nobody but the canceled caller ever asks for the top floor.
+test "a canceled call sends no car to its floor, unless the doors were open for it in time" (
+  seed: u32,
+) {
+  set_time_limit(120s)
+  var run = Run(Shape { ..small_block, height: 6, starts: [0] }, is_jostled: false)
+  var rng = random.new(seed ^ 1)
+  if each(false, true) { run.give_marks(seed) } else { run.vary_connections(seed) }
+  for _ in 0..10 {
+    from = rng.between(1, 5)
+    run.call(from, 6, people: 1)
+    run.deliver()
+    var was_open = run.is_open_at(from)
+    for _ in 0..rng.below(5) {
+      run.tick()
+      was_open = was_open or run.is_open_at(from)
+    }
+
+    // The car may be stuck or cut off just then, for long enough to count as stalled.
+    run.lock(6)
+    match rng.below(4) {
+      0 => run.cut_off(0, rng.between(1, 6), rng.between(1, 25), is_noticed: rng.chance(0.5))
+      1 => run.model.cabs[0].stuck_ticks = rng.between(1, 25)
+      else => {}
+    }
+
+    // Someone else then calls from the same floor.
+    next_call = rng.between(2, rng.between(2, 40))
+    for ticks in 0..70 {
+      if ticks == next_call { run.call(from, rng.between(1, 5), people: 1) }
+      run.deliver()
+      run.tick()
+      if ticks < 2 { was_open = was_open or run.is_open_at(from) }
+      expect was_open or run.model.cabs[0].stop != 6
+    }
+
+    run.tick_until(now => now.model.is_empty() and now.model.cabs[0].has_no_stop_left())
+    run.play(:unlock(5))
   }
 }
 

@@ -51,13 +51,13 @@ pub data Cab {
   shown_here: Set<Text> = Set(),    // the directions that it has shown since it came to this floor
   unshown: List<(Int, Text)> = [],  // those that it has been sent for each floor, and not shown
   came_from: Int? = none,
+  left_unshown: List<(Int, Text)> = [],  // those for that floor, as it left
   riders: List<Person> = [],
   line: List<Int> = [],       // the tickets of those who are at its open doors
   owes_answer: Bool = false,  // whether it has to say again that it's open
   is_jostled: Bool = false,   // whether the last of them push in first
   is_brisk: Bool = false,     // whether they step in as soon as the doors open
   is_cautious: Bool = false,  // whether they stop at someone who would overload it
-  is_watched: Bool = false,   // whether to check which way it leaves
   is_prompt: Bool = false,    // whether it opens as it arrives, and they step in as it leaves
 }
 
@@ -134,10 +134,11 @@ fn Cab.set_off(edit self) {
   floor = @stop else return
   if @has_stale_stop() { return }
   @motion = (floor - @floor).sign()
-  if @is_watched and @mark is not none { @check_direction() }
+  if @mark is not none { @check_direction() }
   @shown_here.clear()
-  @unshown.retain(((at, _)) => at != @came_from)
   @came_from = @floor
+  @left_unshown = @unshown.filter(((at, _)) => at == @floor)
+  @unshown.retain(((at, _)) => at != @floor)
 }
 
 // If it has shown just one direction, it takes those who got in that way. It needn't if it has
@@ -146,7 +147,7 @@ fn Cab.set_off(edit self) {
 fn Cab.check_direction(self) {
   if @shown_here.size != 1 or @riders.any(rider => rider.from != @floor) { return }
   for rider in @riders {
-    may_have_both = @unshown.any(
+    may_have_both = (@unshown + @left_unshown).any(
       ((floor, way)) => way != rider.way() and (floor == @floor or floor == @came_from)
     )
     expect may_have_both or (rider.to - @floor) * @motion > 0
