@@ -624,7 +624,8 @@ test "a canceled call sends no car to its floor, unless the doors were open for 
   set_time_limit(120s)
   var run = Run(Shape { ..small_block, height: 6, starts: [0] }, is_jostled: false)
   var rng = random.new(seed ^ 1)
-  if each(false, true) { run.give_marks(seed) } else { run.vary_connections(seed) }
+  has_marks = each(false, true)
+  if has_marks { run.give_marks(seed) } else { run.vary_connections(seed) }
   for _ in 0..10 {
     from = rng.between(1, 5)
     run.call(from, 6, people: 1)
@@ -635,10 +636,12 @@ test "a canceled call sends no car to its floor, unless the doors were open for 
       was_open = was_open or run.is_open_at(from)
     }
 
-    // The car may be stuck or cut off just then, for long enough to count as stalled.
+    // The car may be stuck or cut off just then, for long enough to count as stalled. Without
+    // marks, an outage that goes unnoticed can cost it a rider, as NOTES.md explains.
     run.lock(6)
+    is_noticed = not has_marks or rng.chance(0.5)
     match rng.below(4) {
-      0 => run.cut_off(0, rng.between(1, 6), rng.between(1, 25), is_noticed: rng.chance(0.5))
+      0 => run.cut_off(0, rng.between(1, 6), rng.between(1, 25), is_noticed)
       1 => run.model.cabs[0].stuck_ticks = rng.between(1, 25)
       else => {}
     }
@@ -650,11 +653,41 @@ test "a canceled call sends no car to its floor, unless the doors were open for 
       run.deliver()
       run.tick()
       if ticks < 2 { was_open = was_open or run.is_open_at(from) }
+
+      // A load can't show who it was that got into a silent car.
+      is_silent = run.connections[0].is_down(run.model.now)
+        or run.tower.conditions()[0] is :offline | :stalled
+      if is_silent and not run.model.cabs[0].riders.is_empty() { was_open = true }
       expect was_open or run.model.cabs[0].stop != 6
     }
 
     run.tick_until(now => now.model.is_empty() and now.model.cabs[0].has_no_stop_left())
     run.play(:unlock(5))
+  }
+}
+
+// It shows the canceled caller's direction to whoever is sent to it next.
+test "a car with marks keeps its way when it opens late for a canceled call" (seed: u32) {
+  var run = Run(Shape { ..small_block, height: 5, starts: [0] }, is_jostled: false)
+  var rng = random.new(seed ^ 1)
+  run.give_marks(seed)
+  for _ in 0..20 {
+    run.play(:call(2, 4, 1))
+    run.tick_until(now => now.model.cabs[0].floor == 3)
+    run.lock(5)
+    run.play(:get_stuck(0, rng.between(1, 4)))
+    run.play(:unlock(4))
+    for _ in 0..4 {
+      if rng.chance(0.3) {
+        run.cut_off(0, rng.between(1, 6), rng.between(1, 10), rng.chance(0.2))
+      }
+
+      for _ in 0..rng.below(3) { run.call(rng.between(2, 3), rng.between(1, 4), 1) }
+      run.deliver()
+      run.tick()
+    }
+
+    run.tick_until(now => now.model.is_empty())
   }
 }
 
