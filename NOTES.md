@@ -30,6 +30,7 @@
 14. A lock never cancels my call between two other floors.
 15. A stream of newer calls can't keep me waiting for ever, however many cars there are.
 16. If I'm alone in a car with marks that showed only my direction, it leaves in that direction.
+17. A canceled call sends no car to its destination, unless its caller may really have got in.
 
 ## Other rules
 - In an estimate, a person's wait lasts until they reach their floor, so delays to riders count. It
@@ -63,18 +64,21 @@
 - If a car stops for a pickup that was withdrawn, before any later command has stood for 3 s, those
   who are still to take that car keep their calls, and their floors are served in case they got in.
 - If a car loses the callers that it was sent for, and reports open doors at their floor within 3 s,
-  it stops at their floors in case they got in. For a moving or silent car, the 3 s run from its next
-  report. A movers' trip waits for that, and so does a shutdown.
-- It also stops there if it comes back from a silence with another load, or if it was to let someone
-  out at that pickup.
+  it stops at their floors in case they got in. They stay in doubt for 3 s, which for a moving or silent
+  car run from its next report. A movers' trip waits for that, and so does a shutdown.
+- If it opens there later, while they're still in doubt, it stops at their floors only if it gains 20 kg
+  more than 100 kg for each place that it has invited, or if it was to let someone out there.
+- It also stops at them if it comes back from a silence with another load, or was to let someone out at
+  that pickup. It doesn't if it had already reported over 3 s after it lost them.
 - A car that gives marks is only taken to have heard a command once it reports over 3 s later, since
-  a dead connection may go unnoticed. Until then, or while it rests at a withdrawn pickup, those
-  callers' floors are served in the same way. Nothing waits any longer for that. If it may have taken
-  on callers for both directions, it goes on the way that it came.
+  a dead connection may go unnoticed. If it hasn't reported that long after it lost its callers, they
+  stay in doubt until it does, and then while it stands open at their floor for no other stop. Nothing
+  waits any longer for that. If it may have taken on callers for both directions, it goes on the way
+  that it came.
+- A car that has rested closed for over 30 s since its last command, and is then told to show a
+  direction there, isn't expected to show one for a withdrawn pickup instead.
 - If a lock cancels a call while its car is at that pickup or is to stop there next, the caller may take
   1.5 s to hear. If the car is told to show their direction there by then, they're in doubt too.
-- If a lock cancels a call and its car still has that stop to make for others, the doubt ends once the
-  3 s are over and, with marks, the car has then reported that it isn't at rest there.
 - A car without marks also keeps the way that it came, if a lock has canceled a caller who may have got
   in. Someone who gets in there for the other direction then rides along first.
 - A car that may have shown a direction for a stop that was then replaced goes that way, and shows it

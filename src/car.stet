@@ -23,6 +23,8 @@ pub data Report { floor: Floor, load: Kilograms, activity: Activity, mark: Mark?
 
 pub fn Report.has_open_doors(self) -> Bool { @activity is :open | :blocked }
 
+fn Report.is_open_at(self, floor: Floor) -> Bool { @floor == floor and @has_open_doors() }
+
 // Returns whether a car that has gone on to report `next` has moved against this heading.
 fn Report.turns(self, next: Report, heading: Direction) -> Bool {
   if next.activity is :moving(way) {
@@ -66,14 +68,18 @@ pub type Car {
   has_ever_opened: Bool = false,                  // since the dispatcher started
   pub readonly has_earlier_riders: Bool = false,  // whether anyone may have stayed in as it opened
   load_before_boarding: Kilograms = 0,
-  places_invited: Int = 0,  // in the boarding that's going on
+  places_invited: Size = 0,  // in the boarding that's going on
   pub readonly last_command: Command? = none,
   invitations: Invitations,
   pub readonly unconfirmed: List<Trip> = [],  // withdrawn pickups that it may have made anyway
   confirmed_by: Duration? = none,  // when its reports will have settled those, once that's known
-  // If it gives marks, those whose time has run out stay here while it may yet open for them. They
-  // hold nothing up.
+  withdrawals: List<(Trip, Duration)> = [],  // when each was, until it reports over 3 s later
+  // If it gives marks, those whose time has run out stay here until it reports, in case it's cut
+  // off. They hold nothing up.
   lapsed: List<Trip> = [],
+  // They also stay here while it may yet open for them, and show their direction to others.
+  abandoned: List<Trip> = [],
+  ways_sent: List<Direction> = [],  // in which it has been told to leave, since its doors opened
   // The doubts that a lock has caused. Unlike the others, they arise while it stays in service.
   locked_out: List<Trip> = [],
   // Calls that a lock canceled before it had invited them, and by when their callers will know.
@@ -114,6 +120,7 @@ pub type Car {
   claim every method except [observe, check_deadlines] {
     @lapsed == old @lapsed and every trip in old @unconfirmed { @unconfirmed.has(trip) }
   }
+  claim every method except [observe, withdraw] { @withdrawals == old @withdrawals }
   // That time never runs while it's offline, and only a report or a withdrawal starts it.
   claim @is_online or @confirmed_by is none
   claim every method except [observe, withdraw] {
@@ -309,25 +316,51 @@ pub fn Car.observe(edit self, report: Report, now: Duration) {
   // Until it has stalled, only reaching another floor buys it more time.
   claim if report.floor == old @report.floor and not old @is_stalled { @deadline == old @deadline }
 
-  // Whoever may have got in stays in doubt, or else has their floor served.
+  // Whoever may have got in stays in doubt, or else has their floor served, as they do if it opens
+  // for them within 3 s of the withdrawal.
   claim every trip in old @unconfirmed {
     @serves(trip.to)
-      or (@unconfirmed.has(trip) and not (report.floor == trip.from and report.has_open_doors()))
+      or (@unconfirmed.has(trip)
+        and not (report.is_open_at(trip.from) and (old self).was_just_withdrawn(trip, now)))
   }
 
-  // So does a caller whose time has run out, for as long as it may open for them. After a lock, it
-  // doesn't open for them if it's still on its way there for others.
+  // A later opening counts if the load shows someone more than it has invited, or could hide them.
+  claim every trip in (old self).doubts() {
+    if report.is_open_at(trip.from) and not (old self).is_silent() {
+      @serves(trip.to)
+        or (report.load < (old self).boarding_base() + 100 * @places_invited + 20
+          and not (old @drop_offs).has(trip.from))
+    }
+  }
+
+  // It gains no stop for a caller who has had 3 s to hear, unless someone may have got in or out.
+  claim every floor in @drop_offs {
+    (old @drop_offs).has(floor) or any trip in (old self).doubts() {
+      trip.to == floor
+        and ((old self).was_just_withdrawn(trip, now)
+          or report.load != old @report.load
+          or report.load >= (old self).boarding_base() + 20
+          or (old @drop_offs).has(trip.from))
+    }
+  }
+
+  // A doubt whose time has run out ends here, unless it stands open there for no other stop.
   claim every trip in old @lapsed {
-    @serves(trip.to)
-      or (@lapsed.has(trip)
-          == (@has_invited(trip) and not ((old @locked_out).has(trip) and @is_on_its_way_to(trip)))
-        and not (report.floor == trip.from and report.has_open_doors()))
+    if report.is_open_at(trip.from)
+        and not (old self).is_told_to_stop_at(trip.from)
+        and not @may_show(trip.direction().opposite()) {
+      @lapsed.has(trip) or @serves(trip.to)
+    } else {
+      not @lapsed.has(trip)
+    }
   }
 
   // A silent car may have made a whole stop, unless it stayed at another floor, or its load is the
   // same and nobody was to get out there, or it gives marks and is found at another of its stops.
+  // That only matters if it hasn't reported since the caller heard.
   claim every trip in (old self).doubts() {
     (old @is_online and not old @is_stalled)
+      or not (old self).is_unheard_since(trip)
       or (report.floor == old @report.floor and report.floor != trip.from)
       or (report.load == old @report.load and not (old @drop_offs).has(trip.from))
       or (report.floor != trip.from and (old self).has_skipped(trip.from, report))
@@ -335,8 +368,9 @@ pub fn Car.observe(edit self, report: Report, now: Duration) {
   }
 
   claim @confirmed_by == old @confirmed_by or @confirmed_by == now + 3s
+  claim @withdrawals == (old @withdrawals).filter(((_, at)) => now - at <= 3s)
 
-  picked_up = @doubts().filter(trip => @may_have_picked_up(trip.from, report))
+  picked_up = @doubts().filter(trip => @may_have_picked_up(trip, report, now))
   if report.has_open_doors() and (report.floor != @report.floor or not @report.has_open_doors()) {
     @has_earlier_riders = @drop_offs.any(floor => floor != report.floor)
       or picked_up.any(trip => trip.from != report.floor)
@@ -348,17 +382,19 @@ pub fn Car.observe(edit self, report: Report, now: Duration) {
   if @report.turns(report, @heading) { @heading = @heading.opposite() }
   if @report.turns(report, @last_motion) { @last_motion = @last_motion.opposite() }
   if report.floor != @report.floor { @has_opened_here = false }
+  if not @report.is_open_at(report.floor) { @ways_sent.clear() }
   if report.floor != @report.floor or (@is_stalled and @report.stirs(report)) { @reset_deadline() }
 
   // People get off before others get on, so boarding starts from the lowest load.
-  if not @is_open_for_boarding() { @load_before_boarding = @report.load }
-  @load_before_boarding = min(@load_before_boarding, report.load)
+  @load_before_boarding = min(@boarding_base(), report.load)
 
   @report = report
+  @withdrawals.retain(((_, at)) => now - at <= max_round_trip)
   @is_online = true
   if @confirmed_by is none and not @unconfirmed.is_empty() { @confirmed_by = now + max_round_trip }
   if report.mark is not none { @expire_invitations(now) }
-  @lapsed = @lapsed.filter(trip => @may_open_for(trip) and not picked_up.has(trip))
+  @lapsed = @lapsed.filter(trip => @may_be_open_for(trip) and not picked_up.has(trip))
+  @abandoned = @abandoned.filter(trip => @has_invited(trip) and not picked_up.has(trip))
   @locked_out = @locked_out.filter(trip => @doubts().has(trip))
 
   if report.has_open_doors() {
@@ -368,22 +404,47 @@ pub fn Car.observe(edit self, report: Report, now: Duration) {
     @places_held.retain(floor => floor != report.floor)
 
     // That stop has been made, so another one here has to be sent again.
-    if @last_command is some(:stop(floor, _, _)) and floor == report.floor { @last_command = none }
+    if @is_told_to_stop_at(report.floor) { @last_command = none }
   }
 
   prove every trip in picked_up { not @doubts().has(trip) }
   prove picked_up.size <= (old self).doubts().count(trip => not @doubts().has(trip))
 }
 
-// Returns whether someone may have got in at this floor, if the car's next report is this one.
-fn Car.may_have_picked_up(self, floor: Floor, next: Report) -> Bool {
-  if next.floor == floor and next.has_open_doors() { return true }
+fn Car.was_just_withdrawn(self, trip: Trip, now: Duration) -> Bool {
+  claim result
+    == any withdrawal in @withdrawals { withdrawal.0 == trip and now - withdrawal.1 <= 3s }
+
+  @withdrawals.any(((each, at)) => each == trip and now - at <= max_round_trip)
+}
+
+// Returns whether it has yet to report from after this caller heard of the withdrawal.
+fn Car.is_unheard_since(self, trip: Trip) -> Bool { @withdrawals.any(((each, _)) => each == trip) }
+
+// Returns the load to which anyone who steps in now would add.
+fn Car.boarding_base(self) -> Kilograms {
+  if @is_open_for_boarding() { @load_before_boarding } else { @report.load }
+}
+
+// Returns whether this caller in doubt may have got in, if the car's next report is this one.
+fn Car.may_have_picked_up(self, trip: Trip, next: Report, now: Duration) -> Bool {
+  floor = trip.from
+  if next.is_open_at(floor) and (@was_just_withdrawn(trip, now) or @drop_offs.has(floor)) {
+    return true
+  }
 
   // While it was silent, it may have made the whole stop. A rider who got out there can hide a
   // gain.
-  @is_silent()
-    and (next.load != @report.load or @drop_offs.has(floor))
-    and (next.floor == floor or (next.floor != @report.floor and not @has_skipped(floor, next)))
+  if @is_silent() {
+    return @is_unheard_since(trip)
+      and (next.load != @report.load or @drop_offs.has(floor))
+      and (next.floor == floor or (next.floor != @report.floor and not @has_skipped(floor, next)))
+  }
+
+  // Otherwise they have heard and gone, unless its reports were held up. The load would show that.
+  next.floor == floor
+    and (next.has_open_doors() or @report.is_open_at(floor))
+    and next.load - @boarding_base() >= @places_invited * heavy_person_kg + least_rider_kg
 }
 
 // A car with marks can't set off from a stop without a new command. So if it's found at one of its
@@ -391,20 +452,20 @@ fn Car.may_have_picked_up(self, floor: Floor, next: Report) -> Bool {
 fn Car.has_skipped(self, floor: Floor, next: Report) -> Bool {
   @report.mark is not none
     and (@drop_offs.has(next.floor) or @doubts().any(trip => trip.from == next.floor))
-    and not (@report.floor == floor and @report.has_open_doors())
+    and not @report.is_open_at(floor)
 }
 
 fn Car.has_invited(self, trip: Trip) -> Bool { @invitations.has(trip.from, trip.direction()) }
 
-// A stop that stands for other callers is never replaced, so it can't be what ends a lock's doubt.
-fn Car.may_open_for(self, trip: Trip) -> Bool {
-  @has_invited(trip) and not (@locked_out.has(trip) and @is_on_its_way_to(trip))
+fn Car.is_told_to_stop_at(self, floor: Floor) -> Bool {
+  @last_command is some(:stop(stop, _, _)) and stop == floor
 }
 
-// Returns whether its latest command is for this pickup, and it has yet to come to rest there.
-fn Car.is_on_its_way_to(self, trip: Trip) -> Bool {
-  @invitations.current == Invitation { floor: trip.from, way: trip.direction() }
-    and (@report.floor != trip.from or @report.activity is :moving(_))
+// Returns whether it stands open at this withdrawn pickup, and no other stop explains that.
+fn Car.may_be_open_for(self, trip: Trip) -> Bool {
+  @report.is_open_at(trip.from)
+    and not @is_told_to_stop_at(trip.from)
+    and not @may_show(trip.direction().opposite())
 }
 
 // A dead connection may go unnoticed, so for a car that gives marks, only a report shows that it
@@ -437,13 +498,17 @@ pub fn Car.go_offline(edit self) {
 // they hear that, and its report of that takes as long again.
 pub fn Car.withdraw(edit self, pickups: [Trip], now: Duration, is_for_lock: Bool = false) {
   claim every trip in pickups {
-    if @invitations.has(trip.from, trip.direction()) { @unconfirmed.has(trip) }
+    if @invitations.has(trip.from, trip.direction()) {
+      @unconfirmed.has(trip) and @withdrawals.has((trip, now))
+    }
   }
 
   claim every trip in @doubts() {
     (old self).doubts().has(trip)
       or (pickups.has(trip) and @invitations.has(trip.from, trip.direction()))
   }
+
+  claim every was in old @withdrawals { @withdrawals.has(was) or @withdrawals.has((was.0, now)) }
 
   // They stay in doubt for 3 s, which don't begin while a report is overdue or on its way.
   claim if pickups.any(trip => @invitations.has(trip.from, trip.direction())) {
@@ -458,6 +523,8 @@ pub fn Car.withdraw(edit self, pickups: [Trip], now: Duration, is_for_lock: Bool
 
   invited = pickups.filter(trip => @has_invited(trip))
   if invited.is_empty() { return }
+  @withdrawals.retain(((trip, _)) => not invited.has(trip))
+  @withdrawals += invited.map(trip => (trip, now))
   @unconfirmed += invited.filter(trip => not @unconfirmed.has(trip))
   if is_for_lock {
     @locked_out += invited.filter(trip => not @locked_out.has(trip))
@@ -473,8 +540,7 @@ pub fn Car.withdraw(edit self, pickups: [Trip], now: Duration, is_for_lock: Bool
 pub fn Car.note_canceled(edit self, pickups: [Trip], now: Duration) {
   @unaware.retain(((_, heard_by)) => now <= heard_by)
   for trip in pickups {
-    is_near = @report.floor == trip.from
-      or (@last_command is some(:stop(floor, _, _)) and floor == trip.from)
+    is_near = @report.floor == trip.from or @is_told_to_stop_at(trip.from)
     if is_near and not @has_invited(trip) { @unaware.push((trip, now + max_round_trip / 2)) }
   }
 }
@@ -516,14 +582,21 @@ pub fn Car.check_deadlines(edit self, now: Duration) {
   claim @unconfirmed == old @unconfirmed or (old @confirmed_by is some(due) and due <= now)
   claim if @is_stalled and not old @is_stalled { @confirmed_by is none }
 
-  // A car that gives marks keeps even those that have.
-  claim if @report.mark is not none {
-    every trip in (old self).doubts() { @doubts().has(trip) }
+  // A car that gives marks keeps even those that have, unless it has reported since their callers
+  // had time to hear.
+  claim every trip in old @lapsed { @lapsed.has(trip) }
+  claim every trip in old @unconfirmed {
+    if @report.mark is not none and @is_unheard_since(trip) {
+      @doubts().has(trip)
+    } else {
+      @lapsed.has(trip) == (old @lapsed).has(trip)
+    }
   }
 
   if @confirmed_by is some(due) and now >= due {
     if @report.mark is not none {
-      @lapsed += @unconfirmed.filter(trip => not @lapsed.has(trip))
+      @abandoned += @unconfirmed.filter(trip => not @abandoned.has(trip))
+      @lapsed += @unconfirmed.filter(trip => @is_unheard_since(trip) and not @lapsed.has(trip))
     }
 
     @unconfirmed.clear()
@@ -649,14 +722,25 @@ pub fn Car.steer(edit self, pickups: [Trip], now: Duration) -> Command? {
     @deadline = now + patience
   }
 
+  // If it has gone this long without opening for a withdrawn pickup, it opens for this one instead.
+  if command.invitation()?.floor == @report.floor
+      and @report.activity is :closed
+      and @invitations.commanded_at is some(sent_at)
+      and now - sent_at > patience {
+    @abandoned.clear()
+  }
+
   // People here may already be acting on this invitation, so a later call mustn't withdraw it.
   if command is :stop(floor, some(way), _)
       and floor == @report.floor
-      and not @may_be_bound(way.opposite()) {
+      and not @may_be_bound(way.opposite(), @doubts() + @abandoned) {
     @heading = way
   }
 
   if @last_command == command { return none }
+  if command is :stop(floor, _, _) and floor != @report.floor {
+    _ = @ways_sent.push_unique(if floor > @report.floor { :up } else { :down })
+  }
 
   // A stop that only gets a new mark has stood since it was first sent.
   is_repeat = @last_command is some(:stop(floor, way, _)) and command == @stop_at(floor, way)
@@ -673,7 +757,7 @@ fn Car.has_to_turn(self, pickups: [Trip]) -> Bool {
     and @may_show(back)
     and @may_carry(back, pickups)
     and not @may_carry(@heading, pickups)
-    and not @may_be_bound(@heading)
+    and (@report.has_open_doors() or not @may_be_bound(@heading, @doubts()))
 }
 
 // Returns whether someone who is going this way may be aboard, or stepping in.
@@ -684,12 +768,22 @@ fn Car.may_carry(self, way: Direction, pickups: [Trip]) -> Bool {
       and pickups.any(trip => trip.starts(@report.floor, way)))
 }
 
-// Returns whether it came here going this way, and may have taken on someone who is going further.
-// It mustn't be turned by a command that it may never hear, if it gives marks, or by one that
-// follows a lock at once.
-fn Car.may_be_bound(self, way: Direction) -> Bool {
+// Returns whether it may stand open showing this direction, for a pickup that was withdrawn, while
+// it's bound the other way. Someone who was sent to it could step in before it heard of them.
+pub fn Car.may_mislead(self, way: Direction) -> Bool {
+  @report.has_open_doors()
+    and (@unconfirmed.any(trip => trip.starts(@report.floor, way))
+      or @abandoned.any(trip => trip.starts(@report.floor, way)))
+    and (@ways_sent.has(way.opposite())
+      or (@heading != way and @position().has_any_ahead(@drop_offs)))
+}
+
+// Returns whether it came here going this way, and may open for one of these pickups that goes
+// further. It mustn't be turned by a command that it may never hear, if it gives marks, or by one
+// that follows a lock at once.
+fn Car.may_be_bound(self, way: Direction, withdrawn: [Trip]) -> Bool {
   @last_motion == way
-    and @doubts().any(
+    and withdrawn.any(
       trip => trip.starts(@report.floor, way)
         and (@report.mark is not none or @locked_out.has(trip))
     )

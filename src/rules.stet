@@ -70,10 +70,16 @@ pub spec fn waits_for(car: Car, call: Call, other: Request) -> Bool {
       or (newer_by > 3m and other.car() is none and is_in_way(call.trip.from, call.trip.to, trip)))
 }
 
+// The car may be showing the caller's direction at their floor, though it's bound the other way.
+pub spec fn would_mislead(car: Car, call: Call) -> Bool {
+  call.trip.from == car.report.floor and car.may_mislead(call.trip.direction())
+}
+
 pub spec fn may_take(car: Car, id: CarId, requests: [Request], call: Call) -> Bool {
   opaque
   has_time_for(car, id, requests, call)
     and has_room_for(car, id, requests, call)
+    and not would_mislead(car, call)
     and every other in requests { not waits_for(car, call, other) }
 }
 

@@ -225,11 +225,13 @@ pub fn Tower.observe(edit self, id: CarId, report: Report, now: Duration) {
     }
   }
 
+  prove every other, was in old @cars { other == id or @cars[other] == was }
   @dispatch(now)
 }
 
 fn Tower.open_doors(edit self, id: CarId, floor: Floor, now: Duration) {
   claim @cars[id].report.floor == floor
+  claim every other in 0..@cars.size { other == id or @cars[other] == (old @cars)[other] }
   claim every rider in (old @cars)[id].drop_offs { @cars[id].serves(rider) }
   claim every was in old @waiting.requests { @waiting.lists(was.call) or @carries(was) }
   claim every request in @waiting.requests {
@@ -532,7 +534,11 @@ fn Tower.assign_calls(edit self) {
 
   if @waiting.requests.all(request => request.car() is not none) { return }
   var workloads = List.filled_by(@cars.size, id => @workload(id))
-  has_parties = @waiting.requests.any(request => request.call.trip.is_party())
+
+  // Unless a party or a car's false direction singles some calls out, only their age sets them
+  // apart.
+  is_by_age = not @waiting.requests.any(request => request.call.trip.is_party())
+    and not @cars.any(car => car.may_mislead(:up) or car.may_mislead(:down))
   var is_closed = false
   for at in 0..@waiting.requests.size {
     invariant @is_summed_up_by(workloads)
@@ -541,8 +547,8 @@ fn Tower.assign_calls(edit self) {
       rules.leaves_room(car, id, old @waiting.requests, @waiting.requests)
     }
 
-    invariant if is_closed { not has_parties }
-    invariant if not has_parties {
+    invariant if is_closed { is_by_age }
+    invariant if is_by_age {
       every each in @waiting.requests { each.call.trip.places == 1 }
     }
 
@@ -558,9 +564,9 @@ fn Tower.assign_calls(edit self) {
     request = @waiting.requests[at]
     if request.car() is not none { continue }
 
-    // Without parties, if no car can take an older call, none can take this one.
+    // In that case, if no car can take an older call, none can take this one.
     choice = if is_closed { none } else { @best_car(request.call, workloads) }
-    prove if choice is none and not has_parties {
+    prove if choice is none and is_by_age {
       every later in at..@waiting.requests.size { @has_no_car_for(@waiting.requests[later].call) }
     }
 
@@ -598,7 +604,7 @@ fn Tower.assign_calls(edit self) {
       @notices.push(:take_car(request.call, id))
       workloads[id] = @workload(id)
     } else {
-      is_closed = not has_parties
+      is_closed = is_by_age
       if request.stage is :unanswered { @notices.push(:wait(request.call)) }
     }
   }

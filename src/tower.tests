@@ -787,7 +787,8 @@ test "a car with marks that opens for a withdrawn pickup isn't sent the other wa
 
   // It shows up, so whoever is sent to it next may step in before it hears another command.
   tower.at(a, 6, :open, now: 5s, mark: 2)
-  expect tower.said().ends_with("A to 9 #2")
+  tower.lose_contact(b, 5s)
+  expect tower.said().ends_with("1: A, A to 6 up #2") and tower.cars[a].drop_offs == [9]
 }
 
 test "a car with marks keeps its way when it may have taken on callers for either" {
@@ -1394,15 +1395,86 @@ test "but one with marks does, until a report has shown that it wasn't there yet
   for to in [7, 12] { tower.key_in(3, to) }
   _ = tower.lock(7, 0s)
   tower.check_deadlines(3s)
-  if each(false, true) {
-    tower.lose_contact(a, 20s)
-    tower.at(a, 3, :closed, 70, now: 20s, mark: 2)
-  } else {
-    tower.at(a, 3, :closed, now: 4s, mark: 1)
-    tower.at(a, 3, :open, now: 5s, mark: 2)
-  }
+  has_reported = each(false, true)
+  if has_reported { tower.at(a, 3, :closed, now: 4s, mark: 1) }
+  tower.lose_contact(a, 20s)
+  tower.at(a, 3, :closed, 70, now: 20s, mark: 2)
+  expect tower.cars[a].drop_offs.has(7) != has_reported
+}
 
-  expect tower.cars[a].drop_offs.has(7)
+// Returns a tower whose car has marks, and was coming to floor 3 when a lock canceled its call.
+fn tower_at_lock() -> Tower {
+  var tower = tower_with([1], 630)
+  tower.key_in(3, 7)
+  tower.at(a, 2, :moving(:up), mark: 1)
+  _ = tower.lock(7, 0s)
+  _ = tower.said()
+  tower
+}
+
+test "a car that opens over 3 s after a lock serves the canceled call only if it gains a load" {
+  var tower = tower_at_lock()
+  if each(false, true) { tower.at(a, 3, :closed, now: 1s, mark: 2) }
+  (opened_at, load, is_served) = each((3s, 0, true), (3s + 1us, 19, false), (20s, 20, true))
+  tower.check_deadlines(opened_at)
+  tower.at(a, 3, :open, now: opened_at, mark: 3)
+  tower.at(a, 3, each(:open, :closed), load, now: opened_at, mark: 3)
+  expect tower.cars[a].drop_offs.has(7) == is_served
+}
+
+test "if its reports were held up, that load has to be more than its other callers explain" {
+  (load, floors) = each((119, "[12]"), (120, "[12, 7]"))
+  var tower = tower_at_lock()
+  tower.key_in(3, 12)
+  tower.at(a, 3, :open, load, now: 20s, mark: 2)
+  expect "{tower.cars[a].drop_offs}" == floors
+}
+
+test "a canceled call stays off once its car has been heard from, whatever it does later" {
+  var tower = tower_at_lock()
+  tower.at(a, 3, :closed, now: 4s, mark: 2)
+  tower.check_deadlines(7s)
+  tower.key_in(3, 1, now: 1m)
+  if each(false, true) { tower.lose_contact(a, 1m) }
+  tower.at(a, 3, :open, 140, now: 70s, mark: 3)
+  tower.at(a, 3, :open, 140, now: 71s, mark: 3)
+  expect tower.said().ends_with("A to 1 #3") and not tower.cars[a].drop_offs.has(7)
+}
+
+test "nor does it keep a car from turning for someone whose stop was replaced" {
+  var tower = tower_at_lock()
+  tower.at(a, 3, :closed, now: each(1s, 4s), mark: 2)
+  tower.check_deadlines(7s)
+  for from in [3, 20] { tower.key_in(from, 1, now: 8s) }
+  for load in [0, 70] { tower.at(a, 3, :open, load, now: 9s, mark: 3) }
+  expect tower.said() == "2: A, A to 3 down #2, 3: A, A to 20 down #2, A to 3 down #3, A to 1 #3"
+  expect not tower.cars[a].drop_offs.has(7)
+}
+
+test "nobody is sent to a car that may show their direction while it's bound the other way" {
+  var tower = tower_at_lock()
+  tower.at(a, 3, :closed, now: 4s, mark: 2)
+  tower.check_deadlines(7s)
+  tower.at(a, 3, :open, now: 8s, mark: 3)
+  for (from, to) in [(2, 1), (3, 9), (5, 9)] { tower.key_in(from, to, now: 8s) }
+  expect tower.said() == "2: A, A to 2 down #3, 3: wait, 4: A, A to 5 up #3"
+
+  // It may hear only the first of those stops.
+  tower.at(a, 3, :open, now: 9s, mark: 3)
+  expect tower.said() == ""
+  tower.at(a, 3, :closed, now: 12s, mark: 3)
+  expect tower.said().starts_with("3: A")
+}
+
+test "a car that has rested for over 30 s since then shows only what it's told next" {
+  (called_at, answer) = each((30s, "3: wait"), (30s + 1us, "3: A"))
+  var tower = tower_at_lock()
+  tower.at(a, 3, :closed, now: 4s, mark: 2)
+  tower.check_deadlines(7s)
+  tower.key_in(3, 1, now: called_at)
+  tower.at(a, 3, :open, now: 32s, mark: 3)
+  tower.key_in(3, 9, now: 32s)
+  expect tower.said() == "2: A, A to 3 down #2, A to 1 #3, {answer}"
 }
 
 // Returns a tower whose car has just let someone out at floor 3. It's to go on up for a caller for

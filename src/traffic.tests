@@ -85,6 +85,8 @@ type Run {
   has_lag: Bool = false,
   has_parties: Bool = false,  // whether people who come together make one call
   locked: Set<Floor> = Set(),
+  // whether a silent car has come back with someone, who may be anyone
+  has_unseen_rider: Bool = false,
 }
 
 fn Run.new(shape: Shape, is_jostled: Bool) -> Run {
@@ -219,8 +221,19 @@ fn Run.play_outage(edit self, shaft: Shaft) {
   connection.lose_lines()
   @model.cabs[shaft].was_cut_off = true
   noticed_at = if outage.is_noticed { outage.start } else { outage.end }
-  if @model.now == noticed_at { @tower.lose_contact(shaft, @model.now) }
   if @model.now == outage.end { connection.outage = none }
+  if @model.now != noticed_at { return }
+  @tower.lose_contact(shaft, @model.now)
+  @deliver()
+
+  // If it never heard that it should show their direction, they may have lost their place to
+  // someone who got in for the other.
+  cab = @model.cabs[shaft]
+  @call_again(
+    @model.waiting.filter(
+      person => person.car == cab.name and not @has_news_for(person) and cab.has_mistaken(person)
+    )
+  )
 }
 
 fn Run.move_car(edit self, shaft: Shaft) {
@@ -235,6 +248,10 @@ fn Run.move_car(edit self, shaft: Shaft) {
 fn Run.receive_reports(edit self, shaft: Shaft) {
   while @connections[shaft].reports.receive(@model.now) is some(line) {
     (id, report) = protocol.parse_report(@layout, line) catch _ { panic("refused: {line}") }
+    if @tower.cars[id].condition() is :offline | :stalled and report.load > 0 {
+      @has_unseen_rider = true
+    }
+
     @tower.observe(id, report, @model.now)
   }
 
@@ -639,6 +656,7 @@ test "a canceled call sends no car to its floor, unless the doors were open for 
     // The car may be stuck or cut off just then, for long enough to count as stalled. Without
     // marks, an outage that goes unnoticed can cost it a rider, as NOTES.md explains.
     run.lock(6)
+    run.has_unseen_rider = false
     is_noticed = not has_marks or rng.chance(0.5)
     match rng.below(4) {
       0 => run.cut_off(0, rng.between(1, 6), rng.between(1, 25), is_noticed)
@@ -653,12 +671,7 @@ test "a canceled call sends no car to its floor, unless the doors were open for 
       run.deliver()
       run.tick()
       if ticks < 2 { was_open = was_open or run.is_open_at(from) }
-
-      // A load can't show who it was that got into a silent car.
-      is_silent = run.connections[0].is_down(run.model.now)
-        or run.tower.conditions()[0] is :offline | :stalled
-      if is_silent and not run.model.cabs[0].riders.is_empty() { was_open = true }
-      expect was_open or run.model.cabs[0].stop != 6
+      expect was_open or run.has_unseen_rider or run.model.cabs[0].stop != 6
     }
 
     run.tick_until(now => now.model.is_empty() and now.model.cabs[0].has_no_stop_left())
@@ -682,7 +695,7 @@ test "a car with marks keeps its way when it opens late for a canceled call" (se
         run.cut_off(0, rng.between(1, 6), rng.between(1, 10), rng.chance(0.2))
       }
 
-      for _ in 0..rng.below(3) { run.call(rng.between(2, 3), rng.between(1, 4), 1) }
+      for _ in 0..rng.below(3) { run.call(rng.between(2, 4), rng.between(1, 4), 1) }
       run.deliver()
       run.tick()
     }

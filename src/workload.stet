@@ -1,6 +1,6 @@
 // What one car in service has taken on, and whether it can take another call beside that.
 import ./car { Car }
-import ./floors { Floor, Trip, count_places }
+import ./floors { Direction, Floor, Trip, count_places }
 import ./rules
 import ./waiting { Call, CarId, Request, Waiting }
 
@@ -23,6 +23,8 @@ pub data Workload {
   floor: Floor,
   stands_empty: Bool,
   has_earlier_riders: Bool,
+  // those that it may be showing here, though it's bound the other way
+  false_ways: List<Direction>,
   riders: List<Floor>,  // the floor of each place that is held
   pickups: List<Trip>,
   parties: List<Call>,  // those that it has yet to pick up, even if they're boarding
@@ -44,6 +46,7 @@ pub spec fn sums_up(workload: Workload?, car: Car, id: CarId, requests: [Request
     and work.floor == car.report.floor
     and work.stands_empty == (car.report.activity is :closed and car.drop_offs.is_empty())
     and work.has_earlier_riders == car.has_earlier_riders
+    and (every way: Direction { work.false_ways.has(way) == car.may_mislead(way) })
     and work.riders == car.places_held
     and work.pickups == requests
       .filter(request => request.stage == :assigned(id))
@@ -85,6 +88,7 @@ pub fn Workload.of(id: CarId, car: Car, waiting: Waiting) -> Workload? {
     floor: car.report.floor,
     stands_empty: car.report.activity is :closed and car.drop_offs.is_empty(),
     has_earlier_riders: car.has_earlier_riders,
+    false_ways: Direction.all.filter(way => car.may_mislead(way)),
     riders: car.places_held,
     pickups,
     parties: waiting.parties(id),
@@ -96,11 +100,13 @@ pub fn Workload.can_take(self, call: Call) -> Bool {
     if sums_up(self, car, id, requests) {
       result
         == (rules.has_time_for(car, id, requests, call)
-          and rules.has_room_for(car, id, requests, call))
+          and rules.has_room_for(car, id, requests, call)
+          and not rules.would_mislead(car, call))
     }
   }
 
   trip = call.trip
+  if trip.from == @floor and @false_ways.has(trip.direction()) { return false }
   if @people + trip.places > max_people { return false }
   if @oldest_call is some(made_at) and call.made_at - made_at > max_overtaking { return false }
   if trip.is_party() and @places_left_at(trip) < trip.places { return false }

@@ -219,6 +219,13 @@ fn Cab.let_in(edit self, edit waiting: List<Person>) {
   }
 }
 
+// Returns whether it never showed this caller's direction, and has someone who got in there for the
+// other.
+pub fn Cab.has_mistaken(self, caller: Person) -> Bool {
+  (@unshown + @left_unshown).any(((floor, way)) => floor == caller.from and way == caller.way())
+    and @riders.any(rider => rider.from == caller.from and rider.way() != caller.way())
+}
+
 fn Cab.invites(self, person: Person) -> Bool {
   @open_ticks > 0 and person.car == @name and person.from == @floor and person.way() == @lantern
 }
