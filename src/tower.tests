@@ -327,6 +327,17 @@ test "a latecomer boards last even if they're invited in the instant that the do
   expect tower.said() == "3: wait, 4: wait, B to 9"
 }
 
+test "so does one who is invited in the same instant as an earlier latecomer" {
+  var tower = tower_with([1, 1])
+  tower.at(b, 1, :open)
+  for _ in 0..5 { tower.key_in(1, 9) }
+  expect tower.said().contains("4: A, 5: B")
+  tower.lose_contact(a, 0s)
+  _ = tower.said()
+  tower.at(b, 1, :open, 300)
+  expect tower.said() == "3: wait, 4: wait, B to 9"
+}
+
 test "people who fill a car before it has said that it's open are still delivered" {
   var tower = tower_with([1])
   tower.key_in(3, 9)

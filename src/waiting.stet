@@ -20,6 +20,7 @@ pub data Request {
   call: Call,
   stage: Stage,
   is_displaced: Bool = false,  // whether it has lost a car, perhaps because of other callers
+  turn: Int = 0,               // Those who are boarding with a lower one were invited sooner.
 }
 
 pub fn Request.car(self) -> CarId? {
@@ -41,6 +42,7 @@ pub fn Request.is_waiting(self) -> Bool { @stage is not :boarding(_, _, _) }
 pub type Waiting {
   pub readonly requests: List<Request> = [],
   pub readonly last_ticket: Int = 0,
+  last_turn: Int = 0,
   pub readonly times: WaitTimes,
 }
   // No call is listed twice.
@@ -151,9 +153,11 @@ pub fn Waiting.start_boarding(
     }
   }
 
+  @last_turn += 1
   for edit request in @requests {
     if request.stage == :assigned(car) and request.call.trip.starts(floor, way) {
       request.stage = :boarding(car, now, is_late)
+      request.turn = @last_turn
     }
   }
 }
@@ -248,13 +252,10 @@ pub fn Waiting.turn_away(edit self, car: CarId, outcome: Outcome) -> List<Trip> 
 
 // Returns their tickets. They take their turns in the order that the doors were opened to them.
 fn Waiting.picked_up(self, car: CarId, outcome: Outcome) -> List<Int> {
-  boarders = @requests.filter_map(request => match request.stage {
-    :boarding(id, since, is_late) if id == car => (since, is_late, request.call)
-    else => none
-  })
-
+  boarders = @requests.filter(request => request.is_boarding(car))
   var tickets = List<Int>(), places_ahead = 0
-  for (_, _, call) in boarders.sorted_by(((since, is_late, _)) => (since, is_late)) {
+  for boarder in boarders.sorted_by(request => request.turn) {
+    call = boarder.call
     if outcome.has_picked_up(call.trip, places_ahead) { tickets.push(call.ticket) }
     places_ahead += call.trip.places
   }
