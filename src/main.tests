@@ -119,8 +119,25 @@ test "cars can share a connection, and go offline together" with scenarios {
     expect gateway.ask("B at 20 load 0 closed") == "B idle"
     expect keypad.ask("call 3 12") == "ticket 1 from 3 to 12 take A"
     Net.close(gateway.socket)
-    expect keypad.hear() == "ticket 1 from 3 to 12 take B"
-    expect keypad.hear() == "ticket 1 from 3 to 12 wait"
+    keypad.expect_lines(["ticket 1 from 3 to 12 wait"])
+  })
+}
+
+test "a car that drops out with another gains no rider, so a shutdown ends" with scenarios {
+  is_back = each(false, true)
+  with_options("A B", process => {
+    var cars = Device(car_port), keypad = Device(keypad_port)
+    expect cars.ask("A at 9 load 0 closed mark 1") == "A idle"
+    keypad.expect_answers([("1 5", "take A")])
+    expect cars.last_reply(["A at 9 load 0 down mark 1", "B at 1 load 0 open mark 1"]) == "B idle"
+    cars = Device(car_port)
+    keypad.expect_lines(["ticket 1 from 1 to 5 wait"])
+
+    process.signal(:term)
+    expect keypad.hear() == "ticket 1 from 1 to 5 canceled"
+    if is_back { expect cars.ask("B at 1 load 0 closed mark 1") == "B idle" }
+    expect process.wait_for_exit(29s) is none
+    expect process.wait_for_exit(2s) == 1
   })
 }
 
