@@ -141,6 +141,43 @@ test "a car that drops out with another gains no rider, so a shutdown ends" with
   })
 }
 
+type Gateway = Int where 0 <= it < 3
+type Landing = Int where 1 <= it <= 4
+
+data Berth { gateway: Gateway, floor: Landing }
+
+type Berths = List<Berth> where 2 <= it.size <= 5
+type Landings = List<Landing> where 1 <= it.size <= 6
+
+// A connection that is only closed for writing is known to be over some time before it's gone.
+test "no call is given to a car whose connection has closed, whichever cars go with it" (
+  berths: Berths,
+  callers: Landings,
+  is_lost: [Bool; 3],
+  is_half_closed: Bool,
+) with scenarios {
+  names = ["A", "B", "C", "D", "E"].first_items(berths.size)
+  with_cars(names.join(" "), _ => {
+    var gateways = List.filled_by(3, _ => Device(car_port)), keypad = Device(keypad_port)
+    for id, berth in berths {
+      _ = gateways[berth.gateway].last_reply(["{names[id]} at {berth.floor} load 0 open"])
+    }
+
+    _ = keypad.last_reply(callers.map(floor => "call {floor} 9"))
+    for gateway, device in gateways {
+      if not is_lost[gateway] { continue }
+      if is_half_closed { Net.shutdown(device.socket) } else { Net.close(device.socket) }
+    }
+
+    keypad.write("call 1 12\n")
+    while keypad.hear() is some(answer) {
+      for id, berth in berths {
+        expect not (is_lost[berth.gateway] and answer.ends_with("take {names[id]}"))
+      }
+    }
+  })
+}
+
 test "a car's new connection replaces one that is still open" with scenarios {
   with_dispatcher(_ => {
     var stale = resting_car("A", 1), fresh = Device(car_port), keypad = Device(keypad_port)
