@@ -31,6 +31,7 @@
 15. A stream of newer calls can't keep me waiting for ever, however many cars there are.
 16. If I'm alone in a car with marks that showed only my direction, it leaves in that direction.
 17. A canceled call sends no car to its destination, unless its caller may really have got in.
+18. No call is given to a car whose connection is known to have closed, and that car gains no stop.
 
 ## Other rules
 - In an estimate, a person's wait lasts until they reach their floor, so delays to riders count. It

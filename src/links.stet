@@ -22,7 +22,8 @@ pub type LinkId = Int
 // Each role has its own address, so that a keypad can't speak for a car or reserve one.
 pub type Role = keypad | car | office
 
-pub type Event = line(LinkId, Role, Text) | line_too_long(LinkId) | closed(LinkId)
+// Links that end together are in one event, as soon as that's known. They may be named again later.
+pub type Event = line(LinkId, Role, Text) | line_too_long(LinkId) | closed(List<LinkId>)
 
 type Listener { role: Role, socket: net.Conn }
 type Link { role: Role, reader: streams.LineReader }
@@ -47,15 +48,19 @@ pub fn Links.wait(edit self) {
 }
 
 pub fn Links.next(edit self) -> Event? {
-  while @events.is_empty() {
-    match try @sockets.next() {
+  while @events.last() is none | some(:closed(_)) {
+    event = @sockets.next() else break
+    match take event {
       :accepted(socket, listener) => @accept(socket, listener)
       :data(id, bytes) => @split_lines(id, bytes)
       // An unfinished line is dropped, since "call 3 1" may be the start of "call 3 12".
-      :read_closed(id) => @sockets.close(id)
+      :read_closed(id) => {
+        @sockets.close(id)
+        @note_closed(id)
+      }
       :closed(id, _) => {
         _ = @open.swap_remove(id)
-        @events.push_back(:closed(id))
+        @note_closed(id)
       }
       :writable(_) => {}
     }
@@ -70,7 +75,7 @@ pub fn Links.with_role(self, role: Role) -> List<LinkId> {
 
 // A peer that has stopped reading is disconnected, so that it can't carry on with a line missing.
 pub fn Links.send(edit self, id: LinkId, line: Str) {
-  if @sockets.send(id, "{line}\n") is :full { @sockets.abort(id) }
+  if @sockets.send(id, "{line}\n") is :full { @abort(id) }
 }
 
 // Closes every connection, after a short wait for what hasn't been sent yet.
@@ -84,6 +89,16 @@ pub fn Links.close(edit self) {
       while @sockets.next() is not none {}
     },
   )
+}
+
+fn Links.abort(edit self, id: LinkId) {
+  @sockets.abort(id)
+  @note_closed(id)
+}
+
+fn Links.note_closed(edit self, id: LinkId) {
+  if edit @events.last() is some(:closed(ids)) { return ids.push(id) }
+  @events.push_back(:closed([id]))
 }
 
 fn Links.accept(edit self, take socket: net.Conn, through: net.ConnId) {
@@ -107,7 +122,7 @@ fn Links.split_lines(edit self, id: LinkId, take bytes: List<u8>) {
     if not has_line { return }
 
     // Any web page can make a browser post lines of its choosing here, after an HTTP header.
-    if link.reader.line().lower_ascii().starts_with("host:") { return @sockets.abort(id) }
+    if link.reader.line().lower_ascii().starts_with("host:") { return @abort(id) }
     @events.push_back(:line(id, link.role, link.reader.line().utf8_lossy()))
   }
 }

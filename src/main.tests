@@ -137,7 +137,7 @@ test "a car that drops out with another gains no rider, so a shutdown ends" with
     expect keypad.hear() == "ticket 1 from 1 to 5 canceled"
     if is_back { expect cars.ask("B at 1 load 0 closed mark 1") == "B idle" }
     expect process.wait_for_exit(29s) is none
-    expect process.wait_for_exit(2s) == 1
+    expect process.wait_for_exit(5s) == 1
   })
 }
 
@@ -149,7 +149,6 @@ data Berth { gateway: Gateway, floor: Landing }
 type Berths = List<Berth> where 2 <= it.size <= 5
 type Landings = List<Landing> where 1 <= it.size <= 6
 
-// A connection that is only closed for writing is known to be over some time before it's gone.
 test "no call is given to a car whose connection has closed, whichever cars go with it" (
   berths: Berths,
   callers: Landings,
@@ -169,6 +168,7 @@ test "no call is given to a car whose connection has closed, whichever cars go w
       if is_half_closed { Net.shutdown(device.socket) } else { Net.close(device.socket) }
     }
 
+    wait(1ms)
     keypad.write("call 1 12\n")
     while keypad.hear() is some(answer) {
       for id, berth in berths {

@@ -254,10 +254,23 @@ fn Tower.board(edit self, id: CarId, now: Duration, is_late: Bool) {
   }
 }
 
-pub fn Tower.lose_contact(edit self, id: CarId, now: Duration) {
-  claim not @cars[id].takes_passengers()
+pub fn Tower.lose_contact(edit self, ids: [CarId], now: Duration) {
+  claim every id, car in @cars {
+    if ids.has(id) { not car.takes_passengers() }
+  }
 
-  @change_car(id, now, (edit car) => car.go_offline())
+  // They're all offline before any call is given out, so none of them is given one.
+  claim before Tower.dispatch(tower, _) {
+    every id, car in tower.cars {
+      if ids.has(id) { car.condition() is :offline }
+    }
+  }
+
+  @change_cars(now, (id, edit car) => if ids.has(id) { car.go_offline() })
+  prove every id, car in @cars {
+    if ids.has(id) { car.condition() is :offline }
+  }
+
   @dispatch(now)
 }
 
@@ -347,6 +360,13 @@ pub fn Tower.next_deadline(self) -> Duration? {
 
 pub fn Tower.check_deadlines(edit self, now: Duration) {
   if @doubts_until is some(due) and now >= due { @doubts_until = none }
+  @change_cars(now, (_, edit car) => car.check_deadlines(now))
+  @dispatch(now)
+}
+
+fn Tower.change_cars(edit self, now: Duration, change: fn(CarId, edit Car)) {
+  claim every id, was in old @cars { @keeps_riders(id, was) }
+
   for id in 0..@cars.size {
     invariant every other, was in old @cars { @keeps_riders(other, was) }
     invariant every was in old @waiting.requests {
@@ -364,13 +384,11 @@ pub fn Tower.check_deadlines(edit self, now: Duration) {
     }
 
     spec before = self
-    @change_car(id, now, (edit car) => car.check_deadlines(now))
+    @change_car(id, now, (edit car) => change(id, edit car))
     prove every request: Request {
       if request.car() != id and before.carries(request) { @carries(request) }
     }
   }
-
-  @dispatch(now)
 }
 
 // Anything that may change a car's condition goes through here, so that its callers are settled.
@@ -404,6 +422,10 @@ fn Tower.change_car(edit self, id: CarId, now: Duration, change: fn(edit Car)) {
 fn Tower.dispatch(edit self, now: Duration) {
   claim @is_settled()
   claim every id, was in old @cars { @keeps_riders(id, was) }
+  claim every id, was in old @cars {
+    if was.condition() is :offline { @cars[id].condition() is :offline }
+  }
+
   claim @is_shutting_down == old @is_shutting_down
     and @waiting.last_ticket == old @waiting.last_ticket
   claim every was in old @waiting.requests { @waiting.lists(was.call) or @has_canceled(was.call) }

@@ -181,7 +181,7 @@ test "a call that changes cars keeps its age, and may join much newer ones" {
   tower.key_in(3, 9)
   tower.key_in(59, 9, now: 10m)
   _ = tower.said()
-  tower.lose_contact(a, 10m)
+  tower.lose_contact([a], 10m)
   tower.key_in(59, 9, now: 10m)
   expect tower.said() == "1: B, 3: wait"
 }
@@ -215,7 +215,7 @@ test "a caller who doesn't get in holds others back only if the car had someone 
 test "callers who never show up for a heavy car don't bring the building to a halt" {
   var tower = tower_with([1, 60], 630)
   tower.at(a, 1, :blocked, 540)
-  tower.lose_contact(b, 0s)
+  tower.lose_contact([b], 0s)
   tower.at(a, 1, :closed, 540)
   for from in [1, 2] { tower.key_in(from, 3) }
   tower.at(a, 1, :blocked, 540)
@@ -310,7 +310,7 @@ test "an older call that is moved to an open car boards after those who were the
   var tower = tower_with([1, 1])
   for _ in 0..5 { tower.key_in(1, 9) }
   tower.at(b, 1, :open, 100, now: 1s)
-  tower.lose_contact(a, 2s)
+  tower.lose_contact([a], 2s)
   tower.at(b, 1, :open, 100, now: 3s)
   _ = tower.said()
   tower.at(b, 1, :open, 300, now: 4s)
@@ -321,7 +321,7 @@ test "a latecomer boards last even if they're invited in the instant that the do
   var tower = tower_with([1, 1])
   for _ in 0..5 { tower.key_in(1, 9) }
   tower.at(b, 1, :open)
-  tower.lose_contact(a, 0s)
+  tower.lose_contact([a], 0s)
   _ = tower.said()
   tower.at(b, 1, :open, 300)
   expect tower.said() == "3: wait, 4: wait, B to 9"
@@ -332,7 +332,7 @@ test "so does one who is invited in the same instant as an earlier latecomer" {
   tower.at(b, 1, :open)
   for _ in 0..5 { tower.key_in(1, 9) }
   expect tower.said().contains("4: A, 5: B")
-  tower.lose_contact(a, 0s)
+  tower.lose_contact([a], 0s)
   _ = tower.said()
   tower.at(b, 1, :open, 300)
   expect tower.said() == "3: wait, 4: wait, B to 9"
@@ -436,7 +436,7 @@ test "a car that drops out keeps no more callers than got in since they called" 
 
   match each(0..4) {
     0 => tower.at(a, 1, :blocked, load)
-    1 => tower.lose_contact(a, 0s)
+    1 => tower.lose_contact([a], 0s)
     2 => tower.reserve(a, 1, 0s)
     else => tower.check_deadlines(30s)
   }
@@ -473,7 +473,7 @@ test "a latecomer is aboard if the doors stayed open for over 3 seconds" {
 test "a latecomer who steps in before the car has answered is delivered" {
   var tower = tower_with_latecomer()
   match each(0..4) {
-    0 => tower.lose_contact(a, 5s)
+    0 => tower.lose_contact([a], 5s)
     1 => tower.reserve(a, 1, 5s)
     2 => tower.shut_down(5s)
     else => {}
@@ -489,7 +489,7 @@ test "someone who boards on an invitation that was replaced too late is delivere
   tower.at(a, 4, :moving(:up), now: 8s)
   tower.key_in(7, 1, now: 9s)
   expect tower.said() == "1: A, A to 5 down, 2: A, A to 7 down"
-  if each(false, true) { tower.lose_contact(a, 9s) }
+  if each(false, true) { tower.lose_contact([a], 9s) }
   tower.check_deadlines(12s)
   tower.at(a, 5, :open, 70, now: 12s)
   tower.shut_down(13s)
@@ -503,7 +503,7 @@ test "an invitation outlasts a replacement that is lost, or that comes too late 
   tower.at(a, 3, :moving(:up), now: 6s)
   if each(false, true) {
     tower.key_in(7, 1, now: 7s)
-    tower.lose_contact(a, 8s)
+    tower.lose_contact([a], 8s)
   } else {
     tower.key_in(4, 8, now: 7s)
     tower.key_in(7, 1, now: 7s)
@@ -520,7 +520,7 @@ test "a replacement that may have been lost doesn't end an invitation, however l
   var tower = tower_with([1])
   tower.key_in(5, 2)
   tower.key_in(7, 1, now: 1s)
-  tower.lose_contact(a, 1s)
+  tower.lose_contact([a], 1s)
   tower.at(a, 4, :moving(:up), now: 10s)
   tower.check_deadlines(13s)
   tower.at(a, 5, :open, 70, now: 13s)
@@ -580,7 +580,7 @@ test "a car that goes offline loses its callers and keeps its riders" {
   tower.at(a, 1, :open)
   tower.at(a, 1, :closed, 70)
   _ = tower.said()
-  tower.lose_contact(a, 0s)
+  tower.lose_contact([a], 0s)
   expect tower.said() == "2: B, B to 4 up"
   tower.at(a, 2, :closed, 70)
   expect tower.said() == "A to 9"
@@ -591,7 +591,7 @@ test "someone who boards while their car is out of touch is delivered once it's 
   tower.key_in(3, 9)
   tower.key_in(5, 7)
   if each(false, true) { tower.check_deadlines(30s) }
-  tower.lose_contact(a, 31s)
+  tower.lose_contact([a], 31s)
   if each(false, true) { tower.reserve(a, 1, 32s) }
   _ = tower.said()
   tower.at(a, each(3, 4), :closed, 70, now: 33s)
@@ -614,7 +614,7 @@ test "however a car loses a caller, it serves their floor if it then opens for t
   match each(0..6) {
     0 => tower.at(id, 2, :closed, 300, now: 29s)
     1 => tower.at(id, 2, :blocked, now: 29s)
-    2 => tower.lose_contact(id, 29s)
+    2 => tower.lose_contact([id], 29s)
     3 => tower.reserve(id, 1, 29s)
     4 => tower.shut_down(29s)
     else => tower.check_deadlines(30s)
@@ -629,7 +629,7 @@ test "a doubt doesn't run out after its car has lost its connection" {
   var tower = tower_with([2])
   tower.key_in(3, 9)
   tower.reserve(a, 1, 0s)
-  tower.lose_contact(a, 0s)
+  tower.lose_contact([a], 0s)
   tower.check_deadlines(10s)
   _ = tower.said()
   tower.at(a, 3, :closed, 70, now: 10s)
@@ -655,7 +655,7 @@ test "a car that comes back lighter may still have picked someone up" {
   tower.key_in(7, 12)
   tower.at(a, 5, :open, 100)
   tower.reserve(a, 1, 0s)
-  tower.lose_contact(a, 0s)
+  tower.lose_contact([a], 0s)
   tower.check_deadlines(10s)
   _ = tower.said()
   tower.at(a, 7, :closed, 60, now: 10s)
@@ -668,7 +668,7 @@ test "someone who takes an equal weight's place while the car is out of touch is
   tower.key_in(3, 9)
   tower.at(a, 1, :open, 70)
   tower.at(a, 2, :moving(:up), 70, now: 6s)
-  tower.lose_contact(a, 7s)
+  tower.lose_contact([a], 7s)
   tower.at(a, 3, :closed, 70, now: 20s)
   tower.check_deadlines(24s)
   tower.at(a, 3, :open, 70, now: 24s)
@@ -683,7 +683,7 @@ test "a car that was sent to a floor that it had passed is put right as soon as 
   tower.key_in(6, 3)
   tower.at(a, 6, :moving(:down), 70)
   expect tower.said().ends_with("A to 6 down, A to 1")
-  tower.lose_contact(a, 1s)
+  tower.lose_contact([a], 1s)
   tower.at(a, 5, :closed, 70, now: 3s)
   expect tower.said() == "2: wait, 2: A, A to 1"
 }
@@ -691,7 +691,7 @@ test "a car that was sent to a floor that it had passed is put right as soon as 
 test "a car that comes back with the same load has picked nobody up" {
   var tower = tower_with([1, 30])
   tower.key_in(3, 9)
-  tower.lose_contact(a, 1s)
+  tower.lose_contact([a], 1s)
   _ = tower.said()
   tower.at(a, 3, :closed, now: 20s)
   tower.check_deadlines(23s)
@@ -781,7 +781,7 @@ test "a car with marks keeps an invitation whose replacement it may never have h
   tower.at(a, 2, :moving(:up), now: 4s, mark: 0)
   tower.key_in(4, 6, now: 4s)
   tower.check_deadlines(10s)
-  tower.lose_contact(a, 20s)
+  tower.lose_contact([a], 20s)
   tower.at(a, 5, :closed, 70, now: 20s, mark: 2)
   expect tower.cars[a].drop_offs.has(7)
 }
@@ -792,13 +792,13 @@ test "a car with marks that opens for a withdrawn pickup isn't sent the other wa
   tower.key_in(6, 9)
   tower.at(b, 7, :closed)
   tower.at(a, 5, :moving(:up), mark: 0)
-  tower.lose_contact(a, 0s)
+  tower.lose_contact([a], 0s)
   tower.at(a, 6, :closed, now: 1s, mark: 1)
   tower.check_deadlines(4s)
 
   // It shows up, so whoever is sent to it next may step in before it hears another command.
   tower.at(a, 6, :open, now: 5s, mark: 2)
-  tower.lose_contact(b, 5s)
+  tower.lose_contact([b], 5s)
   expect tower.said().ends_with("1: A, A to 6 up #2") and tower.cars[a].drop_offs == [9]
 }
 
@@ -811,7 +811,7 @@ test "a car with marks keeps its way when it may have taken on callers for eithe
   tower.reserve(a, 1, 5s)
   tower.release(a, 6s)
   tower.key_in(5, 1, now: 8s)
-  tower.lose_contact(a, 20s)
+  tower.lose_contact([a], 20s)
   tower.at(a, 5, :closed, 70, now: 20s, mark: 2)
   expect tower.said().ends_with("A to 9 #2")
 }
@@ -822,7 +822,7 @@ test "a car with marks that is found at one pickup after an outage hasn't made a
   tower.key_in(7, 1)
   tower.at(a, 6, :moving(:up), now: 12s, mark: mark)
   tower.key_in(10, 15, now: 12s)
-  tower.lose_contact(a, 20s)
+  tower.lose_contact([a], 20s)
   tower.at(a, 7, :closed, 70, now: 20s, mark: mark.map(number => number + 2))
   expect "{tower.cars[a].drop_offs}" == floors
 }
@@ -1061,7 +1061,7 @@ test "however a car loses a party, it serves its floor if it then opens for it" 
   var tower = tower_with([2], 630)
   tower.key_in(3, 9, places: 4)
   match each(0..3) {
-    0 => tower.lose_contact(a, 0s)
+    0 => tower.lose_contact([a], 0s)
     1 => tower.reserve(a, 1, 0s)
     else => tower.shut_down(0s)
   }
@@ -1268,7 +1268,7 @@ test "whoever may have got in during a silence counts as a rider from an earlier
   var tower = tower_with([1, 1], 630)
   tower.at(b, 1, :blocked)
   tower.key_in(2, 9)
-  tower.lose_contact(a, 0s)
+  tower.lose_contact([a], 0s)
   tower.at(b, 1, :closed)
   tower.key_in(5, 12, places: 6)
   tower.at(b, 1, :blocked)
@@ -1314,7 +1314,7 @@ test "if they don't get in, they're given no other car while that floor is locke
   _ = tower.said()
   match each(0..4) {
     0 => tower.at(a, 3, :blocked, now: 2s)
-    1 => tower.lose_contact(a, 2s)
+    1 => tower.lose_contact([a], 2s)
     2 => tower.reserve(a, 1, 2s)
     else => tower.check_deadlines(30s)
   }
@@ -1408,7 +1408,7 @@ test "but one with marks does, until a report has shown that it wasn't there yet
   tower.check_deadlines(3s)
   has_reported = each(false, true)
   if has_reported { tower.at(a, 3, :closed, now: 4s, mark: 1) }
-  tower.lose_contact(a, 20s)
+  tower.lose_contact([a], 20s)
   tower.at(a, 3, :closed, 70, now: 20s, mark: 2)
   expect tower.cars[a].drop_offs.has(7) != has_reported
 }
@@ -1446,7 +1446,7 @@ test "a canceled call stays off once its car has been heard from, whatever it do
   tower.at(a, 3, :closed, now: 4s, mark: 2)
   tower.check_deadlines(7s)
   tower.key_in(3, 1, now: 1m)
-  if each(false, true) { tower.lose_contact(a, 1m) }
+  if each(false, true) { tower.lose_contact([a], 1m) }
   tower.at(a, 3, :open, 140, now: 70s, mark: 3)
   tower.at(a, 3, :open, 140, now: 71s, mark: 3)
   expect tower.said().ends_with("A to 1 #3") and not tower.cars[a].drop_offs.has(7)

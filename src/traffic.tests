@@ -223,7 +223,7 @@ fn Run.play_outage(edit self, shaft: Shaft) {
   noticed_at = if outage.is_noticed { outage.start } else { outage.end }
   if @model.now == outage.end { connection.outage = none }
   if @model.now != noticed_at { return }
-  @tower.lose_contact(shaft, @model.now)
+  @tower.lose_contact([shaft], @model.now)
   @deliver()
 
   // If it never heard that it should show their direction, they may have lost their place to
@@ -364,7 +364,7 @@ fn Run.play(edit self, step: Step) {
     :get_stuck(shaft, ticks) => @model.cabs[@shape.car(shaft)].stuck_ticks = ticks
     :reconnect(shaft) => {
       @connections[@shape.car(shaft)].lose_lines()
-      @tower.lose_contact(@shape.car(shaft), @model.now)
+      @tower.lose_contact([@shape.car(shaft)], @model.now)
     }
     :lag(shaft, commands, reports) => if @has_lag {
       edit connection = @connections[@shape.car(shaft)]
@@ -740,7 +740,7 @@ test "nor are they when two cars take turns to fill up above them" {
   for edit cab in run.model.cabs { cab.is_prompt = true }  // 2 s a floor, and 4 s a stop
 
   // B joins in once A has all of the first calls.
-  run.tower.lose_contact(1, run.model.now)
+  run.tower.lose_contact([1], run.model.now)
   run.call(10, 1, people: 6)
   run.call(2, 1, people: 1)
   run.deliver()

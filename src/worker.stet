@@ -96,12 +96,10 @@ fn Worker.handle(edit self, event: Event) {
       })
     }
     :line_too_long(link) => @refuse(link, "the line is too long")
-    :closed(link) => {
-      for id, car_link in @car_links {
-        if car_link == link { @tower.lose_contact(id, @now()) }
-      }
-
-      @car_links.retain((_, car_link) => car_link != link)
+    :closed(links) => {
+      lost = @car_links.filter_map((id, link) => if links.has(link) { id } else { none })
+      if not lost.is_empty() { @tower.lose_contact(lost, @now()) }
+      @car_links.retain((_, link) => not links.has(link))
     }
   }
 }
@@ -150,7 +148,7 @@ fn Worker.tell_office(edit self, line: Str) {
 fn Worker.attach_car(edit self, id: CarId, link: LinkId) {
   if @car_links.get(id) is some(current) and current != link {
     if link < current { fail Superseded {} }
-    @tower.lose_contact(id, @now())
+    @tower.lose_contact([id], @now())
   }
 
   @car_links[id] = link
@@ -196,7 +194,6 @@ spec fn Worker.addressee(self, notice: Notice) -> LinkId? {
 fn Worker.recipients(self, notice: Notice) -> List<LinkId> {
   match notice {
     :take_car(call, _) | :wait(call) | :canceled(call) => [call.keypad]
-    // Cars that shared a lost connection go offline in turn, so one may have a command left over.
     :command(id, _) => if @car_links.get(id) is some(link) { [link] } else { [] }
   }
 }
