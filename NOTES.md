@@ -1,16 +1,12 @@
 # Notes
 
 ## Open questions
-- **Is someone whose car already stands open for them "still waiting" when a floor is locked?** For
-  now they aren't, as in a shutdown, since they may be aboard. If they turn out not to have got in, or
-  are a latecomer who would keep their call, it's canceled then, provided that the floor is still locked.
-- **May a car still open at a locked floor?** By rules 1 and 2 it has to, for anyone who may be aboard.
-  That includes someone who may have got in just as the lock canceled their call, though the ticket
-  says that cars are no longer sent for them. The rules below on withdrawn pickups say when.
-- **Is this exception to rule 1 acceptable for a car without marks?** It opens for a pickup that was
-  withdrawn, by a lock or otherwise, and someone there calls for the other direction. If another person
-  calls for the first direction and gets in before the car has heard that, they're taken the wrong way
-  first, and then to their floor. It's among the risks that README.md gives for a stale stop.
+- **Is it all right that rule 16 gives way when people may have got in for both directions?** Cars can't
+  say what they showed. So if a command to show the other direction was late or lost, or a latecomer for
+  it may be aboard, someone who is in fact alone can still ride along first.
+- **May a car that opens late for a withdrawn pickup turn a call away until its doors close?** The ticket
+  has cars chosen as before while no call has waited over 3 minutes. But a car that shows up and has been
+  sent down could be cut off, and turn around with whoever stepped in, so for now rule 8 comes first.
 
 ## Rules that must always hold
 1. My elevator never turns around, or skips my floor, while my floor is still ahead.
@@ -82,9 +78,12 @@
   1.5 s to hear. If the car is told to show their direction there by then, they're in doubt too.
 - A car without marks also keeps the way that it came, if a lock has canceled a caller who may have got
   in. Someone who gets in there for the other direction then rides along first.
+- A car without marks may open for a withdrawn pickup, and someone there may call for the other direction.
+  If another person calls for the first direction and gets in before the car has heard that, they're taken
+  the wrong way first, and then to their floor. That's an exception to rule 1.
 - A car that may have shown a direction for a stop that was then replaced goes that way, and shows it
   again for its callers there. It doesn't if anyone may be aboard for the other direction, even if it
-  never showed that one. That's an exception to rule 16, since cars can't say what they showed.
+  never showed that one.
 - A car with marks that is found at one of its stops after a silence has picked nobody up elsewhere,
   except where it last stood open.
 - If a car misses a rider's floor, it goes back there at the end of its sweep. One that's cut off may
@@ -110,6 +109,9 @@
 - The last car in service may be reserved for movers. Calls then wait for a car.
 - A lock cancels the calls to or from its floor that are still waiting, with or without a car, oldest
   first. The report counts them on the floor that they called from. Unlocking brings none back.
+- Someone whose car already stands open for them isn't "still waiting" when a floor is locked, since they
+  may be aboard. If they turn out not to have got in, or are a latecomer who would keep their call, it's
+  canceled then, provided that the floor is still locked.
 - Floors may be locked and unlocked during a shutdown, and a car may be reserved for a locked floor.
 - A shutdown cancels the calls of those who aren't aboard, even if they have been given a car.
 - A shutdown waits without limit for a silent car that has riders. If it was only on its way to a

@@ -1531,3 +1531,13 @@ test "a car that may have riders from before a restart takes calls, and opens if
   tower.at(a, 8, :closed, 140)
   expect tower.said() == "A to 6, 1: A, A to 9 down, 1: canceled, A idle, A to 8, A idle"
 }
+
+test "a stalled car keeps its stop at a locked floor, but doesn't go on for the canceled call" {
+  var tower = tower_with([7])
+  tower.key_in(7, 1)
+  tower.check_deadlines(30s)
+  _ = tower.lock(7, 31s)
+  expect tower.said() == "1: A, A to 7 down, 1: wait, A to 7, 1: canceled"
+  tower.at(a, 7, :open, now: 5m)
+  expect tower.said() == "A idle"
+}
