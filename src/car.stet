@@ -131,6 +131,9 @@ pub type Car {
   claim every method except [steer] { @last_command is none or @last_command == old @last_command }
   claim every method except [reserve, release] { @movers_floor == old @movers_floor }
   claim every method except [observe] { @has_ever_opened == old @has_ever_opened }
+  claim every pub method except [observe, go_offline, check_deadlines, reserve] {
+    if (old self).takes_passengers() { @takes_passengers() }
+  }
 
 spec fn Car.is_ahead(self, floor: Floor) -> Bool {
   if @heading is :up { floor > @report.floor } else { floor < @report.floor }
@@ -407,6 +410,7 @@ pub fn Car.observe(edit self, report: Report, now: Duration) {
     if @is_told_to_stop_at(report.floor) { @last_command = none }
   }
 
+  prove every trip in picked_up { @serves(trip.to) }
   prove every trip in picked_up { not @doubts().has(trip) }
   prove picked_up.size <= (old self).doubts().count(trip => not @doubts().has(trip))
 }

@@ -249,6 +249,18 @@ fn Tower.open_doors(edit self, id: CarId, floor: Floor, now: Duration) {
 }
 
 fn Tower.board(edit self, id: CarId, now: Duration, is_late: Bool) {
+  spec car = (old @cars)[id]
+  claim if car.is_steered() and car.waits_for((old @waiting).pickups(id)) { @cars[id].is_steered() }
+  claim @keeps_riders(id, car)
+  claim every other in 0..@cars.size { other == id or @cars[other] == (old @cars)[other] }
+  claim @waiting.requests.size == old @waiting.requests.size
+  claim every at, was in old @waiting.requests {
+    @waiting.requests[at] == was
+      or (was.car() == id
+        and @waiting.requests[at].call == was.call
+        and @waiting.requests[at].stage == :boarding(id, now, is_late))
+  }
+
   if @cars[id].board(@waiting.pickups(id)) is some(way) {
     @waiting.start_boarding(id, @cars[id].report.floor, way, now, is_late)
   }
