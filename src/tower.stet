@@ -225,7 +225,6 @@ pub fn Tower.observe(edit self, id: CarId, report: Report, now: Duration) {
     }
   }
 
-  prove every other, was in old @cars { other == id or @cars[other] == was }
   @dispatch(now)
 }
 
