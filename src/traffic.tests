@@ -190,13 +190,14 @@ fn Run.deliver(edit self) {
     if connection.is_down(@model.now) { connection.lose_lines() }
     while connection.commands.receive(@model.now) is some(line) { @model.hear(line) }
   }
+
+  for edit cab in @model.cabs { cab.line_up(@model.waiting) }
 }
 
 fn Run.is_locked(self, trip: Trip) -> Bool { @locked.has(trip.from) or @locked.has(trip.to) }
 
 fn Run.tick(edit self) {
   for beats_left in reverse 0..4 {
-    for edit cab in @model.cabs { cab.line_up(@model.waiting) }
     @model.now += wire.beat
     for shaft in 0..@model.cabs.size {
       if @connections[shaft].lead == beats_left { @move_car(shaft) }
@@ -838,4 +839,9 @@ test "nor can a backlog of calls that are over 3 minutes newer" {
   stream =
     [(1, 2), (2, 4), (1, 2), (3, 5), (4, 1), (1, 2), (3, 1)].map(((from, to)) => Trip { from, to })
   outlast_stream(1, Trip { from: 2, to: 1, places: 6 }, stream, crowd: 52, limit: 15m)
+}
+
+test "callers who are sent to an open car in one instant line up in the order that they hear" {
+  stream = [(3, 1), (1, 3), (2, 3)].map(((from, to)) => Trip { from, to })
+  outlast_stream(2, Trip { from: 2, to: 1, places: 6 }, stream, crowd: 93, limit: 30m)
 }
