@@ -78,9 +78,9 @@
   1.5 s to hear. If the car is told to show their direction there by then, they're in doubt too.
 - A car without marks also keeps the way that it came, if a lock has canceled a caller who may have got
   in. Someone who gets in there for the other direction then rides along first.
-- A car without marks may open for a withdrawn pickup, and someone there may call for the other direction.
-  If another person calls for the first direction and gets in before the car has heard that, they're taken
-  the wrong way first, and then to their floor. That's an exception to rule 1.
+- A car without marks may open for a withdrawn pickup, and someone there may call for the other
+  direction. If another person calls for the first direction and gets in before the car has heard that,
+  they're taken the wrong way first, and then to their floor. That's an exception to rule 1.
 - A car that may have shown a direction for a stop that was then replaced goes that way, and shows it
   again for its callers there. It doesn't if anyone may be aboard for the other direction, even if it
   never showed that one.
@@ -92,7 +92,8 @@
   and it gives no marks, whoever got in is forgotten after 3 s. With or without marks, a shutdown may
   end with that person aboard.
 - Calls are given cars oldest first. A call waits while every car in service would have over 100 people
-  to serve with it, or has yet to pick up a call that is over 3 minutes older.
+  to serve with it, or has yet to pick up a call that is over 3 minutes older. It also waits for any
+  call that much older that has lost a car, as README.md says.
 - While a party is boarding a car that came with riders, that car takes no call in its way that's over
   3 minutes newer. Until a party is picked up, every call that's over 15 minutes newer waits, except
   for a car that stands closed and empty and is too small for the party.

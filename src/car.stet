@@ -77,7 +77,7 @@ pub type Car {
   // If it gives marks, those whose time has run out stay here until it reports, in case it's cut
   // off. They hold nothing up.
   lapsed: List<Trip> = [],
-  // They also stay here while it may yet open for them, and show their direction to others.
+  // Any whose time has run out stay here while it may yet open for them, and show their direction.
   abandoned: List<Trip> = [],
   ways_sent: List<Direction> = [],  // in which it has been told to leave, since its doors opened
   // The doubts that a lock has caused. Unlike the others, they arise while it stays in service.
