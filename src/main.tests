@@ -6,20 +6,14 @@ import unix
 import server/scenarios { HostProcess, run_command, start_command, wait }
 import ./world { Cab, World }
 
-const capacity_kg = 300
+const small_car_kg = 300  // A few callers are enough to crowd it.
 const keypad_port = 7001
 const car_port = 7002
 const office_port = 7003
 const addresses = "--keypads 127.0.0.1:7001 --cars 127.0.0.1:7002 --office 127.0.0.1:7003"
 
-fn with_dispatcher(scene: fn(HostProcess)) { with_cars("A B", scene) }
-
-fn with_cars(names: Str, scene: fn(HostProcess)) {
-  with_options("--capacity {capacity_kg} {names}", scene)
-}
-
-// Its cars are rated for 630 kg, unless the options say otherwise.
-fn with_options(options: Str, scene: fn(HostProcess)) {
+// Starts the program with floors 1 to 20. Its cars take 630 kg, unless the options say otherwise.
+fn with_dispatcher(options: Str, scene: fn(HostProcess)) {
   scenarios.run(main, autostart: false, () => {
     process = start_command("--top-floor 20 {addresses} {options}")
     wait(1s)
@@ -55,7 +49,7 @@ fn resting_car(name: Str, floor: Int) -> Device {
 }
 
 test "a resident is told which car to take, and again when its door is blocked" with scenarios {
-  with_dispatcher(_ => {
+  with_dispatcher("A B", _ => {
     var a = resting_car("A", 1), b = resting_car("B", 20), keypad = Device(keypad_port)
     var bystander = Device(keypad_port)
     expect keypad.ask("call 3 12") == "ticket 1 from 3 to 12 take A"
@@ -72,7 +66,7 @@ test "a resident is told which car to take, and again when its door is blocked" 
 
 test "each of five cars and keypads hears its own lines, and no others" with scenarios {
   names = ["A", "B", "C", "D", "E"]
-  with_cars(names.join(" "), _ => {
+  with_dispatcher(names.join(" "), _ => {
     var cars = List<Device>(), keypads = List<Device>()
     for id, name in names {
       cars.push(resting_car(name, 4 * id + 1))
@@ -93,7 +87,7 @@ test "each of five cars and keypads hears its own lines, and no others" with sce
 }
 
 test "a car that falls silent loses its callers" with scenarios {
-  with_dispatcher(_ => {
+  with_dispatcher("A B", _ => {
     var a = resting_car("A", 1), b = resting_car("B", 20), keypad = Device(keypad_port)
     expect keypad.ask("call 3 12") == "ticket 1 from 3 to 12 take A"
     expect keypad.hear(within: 29s) is none
@@ -103,7 +97,7 @@ test "a car that falls silent loses its callers" with scenarios {
 }
 
 test "a call waits while its only car is disconnected" with scenarios {
-  with_dispatcher(_ => {
+  with_dispatcher("A B", _ => {
     var a = resting_car("A", 1), keypad = Device(keypad_port)
     expect keypad.ask("call 3 12") == "ticket 1 from 3 to 12 take A"
     a = Device(car_port)
@@ -114,7 +108,7 @@ test "a call waits while its only car is disconnected" with scenarios {
 }
 
 test "cars can share a connection, and go offline together" with scenarios {
-  with_dispatcher(_ => {
+  with_dispatcher("A B", _ => {
     var gateway = resting_car("A", 1), keypad = Device(keypad_port)
     expect gateway.ask("B at 20 load 0 closed") == "B idle"
     expect keypad.ask("call 3 12") == "ticket 1 from 3 to 12 take A"
@@ -125,7 +119,7 @@ test "cars can share a connection, and go offline together" with scenarios {
 
 test "a car that drops out with another gains no rider, so a shutdown ends" with scenarios {
   is_back = each(false, true)
-  with_options("A B", process => {
+  with_dispatcher("A B", process => {
     var cars = Device(car_port), keypad = Device(keypad_port)
     expect cars.ask("A at 9 load 0 closed mark 1") == "A idle"
     keypad.expect_answers([("1 5", "take A")])
@@ -156,7 +150,7 @@ test "no call is given to a car whose connection has closed, whichever cars go w
   is_half_closed: Bool,
 ) with scenarios {
   names = ["A", "B", "C", "D", "E"].first_items(berths.size)
-  with_cars(names.join(" "), _ => {
+  with_dispatcher("--capacity {small_car_kg} {names.join(" ")}", _ => {
     var gateways = List.filled_by(3, _ => Device(car_port)), keypad = Device(keypad_port)
     for id, berth in berths {
       _ = gateways[berth.gateway].last_reply(["{names[id]} at {berth.floor} load 0 open"])
@@ -179,7 +173,7 @@ test "no call is given to a car whose connection has closed, whichever cars go w
 }
 
 test "a car's new connection replaces one that is still open" with scenarios {
-  with_dispatcher(_ => {
+  with_dispatcher("A B", _ => {
     var stale = resting_car("A", 1), fresh = Device(car_port), keypad = Device(keypad_port)
     expect keypad.ask("call 3 12") == "ticket 1 from 3 to 12 take A"
     expect stale.hear() == "A stop 3 up"
@@ -191,7 +185,7 @@ test "a car's new connection replaces one that is still open" with scenarios {
 }
 
 test "the office reserves a car, hears when it's ready, and releases it" with scenarios {
-  with_dispatcher(_ => {
+  with_dispatcher("A B", _ => {
     var a = resting_car("A", 1), keypad = Device(keypad_port), office = Device(office_port)
     expect office.ask("status") == "A is in service"
     expect office.hear() == "B is offline" and office.hear() == "ok"
@@ -207,7 +201,7 @@ test "the office reserves a car, hears when it's ready, and releases it" with sc
 }
 
 test "a stop that a car has passed bears its old mark, and can't turn it around" with scenarios {
-  with_cars("A", _ => {
+  with_dispatcher("A", _ => {
     var a = Device(car_port), keypad = Device(keypad_port)
     expect a.ask("A at 1 load 0 closed mark 0") == "A idle"
     keypad.write("call 1 12\n")
@@ -229,7 +223,7 @@ test "a stop that a car has passed bears its old mark, and can't turn it around"
 
 test "a car whose connection died unnoticed doesn't turn around with a caller" with scenarios {
   silence = each(10s, 1h)
-  with_cars("A", _ => {
+  with_dispatcher("A", _ => {
     var dead = Device(car_port), keypad = Device(keypad_port), office = Device(office_port)
     expect dead.ask("A at 2 load 0 closed mark 0") == "A idle"
     keypad.write("call 3 9\n")
@@ -245,7 +239,7 @@ test "a car whose connection died unnoticed doesn't turn around with a caller" w
 }
 
 test "a stop is sent again when the mark changes" with scenarios {
-  with_cars("A", _ => {
+  with_dispatcher("A", _ => {
     var a = Device(car_port), keypad = Device(keypad_port)
     expect a.ask("A at 1 load 0 closed mark 7") == "A idle"
     keypad.write("call 5 9\n")
@@ -256,7 +250,7 @@ test "a stop is sent again when the mark changes" with scenarios {
 }
 
 test "a bad mark is refused, and a car that gives none is sent none" with scenarios {
-  with_cars("A", _ => {
+  with_dispatcher("A", _ => {
     var a = Device(car_port), keypad = Device(keypad_port), office = Device(office_port)
     for mark in ["x", "-1"] {
       expect a.ask("A at 1 load 0 closed mark {mark}")
@@ -271,7 +265,7 @@ test "a bad mark is refused, and a car that gives none is sent none" with scenar
 }
 
 test "a car whose scale reads below zero stays in service" with scenarios {
-  with_cars("A", _ => {
+  with_dispatcher("A", _ => {
     var a = Device(car_port), keypad = Device(keypad_port), office = Device(office_port)
     expect office.ask("status") == "A is offline" and office.hear() == "ok"
     expect a.ask("A at 9 load -3 closed") == "A idle" and office.hear() == "A is in service"
@@ -282,7 +276,7 @@ test "a car whose scale reads below zero stays in service" with scenarios {
 }
 
 test "a stuck key is refused after 100 calls, and other keypads aren't" with scenarios {
-  with_cars("A", _ => {
+  with_dispatcher("--capacity {small_car_kg} A", _ => {
     var stuck = Device(keypad_port), other = Device(keypad_port), a = Device(car_port)
     for ticket in 1..=100 {
       expect stuck.ask("call 3 9") == "ticket {ticket} from 3 to 9 wait"
@@ -301,7 +295,7 @@ test "a stuck key is refused after 100 calls, and other keypads aren't" with sce
 }
 
 test "a keypad that reconnects starts from no calls" with scenarios {
-  with_dispatcher(_ => {
+  with_dispatcher("A B", _ => {
     var keypad = Device(keypad_port)
     for _ in 0..100 { _ = keypad.ask("call 3 9") }
     keypad = Device(keypad_port)
@@ -318,7 +312,7 @@ fn first_row(process: HostProcess) -> List<Text> {
 }
 
 test "a party has one ticket and one car, and the report counts its places" with scenarios {
-  with_options("A B", process => {
+  with_dispatcher("A B", process => {
     var a = resting_car("A", 1), keypad = Device(keypad_port)
     expect keypad.ask("call 3 12 for 4") == "ticket 1 from 3 to 12 for 4 take A"
     expect a.hear() == "A stop 3 up"
@@ -330,7 +324,7 @@ test "a party has one ticket and one car, and the report counts its places" with
 }
 
 test "a party's size is limited by the capacity, and one place is a plain call" with scenarios {
-  with_options("A B", _ => {
+  with_dispatcher("A B", _ => {
     var keypad = Device(keypad_port)
     for size in ["7", "0", "x"] {
       expect keypad.ask("call 3 12 for {size}") == "refused: a party can have 1 to 6 places"
@@ -342,7 +336,7 @@ test "a party's size is limited by the capacity, and one place is a plain call" 
 }
 
 test "a building with larger cars takes larger parties" with scenarios {
-  with_options("--capacity 1000 A B", _ => {
+  with_dispatcher("--capacity 1000 A B", _ => {
     var keypad = Device(keypad_port)
     expect keypad.ask("call 3 12 for 10") == "ticket 1 from 3 to 12 for 10 wait"
     expect keypad.ask("call 3 12 for 11") == "refused: a party can have 1 to 10 places"
@@ -350,7 +344,7 @@ test "a building with larger cars takes larger parties" with scenarios {
 }
 
 test "a keypad's quota counts a party's places, and so does a shutdown" with scenarios {
-  with_options("A B", process => {
+  with_dispatcher("A B", process => {
     var keypad = Device(keypad_port)
     for ticket in 1..=16 {
       expect keypad.ask("call 3 9 for 6") == "ticket {ticket} from 3 to 9 for 6 wait"
@@ -378,7 +372,7 @@ fn Device.expect_answers(edit self, calls: [(Str, Str)]) {
 }
 
 test "a party's car takes no call in its way that would leave it without room" with scenarios {
-  with_options("A B", _ => {
+  with_dispatcher("A B", _ => {
     _a = resting_car("A", 1)
     var keypad = Device(keypad_port)
     keypad.expect_answers([("3 12 for 6", "take A"), ("2 9", "take A"), ("3 4", "take A")])
@@ -388,7 +382,7 @@ test "a party's car takes no call in its way that would leave it without room" w
 }
 
 test "a party is given the best of the cars that have room for it" with scenarios {
-  with_options("A B", _ => {
+  with_dispatcher("A B", _ => {
     _cars = [resting_car("A", 1), resting_car("B", 20)]
     var keypad = Device(keypad_port)
     keypad.expect_answers([
@@ -403,7 +397,7 @@ test "a party is given the best of the cars that have room for it" with scenario
 }
 
 test "a party waits until those in its way have got out" with scenarios {
-  with_options("A B", _ => {
+  with_dispatcher("A B", _ => {
     var a = resting_car("A", 1), keypad = Device(keypad_port)
     keypad.expect_answers([("1 5 for 6", "take A")])
     expect a.hear() == "A stop 1 up" and a.ask("A at 1 load 0 open") == "A stop 5"
@@ -417,7 +411,7 @@ test "a party waits until those in its way have got out" with scenarios {
 
 test "a call in a party's way waits too, if it's over 3 minutes newer" with scenarios {
   (delay, tickets) = each((181s, "1 4"), (179s, "1 3 4"))
-  with_options("A B", _ => {
+  with_dispatcher("A B", _ => {
     var keypad = Device(keypad_port), a = Device(car_port), given = List<Text>()
     keypad.expect_answers([("1 12 for 6", "wait"), ("3 12 for 4", "wait")])
     wait(delay)
@@ -434,7 +428,7 @@ test "a call in a party's way waits too, if it's over 3 minutes newer" with scen
 
 test "a party that didn't get in is given a car again" with scenarios {
   (load, answer) = each((320, "ticket 2 from 6 to 1 for 4 take B"), (600, "nothing"))
-  with_options("A B", _ => {
+  with_dispatcher("A B", _ => {
     var a = resting_car("A", 9), keypad = Device(keypad_port)
     expect keypad.ask("call 9 1 for 4") == "ticket 1 from 9 to 1 for 4 take A"
     a.write("A at 9 load 0 open\nA at 9 load 320 down\n")
@@ -464,7 +458,7 @@ fn lock_floor(floor: Int) {
 
 test "every office connection hears of each change to a lock, and status lists them"
     with scenarios {
-  with_options("A B", _ => {
+  with_dispatcher("A B", _ => {
     var office = Device(office_port), other = Device(office_port), keypad = Device(keypad_port)
     office.expect_reply("lock 9", ["ok", "floor 9 is locked"])
     for order in ["lock 9", "unlock 4"] { office.expect_reply(order, ["ok"]) }
@@ -485,7 +479,7 @@ test "every office connection hears of each change to a lock, and status lists t
 }
 
 test "a call to or from a locked floor is refused, once its line has been checked" with scenarios {
-  with_options("A B", _ => {
+  with_dispatcher("A B", _ => {
     var keypad = Device(keypad_port)
     for floor in [7, 9] { lock_floor(floor) }
     for call in ["7 3", "3 7 for 2", "7 9"] {
@@ -501,7 +495,7 @@ test "a call to or from a locked floor is refused, once its line has been checke
 
 test "a lock cancels the calls to and from its floor, and their car goes on to the rest"
     with scenarios {
-  with_options("A B", _ => {
+  with_dispatcher("A B", _ => {
     var a = resting_car("A", 1), keypad = Device(keypad_port)
     keypad.expect_answers([("7 12", "take A"), ("9 15", "take A"), ("3 7", "take A")])
     a.expect_lines(["A stop 7 up", "A stop 3 up"])
@@ -513,7 +507,7 @@ test "a lock cancels the calls to and from its floor, and their car goes on to t
 }
 
 test "a call without a car may have the room that a lock frees" with scenarios {
-  with_options("A B", _ => {
+  with_dispatcher("A B", _ => {
     _a = resting_car("A", 1)
     var keypad = Device(keypad_port)
     keypad.expect_answers([("3 7 for 6", "take A"), ("3 12 for 4", "wait")])
@@ -526,7 +520,7 @@ test "a call without a car may have the room that a lock frees" with scenarios {
 }
 
 test "canceled calls leave the quota, stay canceled and are in the report" with scenarios {
-  with_options("A B", process => {
+  with_dispatcher("A B", process => {
     var keypad = Device(keypad_port)
     for _ in 0..100 { keypad.expect_answers([("3 7", "wait")]) }
     expect keypad.ask("call 3 9") == "refused: too many calls are waiting at this keypad"
@@ -545,7 +539,7 @@ test "canceled calls leave the quota, stay canceled and are in the report" with 
 }
 
 test "a moving car passes a floor that has been locked" with scenarios {
-  with_options("A B", _ => {
+  with_dispatcher("A B", _ => {
     var a = resting_car("A", 1), keypad = Device(keypad_port)
     keypad.expect_answers([("1 12", "take A")])
     expect a.hear() == "A stop 1 up" and a.ask("A at 1 load 0 open") == "A stop 12"
@@ -558,7 +552,7 @@ test "a moving car passes a floor that has been locked" with scenarios {
 }
 
 test "a car can be reserved for a locked floor" with scenarios {
-  with_options("A B", _ => {
+  with_dispatcher("A B", _ => {
     var a = resting_car("A", 1), office = Device(office_port)
     office.expect_reply("lock 7", ["ok", "floor 7 is locked"])
     office.expect_reply("reserve A 7", ["ok", "A is reserved"])
@@ -568,7 +562,7 @@ test "a car can be reserved for a locked floor" with scenarios {
 }
 
 test "a car that has riders at a restart lets them out where it comes to rest" with scenarios {
-  with_options("A B", _ => {
+  with_dispatcher("A B", _ => {
     var cars = Device(car_port)
     cars.expect_reply("A at 5 load 140 up mark 3", ["A idle"])
     cars.expect_reply("A at 6 load 140 closed mark 4", ["A stop 6 mark 4"])
@@ -579,7 +573,7 @@ test "a car that has riders at a restart lets them out where it comes to rest" w
 }
 
 test "it does so even at a locked floor, and a shutdown doesn't wait for that" with scenarios {
-  with_options("A B", process => {
+  with_dispatcher("A B", process => {
     var b = Device(car_port)
     lock_floor(9)
     b.expect_reply("B at 9 load 20 closed", ["B stop 9"])
@@ -613,7 +607,7 @@ fn car_arriving(edit keypad: Device, has_marks: Bool) -> Device {
 test "someone who gets in under down is taken down, before a caller above is fetched"
     with scenarios {
   has_marks = each(true, false)
-  with_options("A", _ => {
+  with_dispatcher("A", _ => {
     var keypad = Device(keypad_port), a = car_arriving(edit keypad, has_marks)
     keypad.expect_answers([("20 1", "take A")])
     expect a.last_reply([0, 70].map(load => marked("A at 7 load {load} open", 2, has_marks)))
@@ -626,7 +620,7 @@ test "someone who gets in under down is taken down, before a caller above is fet
 }
 
 test "so are they if the car is cut off at their stop" with scenarios {
-  with_options("A", _ => {
+  with_dispatcher("A", _ => {
     var keypad = Device(keypad_port), a = car_arriving(edit keypad, has_marks: true)
     a = Device(car_port)
     expect keypad.hear() == "ticket 1 from 7 to 1 wait"
@@ -652,7 +646,7 @@ fn car_at_lock() -> Device {
 test "a car that rests at a canceled pickup doesn't take the next caller to the locked floor"
     with scenarios {
   (to, way) = each((1, "down"), (12, "up"))
-  with_options("A", _ => {
+  with_dispatcher("A", _ => {
     var a = car_at_lock(), keypad = Device(keypad_port)
     wait(4s)
     a.write("A at 3 load 0 closed mark 2\n")
@@ -666,7 +660,7 @@ test "a car that rests at a canceled pickup doesn't take the next caller to the 
 }
 
 test "nor does one that only comes there later" with scenarios {
-  with_options("A", _ => {
+  with_dispatcher("A", _ => {
     var a = Device(car_port), keypad = Device(keypad_port)
     expect a.ask("A at 2 load 0 open mark 1") == "A idle"
     keypad.expect_answers([("3 7", "take A")])
@@ -684,7 +678,7 @@ test "nor does one that only comes there later" with scenarios {
 
 test "a canceled caller is delivered if their car opens at once, or is cut off" with scenarios {
   is_cut_off = each(false, true)
-  with_options("A", _ => {
+  with_dispatcher("A", _ => {
     var a = car_at_lock()
     if is_cut_off {
       a = Device(car_port)
@@ -698,7 +692,7 @@ test "a canceled caller is delivered if their car opens at once, or is cut off" 
 }
 
 test "a web page can't reserve a car" with scenarios {
-  with_dispatcher(_ => {
+  with_dispatcher("A B", _ => {
     var a = resting_car("A", 1)
     browser = Device(office_port)
     browser.write("POST / HTTP/1.1\r\nHost: localhost\r\n\r\nreserve A 7\n")
@@ -707,7 +701,7 @@ test "a web page can't reserve a car" with scenarios {
 }
 
 test "a bad line is refused, and the next one is read" with scenarios {
-  with_dispatcher(_ => {
+  with_dispatcher("A B", _ => {
     var keypad = Device(keypad_port)
     expect keypad.ask("A at 1 load 0 closed") == "refused: expected: call FROM TO"
     expect keypad.ask("x".repeat(5000)) == "refused: the line is too long"
@@ -720,7 +714,7 @@ test "a bad line is refused, and the next one is read" with scenarios {
 }
 
 test "a call outlasts its keypad's connection, but half a call is dropped" with scenarios {
-  with_dispatcher(_ => {
+  with_dispatcher("A B", _ => {
     var a = resting_car("A", 1)
     Device(keypad_port).write("call 3 12\ncall 13 1")
     expect a.hear() == "A stop 3 up"
@@ -731,7 +725,7 @@ test "a call outlasts its keypad's connection, but half a call is dropped" with 
 }
 
 test "it doesn't start with wrong options, or on an address that is taken" with scenarios {
-  with_dispatcher(_ => {
+  with_dispatcher("A B", _ => {
     for (arguments, message) in [
       ("--top-floor 1 A", "--top-floor has to be above --lowest-floor"),
       ("--top-floor 9", "name at least one car"),
@@ -758,7 +752,7 @@ fn car_with_rider() -> Device {
 
 test "at a signal it refuses calls, delivers its riders and reports the waits" with scenarios {
   signal: unix.SignalKind = each(:term, :int, :hup)
-  with_dispatcher(process => {
+  with_dispatcher("A B", process => {
     var a = car_with_rider(), keypad = Device(keypad_port)
     expect keypad.ask("call 15 1") == "ticket 2 from 15 to 1 take A"
     process.signal(signal)
@@ -784,7 +778,7 @@ test "at a signal it refuses calls, delivers its riders and reports the waits" w
 
 test "floors can be locked during a shutdown, which is still the reason for a refusal"
     with scenarios {
-  with_dispatcher(process => {
+  with_dispatcher("A B", process => {
     var a = car_with_rider(), keypad = Device(keypad_port), office = Device(office_port)
     process.signal(:term)
     wait(1s)
@@ -796,7 +790,7 @@ test "floors can be locked during a shutdown, which is still the reason for a re
 }
 
 test "someone who got in just before the signal is delivered" with scenarios {
-  with_dispatcher(process => {
+  with_dispatcher("A B", process => {
     var a = resting_car("A", 3), keypad = Device(keypad_port)
     expect keypad.ask("call 3 12") == "ticket 1 from 3 to 12 take A" and a.hear() == "A stop 3 up"
     process.signal(:term)
@@ -811,7 +805,7 @@ test "someone who got in just before the signal is delivered" with scenarios {
 
 test "a shutdown waits 30 seconds for a car that dropped out before a pickup" with scenarios {
   is_back = each(true, false)
-  with_dispatcher(process => {
+  with_dispatcher("A B", process => {
     var a = resting_car("A", 1), keypad = Device(keypad_port)
     expect keypad.ask("call 3 12") == "ticket 1 from 3 to 12 take A" and a.hear() == "A stop 3 up"
     a = Device(car_port)
@@ -831,7 +825,7 @@ test "a shutdown waits 30 seconds for a car that dropped out before a pickup" wi
 }
 
 test "Ctrl-C gives up on a shutdown, and says who may be aboard" with scenarios {
-  with_dispatcher(process => {
+  with_dispatcher("A B", process => {
     _a = car_with_rider()
     process.signal(:term)
     expect process.wait_for_exit(5s) is none
@@ -843,7 +837,7 @@ test "Ctrl-C gives up on a shutdown, and says who may be aboard" with scenarios 
 }
 
 test "a report that can't be written is a failure" with scenarios {
-  with_dispatcher(process => {
+  with_dispatcher("A B", process => {
     process.close_output()
     process.signal(:term)
     expect process.wait_for_exit(5s) == 3
@@ -853,7 +847,7 @@ test "a report that can't be written is a failure" with scenarios {
 shared port Model = World { tick, hear, is_empty }
 
 fn model_building() -> World {
-  cabs = ["A", "B"].map(name => Cab { name, capacity_kg, floor: 1 })
+  cabs = ["A", "B"].map(name => Cab { name, capacity_kg: small_car_kg, floor: 1 })
   World { lowest_floor: 1, top_floor: 8, cabs }
 }
 
@@ -884,7 +878,7 @@ fn use_keypad(floor: Int, ticks: Int) {
 test "everyone is delivered when keypads and cars all talk at once"
     with scenarios, Model = model_building() {
   set_time_limit(120s)
-  with_dispatcher(process => {
+  with_dispatcher("--capacity {small_car_kg} A B", process => {
     simulate(only: [], () => {
       _ = tasks.all(
         () => tasks.map_index(2, shaft => drive_car(shaft, ticks: 80)),
