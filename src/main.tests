@@ -582,6 +582,30 @@ test "it does so even at a locked floor, and a shutdown doesn't wait for that" w
   })
 }
 
+test "a car that is full at a restart lets its riders out, and then takes calls" with scenarios {
+  with_dispatcher("A", _ => {
+    var a = Device(car_port), keypad = Device(keypad_port), office = Device(office_port)
+    office.expect_reply("status", ["A is offline", "ok"])
+    a.expect_reply("A at 6 load 600 closed mark 4", ["A stop 6 mark 4"])
+    office.expect_lines(["A is full"])
+    keypad.expect_reply("call 12 1", ["ticket 1 from 12 to 1 wait"])
+    a.expect_reply("A at 6 load 600 open mark 5", ["A idle"])
+    a.expect_reply("A at 6 load 0 open mark 5", ["A stop 12 down mark 5"])
+    keypad.expect_lines(["ticket 1 from 12 to 1 take A"])
+  })
+}
+
+test "a reserved car lets riders from before a restart out at the movers' floor" with scenarios {
+  with_dispatcher("A", _ => {
+    var a = Device(car_port), office = Device(office_port)
+    office.expect_reply("reserve A 9", ["ok"])
+    a.expect_reply("A at 6 load 140 closed mark 4", ["A stop 9 mark 4"])
+    a.expect_reply("A at 6 load 140 up mark 4", [])
+    a.expect_reply("A at 9 load 140 open mark 5", ["A hold"])
+    office.expect_lines(["A is reserved", "A is ready"])
+  })
+}
+
 // Sends these lines, and returns the last that it hears within a moment.
 fn Device.last_reply(edit self, lines: [Text]) -> Text? {
   var last: Text? = none

@@ -1168,6 +1168,18 @@ test "nor is that stop in the party's own way" {
   expect tower.said() == "2: wait, 2: A, 3: A, 4: wait"
 }
 
+test "turning one caller away frees only their place" {
+  var tower = tower_with([9], 630)
+  tower.key_in(9, 1, places: 4)
+  tower.at(a, 9, :open)
+  tower.at(a, 9, :moving(:down), 120)
+  tower.key_in(6, 1)
+  for activity in [Activity.open, :blocked, :closed] { tower.at(a, 6, activity, 120) }
+  _ = tower.said()
+  tower.key_in(4, 1, places: 5)
+  expect tower.said() == "3: wait"
+}
+
 test "a party without a car holds back the calls in its way that are over 3 minutes newer" {
   var tower = tower_with([1], 630)
   start = each(0s, 24h * 3650)
@@ -1486,6 +1498,56 @@ test "a car that has rested for over 30 s since then shows only what it's told n
   tower.at(a, 3, :open, now: 32s, mark: 3)
   tower.key_in(3, 9, now: 32s)
   expect tower.said() == "2: A, A to 3 down #2, A to 1 #3, {answer}"
+}
+
+test "the way that a car came doesn't count as where it's bound" {
+  var tower = Tower(1, 630)
+  tower.at(a, 5, :closed, mark: 1)
+  tower.key_in(3, 7)
+  for floor in [5, 4] { tower.at(a, floor, :moving(:down), mark: 1) }
+  _ = tower.lock(7, 0s)
+  tower.at(a, 3, :closed, now: 4s, mark: 2)
+  tower.check_deadlines(7s)
+  tower.at(a, 3, :open, now: 8s, mark: 3)
+  _ = tower.said()
+  tower.key_in(3, 9, now: 8s)
+  expect tower.said() == "2: A, A to 3 up #3"
+}
+
+test "a withdrawn pickup is forgotten once the car has been elsewhere" {
+  var tower = tower_at_lock()
+  tower.at(a, 3, :closed, now: 4s, mark: 2)
+  tower.check_deadlines(7s)
+  tower.key_in(5, 3, now: 8s)
+  tower.at(a, 5, :open, now: 12s, mark: 3)
+  tower.at(a, 5, :moving(:down), 70, now: 12s, mark: 3)
+  tower.key_in(2, 1, now: 12s)
+  _ = tower.said()
+  tower.at(a, 3, :open, 70, now: 16s, mark: 4)
+  expect tower.said() == "A to 2 down #4"
+  tower.key_in(3, 9, now: 16s)
+  expect tower.said() == "4: A"
+}
+
+test "an old lock doesn't steer a later doubt" {
+  var tower = Tower(2, 630)
+  tower.at(a, 1, :closed)
+  tower.key_in(3, 7)
+  tower.at(a, 2, :moving(:up))
+  _ = tower.lock(7, 0s)
+  _ = tower.unlock(7, 0s)
+  tower.at(a, 3, :closed)
+  tower.check_deadlines(3s)
+  tower.at(a, 3, :closed, now: 4s)
+  tower.key_in(3, 7, now: 4s)
+  tower.at(b, 20, :closed, now: 4s)
+  tower.reserve(a, 3, 4s)
+  tower.release(a, 4s)
+  _ = tower.said()
+  tower.key_in(3, 1, now: 4s)
+  expect tower.said() == "3: A, A to 3 down"
+  tower.at(a, 3, :open, now: 4s)
+  expect tower.said() == "A to 1"
 }
 
 // Returns a tower whose car has just let someone out at floor 3. It's to go on up for a caller for
