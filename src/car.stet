@@ -2,12 +2,17 @@
 import ./boarding { Outcome, heavy_person_kg }
 import ./estimate { Plan }
 import ./floors { Direction, Floor, Trip, count_places, destinations }
-import ./invitations { Invitation, Invitations, max_round_trip }
+import ./invitations { Invitation, Invitations, max_line_delay, max_round_trip }
 import ./route { Position }
 
 pub const person_kg = 75   // This is the standard passenger by which elevators are rated.
 const least_rider_kg = 20  // A lighter load is taken for a scale that has drifted.
-const patience = 30s       // how long a car with something to do may stay at one floor
+
+// A car with something to do counts as stalled once it has stayed at one floor for this long.
+const max_time_at_floor = 30s
+
+// A car that rests closed for longer than this is no longer expected to open for an earlier stop.
+const max_opening_delay = 30s
 
 pub type Kilograms = Int where 0 <= it <= 2_147_483_647
 pub type Capacity = Int where person_kg <= it <= 2_147_483_647
@@ -61,9 +66,11 @@ pub type Car {
   pub readonly heading: Direction = :up,
   // Its heading may turn sooner, when it's told to show the other way.
   last_motion: Direction = :up,
-  pub readonly drop_offs: List<Floor> = [],  // the floor of each person who may be aboard
-  // The same, but without the floors that are only served in case someone got in.
+  // The destination of each person who counts as aboard. These decide whether a party has room.
   pub readonly places_held: List<Floor> = [],
+  // Where it has to open to let people out. That's once for each place that is held, and also
+  // floors that hold no place: those that are served in case someone got in, and the movers'.
+  pub readonly drop_offs: List<Floor> = [],
   has_opened_here: Bool = false,
   has_ever_opened: Bool = false,                  // since the dispatcher started
   pub readonly has_earlier_riders: Bool = false,  // whether anyone may have stayed in as it opened
@@ -101,7 +108,7 @@ pub type Car {
     if old @movers_floor is some(wanted) {
       (every floor in @drop_offs {
         (old @drop_offs).has(floor) or any trip in (old self).doubts() { trip.to == floor }
-      }) or ((old self).is_empty() and @drop_offs == [wanted])
+      }) or ((old self).is_known_empty() and @drop_offs == [wanted])
     }
   }
   // It gains at most one rider for each caller who stops being in doubt, or else the movers.
@@ -109,7 +116,7 @@ pub type Car {
     if old @movers_floor is some(wanted) {
       @drop_offs.size - old @drop_offs.size
           <= (old self).doubts().count(trip => not @doubts().has(trip))
-        or ((old self).is_empty() and @drop_offs == [wanted])
+        or ((old self).is_known_empty() and @drop_offs == [wanted])
     }
   }
   // Only a withdrawal puts anyone in doubt.
@@ -173,7 +180,7 @@ pub spec fn Car.is_steered(self) -> Bool {
 }
 
 // It's told to stop where it is, if it stands open and any of these callers could board.
-pub spec fn Car.waits_for(self, pickups: [Trip]) -> Bool {
+pub spec fn Car.stays_open_for(self, pickups: [Trip]) -> Bool {
   if not @is_open_for_boarding() or pickups.is_empty() { return true }
   some(:stop(stop, _, _)) = @last_command else return false
   goes_on = (any floor in @drop_offs { @is_ahead(floor) })
@@ -212,7 +219,7 @@ pub fn Car.takes_passengers(self) -> Bool {
 
 pub fn Car.is_open_for_boarding(self) -> Bool { @takes_passengers() and @report.activity is :open }
 
-pub fn Car.is_empty(self) -> Bool { @drop_offs.is_empty() and @unconfirmed.is_empty() }
+pub fn Car.is_known_empty(self) -> Bool { @drop_offs.is_empty() and @unconfirmed.is_empty() }
 
 fn Car.doubts(self) -> List<Trip> { @unconfirmed + @lapsed }
 
@@ -545,7 +552,7 @@ pub fn Car.note_canceled(edit self, pickups: [Trip], now: Duration) {
   @unaware.retain(((_, heard_by)) => now <= heard_by)
   for trip in pickups {
     is_near = @report.floor == trip.from or @is_told_to_stop_at(trip.from)
-    if is_near and not @has_invited(trip) { @unaware.push((trip, now + max_round_trip / 2)) }
+    if is_near and not @has_invited(trip) { @unaware.push((trip, now + max_line_delay)) }
   }
 }
 
@@ -624,7 +631,7 @@ pub fn Car.release(edit self) { @movers_floor = none }
 
 // The movers may be riding in it, so their floor is served as any rider's is.
 pub fn Car.start_movers_trip(edit self) {
-  if @movers_floor is some(floor) and @condition() is :reserved and @is_empty() {
+  if @movers_floor is some(floor) and @condition() is :reserved and @is_known_empty() {
     @drop_offs.push(floor)
   }
 }
@@ -651,13 +658,13 @@ pub fn Car.board(edit self, pickups: [Trip]) -> Direction? {
     @report.activity is :open and @is_told_to_show(way) and @heading == way
   }
 
-  claim if (old self).is_steered() and (old self).waits_for(pickups) { @is_steered() }
+  claim if (old self).is_steered() and (old self).stays_open_for(pickups) { @is_steered() }
   claim if not (old self).takes_passengers() { result is none and @drop_offs == old @drop_offs }
 
   if not @is_open_for_boarding() { return none }
   here = pickups.filter(trip => trip.from == @report.floor)
   planned = route.boarding_direction(@position(), @drop_offs, pickups)
-  prove if @waits_for(pickups) and planned is not none {
+  prove if @stays_open_for(pickups) and planned is not none {
     @last_command is some(:stop(stop, _, _)) and stop == @report.floor
   }
 
@@ -701,7 +708,7 @@ pub fn Car.steer(edit self, pickups: [Trip], now: Duration) -> Command? {
     }
   }
 
-  claim @is_steered() and @waits_for(pickups)
+  claim @is_steered() and @stays_open_for(pickups)
 
   // A car that is at rest isn't left idle while it has callers.
   claim if @is_online and @report.activity is not :moving(_) and not pickups.is_empty() {
@@ -723,14 +730,14 @@ pub fn Car.steer(edit self, pickups: [Trip], now: Duration) -> Command? {
   if command is :hold or (command is :idle and @report.activity is :closed) {
     @reset_deadline()
   } else if @deadline is none and not @is_stalled {
-    @deadline = now + patience
+    @deadline = now + max_time_at_floor
   }
 
   // If it has gone this long without opening for a withdrawn pickup, it opens for this one instead.
   if command.invitation()?.floor == @report.floor
       and @report.activity is :closed
       and @invitations.commanded_at is some(sent_at)
-      and now - sent_at > patience {
+      and now - sent_at > max_opening_delay {
     @abandoned.clear()
   }
 

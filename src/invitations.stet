@@ -2,8 +2,10 @@
 // replaced just as the car opens its doors for it, and people then board all the same.
 import ./floors { Direction, Floor }
 
+pub const max_line_delay = 1500ms  // what a line is allowed, to or from a keypad or a car
+
 // For this long after a command is sent, reports may still come from before the car heard it.
-pub const max_round_trip = 3s
+pub const max_round_trip = max_line_delay * 2
 
 pub data Invitation { floor: Floor, way: Direction }
 

@@ -1,7 +1,8 @@
 // The order in which one car makes its stops. It sweeps in one direction for as long as there's
 // work that way, and picks up only people who are going the same way.
 //
-// `drop_offs` has the floor of each person aboard, and `pickups` the trip of each who is waiting.
+// `drop_offs` has the floors at which someone may have to get out, and `pickups` the trip of each
+// call that is waiting for the car.
 import ./floors { Direction, Floor, Trip }
 
 // A car that is underway can no longer stop at `floor`, and can't turn until it has come to rest.

@@ -58,7 +58,7 @@ pub spec fn has_room_for(car: Car, id: CarId, requests: [Request], call: Call) -
 // The call waits for any that is over 3 minutes older and has been displaced. It also waits for a
 // party that's over 15 minutes older, or over 3 if that has no car and the call is in its way. A
 // car is excused if it stands closed and empty, and is still too small for the party.
-pub spec fn waits_for(car: Car, call: Call, other: Request) -> Bool {
+pub spec fn yields_to(car: Car, call: Call, other: Request) -> Bool {
   trip = other.call.trip
   newer_by = call.made_at - other.call.made_at
   if trip.places == 1 { return newer_by > 3m and other.is_displaced }
@@ -80,7 +80,7 @@ pub spec fn may_take(car: Car, id: CarId, requests: [Request], call: Call) -> Bo
   has_time_for(car, id, requests, call)
     and has_room_for(car, id, requests, call)
     and not would_mislead(car, call)
-    and every other in requests { not waits_for(car, call, other) }
+    and every other in requests { not yields_to(car, call, other) }
 }
 
 // After calls have been given out, each of the car's parties has room. If one was already its own

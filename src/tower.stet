@@ -249,7 +249,10 @@ fn Tower.open_doors(edit self, id: CarId, floor: Floor, now: Duration) {
 
 fn Tower.board(edit self, id: CarId, now: Duration, is_late: Bool) {
   spec car = (old @cars)[id]
-  claim if car.is_steered() and car.waits_for((old @waiting).pickups(id)) { @cars[id].is_steered() }
+  claim if car.is_steered() and car.stays_open_for((old @waiting).pickups(id)) {
+    @cars[id].is_steered()
+  }
+
   claim @keeps_riders(id, car)
   claim every other in 0..@cars.size { other == id or @cars[other] == (old @cars)[other] }
   claim @waiting.requests.size == old @waiting.requests.size
@@ -359,7 +362,9 @@ pub fn Tower.has_finished(self) -> Bool {
 
   @is_shutting_down
     and @waiting.requests.is_empty()
-    and @cars.all(car => car.drop_offs.is_empty() and (car.is_empty() or @doubts_until is none))
+    and @cars.all(
+      car => car.drop_offs.is_empty() and (car.is_known_empty() or @doubts_until is none)
+    )
 }
 
 // Returns when `check_deadlines` next has to be called.
@@ -572,7 +577,7 @@ fn Tower.assign_calls(edit self) {
   // apart.
   is_by_age = not @waiting.requests.any(request => request.call.trip.is_party())
     and not @cars.any(car => car.may_mislead(:up) or car.may_mislead(:down))
-  var is_closed = false
+  var is_out_of_cars = false
   for at in 0..@waiting.requests.size {
     invariant @is_summed_up_by(workloads)
     invariant @waiting.requests.size == old @waiting.requests.size
@@ -580,7 +585,7 @@ fn Tower.assign_calls(edit self) {
       rules.leaves_room(car, id, old @waiting.requests, @waiting.requests)
     }
 
-    invariant if is_closed { is_by_age }
+    invariant if is_out_of_cars { is_by_age }
     invariant if is_by_age {
       every each in @waiting.requests { each.call.trip.places == 1 }
     }
@@ -590,7 +595,7 @@ fn Tower.assign_calls(edit self) {
       each.car() is not none or (each.stage is :queued and @has_no_car_for(each.call))
     }
 
-    invariant if is_closed {
+    invariant if is_out_of_cars {
       every later in at..@waiting.requests.size { @has_no_car_for(@waiting.requests[later].call) }
     }
 
@@ -598,7 +603,7 @@ fn Tower.assign_calls(edit self) {
     if request.car() is not none { continue }
 
     // In that case, if no car can take an older call, none can take this one.
-    choice = if is_closed { none } else { @best_car(request.call, workloads) }
+    choice = if is_out_of_cars { none } else { @best_car(request.call, workloads) }
     prove if choice is none and is_by_age {
       every later in at..@waiting.requests.size { @has_no_car_for(@waiting.requests[later].call) }
     }
@@ -637,7 +642,7 @@ fn Tower.assign_calls(edit self) {
       @notices.push(:take_car(request.call, id))
       workloads[id] = @workload(id)
     } else {
-      is_closed = is_by_age
+      is_out_of_cars = is_by_age
       if request.stage is :unanswered { @notices.push(:wait(request.call)) }
     }
   }

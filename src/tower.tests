@@ -1375,7 +1375,7 @@ test "a car that opens late for a canceled call serves new callers for both dire
   tower.at(a, 2, :closed, now: 8s)
   tower.check_deadlines(9s)
   tower.at(a, 2, :open, now: 10s)
-  expect tower.cars[a].is_empty()
+  expect tower.cars[a].is_known_empty()
 
   // It may show down until it hears of the first, so the second may get in too.
   for to in [5, 1] { tower.key_in(2, to, now: 10s) }

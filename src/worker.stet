@@ -58,7 +58,7 @@ pub fn Worker.run(edit self, signals: sockets.SignalQueue) -> Ending {
     @send_notices()
   }
 
-  if @tower.cars.all(car => car.is_empty()) { :delivered } else { :abandoned }
+  if @tower.cars.all(car => car.is_known_empty()) { :delivered } else { :abandoned }
 }
 
 pub fn Worker.log_undelivered(self) {

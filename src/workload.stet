@@ -25,7 +25,7 @@ pub data Workload {
   has_earlier_riders: Bool,
   // those that it may be showing here, though it's bound the other way
   false_ways: List<Direction>,
-  riders: List<Floor>,  // the floor of each place that is held
+  places_held: List<Floor>,
   pickups: List<Trip>,
   parties: List<Call>,  // those that it has yet to pick up, even if they're boarding
 }
@@ -47,7 +47,7 @@ pub spec fn sums_up(workload: Workload?, car: Car, id: CarId, requests: [Request
     and work.stands_empty == (car.report.activity is :closed and car.drop_offs.is_empty())
     and work.has_earlier_riders == car.has_earlier_riders
     and (every way: Direction { work.false_ways.has(way) == car.may_mislead(way) })
-    and work.riders == car.places_held
+    and work.places_held == car.places_held
     and work.pickups == requests
       .filter(request => request.stage == :assigned(id))
       .map(request => request.call.trip)
@@ -89,7 +89,7 @@ pub fn Workload.of(id: CarId, car: Car, waiting: Waiting) -> Workload? {
     stands_empty: car.report.activity is :closed and car.drop_offs.is_empty(),
     has_earlier_riders: car.has_earlier_riders,
     false_ways: Direction.all.filter(way => car.may_mislead(way)),
-    riders: car.places_held,
+    places_held: car.places_held,
     pickups,
     parties: waiting.parties(id),
   }
@@ -127,15 +127,15 @@ fn Workload.crowds_out(self, call: Call, party: Call) -> Bool {
 pub fn Workload.holds_back(self, call: Call, other: Request) -> Bool {
   newer_by = call.made_at - other.call.made_at
   if newer_by <= max_overtaking { return false }
-  party = other.call.trip
-  if not party.is_party() { return other.is_displaced }
+  older = other.call.trip
+  if not older.is_party() { return other.is_displaced }
 
   // This car can't be of use to that party, however long it waits.
-  if @stands_empty and @places < party.places { return false }
+  if @stands_empty and @places < older.places { return false }
 
   other.is_displaced
     or newer_by > max_overtaking_of_party
-    or (other.car() is none and party.is_hindered_by(call.trip.from, call.trip.to))
+    or (other.car() is none and older.is_hindered_by(call.trip.from, call.trip.to))
 }
 
 // Returns how many places are free as it leaves this party's floor. If the party is its own, it's
@@ -146,6 +146,6 @@ fn Workload.places_left_at(self, party: Trip) -> Int {
   }
 
   @places
-    - @riders.count(to => party.is_hindered_by(@floor, to))
+    - @places_held.count(to => party.is_hindered_by(@floor, to))
     - @pickups.sum(trip => if party.is_hindered_by(trip.from, trip.to) { trip.places } else { 0 })
 }
