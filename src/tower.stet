@@ -4,7 +4,7 @@ import ./floors { Floor, Trip }
 import ./invitations { max_round_trip }
 import ./outbox { Notice, Outbox, last_answer, last_command }
 import ./rules
-import ./waiting { Call, CarId, KeypadId, Request, Waiting, places_from }
+import ./waiting { Admission, Call, CarId, KeypadId, Request, Waiting, places_from }
 import ./workload { Workload, still_sums_up, sums_up }
 
 // These quotas are far beyond a real crowd. They keep a stuck key from using up memory, and from
@@ -38,7 +38,7 @@ pub type Tower {
   }
   // Whoever is boarding has their car open in front of them, and their floor on its list.
   claim every request in @waiting.requests {
-    if request.stage is :boarding(id, _, _) {
+    if request.stage is :boarding(id, _) {
       id < @cars.size
         and @cars[id].report.activity is :open
         and @cars[id].report.floor == request.call.trip.from
@@ -99,7 +99,7 @@ pub spec fn Tower.is_settled(self) -> Bool {
   (every id, car in @cars { car.is_steered() and not @idles_with_callers(id) })
     and every request in @waiting.requests {
       if @is_shutting_down or @bars(request.call.trip) {
-        request.stage is :boarding(_, _, _)
+        request.stage is :boarding(_, _)
       } else {
         request.stage is not :unanswered
       }
@@ -260,7 +260,8 @@ fn Tower.board(edit self, id: CarId, now: Duration, is_late: Bool) {
     @waiting.requests[at] == was
       or (was.car() == id
         and @waiting.requests[at].call == was.call
-        and @waiting.requests[at].stage == :boarding(id, now, is_late))
+        and @waiting.requests[at].stage
+          == :boarding(id, Admission { since: now, is_late, turn: @waiting.last_turn }))
   }
 
   if @cars[id].board(@waiting.pickups(id)) is some(way) {
@@ -320,7 +321,7 @@ pub fn Tower.lock(edit self, floor: Floor, now: Duration) -> Bool {
   // Any other is told that it's canceled, unless its caller is boarding.
   claim every was in old @waiting.requests {
     if was.call.trip.from == floor or was.call.trip.to == floor {
-      if was.stage is :boarding(_, _, _) {
+      if was.stage is :boarding(_, _) {
         @keeps(was)
       } else {
         @has_canceled(was.call) and not @waiting.lists(was.call)
@@ -446,7 +447,7 @@ fn Tower.dispatch(edit self, now: Duration) {
     and @waiting.last_ticket == old @waiting.last_ticket
   claim every was in old @waiting.requests { @waiting.lists(was.call) or @has_canceled(was.call) }
   claim every was in old @waiting.requests {
-    if was.stage is not :boarding(_, _, _) and (@is_shutting_down or @bars(was.call.trip)) {
+    if was.stage is not :boarding(_, _) and (@is_shutting_down or @bars(was.call.trip)) {
       not @waiting.lists(was.call)
     } else {
       @keeps(was)
@@ -467,7 +468,7 @@ fn Tower.dispatch(edit self, now: Duration) {
   for id in 0..@cars.size {
     invariant every request in @waiting.requests {
       if @is_shutting_down or @bars(request.call.trip) {
-        request.stage is :boarding(_, _, _)
+        request.stage is :boarding(_, _)
       } else {
         request.stage is not :unanswered
       }
@@ -486,7 +487,8 @@ fn Tower.steer(edit self, id: CarId, now: Duration) {
     @waiting.requests[at] == was
       or (was.car() == id
         and @waiting.requests[at].call == was.call
-        and @waiting.requests[at].stage == :boarding(id, now, true))
+        and @waiting.requests[at].stage
+          == :boarding(id, Admission { since: now, is_late: true, turn: @waiting.last_turn }))
   }
 
   claim every call: Call {
@@ -513,7 +515,7 @@ fn Tower.steer(edit self, id: CarId, now: Duration) {
 fn Tower.cancel_calls(edit self) {
   proved require @is_shutting_down
   claim @waiting.requests
-    == (old @waiting.requests).filter(request => request.stage is :boarding(_, _, _))
+    == (old @waiting.requests).filter(request => request.stage is :boarding(_, _))
   claim every was in old @waiting.requests { @waiting.lists(was.call) or @has_canceled(was.call) }
 
   canceled = @waiting.cancel_unless_boarding(_ => true)
@@ -523,7 +525,7 @@ fn Tower.cancel_calls(edit self) {
 // Any event may need this, since someone who was boarding at the lock may not have got in.
 fn Tower.cancel_locked_calls(edit self, now: Duration) {
   claim @waiting.requests == (old @waiting.requests).filter(
-    request => request.stage is :boarding(_, _, _) or not @bars(request.call.trip)
+    request => request.stage is :boarding(_, _) or not @bars(request.call.trip)
   )
   claim every was in old @waiting.requests { @waiting.lists(was.call) or @has_canceled(was.call) }
   claim every id, was in old @cars { @keeps_riders(id, was) }
@@ -541,7 +543,7 @@ fn Tower.cancel_locked_calls(edit self, now: Duration) {
 
 fn Tower.assign_calls(edit self) {
   proved require every request in @waiting.requests {
-    request.stage is :boarding(_, _, _) or not @bars(request.call.trip)
+    request.stage is :boarding(_, _) or not @bars(request.call.trip)
   }
 
   // A call that has a car keeps it.

@@ -9,40 +9,46 @@ pub type KeypadId = Int
 // Times are measured from when the dispatcher started.
 pub data Call { ticket: Int, keypad: KeypadId, trip: Trip, made_at: Duration }
 
+// When a car's doors were opened to a caller.
+pub data Admission {
+  since: Duration,
+  is_late: Bool,  // whether they were invited to a car that already stood open
+  turn: Int,      // Those with a lower one were invited sooner, even within one instant.
+}
+
 pub type Stage =
   | unanswered  // It needs a car, and its keypad hasn't been told.
   | queued      // It needs a car, and its keypad has been told to wait.
   | assigned(CarId)
-  | boarding(CarId, since: Duration, is_late: Bool)  // If late, it was invited to an open car.
+  | boarding(CarId, Admission)
 
 // A request names its car, and no car lists its requests, so two cars can't share one.
 pub data Request {
   call: Call,
   stage: Stage,
   is_displaced: Bool = false,  // whether it has lost a car, perhaps because of other callers
-  turn: Int = 0,               // Those who are boarding with a lower one were invited sooner.
 }
 
 pub fn Request.car(self) -> CarId? {
   claim every id: CarId {
-    (result == id) == (@stage == :assigned(id) or (@stage is :boarding(car, _, _) and car == id))
+    (result == id) == (@stage == :assigned(id) or (@stage is :boarding(car, _) and car == id))
   }
 
   match @stage {
-    :assigned(car) | :boarding(car, _, _) => car
+    :assigned(car) | :boarding(car, _) => car
     :unanswered | :queued => none
   }
 }
 
-pub fn Request.is_boarding(self, car: CarId) -> Bool { @stage is :boarding(id, _, _) and id == car }
+pub fn Request.is_boarding(self, car: CarId) -> Bool { @stage is :boarding(id, _) and id == car }
 
 // Someone who is boarding may be aboard already.
-pub fn Request.is_waiting(self) -> Bool { @stage is not :boarding(_, _, _) }
+pub fn Request.is_waiting(self) -> Bool { @stage is not :boarding(_, _) }
 
 pub type Waiting {
   pub readonly requests: List<Request> = [],
   pub readonly last_ticket: Int = 0,
-  last_turn: Int = 0,
+  pub readonly last_turn: Int = 0,
   pub readonly times: WaitTimes,
 }
   // No call is listed twice.
@@ -147,7 +153,7 @@ pub fn Waiting.start_boarding(
     if was.stage == :assigned(car)
         and was.call.trip.from == floor
         and (was.call.trip.to > floor) == (way is :up) {
-      @requests[at].stage == :boarding(car, now, is_late)
+      @requests[at].stage == :boarding(car, Admission { since: now, is_late, turn: @last_turn })
     } else {
       @requests[at] == was
     }
@@ -156,8 +162,7 @@ pub fn Waiting.start_boarding(
   @last_turn += 1
   for edit request in @requests {
     if request.stage == :assigned(car) and request.call.trip.starts(floor, way) {
-      request.stage = :boarding(car, now, is_late)
-      request.turn = @last_turn
+      request.stage = :boarding(car, Admission { since: now, is_late, turn: @last_turn })
     }
   }
 }
@@ -168,7 +173,9 @@ pub fn Waiting.recall_latecomers(edit self, car: CarId, earliest: Duration) -> L
   claim @requests.size == old @requests.size
   claim every at, request in @requests { request.car() == (old @requests)[at].car() }
   claim every at, was in old @requests {
-    if was.stage is :boarding(id, since, true) and id == car and since >= earliest {
+    if was.stage is :boarding(id, Admission { since, is_late: true, .. })
+        and id == car
+        and since >= earliest {
       @requests[at].stage == :assigned(car)
     } else {
       @requests[at] == was
@@ -177,7 +184,9 @@ pub fn Waiting.recall_latecomers(edit self, car: CarId, earliest: Duration) -> L
 
   var trips = List<Trip>()
   for edit request in @requests {
-    if request.stage is :boarding(id, since, true) and id == car and since >= earliest {
+    if request.stage is :boarding(id, Admission { since, is_late: true, .. })
+        and id == car
+        and since >= earliest {
       request.stage = :assigned(car)
       trips.push(request.call.trip)
     }
@@ -191,7 +200,7 @@ pub fn Waiting.finish_boarding(edit self, car: CarId) {
   claim @requests == (old @requests).filter(request => not request.is_boarding(car))
 
   for request in @requests {
-    if request.stage is :boarding(id, since, _) and id == car {
+    if request.stage is :boarding(id, Admission { since, .. }) and id == car {
       trip = request.call.trip
       @times.count_pickup(trip.from, since - request.call.made_at, trip.places)
     }
@@ -252,10 +261,13 @@ pub fn Waiting.turn_away(edit self, car: CarId, outcome: Outcome) -> List<Trip> 
 
 // Returns their tickets. They take their turns in the order that the doors were opened to them.
 fn Waiting.picked_up(self, car: CarId, outcome: Outcome) -> List<Int> {
-  boarders = @requests.filter(request => request.is_boarding(car))
+  boarders = @requests.filter_map(request => match request.stage {
+    :boarding(id, admission) if id == car => (admission.turn, request.call)
+    else => none
+  })
+
   var tickets = List<Int>(), places_ahead = 0
-  for boarder in boarders.sorted_by(request => request.turn) {
-    call = boarder.call
+  for (_, call) in boarders.sorted_by(((turn, _)) => turn) {
     if outcome.has_picked_up(call.trip, places_ahead) { tickets.push(call.ticket) }
     places_ahead += call.trip.places
   }
