@@ -80,17 +80,9 @@ pub type Car {
   places_invited: Size = 0,  // in the boarding that's going on
   pub readonly last_command: Command? = none,
   invitations: Invitations,
-  pub readonly unconfirmed: List<Trip> = [],  // withdrawn pickups that it may have made anyway
-  confirmed_by: Duration? = none,  // when its reports will have settled those, once that's known
-  withdrawals: List<(Trip, Duration)> = [],  // when each was, until it reports over 3 s later
-  // If it gives marks, those whose time has run out stay here until it reports, in case it's cut
-  // off. They hold nothing up.
-  lapsed: List<Trip> = [],
-  // Any whose time has run out stay here while it may yet open for them, and show their direction.
-  abandoned: List<Trip> = [],
   ways_sent: List<Direction> = [],  // in which it has been told to leave, since its doors opened
-  // The doubts that a lock has caused. Unlike the others, they arise while it stays in service.
-  locked_out: List<Trip> = [],
+  withdrawals: List<Withdrawal> = [],
+  confirmed_by: Duration? = none,  // when their round trip ends, if it's running
   // Calls that a lock canceled before it had invited them, and by when their callers will know.
   unaware: List<(Trip, Duration)> = [],
   deadline: Duration? = none,  // when it will count as stalled
@@ -109,7 +101,8 @@ pub type Car {
   claim every method {
     if old @movers_floor is some(wanted) {
       (every floor in @drop_offs {
-        (old @drop_offs).has(floor) or any trip in (old self).doubts() { trip.to == floor }
+        (old @drop_offs).has(floor)
+          or any was in old @withdrawals { was.is_in_doubt() and was.trip.to == floor }
       }) or ((old self).is_known_empty() and @drop_offs == [wanted])
     }
   }
@@ -117,22 +110,37 @@ pub type Car {
   claim every pub method {
     if old @movers_floor is some(wanted) {
       @drop_offs.size - old @drop_offs.size
-          <= (old self).doubts().count(trip => not @doubts().has(trip))
+          <= (old @withdrawals).count(was => was.is_in_doubt() and not @doubts(was.trip))
         or ((old self).is_known_empty() and @drop_offs == [wanted])
     }
   }
   // Only a withdrawal puts anyone in doubt.
   claim every method except [withdraw] {
-    every trip in @doubts() { (old self).doubts().has(trip) }
+    every each in @withdrawals {
+      if each.is_in_doubt() { (old self).doubts(each.trip) }
+    }
   }
   // Only time or a report can settle whether someone got in.
-  claim every method except [observe, check_deadlines] {
-    @lapsed == old @lapsed and every trip in old @unconfirmed { @unconfirmed.has(trip) }
+  claim every method except [
+    observe,
+    take_on_doubtful,
+    review_withdrawals,
+    check_deadlines,
+    time_out_doubts,
+  ] {
+    (every trip: Trip { @lingers(trip) == (old self).lingers(trip) })
+      and every was in old @withdrawals {
+        if was.is_unconfirmed() { @is_unconfirmed(was.trip) }
+      }
   }
-  claim every method except [observe, withdraw] { @withdrawals == old @withdrawals }
+  claim every method except [observe, take_on_doubtful, review_withdrawals, withdraw] {
+    @withdrawals.size == old @withdrawals.size and every at, was in old @withdrawals {
+      @withdrawals[at].trip == was.trip and @withdrawals[at].made_at == was.made_at
+    }
+  }
   // That time never runs while it's offline, and only a report or a withdrawal starts it.
   claim @is_online or @confirmed_by is none
-  claim every method except [observe, withdraw] {
+  claim every method except [observe, review_withdrawals, withdraw] {
     @confirmed_by is none or @confirmed_by == old @confirmed_by
   }
   // Nor is a command that may have been lost taken to have replaced an invitation.
@@ -221,7 +229,7 @@ pub fn Car.takes_passengers(self) -> Bool {
 
 pub fn Car.is_open_for_boarding(self) -> Bool { @takes_passengers() and @report.activity is :open }
 
-pub fn Car.is_known_empty(self) -> Bool { @drop_offs.is_empty() and @unconfirmed.is_empty() }
+pub fn Car.is_known_empty(self) -> Bool { @drop_offs.is_empty() and not @has_unconfirmed() }
 
 fn Car.is_silent(self) -> Bool { not @is_online or @is_stalled }
 
@@ -328,66 +336,78 @@ pub fn Car.observe(edit self, report: Report, now: Duration) {
 
   // Whoever may have got in stays in doubt, or else has their floor served, as they do if it opens
   // for them within 3 s of the withdrawal.
-  claim every trip in old @unconfirmed {
-    @serves(trip.to)
-      or (@unconfirmed.has(trip)
-        and not (report.is_open_at(trip.from) and (old self).was_just_withdrawn(trip, now)))
+  claim every was in old @withdrawals {
+    if was.is_unconfirmed() {
+      @serves(was.trip.to)
+        or (@is_unconfirmed(was.trip)
+          and not (report.is_open_at(was.trip.from) and was.was_just_made(now)))
+    }
   }
 
   // A later opening counts if the load shows someone more than it has invited, or could hide them.
-  claim every trip in (old self).doubts() {
-    if report.is_open_at(trip.from) and not (old self).is_silent() {
-      @serves(trip.to)
+  claim every was in old @withdrawals {
+    if was.is_in_doubt() and report.is_open_at(was.trip.from) and not (old self).is_silent() {
+      @serves(was.trip.to)
         or (report.load < (old self).boarding_base() + 100 * @places_invited + 20
-          and not (old @drop_offs).has(trip.from))
+          and not (old @drop_offs).has(was.trip.from))
     }
   }
 
   // It gains no stop for a caller who has had 3 s to hear, unless someone may have got in or out.
   claim every floor in @drop_offs {
-    (old @drop_offs).has(floor) or any trip in (old self).doubts() {
-      trip.to == floor
-        and ((old self).was_just_withdrawn(trip, now)
+    (old @drop_offs).has(floor) or any was in old @withdrawals {
+      was.is_in_doubt()
+        and was.trip.to == floor
+        and (was.was_just_made(now)
           or report.load != old @report.load
           or report.load >= (old self).boarding_base() + 20
-          or (old @drop_offs).has(trip.from))
+          or (old @drop_offs).has(was.trip.from))
     }
   }
 
   // A doubt whose time has run out ends here, unless it stands open there for no other stop.
-  claim every trip in old @lapsed {
+  claim every was in old @withdrawals {
+    trip = was.trip
     if report.is_open_at(trip.from)
         and not (old self).is_told_to_stop_at(trip.from)
         and not @may_show(trip.direction().opposite()) {
-      @lapsed.has(trip) or @serves(trip.to)
+      if was.lingers() { @lingers(trip) or @serves(trip.to) }
     } else {
-      not @lapsed.has(trip)
+      not @lingers(trip)
     }
   }
 
   // A silent car may have made a whole stop, unless it stayed at another floor, or its load is the
   // same and nobody was to get out there, or it gives marks and is found at another of its stops.
   // That only matters if it hasn't reported since the caller heard.
-  claim every trip in (old self).doubts() {
-    (old @is_online and not old @is_stalled)
-      or not (old self).is_unheard_since(trip)
-      or (report.floor == old @report.floor and report.floor != trip.from)
-      or (report.load == old @report.load and not (old @drop_offs).has(trip.from))
-      or (report.floor != trip.from and (old self).has_skipped(trip.from, report))
-      or @serves(trip.to)
+  claim every was in old @withdrawals {
+    trip = was.trip
+    if was.is_in_doubt() and was.made_at is not none {
+      (old @is_online and not old @is_stalled)
+        or (report.floor == old @report.floor and report.floor != trip.from)
+        or (report.load == old @report.load and not (old @drop_offs).has(trip.from))
+        or (report.floor != trip.from and (old self).has_skipped(trip.from, report))
+        or @serves(trip.to)
+    }
   }
 
   claim @confirmed_by == old @confirmed_by or @confirmed_by == now + 3s
-  claim @withdrawals == (old @withdrawals).filter(((_, at)) => now - at <= 3s)
 
-  picked_up = @doubts().filter(trip => @may_have_picked_up(trip, report, now))
+  // The time of a withdrawal is kept until a report comes over 3 s later.
+  claim every each in @withdrawals {
+    any was in old @withdrawals {
+      each.trip == was.trip
+        and each.made_at == if was.was_just_made(now) { was.made_at } else { none }
+    }
+  }
+
+  picked_up = @doubtful_boarders(report, now)
   if report.has_open_doors() and (report.floor != @report.floor or not @report.has_open_doors()) {
     @has_earlier_riders = @drop_offs.any(floor => floor != report.floor)
       or picked_up.any(trip => trip.from != report.floor)
   }
 
-  @presume_aboard(picked_up)
-  @unconfirmed.retain(trip => not picked_up.has(trip))
+  @take_on_doubtful(picked_up)
 
   if @report.turns(report, @heading) { @heading = @heading.opposite() }
   if @report.turns(report, @last_motion) { @last_motion = @last_motion.opposite() }
@@ -399,13 +419,9 @@ pub fn Car.observe(edit self, report: Report, now: Duration) {
   @load_before_boarding = min(@boarding_base(), report.load)
 
   @report = report
-  @withdrawals.retain(((_, at)) => now - at <= max_round_trip)
   @is_online = true
-  if @confirmed_by is none and not @unconfirmed.is_empty() { @confirmed_by = now + max_round_trip }
   if report.mark is not none { @expire_invitations(now) }
-  @lapsed = @lapsed.filter(trip => @may_be_open_for(trip) and not picked_up.has(trip))
-  @abandoned = @abandoned.filter(trip => @has_invited(trip) and not picked_up.has(trip))
-  @locked_out = @locked_out.filter(trip => @doubts().has(trip))
+  @review_withdrawals(now)
 
   if report.has_open_doors() {
     @has_opened_here = true
@@ -418,8 +434,9 @@ pub fn Car.observe(edit self, report: Report, now: Duration) {
   }
 
   prove every trip in picked_up { @serves(trip.to) }
-  prove every trip in picked_up { not @doubts().has(trip) }
-  prove picked_up.size <= (old self).doubts().count(trip => not @doubts().has(trip))
+  prove every trip in picked_up { not @doubts(trip) }
+  prove picked_up.size
+    <= (old @withdrawals).count(was => was.is_in_doubt() and not @doubts(was.trip))
 }
 
 // Returns the load to which anyone who steps in now would add.
@@ -461,7 +478,7 @@ pub fn Car.go_offline(edit self) {
 
 // Sees that the car stops at these people's floors, though they may not have got in.
 fn Car.presume_aboard(edit self, trips: [Trip]) {
-  proved require @movers_floor is none or every trip in trips { @doubts().has(trip) }
+  proved require @movers_floor is none or every trip in trips { @doubts(trip) }
   claim every floor in @drop_offs {
     (old @drop_offs).has(floor) or any trip in trips { trip.to == floor }
   }
@@ -489,30 +506,23 @@ pub fn Car.deadlines(self) -> List<Duration> { [@deadline, @confirmed_by].filter
 
 pub fn Car.check_deadlines(edit self, now: Duration) {
   // No doubt runs out early, or once the car has stalled and is yet to report.
-  claim @unconfirmed == old @unconfirmed or (old @confirmed_by is some(due) and due <= now)
+  claim @withdrawals == old @withdrawals or (old @confirmed_by is some(due) and due <= now)
   claim if @is_stalled and not old @is_stalled { @confirmed_by is none }
 
   // A car that gives marks keeps even those that have, unless it has reported since their callers
   // had time to hear.
-  claim every trip in old @lapsed { @lapsed.has(trip) }
-  claim every trip in old @unconfirmed {
-    if @report.mark is not none and @is_unheard_since(trip) {
-      @doubts().has(trip)
+  claim every at, was in old @withdrawals {
+    each = @withdrawals[at]
+    if was.lingers() {
+      each.lingers()
+    } else if was.is_unconfirmed() and @report.mark is not none and was.made_at is not none {
+      each.is_in_doubt()
     } else {
-      @lapsed.has(trip) == (old @lapsed).has(trip)
+      not each.lingers()
     }
   }
 
-  if @confirmed_by is some(due) and now >= due {
-    if @report.mark is not none {
-      @abandoned += @unconfirmed.filter(trip => not @abandoned.has(trip))
-      @lapsed += @unconfirmed.filter(trip => @is_unheard_since(trip) and not @lapsed.has(trip))
-    }
-
-    @unconfirmed.clear()
-    @confirmed_by = none
-  }
-
+  if @confirmed_by is some(due) and now >= due { @time_out_doubts() }
   if @deadline is some(due) and now >= due {
     @is_stalled = true
     @deadline = none
@@ -632,18 +642,12 @@ pub fn Car.steer(edit self, pickups: [Trip], now: Duration) -> Command? {
     @deadline = now + max_time_at_floor
   }
 
-  // If it has gone this long without opening for a withdrawn pickup, it opens for this one instead.
-  if command.invitation()?.floor == @report.floor
-      and @report.activity is :closed
-      and @invitations.commanded_at is some(sent_at)
-      and now - sent_at > max_opening_delay {
-    @abandoned.clear()
-  }
+  @rule_out_late_openings(command, now)
 
   // People here may already be acting on this invitation, so a later call mustn't withdraw it.
   if command is :stop(floor, some(way), _)
       and floor == @report.floor
-      and not @may_be_bound(way.opposite(), @doubts() + @abandoned) {
+      and not @may_be_bound(way.opposite(), each => each.is_in_doubt() or each.may_open_late) {
     @heading = way
   }
 
@@ -667,7 +671,7 @@ fn Car.has_to_turn(self, pickups: [Trip]) -> Bool {
     and @may_show(back)
     and @may_carry(back, pickups)
     and not @may_carry(@heading, pickups)
-    and (@report.has_open_doors() or not @may_be_bound(@heading, @doubts()))
+    and (@report.has_open_doors() or not @may_be_bound(@heading, each => each.is_in_doubt()))
 }
 
 // Returns whether someone who is going this way may be aboard, or stepping in.

@@ -108,7 +108,8 @@ pub spec fn is_offer(before: [Request], after: [Request], at: Int) -> Bool {
     and before[at].car() is none
 }
 
-// An older call that a car couldn't take is no better off once a newer one has been offered.
+// A call that a car couldn't take is no better off once a newer one has been offered, or once any
+// has been left without a car.
 pub proof fn frees_nothing(
   car: Car,
   id: CarId,
@@ -119,7 +120,8 @@ pub proof fn frees_nothing(
 ) {
   about may_take(car, id, after, call), is_offer(before, after, at)
 
-  require is_offer(before, after, at), call.made_at <= before[at].call.made_at
+  require is_offer(before, after, at)
+  require call.made_at <= before[at].call.made_at or after[at].car() is none
 
   claim if may_take(car, id, after, call) { may_take(car, id, before, call) }
 }

@@ -635,9 +635,14 @@ fn Tower.assign_calls(edit self) {
     }
 
     prove every call: Call {
-      if call.made_at <= request.call.made_at and before.has_no_car_for(call) {
+      if (call.made_at <= request.call.made_at or choice is none) and before.has_no_car_for(call) {
         @has_no_car_for(call)
       }
+    }
+
+    prove every earlier in 0..=at {
+      each = @waiting.requests[earlier]
+      each.car() is not none or (each.stage is :queued and @has_no_car_for(each.call))
     }
 
     if choice is some(id) {
@@ -654,7 +659,10 @@ fn Tower.workload(self, id: CarId) -> Workload? { Workload.of(id, @cars[id], @wa
 
 fn Tower.best_car(self, call: Call, workloads: [Workload?]) -> CarId? {
   proved require @is_summed_up_by(workloads)
-  claim if result is some(best) { best < @cars.size and @is_free_for(best, call) }
+  claim if result is some(best) {
+    best < @cars.size and @cars[best].takes_passengers() and @is_free_for(best, call)
+  }
+
   claim if result is none {
     every id in 0..@cars.size { not @is_free_for(id, call) }
   }

@@ -1386,7 +1386,7 @@ test "a lock puts no other caller in doubt" {
   var tower = tower_with([1])
   for to in [7, 12] { tower.key_in(3, to) }
   _ = tower.lock(7, 0s)
-  expect tower.cars[a].unconfirmed == [Trip { from: 3, to: 7 }]
+  expect tower.cars[a].unconfirmed() == [Trip { from: 3, to: 7 }]
 }
 
 test "a party that a lock cancels holds back no more calls, and counts for each place" {
@@ -1576,7 +1576,7 @@ test "or one for a new caller, for as long as the keypad's line may take" {
   _ = tower.lock(1, 0s)
   tower.at(a, 3, :open, now: 1s)
   expect tower.cars[a].drop_offs.is_empty()
-  expect tower.cars[a].unconfirmed == [Trip { from: 4, to: 1 }]
+  expect tower.cars[a].unconfirmed() == [Trip { from: 4, to: 1 }]
   tower.key_in(3, 2, now: called_at)
   tower.at(a, 3, :open, 170, now: 3s)
   expect "{tower.cars[a].drop_offs}" == floors

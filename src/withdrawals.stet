@@ -1,23 +1,76 @@
-// What becomes of a pickup that is taken away from a car.
+// A pickup is withdrawn when its call is canceled or loses its car. The car may open for it all the
+// same, and the caller may get in. This file has all that happens to one, in order:
+//
+// 1. `withdraw` puts its caller in doubt, if the car has invited them.
+// 2. `take_on_doubtful` ends it, if a report shows that they may have got in.
+// 3. `time_out_doubts` stops waiting for such a report, after a round trip.
+// 4. `review_withdrawals` drops it, once it's settled and the car can no longer open for it.
+//
+// The last functions say how it bears on the car's direction until then.
 part of car
 
-fn Car.doubts(self) -> List<Trip> { @unconfirmed + @lapsed }
+// Where the question of whether the caller got in stands.
+type Doubt =
+  | fresh      // The round trip isn't over. The movers wait for that, and so does a shutdown.
+  | lingering  // It's over, but the car gives marks and may be cut off. Nothing waits for this.
+  | renewed    // It's both, since the same trip was withdrawn again while it lingered.
+  | settled    // They didn't.
+
+// Callers who make the same trip can't be told apart, so it stands for all of them.
+data Withdrawal {
+  trip: Trip,
+  doubt: Doubt = :fresh,
+  made_at: Duration?,  // It's none once the car has reported from after the caller heard.
+  is_from_lock: Bool,  // Only a lock's doubts arise while the car can still be given calls.
+  may_open_late: Bool = false,  // whether a car with marks may open for it after the round trip
+}
+
+fn Withdrawal.is_unconfirmed(self) -> Bool { @doubt is :fresh | :renewed }
+fn Withdrawal.is_in_doubt(self) -> Bool { @doubt is not :settled }
+spec fn Withdrawal.lingers(self) -> Bool { @doubt is :lingering | :renewed }
+
+fn Withdrawal.was_just_made(self, now: Duration) -> Bool {
+  claim result == (@made_at is some(at) and now - at <= 3s)
+
+  @made_at is some(at) and now - at <= max_round_trip
+}
+
+// Returns the withdrawn pickups whose round trip isn't over.
+pub fn Car.unconfirmed(self) -> List<Trip> {
+  @withdrawals.filter(each => each.is_unconfirmed()).map(each => each.trip)
+}
+
+pub fn Car.has_unconfirmed(self) -> Bool { @withdrawals.any(each => each.is_unconfirmed()) }
+
+spec fn Car.doubts(self, trip: Trip) -> Bool {
+  any each in @withdrawals { each.trip == trip and each.is_in_doubt() }
+}
+
+spec fn Car.is_unconfirmed(self, trip: Trip) -> Bool {
+  any each in @withdrawals { each.trip == trip and each.is_unconfirmed() }
+}
+
+spec fn Car.lingers(self, trip: Trip) -> Bool {
+  any each in @withdrawals { each.trip == trip and each.lingers() }
+}
 
 // These callers are about to be told not to take it. Those whom it has invited may get in before
 // they hear that, and its report of that takes as long again.
 pub fn Car.withdraw(edit self, pickups: [Trip], now: Duration, is_for_lock: Bool = false) {
   claim every trip in pickups {
     if @invitations.has(trip.from, trip.direction()) {
-      @unconfirmed.has(trip) and @withdrawals.has((trip, now))
+      any each in @withdrawals {
+        each.trip == trip and each.is_unconfirmed() and each.made_at == now
+      }
     }
   }
 
-  claim every trip in @doubts() {
-    (old self).doubts().has(trip)
-      or (pickups.has(trip) and @invitations.has(trip.from, trip.direction()))
+  claim every each in @withdrawals {
+    (old @withdrawals).has(each)
+      or (pickups.has(each.trip)
+        and @invitations.has(each.trip.from, each.trip.direction())
+        and each.made_at == now)
   }
-
-  claim every was in old @withdrawals { @withdrawals.has(was) or @withdrawals.has((was.0, now)) }
 
   // They stay in doubt for 3 s, which don't begin while a report is overdue or on its way.
   claim if pickups.any(trip => @invitations.has(trip.from, trip.direction())) {
@@ -32,16 +85,29 @@ pub fn Car.withdraw(edit self, pickups: [Trip], now: Duration, is_for_lock: Bool
 
   invited = pickups.filter(trip => @has_invited(trip))
   if invited.is_empty() { return }
-  @withdrawals.retain(((trip, _)) => not invited.has(trip))
-  @withdrawals += invited.map(trip => (trip, now))
-  @unconfirmed += invited.filter(trip => not @unconfirmed.has(trip))
-  if is_for_lock {
-    @locked_out += invited.filter(trip => not @locked_out.has(trip))
-  }
+  added = invited
+    .filter(trip => not @withdrawals.any(each => each.trip == trip))
+    .map(trip => Withdrawal { trip, made_at: now, is_from_lock: is_for_lock })
+  @withdrawals = @withdrawals.map(each => if invited.has(each.trip) {
+    each.repeated(is_for_lock, now)
+  } else {
+    each
+  })
+
+  @withdrawals += added
 
   // If it owes a report, the time runs from that, in case its connection is dead.
   owes_report = @is_silent() or @report.activity is :moving(_)
   @confirmed_by = if owes_report { none } else { now + max_round_trip }
+}
+
+fn Withdrawal.repeated(self, is_for_lock: Bool, now: Duration) -> Withdrawal {
+  doubt: Doubt = match @doubt {
+    :fresh | :settled => :fresh
+    :lingering | :renewed => :renewed
+  }
+
+  Withdrawal { ..self, doubt, made_at: now, is_from_lock: @is_from_lock or is_for_lock }
 }
 
 // A lock has canceled these calls. Until their callers hear that, they may still take an invitation
@@ -58,27 +124,24 @@ pub fn Car.unaware_callers(self, now: Duration) -> List<Trip> {
   @unaware.filter_map(((trip, heard_by)) => if now <= heard_by { trip } else { none })
 }
 
-fn Car.was_just_withdrawn(self, trip: Trip, now: Duration) -> Bool {
-  claim result
-    == any withdrawal in @withdrawals { withdrawal.0 == trip and now - withdrawal.1 <= 3s }
-
-  @withdrawals.any(((each, at)) => each == trip and now - at <= max_round_trip)
+// Returns the trips of those in doubt who may have got in, if the car's next report is this one.
+fn Car.doubtful_boarders(self, next: Report, now: Duration) -> List<Trip> {
+  @withdrawals
+    .filter(each => each.is_in_doubt() and @may_have_picked_up(each, next, now))
+    .map(each => each.trip)
 }
 
-// Returns whether it has yet to report from after this caller heard of the withdrawal.
-fn Car.is_unheard_since(self, trip: Trip) -> Bool { @withdrawals.any(((each, _)) => each == trip) }
-
 // Returns whether this caller in doubt may have got in, if the car's next report is this one.
-fn Car.may_have_picked_up(self, trip: Trip, next: Report, now: Duration) -> Bool {
-  floor = trip.from
-  if next.is_open_at(floor) and (@was_just_withdrawn(trip, now) or @drop_offs.has(floor)) {
+fn Car.may_have_picked_up(self, withdrawal: Withdrawal, next: Report, now: Duration) -> Bool {
+  floor = withdrawal.trip.from
+  if next.is_open_at(floor) and (withdrawal.was_just_made(now) or @drop_offs.has(floor)) {
     return true
   }
 
   // While it was silent, it may have made the whole stop. A rider who got out there can hide a
   // gain.
   if @is_silent() {
-    return @is_unheard_since(trip)
+    return withdrawal.made_at is not none
       and (next.load != @report.load or @drop_offs.has(floor))
       and (next.floor == floor or (next.floor != @report.floor and not @has_skipped(floor, next)))
   }
@@ -93,8 +156,58 @@ fn Car.may_have_picked_up(self, trip: Trip, next: Report, now: Duration) -> Bool
 // stops after a silence, it has made no other, apart from one that it was finishing.
 fn Car.has_skipped(self, floor: Floor, next: Report) -> Bool {
   @report.mark is not none
-    and (@drop_offs.has(next.floor) or @doubts().any(trip => trip.from == next.floor))
+    and (@drop_offs.has(next.floor)
+      or @withdrawals.any(each => each.is_in_doubt() and each.trip.from == next.floor))
     and not @report.is_open_at(floor)
+}
+
+// From now on, their floors are served as any rider's is.
+fn Car.take_on_doubtful(edit self, boarders: [Trip]) {
+  proved require every trip in boarders { @doubts(trip) }
+
+  @presume_aboard(boarders)
+  @withdrawals.retain(each => not boarders.has(each.trip))
+}
+
+fn Car.time_out_doubts(edit self) {
+  @withdrawals = @withdrawals.map(each => each.timed_out(has_marks: @report.mark is not none))
+  @confirmed_by = none
+}
+
+// Time is enough to settle it, unless the car gives marks and has yet to report.
+fn Withdrawal.timed_out(self, has_marks: Bool) -> Withdrawal {
+  doubt: Doubt = match @doubt {
+    :fresh => if has_marks and @made_at is not none { :lingering } else { :settled }
+    :renewed => :lingering
+    :lingering | :settled => return self
+  }
+
+  Withdrawal { ..self, doubt, may_open_late: @may_open_late or has_marks }
+}
+
+// The car has just reported, with no sign that these callers got in.
+fn Car.review_withdrawals(edit self, now: Duration) {
+  proved require @is_online
+
+  @withdrawals = @withdrawals.map(each => @reviewed(each, now))
+  @withdrawals.retain(each => each.is_in_doubt() or each.may_open_late)
+  if @confirmed_by is none and @has_unconfirmed() { @confirmed_by = now + max_round_trip }
+}
+
+fn Car.reviewed(self, was: Withdrawal, now: Duration) -> Withdrawal {
+  doubt: Doubt = match was.doubt {
+    :lingering if not @may_be_open_for(was.trip) => :settled
+    :renewed if not @may_be_open_for(was.trip) => :fresh
+    else => was.doubt
+  }
+
+  Withdrawal {
+    trip: was.trip,
+    doubt,
+    made_at: if was.was_just_made(now) { was.made_at } else { none },
+    is_from_lock: was.is_from_lock and doubt is not :settled,
+    may_open_late: was.may_open_late and @has_invited(was.trip),
+  }
 }
 
 // Returns whether it stands open at this withdrawn pickup, and no other stop explains that.
@@ -104,23 +217,36 @@ fn Car.may_be_open_for(self, trip: Trip) -> Bool {
     and not @may_show(trip.direction().opposite())
 }
 
+// If it has rested this long without opening for a withdrawn pickup, and is now to show a direction
+// here, it opens for that instead.
+fn Car.rule_out_late_openings(edit self, command: Command, now: Duration) {
+  if command.invitation()?.floor == @report.floor
+      and @report.activity is :closed
+      and @invitations.commanded_at is some(sent_at)
+      and now - sent_at > max_opening_delay {
+    @withdrawals = @withdrawals.map(each => Withdrawal { ..each, may_open_late: false })
+  }
+}
+
 // Returns whether it may stand open showing this direction, for a pickup that was withdrawn, while
 // it's bound the other way. Someone who was sent to it could step in before it heard of them.
 pub fn Car.may_mislead(self, way: Direction) -> Bool {
   @report.has_open_doors()
-    and (@unconfirmed.any(trip => trip.starts(@report.floor, way))
-      or @abandoned.any(trip => trip.starts(@report.floor, way)))
+    and @withdrawals.any(
+      each => each.trip.starts(@report.floor, way) and (each.is_unconfirmed() or each.may_open_late)
+    )
     and (@ways_sent.has(way.opposite())
       or (@heading != way and @position().has_any_ahead(@drop_offs)))
 }
 
-// Returns whether it came here going this way, and may open for one of these pickups that goes
+// Returns whether it came here going this way, and may open for a withdrawn pickup that goes
 // further. It mustn't be turned by a command that it may never hear, if it gives marks, or by one
 // that follows a lock at once.
-fn Car.may_be_bound(self, way: Direction, withdrawn: [Trip]) -> Bool {
+fn Car.may_be_bound(self, way: Direction, counts: fn(Withdrawal) -> Bool) -> Bool {
   @last_motion == way
-    and withdrawn.any(
-      trip => trip.starts(@report.floor, way)
-        and (@report.mark is not none or @locked_out.has(trip))
+    and @withdrawals.any(
+      each => counts(each)
+        and each.trip.starts(@report.floor, way)
+        and (@report.mark is not none or each.is_from_lock)
     )
 }

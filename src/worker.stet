@@ -30,7 +30,7 @@ pub fn Worker.new(take building: Building, take tower: Tower, take links: Links)
 // Runs until a signal has come and everyone aboard is delivered, or that has been given up on.
 pub fn Worker.run(edit self, signals: sockets.SignalQueue) -> Ending {
   claim if result is :delivered {
-    every car in @tower.cars { car.drop_offs.is_empty() and car.unconfirmed.is_empty() }
+    every car in @tower.cars { car.drop_offs.is_empty() and not car.has_unconfirmed() }
   }
 
   claim @tower.is_shutting_down
@@ -66,7 +66,7 @@ pub fn Worker.log_undelivered(self) {
     name = @building.car_names[id]
     stops = Set.of(car.drop_offs).keys().sorted()
     if not stops.is_empty() { Log.line("car {name} has yet to stop at {stops}") }
-    pickups = Set.of(car.unconfirmed.map(trip => trip.from)).keys().sorted()
+    pickups = Set.of(car.unconfirmed().map(trip => trip.from)).keys().sorted()
     if not pickups.is_empty() {
       Log.line("car {name} may have picked someone up at {pickups}")
     }
