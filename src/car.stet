@@ -83,8 +83,7 @@ pub type Car {
   ways_sent: List<Direction> = [],  // in which it has been told to leave, since its doors opened
   withdrawals: List<Withdrawal> = [],
   confirmed_by: Duration? = none,  // when their round trip ends, if it's running
-  // Calls that a lock canceled before it had invited them, and by when their callers will know.
-  unaware: List<(Trip, Duration)> = [],
+  unaware_callers: List<UnawareCaller> = [],
   deadline: Duration? = none,  // when it will count as stalled
   is_stalled: Bool = false,
   pub readonly movers_floor: Floor? = none,  // where the movers want it, if it's reserved
@@ -114,8 +113,8 @@ pub type Car {
         or ((old self).is_known_empty() and @drop_offs == [wanted])
     }
   }
-  // Only a withdrawal puts anyone in doubt.
-  claim every method except [withdraw] {
+  // Only a withdrawal puts anyone in doubt, at once or as `steer` says.
+  claim every method except [withdraw, doubt_invited, steer, doubt_unaware_callers] {
     every each in @withdrawals {
       if each.is_in_doubt() { (old self).doubts(each.trip) }
     }
@@ -133,16 +132,29 @@ pub type Car {
         if was.is_unconfirmed() { @is_unconfirmed(was.trip) }
       }
   }
-  claim every method except [observe, take_on_doubtful, review_withdrawals, withdraw] {
+  claim every method except [
+    observe,
+    take_on_doubtful,
+    review_withdrawals,
+    withdraw,
+    doubt_invited,
+    steer,
+    doubt_unaware_callers,
+  ] {
     @withdrawals.size == old @withdrawals.size and every at, was in old @withdrawals {
       @withdrawals[at].trip == was.trip and @withdrawals[at].made_at == was.made_at
     }
   }
   // That time never runs while it's offline, and only a report or a withdrawal starts it.
   claim @is_online or @confirmed_by is none
-  claim every method except [observe, review_withdrawals, withdraw] {
-    @confirmed_by is none or @confirmed_by == old @confirmed_by
-  }
+  claim every method except [
+    observe,
+    review_withdrawals,
+    withdraw,
+    doubt_invited,
+    steer,
+    doubt_unaware_callers,
+  ] { @confirmed_by is none or @confirmed_by == old @confirmed_by }
   // Nor is a command that may have been lost taken to have replaced an invitation.
   claim @is_online or @invitations.commanded_at is none
   claim every method except [steer] { @last_command is none or @last_command == old @last_command }
@@ -631,6 +643,16 @@ pub fn Car.steer(edit self, pickups: [Trip], now: Duration) -> Command? {
     @is_stalled == old @is_stalled and (old @deadline is none or @deadline == old @deadline)
   }
 
+  // It settles no doubt, and raises one only for an unaware caller whom it has invited.
+  claim every each in @withdrawals {
+    @invites_unaware(each.trip, now) or any was in old @withdrawals {
+      each.trip == was.trip and each.doubt == was.doubt and each.made_at == was.made_at
+    }
+  }
+
+  claim @confirmed_by == old @confirmed_by
+    or any caller in @unaware_callers { @invites_unaware(caller.trip, now) }
+
   if not @is_online { return none }
   if @report.mark is none { @expire_invitations(now) }
   if @has_closed_too_soon(pickups) { @has_opened_here = false }
@@ -660,6 +682,7 @@ pub fn Car.steer(edit self, pickups: [Trip], now: Duration) -> Command? {
   is_repeat = @last_command is some(:stop(floor, way, _)) and command == @stop_at(floor, way)
   if not is_repeat { @invitations.note_command(command.invitation(), now) }
   @last_command = command
+  @doubt_unaware_callers(now)
   command
 }
 

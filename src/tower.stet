@@ -352,7 +352,7 @@ pub fn Tower.shut_down(edit self, now: Duration) {
 
   if not @is_shutting_down { @doubts_until = now + max_shutdown_doubt }
   @is_shutting_down = true
-  for id in 0..@cars.size { @cars[id].withdraw(@waiting.pickups(id), now) }
+  for id in 0..@cars.size { @cars[id].withdraw(@waiting.pickups(id), :shutdown, now) }
   @dispatch(now)
 }
 
@@ -426,7 +426,7 @@ fn Tower.change_car(edit self, id: CarId, now: Duration, change: fn(edit Car)) {
   if @cars[id].is_open_for_boarding() and @cars[id].report.floor == last_floor { return }
 
   if not @cars[id].takes_passengers() {
-    @cars[id].withdraw(@waiting.pickups(id), now)
+    @cars[id].withdraw(@waiting.pickups(id), :out_of_service, now)
     @waiting.unassign(id)
   }
 
@@ -497,13 +497,7 @@ fn Tower.steer(edit self, id: CarId, now: Duration) {
 
   if not @is_shutting_down { @cars[id].start_movers_trip() }
   pickups = @waiting.pickups(id)
-  if @cars[id].steer(pickups, now) is some(command) {
-    @notices.push(:command(id, command))
-
-    // It may invite someone who has yet to hear that a lock has canceled their call.
-    unaware = @cars[id].unaware_callers(now)
-    @cars[id].withdraw(unaware, now, is_for_lock: true)
-  }
+  if @cars[id].steer(pickups, now) is some(command) { @notices.push(:command(id, command)) }
 
   // Someone who is sent to an open car may step in before it reports again.
   car = @cars[id]
@@ -533,8 +527,7 @@ fn Tower.cancel_locked_calls(edit self, now: Duration) {
   if @locked_floors.is_empty() { return }
   for id in 0..@cars.size {
     trips = @waiting.pickups(id).filter(trip => trip.touches(@locked_floors))
-    @cars[id].withdraw(trips, now, is_for_lock: true)
-    @cars[id].note_canceled(trips, now)
+    @cars[id].withdraw(trips, :lock, now)
   }
 
   canceled = @waiting.cancel_unless_boarding(trip => trip.touches(@locked_floors))

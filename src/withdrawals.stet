@@ -1,13 +1,16 @@
 // A pickup is withdrawn when its call is canceled or loses its car. The car may open for it all the
 // same, and the caller may get in. This file has all that happens to one, in order:
 //
-// 1. `withdraw` puts its caller in doubt, if the car has invited them.
+// 1. `withdraw` puts its caller in doubt, if the car has invited them. After a lock, so does
+//    `doubt_unaware_callers`, if the car is told to show their direction before they have heard.
 // 2. `take_on_doubtful` ends it, if a report shows that they may have got in.
 // 3. `time_out_doubts` stops waiting for such a report, after a round trip.
 // 4. `review_withdrawals` drops it, once it's settled and the car can no longer open for it.
 //
 // The last functions say how it bears on the car's direction until then.
 part of car
+
+pub type Cause = out_of_service | shutdown | lock
 
 // Where the question of whether the caller got in stands.
 type Doubt =
@@ -24,6 +27,9 @@ data Withdrawal {
   is_from_lock: Bool,  // Only a lock's doubts arise while the car can still be given calls.
   may_open_late: Bool = false,  // whether a car with marks may open for it after the round trip
 }
+
+// A lock has canceled their call before the car invited them, and they may not know that yet.
+data UnawareCaller { trip: Trip, hears_by: Duration }
 
 fn Withdrawal.is_unconfirmed(self) -> Bool { @doubt is :fresh | :renewed }
 fn Withdrawal.is_in_doubt(self) -> Bool { @doubt is not :settled }
@@ -54,9 +60,15 @@ spec fn Car.lingers(self, trip: Trip) -> Bool {
   any each in @withdrawals { each.trip == trip and each.lingers() }
 }
 
-// These callers are about to be told not to take it. Those whom it has invited may get in before
-// they hear that, and its report of that takes as long again.
-pub fn Car.withdraw(edit self, pickups: [Trip], now: Duration, is_for_lock: Bool = false) {
+// These callers are about to be told not to take it.
+pub fn Car.withdraw(edit self, pickups: [Trip], cause: Cause, now: Duration) {
+  @doubt_invited(pickups, cause, now)
+  if cause is :lock { @note_unaware_callers(pickups, now) }
+}
+
+// Those whom it has invited may get in before they hear, and its report of that takes as long
+// again.
+fn Car.doubt_invited(edit self, pickups: [Trip], cause: Cause, now: Duration) {
   claim every trip in pickups {
     if @invitations.has(trip.from, trip.direction()) {
       any each in @withdrawals {
@@ -87,12 +99,9 @@ pub fn Car.withdraw(edit self, pickups: [Trip], now: Duration, is_for_lock: Bool
   if invited.is_empty() { return }
   added = invited
     .filter(trip => not @withdrawals.any(each => each.trip == trip))
-    .map(trip => Withdrawal { trip, made_at: now, is_from_lock: is_for_lock })
-  @withdrawals = @withdrawals.map(each => if invited.has(each.trip) {
-    each.repeated(is_for_lock, now)
-  } else {
-    each
-  })
+    .map(trip => Withdrawal { trip, made_at: now, is_from_lock: cause is :lock })
+  @withdrawals =
+    @withdrawals.map(each => if invited.has(each.trip) { each.repeated(cause, now) } else { each })
 
   @withdrawals += added
 
@@ -101,27 +110,36 @@ pub fn Car.withdraw(edit self, pickups: [Trip], now: Duration, is_for_lock: Bool
   @confirmed_by = if owes_report { none } else { now + max_round_trip }
 }
 
-fn Withdrawal.repeated(self, is_for_lock: Bool, now: Duration) -> Withdrawal {
+fn Withdrawal.repeated(self, cause: Cause, now: Duration) -> Withdrawal {
   doubt: Doubt = match @doubt {
     :fresh | :settled => :fresh
     :lingering | :renewed => :renewed
   }
 
-  Withdrawal { ..self, doubt, made_at: now, is_from_lock: @is_from_lock or is_for_lock }
+  Withdrawal { ..self, doubt, made_at: now, is_from_lock: @is_from_lock or cause is :lock }
 }
 
-// A lock has canceled these calls. Until their callers hear that, they may still take an invitation
-// that's meant for others, if the car is at their floor or about to stop there.
-pub fn Car.note_canceled(edit self, pickups: [Trip], now: Duration) {
-  @unaware.retain(((_, heard_by)) => now <= heard_by)
+// Until these callers hear, they may still take an invitation that's meant for others, if the car
+// is at their floor or about to stop there.
+fn Car.note_unaware_callers(edit self, pickups: [Trip], now: Duration) {
+  @unaware_callers.retain(caller => now <= caller.hears_by)
   for trip in pickups {
     is_near = @report.floor == trip.from or @is_told_to_stop_at(trip.from)
-    if is_near and not @has_invited(trip) { @unaware.push((trip, now + max_line_delay)) }
+    if is_near and not @has_invited(trip) {
+      @unaware_callers.push(UnawareCaller { trip, hears_by: now + max_line_delay })
+    }
   }
 }
 
-pub fn Car.unaware_callers(self, now: Duration) -> List<Trip> {
-  @unaware.filter_map(((trip, heard_by)) => if now <= heard_by { trip } else { none })
+// The car has just been given a command, which may be such an invitation.
+fn Car.doubt_unaware_callers(edit self, now: Duration) {
+  trips = @unaware_callers.filter(caller => now <= caller.hears_by).map(caller => caller.trip)
+  @doubt_invited(trips, :lock, now)
+}
+
+spec fn Car.invites_unaware(self, trip: Trip, now: Duration) -> Bool {
+  @invitations.has(trip.from, trip.direction())
+    and any caller in @unaware_callers { caller.trip == trip and now <= caller.hears_by }
 }
 
 // Returns the trips of those in doubt who may have got in, if the car's next report is this one.
