@@ -89,13 +89,15 @@ pub type Car {
   pub readonly movers_floor: Floor? = none,  // where the movers want it, if it's reserved
 }
   // Only the car's own reports can take a rider off it, or turn it away from one's floor.
-  claim every method except [observe] {
+  claim every method except [observe, follow_motion, make_stop] {
     @report == old @report and every floor in old @drop_offs {
       @drop_offs.has(floor) and if (old self).is_ahead(floor) { @heading == old @heading }
     }
   }
   // Places are only taken by boarding, and given up by getting out or being turned away.
-  claim every method except [board, observe, uncount] { @places_held == old @places_held }
+  claim every method except [board, observe, make_stop, uncount] {
+    @places_held == old @places_held
+  }
   // A reserved car serves only those who may be aboard already, and then the movers.
   claim every method {
     if old @movers_floor is some(wanted) {
@@ -159,7 +161,7 @@ pub type Car {
   claim @is_online or @invitations.commanded_at is none
   claim every method except [steer] { @last_command is none or @last_command == old @last_command }
   claim every method except [reserve, release] { @movers_floor == old @movers_floor }
-  claim every method except [observe] { @has_ever_opened == old @has_ever_opened }
+  claim every method except [observe, make_stop] { @has_ever_opened == old @has_ever_opened }
   claim every pub method except [observe, go_offline, check_deadlines, reserve] {
     if (old self).takes_passengers() { @takes_passengers() }
   }
@@ -413,37 +415,21 @@ pub fn Car.observe(edit self, report: Report, now: Duration) {
     }
   }
 
+  // These steps compare the new report with the one before, which is still in `@report`.
   picked_up = @doubtful_boarders(report, now)
-  if report.has_open_doors() and (report.floor != @report.floor or not @report.has_open_doors()) {
-    @has_earlier_riders = @drop_offs.any(floor => floor != report.floor)
-      or picked_up.any(trip => trip.from != report.floor)
-  }
-
+  @note_earlier_riders(report, picked_up)
   @take_on_doubtful(picked_up)
-
-  if @report.turns(report, @heading) { @heading = @heading.opposite() }
-  if @report.turns(report, @last_motion) { @last_motion = @last_motion.opposite() }
-  if report.floor != @report.floor { @has_opened_here = false }
-  if not @report.is_open_at(report.floor) { @ways_sent.clear() }
-  if report.floor != @report.floor or (@is_stalled and @report.stirs(report)) { @reset_deadline() }
-
-  // People get off before others get on, so boarding starts from the lowest load.
-  @load_before_boarding = min(@boarding_base(), report.load)
+  @follow_motion(report)
+  if @makes_progress(report) { @reset_deadline() }
+  @weigh(report)
 
   @report = report
   @is_online = true
+
+  // These go by the new report alone. Making a stop forgets its command, so that has to be last.
   if report.mark is not none { @expire_invitations(now) }
   @review_withdrawals(now)
-
-  if report.has_open_doors() {
-    @has_opened_here = true
-    @has_ever_opened = true
-    @drop_offs.retain(floor => floor != report.floor)
-    @places_held.retain(floor => floor != report.floor)
-
-    // That stop has been made, so another one here has to be sent again.
-    if @is_told_to_stop_at(report.floor) { @last_command = none }
-  }
+  if report.has_open_doors() { @make_stop() }
 
   prove every trip in picked_up { @serves(trip.to) }
   prove every trip in picked_up { not @doubts(trip) }
@@ -451,9 +437,44 @@ pub fn Car.observe(edit self, report: Report, now: Duration) {
     <= (old @withdrawals).count(was => was.is_in_doubt() and not @doubts(was.trip))
 }
 
+// As its doors open, notes whether anyone from an earlier stop may be staying in.
+fn Car.note_earlier_riders(edit self, next: Report, picked_up: [Trip]) {
+  if next.has_open_doors() and not @report.is_open_at(next.floor) {
+    @has_earlier_riders =
+      @drop_offs.any(floor => floor != next.floor) or picked_up.any(trip => trip.from != next.floor)
+  }
+}
+
+fn Car.follow_motion(edit self, next: Report) {
+  if @report.turns(next, @heading) { @heading = @heading.opposite() }
+  if @report.turns(next, @last_motion) { @last_motion = @last_motion.opposite() }
+  if next.floor != @report.floor { @has_opened_here = false }
+  if not @report.is_open_at(next.floor) { @ways_sent.clear() }
+}
+
+// Reaching another floor always counts. For a stalled car, so does any sign that it works.
+fn Car.makes_progress(self, next: Report) -> Bool {
+  next.floor != @report.floor or (@is_stalled and @report.stirs(next))
+}
+
+// People get off before others get on, so boarding starts from the lowest load.
+fn Car.weigh(edit self, next: Report) { @load_before_boarding = min(@boarding_base(), next.load) }
+
 // Returns the load to which anyone who steps in now would add.
 fn Car.boarding_base(self) -> Kilograms {
   if @is_open_for_boarding() { @load_before_boarding } else { @report.load }
+}
+
+// Its doors are open, so its riders for this floor get out.
+fn Car.make_stop(edit self) {
+  here = @report.floor
+  @has_opened_here = true
+  @has_ever_opened = true
+  @drop_offs.retain(floor => floor != here)
+  @places_held.retain(floor => floor != here)
+
+  // Another stop here has to be sent again.
+  if @is_told_to_stop_at(here) { @last_command = none }
 }
 
 fn Car.has_invited(self, trip: Trip) -> Bool { @invitations.has(trip.from, trip.direction()) }
