@@ -159,7 +159,9 @@ pub type Car {
   ] { @confirmed_by is none or @confirmed_by == old @confirmed_by }
   // Nor is a command that may have been lost taken to have replaced an invitation.
   claim @is_online or @invitations.commanded_at is none
-  claim every method except [steer] { @last_command is none or @last_command == old @last_command }
+  claim every method except [steer, note_sent] {
+    @last_command is none or @last_command == old @last_command
+  }
   claim every method except [reserve, release] { @movers_floor == old @movers_floor }
   claim every method except [observe, make_stop] { @has_ever_opened == old @has_ever_opened }
   claim every pub method except [observe, go_offline, check_deadlines, reserve] {
@@ -303,8 +305,8 @@ fn Car.places_offered(self) -> Size? {
   if is_crowded { taken } else { taken + @room_by_load() }
 }
 
-fn Car.position(self) -> Position {
-  at_rest = Position { floor: @report.floor, heading: @heading }
+fn Car.position(self, heading: Direction) -> Position {
+  at_rest = Position { floor: @report.floor, heading }
 
   // Doors don't reopen for latecomers, or a steady trickle of calls would hold up those aboard.
   is_leaving =
@@ -320,7 +322,7 @@ pub fn Car.plan(self, take pickups: List<Trip>) -> Plan {
   // The load leaves out people who are about to step in, and the count leaves out their luggage.
   room_by_count = max(@capacity / person_kg - @drop_offs.size, 0)
   room = min(room_by_count, @room_by_load())
-  Plan { position: @position(), drop_offs: @drop_offs, pickups, room }
+  Plan { position: @position(@heading), drop_offs: @drop_offs, pickups, room }
 }
 
 pub fn Car.observe(edit self, report: Report, now: Duration) {
@@ -605,7 +607,7 @@ pub fn Car.board(edit self, pickups: [Trip]) -> Direction? {
 
   if not @is_open_for_boarding() { return none }
   here = pickups.filter(trip => trip.from == @report.floor)
-  planned = route.boarding_direction(@position(), @drop_offs, pickups)
+  planned = route.boarding_direction(@position(@heading), @drop_offs, pickups)
   prove if @stays_open_for(pickups) and planned is not none {
     @last_command is some(:stop(stop, _, _)) and stop == @report.floor
   }
@@ -677,24 +679,40 @@ pub fn Car.steer(edit self, pickups: [Trip], now: Duration) -> Command? {
   if not @is_online { return none }
   if @report.mark is none { @expire_invitations(now) }
   if @has_closed_too_soon(pickups) { @has_opened_here = false }
-  if @has_to_turn(pickups) { @heading = @heading.opposite() }
-  command = @next_command(pickups)
+
+  way = if @has_to_turn(pickups) { @heading.opposite() } else { @heading }
+  command = @next_command(way, pickups)
+  @run_stall_clock(command, now)
+  @rule_out_late_openings(command, now)  // This may free it to turn.
+  @heading = @way_promised(command) else way
+
+  if @last_command == command { return none }
+  @note_sent(command, now)
+  @doubt_unaware_callers(now)
+  command
+}
+
+// The clock runs unless it's told to stay as it is.
+fn Car.run_stall_clock(edit self, command: Command, now: Duration) {
   if command is :hold or (command is :idle and @report.activity is :closed) {
     @reset_deadline()
   } else if @deadline is none and not @is_stalled {
     @deadline = now + max_time_at_floor
   }
+}
 
-  @rule_out_late_openings(command, now)
+// Returns the direction that this command has it show where it is, unless it may be bound the other
+// way. People here may already be acting on that, so a later call mustn't change it.
+fn Car.way_promised(self, command: Command) -> Direction? {
+  :stop(floor, some(way), _) = command else return none
+  if floor != @report.floor { return none }
+  is_bound = @may_be_bound(way.opposite(), each => each.is_in_doubt() or each.may_open_late)
+  if is_bound { none } else { way }
+}
 
-  // People here may already be acting on this invitation, so a later call mustn't withdraw it.
-  if command is :stop(floor, some(way), _)
-      and floor == @report.floor
-      and not @may_be_bound(way.opposite(), each => each.is_in_doubt() or each.may_open_late) {
-    @heading = way
-  }
+fn Car.note_sent(edit self, command: Command, now: Duration) {
+  proved require @is_online
 
-  if @last_command == command { return none }
   if command is :stop(floor, _, _) and floor != @report.floor {
     _ = @ways_sent.push_unique(if floor > @report.floor { :up } else { :down })
   }
@@ -703,8 +721,6 @@ pub fn Car.steer(edit self, pickups: [Trip], now: Duration) -> Command? {
   is_repeat = @last_command is some(:stop(floor, way, _)) and command == @stop_at(floor, way)
   if not is_repeat { @invitations.note_command(command.invitation(), now) }
   @last_command = command
-  @doubt_unaware_callers(now)
-  command
 }
 
 // Returns whether all who may have got in here are going against its heading. It may have shown
@@ -736,12 +752,12 @@ fn Car.has_closed_too_soon(self, pickups: [Trip]) -> Bool {
     )
 }
 
-fn Car.next_command(self, pickups: [Trip]) -> Command {
+fn Car.next_command(self, heading: Direction, pickups: [Trip]) -> Command {
   // An open car keeps an invitation until its next report, so that it has time to act on it.
-  invitation = @stop_at(@report.floor, @heading)
+  invitation = @stop_at(@report.floor, heading)
   if @is_open_for_boarding() and @last_command == invitation { return invitation }
 
-  position = @position()
+  position = @position(heading)
   stop = route.next_stop(position, @drop_offs, pickups) else return @command_without_work()
   @stop_at(stop, route.boarding_direction(position.stopped_at(stop), @drop_offs, pickups))
 }

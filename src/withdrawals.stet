@@ -254,7 +254,7 @@ pub fn Car.may_mislead(self, way: Direction) -> Bool {
       each => each.trip.starts(@report.floor, way) and (each.is_unconfirmed() or each.may_open_late)
     )
     and (@ways_sent.has(way.opposite())
-      or (@heading != way and @position().has_any_ahead(@drop_offs)))
+      or (@heading != way and @position(@heading).has_any_ahead(@drop_offs)))
 }
 
 // Returns whether it came here going this way, and may open for a withdrawn pickup that goes
