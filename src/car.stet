@@ -121,6 +121,9 @@ pub type Car {
       if each.is_in_doubt() { (old self).doubts(each.trip) }
     }
   }
+  claim every method except [withdraw, note_unaware_callers] {
+    @unaware_callers == old @unaware_callers
+  }
   // Only time or a report can settle whether someone got in.
   claim every method except [
     observe,
@@ -134,6 +137,7 @@ pub type Car {
         if was.is_unconfirmed() { @is_unconfirmed(was.trip) }
       }
   }
+  // Only a report or a withdrawal changes which pickups are listed, or when they were withdrawn.
   claim every method except [
     observe,
     take_on_doubtful,
@@ -147,7 +151,7 @@ pub type Car {
       @withdrawals[at].trip == was.trip and @withdrawals[at].made_at == was.made_at
     }
   }
-  // That time never runs while it's offline, and only a report or a withdrawal starts it.
+  // No round trip runs while it's offline, and only a report or a withdrawal starts one.
   claim @is_online or @confirmed_by is none
   claim every method except [
     observe,

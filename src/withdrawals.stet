@@ -17,15 +17,20 @@ type Doubt =
   | fresh      // The round trip isn't over. The movers wait for that, and so does a shutdown.
   | lingering  // It's over, but the car gives marks and may be cut off. Nothing waits for this.
   | renewed    // It's both, since the same trip was withdrawn again while it lingered.
-  | settled    // They didn't.
+  | settled    // They're taken not to have got in.
 
-// Callers who make the same trip can't be told apart, so it stands for all of them.
+// Callers who make the same trip can't be told apart, so what happens to one happens to all.
 data Withdrawal {
   trip: Trip,
   doubt: Doubt = :fresh,
-  made_at: Duration?,  // It's none once the car has reported from after the caller heard.
-  is_from_lock: Bool,  // Only a lock's doubts arise while the car can still be given calls.
-  may_open_late: Bool = false,  // whether a car with marks may open for it after the round trip
+  // This is kept until the car reports from after the caller heard.
+  made_at: Duration?,
+  // A lock leaves the car in service, so it may be sent the other way at once. This is kept until
+  // the car reports with the doubt settled.
+  is_from_lock: Bool,
+  // After the round trip, a car with marks may still open for it, for as long as the invitation
+  // lasts. Even if the caller has gone, others would see that direction.
+  may_open_late: Bool = false,
 }
 
 // A lock has canceled their call before the car invited them, and they may not know that yet.
@@ -62,6 +67,9 @@ spec fn Car.lingers(self, trip: Trip) -> Bool {
 
 // These callers are about to be told not to take it.
 pub fn Car.withdraw(edit self, pickups: [Trip], cause: Cause, now: Duration) {
+  // Whatever the cause, the claims of `doubt_invited` hold for these pickups.
+  claim Car.doubt_invited.calls.size == 1 and Car.doubt_invited(_, pickups, cause, now) called
+
   @doubt_invited(pickups, cause, now)
   if cause is :lock { @note_unaware_callers(pickups, now) }
 }
@@ -258,8 +266,8 @@ pub fn Car.may_mislead(self, way: Direction) -> Bool {
 }
 
 // Returns whether it came here going this way, and may open for a withdrawn pickup that goes
-// further. It mustn't be turned by a command that it may never hear, if it gives marks, or by one
-// that follows a lock at once.
+// further, among those that `counts` accepts. It mustn't be turned by a command that it may never
+// hear, if it gives marks, or by one that follows a lock at once.
 fn Car.may_be_bound(self, way: Direction, counts: fn(Withdrawal) -> Bool) -> Bool {
   @last_motion == way
     and @withdrawals.any(
