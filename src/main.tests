@@ -409,7 +409,8 @@ test "a party waits until those in its way have got out" with scenarios {
   })
 }
 
-test "a call in a party's way waits too, if it's over 3 minutes newer" with scenarios {
+test "a call in the way of a waiting party is held back if it's over 3 minutes newer"
+    with scenarios {
   (delay, tickets) = each((181s, "1 4"), (179s, "1 3 4"))
   with_dispatcher("A B", _ => {
     var keypad = Device(keypad_port), a = Device(car_port), given = List<Text>()
@@ -572,7 +573,8 @@ test "a car that has riders at a restart lets them out where it comes to rest" w
   })
 }
 
-test "it does so even at a locked floor, and a shutdown doesn't wait for that" with scenarios {
+test "a loaded car opens even at a locked floor after a restart, and no shutdown waits for it"
+    with scenarios {
   with_dispatcher("A B", process => {
     var b = Device(car_port)
     lock_floor(9)
@@ -643,7 +645,8 @@ test "someone who gets in under down is taken down, before a caller above is fet
   })
 }
 
-test "so are they if the car is cut off at their stop" with scenarios {
+test "someone who gets in under down is taken down, even if the car is cut off at their stop"
+    with scenarios {
   with_dispatcher("A", _ => {
     var keypad = Device(keypad_port), a = car_arriving(edit keypad, has_marks: true)
     a = Device(car_port)
@@ -683,7 +686,8 @@ test "a car that rests at a canceled pickup doesn't take the next caller to the 
   })
 }
 
-test "nor does one that only comes there later" with scenarios {
+test "a car that later comes to a canceled pickup doesn't take its caller to the locked floor"
+    with scenarios {
   with_dispatcher("A", _ => {
     var a = Device(car_port), keypad = Device(keypad_port)
     expect a.ask("A at 2 load 0 open mark 1") == "A idle"

@@ -327,7 +327,7 @@ test "a latecomer boards last even if they're invited in the instant that the do
   expect tower.said() == "3: wait, 4: wait, B to 9"
 }
 
-test "so does one who is invited in the same instant as an earlier latecomer" {
+test "a latecomer boards last even if they're invited in the same instant as an earlier one" {
   var tower = tower_with([1, 1])
   tower.at(b, 1, :open)
   for _ in 0..5 { tower.key_in(1, 9) }
@@ -903,7 +903,7 @@ test "someone who got in just before the car was reserved is delivered before th
   expect tower.said() == "A to 5"
 }
 
-test "the movers aren't turned around either" {
+test "a car that is reserved again isn't turned around with the movers" {
   var tower = tower_with([4])
   tower.reserve(a, 9, 0s)
   tower.at(a, 5, :moving(:up), 290)
@@ -1159,7 +1159,7 @@ test "the stop that is kept for a party that didn't get in isn't a place for it"
   expect tower.said() == "1: wait, A idle"
 }
 
-test "nor is that stop in the party's own way" {
+test "the stop that is kept for a party that didn't get in isn't in its own way" {
   var tower = tower_boarding([6], 200, has_rider: true)
   tower.at(a, 6, :blocked, 70)
   tower.at(a, 6, :closed, 70)
@@ -1206,7 +1206,7 @@ test "the calls that a party holds back may have other cars as soon as it has on
   expect tower.said() == "1: B, 2: A, A to 3 up, B to 3 up"
 }
 
-test "only a car that stands closed and empty, and is still too small, takes those calls" {
+test "only a closed, empty car that is too small for a party takes the calls that it holds back" {
   var tower = Tower(1, 630)
   tower.key_in(3, 9, places: 6)
   tower.key_in(2, 9, now: 4m)
@@ -1315,7 +1315,7 @@ test "someone who is stepping in as a floor is locked is picked up" {
   expect tower.said() == "1: A, A to 3 up, A to 7" and tower.totals() == "all 1 0.0s 0.0s 0"
 }
 
-test "if they don't get in, they're given no other car while that floor is locked" {
+test "a boarder who doesn't get in is given no other car while one of their floors is locked" {
   var tower = tower_with([3, 20])
   tower.key_in(3, 7)
   tower.at(a, 3, :open)
@@ -1353,7 +1353,7 @@ test "someone who gets in just as a lock cancels their call is delivered" {
   expect tower.said() == "A to 7"
 }
 
-test "nor is their car turned around with them, for a caller who is going the other way" {
+test "a car isn't turned around with someone who got in just as a lock canceled their call" {
   mark: Mark? = each(none, 0)
   var tower = tower_with([1])
   for to in [5, 3] { tower.key_in(4, to) }
@@ -1399,7 +1399,7 @@ test "a party that a lock cancels holds back no more calls, and counts for each 
   expect tower.said() == "1: canceled, 2: A, A to 12 down" and tower.totals() == "all 0 - - 6"
 }
 
-test "a car that picks up others there in good time doesn't go to the locked floor" {
+test "a car that opens for others well after a lock doesn't go to the locked floor" {
   mark: Mark? = each(none, 0)
   var tower = tower_with([9])
   tower.at(a, 9, :closed, mark: mark)
@@ -1412,7 +1412,7 @@ test "a car that picks up others there in good time doesn't go to the locked flo
   expect tower.cars[a].drop_offs == [12]
 }
 
-test "but one with marks does, until a report has shown that it wasn't there yet" {
+test "a car with marks serves a canceled call after an outage, unless it had reported since" {
   var tower = tower_with([2])
   tower.at(a, 2, :closed, mark: 0)
   for to in [7, 12] { tower.key_in(3, to) }
@@ -1445,7 +1445,7 @@ test "a car that opens over 3 s after a lock serves the canceled call only if it
   expect tower.cars[a].drop_offs.has(7) == is_served
 }
 
-test "if its reports were held up, that load has to be more than its other callers explain" {
+test "a report that was held up serves a canceled call only if no other caller explains its load" {
   (load, floors) = each((119, "[12]"), (120, "[12, 7]"))
   var tower = tower_at_lock()
   tower.key_in(3, 12)
@@ -1464,7 +1464,7 @@ test "a canceled call stays off once its car has been heard from, whatever it do
   expect tower.said().ends_with("A to 1 #3") and not tower.cars[a].drop_offs.has(7)
 }
 
-test "nor does it keep a car from turning for someone whose stop was replaced" {
+test "a canceled call doesn't keep a car from turning for someone whose stop was replaced" {
   var tower = tower_at_lock()
   tower.at(a, 3, :closed, now: each(1s, 4s), mark: 2)
   tower.check_deadlines(7s)
@@ -1489,7 +1489,7 @@ test "nobody is sent to a car that may show their direction while it's bound the
   expect tower.said().starts_with("3: A")
 }
 
-test "a car that has rested for over 30 s since then shows only what it's told next" {
+test "a car that has rested for over 30 s since a withdrawal shows only what it's told next" {
   (called_at, answer) = each((30s, "3: wait"), (30s + 1us, "3: A"))
   var tower = tower_at_lock()
   tower.at(a, 3, :closed, now: 4s, mark: 2)
@@ -1570,7 +1570,7 @@ test "someone who hasn't heard of their cancellation may take a stop that the lo
   expect tower.cars[a].drop_offs == [2, 1]
 }
 
-test "or one for a new caller, for as long as the keypad's line may take" {
+test "a canceled caller may take a new caller's stop for as long as the keypad's line may take" {
   (called_at, floors) = each((1500ms, "[2, 1]"), (1500ms + 1us, "[2]"))
   var tower = tower_passing_caller()
   _ = tower.lock(1, 0s)

@@ -734,7 +734,7 @@ fn Run.is_waiting(self, ticket: Int) -> Bool {
   @model.waiting.any(person => person.ticket == ticket)
 }
 
-test "nor are they when two cars take turns to fill up above them" {
+test "a caller on a low floor isn't passed by when two cars take turns to fill up above them" {
   shape = Shape { basements: 0, height: 10, capacity_kg: 630, starts: [0, 0] }
   var run = Run(shape, is_jostled: false)
   run.model.kg_each = 100
@@ -835,7 +835,7 @@ test "a trickle of calls can't keep crowding a heavy party out" {
   outlast_stream(1, Trip { from: 2, to: 1, places: 6 }, stream, crowd: 3, limit: 5m)
 }
 
-test "nor can a backlog of calls that are over 3 minutes newer" {
+test "a backlog of calls that are over 3 minutes newer can't keep crowding a heavy party out" {
   stream =
     [(1, 2), (2, 4), (1, 2), (3, 5), (4, 1), (1, 2), (3, 1)].map(((from, to)) => Trip { from, to })
   outlast_stream(1, Trip { from: 2, to: 1, places: 6 }, stream, crowd: 52, limit: 15m)
