@@ -1,18 +1,20 @@
+// What the tower's tests share. The tests are in tower_tests/, with a file for each subject.
 import ./car { Activity, Kilograms, Mark }
 import ./floors { Floor, Places }
 
-const a = 0
-const b = 1
+pub const a = 0
+pub const b = 1
+pub const stuck_keypad = -1
 
-// Returns a tower that has a car resting at each of these floors. By default, each is for four.
-fn tower_with(floors: [Floor], capacity: Capacity = 300) -> Tower {
-  var tower = Tower(floors.size, capacity)
-  for id, floor in floors { tower.at(id, floor, :closed) }
-  _ = tower.take_notices()
-  tower
+// It wraps a Tower, since methods that are added to that here can't be shared with other files.
+pub type TestTower { real: Tower }
+
+// Its cars are offline until they report.
+pub fn TestTower.new(car_count: Size, capacity: Capacity) -> TestTower {
+  TestTower { real: Tower(car_count, capacity) }
 }
 
-fn Tower.at(
+fn TestTower.at(
   edit self,
   id: CarId,
   floor: Floor,
@@ -21,18 +23,22 @@ fn Tower.at(
   now: Duration = 0s,
   mark: Mark? = none,
 ) {
-  @observe(id, Report { floor, load, activity, mark }, now)
+  @real.observe(id, Report { floor, load, activity, mark }, now)
 }
 
 // Each call comes from a keypad of its own.
-fn Tower.key_in(edit self, from: Floor, to: Floor, now: Duration = 0s, places: Places = 1) {
-  @call(@waiting.last_ticket, Trip { from, to, places }, now)
+pub fn TestTower.key_in(edit self, from: Floor, to: Floor, now: Duration = 0s, places: Places = 1) {
+  @real.call(@real.waiting.last_ticket, Trip { from, to, places }, now)
+}
+
+pub fn TestTower.press_stuck_key(edit self, to: Floor = 9) {
+  @real.call(stuck_keypad, Trip { from: 3, to }, 0s)
 }
 
 // Returns the new notices in short, such as "1: A" if ticket 1 is to take the first car.
-fn Tower.said(edit self) -> Text {
+pub fn TestTower.said(edit self) -> Text {
   names = ["A", "B"]
-  @take_notices()
+  @real.take_notices()
     .map(notice => match notice {
       :take_car(call, id) => "{call.ticket}: {names[id]}"
       :wait(call) => "{call.ticket}: wait"
@@ -45,8 +51,75 @@ fn Tower.said(edit self) -> Text {
     .join(", ")
 }
 
-fn tag(mark: Mark?) -> Text {
+pub fn tag(mark: Mark?) -> Text {
   if mark is some(number) { " #{number}" } else { "" }
+}
+
+// Returns the last row of the report, such as "all 1 2.0s 2.0s 0".
+pub fn TestTower.totals(self) -> Text {
+  report = @real.wait_report()
+  (report.lines().last() else panic("it ends with its totals")).words().list().join(" ")
+}
+
+// Returns the size of each call that is still on the list.
+pub fn TestTower.sizes_left(self) -> List<Places> {
+  @real.waiting.requests.map(left => left.call.trip.places)
+}
+
+pub fn TestTower.car(self, id: CarId) -> Car { @real.cars[id] }
+pub fn TestTower.requests(self) -> [Request] { @real.waiting.requests }
+pub fn TestTower.last_ticket(self) -> Int { @real.waiting.last_ticket }
+
+// These are the tower's own.
+pub fn TestTower.lose_contact(edit self, ids: [CarId], now: Duration) {
+  @real.lose_contact(ids, now)
+}
+
+pub fn TestTower.reserve(edit self, id: CarId, floor: Floor, now: Duration) {
+  @real.reserve(id, floor, now)
+}
+
+pub fn TestTower.release(edit self, id: CarId, now: Duration) { @real.release(id, now) }
+pub fn TestTower.lock(edit self, floor: Floor, now: Duration) { _ = @real.lock(floor, now) }
+pub fn TestTower.unlock(edit self, floor: Floor, now: Duration) { _ = @real.unlock(floor, now) }
+pub fn TestTower.shut_down(edit self, now: Duration) { @real.shut_down(now) }
+pub fn TestTower.check_deadlines(edit self, now: Duration) { @real.check_deadlines(now) }
+pub fn TestTower.next_deadline(self) -> Duration? { @real.next_deadline() }
+pub fn TestTower.conditions(self) -> List<Condition> { @real.conditions() }
+pub fn TestTower.has_finished(self) -> Bool { @real.has_finished() }
+
+// Returns a tower that has a car resting at each of these floors. By default, each is for four.
+pub fn tower_with(floors: [Floor], capacity: Capacity = 300) -> TestTower {
+  var tower = TestTower(floors.size, capacity)
+  for id, floor in floors { tower.at(id, floor, :closed) }
+  _ = tower.said()
+  tower
+}
+
+// Returns a tower whose car stands open at floor 3 with a rider for 9, and has just been asked to
+// wait for a latecomer who is going to 6.
+pub fn tower_with_latecomer() -> TestTower {
+  var tower = tower_with([3])
+  tower.key_in(3, 9)
+  tower.at(a, 3, :open, 70)
+  tower.key_in(3, 6, now: 4s)
+  tower.check_deadlines(4s)
+  expect tower.said() == "1: A, A to 3 up, A to 9, 2: A, A to 3 up"
+  tower
+}
+
+// Returns a tower whose car for eight stands open at floor 6, where it has invited calls of these
+// sizes for floor 2. It came with this load, and a rider for floor 1 if it has one.
+pub fn tower_boarding(sizes: [Places], load: Kilograms, has_rider: Bool) -> TestTower {
+  var tower = tower_with([9], 630)
+  tower.key_in(9, if has_rider { 1 } else { 6 })
+  for places in sizes { tower.key_in(6, 2, places: places) }
+  tower.at(a, 9, :open)
+  tower.at(a, 9, :moving(:down), load)
+  tower.at(a, 6, :open, load)
+  expect tower.requests().count(request => request.is_boarding(a)) == sizes.size
+  _ = tower.said()
+  tower
 }
 
 test "the nearer idle car picks a caller up and delivers them" {
@@ -56,7 +129,7 @@ test "the nearer idle car picks a caller up and delivers them" {
   tower.at(b, 8, :open)
   expect tower.said() == "B to 2"
   tower.at(b, 8, :closed, 70)
-  expect tower.waiting.requests.is_empty()
+  expect tower.requests().is_empty()
   tower.at(b, 2, :open)
   expect tower.said() == "B idle"
 }
@@ -92,7 +165,7 @@ test "another car's open doors don't pick a caller up" {
 }
 
 test "calls wait until a car comes online, up to the quota" {
-  var tower = Tower(1, 300)
+  var tower = TestTower(1, 300)
   tower.key_in(3, 1)
   tower.key_in(3, 1)
   expect tower.said() == "1: wait, 2: wait"
@@ -105,12 +178,8 @@ test "calls wait until a car comes online, up to the quota" {
   expect said.starts_with("1: A, 2: A, ") and said.ends_with("100: A, A to 3 down")
 }
 
-const stuck_keypad = -1
-
-fn Tower.press_stuck_key(edit self) { @call(stuck_keypad, Trip { from: 3, to: 9 }, 0s) }
-
 test "a keypad's calls count against it until they're picked up, with or without a car" {
-  var tower = Tower(1, 300)
+  var tower = TestTower(1, 300)
   for _ in 0..100 { tower.press_stuck_key() }
   for activity in [Activity.blocked, :closed, :open] {
     tower.at(a, 3, activity)
@@ -121,11 +190,11 @@ test "a keypad's calls count against it until they're picked up, with or without
   tower.at(a, 3, :closed, 300)
   for _ in 0..3 { tower.press_stuck_key() }
   expect tower.press_stuck_key() fails :too_many_at_keypad
-  expect tower.waiting.last_ticket == 103
+  expect tower.last_ticket() == 103
 }
 
 test "a party can't overstep the building's quota" {
-  var tower = Tower(1, 630)
+  var tower = TestTower(1, 630)
   for _ in 0..333 { tower.key_in(3, 1, places: 6) }
   expect tower.key_in(3, 1, places: 3) fails :too_many_calls
   tower.key_in(3, 1, places: 2)
@@ -144,7 +213,7 @@ test "a party can't overstep the 100 people that a car may have to serve" {
 }
 
 test "the building's refusals come before a keypad's" {
-  var tower = Tower(1, 300)
+  var tower = TestTower(1, 300)
   for _ in 0..100 { tower.press_stuck_key() }
   for _ in 100..2000 { tower.key_in(3, 1) }
   expect tower.press_stuck_key() fails :too_many_calls
@@ -274,7 +343,7 @@ test "those who didn't fit are reassigned, and the car still stops at their floo
   _ = tower.said()
   tower.at(a, 1, :open, 250)
   expect tower.said() == "3: B, B to 1 up"
-  expect tower.cars[a].drop_offs == [9, 9, 5]
+  expect tower.car(a).drop_offs == [9, 9, 5]
 }
 
 test "a crowd isn't taken to have fit into a car that leaves with a little room" {
@@ -294,7 +363,7 @@ test "a car that leaves empty doesn't come back for a stuck key's calls" {
   for _ in 0..100 { tower.key_in(1, 9) }
   tower.at(a, 1, :open)
   tower.at(a, 1, :closed, now: 8s)
-  expect tower.waiting.requests.is_empty()
+  expect tower.requests().is_empty()
 }
 
 test "three heavy people aren't taken for four" {
@@ -379,18 +448,6 @@ test "a door that is blocked again and again doesn't fill its car with people wh
   }
 }
 
-// Returns a tower whose car stands open at floor 3 with a rider for 9, and has just been asked to
-// wait for a latecomer who is going to 6.
-fn tower_with_latecomer() -> Tower {
-  var tower = tower_with([3])
-  tower.key_in(3, 9)
-  tower.at(a, 3, :open, 70)
-  tower.key_in(3, 6, now: 4s)
-  tower.check_deadlines(4s)
-  expect tower.said() == "1: A, A to 3 up, A to 9, 2: A, A to 3 up"
-  tower
-}
-
 test "a latecomer keeps their call if the car may have closed before it heard of them" {
   var tower = tower_with_latecomer()
   tower.at(a, 3, :open, 75, now: 5s)
@@ -417,7 +474,7 @@ type DoorEvents = List<DoorEvent> where it.size < 100
 test "a car that drops out keeps no more callers than got in since they called" (
   events: DoorEvents,
 ) {
-  var tower = Tower(1, 630), load: Load = 0
+  var tower = TestTower(1, 630), load: Load = 0
   var lowest_loads = List<Int>()  // since each call
   tower.at(a, 1, :open)
   for event in events {
@@ -441,7 +498,7 @@ test "a car that drops out keeps no more callers than got in since they called" 
     else => tower.check_deadlines(30s)
   }
 
-  kept = lowest_loads.size - tower.waiting.requests.size
+  kept = lowest_loads.size - tower.requests().size
   for at in 0..kept { expect (kept - at) * 100 <= load - lowest_loads[at] }
 }
 
@@ -458,8 +515,8 @@ test "a car counts its riders once, and keeps at most one spare stop for a floor
       :report(activity, load) => tower.at(a, 1, activity, load)
     }
 
-    outside = tower.waiting.requests.count(request => not request.is_boarding(a))
-    expect tower.cars[a].drop_offs.size <= tower.waiting.last_ticket - outside + 1
+    outside = tower.requests().count(request => not request.is_boarding(a))
+    expect tower.car(a).drop_offs.size <= tower.last_ticket() - outside + 1
   }
 }
 
@@ -467,7 +524,7 @@ test "a latecomer is aboard if the doors stayed open for over 3 seconds" {
   var tower = tower_with_latecomer()
   tower.at(a, 3, :open, 140, now: 5s)
   tower.at(a, 3, :closed, 140, now: 7s + 1us)
-  expect tower.waiting.requests.is_empty()
+  expect tower.requests().is_empty()
 }
 
 test "a latecomer who steps in before the car has answered is delivered" {
@@ -535,7 +592,7 @@ test "a car that has come to rest may open for a withdrawn invitation much later
   tower.key_in(7, 1, now: 9s)
   tower.check_deadlines(20s)
   tower.at(a, 5, :open, 70, now: 20s)
-  expect tower.cars[a].drop_offs == [2]
+  expect tower.car(a).drop_offs == [2]
 }
 
 test "an invitation that was replaced in good time adds no stop" {
@@ -544,7 +601,7 @@ test "an invitation that was replaced in good time adds no stop" {
   tower.key_in(5, 7)
   tower.at(a, 2, :moving(:up), now: 3s + 1us)
   tower.at(a, 5, :open, now: 10s)
-  expect tower.cars[a].drop_offs == [7]
+  expect tower.car(a).drop_offs == [7]
 }
 
 test "doors that reopen by themselves pick nobody up until they show a direction" {
@@ -622,7 +679,7 @@ test "however a car loses a caller, it serves their floor if it then opens for t
 
   tower.check_deadlines(31s)
   tower.at(id, 3, :open, 70, now: 31s)
-  expect tower.cars[id].drop_offs == [9]
+  expect tower.car(id).drop_offs == [9]
 }
 
 test "a doubt doesn't run out after its car has lost its connection" {
@@ -772,7 +829,7 @@ test "a stop that is sent again has stood since it was first sent" {
   tower.at(a, 1, :open, now: 2s, mark: 1)
   tower.at(a, 4, :moving(:up), now: 4s, mark: 1)
   tower.at(a, 5, :open, now: 10s, mark: 2)
-  expect tower.cars[a].drop_offs == [7]
+  expect tower.car(a).drop_offs == [7]
 }
 
 test "a car with marks keeps an invitation whose replacement it may never have heard" {
@@ -783,7 +840,7 @@ test "a car with marks keeps an invitation whose replacement it may never have h
   tower.check_deadlines(10s)
   tower.lose_contact([a], 20s)
   tower.at(a, 5, :closed, 70, now: 20s, mark: 2)
-  expect tower.cars[a].drop_offs.has(7)
+  expect tower.car(a).drop_offs.has(7)
 }
 
 test "a car with marks that opens for a withdrawn pickup isn't sent the other way" {
@@ -799,7 +856,7 @@ test "a car with marks that opens for a withdrawn pickup isn't sent the other wa
   // It shows up, so whoever is sent to it next may step in before it hears another command.
   tower.at(a, 6, :open, now: 5s, mark: 2)
   tower.lose_contact([b], 5s)
-  expect tower.said().ends_with("1: A, A to 6 up #2") and tower.cars[a].drop_offs == [9]
+  expect tower.said().ends_with("1: A, A to 6 up #2") and tower.car(a).drop_offs == [9]
 }
 
 test "a car with marks keeps its way when it may have taken on callers for either" {
@@ -824,7 +881,7 @@ test "a car with marks that is found at one pickup after an outage hasn't made a
   tower.key_in(10, 15, now: 12s)
   tower.lose_contact([a], 20s)
   tower.at(a, 7, :closed, 70, now: 20s, mark: mark.map(number => number + 2))
-  expect "{tower.cars[a].drop_offs}" == floors
+  expect "{tower.car(a).drop_offs}" == floors
 }
 
 test "a car keeps its way if people may have got in for both directions" {
@@ -889,7 +946,7 @@ test "someone who is stepping in as the car is reserved is served, whether or no
   _ = tower.said()
   tower.reserve(a, 1, 0s)
   expect tower.said() == "1: B, B to 1 up"
-  expect tower.cars[a].drop_offs == [9] and tower.conditions()[a] == :reserved
+  expect tower.car(a).drop_offs == [9] and tower.conditions()[a] == :reserved
 }
 
 test "someone who got in just before the car was reserved is delivered before the movers' trip" {
@@ -911,11 +968,6 @@ test "a car that is reserved again isn't turned around with the movers" {
   expect tower.said() == "A to 9"
   tower.at(a, 9, :open)
   expect tower.said() == "A to 1"
-}
-
-fn Tower.totals(self) -> Text {
-  report = @wait_report()
-  (report.lines().last() else panic("it ends with its totals")).words().list().join(" ")
 }
 
 test "a wait runs from the call until the doors open on the car that is finally taken" {
@@ -948,22 +1000,6 @@ test "shutdown refuses new calls, cancels waiting ones, and delivers those who a
   tower.at(a, 9, :open, 70, now: 21s)
   expect tower.has_finished() and tower.totals() == "all 1 2.0s 2.0s 1"
 }
-
-// Returns a tower whose car for eight stands open at floor 6, where it has invited calls of these
-// sizes for floor 2. It came with this load, and a rider for floor 1 if it has one.
-fn tower_boarding(sizes: [Places], load: Kilograms, has_rider: Bool) -> Tower {
-  var tower = tower_with([9], 630)
-  tower.key_in(9, if has_rider { 1 } else { 6 })
-  for places in sizes { tower.key_in(6, 2, places: places) }
-  tower.at(a, 9, :open)
-  tower.at(a, 9, :moving(:down), load)
-  tower.at(a, 6, :open, load)
-  expect tower.waiting.requests.count(request => request.is_boarding(a)) == sizes.size
-  _ = tower.said()
-  tower
-}
-
-fn Tower.sizes_left(self) -> List<Places> { @waiting.requests.map(left => left.call.trip.places) }
 
 test "a party is aboard if the car gained 100 kg more than the others can have weighed" {
   var tower = tower_boarding([2, 3, 1], 100, has_rider: true)
@@ -1016,7 +1052,7 @@ test "a party that didn't get in leaves one stop on the car's list, and one that
   var tower = tower_boarding([4], 100, has_rider: true)
   (load, floors) = each((199, "[1, 2]"), (200, "[1, 2, 2, 2, 2]"))
   tower.at(a, 6, :blocked, load)
-  expect "{tower.cars[a].drop_offs}" == floors
+  expect "{tower.car(a).drop_offs}" == floors
 }
 
 test "a car that is next heard of at its rider's floor had that rider when the party was boarding" {
@@ -1045,7 +1081,7 @@ test "a party that comes late keeps its call and has its floor served, as any la
   tower.key_in(6, 3, now: 4s, places: 4)
   (closed_at, floors) = each((7s, "[1, 2, 3]"), (7s + 1us, "[1, 2, 3, 3, 3, 3]"))
   tower.at(a, 6, :closed, 350, now: closed_at)
-  expect "{tower.cars[a].drop_offs}" == floors
+  expect "{tower.car(a).drop_offs}" == floors
   expect tower.sizes_left().is_empty() == (closed_at > 7s)
 }
 
@@ -1054,7 +1090,7 @@ test "a party that comes late isn't taken to be aboard because of an earlier par
   tower.at(a, 6, :open, 400)
   tower.key_in(6, 3, now: 4s, places: 2)
   tower.at(a, 6, :blocked, 400, now: 5s)
-  expect tower.waiting.requests.map(left => left.call.ticket).has(3)
+  expect tower.requests().map(left => left.call.ticket).has(3)
 }
 
 test "however a car loses a party, it serves its floor if it then opens for it" {
@@ -1067,7 +1103,7 @@ test "however a car loses a party, it serves its floor if it then opens for it" 
   }
 
   tower.at(a, 3, :blocked, 280, now: 1s)
-  expect tower.cars[a].drop_offs == [9] and not tower.has_finished()
+  expect tower.car(a).drop_offs == [9] and not tower.has_finished()
 }
 
 test "a car has a place for each 75 kg to spare, and for each of its riders" {
@@ -1197,7 +1233,7 @@ test "a party without a car holds back the calls in its way that are over 3 minu
 }
 
 test "the calls that a party holds back may have other cars as soon as it has one" {
-  var tower = Tower(2, 630)
+  var tower = TestTower(2, 630)
   tower.key_in(3, 9, places: 6)
   tower.at(a, 1, :moving(:up), 300)
   tower.key_in(3, 9, now: 4m)
@@ -1207,7 +1243,7 @@ test "the calls that a party holds back may have other cars as soon as it has on
 }
 
 test "only a closed, empty car that is too small for a party takes the calls that it holds back" {
-  var tower = Tower(1, 630)
+  var tower = TestTower(1, 630)
   tower.key_in(3, 9, places: 6)
   tower.key_in(2, 9, now: 4m)
   tower.key_in(2, 9, now: 4m, places: 2)
@@ -1241,7 +1277,7 @@ test "a car that fills up before each turn doesn't keep a party waiting for ever
 
   // It goes to and fro between floors 1 and 2. As it empties, it has room for one before it has for
   // four, so those who are there are invited first.
-  while tower.waiting.requests.any(request => request.is_boarding(a)) {
+  while tower.requests().any(request => request.is_boarding(a)) {
     expect now < 4m
     tower.at(a, here, :closed, 600, now + 10s)
     now += 20s
@@ -1254,7 +1290,7 @@ test "a car that fills up before each turn doesn't keep a party waiting for ever
 }
 
 test "a party holds back every call that is over 15 minutes newer, until it's picked up" {
-  var tower = Tower(2, 630)
+  var tower = TestTower(2, 630)
   tower.key_in(3, 9, places: 6)
   tower.at(a, 20, :moving(:down), 300)
   _ = tower.said()
@@ -1269,7 +1305,7 @@ test "a party holds back every call that is over 15 minutes newer, until it's pi
 }
 
 test "a party that no car is large enough for doesn't bring the building to a halt" {
-  var tower = Tower(1, 630)
+  var tower = TestTower(1, 630)
   tower.at(a, 1, :closed, 200)
   tower.key_in(3, 9, places: 6)
   tower.key_in(12, 1, now: 24h)
@@ -1290,11 +1326,11 @@ test "whoever may have got in during a silence counts as a rider from an earlier
 }
 
 test "a locked floor is given as the reason before either quota" {
-  var tower = Tower(1, 300)
+  var tower = TestTower(1, 300)
   for _ in 0..100 { tower.press_stuck_key() }
   for _ in 100..each(100, 2000) { tower.key_in(3, 1) }
-  _ = tower.lock(7, 0s)
-  expect tower.call(stuck_keypad, Trip { from: 3, to: 7 }, 0s) fails LockedFloor { floor: 7 }
+  tower.lock(7, 0s)
+  expect tower.press_stuck_key(to: 7) fails LockedFloor { floor: 7 }
 }
 
 test "a rider is still taken to a floor that has been locked" {
@@ -1302,7 +1338,7 @@ test "a rider is still taken to a floor that has been locked" {
   tower.key_in(3, 7)
   tower.at(a, 3, :open)
   tower.at(a, 4, :moving(:up), 70)
-  _ = tower.lock(7, 0s)
+  tower.lock(7, 0s)
   expect tower.said() == "1: A, A to 3 up, A to 7"
 }
 
@@ -1310,7 +1346,7 @@ test "someone who is stepping in as a floor is locked is picked up" {
   var tower = tower_with([3])
   tower.key_in(3, 7)
   tower.at(a, 3, :open)
-  _ = tower.lock(each(3, 7), 1s)
+  tower.lock(each(3, 7), 1s)
   tower.at(a, 3, :closed, 70, now: 5s)
   expect tower.said() == "1: A, A to 3 up, A to 7" and tower.totals() == "all 1 0.0s 0.0s 0"
 }
@@ -1320,9 +1356,9 @@ test "a boarder who doesn't get in is given no other car while one of their floo
   tower.key_in(3, 7)
   tower.at(a, 3, :open)
   floor = each(3, 7)
-  _ = tower.lock(floor, 1s)
+  tower.lock(floor, 1s)
   is_unlocked = each(false, true)
-  if is_unlocked { _ = tower.unlock(floor, 1s) }
+  if is_unlocked { tower.unlock(floor, 1s) }
   _ = tower.said()
   match each(0..4) {
     0 => tower.at(a, 3, :blocked, now: 2s)
@@ -1332,12 +1368,12 @@ test "a boarder who doesn't get in is given no other car while one of their floo
   }
 
   expect tower.said() == if is_unlocked { "1: B, B to 3 up" } else { "1: canceled" }
-  expect tower.cars[a].drop_offs == [7]
+  expect tower.car(a).drop_offs == [7]
 }
 
 test "a latecomer for a locked floor doesn't keep their call, but their floor is served" {
   var tower = tower_with_latecomer()
-  _ = tower.lock(6, 4s)
+  tower.lock(6, 4s)
   tower.at(a, 3, :closed, 70, now: 5s)
   tower.at(a, 6, :open, 70, now: 20s)
   tower.at(a, 9, :open, now: 40s)
@@ -1347,7 +1383,7 @@ test "a latecomer for a locked floor doesn't keep their call, but their floor is
 test "someone who gets in just as a lock cancels their call is delivered" {
   var tower = tower_with([3])
   tower.key_in(3, 7)
-  _ = tower.lock(each(3, 7), 1s)
+  tower.lock(each(3, 7), 1s)
   expect tower.said() == "1: A, A to 3 up, 1: canceled, A idle"
   tower.at(a, 3, :open, 70, now: 2s)
   expect tower.said() == "A to 7"
@@ -1359,43 +1395,43 @@ test "a car isn't turned around with someone who got in just as a lock canceled 
   for to in [5, 3] { tower.key_in(4, to) }
   tower.at(a, 4, :closed, now: 11s, mark: mark)
   _ = tower.said()
-  _ = tower.lock(5, 12s)
+  tower.lock(5, 12s)
   tower.at(a, 4, :open, 100, now: 13s, mark: mark)
   expect tower.said() == "1: canceled, A to 4 down{tag(mark)}, A to 5{tag(mark)}"
-  expect tower.cars[a].drop_offs == [5, 3]
+  expect tower.car(a).drop_offs == [5, 3]
 }
 
 test "a car that opens late for a canceled call serves new callers for both directions" {
   var tower = tower_with([4])
   tower.key_in(2, 1)
   tower.at(a, 4, :moving(:down), now: 4s)
-  _ = tower.lock(2, 5s)
-  _ = tower.unlock(2, 5s)
+  tower.lock(2, 5s)
+  tower.unlock(2, 5s)
   tower.at(a, 3, :moving(:down), now: 6s)
   tower.at(a, 2, :closed, now: 8s)
   tower.check_deadlines(9s)
   tower.at(a, 2, :open, now: 10s)
-  expect tower.cars[a].is_known_empty()
+  expect tower.car(a).is_known_empty()
 
   // It may show down until it hears of the first, so the second may get in too.
   for to in [5, 1] { tower.key_in(2, to, now: 10s) }
-  expect tower.cars[a].drop_offs == [5, 1]
+  expect tower.car(a).drop_offs == [5, 1]
 }
 
 test "a lock puts no other caller in doubt" {
   var tower = tower_with([1])
   for to in [7, 12] { tower.key_in(3, to) }
-  _ = tower.lock(7, 0s)
-  expect tower.cars[a].unconfirmed() == [Trip { from: 3, to: 7 }]
+  tower.lock(7, 0s)
+  expect tower.car(a).unconfirmed() == [Trip { from: 3, to: 7 }]
 }
 
 test "a party that a lock cancels holds back no more calls, and counts for each place" {
-  var tower = Tower(1, 630)
+  var tower = TestTower(1, 630)
   tower.key_in(3, 7, places: 6)
   tower.at(a, 20, :moving(:down), 300)
   tower.key_in(12, 1, now: 16m)
   expect tower.said() == "1: wait, A idle, 2: wait"
-  _ = tower.lock(7, 16m)
+  tower.lock(7, 16m)
   expect tower.said() == "1: canceled, 2: A, A to 12 down" and tower.totals() == "all 0 - - 6"
 }
 
@@ -1404,33 +1440,33 @@ test "a car that opens for others well after a lock doesn't go to the locked flo
   var tower = tower_with([9])
   tower.at(a, 9, :closed, mark: mark)
   for to in [7, 12] { tower.key_in(1, to) }
-  _ = tower.lock(7, 0s)
-  if each(false, true) { _ = tower.unlock(7, 0s) }
+  tower.lock(7, 0s)
+  if each(false, true) { tower.unlock(7, 0s) }
   tower.check_deadlines(3s)
   tower.at(a, 8, :moving(:down), now: 4s, mark: mark)
   tower.at(a, 1, :open, now: 20s, mark: mark)
-  expect tower.cars[a].drop_offs == [12]
+  expect tower.car(a).drop_offs == [12]
 }
 
 test "a car with marks serves a canceled call after an outage, unless it had reported since" {
   var tower = tower_with([2])
   tower.at(a, 2, :closed, mark: 0)
   for to in [7, 12] { tower.key_in(3, to) }
-  _ = tower.lock(7, 0s)
+  tower.lock(7, 0s)
   tower.check_deadlines(3s)
   has_reported = each(false, true)
   if has_reported { tower.at(a, 3, :closed, now: 4s, mark: 1) }
   tower.lose_contact([a], 20s)
   tower.at(a, 3, :closed, 70, now: 20s, mark: 2)
-  expect tower.cars[a].drop_offs.has(7) != has_reported
+  expect tower.car(a).drop_offs.has(7) != has_reported
 }
 
 // Returns a tower whose car has marks, and was coming to floor 3 when a lock canceled its call.
-fn tower_at_lock() -> Tower {
+fn tower_at_lock() -> TestTower {
   var tower = tower_with([1], 630)
   tower.key_in(3, 7)
   tower.at(a, 2, :moving(:up), mark: 1)
-  _ = tower.lock(7, 0s)
+  tower.lock(7, 0s)
   _ = tower.said()
   tower
 }
@@ -1442,7 +1478,7 @@ test "a car that opens over 3 s after a lock serves the canceled call only if it
   tower.check_deadlines(opened_at)
   tower.at(a, 3, :open, now: opened_at, mark: 3)
   tower.at(a, 3, each(:open, :closed), load, now: opened_at, mark: 3)
-  expect tower.cars[a].drop_offs.has(7) == is_served
+  expect tower.car(a).drop_offs.has(7) == is_served
 }
 
 test "a report that was held up serves a canceled call only if no other caller explains its load" {
@@ -1450,7 +1486,7 @@ test "a report that was held up serves a canceled call only if no other caller e
   var tower = tower_at_lock()
   tower.key_in(3, 12)
   tower.at(a, 3, :open, load, now: 20s, mark: 2)
-  expect "{tower.cars[a].drop_offs}" == floors
+  expect "{tower.car(a).drop_offs}" == floors
 }
 
 test "a canceled call stays off once its car has been heard from, whatever it does later" {
@@ -1461,7 +1497,7 @@ test "a canceled call stays off once its car has been heard from, whatever it do
   if each(false, true) { tower.lose_contact([a], 1m) }
   tower.at(a, 3, :open, 140, now: 70s, mark: 3)
   tower.at(a, 3, :open, 140, now: 71s, mark: 3)
-  expect tower.said().ends_with("A to 1 #3") and not tower.cars[a].drop_offs.has(7)
+  expect tower.said().ends_with("A to 1 #3") and not tower.car(a).drop_offs.has(7)
 }
 
 test "a canceled call doesn't keep a car from turning for someone whose stop was replaced" {
@@ -1471,7 +1507,7 @@ test "a canceled call doesn't keep a car from turning for someone whose stop was
   for from in [3, 20] { tower.key_in(from, 1, now: 8s) }
   for load in [0, 70] { tower.at(a, 3, :open, load, now: 9s, mark: 3) }
   expect tower.said() == "2: A, A to 3 down #2, 3: A, A to 20 down #2, A to 3 down #3, A to 1 #3"
-  expect not tower.cars[a].drop_offs.has(7)
+  expect not tower.car(a).drop_offs.has(7)
 }
 
 test "nobody is sent to a car that may show their direction while it's bound the other way" {
@@ -1501,11 +1537,11 @@ test "a car that has rested for over 30 s since a withdrawal shows only what it'
 }
 
 test "the way that a car came doesn't count as where it's bound" {
-  var tower = Tower(1, 630)
+  var tower = TestTower(1, 630)
   tower.at(a, 5, :closed, mark: 1)
   tower.key_in(3, 7)
   for floor in [5, 4] { tower.at(a, floor, :moving(:down), mark: 1) }
-  _ = tower.lock(7, 0s)
+  tower.lock(7, 0s)
   tower.at(a, 3, :closed, now: 4s, mark: 2)
   tower.check_deadlines(7s)
   tower.at(a, 3, :open, now: 8s, mark: 3)
@@ -1530,12 +1566,12 @@ test "a withdrawn pickup is forgotten once the car has been elsewhere" {
 }
 
 test "an old lock doesn't steer a later doubt" {
-  var tower = Tower(2, 630)
+  var tower = TestTower(2, 630)
   tower.at(a, 1, :closed)
   tower.key_in(3, 7)
   tower.at(a, 2, :moving(:up))
-  _ = tower.lock(7, 0s)
-  _ = tower.unlock(7, 0s)
+  tower.lock(7, 0s)
+  tower.unlock(7, 0s)
   tower.at(a, 3, :closed)
   tower.check_deadlines(3s)
   tower.at(a, 3, :closed, now: 4s)
@@ -1552,7 +1588,7 @@ test "an old lock doesn't steer a later doubt" {
 
 // Returns a tower whose car has just let someone out at floor 3. It's to go on up for a caller for
 // floor 1, and so hasn't invited another who is waiting here.
-fn tower_passing_caller() -> Tower {
+fn tower_passing_caller() -> TestTower {
   var tower = tower_with([2])
   for (from, to) in [(2, 3), (4, 1), (3, 1)] { tower.key_in(from, to) }
   tower.at(a, 2, :open)
@@ -1564,30 +1600,30 @@ fn tower_passing_caller() -> Tower {
 test "someone who hasn't heard of their cancellation may take a stop that the lock brings about" {
   var tower = tower_passing_caller()
   tower.key_in(3, 2)
-  _ = tower.lock(1, 0s)
+  tower.lock(1, 0s)
   expect tower.said() == "4: A, 2: canceled, 3: canceled, A to 3 down"
   tower.at(a, 3, :open, 170, now: 2s)
-  expect tower.cars[a].drop_offs == [2, 1]
+  expect tower.car(a).drop_offs == [2, 1]
 }
 
 test "a canceled caller may take a new caller's stop for as long as the keypad's line may take" {
   (called_at, floors) = each((1500ms, "[2, 1]"), (1500ms + 1us, "[2]"))
   var tower = tower_passing_caller()
-  _ = tower.lock(1, 0s)
+  tower.lock(1, 0s)
   tower.at(a, 3, :open, now: 1s)
-  expect tower.cars[a].drop_offs.is_empty()
-  expect tower.cars[a].unconfirmed() == [Trip { from: 4, to: 1 }]
+  expect tower.car(a).drop_offs.is_empty()
+  expect tower.car(a).unconfirmed() == [Trip { from: 4, to: 1 }]
   tower.key_in(3, 2, now: called_at)
   tower.at(a, 3, :open, 170, now: 3s)
-  expect "{tower.cars[a].drop_offs}" == floors
+  expect "{tower.car(a).drop_offs}" == floors
 }
 
 test "a car that may have riders from before a restart takes calls, and opens if it loses them" {
-  var tower = Tower(1, 630)
+  var tower = TestTower(1, 630)
   tower.at(a, 6, :closed, 140)
   tower.key_in(9, 1)
   tower.at(a, 7, :moving(:up), 140)
-  _ = tower.lock(9, 0s)
+  tower.lock(9, 0s)
   tower.at(a, 8, :closed, 140)
   tower.at(a, 8, each(:open, :blocked), 140)
   tower.at(a, 8, :closed, 140)
@@ -1598,7 +1634,7 @@ test "a stalled car keeps its stop at a locked floor, but doesn't go on for the 
   var tower = tower_with([7])
   tower.key_in(7, 1)
   tower.check_deadlines(30s)
-  _ = tower.lock(7, 31s)
+  tower.lock(7, 31s)
   expect tower.said() == "1: A, A to 7 down, 1: wait, A to 7, 1: canceled"
   tower.at(a, 7, :open, now: 5m)
   expect tower.said() == "A idle"
