@@ -14,7 +14,7 @@ pub fn TestTower.new(car_count: Size, capacity: Capacity) -> TestTower {
   TestTower { real: Tower(car_count, capacity) }
 }
 
-fn TestTower.at(
+pub fn TestTower.at(
   edit self,
   id: CarId,
   floor: Floor,
@@ -120,219 +120,6 @@ pub fn tower_boarding(sizes: [Places], load: Kilograms, has_rider: Bool) -> Test
   expect tower.requests().count(request => request.is_boarding(a)) == sizes.size
   _ = tower.said()
   tower
-}
-
-test "the nearer idle car picks a caller up and delivers them" {
-  var tower = tower_with([1, 10])
-  tower.key_in(8, 2)
-  expect tower.said() == "1: B, B to 8 down"
-  tower.at(b, 8, :open)
-  expect tower.said() == "B to 2"
-  tower.at(b, 8, :closed, 70)
-  expect tower.requests().is_empty()
-  tower.at(b, 2, :open)
-  expect tower.said() == "B idle"
-}
-
-test "a tie goes to the first car" {
-  var tower = tower_with([1, 5])
-  tower.key_in(3, 2)
-  expect tower.said() == "1: A, A to 3 down"
-}
-
-test "a farther car is sent if the nearer one would delay its riders" {
-  var tower = tower_with([1, 20])
-  for _ in 0..3 { tower.key_in(1, 12) }
-  tower.at(a, 1, :open, 200)
-  tower.at(a, 2, :moving(:up), 200)
-  expect tower.said() == "1: A, A to 1 up, 2: A, 3: A, A to 12"
-  tower.key_in(4, 6)
-  expect tower.said() == "4: B, B to 4 up"
-}
-
-test "a crowd that won't fit in one car is spread over two" {
-  var tower = tower_with([1, 1])
-  for _ in 0..5 { tower.key_in(1, 9) }
-  expect tower.said() == "1: A, A to 1 up, 2: A, 3: A, 4: A, 5: B, B to 1 up"
-}
-
-test "another car's open doors don't pick a caller up" {
-  var tower = tower_with([1, 9])
-  tower.key_in(2, 5)
-  tower.at(b, 2, :open)
-  tower.at(b, 2, :closed)
-  expect tower.said() == "1: A, A to 2 up"
-}
-
-test "calls wait until a car comes online, up to the quota" {
-  var tower = TestTower(1, 300)
-  tower.key_in(3, 1)
-  tower.key_in(3, 1)
-  expect tower.said() == "1: wait, 2: wait"
-  for _ in 2..2000 { tower.key_in(3, 1) }
-  expect tower.key_in(3, 1) fails :too_many_calls
-
-  _ = tower.said()
-  tower.at(a, 1, :closed)
-  said = tower.said()
-  expect said.starts_with("1: A, 2: A, ") and said.ends_with("100: A, A to 3 down")
-}
-
-test "a keypad's calls count against it until they're picked up, with or without a car" {
-  var tower = TestTower(1, 300)
-  for _ in 0..100 { tower.press_stuck_key() }
-  for activity in [Activity.blocked, :closed, :open] {
-    tower.at(a, 3, activity)
-    expect tower.press_stuck_key() fails :too_many_at_keypad
-  }
-
-  // Three of them get in.
-  tower.at(a, 3, :closed, 300)
-  for _ in 0..3 { tower.press_stuck_key() }
-  expect tower.press_stuck_key() fails :too_many_at_keypad
-  expect tower.last_ticket() == 103
-}
-
-test "a party can't overstep the building's quota" {
-  var tower = TestTower(1, 630)
-  for _ in 0..333 { tower.key_in(3, 1, places: 6) }
-  expect tower.key_in(3, 1, places: 3) fails :too_many_calls
-  tower.key_in(3, 1, places: 2)
-  expect tower.key_in(3, 1) fails :too_many_calls
-}
-
-test "a party can't overstep the 100 people that a car may have to serve" {
-  var tower = tower_with([1])
-  tower.key_in(1, 2, places: 3)
-  tower.at(a, 1, :open)
-  tower.key_in(9, 5, places: 2)
-  for _ in 0..93 { tower.key_in(5, 1) }
-  _ = tower.said()
-  for places in [3, 2, 1] { tower.key_in(7, 8, places: places) }
-  expect tower.said() == "96: wait, 97: A, 98: wait"
-}
-
-test "the building's refusals come before a keypad's" {
-  var tower = TestTower(1, 300)
-  for _ in 0..100 { tower.press_stuck_key() }
-  for _ in 100..2000 { tower.key_in(3, 1) }
-  expect tower.press_stuck_key() fails :too_many_calls
-  tower.shut_down(0s)
-  expect tower.press_stuck_key() fails :shutting_down
-}
-
-test "a car takes a call that is 3 minutes newer than its oldest, and none that is newer still" {
-  var tower = tower_with([1])
-  start = each(0s, 24h * 3650)
-  tower.key_in(3, 9, now: start)
-  tower.key_in(4, 9, now: start + 3m)
-  tower.key_in(5, 9, now: start + 3m + 1us)
-  tower.key_in(6, 9, now: start + 6m + 1us)
-  expect tower.said() == "1: A, A to 3 up, 2: A, 3: wait, 4: wait"
-
-  // Each pickup lets in only the calls that are within 3 minutes of the next oldest.
-  tower.at(a, 3, :open, now: start + 7m)
-  expect tower.said() == "3: A, A to 4 up"
-  tower.at(a, 4, :open, now: start + 7m + 10s)
-  expect tower.said() == "4: A, A to 5 up"
-}
-
-test "an old call keeps newer ones off its own car, and no other" {
-  var tower = tower_with([1, 60])
-  tower.key_in(3, 9)
-  tower.key_in(3, 9, now: 3m)
-  tower.key_in(3, 9, now: 3m + 1us)
-  expect tower.said() == "1: A, A to 3 up, 2: A, 3: B, B to 3 up"
-}
-
-test "a call that changes cars keeps its age, and may join much newer ones" {
-  var tower = tower_with([1, 60])
-  tower.key_in(3, 9)
-  tower.key_in(59, 9, now: 10m)
-  _ = tower.said()
-  tower.lose_contact([a], 10m)
-  tower.key_in(59, 9, now: 10m)
-  expect tower.said() == "1: B, 3: wait"
-}
-
-test "a call that has lost its car keeps much newer ones off every car, until it's picked up" {
-  var tower = tower_with([1, 60])
-  tower.key_in(3, 9, places: each(1, 2))
-  tower.at(a, 1, :blocked)
-  tower.at(a, 1, :closed)
-  expect tower.said() == "1: A, A to 3 up, 1: B, A idle, B to 3 up"
-  tower.key_in(2, 1, now: 3m)
-  tower.key_in(2, 1, now: 3m + 1us)
-  tower.at(b, 3, :open, now: 4m)
-  expect tower.said() == "2: A, A to 2 down, 3: wait, B to 9"
-  tower.at(b, 3, :closed, 100, now: 4m)
-  expect tower.said() == "3: A"
-}
-
-test "a caller who doesn't get in holds others back only if the car had someone else" {
-  has_rider = each(false, true)
-  var tower = tower_boarding([1], 540, has_rider)
-  tower.at(a, 6, :closed, 540)
-  tower.at(a, 2, :open, 540)
-  if has_rider { tower.at(a, 1, :open, 540) }
-  tower.at(a, 6, :open, 540, now: 4m)
-  _ = tower.said()
-  tower.key_in(9, 12, now: 4m)
-  expect tower.said() == if has_rider { "3: wait" } else { "3: A" }
-}
-
-test "callers who never show up for a heavy car don't bring the building to a halt" {
-  var tower = tower_with([1, 60], 630)
-  tower.at(a, 1, :blocked, 540)
-  tower.lose_contact([b], 0s)
-  tower.at(a, 1, :closed, 540)
-  for from in [1, 2] { tower.key_in(from, 3) }
-  tower.at(a, 1, :blocked, 540)
-  tower.at(a, 1, :closed, 540)
-  tower.at(b, 60, :closed)
-  tower.key_in(59, 60, now: 4m)
-  expect tower.said().ends_with("3: wait")
-  for floor in 1..=2 {
-    tower.at(a, floor, :open, 540, now: 4m)
-    tower.at(a, floor, :closed, 540, now: 4m)
-  }
-
-  expect tower.said().contains("3: B")
-}
-
-test "riders count toward the 100 people that a car may have to serve" {
-  var tower = tower_with([1])
-  for _ in 0..2 { tower.key_in(1, 2) }
-  tower.at(a, 1, :open)
-  for _ in 0..99 { tower.key_in(5, 9) }
-  expect tower.said().ends_with("100: A, 101: wait")
-  tower.at(a, 2, :open)
-  expect tower.said() == "101: A, A to 5 up"
-}
-
-test "a blocked door sends those who are waiting to another car" {
-  var tower = tower_with([1, 20])
-  tower.key_in(3, 8)
-  tower.key_in(3, 8)
-  expect tower.said() == "1: A, A to 3 up, 2: A"
-  tower.at(a, 1, :blocked)
-  expect tower.said() == "1: B, 2: B, A idle, B to 3 up"
-
-  // They aren't sent back and forth when it clears.
-  tower.at(a, 1, :closed)
-  expect tower.said() == ""
-}
-
-test "a full car passes its callers by, and takes them again once it has room" {
-  var tower = tower_with([1])
-  tower.key_in(1, 9)
-  tower.key_in(4, 6)
-  tower.at(a, 1, :open)
-  expect tower.said() == "1: A, A to 1 up, 2: A, A to 4 up"
-  tower.at(a, 1, :open, 280)
-  expect tower.said() == "2: wait, A to 9"
-  tower.at(a, 9, :open, 0)
-  expect tower.said() == "2: A, A to 4 up"
 }
 
 test "those who didn't fit are reassigned, and the car still stops at their floors" {
@@ -628,19 +415,6 @@ test "an empty car that closed too soon opens again for its caller" {
   tower.key_in(3, 6, now: 4s)
   tower.at(a, 3, :closed, now: 5s)
   expect tower.said() == "1: A, A to 3 up"
-}
-
-test "a car that goes offline loses its callers and keeps its riders" {
-  var tower = tower_with([1, 30])
-  tower.key_in(1, 9)
-  tower.key_in(4, 9)
-  tower.at(a, 1, :open)
-  tower.at(a, 1, :closed, 70)
-  _ = tower.said()
-  tower.lose_contact([a], 0s)
-  expect tower.said() == "2: B, B to 4 up"
-  tower.at(a, 2, :closed, 70)
-  expect tower.said() == "A to 9"
 }
 
 test "someone who boards while their car is out of touch is delivered once it's back" {
@@ -1216,102 +990,6 @@ test "turning one caller away frees only their place" {
   expect tower.said() == "3: wait"
 }
 
-test "a party without a car holds back the calls in its way that are over 3 minutes newer" {
-  var tower = tower_with([1], 630)
-  start = each(0s, 24h * 3650)
-  tower.key_in(1, 9, now: start, places: 6)
-  tower.at(a, 1, :open, now: start)
-  tower.at(a, 1, :moving(:up), 420, now: start)
-  tower.key_in(5, 9, now: start, places: 3)
-  _ = tower.said()
-  tower.key_in(5, 6, now: start + 3m)
-  for (from, to) in [(5, 6), (2, 6), (2, 5), (6, 9), (6, 2)] {
-    tower.key_in(from, to, now: start + 3m + 1us)
-  }
-
-  expect tower.said() == "3: A, A to 5 up, 4: wait, 5: wait, 6: A, A to 2 up, 7: A, 8: A"
-}
-
-test "the calls that a party holds back may have other cars as soon as it has one" {
-  var tower = TestTower(2, 630)
-  tower.key_in(3, 9, places: 6)
-  tower.at(a, 1, :moving(:up), 300)
-  tower.key_in(3, 9, now: 4m)
-  expect tower.said() == "1: wait, A idle, 2: wait"
-  tower.at(b, 1, :closed, now: 4m)
-  expect tower.said() == "1: B, 2: A, A to 3 up, B to 3 up"
-}
-
-test "only a closed, empty car that is too small for a party takes the calls that it holds back" {
-  var tower = TestTower(1, 630)
-  tower.key_in(3, 9, places: 6)
-  tower.key_in(2, 9, now: 4m)
-  tower.key_in(2, 9, now: 4m, places: 2)
-  tower.at(a, 1, :open, 200, now: 4m)
-  tower.at(a, 1, :moving(:up), 200, now: 4m)
-  expect tower.said() == "1: wait, 2: wait, 3: wait, A idle"
-  tower.at(a, 2, :closed, 200, now: 4m)
-  expect tower.said() == "2: A, 3: A, A to 2 up"
-
-  // It takes no more until it has delivered them.
-  tower.at(a, 2, :open, 200, now: 4m)
-  tower.at(a, 2, :closed, 410, now: 4m)
-  tower.key_in(3, 9, now: 4m)
-  expect tower.said() == "A to 9, 4: wait"
-}
-
-test "a party that is boarding beside riders keeps much newer calls in its way off its car" {
-  has_rider = each(false, true)
-  var tower = tower_boarding([4], 100, has_rider)
-  tower.key_in(8, 1, now: 3m)
-  tower.key_in(8, 1, now: 3m + 1us)
-  tower.key_in(5, 1, now: 3m + 1us)
-  expect tower.said() == "3: A, 4: {if has_rider { "wait" } else { "A" }}, 5: A, A to 5 down"
-}
-
-test "a car that fills up before each turn doesn't keep a party waiting for ever" {
-  var tower = tower_with([1], 630), here = 1, now = 0s
-  for _ in 0..6 { tower.key_in(1, 2) }
-  tower.at(a, 1, :open)
-  tower.key_in(10, 12, places: 4)
-
-  // It goes to and fro between floors 1 and 2. As it empties, it has room for one before it has for
-  // four, so those who are there are invited first.
-  while tower.requests().any(request => request.is_boarding(a)) {
-    expect now < 4m
-    tower.at(a, here, :closed, 600, now + 10s)
-    now += 20s
-    here = 3 - here
-    for _ in 0..6 { tower.key_in(here, 3 - here, now) }
-    for load in [600, 500, 500, 0] { tower.at(a, here, :open, load, now) }
-  }
-
-  expect now > 3m and tower.said().ends_with("7: A, A to 10 up")
-}
-
-test "a party holds back every call that is over 15 minutes newer, until it's picked up" {
-  var tower = TestTower(2, 630)
-  tower.key_in(3, 9, places: 6)
-  tower.at(a, 20, :moving(:down), 300)
-  _ = tower.said()
-  tower.key_in(12, 1, now: 15m)
-  tower.key_in(12, 1, now: 15m + 1us)
-  expect tower.said() == "2: A, A to 12 down, 3: wait"
-  tower.at(b, 3, :closed, now: 16m)
-  tower.at(b, 3, :open, now: 16m)
-  expect tower.said() == "1: B, B to 3 up, B to 9"
-  tower.at(b, 3, :closed, 420, now: 16m)
-  expect tower.said() == "3: A"
-}
-
-test "a party that no car is large enough for doesn't bring the building to a halt" {
-  var tower = TestTower(1, 630)
-  tower.at(a, 1, :closed, 200)
-  tower.key_in(3, 9, places: 6)
-  tower.key_in(12, 1, now: 24h)
-  expect tower.said() == "A to 1, 1: wait, 2: A, A to 12 down"
-}
-
 test "whoever may have got in during a silence counts as a rider from an earlier stop" {
   var tower = tower_with([1, 1], 630)
   tower.at(b, 1, :blocked)
@@ -1323,14 +1001,6 @@ test "whoever may have got in during a silence counts as a rider from an earlier
   tower.at(a, 5, :open, 70, now: 20s)
   tower.at(a, 5, :closed, 70, now: 30s)
   expect tower.sizes_left() == [1, 6]
-}
-
-test "a locked floor is given as the reason before either quota" {
-  var tower = TestTower(1, 300)
-  for _ in 0..100 { tower.press_stuck_key() }
-  for _ in 100..each(100, 2000) { tower.key_in(3, 1) }
-  tower.lock(7, 0s)
-  expect tower.press_stuck_key(to: 7) fails LockedFloor { floor: 7 }
 }
 
 test "a rider is still taken to a floor that has been locked" {
