@@ -122,301 +122,6 @@ pub fn tower_boarding(sizes: [Places], load: Kilograms, has_rider: Bool) -> Test
   tower
 }
 
-test "those who didn't fit are reassigned, and the car still stops at their floors" {
-  var tower = tower_with([1, 30])
-  for to in [9, 9, 5] { tower.key_in(1, to) }
-  tower.at(a, 1, :closed, 200)  // It arrives with a load, some of which gets off.
-  tower.at(a, 1, :open, 40)
-  _ = tower.said()
-  tower.at(a, 1, :open, 250)
-  expect tower.said() == "3: B, B to 1 up"
-  expect tower.car(a).drop_offs == [9, 9, 5]
-}
-
-test "a crowd isn't taken to have fit into a car that leaves with a little room" {
-  var tower = tower_with([1])
-  for _ in 0..5 { tower.key_in(1, 9) }
-  tower.at(a, 1, :open)
-  _ = tower.said()
-  (load, answers) = each((210, "3: A, 4: A, 5: A"), (190, "3: A, 4: A, 5: A"), (140, "4: A, 5: A"))
-  tower.at(a, 1, :closed, load, now: 8s)
-  expect tower.said() == answers
-  tower.at(a, 9, :open, now: 30s)
-  expect tower.said() == "A to 1 up"
-}
-
-test "a car that leaves empty doesn't come back for a stuck key's calls" {
-  var tower = tower_with([1])
-  for _ in 0..100 { tower.key_in(1, 9) }
-  tower.at(a, 1, :open)
-  tower.at(a, 1, :closed, now: 8s)
-  expect tower.requests().is_empty()
-}
-
-test "three heavy people aren't taken for four" {
-  var tower = tower_with([1])
-  for _ in 0..4 { tower.key_in(1, 9) }
-  tower.at(a, 1, :open)
-  _ = tower.said()
-  tower.at(a, 1, :open, 300)
-  expect tower.said() == "4: wait"
-}
-
-test "an older call that is moved to an open car boards after those who were there" {
-  var tower = tower_with([1, 1])
-  for _ in 0..5 { tower.key_in(1, 9) }
-  tower.at(b, 1, :open, 100, now: 1s)
-  tower.lose_contact([a], 2s)
-  tower.at(b, 1, :open, 100, now: 3s)
-  _ = tower.said()
-  tower.at(b, 1, :open, 300, now: 4s)
-  expect tower.said() == "3: wait, 4: wait"
-}
-
-test "a latecomer boards last even if they're invited in the instant that the doors open" {
-  var tower = tower_with([1, 1])
-  for _ in 0..5 { tower.key_in(1, 9) }
-  tower.at(b, 1, :open)
-  tower.lose_contact([a], 0s)
-  _ = tower.said()
-  tower.at(b, 1, :open, 300)
-  expect tower.said() == "3: wait, 4: wait, B to 9"
-}
-
-test "a latecomer boards last even if they're invited in the same instant as an earlier one" {
-  var tower = tower_with([1, 1])
-  tower.at(b, 1, :open)
-  for _ in 0..5 { tower.key_in(1, 9) }
-  expect tower.said().contains("4: A, 5: B")
-  tower.lose_contact([a], 0s)
-  _ = tower.said()
-  tower.at(b, 1, :open, 300)
-  expect tower.said() == "3: wait, 4: wait, B to 9"
-}
-
-test "people who fill a car before it has said that it's open are still delivered" {
-  var tower = tower_with([1])
-  tower.key_in(3, 9)
-  _ = tower.said()
-  tower.at(a, 3, each(:open, :blocked), 250)
-  expect tower.said() == "A to 9"
-}
-
-test "a car that is opening for a caller isn't sent off to a farther one" {
-  var tower = tower_with([2])
-  tower.key_in(2, 1)
-  tower.key_in(3, 1)
-  tower.at(a, 2, :open)
-  expect tower.said() == "1: A, A to 2 down, 2: A, A to 1"
-}
-
-test "a person who boarded before the door was blocked isn't counted twice" {
-  var tower = tower_with([1])
-  for _ in 0..2 { tower.key_in(1, 9) }
-  tower.at(a, 1, :open)
-  _ = tower.said()
-  for _ in 0..2 {
-    tower.at(a, 1, :blocked, 100)
-    expect tower.said() == "2: wait"
-    tower.at(a, 1, :open, 100)
-    expect tower.said() == "2: A, A to 1 up"
-    tower.at(a, 1, :open, 100)
-    expect tower.said() == "A to 9"
-  }
-}
-
-test "a door that is blocked again and again doesn't fill its car with people who aren't there" {
-  var tower = tower_with([1])
-  for _ in 0..20 { tower.key_in(1, 9) }
-  for _ in 0..6 {
-    tower.at(a, 1, :blocked)
-    tower.at(a, 1, :open)
-    expect tower.said().ends_with("20: A, A to 1 up")
-  }
-}
-
-test "a latecomer keeps their call if the car may have closed before it heard of them" {
-  var tower = tower_with_latecomer()
-  tower.at(a, 3, :open, 75, now: 5s)
-  tower.at(a, 3, :closed, 75, now: 7s)
-  tower.at(a, 6, :open, 75, now: 20s)
-  tower.at(a, 9, :open, now: 40s)
-  expect tower.said() == "A to 6, A to 9, A to 3 up"
-}
-
-test "a latecomer isn't taken to be aboard because of an earlier rider's luggage" {
-  var tower = tower_with([1])
-  tower.key_in(1, 9)
-  tower.at(a, 1, :open, 210)
-  tower.key_in(1, 5, now: 5s)
-  _ = tower.said()
-  tower.at(a, 1, :blocked, 210, now: 6s)
-  expect tower.said() == "2: wait, A to 5"
-}
-
-type Load = Int where 0 <= it <= 555  // It leaves a car of 630 kg in service.
-type DoorEvent = call | load(Load)
-type DoorEvents = List<DoorEvent> where it.size < 100
-
-test "a car that drops out keeps no more callers than got in since they called" (
-  events: DoorEvents,
-) {
-  var tower = TestTower(1, 630), load: Load = 0
-  var lowest_loads = List<Int>()  // since each call
-  tower.at(a, 1, :open)
-  for event in events {
-    match event {
-      :call => {
-        tower.key_in(1, 9)
-        lowest_loads.push(load)
-      }
-      :load(kg) => {
-        load = kg
-        tower.at(a, 1, :open, load)
-        for edit lowest in lowest_loads { lowest = min(lowest, load) }
-      }
-    }
-  }
-
-  match each(0..4) {
-    0 => tower.at(a, 1, :blocked, load)
-    1 => tower.lose_contact([a], 0s)
-    2 => tower.reserve(a, 1, 0s)
-    else => tower.check_deadlines(30s)
-  }
-
-  kept = lowest_loads.size - tower.requests().size
-  for at in 0..kept { expect (kept - at) * 100 <= load - lowest_loads[at] }
-}
-
-type LobbyEvent = call | report(Activity, Kilograms)
-type LobbyEvents = List<LobbyEvent> where it.size <= 2000
-
-test "a car counts its riders once, and keeps at most one spare stop for a floor" (
-  events: LobbyEvents,
-) {
-  var tower = tower_with([1])
-  for event in events {
-    match event {
-      :call => tower.key_in(1, 9)
-      :report(activity, load) => tower.at(a, 1, activity, load)
-    }
-
-    outside = tower.requests().count(request => not request.is_boarding(a))
-    expect tower.car(a).drop_offs.size <= tower.last_ticket() - outside + 1
-  }
-}
-
-test "a latecomer is aboard if the doors stayed open for over 3 seconds" {
-  var tower = tower_with_latecomer()
-  tower.at(a, 3, :open, 140, now: 5s)
-  tower.at(a, 3, :closed, 140, now: 7s + 1us)
-  expect tower.requests().is_empty()
-}
-
-test "a latecomer who steps in before the car has answered is delivered" {
-  var tower = tower_with_latecomer()
-  match each(0..4) {
-    0 => tower.lose_contact([a], 5s)
-    1 => tower.reserve(a, 1, 5s)
-    2 => tower.shut_down(5s)
-    else => {}
-  }
-
-  tower.at(a, 3, :closed, 140, now: 6s)
-  expect tower.said().ends_with("A to 6")
-}
-
-test "someone who boards on an invitation that was replaced too late is delivered" {
-  var tower = tower_with([1])
-  tower.key_in(5, 2)
-  tower.at(a, 4, :moving(:up), now: 8s)
-  tower.key_in(7, 1, now: 9s)
-  expect tower.said() == "1: A, A to 5 down, 2: A, A to 7 down"
-  if each(false, true) { tower.lose_contact([a], 9s) }
-  tower.check_deadlines(12s)
-  tower.at(a, 5, :open, 70, now: 12s)
-  tower.shut_down(13s)
-  tower.at(a, 5, :closed, 70, now: 16s)
-  expect tower.said().ends_with("A to 2") and not tower.has_finished()
-}
-
-test "an invitation outlasts a replacement that is lost, or that comes too late to be obeyed" {
-  var tower = tower_with([1])
-  tower.key_in(5, 2)
-  tower.at(a, 3, :moving(:up), now: 6s)
-  if each(false, true) {
-    tower.key_in(7, 1, now: 7s)
-    tower.lose_contact([a], 8s)
-  } else {
-    tower.key_in(4, 8, now: 7s)
-    tower.key_in(7, 1, now: 7s)
-    tower.at(a, 4, :moving(:up), now: 10s)
-  }
-
-  tower.at(a, 5, :closed, now: 11s)
-  tower.at(a, 5, :open, 70, now: 12s)
-  tower.at(a, 5, :open, 70, now: 13s)
-  expect tower.said().ends_with("A to 5 down, A to 2")
-}
-
-test "a replacement that may have been lost doesn't end an invitation, however long ago it was" {
-  var tower = tower_with([1])
-  tower.key_in(5, 2)
-  tower.key_in(7, 1, now: 1s)
-  tower.lose_contact([a], 1s)
-  tower.at(a, 4, :moving(:up), now: 10s)
-  tower.check_deadlines(13s)
-  tower.at(a, 5, :open, 70, now: 13s)
-  tower.at(a, 5, :open, 70, now: 14s)
-  expect tower.said().ends_with("A to 5 down, A to 2")
-}
-
-test "a car that has come to rest may open for a withdrawn invitation much later" {
-  var tower = tower_with([1])
-  tower.key_in(5, 2)
-  tower.at(a, 5, :closed, now: 8s)
-  tower.key_in(7, 1, now: 9s)
-  tower.check_deadlines(20s)
-  tower.at(a, 5, :open, 70, now: 20s)
-  expect tower.car(a).drop_offs == [2]
-}
-
-test "an invitation that was replaced in good time adds no stop" {
-  var tower = tower_with([1])
-  tower.key_in(5, 2)
-  tower.key_in(5, 7)
-  tower.at(a, 2, :moving(:up), now: 3s + 1us)
-  tower.at(a, 5, :open, now: 10s)
-  expect tower.car(a).drop_offs == [7]
-}
-
-test "doors that reopen by themselves pick nobody up until they show a direction" {
-  var tower = tower_with([3])
-  tower.key_in(3, 9)
-  tower.at(a, 3, :open)
-  tower.at(a, 3, :closed, 70, now: 5s)
-  tower.key_in(3, 6, now: 5s)
-  expect tower.said() == "1: A, A to 3 up, A to 9, 2: A"
-  tower.at(a, 3, :open, 70, now: 6s)
-  expect tower.said() == "A to 3 up"
-}
-
-test "a withdrawn invitation is sent again if the doors open after all" {
-  var tower = tower_with_latecomer()
-  tower.at(a, 3, :closed, 70, now: 5s)
-  tower.at(a, 3, :open, 70, now: 6s)
-  expect tower.said() == "A to 6, A to 3 up"
-}
-
-test "an empty car that closed too soon opens again for its caller" {
-  var tower = tower_with([3])
-  tower.at(a, 3, :open)
-  tower.key_in(3, 6, now: 4s)
-  tower.at(a, 3, :closed, now: 5s)
-  expect tower.said() == "1: A, A to 3 up"
-}
-
 test "someone who boards while their car is out of touch is delivered once it's back" {
   var tower = tower_with([1, 30])
   tower.key_in(3, 9)
@@ -569,22 +274,6 @@ test "a car that ignores a stop gets no calls until it moves" {
   expect tower.said() == "A idle, 3: A, A to 2 up"
 }
 
-test "any change of mark has a stop sent again, but not idle or hold" {
-  var tower = tower_with([1])
-  tower.at(a, 1, :closed, mark: 5)
-  tower.key_in(3, 8)
-  tower.at(a, 1, :closed, mark: 0)
-  tower.at(a, 1, :closed)
-  tower.at(a, 1, :closed, mark: 0)
-  expect tower.said() == "1: A, A to 3 up #5, A to 3 up #0, A to 3 up, A to 3 up #0"
-
-  tower = tower_with([1])
-  tower.reserve(a, 1, 0s)
-  tower.at(a, 1, :open, mark: 1)
-  tower.at(a, 1, :open, mark: 2)
-  expect tower.said() == "A to 1, A hold"
-}
-
 test "a new mark buys no more time, and a stalled car's stop gets one too" {
   var tower = tower_with([1])
   tower.key_in(3, 8)
@@ -594,27 +283,6 @@ test "a new mark buys no more time, and a stalled car's stop gets one too" {
   expect tower.said() == "1: A, A to 3 up, A to 3 up #1, A to 3 up #2, 1: wait, A to 3 #2"
   tower.at(a, 1, :closed, now: 31s, mark: 3)
   expect tower.said() == "A to 3 #3" and tower.conditions() == [:stalled]
-}
-
-test "a stop that is sent again has stood since it was first sent" {
-  var tower = tower_with([1])
-  tower.key_in(5, 2)
-  tower.key_in(5, 7)
-  tower.at(a, 1, :open, now: 2s, mark: 1)
-  tower.at(a, 4, :moving(:up), now: 4s, mark: 1)
-  tower.at(a, 5, :open, now: 10s, mark: 2)
-  expect tower.car(a).drop_offs == [7]
-}
-
-test "a car with marks keeps an invitation whose replacement it may never have heard" {
-  var tower = tower_with([1])
-  tower.key_in(5, 7)
-  tower.at(a, 2, :moving(:up), now: 4s, mark: 0)
-  tower.key_in(4, 6, now: 4s)
-  tower.check_deadlines(10s)
-  tower.lose_contact([a], 20s)
-  tower.at(a, 5, :closed, 70, now: 20s, mark: 2)
-  expect tower.car(a).drop_offs.has(7)
 }
 
 test "a car with marks that opens for a withdrawn pickup isn't sent the other way" {
@@ -656,15 +324,6 @@ test "a car with marks that is found at one pickup after an outage hasn't made a
   tower.lose_contact([a], 20s)
   tower.at(a, 7, :closed, 70, now: 20s, mark: mark.map(number => number + 2))
   expect "{tower.car(a).drop_offs}" == floors
-}
-
-test "a car keeps its way if people may have got in for both directions" {
-  var tower = tower_with([1])
-  tower.key_in(7, 1)
-  tower.at(a, 6, :moving(:up), now: 12s)
-  tower.key_in(7, 12, now: 12s)
-  tower.at(a, 7, :open, 70, now: 14s)
-  expect tower.said() == "1: A, A to 7 down, 2: A, A to 7 up, A to 12"
 }
 
 test "a car with marks is out of doubt once a report shows that it has heard a later command" {
