@@ -39,6 +39,8 @@ data Shape { basements: Basements, height: Height, capacity_kg: Rating, starts: 
 // In this building, people and cars get in each other's way all the time.
 const small_block = Shape { basements: 0, height: 8, capacity_kg: 300, starts: [0, 0] }
 
+fn with_one_car(height: Height) -> Shape { Shape { ..small_block, height, starts: [0] } }
+
 fn Shape.floor(self, level: Level) -> Floor { 1 - @basements + level % @height }
 
 fn Shape.trip(self, from: Level, to: Level) -> Trip? {
@@ -89,7 +91,7 @@ type Run {
   has_unseen_rider: Bool = false,
 }
 
-fn Run.new(shape: Shape, is_jostled: Bool) -> Run {
+fn Run.new(shape: Shape, is_jostled: Bool = false) -> Run {
   lowest_floor = shape.floor(0)
   top_floor = shape.floor(shape.height - 1)
   cabs = List.filled_by(shape.starts.size, id => Cab {
@@ -132,6 +134,10 @@ fn busy_steps(seed: u32) -> List<Step> {
     else => :pass(rng.between(1, 6))
   })
 }
+
+// Returns the generator for a test's own choices. `busy_steps` and `vary_connections` start from
+// the seed itself, so this starts from another, or those choices would follow the same numbers.
+fn scene_rng(seed: u32) -> random.Rng { random.new(seed ^ 1) }
 
 data Day { shape: Shape, steps: Steps, seed: u32 }
 
@@ -213,6 +219,10 @@ fn Run.cut_off(edit self, shaft: Shaft, beats: Few, ticks: Ticks, is_noticed: Bo
   start = @model.now + wire.beat * beats
   end = start + world.tick_length * ticks
   if connection.outage is none { connection.outage = Outage { start, end, is_noticed } }
+}
+
+fn Run.cut_off_briefly(edit self, shaft: Shaft, edit rng: random.Rng, chance_noticed: F64) {
+  @cut_off(shaft, rng.between(1, 6), rng.between(1, 10), rng.chance(chance_noticed))
 }
 
 fn Run.play_outage(edit self, shaft: Shaft) {
@@ -400,21 +410,23 @@ fn Run.tick_until(edit self, is_done: fn(Run) -> Bool) {
   }
 }
 
+fn Run.serve_everyone(edit self) { @tick_until(now => now.model.is_empty()) }
+
 test "whatever happens, everyone gets to their floor" (day: Day, released: Shaft) {
   set_time_limit(120s)
   var run = Run.after(day)
   run.play(:release(released))
-  run.tick_until(now => now.model.is_empty())
+  run.serve_everyone()
 }
 
 test "everyone gets to their floor even if they won't overload a car" (shape: Shape, seed: u32) {
   set_time_limit(120s)
-  var run = Run(each(small_block, shape), is_jostled: false)
+  var run = Run(each(small_block, shape))
   for edit cab in run.model.cabs { cab.is_cautious = true }
   run.has_parties = each(false, true)
   for step in busy_steps(seed) { run.play(step) }
   run.play(:release(0))
-  run.tick_until(now => now.model.is_empty())
+  run.serve_everyone()
 }
 
 test "whenever it shuts down, nobody is left aboard and each call is counted once" (day: Day) {
@@ -447,24 +459,40 @@ test "a reserved car reaches the movers empty" (day: Day, shaft: Shaft, level: L
   expect run.model.cabs[id].is_held and run.model.cabs[id].open_ticks > 0
 }
 
+// Its first car gets the calls from low floors, and the other is slow to take them over.
+fn Run.with_cars_far_apart(seed: u32) -> Run {
+  var run = Run(Shape { ..small_block, height: 24, starts: [0, 23] })
+  run.vary_connections(seed)
+  run
+}
+
+// Either its connection is lost, or its lines pile up.
+fn Run.silence_first_car(edit self, is_lost: Bool) {
+  @connections[0].hold_up(true)
+  if is_lost { @play(:reconnect(0)) }
+}
+
+fn Run.end_silence(edit self, is_lost: Bool) {
+  if is_lost { @connections[0].lose_lines() }
+  @connections[0].hold_up(false)
+}
+
 test "whoever gets into a silent car is delivered once it's heard from again" (
   levels: [Few; 3],
   before_silence: Ticks,
   seed: u32,
 ) {
   set_time_limit(120s)
-  var run = Run(Shape { ..small_block, height: 24, starts: [0, 23] }, is_jostled: false)
-  run.vary_connections(seed)
+  var run = Run.with_cars_far_apart(seed)
 
   // The second caller gets in where the first gets out.
   run.play(:call(levels[0], levels[1], 1))
   run.play(:call(levels[1], levels[2], 1))
   for _ in 1..before_silence { run.tick() }
 
-  // Either its connection is lost, or its lines pile up for so long that it counts as stalled.
+  // It's silent for so long that it counts as stalled, even if it keeps its connection.
   is_lost = each(false, true)
-  run.connections[0].hold_up(true)
-  if is_lost { run.play(:reconnect(0)) }
+  run.silence_first_car(is_lost)
   for _ in 0..16 { run.tick() }
   match each(0..3) {
     0 => run.play(:reserve(0, 0))
@@ -472,8 +500,7 @@ test "whoever gets into a silent car is delivered once it's heard from again" (
     else => {}
   }
 
-  if is_lost { run.connections[0].lose_lines() }
-  run.connections[0].hold_up(false)
+  run.end_silence(is_lost)
   run.tick_until(now => now.model.is_empty() or now.tower.has_finished())
   expect run.model.cabs.all(cab => cab.riders.is_empty())
 }
@@ -484,15 +511,14 @@ test "whoever gets in as their pickup is withdrawn is delivered, if the car then
   seed: u32,
 ) {
   set_time_limit(120s)
-  var run = Run(Shape { ..small_block, height: 24, starts: [0, 23] }, is_jostled: false)
-  run.vary_connections(seed)
+  var run = Run.with_cars_far_apart(seed)
 
   // Earlier callers may be aboard, and get out during the silence.
   for _ in 0..each(0..3) { run.play(:call(levels[0], levels[1], 1)) }
   run.play(:call(levels[2], levels[3], 1))
   for _ in 1..before_silence { run.tick() }
 
-  // Its connection is lost, or else its lines pile up. That only shows if it owes a report.
+  // Lines that pile up only show if it owes a report.
   is_lost = run.tower.cars[0].report.activity is not :moving(_) or each(false, true)
   if each(false, true) {
     run.tower.shut_down(run.model.now)
@@ -500,19 +526,16 @@ test "whoever gets in as their pickup is withdrawn is delivered, if the car then
     run.tower.reserve(0, 1, run.model.now)
   }
 
-  run.connections[0].hold_up(true)
-  if is_lost { run.play(:reconnect(0)) }
+  run.silence_first_car(is_lost)
   for _ in 0..8 { run.tick() }
-  if is_lost { run.connections[0].lose_lines() }
-  run.connections[0].hold_up(false)
+  run.end_silence(is_lost)
   run.tick_until(now => now.model.is_empty() or now.tower.has_finished())
   expect run.model.cabs.all(cab => cab.riders.is_empty())
 }
 
 // Stops go stale when a moving car is called to a floor that it's just passing.
 test "a car that gives marks never turns around for a stale stop" (seed: u32) {
-  var run =
-    Run(Shape { ..small_block, height: 24, capacity_kg: 700, starts: [0] }, is_jostled: false)
+  var run = Run(Shape { ..small_block, height: 24, capacity_kg: 700, starts: [0] })
   var rng = random.new(seed)
   run.give_marks(seed)
   run.play(:lag(0, rng.between(2, 3), rng.between(2, 3)))
@@ -531,7 +554,7 @@ test "a car that gives marks never turns around for a stale stop" (seed: u32) {
 
 test "cars that give marks deliver everyone, whenever they're cut off" (shape: Shape, seed: u32) {
   set_time_limit(120s)
-  var run = Run(each(small_block, shape), is_jostled: false), rng = random.new(seed ^ 1)
+  var run = Run(each(small_block, shape)), rng = scene_rng(seed)
   run.give_marks(seed)
   run.has_parties = each(false, true)
   for step in busy_steps(seed) {
@@ -544,39 +567,36 @@ test "cars that give marks deliver everyone, whenever they're cut off" (shape: S
   }
 
   run.play(:release(0))
-  run.tick_until(now => now.model.is_empty())
+  run.serve_everyone()
 }
 
 // On a busy day a car is seldom free to turn. Here there are few callers, and they keep losing it.
 test "a car with marks keeps its way while the office toys with it" (seed: u32) {
-  var run = Run(Shape { ..small_block, height: 3, starts: [0, 2] }, is_jostled: false)
-  var rng = random.new(seed ^ 1)
+  var run = Run(Shape { ..small_block, height: 3, starts: [0, 2] }), rng = scene_rng(seed)
   run.give_marks(seed)
   for _ in 0..20 {
     run.play(:call(1, 2 * rng.below(2), 1))
     run.play(:pass(rng.between(1, 3)))
     shaft: Shaft = rng.below(2)
-    run.cut_off(shaft, rng.between(1, 6), rng.between(1, 10), is_noticed: rng.chance(0.2))
+    run.cut_off_briefly(shaft, edit rng, chance_noticed: 0.2)
     run.play(:reserve(shaft, rng.below(3)))
     run.play(:release(shaft))
     run.play(:call(1, 2 * rng.below(2), 1))
-    run.tick_until(now => now.model.is_empty())
+    run.serve_everyone()
   }
 }
 
 // The model checks which way it leaves. A second call often replaces its stop at the last moment.
 test "a car with marks leaves in the direction that it showed" (seed: u32) {
-  var run = Run(Shape { ..small_block, starts: [0] }, is_jostled: false), rng = random.new(seed ^ 1)
+  var run = Run(with_one_car(height: 8)), rng = scene_rng(seed)
   run.give_marks(seed)
   for _ in 0..20 {
     run.play(:call(rng.below(8), rng.below(8), 1))
     run.play(:pass(rng.between(1, 6)))
-    if rng.chance(0.5) {
-      run.cut_off(0, rng.between(1, 6), rng.between(1, 10), is_noticed: rng.chance(0.5))
-    }
+    if rng.chance(0.5) { run.cut_off_briefly(0, edit rng, chance_noticed: 0.5) }
 
     run.play(:call(rng.below(8), rng.below(8), 1))
-    run.tick_until(now => now.model.is_empty())
+    run.serve_everyone()
   }
 }
 
@@ -585,7 +605,7 @@ test "everyone is delivered or canceled on a busy day when floors keep being loc
   seed: u32,
 ) {
   set_time_limit(120s)
-  var run = Run(each(small_block, shape), is_jostled: false), rng = random.new(seed ^ 1)
+  var run = Run(each(small_block, shape)), rng = scene_rng(seed)
   match each(0..3) {
     0 => run.vary_connections(seed)
     1 => run.give_marks(seed)
@@ -604,27 +624,24 @@ test "everyone is delivered or canceled on a busy day when floors keep being loc
   }
 
   run.play(:release(0))
-  run.tick_until(now => now.model.is_empty())
+  run.serve_everyone()
 }
 
 // A lock can leave a car with callers for the other direction only, just as it opens for the first.
 test "a car keeps its way when a lock takes its callers at the last moment" (seed: u32) {
   set_time_limit(120s)
-  var run = Run(Shape { ..small_block, height: 5, starts: [0] }, is_jostled: false)
-  var rng = random.new(seed ^ 1)
+  var run = Run(with_one_car(height: 5)), rng = scene_rng(seed)
   has_marks = each(false, true)
   if has_marks { run.give_marks(seed) } else { run.vary_connections(seed) }
   for _ in 0..20 {
     for _ in 0..rng.between(1, 3) { run.call(rng.between(2, 4), rng.between(1, 5), 1) }
     run.play(:pass(rng.between(1, 4)))
-    if has_marks and rng.chance(0.5) {
-      run.cut_off(0, rng.between(1, 6), rng.between(1, 10), is_noticed: rng.chance(0.2))
-    }
+    if has_marks and rng.chance(0.5) { run.cut_off_briefly(0, edit rng, chance_noticed: 0.2) }
 
     level: Level = rng.below(5)
     run.play(:lock(level))
     run.play(:unlock(level))
-    run.tick_until(now => now.model.is_empty())
+    run.serve_everyone()
 
     // Without marks, the next calls could race the stale stop's direction, as NOTES.md explains.
     if not has_marks { run.tick_until(now => now.model.cabs[0].has_no_stop_left()) }
@@ -640,8 +657,7 @@ test "a canceled call sends no car to its floor, unless the doors were open for 
   seed: u32,
 ) {
   set_time_limit(120s)
-  var run = Run(Shape { ..small_block, height: 6, starts: [0] }, is_jostled: false)
-  var rng = random.new(seed ^ 1)
+  var run = Run(with_one_car(height: 6)), rng = scene_rng(seed)
   has_marks = each(false, true)
   if has_marks { run.give_marks(seed) } else { run.vary_connections(seed) }
   for _ in 0..10 {
@@ -682,8 +698,7 @@ test "a canceled call sends no car to its floor, unless the doors were open for 
 
 // It shows the canceled caller's direction to whoever is sent to it next.
 test "a car with marks keeps its way when it opens late for a canceled call" (seed: u32) {
-  var run = Run(Shape { ..small_block, height: 5, starts: [0] }, is_jostled: false)
-  var rng = random.new(seed ^ 1)
+  var run = Run(with_one_car(height: 5)), rng = scene_rng(seed)
   run.give_marks(seed)
   for _ in 0..20 {
     run.play(:call(2, 4, 1))
@@ -692,21 +707,19 @@ test "a car with marks keeps its way when it opens late for a canceled call" (se
     run.play(:get_stuck(0, rng.between(1, 4)))
     run.play(:unlock(4))
     for _ in 0..4 {
-      if rng.chance(0.3) {
-        run.cut_off(0, rng.between(1, 6), rng.between(1, 10), rng.chance(0.2))
-      }
+      if rng.chance(0.3) { run.cut_off_briefly(0, edit rng, chance_noticed: 0.2) }
 
       for _ in 0..rng.below(3) { run.call(rng.between(2, 4), rng.between(1, 4), 1) }
       run.deliver()
       run.tick()
     }
 
-    run.tick_until(now => now.model.is_empty())
+    run.serve_everyone()
   }
 }
 
 test "a caller on a low floor isn't passed by for as long as a rush above lasts" {
-  var run = Run(small_block, is_jostled: false)
+  var run = Run(small_block)
   run.play(:call(7, 0, 6))
   run.play(:call(1, 0, 1))
   while run.model.waiting.any(person => person.from == 2) {
@@ -736,7 +749,7 @@ fn Run.is_waiting(self, ticket: Int) -> Bool {
 
 test "a caller on a low floor isn't passed by when two cars take turns to fill up above them" {
   shape = Shape { basements: 0, height: 10, capacity_kg: 630, starts: [0, 0] }
-  var run = Run(shape, is_jostled: false)
+  var run = Run(shape)
   run.model.kg_each = 100
   for edit cab in run.model.cabs { cab.is_prompt = true }  // 2 s a floor, and 4 s a stop
 
@@ -753,7 +766,7 @@ test "a caller on a low floor isn't passed by when two cars take turns to fill u
     run.rush(Trip { from: 10, to: 1 }, people: 6)
   }
 
-  run.tick_until(now => now.model.is_empty())
+  run.serve_everyone()
 }
 
 // Each car leaves full, or with just too little room for a heavier caller.
@@ -765,7 +778,7 @@ test "no rush keeps a caller on its way waiting for ever, however many cars ther
   (kg, spare_kg) = each((100, 30), (90, 80), (70, 40))
   starts: List<Level> = List.filled_by(rng.between(1, 5), _ => rng.below(height))
   shape = Shape { basements: 0, height, capacity_kg: people * kg + spare_kg, starts }
-  var run = Run(shape, is_jostled: false)
+  var run = Run(shape)
   is_prompt = rng.chance(0.7)
   for edit cab in run.model.cabs {
     cab.is_prompt = is_prompt
@@ -785,7 +798,7 @@ test "no rush keeps a caller on its way waiting for ever, however many cars ther
     run.rush(crowd, people)
   }
 
-  run.tick_until(now => now.model.is_empty())
+  run.serve_everyone()
 }
 
 // Repeats these trips whenever under `crowd` people are waiting, and lets a tick pass.
@@ -801,7 +814,7 @@ fn Run.feed(edit self, stream: [Trip], crowd: Int) {
 // Calls a party into a stream of other calls, and checks that it has got in within the limit.
 fn outlast_stream(cars: Size, party: Trip, stream: [Trip], crowd: Int, limit: Duration) {
   shape = Shape { ..small_block, capacity_kg: 630, starts: List.filled(cars, 0) }
-  var run = Run(shape, is_jostled: false)
+  var run = Run(shape)
   for _ in 0..10 { run.feed(stream, crowd) }
   run.key_in(party.from, party.to, party.places)
   run.deliver()
