@@ -1,12 +1,12 @@
 #!/usr/bin/env python3
 """Fills each address of the built program, $PROGRAM, in turn. The others still have to answer."""
-import os
 import resource
 import socket
-import subprocess
+
+import dispatcher
+from dispatcher import PORTS
 
 QUOTA = 4096
-PORTS = [int(os.environ["PORT"]) + n for n in range(3)]
 
 
 def connect(port):
@@ -36,14 +36,11 @@ def flood(port):
         assert device.recv(1024) == b""
 
 
-_, max_files = resource.getrlimit(resource.RLIMIT_NOFILE)
-resource.setrlimit(resource.RLIMIT_NOFILE, (QUOTA + 1000, max_files))
-addresses = [f"--{role}=127.0.0.1:{port}" for role, port in zip(("keypads", "cars", "office"), PORTS)]
-process = subprocess.Popen(
-    [os.environ["PROGRAM"], "--top-floor", "9", "A", *addresses], stderr=subprocess.PIPE)
-try:
-    assert b"taking calls" in process.stderr.readline()
+async def scene(_process):
     for port in PORTS:
         flood(port)
-finally:
-    process.kill()
+
+
+_, max_files = resource.getrlimit(resource.RLIMIT_NOFILE)
+resource.setrlimit(resource.RLIMIT_NOFILE, (QUOTA + 1000, max_files))
+dispatcher.run(scene, top_floor=9, cars=["A"])

@@ -4,12 +4,12 @@
 Two office connections do that at the same time, one from each end.
 """
 import asyncio
-import os
 import random
-import signal
+
+import dispatcher
+from dispatcher import CAR_PORT, KEYPAD_PORT, OFFICE_PORT
 
 FLOORS, CARS, KEYPADS, CALLS_EACH = 1000, "ABCDEFGH", 20, 100
-KEYPAD_PORT, CAR_PORT, OFFICE_PORT = (int(os.environ["PORT"]) + n for n in range(3))
 LOCKED_LINES = [f"floor {floor} is locked" for floor in range(1, FLOORS + 1)]
 rng = random.Random(1)
 
@@ -53,7 +53,6 @@ async def lock_all(office, floors):
 
 
 async def scene(process):
-    assert b"taking calls" in await process.stderr.readline()
     cars = await Device.connect(CAR_PORT)
     for name in CARS:
         cars.send(f"{name} at 1 load 0 closed")
@@ -71,24 +70,8 @@ async def scene(process):
 
     offices[0].send("status")
     assert (await offices[0].hear(len(CARS) + FLOORS + 1))[len(CARS):] == LOCKED_LINES + ["ok"]
-    process.send_signal(signal.SIGTERM)
-    report, log = await process.communicate()
-    assert process.returncode == 0, log
+    report = await dispatcher.shut_down(process)
     assert report.split()[-5:] == [b"all", b"0", b"-", b"-", b"%d" % (KEYPADS * CALLS_EACH)], report
 
 
-async def main():
-    process = await asyncio.create_subprocess_exec(
-        os.environ["PROGRAM"], "--top-floor", str(FLOORS), *CARS,
-        "--keypads", f"127.0.0.1:{KEYPAD_PORT}",
-        "--cars", f"127.0.0.1:{CAR_PORT}",
-        "--office", f"127.0.0.1:{OFFICE_PORT}",
-        stdout=asyncio.subprocess.PIPE, stderr=asyncio.subprocess.PIPE)
-    try:
-        await asyncio.wait_for(scene(process), 120)
-    finally:
-        if process.returncode is None:
-            process.kill()
-
-
-asyncio.run(main())
+dispatcher.run(scene, FLOORS, CARS)

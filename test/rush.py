@@ -4,12 +4,12 @@
 It does that once with plain calls, and once with parties among them.
 """
 import asyncio
-import os
 import random
-import signal
+
+import dispatcher
+from dispatcher import CAR_PORT, KEYPAD_PORT
 
 FLOORS, CARS, KEYPADS, PEOPLE_EACH = 100, "ABCDEFGH", 50, 100
-KEYPAD_PORT, CAR_PORT, OFFICE_PORT = (int(os.environ["PORT"]) + n for n in range(3))
 rng = random.Random(1)
 tickets = set()
 refusals = set()
@@ -65,17 +65,14 @@ async def deaf_keypad():
 
 
 async def rush(process, sizes):
-    assert b"taking calls" in await process.stderr.readline()
     done = [asyncio.Event() for _ in range(KEYPADS)]
     devices = asyncio.gather(*map(car, CARS), *map(keypad, done, sizes))
     await deaf_keypad()
     for event in done:
         await event.wait()
 
-    process.send_signal(signal.SIGTERM)
-    report, log = await process.communicate()
+    report = await dispatcher.shut_down(process)
     await devices
-    assert process.returncode == 0, log
     assert refusals == {b"refused: too many calls are waiting\n"}, refusals
     label, picked_up, _, _, canceled = report.split()[-5:]
     assert label == b"all" and int(picked_up) >= KEYPADS * PEOPLE_EACH - 2000, report
@@ -83,21 +80,7 @@ async def rush(process, sizes):
     assert len(tickets) == sum(PEOPLE_EACH // places for places in sizes)
 
 
-async def main(sizes):
+for sizes in [1] * KEYPADS, [1, 1, 2, 4, 5] * (KEYPADS // 5):
     tickets.clear()
     refusals.clear()
-    process = await asyncio.create_subprocess_exec(
-        os.environ["PROGRAM"], "--top-floor", str(FLOORS), *CARS,
-        "--keypads", f"127.0.0.1:{KEYPAD_PORT}",
-        "--cars", f"127.0.0.1:{CAR_PORT}",
-        "--office", f"127.0.0.1:{OFFICE_PORT}",
-        stdout=asyncio.subprocess.PIPE, stderr=asyncio.subprocess.PIPE)
-    try:
-        await asyncio.wait_for(rush(process, sizes), 120)
-    finally:
-        if process.returncode is None:
-            process.kill()
-
-
-asyncio.run(main([1] * KEYPADS))
-asyncio.run(main([1, 1, 2, 4, 5] * (KEYPADS // 5)))
+    dispatcher.run(lambda process: rush(process, sizes), FLOORS, CARS)
