@@ -42,10 +42,49 @@ fn Device.ask(edit self, line: Str) -> Text? {
   @hear()
 }
 
+// Checks that it hears these lines, and no more.
+fn Device.expect_lines(edit self, lines: [Str]) {
+  for line in lines { expect @hear() == line }
+  expect @hear() is none
+}
+
+fn Device.expect_reply(edit self, line: Str, reply: [Str]) {
+  @write("{line}\n")
+  @expect_lines(reply)
+}
+
+// Makes each call, and checks how its answer ends.
+fn Device.expect_answers(edit self, calls: [(Str, Str)]) {
+  for (call, ending) in calls {
+    expect @ask("call {call}") is some(answer) and answer.ends_with(" {ending}")
+  }
+}
+
+// Sends these lines, and returns the last that it hears within a moment.
+fn Device.last_reply(edit self, lines: [Text]) -> Text? {
+  var last: Text? = none
+  for line in lines { @write("{line}\n") }
+  while @hear(within: 10ms) is some(line) { last = line }
+  last
+}
+
 fn resting_car(name: Str, floor: Int) -> Device {
   var device = Device(car_port)
   expect device.ask("{name} at {floor} load 0 closed") == "{name} idle"
   device
+}
+
+fn lock_floor(floor: Int) {
+  var office = Device(office_port)
+  expect office.ask("lock {floor}") == "ok" and office.hear() == "floor {floor} is locked"
+}
+
+// Shuts the dispatcher down, and returns the words in the first floor's row of its report.
+fn first_row(process: HostProcess) -> List<Text> {
+  process.signal(:term)
+  expect process.wait_for_exit(5s) == 0
+  report = process.stdout()
+  report.lines()[1].words().map(word => "{word}")
 }
 
 test "a resident is told which car to take, and again when its door is blocked" with scenarios {
@@ -303,14 +342,6 @@ test "a keypad that reconnects starts from no calls" with scenarios {
   })
 }
 
-// Shuts the dispatcher down, and returns the words in the first floor's row of its report.
-fn first_row(process: HostProcess) -> List<Text> {
-  process.signal(:term)
-  expect process.wait_for_exit(5s) == 0
-  report = process.stdout()
-  report.lines()[1].words().map(word => "{word}")
-}
-
 test "a party has one ticket and one car, and the report counts its places" with scenarios {
   with_dispatcher("A B", process => {
     var a = resting_car("A", 1), keypad = Device(keypad_port)
@@ -362,13 +393,6 @@ test "a keypad's quota counts a party's places, and so does a shutdown" with sce
 
     expect keypad.hear() == "ticket 17 from 3 to 9 for 4 canceled"
   })
-}
-
-// Makes each call, and checks how its answer ends.
-fn Device.expect_answers(edit self, calls: [(Str, Str)]) {
-  for (call, ending) in calls {
-    expect @ask("call {call}") is some(answer) and answer.ends_with(" {ending}")
-  }
 }
 
 test "a party's car takes no call in its way that would leave it without room" with scenarios {
@@ -439,22 +463,6 @@ test "a party that didn't get in is given a car again" with scenarios {
     a.write("A at 6 load 320 open\nA at 6 load {load} closed\n")
     expect (keypad.hear() else "nothing") == answer
   })
-}
-
-// Checks that it hears these lines, and no more.
-fn Device.expect_lines(edit self, lines: [Str]) {
-  for line in lines { expect @hear() == line }
-  expect @hear() is none
-}
-
-fn Device.expect_reply(edit self, line: Str, reply: [Str]) {
-  @write("{line}\n")
-  @expect_lines(reply)
-}
-
-fn lock_floor(floor: Int) {
-  var office = Device(office_port)
-  expect office.ask("lock {floor}") == "ok" and office.hear() == "floor {floor} is locked"
 }
 
 test "every office connection hears of each change to a lock, and status lists them"
@@ -606,14 +614,6 @@ test "a reserved car lets riders from before a restart out at the movers' floor"
     a.expect_reply("A at 9 load 140 open mark 5", ["A hold"])
     office.expect_lines(["A is reserved", "A is ready"])
   })
-}
-
-// Sends these lines, and returns the last that it hears within a moment.
-fn Device.last_reply(edit self, lines: [Text]) -> Text? {
-  var last: Text? = none
-  for line in lines { @write("{line}\n") }
-  while @hear(within: 10ms) is some(line) { last = line }
-  last
 }
 
 fn marked(line: Str, mark: Int, has_marks: Bool) -> Text {

@@ -3,6 +3,17 @@ import ../car { Mark }
 import ../floors { Trip }
 import ../tower { TestTower, a, tag, tower_with, tower_with_latecomer }
 
+// Returns a tower whose car has just let someone out at floor 3. It's to go on up for a caller for
+// floor 1, and so hasn't invited another who is waiting here.
+fn tower_passing_caller() -> TestTower {
+  var tower = tower_with([2])
+  for (from, to) in [(2, 3), (4, 1), (3, 1)] { tower.key_in(from, to) }
+  tower.at(a, 2, :open)
+  tower.at(a, 3, :open)
+  expect tower.said().ends_with("A to 4 down")
+  tower
+}
+
 test "a rider is still taken to a floor that has been locked" {
   var tower = tower_with([3])
   tower.key_in(3, 7)
@@ -151,17 +162,6 @@ test "a stalled car keeps its stop at a locked floor, but doesn't go on for the 
   expect tower.said() == "1: A, A to 7 down, 1: wait, A to 7, 1: canceled"
   tower.at(a, 7, :open, now: 5m)
   expect tower.said() == "A idle"
-}
-
-// Returns a tower whose car has just let someone out at floor 3. It's to go on up for a caller for
-// floor 1, and so hasn't invited another who is waiting here.
-fn tower_passing_caller() -> TestTower {
-  var tower = tower_with([2])
-  for (from, to) in [(2, 3), (4, 1), (3, 1)] { tower.key_in(from, to) }
-  tower.at(a, 2, :open)
-  tower.at(a, 3, :open)
-  expect tower.said().ends_with("A to 4 down")
-  tower
 }
 
 test "someone who hasn't heard of their cancellation may take a stop that the lock brings about" {

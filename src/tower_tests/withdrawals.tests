@@ -1,6 +1,16 @@
 // A car may open for a pickup that has been taken away from it, and the caller may get in.
 import ../tower { TestTower, a, b, tower_with }
 
+// Returns a tower whose car has marks, and was coming to floor 3 when a lock canceled its call.
+fn tower_at_lock() -> TestTower {
+  var tower = tower_with([1], 630)
+  tower.key_in(3, 7)
+  tower.at(a, 2, :moving(:up), mark: 1)
+  tower.lock(7, 0s)
+  _ = tower.said()
+  tower
+}
+
 test "someone who boards while their car is out of touch is delivered once it's back" {
   var tower = tower_with([1, 30])
   tower.key_in(3, 9)
@@ -164,16 +174,6 @@ test "a car with marks is out of doubt once a report shows that it has heard a l
   tower.at(a, 1, :moving(:up), now: 7s, mark: 0)
   tower.at(a, 8, :open, now: 22s, mark: 2)
   expect tower.said().ends_with("A to 8 #0, A hold")
-}
-
-// Returns a tower whose car has marks, and was coming to floor 3 when a lock canceled its call.
-fn tower_at_lock() -> TestTower {
-  var tower = tower_with([1], 630)
-  tower.key_in(3, 7)
-  tower.at(a, 2, :moving(:up), mark: 1)
-  tower.lock(7, 0s)
-  _ = tower.said()
-  tower
 }
 
 test "a car that opens over 3 s after a lock serves the canceled call only if it gains a load" {
