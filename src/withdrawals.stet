@@ -191,6 +191,7 @@ fn Car.has_skipped(self, floor: Floor, next: Report) -> Bool {
 fn Car.take_on_doubtful(edit self, boarders: [Trip]) {
   proved require every trip in boarders { @doubts(trip) }
 
+  if boarders.is_empty() { return }
   @presume_aboard(boarders)
   @withdrawals.retain(each => not boarders.has(each.trip))
 }
@@ -215,7 +216,15 @@ fn Withdrawal.timed_out(self, has_marks: Bool) -> Withdrawal {
 fn Car.review_withdrawals(edit self, now: Duration) {
   proved require @is_online
 
-  @withdrawals = @withdrawals.map(each => @reviewed(each, now))
+  for at in 0..@withdrawals.size {
+    invariant @withdrawals.size == old @withdrawals.size
+    invariant every other, was in old @withdrawals {
+      @withdrawals[other] == if other < at { (old self).reviewed(was, now) } else { was }
+    }
+
+    @withdrawals[at] = @reviewed(@withdrawals[at], now)
+  }
+
   @withdrawals.retain(each => each.is_in_doubt() or each.may_open_late)
   if @confirmed_by is none and @has_unconfirmed() { @confirmed_by = now + max_round_trip }
 }
