@@ -385,7 +385,6 @@ fn Tower.change_cars(edit self, now: Duration, change: fn(CarId, edit Car)) {
   claim every id, was in old @cars { @keeps_riders(id, was) }
 
   for id in 0..@cars.size {
-    invariant every other, was in old @cars { @keeps_riders(other, was) }
     invariant every was in old @waiting.requests {
       if was.car() is some(car) and car < id {
         @waiting.lists(was.call) or @carries(was)
@@ -394,17 +393,7 @@ fn Tower.change_cars(edit self, now: Duration, change: fn(CarId, edit Car)) {
       }
     }
 
-    prove every was in old @waiting.requests {
-      every request in @waiting.requests {
-        if request.call == was.call { request.car() is none or request == was }
-      }
-    }
-
-    spec before = self
     @change_car(id, now, (edit car) => change(id, edit car))
-    prove every request: Request {
-      if request.car() != id and before.carries(request) { @carries(request) }
-    }
   }
 }
 
